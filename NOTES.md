@@ -1,0 +1,21 @@
+# Notes
+
+## Open questions
+- **Are two shifts with the same hours and different breaks one shift or two?** Two, since the
+  spec gives a shift "start times, lengths and breaks". Everyone on a shift takes their breaks
+  together, so staggering a lunch makes the set larger.
+- **How small is a "small set"?** The spec doesn't say, so the caller puts a price on each shift.
+- **What is the hard minimum?** A second curve beside the demand, which may be left out. To make
+  the demand itself hard, pass it as both.
+- **Should a week reuse the same shifts each day?** It doesn't. A week is one long period, in which
+  Monday's early shift and Tuesday's are two shifts.
+
+## Rules that must always hold
+1. Every shift has a length that I permitted, and its breaks follow my rules for that length.
+2. Nobody on a break is counted as coverage.
+3. The coverage that I'm shown is what I get by counting heads in each slot, including the heads
+   on shifts that run past midnight.
+4. No slot is below my hard minimum, whatever that costs. If it can't be met, I'm told, and get no
+   plan.
+5. The shortage, surplus and cost that I'm shown are those of the shifts that I'm given.
+6. The plan wastes little: no break could be moved, and no count changed, to make it cheaper.
