@@ -1,0 +1,114 @@
+// What the caller asks for. All times are counted in slots, which can be of any one duration.
+
+// The most that a demand, a minimum, a count or a price can be. It leaves room to add up a period's
+// workers in an Int, and their cost in an i128.
+pub const max_number = 1_000_000_000
+
+pub data Problem {
+  // The workers that are wanted in each slot. Its size is the size of the period.
+  demand: List<Int>,
+  // The fewest workers that each slot may have, or an empty list if there's no hard minimum.
+  minimum: List<Int> = [],
+  // A shift is permitted if it follows any one of these.
+  rules: List<ShiftRule>,
+  costs: Costs,
+  // Whether the period repeats, so that a shift can run past the last slot and into the first.
+  wraps: Bool = true,
+}
+
+// Prices, in any one unit.
+pub data Costs {
+  // For each worker too few, in each slot.
+  shortage: Int,
+  // For each worker too many, in each slot.
+  surplus: Int,
+  // For each shift in the plan, however many work it. This is what keeps the set small.
+  per_shift: Int,
+}
+
+// One permitted length, and the breaks that go with it.
+pub data ShiftRule {
+  // This includes the breaks.
+  length: Int,
+  // A shift takes all of these, in this order.
+  breaks: List<BreakRule> = [],
+  // The shortest and the longest that anyone may work at a stretch: before the first break, between
+  // two breaks and after the last.
+  min_stretch: Int = 1,
+  max_stretch: Int? = none,
+  // The slots in which the shift may start, or none for any slot.
+  starts: List<Int>? = none,
+}
+
+// A break begins from `earliest` to `latest` slots after its shift does, with both ends included.
+pub data BreakRule { length: Int, earliest: Int = 0, latest: Int? = none }
+
+// Why a problem makes no sense. A `rule` is an index into its rules.
+pub type BadProblem =
+  | no_slots
+  | minimum_size
+  | demand_out_of_range(slot: Int)
+  | minimum_out_of_range(slot: Int)
+  | cost_out_of_range
+  | bad_length(rule: Int)
+  | bad_stretch(rule: Int)
+  | bad_break(rule: Int)
+  | bad_start(rule: Int)
+
+BadProblem is Shown {
+  fn text(self) -> Text {
+    in_range = "must be from 0 to {max_number.with_commas()}"
+    match self {
+      :no_slots => "the demand has no slots"
+      :minimum_size => "the minimum must be empty, or have as many slots as the demand"
+      :demand_out_of_range(slot) => "the demand in slot {slot} {in_range}"
+      :minimum_out_of_range(slot) => "the minimum in slot {slot} {in_range}"
+      :cost_out_of_range => "each cost {in_range}"
+      :bad_length(rule) => "rule {rule}'s length must be from 1 to the number of slots"
+      :bad_stretch(rule) => "rule {rule} needs 1 <= min_stretch <= its length and max_stretch"
+      :bad_break(rule) => "rule {rule} has a break whose length or window doesn't fit its shift"
+      :bad_start(rule) => "rule {rule} has a start that isn't one of the slots"
+    }
+  }
+}
+
+pub fn Problem.slots(self) -> Size { @demand.size }
+
+pub fn Problem.minimum_at(self, slot: Int) -> Int {
+  if @minimum.is_empty() { 0 } else { @minimum[slot] }
+}
+
+// Returns the first thing that's wrong with the problem's numbers.
+internal fn Problem.fault(self) -> BadProblem? {
+  if @demand.is_empty() { return :no_slots }
+  if not @minimum.is_empty() and @minimum.size != @slots() { return :minimum_size }
+  if @demand.find_where(n => not is_in_range(n)) is some(slot) { return :demand_out_of_range(slot) }
+  if @minimum.find_where(n => not is_in_range(n)) is some(slot) {
+    return :minimum_out_of_range(slot)
+  }
+
+  if not [@costs.shortage, @costs.surplus, @costs.per_shift].all(is_in_range) {
+    return :cost_out_of_range
+  }
+
+  for index, rule in @rules {
+    if not (1 <= rule.length <= @slots()) { return :bad_length(index) }
+    if not (1 <= rule.min_stretch <= rule.longest_stretch()) { return :bad_stretch(index) }
+    if not rule.breaks.all(pause => pause.fits(rule.length)) { return :bad_break(index) }
+    if rule.starts is some(starts) and not starts.all(start => 0 <= start < @slots()) {
+      return :bad_start(index)
+    }
+  }
+
+  none
+}
+
+fn is_in_range(number: Int) -> Bool { 0 <= number <= max_number }
+
+internal fn ShiftRule.longest_stretch(self) -> Int { min(@max_stretch else @length, @length) }
+
+fn BreakRule.fits(self, shift_length: Int) -> Bool {
+  1 <= @length <= shift_length
+    and 0 <= @earliest <= shift_length - @length
+    and @earliest <= (@latest else shift_length)
+}
