@@ -3,6 +3,7 @@
 pub module
 
 import ./problem
+import ./shift
 
 pub const max_number = problem.max_number
 
@@ -11,3 +12,5 @@ pub type Costs = problem.Costs
 pub type ShiftRule = problem.ShiftRule
 pub type BreakRule = problem.BreakRule
 pub type BadProblem = problem.BadProblem
+pub type Shift = shift.Shift
+pub type Break = shift.Break

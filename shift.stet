@@ -1,0 +1,122 @@
+// A shift, and whether a problem's rules permit it.
+
+import ./problem { Problem, ShiftRule }
+
+pub data Shift {
+  start: Int,
+  // This includes the breaks.
+  length: Int,
+  // Everyone on the shift takes these together.
+  breaks: List<Break> = [],
+  // How many people or machines work it.
+  count: Int,
+}
+
+// A break begins `offset` slots after its shift does.
+pub data Break { offset: Int, length: Int }
+
+// Whether the shift lies in the period and follows one of the problem's rules.
+internal fn Shift.is_permitted(self, problem: Problem) -> Bool {
+  require problem.fault() is none
+  claim result == permitted(self, problem)
+
+  0 <= @start < problem.slots()
+    and (problem.wraps or @length <= problem.slots() - @start)
+    and problem.rules.any(rule => @follows(rule))
+}
+
+fn Shift.follows(self, rule: ShiftRule) -> Bool {
+  require rule.min_stretch >= 1 and rule.breaks.all(pause => pause.length >= 1)
+  claim result == follows_rule(self, rule)
+
+  if @length != rule.length or @breaks.size != rule.breaks.size { return false }
+  if rule.starts is some(starts) and not starts.has(@start) { return false }
+
+  // The offsets can be any Ints, so these sums are made in a wider type.
+  var resumed: i128 = 0
+  for index, pause in @breaks {
+    invariant resumed == stretch_start(self, index)
+    invariant every i in 0..index { break_fits(self, rule, i) and stretch_fits(self, rule, i) }
+
+    wanted = rule.breaks[index]
+    if pause.length != wanted.length or pause.offset < wanted.earliest { return false }
+    if wanted.latest is some(latest) and pause.offset > latest { return false }
+    if not allows_stretch(rule, i128(pause.offset) - resumed) { return false }
+    resumed = i128(pause.offset) + pause.length
+  }
+
+  allows_stretch(rule, i128(@length) - resumed)
+}
+
+fn allows_stretch(rule: ShiftRule, stretch: i128) -> Bool {
+  stretch >= rule.min_stretch and not (rule.max_stretch is some(most) and stretch > most)
+}
+
+// The claims are written in these terms, which share no code with the functions above.
+
+pub spec fn permitted(shift: Shift, problem: Problem) -> Bool {
+  0 <= shift.start < problem.demand.size
+    and (problem.wraps or shift.start + shift.length <= problem.demand.size)
+    and any rule in problem.rules { follows_rule(shift, rule) }
+}
+
+pub spec fn follows_rule(shift: Shift, rule: ShiftRule) -> Bool {
+  shift.length == rule.length
+    and (if rule.starts is some(starts) { starts.has(shift.start) } else { true })
+    and shift.breaks.size == rule.breaks.size
+    and (every i in 0..shift.breaks.size { break_fits(shift, rule, i) })
+    and (every i in 0..=shift.breaks.size { stretch_fits(shift, rule, i) })
+}
+
+spec fn break_fits(shift: Shift, rule: ShiftRule, i: Int) -> Bool {
+  pause = shift.breaks.get(i) else return false
+  wanted = rule.breaks.get(i) else return false
+  pause.length == wanted.length
+    and wanted.earliest <= pause.offset <= (wanted.latest else pause.offset)
+}
+
+// Stretch i is the work before break i, and the last stretch is the work after the last break.
+spec fn stretch_fits(shift: Shift, rule: ShiftRule, i: Int) -> Bool {
+  stretch = stretch_end(shift, i) - stretch_start(shift, i)
+  rule.min_stretch <= stretch <= (rule.max_stretch else stretch)
+}
+
+spec fn stretch_start(shift: Shift, i: Int) -> Int {
+  if shift.breaks.get(i - 1) is some(pause) { pause.offset + pause.length } else { 0 }
+}
+
+spec fn stretch_end(shift: Shift, i: Int) -> Int {
+  if shift.breaks.get(i) is some(pause) { pause.offset } else { shift.length }
+}
+
+pub spec fn on_break(shift: Shift, offset: Int) -> Bool {
+  any pause in shift.breaks { pause.offset <= offset < pause.offset + pause.length }
+}
+
+// The harm that the break rules are there to prevent: in any run of a shift's slots that's longer
+// than max_stretch, one is a break.
+pub proof fn nobody_works_too_long(shift: Shift, rule: ShiftRule, from: Int, to: Int) {
+  require follows_rule(shift, rule) and rule.breaks.all(pause => pause.length >= 1)
+  require 0 <= from < to <= shift.length
+  require rule.max_stretch is some(most) and to - from > most
+  claim any offset in from..to { on_break(shift, offset) }
+
+  break_follows(shift, rule, from, to, 0)
+}
+
+proof fn break_follows(shift: Shift, rule: ShiftRule, from: Int, to: Int, i: Int) {
+  require follows_rule(shift, rule) and rule.breaks.all(pause => pause.length >= 1)
+  require 0 <= i <= shift.breaks.size and stretch_start(shift, i) <= from < to <= shift.length
+  require rule.max_stretch is some(most) and to - from > most
+  decreases shift.breaks.size - i
+  claim any offset in from..to { on_break(shift, offset) }
+
+  prove stretch_fits(shift, rule, i)
+  prove break_fits(shift, rule, i)
+
+  if stretch_start(shift, i + 1) <= from {
+    break_follows(shift, rule, from, to, i + 1)
+  } else {
+    prove on_break(shift, max(from, shift.breaks[i].offset))
+  }
+}
