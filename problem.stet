@@ -103,6 +103,10 @@ internal fn Problem.fault(self) -> BadProblem? {
   none
 }
 
+internal fn Costs.total(self, shortage: Int, surplus: Int, shifts: Int) -> i128 {
+  i128(shortage) * @shortage + i128(surplus) * @surplus + i128(shifts) * @per_shift
+}
+
 fn is_in_range(number: Int) -> Bool { 0 <= number <= max_number }
 
 internal fn ShiftRule.longest_stretch(self) -> Int { min(@max_stretch else @length, @length) }

@@ -2,6 +2,7 @@
 
 pub module
 
+import ./plan
 import ./problem
 import ./shift
 
@@ -14,3 +15,16 @@ pub type BreakRule = problem.BreakRule
 pub type BadProblem = problem.BadProblem
 pub type Shift = shift.Shift
 pub type Break = shift.Break
+pub type Plan = plan.Plan
+pub type BadPlan = plan.BadPlan
+
+// Counts what your own shifts cover and cost, as for a roster that's in use or a plan that you've
+// edited. It fails if one of them isn't permitted, or if they leave a slot below its minimum.
+pub fn evaluate(problem: Problem, shifts: [Shift]) -> Plan fails BadProblem | BadPlan {
+  claim succeeds == (problem.fault() is none and plan.acceptable(problem, shifts))
+  claim if succeeds {
+    result.shifts == shifts and plan.reports_truly(problem, result)
+  }
+
+  plan.evaluate(problem, shifts)
+}

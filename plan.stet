@@ -1,0 +1,147 @@
+// Counts what a set of shifts covers and costs. Every Plan is made here.
+
+import ./problem { BadProblem, Problem, max_number }
+import ./shift { Shift, on_break, permitted }
+
+pub type Plan {
+  pub readonly shifts: List<Shift>,
+  // The workers in each slot who aren't on a break.
+  pub readonly coverage: List<Int>,
+  // How far the coverage is below the demand, and how far above, added up over the slots.
+  pub readonly shortage: Int,
+  pub readonly surplus: Int,
+  // The price of the shortage, the surplus and the shifts.
+  pub readonly cost: i128,
+}
+
+Plan is Equal
+
+// Why some shifts aren't a plan. A `shift` is an index into the list that was given.
+pub type BadPlan = not_permitted(shift: Int) | bad_count(shift: Int) | below_minimum(slot: Int)
+
+BadPlan is Shown {
+  fn text(self) -> Text {
+    match self {
+      :not_permitted(shift) => "shift {shift} isn't one that the rules permit"
+      :bad_count(shift) => "shift {shift}'s count must be from 1 to {max_number.with_commas()}"
+      :below_minimum(slot) => "slot {slot} is below its minimum"
+    }
+  }
+}
+
+pub fn evaluate(problem: Problem, shifts: [Shift]) -> Plan fails BadProblem | BadPlan {
+  claim succeeds == (problem.fault() is none and acceptable(problem, shifts))
+  claim if succeeds { result.shifts == shifts and reports_truly(problem, result) }
+
+  if problem.fault() is some(fault) { fail fault }
+  for index, shift in shifts {
+    invariant every earlier in shifts[..index] { staffed(earlier) and permitted(earlier, problem) }
+
+    if not (1 <= shift.count <= max_number) { fail BadPlan.bad_count(index) }
+    if not shift.is_permitted(problem) { fail BadPlan.not_permitted(index) }
+  }
+
+  coverage = count_coverage(shifts, problem.slots())
+  for slot, least in problem.minimum {
+    if coverage[slot] < least { fail BadPlan.below_minimum(slot) }
+  }
+
+  shortage = total_excess(problem.demand, coverage)
+  surplus = total_excess(coverage, problem.demand)
+  cost = problem.costs.total(shortage, surplus, shifts.size)
+  Plan { shifts, coverage, shortage, surplus, cost }
+}
+
+fn count_coverage(shifts: [Shift], slots: Size) -> List<Int> {
+  require shifts.all(shift => 0 <= shift.start < slots and 0 <= shift.length <= slots)
+  claim result.size == slots
+  claim every slot in 0..slots { result[slot] == heads(shifts, slot, slots) }
+
+  var coverage = List.filled(slots, 0)
+  for index, shift in shifts {
+    invariant coverage.size == slots
+    invariant every slot in 0..slots { coverage[slot] == heads(shifts[..index], slot, slots) }
+
+    add_coverage(edit coverage, shift)
+  }
+
+  coverage
+}
+
+fn add_coverage(edit coverage: [Int], shift: Shift) {
+  require 0 <= shift.start < coverage.size and 0 <= shift.length <= coverage.size
+  claim every slot in 0..coverage.size {
+    coverage[slot] == (old coverage)[slot] + heads_from(shift, slot, coverage.size)
+  }
+
+  for offset in 0..shift.length {
+    invariant every slot in 0..coverage.size {
+      coverage[slot]
+        == (old coverage)[slot]
+          + if slots_into(shift, slot, coverage.size) < offset {
+            heads_from(shift, slot, coverage.size)
+          } else {
+            0
+          }
+    }
+
+    if shift.breaks.any(pause => pause.offset <= offset < pause.offset + pause.length) { continue }
+    coverage[(shift.start + offset) % coverage.size] += shift.count
+  }
+}
+
+// Adds up how far one curve is above another, wherever it is.
+fn total_excess(upper: [Int], lower: [Int]) -> Int {
+  require upper.size == lower.size
+  claim result == excess(upper, lower, upper.size)
+
+  var total = 0
+  for slot, height in upper {
+    invariant total == excess(upper, lower, slot)
+
+    if height > lower[slot] { total += height - lower[slot] }
+  }
+
+  total
+}
+
+// The claims are written in these terms, which share no code with the functions above.
+
+// Every shift is permitted and has someone on it, and no slot is below its minimum.
+pub spec fn acceptable(problem: Problem, shifts: [Shift]) -> Bool {
+  (every shift in shifts { staffed(shift) and permitted(shift, problem) })
+    and every slot, least in problem.minimum { heads(shifts, slot, problem.demand.size) >= least }
+}
+
+spec fn staffed(shift: Shift) -> Bool { 1 <= shift.count <= max_number }
+
+// Every number in the plan is what its shifts come to.
+pub spec fn reports_truly(problem: Problem, plan: Plan) -> Bool {
+  slots = problem.demand.size
+  plan.coverage.size == slots
+    and (every slot in 0..slots { plan.coverage[slot] == heads(plan.shifts, slot, slots) })
+    and plan.shortage == excess(problem.demand, plan.coverage, slots)
+    and plan.surplus == excess(plan.coverage, problem.demand, slots)
+    and plan.cost
+      == plan.shortage * problem.costs.shortage
+        + plan.surplus * problem.costs.surplus
+        + plan.shifts.size * problem.costs.per_shift
+}
+
+spec fn heads(shifts: [Shift], slot: Int, slots: Int) -> Int {
+  shifts.sum(shift => heads_from(shift, slot, slots))
+}
+
+spec fn heads_from(shift: Shift, slot: Int, slots: Int) -> Int {
+  offset = slots_into(shift, slot, slots)
+  if offset < shift.length and not on_break(shift, offset) { shift.count } else { 0 }
+}
+
+// How long ago the shift last started, which was yesterday if the slot is before its start.
+spec fn slots_into(shift: Shift, slot: Int, slots: Int) -> Int {
+  if slot >= shift.start { slot - shift.start } else { slots - shift.start + slot }
+}
+
+spec fn excess(upper: [Int], lower: [Int], slots: Int) -> Int {
+  range_list(0, slots).sum(slot => max((upper.get(slot) else 0) - (lower.get(slot) else 0), 0))
+}
