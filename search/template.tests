@@ -1,0 +1,43 @@
+import random
+import ../problem { BreakRule }
+import ../tests/model
+
+fn total(breaks: [Break], prices: [Int]) -> Int {
+  breaks.sum(pause => prices[pause.offset..pause.offset + pause.length].sum())
+}
+
+test "lunch slides into the lull, but not out of its window" {
+  lunch = BreakRule { length: 2, earliest: 2, latest: 6 }
+  template = Template.of(ShiftRule { length: 10, breaks: [lunch] }) else panic("no layout")
+  busy = [0, 0, 9, 9, 9, 2, 3, 9, 0, 0]
+  expect template.cheapest_breaks(offset => busy[offset]) == [Break { offset: 5, length: 2 }]
+}
+
+test "a rule that needs more breaks than it has is no template" {
+  expect Template.of(ShiftRule { length: 5, max_stretch: 4 }) is none
+  expect Template.of(ShiftRule { length: 10, max_stretch: 4, breaks: [BreakRule { length: 1 }] })
+    is none
+}
+
+test "it makes the same layouts as trying every offset, and finds the cheapest" (seed: u64) {
+  var rng = random.new(seed)
+  for _ in 0..10 {
+    rule = model.random_rule(edit rng, 16)
+    layouts = model.layouts(rule)
+    template = Template.of(rule) else {
+      expect layouts.is_empty()
+      continue
+    }
+
+    for layout in layouts {
+      expect template.breaks_near(index => layout[index].offset) == layout
+    }
+
+    expect layouts.has(template.breaks_near(_ => rng.between(-5, 20)))
+
+    prices = List.filled_by(rule.length, _ => rng.between(-9, 9))
+    cheapest = template.cheapest_breaks(offset => prices[offset])
+    expect layouts.has(cheapest)
+    expect layouts.all(layout => total(cheapest, prices) <= total(layout, prices))
+  }
+}

@@ -1,0 +1,59 @@
+// A slow, plain version of the rules, which calls none of the package's code.
+
+import random
+import ../problem { BreakRule, ShiftRule }
+import ../shift { Break }
+
+// Lists every layout of a rule's breaks, by trying each offset for each break.
+pub fn layouts(rule: ShiftRule) -> List<List<Break>> {
+  var found: List<List<Break>> = [[]]
+  for pause in rule.breaks {
+    var longer = List<List<Break>>()
+    for layout in found {
+      for offset in pause.earliest..=min(
+        pause.latest else rule.length,
+        rule.length - pause.length,
+      ) {
+        if layout.all(earlier => earlier.offset + earlier.length < offset) {
+          longer.push(layout + [Break { offset, length: pause.length }])
+        }
+      }
+    }
+
+    found = longer
+  }
+
+  found.filter(layout => {
+    stretches = timeline(rule.length, layout)
+      .split('.')
+      .filter(run => not run.is_empty())
+      .map(run => run.size)
+    stretches.size == layout.size + 1
+      and stretches.all(size => rule.min_stretch <= size <= (rule.max_stretch else size))
+  })
+}
+
+// Draws a shift, with a # for each slot of work and a dot for each slot of a break.
+pub fn timeline(length: Int, breaks: [Break]) -> Text {
+  var marks = List.filled(length, u8('#'))
+  for pause in breaks {
+    for offset in 0..pause.length { marks[pause.offset + offset] = '.' }
+  }
+
+  marks.utf8_lossy()
+}
+
+// Its numbers are in range, but its breaks may have no layout.
+pub fn random_rule(edit rng: random.Rng, longest: Int) -> ShiftRule {
+  length = rng.between(1, longest)
+  var rule = ShiftRule { length, min_stretch: rng.between(1, min(length, 2)) }
+  if rng.chance(0.5) { rule.max_stretch = rng.between(rule.min_stretch, length + 1) }
+  for _ in 0..rng.between(0, min(length / 3, 3)) {
+    var pause = BreakRule { length: rng.between(1, 2) }
+    if rng.chance(0.3) { pause.earliest = rng.between(0, length - pause.length) }
+    if rng.chance(0.3) { pause.latest = rng.between(pause.earliest, length) }
+    rule.breaks.push(pause)
+  }
+
+  rule
+}
