@@ -2,7 +2,7 @@
 
 import random
 import ../problem { BreakRule, ShiftRule }
-import ../shift { Break }
+import ../shift { Break, Shift }
 
 // Lists every layout of a rule's breaks, by trying each offset for each break.
 pub fn layouts(rule: ShiftRule) -> List<List<Break>> {
@@ -41,6 +41,22 @@ pub fn timeline(length: Int, breaks: [Break]) -> Text {
   }
 
   marks.utf8_lossy()
+}
+
+// Lays the shifts out over two days, and folds the second day onto the first.
+pub fn coverage(shifts: [Shift], slots: Size) -> List<Int> {
+  var two_days = List.filled(2 * slots, 0)
+  for shift in shifts {
+    for offset, mark in timeline(shift.length, shift.breaks).bytes {
+      if mark == '#' { two_days[shift.start + offset] += shift.count }
+    }
+  }
+
+  List.filled_by(slots, slot => two_days[slot] + two_days[slots + slot])
+}
+
+pub fn excess(upper: [Int], lower: [Int]) -> Int {
+  List.filled_by(upper.size, slot => max(upper[slot] - lower[slot], 0)).sum()
 }
 
 // Its numbers are in range, but its breaks may have no layout.
