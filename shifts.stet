@@ -4,6 +4,7 @@ pub module
 
 import ./plan
 import ./problem
+import ./search/search
 import ./shift
 
 pub const max_number = problem.max_number
@@ -17,6 +18,20 @@ pub type Shift = shift.Shift
 pub type Break = shift.Break
 pub type Plan = plan.Plan
 pub type BadPlan = plan.BadPlan
+pub type NoPlan = search.NoPlan
+
+// Searches for the cheapest set of shifts that meets the minimum, and returns them in order of
+// their starts.
+pub fn design(problem: Problem) -> Plan fails BadProblem | NoPlan {
+  claim if succeeds { plan.acceptable(problem, result.shifts) }
+  claim if succeeds { plan.reports_truly(problem, result) }
+
+  if problem.fault() is some(fault) { fail fault }
+
+  // Nothing is proved of the search, so its answer is checked and counted again.
+  shifts = search.find_shifts(problem)
+  plan.evaluate(problem, shifts) catch e { panic("the search broke a rule: {e}") }
+}
 
 // Counts what your own shifts cover and cost, as for a roster that's in use or a plan that you've
 // edited. It fails if one of them isn't permitted, or if they leave a slot below its minimum.

@@ -6,6 +6,8 @@ import ../shift { Break }
 
 pub type Template {
   pub readonly length: Int,
+  // The slots in which the shift can start, in order. There's at least one.
+  pub readonly starts: List<Int>,
   min_stretch: Int,
   max_stretch: Int,
   windows: List<Window>,
@@ -14,8 +16,14 @@ pub type Template {
 // The offsets that one break can have, given the other breaks. Each of them is in some layout.
 data Window { length: Int, first: Int, last: Int }
 
-// Returns none if there's no way to lay out the rule's breaks.
-pub fn Template.of(rule: ShiftRule) -> Template? {
+// Returns none if the shift can start nowhere, or if there's no way to lay out its breaks.
+pub fn Template.of(rule: ShiftRule, slots: Size, wraps: Bool) -> Template? {
+  var starts = rule.starts else List.filled_by(slots, slot => slot)
+  starts.retain(start => wraps or start + rule.length <= slots)
+  starts.sort()
+  starts.dedup()
+  if starts.is_empty() { return none }
+
   (shortest, longest) = (rule.min_stretch, rule.longest_stretch())
 
   // Going forward, each break has to be one stretch after the end of the last.
@@ -39,7 +47,11 @@ pub fn Template.of(rule: ShiftRule) -> Template? {
     (next_first, next_last) = (window.first, window.last)
   }
 
-  Template { length: rule.length, min_stretch: shortest, max_stretch: longest, windows }
+  Template { length: rule.length, starts, min_stretch: shortest, max_stretch: longest, windows }
+}
+
+pub fn Template.can_start(self, slot: Int) -> Bool {
+  @starts.get(@starts.partition_point(start => start < slot)) == slot
 }
 
 // Puts each break in turn as near to `wanted(its index)` as the rule allows.

@@ -2,21 +2,30 @@ import random
 import ../problem { BreakRule }
 import ../tests/model
 
+fn in_a_day(rule: ShiftRule) -> Template? { Template.of(rule, 24, true) }
+
 fn total(breaks: [Break], prices: [Int]) -> Int {
   breaks.sum(pause => prices[pause.offset..pause.offset + pause.length].sum())
 }
 
 test "lunch slides into the lull, but not out of its window" {
   lunch = BreakRule { length: 2, earliest: 2, latest: 6 }
-  template = Template.of(ShiftRule { length: 10, breaks: [lunch] }) else panic("no layout")
+  template = in_a_day(ShiftRule { length: 10, breaks: [lunch] }) else panic("no layout")
   busy = [0, 0, 9, 9, 9, 2, 3, 9, 0, 0]
   expect template.cheapest_breaks(offset => busy[offset]) == [Break { offset: 5, length: 2 }]
 }
 
 test "a rule that needs more breaks than it has is no template" {
-  expect Template.of(ShiftRule { length: 5, max_stretch: 4 }) is none
-  expect Template.of(ShiftRule { length: 10, max_stretch: 4, breaks: [BreakRule { length: 1 }] })
+  expect in_a_day(ShiftRule { length: 5, max_stretch: 4 }) is none
+  expect in_a_day(ShiftRule { length: 10, max_stretch: 4, breaks: [BreakRule { length: 1 }] })
     is none
+}
+
+test "it starts only where the rule says, and in time to end if the period doesn't wrap" {
+  rule = ShiftRule { length: 8, starts: [17, 6, 16, 6] }
+  expect in_a_day(rule)?.starts == [6, 16, 17]
+  expect Template.of(rule, 24, false)?.starts == [6, 16]
+  expect Template.of(ShiftRule { length: 8, starts: [17] }, 24, false) is none
 }
 
 test "it makes the same layouts as trying every offset, and finds the cheapest" (seed: u64) {
@@ -24,7 +33,7 @@ test "it makes the same layouts as trying every offset, and finds the cheapest" 
   for _ in 0..10 {
     rule = model.random_rule(edit rng, 16)
     layouts = model.layouts(rule)
-    template = Template.of(rule) else {
+    template = in_a_day(rule) else {
       expect layouts.is_empty()
       continue
     }

@@ -1,7 +1,7 @@
 // A slow, plain version of the rules, which calls none of the package's code.
 
 import random
-import ../problem { BreakRule, ShiftRule }
+import ../problem { BreakRule, Costs, Problem, ShiftRule }
 import ../shift { Break, Shift }
 
 // Lists every layout of a rule's breaks, by trying each offset for each break.
@@ -31,6 +31,33 @@ pub fn layouts(rule: ShiftRule) -> List<List<Break>> {
     stretches.size == layout.size + 1
       and stretches.all(size => rule.min_stretch <= size <= (rule.max_stretch else size))
   })
+}
+
+// Lists every shift that a rule permits, each with one worker.
+pub fn candidates(problem: Problem, rule: ShiftRule) -> List<Shift> {
+  var found = List<Shift>()
+  for breaks in layouts(rule) {
+    for start in 0..problem.demand.size {
+      if rule.starts is some(starts) and not starts.has(start) { continue }
+      if not problem.wraps and start + rule.length > problem.demand.size { continue }
+      found.push(Shift { start, length: rule.length, breaks, count: 1 })
+    }
+  }
+
+  found
+}
+
+pub fn all_candidates(problem: Problem) -> List<Shift> {
+  problem.rules.flat_map(rule => candidates(problem, rule))
+}
+
+// Returns what the shifts cost, or none if they leave a slot below its minimum.
+pub fn cost(problem: Problem, shifts: [Shift]) -> i128? {
+  covered = coverage(shifts, problem.demand.size)
+  if excess(problem.minimum, covered) > 0 { return none }
+  i128(excess(problem.demand, covered)) * problem.costs.shortage
+    + i128(excess(covered, problem.demand)) * problem.costs.surplus
+    + i128(shifts.size) * problem.costs.per_shift
 }
 
 // Draws a shift, with a # for each slot of work and a dot for each slot of a break.
@@ -72,4 +99,23 @@ pub fn random_rule(edit rng: random.Rng, longest: Int) -> ShiftRule {
   }
 
   rule
+}
+
+// Its numbers are in range, but it may have no plan.
+pub fn random_problem(edit rng: random.Rng, most_slots: Int, most_workers: Int) -> Problem {
+  slots = rng.between(1, most_slots)
+  demand = List.filled_by(slots, _ => rng.between(0, most_workers))
+  var minimum = List<Int>(), rules = List<ShiftRule>()
+  if rng.chance(0.6) {
+    minimum = List.filled_by(slots, _ => rng.below(2) * rng.between(0, most_workers))
+  }
+
+  for _ in 0..rng.between(1, 2) {
+    var rule = random_rule(edit rng, slots)
+    if rng.chance(0.3) { rule.starts = List.filled_by(3, _ => rng.below(slots)) }
+    rules.push(rule)
+  }
+
+  costs = Costs { shortage: rng.below(6), surplus: rng.below(4), per_shift: rng.below(8) }
+  Problem { demand, minimum, rules, costs, wraps: rng.chance(0.7) }
 }
