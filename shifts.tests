@@ -13,6 +13,24 @@ fn expect_sound(problem: Problem, found: Plan) {
   expect model.cost(problem, found.shifts) == found.cost
 }
 
+fn expect_no_easy_saving(problem: Problem, found: Plan) {
+  permitted = model.all_candidates(problem)
+  for index, shift in found.shifts {
+    others = found.shifts[..index] + found.shifts[index + 1..]
+    var choices: List<List<Shift>> = [others]
+    for count in 1..shift.count + 6 { choices.push(others + [Shift { ..shift, count }]) }
+    for moved in permitted {
+      if moved.start == shift.start and moved.length == shift.length {
+        choices.push(model.merged(others + [Shift { ..moved, count: shift.count }]))
+      }
+    }
+
+    for choice in choices {
+      if model.cost(problem, choice) is some(cost) { expect cost >= found.cost }
+    }
+  }
+}
+
 // Why the model says that there's no plan.
 fn obstacle(problem: Problem) -> NoPlan? {
   if problem.rules.find_where(rule => model.candidates(problem, rule).is_empty()) is some(rule) {
@@ -37,6 +55,7 @@ test "it returns a sound plan whenever there is one, and otherwise says why not"
 
   expect obstacle(problem) is none
   expect_sound(problem, found)
+  expect_no_easy_saving(problem, found)
 }
 
 test "the minimum is met even when shortage is free and all else costs the most" {

@@ -16,20 +16,12 @@ pub fn cover_minimum(edit roster: Roster, templates: [Template]) -> Int? {
     // A new shift is the last resort, so that the set stays small.
     var crews = roster.crews.filter(crew => crew.works_in(slot, roster.slots()))
     if crews.is_empty() { crews = new_crews_for(slot, roster, templates) }
-    best = crews.min_by(crew => merit(edit roster, crew, deficit)) else return slot
+    best = crews.min_by(crew => roster.score_of_change(crew, deficit)) else return slot
     roster.change(best, deficit)
     roster.commit()
   }
 
   none
-}
-
-// Lower is better: the most progress toward the minimum, and then the lowest cost.
-fn merit(edit roster: Roster, crew: Crew, workers: Int) -> (Int, i128) {
-  roster.change(crew, workers)
-  effect = roster.effect() else panic("no more are added than the minimum asks for")
-  roster.undo()
-  (effect.deficit, roster.problem.costs.total(effect.shortage, effect.surplus, effect.shifts))
 }
 
 // Returns a crew that works the slot, for each template and start that has one.

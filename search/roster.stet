@@ -1,7 +1,7 @@
 // The plan that a search is working on. A search makes a few changes, looks at their effect, and
 // then commits or undoes them.
 
-import ../problem { Problem, max_number }
+import ../problem { Costs, Problem, max_number }
 import ../shift { Break, Shift }
 
 // A shift, with the index of the template that made it.
@@ -30,6 +30,16 @@ inline fn Crew.each_range(self, slots: Int, visit: fn(Int, Int)) {
 
 // What some changes add to each of a plan's totals. The deficit is its shortage of the minimum.
 pub data Effect { shortage: Int = 0, surplus: Int = 0, deficit: Int = 0, shifts: Int = 0 }
+
+// Lower is better, and an earlier field outweighs any amount of a later one.
+pub data Score { deficit: Int = 0, cost: i128 = 0, shifts: Int = 0, waste: Int = 0 }
+
+Score is Ordered
+
+pub fn Effect.score(self, costs: Costs) -> Score {
+  cost = costs.total(@shortage, @surplus, @shifts)
+  Score { deficit: @deficit, cost, shifts: @shifts, waste: @shortage + @surplus }
+}
 
 pub type Roster {
   pub readonly problem: Problem,
@@ -125,6 +135,14 @@ pub fn Roster.undo(edit self) {
   }
 
   @pending_effect = Effect {}
+}
+
+// Tries one change, and undoes it. It has to leave the count in range, with nothing else pending.
+pub fn Roster.score_of_change(edit self, crew: Crew, workers: Int) -> Score {
+  @change(crew, workers)
+  effect = @effect() else panic("the count stays in range")
+  @undo()
+  effect.score(@problem.costs)
 }
 
 // Returns the index of the first crew that starts in the slot or later.

@@ -3,6 +3,7 @@
 import ../problem { Problem }
 import ../shift { Shift }
 import ./cover { cover_minimum }
+import ./polish { polish }
 import ./roster { Roster }
 import ./template { Template }
 
@@ -33,5 +34,6 @@ pub fn find_shifts(problem: Problem) -> List<Shift> fails NoPlan {
 
   var roster = Roster.new(problem)
   if cover_minimum(edit roster, templates) is some(slot) { fail :unreachable_minimum(slot) }
+  polish(edit roster, templates)
   roster.shifts()
 }

@@ -60,6 +60,16 @@ pub fn cost(problem: Problem, shifts: [Shift]) -> i128? {
     + i128(shifts.size) * problem.costs.per_shift
 }
 
+// Joins the shifts that differ only in their counts.
+pub fn merged(shifts: [Shift]) -> List<Shift> {
+  var counts = Map<Shift, Int>()
+  for shift in shifts {
+    counts.get_or_insert(Shift { ..shift, count: 0 }, 0) += shift.count
+  }
+
+  counts.map((shift, count) => Shift { ..shift, count })
+}
+
 // Draws a shift, with a # for each slot of work and a dot for each slot of a break.
 pub fn timeline(length: Int, breaks: [Break]) -> Text {
   var marks = List.filled(length, u8('#'))

@@ -1,0 +1,75 @@
+// Makes the small improvements that a person would spot, until there are none left.
+
+import ../problem { max_number }
+import ./roster { Crew, Roster, Score }
+import ./template { Template }
+
+// A few passes are usually enough. But two counts can take turns to move by one worker each, and
+// with counts in the millions that would go on for hours.
+const max_passes = 1_000
+
+// Never takes a slot below its minimum, and never adds a shift.
+pub fn polish(edit roster: Roster, templates: [Template]) {
+  for _ in 0..max_passes {
+    var has_improved = false, index = 0
+    while index < roster.crews.size {
+      crew = copy roster.crews[index]
+      if resize(edit roster, crew) or move_breaks(edit roster, crew, templates) {
+        has_improved = true
+      }
+
+      index += 1
+    }
+
+    if not has_improved { return }
+  }
+}
+
+// Gives the crew its best count, which may be 0.
+fn resize(edit roster: Roster, crew: Crew) -> Bool {
+  // While the crew has anyone on it, its score is convex in its count.
+  var low = 1 - crew.count, high = max_number - crew.count
+  while low < high {
+    middle = low + (high - low) / 2
+    if roster.score_of_change(crew, middle + 1) < roster.score_of_change(crew, middle) {
+      low = middle + 1
+    } else {
+      high = middle
+    }
+  }
+
+  is_better_gone = roster.score_of_change(crew, -crew.count) < roster.score_of_change(crew, low)
+  roster.change(crew, if is_better_gone { -crew.count } else { low })
+  commit_if_better(edit roster)
+}
+
+// Keeps the crew's hours and count, and looks for better breaks.
+fn move_breaks(edit roster: Roster, crew: Crew, templates: [Template]) -> Bool {
+  for index, template in templates {
+    if template.length != crew.length or not template.can_start(crew.start) { continue }
+
+    roster.change(crew, -crew.count)
+    breaks = template.cheapest_breaks(offset => {
+      roster.break_price((crew.start + offset) % roster.slots(), crew.count)
+    })
+
+    roster.change(Crew { ..crew, template: index, breaks }, crew.count)
+    if commit_if_better(edit roster) { return true }
+  }
+
+  // Another crew's breaks may be worth taking even if they aren't the cheapest, as that saves a
+  // shift.
+  for other in roster.crews.filter(each_crew => each_crew.start == crew.start) {
+    roster.change(crew, -crew.count)
+    roster.change(other, crew.count)
+    if commit_if_better(edit roster) { return true }
+  }
+
+  false
+}
+
+fn commit_if_better(edit roster: Roster) -> Bool {
+  is_better = roster.effect() is some(effect) and effect.score(roster.problem.costs) < Score {}
+  if is_better { roster.commit() } else { roster.undo() }
+  is_better
+}
