@@ -18,18 +18,20 @@ pub type Shift = shift.Shift
 pub type Break = shift.Break
 pub type Plan = plan.Plan
 pub type BadPlan = plan.BadPlan
+pub type Options = search.Options
+pub type Effort = search.Effort
 pub type NoPlan = search.NoPlan
 
 // Searches for the cheapest set of shifts that meets the minimum, and returns them in order of
 // their starts.
-pub fn design(problem: Problem) -> Plan fails BadProblem | NoPlan {
+pub fn design(problem: Problem, options: Options = Options {}) -> Plan fails BadProblem | NoPlan {
   claim if succeeds { plan.acceptable(problem, result.shifts) }
   claim if succeeds { plan.reports_truly(problem, result) }
 
   if problem.fault() is some(fault) { fail fault }
 
   // Nothing is proved of the search, so its answer is checked and counted again.
-  shifts = search.find_shifts(problem)
+  shifts = search.find_shifts(problem, options)
   plan.evaluate(problem, shifts) catch e { panic("the search broke a rule: {e}") }
 }
 

@@ -1,6 +1,7 @@
 import random
 import ./tests/model
 
+const quick = Options { effort: 1 }
 const even_costs = Costs { shortage: 1, surplus: 1, per_shift: 1 }
 
 // Checks a plan against the model, and not against the code that made or counted it.
@@ -48,7 +49,7 @@ fn obstacle(problem: Problem) -> NoPlan? {
 test "it returns a sound plan whenever there is one, and otherwise says why not" (seed: u64) {
   var rng = random.new(seed)
   problem = model.random_problem(edit rng, 14, 5)
-  found = design(problem) catch NoPlan(why) {
+  found = design(problem, quick) catch NoPlan(why) {
     expect obstacle(problem) == why
     return
   }
@@ -66,23 +67,75 @@ test "the minimum is met even when shortage is free and all else costs the most"
     costs: Costs { shortage: 0, surplus: max_number, per_shift: max_number },
   }
 
-  found = design(problem)
+  found = design(problem, quick)
   expect found.coverage[0] >= 2 and found.coverage[5] >= 3
 }
 
 test "a slot that only ever falls in a break can't have a minimum" {
   rule = ShiftRule { length: 3, breaks: [BreakRule { length: 1 }] }
   problem = Problem { demand: [1, 1, 1], minimum: [1, 1, 1], rules: [rule], costs: even_costs }
-  expect design(Problem { ..problem, wraps: false }) fails :unreachable_minimum(1)
-  expect design(problem).shifts.size == 2
+  expect design(Problem { ..problem, wraps: false }, quick) fails :unreachable_minimum(1)
+  expect design(problem, quick).shifts.size == 2
 }
 
 test "with no rules there are no shifts" {
   problem = Problem { demand: [1, 2], rules: [], costs: even_costs }
-  expect design(problem).coverage == [0, 0]
-  expect design(Problem { ..problem, minimum: [0, 1] }) fails :unreachable_minimum(1)
+  expect design(problem, quick).coverage == [0, 0]
+  expect design(Problem { ..problem, minimum: [0, 1] }, quick) fails :unreachable_minimum(1)
 }
 
 test "a problem with a fault is refused" {
   expect design(Problem { demand: [], rules: [], costs: even_costs }) fails :no_slots
+}
+
+test "a night shift runs past midnight, with its break in the lull" {
+  demand: List<Int> = [3, 0, 3, 0, 0, 0, 3, 3]
+  rule = ShiftRule { length: 5, breaks: [BreakRule { length: 1 }] }
+  found = design(Problem { demand, rules: [rule], costs: even_costs }, quick)
+  expect found.shifts
+    == [Shift { start: 6, length: 5, breaks: [Break { offset: 3, length: 1 }], count: 3 }]
+  expect found.coverage == demand and found.cost == 1
+}
+
+test "breaks are staggered if that saves more than the second shift costs" {
+  rule = ShiftRule { length: 4, breaks: [BreakRule { length: 1 }] }
+  (per_shift, coverage) = each((1, [4, 2, 2, 4]), (5, [4, 0, 4, 4]))
+  problem = Problem {
+    demand: [4, 2, 2, 4],
+    rules: [rule],
+    costs: Costs { ..even_costs, per_shift },
+    wraps: false,
+  }
+
+  expect design(problem, quick).coverage.sorted() == coverage.sorted()
+}
+
+test "the same seed gives the same plan" {
+  rule = ShiftRule { length: 5, breaks: [BreakRule { length: 1 }] }
+  problem = Problem { demand: [5, 9, 2, 7, 7, 1, 8, 3, 6], rules: [rule], costs: even_costs }
+  options = Options { effort: 1, seed: each(Int.min_value(), 7) }
+  expect design(problem, options) == design(problem, options)
+}
+
+test "the largest numbers don't overflow" {
+  most = max_number
+  problem = Problem {
+    demand: [most, 0, most - 1, 1, most, 0, 0],
+    minimum: each([], [most, most, 0, most, 1, most, most - 1]),
+    rules: [ShiftRule { length: 5, breaks: [BreakRule { length: 1 }] }],
+    costs: Costs { shortage: each(0, most), surplus: each(1, most), per_shift: each(0, most) },
+  }
+
+  expect_sound(problem, design(problem, quick))
+}
+
+test "on tiny problems it finds the cheapest plan that there is" {
+  set_time_limit(120s)
+  var rng = random.new(1), compared = 0
+  while compared < 150 {
+    problem = model.random_problem(edit rng, 6, 2)
+    if obstacle(problem) is not none or model.all_candidates(problem).size > 7 { continue }
+    expect design(problem, Options { effort: 2 }).cost == model.lowest_cost(problem, 2)
+    compared += 1
+  }
 }

@@ -47,6 +47,8 @@ pub type Roster {
   pub readonly minimum: List<Int>,
   // The committed crews, in order of their starts. No two are the same shift.
   pub readonly crews: List<Crew> = [],
+  // The totals for the committed crews.
+  pub readonly totals: Effect,
   // This includes the pending changes.
   pub readonly coverage: List<Int>,
   // The workers that each shift is to gain, or to lose if the count is negative.
@@ -56,10 +58,16 @@ pub type Roster {
 
 pub fn Roster.new(problem: Problem) -> Roster {
   minimum = List.filled_by(problem.slots(), slot => problem.minimum_at(slot))
-  Roster { problem, minimum, coverage: List.filled(problem.slots(), 0) }
+  totals = Effect { shortage: problem.demand.sum(), deficit: minimum.sum() }
+  Roster { problem, minimum, totals, coverage: List.filled(problem.slots(), 0) }
 }
 
 pub fn Roster.slots(self) -> Size { @coverage.size }
+
+// The most workers that any slot calls for.
+pub fn Roster.peak(self) -> Int { max(@problem.demand.max() else 0, @minimum.max() else 0) }
+
+pub fn Roster.score(self) -> Score { @totals.score(@problem.costs) }
 
 pub fn Roster.deficit_at(self, slot: Int) -> Int { max(@minimum[slot] - @coverage[slot], 0) }
 
@@ -77,14 +85,12 @@ pub fn Roster.shifts(self) -> List<Shift> {
 pub fn Roster.change(edit self, take crew: Crew, workers: Int) {
   var shortage = 0, deficit = 0, worked = 0
   crew.each_range(@slots(), (from, to) => {
-    for slot in from..to {
-      before = @coverage[slot]
-      after = before + workers
-      @coverage[slot] = after
-      shortage += max(@problem.demand[slot] - after, 0) - max(@problem.demand[slot] - before, 0)
-      deficit += max(@minimum[slot] - after, 0) - max(@minimum[slot] - before, 0)
+    shortage += added_shortage(@problem.demand[from..to], @coverage[from..to], workers)
+    if not @problem.minimum.is_empty() {
+      deficit += added_shortage(@minimum[from..to], @coverage[from..to], workers)
     }
 
+    for edit present in @coverage[from..to] { present += workers }
     worked += to - from
   })
 
@@ -98,6 +104,16 @@ pub fn Roster.change(edit self, take crew: Crew, workers: Int) {
   } else {
     @pending.push(Crew { ..crew, count: workers })
   }
+}
+
+fn added_shortage(wanted: [Int], coverage: [Int], workers: Int) -> Int {
+  var total = 0
+  for slot, present in coverage {
+    missing = wanted[slot] - present
+    total += max(missing - workers, 0) - max(missing, 0)
+  }
+
+  total
 }
 
 // Returns what the pending changes would do, or none if they'd put a count out of range.
@@ -124,6 +140,10 @@ pub fn Roster.commit(edit self) {
     }
   }
 
+  @totals.shortage += @pending_effect.shortage
+  @totals.surplus += @pending_effect.surplus
+  @totals.deficit += @pending_effect.deficit
+  @totals.shifts = @crews.size
   @pending_effect = Effect {}
 }
 

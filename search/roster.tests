@@ -36,6 +36,8 @@ test "a commit has the effect that was predicted, and an undo has none" (seed: u
     }
 
     after = totals(roster)
+    kept = roster.totals
+    expect after == [kept.shortage, kept.surplus, kept.deficit, kept.shifts]
     expect List.filled_by(4, i => after[i] - before[i])
       == [predicted.shortage, predicted.surplus, predicted.deficit, predicted.shifts]
     expect roster.crews.all(crew => crew.count > 0)

@@ -1,11 +1,26 @@
 // The search from start to finish.
 
-import ../problem { Problem }
+import random
+import ../problem { Problem, max_number }
 import ../shift { Shift }
+import ./anneal { anneal }
 import ./cover { cover_minimum }
 import ./polish { polish }
 import ./roster { Roster }
 import ./template { Template }
+
+pub type Effort = Int where 1 <= it <= max_number
+
+// The same problem and options always give the same plan.
+pub data Options {
+  // The search takes time in proportion to this.
+  effort: Effort = 100,
+  // Another seed gives another search, which may do better or worse.
+  seed: Int = 0,
+}
+
+// Each round anneals the best plan so far again, from a lower temperature than the last.
+const round_heats = [1.0, 0.5, 0.25]
 
 // Why a problem whose numbers make sense has no plan.
 pub type NoPlan =
@@ -25,15 +40,34 @@ NoPlan is Shown {
 }
 
 // The problem must have no fault().
-pub fn find_shifts(problem: Problem) -> List<Shift> fails NoPlan {
+pub fn find_shifts(problem: Problem, options: Options) -> List<Shift> fails NoPlan {
   var templates = List<Template>()
   for index, rule in problem.rules {
     template = Template.of(rule, problem.slots(), problem.wraps) else fail :unusable_rule(index)
     templates.push(template)
   }
 
-  var roster = Roster.new(problem)
-  if cover_minimum(edit roster, templates) is some(slot) { fail :unreachable_minimum(slot) }
-  polish(edit roster, templates)
-  roster.shifts()
+  var best = Roster.new(problem)
+  if cover_minimum(edit best, templates) is some(slot) { fail :unreachable_minimum(slot) }
+  if templates.is_empty() { return [] }
+
+  var rng = random.new(options.seed)
+  for heat in round_heats {
+    var last = copy best
+    best = anneal(edit last, templates, stages_for(problem, options), heat, edit rng)
+    polish(edit best, templates)
+
+    // The last roster is usually the better one, once it has been brought up to the minimum.
+    if cover_minimum(edit last, templates) is some(slot) { panic("slot {slot} was reached before") }
+    polish(edit last, templates)
+    if last.score() < best.score() { best = last }
+  }
+
+  best.shifts()
+}
+
+// A period that takes more shifts to span gets more moves. There has to be at least one rule.
+fn stages_for(problem: Problem, options: Options) -> Int {
+  mean_length = problem.rules.sum(rule => rule.length) / problem.rules.size
+  10 * options.effort * problem.slots().ceil_div(mean_length)
 }

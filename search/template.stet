@@ -54,6 +54,21 @@ pub fn Template.can_start(self, slot: Int) -> Bool {
   @starts.get(@starts.partition_point(start => start < slot)) == slot
 }
 
+// Returns the permitted start that's nearest to a slot, which may lie outside the period.
+pub fn Template.start_near(self, slot: Int, slots: Int) -> Int {
+  wanted = slot.floor_mod(slots)
+  if @starts.size == slots { return wanted }
+
+  next = @starts.partition_point(start => start < wanted)
+  after = @starts[next % @starts.size]
+  before = @starts[(next - 1).floor_mod(@starts.size)]
+  if (after - wanted).floor_mod(slots) <= (wanted - before).floor_mod(slots) {
+    after
+  } else {
+    before
+  }
+}
+
 // Puts each break in turn as near to `wanted(its index)` as the rule allows.
 pub fn Template.breaks_near(self, wanted: fn(Int) -> Int) -> List<Break> {
   var breaks = List<Break>(), resumed = 0

@@ -28,6 +28,12 @@ test "it starts only where the rule says, and in time to end if the period doesn
   expect Template.of(ShiftRule { length: 8, starts: [17] }, 24, false) is none
 }
 
+test "the nearest start may be across midnight" {
+  template = in_a_day(ShiftRule { length: 8, starts: [1, 9, 14] }) else panic("no layout")
+  expect [-3, 4, 6, 9, 19, 21, 32].map(slot => template.start_near(slot, 24))
+    == [1, 1, 9, 9, 14, 1, 9]
+}
+
 test "it makes the same layouts as trying every offset, and finds the cheapest" (seed: u64) {
   var rng = random.new(seed)
   for _ in 0..10 {

@@ -60,6 +60,19 @@ pub fn cost(problem: Problem, shifts: [Shift]) -> i128? {
     + i128(shifts.size) * problem.costs.per_shift
 }
 
+// Tries every count of every candidate. Nothing is gained by a count above the highest demand or
+// minimum, so pass that as `most_workers`.
+pub fn lowest_cost(problem: Problem, most_workers: Int) -> i128? {
+  var plans: List<List<Shift>> = [[]]
+  for shift in merged(all_candidates(problem)) {
+    plans = plans.flat_map(shifts => {
+      [shifts] + List.filled_by(most_workers, i => shifts + [Shift { ..shift, count: i + 1 }])
+    })
+  }
+
+  plans.filter_map(shifts => cost(problem, shifts)).min()
+}
+
 // Joins the shifts that differ only in their counts.
 pub fn merged(shifts: [Shift]) -> List<Shift> {
   var counts = Map<Shift, Int>()

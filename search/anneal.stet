@@ -1,0 +1,83 @@
+// Simulated annealing. It keeps every move that saves cost, and some that don't, fewer as it cools.
+// The constants were chosen on days and weeks of quarter hours, with peaks of 8 to 2,000 workers.
+
+import random
+import ./moves { Mover }
+import ./roster { Effect, Roster }
+import ./template { Template }
+
+// A stage is this many moves, all at one temperature.
+const stage_moves = 100
+
+// Prices that steer the search. Surplus and shifts cost a little even if the caller made them free,
+// or else the roster would fill up with them.
+data Weights { shortage: F64, surplus: F64, per_shift: F64, deficit: F64 }
+
+fn Weights.of(roster: Roster) -> Weights {
+  costs = roster.problem.costs
+  least = [costs.shortage, costs.surplus, costs.per_shift].filter(cost => cost > 0).min() else 1
+  surplus = max(F64(costs.surplus), F64(least) / 100.0)
+  per_shift = max(F64(costs.per_shift), F64(least) / 10.0)
+  Weights { shortage: F64(costs.shortage), surplus, per_shift, deficit: surplus + per_shift }
+}
+
+fn Weights.energy(self, effect: Effect) -> F64 {
+  waste = @shortage * F64(effect.shortage) + @surplus * F64(effect.surplus)
+  waste + @per_shift * F64(effect.shifts) + @deficit * F64(effect.deficit)
+}
+
+// The lower price of one worker's waste in one slot.
+fn Weights.least_waste(self) -> F64 {
+  if @shortage > 0.0 { min(@shortage, @surplus) } else { @surplus }
+}
+
+// Shifts come and go only near the top of the range, so most of the time is spent there. The quick
+// drop at the end settles their counts.
+fn temperature_at(progress: F64, hottest: F64, coldest: F64) -> F64 {
+  slow_part = 0.85
+  warm = max(hottest / 10.0, coldest)
+  if progress < slow_part { return hottest + (warm - hottest) * progress / slow_part }
+  warm * (coldest / warm).pow((progress - slow_part) / (1.0 - slow_part))
+}
+
+// Cools the roster from a temperature that `heat` scales, and returns the best that it was at the
+// end of any stage. The roster itself is left as it ended, which may be below the minimum: good
+// plans are often on the far side of such ones.
+pub fn anneal(
+  edit roster: Roster,
+  templates: [Template],
+  stages: Int,
+  heat: F64,
+  edit rng: random.Rng,
+) -> Roster {
+  var weights = Weights.of(roster), best = copy roster
+  var mover = Mover.new(templates, roster.peak(), rng.next())
+  hottest = heat * max(weights.per_shift, weights.least_waste() * F64(roster.peak()) / 10.0)
+  coldest = 0.2 * min(weights.per_shift, weights.least_waste())
+
+  for stage in 0..stages {
+    temperature = temperature_at(F64(stage + 1) / F64(stages), hottest, coldest)
+    for _ in 0..stage_moves {
+      mover.propose(edit roster)
+      if roster.effect() is some(effect)
+          and accepts(weights.energy(effect) / temperature, edit rng) {
+        roster.commit()
+      } else {
+        roster.undo()
+      }
+    }
+
+    if roster.score() < best.score() { best = copy roster }
+
+    // This seeks the price at which the minimum is met about half the time, and keeps it finite.
+    factor = if roster.totals.deficit > 0 { 1.02 } else { 1.0 / 1.02 }
+    weights.deficit = (weights.deficit * factor).clamp(coldest, 1e30)
+  }
+
+  best
+}
+
+// `rise` is in units of the temperature. Above 20, the chance is too small to be worth working out.
+fn accepts(rise: F64, edit rng: random.Rng) -> Bool {
+  rise <= 0.0 or (rise < 20.0 and rng.float() < (-rise).exp())
+}

@@ -1,0 +1,152 @@
+// The random changes that annealing chooses among. Each leaves its changes pending on the roster,
+// and every shift that it adds comes from a template, so none can break a rule.
+
+import random
+import ./roster { Crew, Roster }
+import ./template { Template }
+
+pub type Mover { templates: [Template], rng: random.Rng, peak: Int }
+
+// There has to be at least one template.
+pub fn Mover.new(templates: [Template], peak: Int, seed: u64) -> Mover {
+  Mover { templates, rng: random.new(seed), peak: max(peak, 1) }
+}
+
+pub fn Mover.propose(edit self, edit roster: Roster) {
+  if roster.crews.is_empty() { return @add_crew(edit roster) }
+
+  index = @rng.below(roster.crews.size)
+  crew = copy roster.crews[index]
+  match @rng.below(100) {
+    0..=4 => @add_crew(edit roster)
+    5..=14 => roster.change(crew, @amount(crew.count) * @sign())
+    15..=34 => @rebalance(edit roster, index)
+    35..=49 => @slide_break(edit roster, crew)
+    50..=69 => @move_hours(edit roster, crew)
+    70..=74 => @split(edit roster, crew)
+    75..=84 => @join(edit roster, crew, copy roster.crews[@neighbor(roster, index)])
+    else => @move_two(edit roster, crew, copy roster.crews[@neighbor(roster, index)])
+  }
+}
+
+// Opens a shift anywhere.
+fn Mover.add_crew(edit self, edit roster: Roster) {
+  @place(edit roster, @any_template(), @rng.below(roster.slots()), @up_to(@peak))
+}
+
+// Moves workers between shifts that exist. Up to four take part, since a long shift and a short one
+// can often stand in for another pair.
+fn Mover.rebalance(edit self, edit roster: Roster, index: Int) {
+  workers = @amount(roster.crews[index].count)
+  direction = if @rng.chance(0.8) { -1 } else { 1 }
+  roster.change(roster.crews[index], direction * workers)
+  roster.change(roster.crews[@neighbor(roster, index)], -direction * workers)
+  for _ in 0..@rng.below(3) {
+    roster.change(roster.crews[@neighbor(roster, index)], @sign() * workers)
+  }
+}
+
+fn Mover.slide_break(edit self, edit roster: Roster, crew: Crew) {
+  if crew.breaks.is_empty() { return @move_hours(edit roster, crew) }
+
+  workers = @amount(crew.count)
+  (moved, distance) = (@rng.below(crew.breaks.size), @distance(crew.length))
+  breaks = @templates[crew.template].breaks_near(index => {
+    crew.breaks[index].offset + if index == moved { distance } else { 0 }
+  })
+
+  roster.change(crew, -workers)
+  roster.change(Crew { ..crew, breaks }, workers)
+}
+
+fn Mover.move_hours(edit self, edit roster: Roster, crew: Crew) {
+  workers = @amount(crew.count)
+  roster.change(crew, -workers)
+  @place_like(edit roster, crew, if @rng.chance(0.3) { @up_to(2 * workers) } else { workers })
+}
+
+// Adds workers to a shift with nearly the crew's hours, or with another length and one end the
+// same.
+fn Mover.place_like(edit self, edit roster: Roster, crew: Crew, workers: Int) {
+  template = if @rng.chance(0.5) { crew.template } else { @any_template() }
+  start = match @rng.below(3) {
+    0 => crew.start
+    1 => crew.start + crew.length - @templates[template].length
+    else => crew.start + @distance(crew.length)
+  }
+
+  @place(edit roster, template, start, workers)
+}
+
+// Replaces a shift with two: one that has its start, and one that has its end.
+fn Mover.split(edit self, edit roster: Roster, crew: Crew) {
+  workers = @amount(crew.count)
+  roster.change(crew, -workers)
+  @place(edit roster, @any_template(), crew.start, workers)
+  @place_ending(edit roster, @any_template(), crew.start + crew.length, workers)
+}
+
+// Replaces two shifts with one.
+fn Mover.join(edit self, edit roster: Roster, first: Crew, second: Crew) {
+  if @rng.chance(0.5) {
+    roster.change(first, -first.count)
+    roster.change(second, -second.count)
+    @place_like(edit roster, first, first.count + second.count)
+  } else {
+    workers = @amount(min(first.count, second.count))
+    roster.change(first, -workers)
+    roster.change(second, -workers)
+    @place_like(edit roster, first, workers)
+  }
+}
+
+// Changes two shifts at once, for when either change alone would leave a gap.
+fn Mover.move_two(edit self, edit roster: Roster, first: Crew, second: Crew) {
+  workers = @amount(min(first.count, second.count))
+  roster.change(first, -workers)
+  roster.change(second, -workers)
+  @place_like(edit roster, first, workers)
+  @place_like(edit roster, second, workers)
+}
+
+fn Mover.place_ending(edit self, edit roster: Roster, template: Int, end: Int, workers: Int) {
+  @place(edit roster, template, end - @templates[template].length, workers)
+}
+
+// Adds workers to a shift that starts near a slot, and has its breaks in the lulls.
+fn Mover.place(edit self, edit roster: Roster, template: Int, near: Int, workers: Int) {
+  slots = roster.slots()
+  start = @templates[template].start_near(near, slots)
+  breaks = @templates[template].cheapest_breaks(offset => {
+    slot = start + offset
+    roster.break_price(if slot < slots { slot } else { slot - slots }, workers)
+  })
+
+  roster.change(
+    Crew { template, start, length: @templates[template].length, breaks, count: 0 },
+    workers,
+  )
+}
+
+// Returns the index of a crew that starts soon before or after this one, if there are others.
+fn Mover.neighbor(edit self, roster: Roster, index: Int) -> Int {
+  (index + @sign() * @up_to(max(roster.crews.size - 1, 1))).floor_mod(roster.crews.size)
+}
+
+fn Mover.any_template(edit self) -> Int { @rng.below(@templates.size) }
+
+// How many of a crew take part in a move.
+fn Mover.amount(edit self, count: Int) -> Int {
+  if @rng.chance(0.5) { count } else { @up_to(count) }
+}
+
+fn Mover.distance(edit self, length: Int) -> Int { @sign() * @up_to(length.ceil_div(3)) }
+
+fn Mover.sign(edit self) -> Int { 2 * @rng.below(2) - 1 }
+
+// Returns a number from 1 to most. Each order of magnitude is about as likely as any other, so
+// moves of every size are tried, whether the demand is in ones or in thousands.
+fn Mover.up_to(edit self, most: Int) -> Int {
+  bits = 64 - Int(u64(most - 1).leading_zeros())
+  @rng.between(1, min(1 << @rng.between(0, bits), most))
+}
