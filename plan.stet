@@ -17,13 +17,18 @@ pub type Plan {
 Plan is Equal
 
 // Why some shifts aren't a plan. A `shift` is an index into the list that was given.
-pub type BadPlan = not_permitted(shift: Int) | bad_count(shift: Int) | below_minimum(slot: Int)
+pub type BadPlan =
+  | not_permitted(shift: Int)
+  | bad_count(shift: Int)
+  | too_many_shifts
+  | below_minimum(slot: Int)
 
 BadPlan is Shown {
   fn text(self) -> Text {
     match self {
       :not_permitted(shift) => "shift {shift} isn't one that the rules permit"
       :bad_count(shift) => "shift {shift}'s count must be from 1 to {max_number.with_commas()}"
+      :too_many_shifts => "there are more shifts than max_shifts"
       :below_minimum(slot) => "slot {slot} is below its minimum"
     }
   }
@@ -34,6 +39,7 @@ pub fn evaluate(problem: Problem, shifts: [Shift]) -> Plan fails BadProblem | Ba
   claim if succeeds { result.shifts == shifts and reports_truly(problem, result) }
 
   if problem.fault() is some(fault) { fail fault }
+  if not problem.has_room_for(shifts.size) { fail BadPlan.too_many_shifts }
   for index, shift in shifts {
     invariant every earlier in shifts[..index] { staffed(earlier) and permitted(earlier, problem) }
 
@@ -107,9 +113,11 @@ fn total_excess(upper: [Int], lower: [Int]) -> Int {
 
 // The claims are written in these terms, which share no code with the functions above.
 
-// Every shift is permitted and has someone on it, and no slot is below its minimum.
+// Every shift is permitted and has someone on it, there aren't too many, and no slot is below its
+// minimum.
 pub spec fn acceptable(problem: Problem, shifts: [Shift]) -> Bool {
   (every shift in shifts { staffed(shift) and permitted(shift, problem) })
+    and (if problem.max_shifts is some(most) { shifts.size <= most } else { true })
     and every slot, least in problem.minimum { heads(shifts, slot, problem.demand.size) >= least }
 }
 

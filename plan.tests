@@ -50,6 +50,12 @@ test "the shift that's at fault is named" {
   expect evaluate(six_slots([1]), [good]) fails :minimum_size
 }
 
+test "a plan can have max_shifts shifts, but no more" {
+  problem = Problem { ..six_slots(), max_shifts: 1 }
+  expect evaluate(problem, [with_break(0, 5)]).shifts.size == 1
+  expect evaluate(problem, [with_break(0, 1), with_break(1, 1)]) fails :too_many_shifts
+}
+
 test "a cost can be too large for an Int" {
   costs = Costs { shortage: max_number, surplus: 0, per_shift: 0 }
   problem = Problem { ..six_slots(), demand: List.filled(96, max_number), costs }

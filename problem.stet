@@ -14,6 +14,8 @@ pub data Problem {
   costs: Costs,
   // Whether the period repeats, so that a shift can run past the last slot and into the first.
   wraps: Bool = true,
+  // The most shifts that a plan may have, however many work each.
+  max_shifts: Int? = none,
 }
 
 // Prices, in any one unit.
@@ -50,6 +52,7 @@ pub type BadProblem =
   | demand_out_of_range(slot: Int)
   | minimum_out_of_range(slot: Int)
   | cost_out_of_range
+  | negative_max_shifts
   | bad_length(rule: Int)
   | bad_stretch(rule: Int)
   | bad_break(rule: Int)
@@ -64,6 +67,7 @@ BadProblem is Shown {
       :demand_out_of_range(slot) => "the demand in slot {slot} {in_range}"
       :minimum_out_of_range(slot) => "the minimum in slot {slot} {in_range}"
       :cost_out_of_range => "each cost {in_range}"
+      :negative_max_shifts => "max_shifts can't be negative"
       :bad_length(rule) => "rule {rule}'s length must be from 1 to the number of slots"
       :bad_stretch(rule) => "rule {rule} needs 1 <= min_stretch <= its length and max_stretch"
       :bad_break(rule) => "rule {rule} has a break whose length or window doesn't fit its shift"
@@ -78,6 +82,8 @@ pub fn Problem.minimum_at(self, slot: Int) -> Int {
   if @minimum.is_empty() { 0 } else { @minimum[slot] }
 }
 
+internal fn Problem.has_room_for(self, shifts: Int) -> Bool { shifts <= (@max_shifts else shifts) }
+
 // Returns the first thing that's wrong with the problem's numbers.
 internal fn Problem.fault(self) -> BadProblem? {
   if @demand.is_empty() { return :no_slots }
@@ -91,6 +97,7 @@ internal fn Problem.fault(self) -> BadProblem? {
     return :cost_out_of_range
   }
 
+  if @max_shifts is some(most) and most < 0 { return :negative_max_shifts }
   for index, rule in @rules {
     if not (1 <= rule.length <= @slots()) { return :bad_length(index) }
     if not (1 <= rule.min_stretch <= rule.longest_stretch()) { return :bad_stretch(index) }

@@ -37,6 +37,11 @@ test "numbers that are out of range are refused" {
   expect Problem { ..sound(), costs }.fault() == :cost_out_of_range
 }
 
+test "max_shifts can be 0, but no less" {
+  expect Problem { ..sound(), max_shifts: 0 }.fault() is none
+  expect Problem { ..sound(), max_shifts: -1 }.fault() == :negative_max_shifts
+}
+
 test "a rule that makes no sense is named" {
   expect fault_with(ShiftRule { length: each(0, 5) }) == :bad_length(1)
   expect fault_with(ShiftRule { length: 3, min_stretch: each(0, 4) }) == :bad_stretch(1)

@@ -136,6 +136,35 @@ test "on tiny problems it finds the cheapest plan that there is" {
     problem = model.random_problem(edit rng, 6, 2)
     if obstacle(problem) is not none or model.all_candidates(problem).size > 7 { continue }
     expect design(problem, Options { effort: 2 }).cost == model.lowest_cost(problem, 2)
+
+    limited = Problem { ..problem, max_shifts: rng.below(3) }
+    if model.lowest_cost(limited, 2) is some(lowest) {
+      expect design(limited, Options { effort: 2 }).cost == lowest
+    } else {
+      expect design(limited, quick) fails :too_few_shifts
+    }
+
     compared += 1
   }
+}
+
+test "it finds two shifts that span the day, and refuses to do it with one" {
+  // Taking the longest shift first, as a greedy cover does, would need a third.
+  problem = Problem {
+    demand: List.filled(12, 3),
+    minimum: List.filled(12, 2),
+    rules: [
+      ShiftRule { length: 6 },
+      ShiftRule {
+        length: 8,
+        starts: [11],
+        breaks: [BreakRule { length: 1, earliest: 3, latest: 3 }],
+      },
+    ],
+    costs: even_costs,
+    max_shifts: 2,
+  }
+
+  expect design(problem, quick).coverage == problem.demand
+  expect design(Problem { ..problem, max_shifts: 1 }, quick) fails :too_few_shifts
 }

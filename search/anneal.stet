@@ -31,6 +31,18 @@ fn Weights.least_waste(self) -> F64 {
   if @shortage > 0.0 { min(@shortage, @surplus) } else { @surplus }
 }
 
+// About how far the energy has to rise for one shift to give way to another.
+fn Weights.shift_worth(self, roster: Roster) -> F64 {
+  worth = max(@per_shift, @least_waste() * F64(roster.peak()) / 10.0)
+
+  // Under a limit, each shift is worth its share of the waste that more shifts could remove.
+  if roster.problem.max_shifts is some(most) and most > 0 {
+    return max(worth, @energy(Effect { ..roster.totals, shifts: 0 }) / F64(most))
+  }
+
+  worth
+}
+
 // Shifts come and go only near the top of the range, so most of the time is spent there. The quick
 // drop at the end settles their counts.
 fn temperature_at(progress: F64, hottest: F64, coldest: F64) -> F64 {
@@ -52,7 +64,7 @@ pub fn anneal(
 ) -> Roster {
   var weights = Weights.of(roster), best = copy roster
   var mover = Mover.new(templates, roster.peak(), rng.next())
-  hottest = heat * max(weights.per_shift, weights.least_waste() * F64(roster.peak()) / 10.0)
+  hottest = heat * weights.shift_worth(roster)
   coldest = 0.2 * min(weights.per_shift, weights.least_waste())
 
   for stage in 0..stages {
@@ -60,6 +72,7 @@ pub fn anneal(
     for _ in 0..stage_moves {
       mover.propose(edit roster)
       if roster.effect() is some(effect)
+          and roster.problem.has_room_for(roster.crews.size + effect.shifts)
           and accepts(weights.energy(effect) / temperature, edit rng) {
         roster.commit()
       } else {

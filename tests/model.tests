@@ -51,8 +51,10 @@ pub fn all_candidates(problem: Problem) -> List<Shift> {
   problem.rules.flat_map(rule => candidates(problem, rule))
 }
 
-// Returns what the shifts cost, or none if they leave a slot below its minimum.
+// Returns what the shifts cost, or none if there are too many or they leave a slot below its
+// minimum.
 pub fn cost(problem: Problem, shifts: [Shift]) -> i128? {
+  if problem.max_shifts is some(most) and shifts.size > most { return none }
   covered = coverage(shifts, problem.demand.size)
   if excess(problem.minimum, covered) > 0 { return none }
   i128(excess(problem.demand, covered)) * problem.costs.shortage
