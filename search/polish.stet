@@ -27,19 +27,28 @@ pub fn polish(edit roster: Roster, templates: [Template]) {
 
 // Gives the crew its best count, which may be 0.
 fn resize(edit roster: Roster, crew: Crew) -> Bool {
-  // While the crew has anyone on it, its score is convex in its count.
-  var low = 1 - crew.count, high = max_number - crew.count
+  (direction, room) = if roster.score_of_change(crew, -1) < Score {} {
+    (-1, crew.count - 1)
+  } else {
+    (1, max_number - crew.count)
+  }
+
+  // While the crew has anyone on it, its score is convex in its count. The best count is usually
+  // very near, so the search starts small and doubles.
+  var low = 0, high = room
   while low < high {
-    middle = low + (high - low) / 2
-    if roster.score_of_change(crew, middle + 1) < roster.score_of_change(crew, middle) {
-      low = middle + 1
+    distance = min(2 * low, low + (high - low) / 2)
+    here = roster.score_of_change(crew, direction * distance)
+    if roster.score_of_change(crew, direction * (distance + 1)) < here {
+      low = distance + 1
     } else {
-      high = middle
+      high = distance
     }
   }
 
-  is_better_gone = roster.score_of_change(crew, -crew.count) < roster.score_of_change(crew, low)
-  roster.change(crew, if is_better_gone { -crew.count } else { low })
+  best = direction * low
+  is_better_gone = roster.score_of_change(crew, -crew.count) < roster.score_of_change(crew, best)
+  roster.change(crew, if is_better_gone { -crew.count } else { best })
   commit_if_better(edit roster)
 }
 

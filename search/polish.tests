@@ -1,0 +1,18 @@
+import ../problem { Costs, Problem, ShiftRule }
+
+test "a count goes straight to its best value, from far below or far above" {
+  problem = Problem {
+    demand: [5_000_000, 7_000_000, 9_000_000],
+    minimum: each([], [8_000_000, 0, 0]),
+    rules: [ShiftRule { length: 3 }],
+    costs: Costs { shortage: 1, surplus: 1, per_shift: 1 },
+  }
+
+  crew = Crew { template: 0, start: 0, length: 3, breaks: [], count: each(1, max_number) }
+  var roster = Roster.new(problem)
+  roster.change(crew, crew.count)
+  roster.commit()
+
+  expect resize(edit roster, crew)
+  expect roster.crews[0].count == max(7_000_000, problem.minimum_at(0))
+}
