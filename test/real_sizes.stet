@@ -1,0 +1,104 @@
+// Runs the package at the sizes that people use, and fails if a plan is poor.
+
+import random
+import shifts { Break, BreakRule, Costs, Options, Plan, Problem, Shift, ShiftRule }
+
+data PoorPlan { name: Text }
+
+const costs = Costs { shortage: 3, surplus: 1, per_shift: 20 }
+
+// Shifts of 4, 6, 8 and 9 hours. `quarter` is the number of slots in a quarter of an hour.
+fn rules(quarter: Int) -> List<ShiftRule> {
+  rest = BreakRule { length: quarter }
+  lunch = BreakRule { length: 2 * quarter, earliest: 12 * quarter, latest: 22 * quarter }
+  kinds: List<(Int, List<BreakRule>)> = [
+    (16, [rest]),
+    (24, [lunch]),
+    (32, [rest, lunch, rest]),
+    (36, [rest, lunch, rest]),
+  ]
+  kinds.map(((quarters, breaks)) => ShiftRule {
+    length: quarters * quarter,
+    breaks,
+    min_stretch: 4 * quarter,
+    max_stretch: 14 * quarter,
+  })
+}
+
+// Three peaks a day, on days that get quieter through the week.
+fn busy_days(days: Int, quarter: Int, peak: F64) -> Problem {
+  per_day = 96 * quarter
+  demand = List.filled_by(days * per_day, slot => {
+    hour = 24.0 * F64(slot % per_day) / F64(per_day)
+    level = 0.12 + 0.85 * bump(hour, 10.5) + 0.7 * bump(hour, 15.5) + 0.4 * bump(hour, 20.5)
+    (peak * level * (1.0 - 0.07 * F64(slot / per_day % 7))).round().to_int()
+      else panic("it's finite")
+  })
+
+  Problem { demand, minimum: demand.map(wanted => wanted * 4 / 5), rules: rules(quarter), costs }
+}
+
+fn bump(hour: F64, at: F64) -> F64 { (-(hour - at).powi(2) / 6.0).exp() }
+
+// A demand that six random shifts meet exactly, so that the cost of a good plan is known.
+fn planted(seed: Int) -> (Problem, Plan) {
+  var rng = random.new(seed), hidden = List<Shift>()
+  empty = Problem { demand: List.filled(96, 0), rules: rules(1), costs }
+  while hidden.size < 6 {
+    rule = empty.rules[rng.below(empty.rules.size)]
+    breaks =
+      rule.breaks.map(pause => Break { offset: rng.below(rule.length), length: pause.length })
+    shift = Shift { start: rng.below(96), length: rule.length, breaks, count: rng.between(3, 15) }
+    if is_permitted(empty, shift) { hidden.push(shift) }
+  }
+
+  problem = Problem { ..empty, demand: shifts.evaluate(empty, hidden).coverage }
+  (problem, shifts.evaluate(problem, hidden))
+}
+
+fn is_permitted(problem: Problem, shift: Shift) -> Bool {
+  _ = shifts.evaluate(problem, [shift]) catch shifts.BadPlan.not_permitted(_) { return false }
+  true
+}
+
+fn design_timed(name: Str, problem: Problem, effort: Int) -> Plan {
+  began = Clock.monotonic()
+  plan = shifts.design(problem, Options { effort })
+  took = Clock.monotonic() - began
+  waste = waste_percent(problem, plan).to_fixed(1)
+  Console.print("{name}: {plan.shifts.size} shifts, {waste}% waste, {took.ms()} ms")
+  plan
+}
+
+fn waste_percent(problem: Problem, plan: Plan) -> F64 {
+  100.0 * F64(plan.shortage + plan.surplus) / F64(problem.demand.sum())
+}
+
+fn expect_close_fit(name: Str, problem: Problem, effort: Int, most_shifts: Int, most_waste: F64) {
+  plan = design_timed(name, problem, effort)
+  if plan.shifts.size > most_shifts or waste_percent(problem, plan) > most_waste {
+    fail PoorPlan { name }
+  }
+}
+
+fn main() {
+  for seed in 0..4 {
+    (problem, hidden) = planted(seed)
+    name = "planted {seed}"
+    if design_timed(name, problem, 100).cost > hidden.cost { fail PoorPlan { name } }
+  }
+
+  day = busy_days(1, 1, 40.0)
+  expect_close_fit("a day of quarter hours", day, 100, 12, 7.0)
+  expect_close_fit("at most 8 shifts", Problem { ..day, max_shifts: 8 }, 100, 8, 12.0)
+  expect_close_fit(
+    "a day of minutes",
+    Problem { ..busy_days(1, 15, 40.0), costs: Costs { ..costs, per_shift: 300 } },
+    20,
+    15,
+    10.0,
+  )
+  expect_close_fit("the largest demand", busy_days(1, 1, 9e8), 20, 500, 1.0)
+  expect_close_fit("a week", busy_days(7, 1, 40.0), 20, 7 * 13, 9.0)
+  expect_close_fit("13 weeks", busy_days(91, 1, 40.0), 2, 91 * 16, 12.0)
+}
