@@ -62,10 +62,11 @@ fn count_coverage(shifts: [Shift], slots: Size) -> List<Int> {
   require shifts.all(shift => 0 <= shift.start < slots and 0 <= shift.length <= slots)
   claim result.size == slots
   claim every slot in 0..slots { result[slot] == heads(shifts, slot, slots) }
+  claim result.sum() == total_work(shifts)
 
   var coverage = List.filled(slots, 0)
   for index, shift in shifts {
-    invariant coverage.size == slots
+    invariant coverage.size == slots and coverage.sum() == total_work(shifts[..index])
     invariant every slot in 0..slots { coverage[slot] == heads(shifts[..index], slot, slots) }
 
     add_coverage(edit coverage, shift)
@@ -80,7 +81,10 @@ fn add_coverage(edit coverage: [Int], shift: Shift) {
     coverage[slot] == (old coverage)[slot] + heads_from(shift, slot, coverage.size)
   }
 
+  claim coverage.sum() == (old coverage).sum() + work_before(shift, shift.length)
+
   for offset in 0..shift.length {
+    invariant coverage.sum() == (old coverage).sum() + work_before(shift, offset)
     invariant every slot in 0..coverage.size {
       coverage[slot]
         == (old coverage)[slot]
@@ -128,6 +132,7 @@ pub spec fn reports_truly(problem: Problem, plan: Plan) -> Bool {
   slots = problem.demand.size
   plan.coverage.size == slots
     and (every slot in 0..slots { plan.coverage[slot] == heads(plan.shifts, slot, slots) })
+    and plan.coverage.sum() == total_work(plan.shifts)
     and plan.shortage == excess(problem.demand, plan.coverage, slots)
     and plan.surplus == excess(plan.coverage, problem.demand, slots)
     and plan.cost
@@ -148,6 +153,14 @@ spec fn heads_from(shift: Shift, slot: Int, slots: Int) -> Int {
 // How long ago the shift last started, which was yesterday if the slot is before its start.
 spec fn slots_into(shift: Shift, slot: Int, slots: Int) -> Int {
   if slot >= shift.start { slot - shift.start } else { slots - shift.start + slot }
+}
+
+// This knows nothing of starts or of midnight. So if the coverage adds up to it, no work was lost
+// or counted twice there, even if `slots_into` has the same mistake as the code.
+spec fn total_work(shifts: [Shift]) -> Int { shifts.sum(shift => work_before(shift, shift.length)) }
+
+spec fn work_before(shift: Shift, end: Int) -> Int {
+  range_list(0, end).sum(offset => if on_break(shift, offset) { 0 } else { shift.count })
 }
 
 spec fn excess(upper: [Int], lower: [Int], slots: Int) -> Int {

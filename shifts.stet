@@ -36,7 +36,8 @@ pub fn design(problem: Problem, options: Options = Options {}) -> Plan fails Bad
 }
 
 // Counts what your own shifts cover and cost, as for a roster that's in use or a plan that you've
-// edited. It fails if one of them isn't permitted, or if they leave a slot below its minimum.
+// edited. It fails if one of them isn't permitted, if there are too many, or if they leave a slot
+// below its minimum.
 pub fn evaluate(problem: Problem, shifts: [Shift]) -> Plan fails BadProblem | BadPlan {
   claim succeeds == (problem.fault() is none and plan.acceptable(problem, shifts))
   claim if succeeds {
