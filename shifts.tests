@@ -168,3 +168,38 @@ test "it finds two shifts that span the day, and refuses to do it with one" {
   expect design(problem, quick).coverage == problem.demand
   expect design(Problem { ..problem, max_shifts: 1 }, quick) fails :too_few_shifts
 }
+
+test "a limit that some plan is known to meet is met" {
+  set_time_limit(120s)
+  var rng = random.new(2), tried = 0
+  while tried < 100 {
+    problem = model.random_problem(edit rng, 14, 5)
+    if obstacle(problem) is not none { continue }
+
+    // At this price the plan has as few shifts as the search can manage.
+    costly = Problem { ..problem, costs: Costs { ..problem.costs, per_shift: 10_000 } }
+    limited = Problem { ..problem, max_shifts: design(costly, quick).shifts.size }
+    found = design(limited, quick)
+    expect_sound(limited, found)
+    expect_no_easy_saving(limited, found)
+    tried += 1
+  }
+}
+
+test "a limit as large as an Int is the same as none" {
+  most = Int.max_value()
+  rule = ShiftRule { length: 3, breaks: [BreakRule { length: 1, latest: most }], max_stretch: most }
+  problem = Problem { demand: [0, 2, 0, 2], rules: [rule], costs: even_costs, max_shifts: most }
+  expect design(problem, quick).coverage == problem.demand
+}
+
+test "no demand needs no shifts, even if they're free" {
+  costs = Costs { shortage: each(0, 1), surplus: 0, per_shift: 0 }
+  problem = Problem { demand: [0, 0, 0], rules: [ShiftRule { length: 2 }], costs }
+  expect design(problem, quick).shifts.is_empty()
+}
+
+test "whatever is passed in, it's answered or refused" (problem: Problem, given: List<Shift>) {
+  _ = design(problem, quick) catch _ {}
+  _ = evaluate(problem, given) catch _ {}
+}
