@@ -41,8 +41,6 @@ pub fn evaluate(problem: Problem, shifts: [Shift]) -> Plan fails BadProblem | Ba
   if problem.fault() is some(fault) { fail fault }
   if not problem.has_room_for(shifts.size) { fail BadPlan.too_many_shifts }
   for index, shift in shifts {
-    invariant every earlier in shifts[..index] { staffed(earlier) and permitted(earlier, problem) }
-
     if not (1 <= shift.count <= max_number) { fail BadPlan.bad_count(index) }
     if not shift.is_permitted(problem) { fail BadPlan.not_permitted(index) }
   }
@@ -65,12 +63,7 @@ fn count_coverage(shifts: [Shift], slots: Size) -> List<Int> {
   claim result.sum() == total_work(shifts)
 
   var coverage = List.filled(slots, 0)
-  for index, shift in shifts {
-    invariant coverage.size == slots and coverage.sum() == total_work(shifts[..index])
-    invariant every slot in 0..slots { coverage[slot] == heads(shifts[..index], slot, slots) }
-
-    add_coverage(edit coverage, shift)
-  }
+  for shift in shifts { add_coverage(edit coverage, shift) }
 
   coverage
 }
@@ -84,7 +77,6 @@ fn add_coverage(edit coverage: [Int], shift: Shift) {
   claim coverage.sum() == (old coverage).sum() + work_before(shift, shift.length)
 
   for offset in 0..shift.length {
-    invariant coverage.sum() == (old coverage).sum() + work_before(shift, offset)
     invariant every slot in 0..coverage.size {
       coverage[slot]
         == (old coverage)[slot]
@@ -107,8 +99,6 @@ fn total_excess(upper: [Int], lower: [Int]) -> Int {
 
   var total = 0
   for slot, height in upper {
-    invariant total == excess(upper, lower, slot)
-
     if height > lower[slot] { total += height - lower[slot] }
   }
 

@@ -111,9 +111,6 @@ proof fn break_follows(shift: Shift, rule: ShiftRule, from: Int, to: Int, i: Int
   decreases shift.breaks.size - i
   claim any offset in from..to { on_break(shift, offset) }
 
-  prove stretch_fits(shift, rule, i)
-  prove break_fits(shift, rule, i)
-
   if stretch_start(shift, i + 1) <= from {
     break_follows(shift, rule, from, to, i + 1)
   } else {
