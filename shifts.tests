@@ -32,6 +32,22 @@ fn expect_no_easy_saving(problem: Problem, found: Plan) {
   }
 }
 
+// At the plan's own cost, no other count for one shift gives fewer shifts, or as many and less
+// waste.
+fn expect_no_better_tie(problem: Problem, found: Plan) {
+  for index, shift in found.shifts {
+    for count in 0..shift.count + 6 {
+      var choice = copy found.shifts
+      choice[index].count = count
+      choice.retain(other => other.count > 0)
+      if model.cost(problem, choice) == found.cost {
+        expect (choice.size, model.waste(problem, choice))
+          >= (found.shifts.size, found.shortage + found.surplus)
+      }
+    }
+  }
+}
+
 // Why the model says that there's no plan.
 fn obstacle(problem: Problem) -> NoPlan? {
   if problem.rules.find_where(rule => model.candidates(problem, rule).is_empty()) is some(rule) {
@@ -57,6 +73,7 @@ test "it returns a sound plan whenever there is one, and otherwise says why not"
   expect obstacle(problem) is none
   expect_sound(problem, found)
   expect_no_easy_saving(problem, found)
+  expect_no_better_tie(problem, found)
 }
 
 test "the minimum is met even when shortage is free and all else costs the most" {
@@ -115,6 +132,41 @@ test "the same seed gives the same plan" {
   problem = Problem { demand: [5, 9, 2, 7, 7, 1, 8, 3, 6], rules: [rule], costs: even_costs }
   options = Options { effort: 1, seed: each(Int.min_value(), 7) }
   expect design(problem, options) == design(problem, options)
+}
+
+test "each seed gives its own search" {
+  // A flat demand has a great many cheapest plans, so two searches are unlikely to end on one.
+  rule = ShiftRule { length: 5, breaks: [BreakRule { length: 1 }] }
+  costs = Costs { ..even_costs, per_shift: 0 }
+  problem = Problem { demand: List.filled(24, 9), rules: [rule], costs }
+  seeds = [0, 1, -1, 2, 1 << 32, Int.min_value(), Int.max_value()]
+  plans = seeds.map(seed => design(problem, Options { effort: 1, seed }).shifts)
+  expect Set.of(plans).size == seeds.size
+}
+
+test "at one cost it prefers fewer shifts, even if they waste more" {
+  // Two short shifts would fit exactly, but surplus is free.
+  problem = Problem {
+    demand: [3, 3, 1, 1],
+    rules: [ShiftRule { length: 2 }, ShiftRule { length: 4, starts: [0] }],
+    costs: Costs { shortage: 1, surplus: 0, per_shift: 0 },
+  }
+
+  found = design(problem, Options { effort: 1, seed: each(0..5) })
+  expect found.shifts == [Shift { start: 0, length: 4, count: 3 }]
+}
+
+test "at one cost and with as many shifts, it prefers less waste" {
+  // Shortage is free, so every count from the minimum up to the demand costs the same.
+  problem = Problem {
+    demand: [700, 700, 900],
+    minimum: [1, 1, 1],
+    rules: [ShiftRule { length: 3, starts: [0] }],
+    costs: Costs { shortage: 0, surplus: 1, per_shift: 1 },
+  }
+
+  found = design(problem, Options { effort: 1, seed: each(0..5) })
+  expect found.shifts == [Shift { start: 0, length: 3, count: 700 }]
 }
 
 test "the largest numbers don't overflow" {

@@ -62,6 +62,11 @@ pub fn cost(problem: Problem, shifts: [Shift]) -> i128? {
     + i128(shifts.size) * problem.costs.per_shift
 }
 
+pub fn waste(problem: Problem, shifts: [Shift]) -> Int {
+  covered = coverage(shifts, problem.demand.size)
+  excess(problem.demand, covered) + excess(covered, problem.demand)
+}
+
 // Tries every count of every candidate. Nothing is gained by a count above the highest demand or
 // minimum, so pass that as `most_workers`.
 pub fn lowest_cost(problem: Problem, most_workers: Int) -> i128? {
