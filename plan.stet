@@ -1,6 +1,6 @@
 // Counts what a set of shifts covers and costs. Every Plan is made here.
 
-import ./problem { BadProblem, Problem, max_number }
+import ./problem { BadProblem, Problem, has_fault, makes_sense, max_number }
 import ./shift { Shift, on_break, permitted }
 
 pub type Plan {
@@ -35,8 +35,10 @@ BadPlan is Shown {
 }
 
 pub fn evaluate(problem: Problem, shifts: [Shift]) -> Plan fails BadProblem | BadPlan {
-  claim succeeds == (problem.fault() is none and acceptable(problem, shifts))
+  claim succeeds == (makes_sense(problem) and acceptable(problem, shifts))
   claim if succeeds { result.shifts == shifts and reports_truly(problem, result) }
+  claim if fails BadProblem(fault) { has_fault(problem, fault) }
+  claim if fails BadPlan(flaw) { makes_sense(problem) and has_flaw(problem, shifts, flaw) }
 
   if problem.fault() is some(fault) { fail fault }
   if not problem.has_room_for(shifts.size) { fail BadPlan.too_many_shifts }
@@ -113,6 +115,17 @@ pub spec fn acceptable(problem: Problem, shifts: [Shift]) -> Bool {
   (every shift in shifts { staffed(shift) and permitted(shift, problem) })
     and (if problem.max_shifts is some(most) { shifts.size <= most } else { true })
     and every slot, least in problem.minimum { heads(shifts, slot, problem.demand.size) >= least }
+}
+
+// The shifts really have this flaw, in the shift or the slot that it names.
+pub spec fn has_flaw(problem: Problem, shifts: [Shift], flaw: BadPlan) -> Bool {
+  match flaw {
+    :not_permitted(i) => shifts.get(i) is some(shift) and not permitted(shift, problem)
+    :bad_count(i) => shifts.get(i) is some(shift) and not staffed(shift)
+    :too_many_shifts => problem.max_shifts is some(most) and shifts.size > most
+    :below_minimum(slot) =>
+      problem.minimum.get(slot) is some(least) and heads(shifts, slot, problem.demand.size) < least
+  }
 }
 
 spec fn staffed(shift: Shift) -> Bool { 1 <= shift.count <= max_number }

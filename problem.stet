@@ -4,6 +4,9 @@
 // workers in an Int, and their cost in an i128.
 pub const max_number = 1_000_000_000
 
+// README.md gives this number, and the claims take it from here.
+claim max_number == 1_000_000_000
+
 pub data Problem {
   // The workers that are wanted in each slot. Its size is the size of the period.
   demand: List<Int>,
@@ -86,6 +89,9 @@ internal fn Problem.has_room_for(self, shifts: Int) -> Bool { shifts <= (@max_sh
 
 // Returns the first thing that's wrong with the problem's numbers.
 internal fn Problem.fault(self) -> BadProblem? {
+  claim (result is none) == makes_sense(self)
+  claim if result is some(fault) { has_fault(self, fault) }
+
   if @demand.is_empty() { return :no_slots }
   if not @minimum.is_empty() and @minimum.size != @slots() { return :minimum_size }
   if @demand.find_where(n => not is_in_range(n)) is some(slot) { return :demand_out_of_range(slot) }
@@ -122,4 +128,68 @@ fn BreakRule.fits(self, shift_length: Int) -> Bool {
   1 <= @length <= shift_length
     and 0 <= @earliest <= shift_length - @length
     and @earliest <= (@latest else shift_length)
+}
+
+// The claims are written in these terms, which share no code with the functions above.
+
+// Every number in the problem is in range.
+pub spec fn makes_sense(problem: Problem) -> Bool {
+  slots = problem.demand.size
+  slots >= 1
+    and (problem.minimum.size == 0 or problem.minimum.size == slots)
+    and (every wanted in problem.demand { 0 <= wanted <= max_number })
+    and (every least in problem.minimum { 0 <= least <= max_number })
+    and costs_make_sense(problem.costs)
+    and (problem.max_shifts else 0) >= 0
+    and every rule in problem.rules { rule_makes_sense(rule, slots) }
+}
+
+// The problem really has this fault, in the slot or the rule that it names.
+pub spec fn has_fault(problem: Problem, fault: BadProblem) -> Bool {
+  slots = problem.demand.size
+  match fault {
+    :no_slots => slots == 0
+    :minimum_size => problem.minimum.size != 0 and problem.minimum.size != slots
+    :demand_out_of_range(slot) => problem.demand.get(slot) is some(n) and (n < 0 or n > max_number)
+    :minimum_out_of_range(slot) =>
+      problem.minimum.get(slot) is some(n) and (n < 0 or n > max_number)
+    :cost_out_of_range => not costs_make_sense(problem.costs)
+    :negative_max_shifts => problem.max_shifts is some(most) and most < 0
+    :bad_length(i) => problem.rules.get(i) is some(rule) and not (1 <= rule.length <= slots)
+    :bad_stretch(i) => problem.rules.get(i) is some(rule) and not stretches_make_sense(rule)
+    :bad_break(i) => problem.rules.get(i) is some(rule) and not breaks_make_sense(rule)
+    :bad_start(i) => problem.rules.get(i) is some(rule) and not starts_make_sense(rule, slots)
+  }
+}
+
+spec fn costs_make_sense(costs: Costs) -> Bool {
+  0 <= costs.shortage <= max_number
+    and 0 <= costs.surplus <= max_number
+    and 0 <= costs.per_shift <= max_number
+}
+
+pub spec fn rule_makes_sense(rule: ShiftRule, slots: Int) -> Bool {
+  1 <= rule.length <= slots
+    and stretches_make_sense(rule)
+    and breaks_make_sense(rule)
+    and starts_make_sense(rule, slots)
+}
+
+spec fn stretches_make_sense(rule: ShiftRule) -> Bool {
+  1 <= rule.min_stretch <= rule.length
+    and if rule.max_stretch is some(most) { rule.min_stretch <= most } else { true }
+}
+
+spec fn breaks_make_sense(rule: ShiftRule) -> Bool {
+  every pause in rule.breaks {
+    pause.length >= 1
+      and pause.earliest >= 0
+      and pause.earliest + pause.length <= rule.length
+      and if pause.latest is some(latest) { pause.earliest <= latest } else { true }
+  }
+}
+
+spec fn starts_make_sense(rule: ShiftRule, slots: Int) -> Bool {
+  starts = rule.starts else return true
+  every start in starts { 0 <= start < slots }
 }

@@ -3,7 +3,7 @@
 pub module
 
 import ./plan
-import ./problem
+import ./problem { has_fault, makes_sense }
 import ./search/search
 import ./shift
 
@@ -27,6 +27,8 @@ pub type NoPlan = search.NoPlan
 pub fn design(problem: Problem, options: Options = Options {}) -> Plan fails BadProblem | NoPlan {
   claim if succeeds { plan.acceptable(problem, result.shifts) }
   claim if succeeds { plan.reports_truly(problem, result) }
+  claim (fails BadProblem(_)) == not makes_sense(problem)
+  claim if fails BadProblem(fault) { has_fault(problem, fault) }
 
   if problem.fault() is some(fault) { fail fault }
 
@@ -39,9 +41,14 @@ pub fn design(problem: Problem, options: Options = Options {}) -> Plan fails Bad
 // edited. It fails if one of them isn't permitted, if there are too many, or if they leave a slot
 // below its minimum.
 pub fn evaluate(problem: Problem, shifts: [Shift]) -> Plan fails BadProblem | BadPlan {
-  claim succeeds == (problem.fault() is none and plan.acceptable(problem, shifts))
+  claim succeeds == (makes_sense(problem) and plan.acceptable(problem, shifts))
   claim if succeeds {
     result.shifts == shifts and plan.reports_truly(problem, result)
+  }
+
+  claim if fails BadProblem(fault) { has_fault(problem, fault) }
+  claim if fails BadPlan(flaw) {
+    makes_sense(problem) and plan.has_flaw(problem, shifts, flaw)
   }
 
   plan.evaluate(problem, shifts)
