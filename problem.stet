@@ -175,12 +175,12 @@ pub spec fn rule_makes_sense(rule: ShiftRule, slots: Int) -> Bool {
     and starts_make_sense(rule, slots)
 }
 
-spec fn stretches_make_sense(rule: ShiftRule) -> Bool {
+pub spec fn stretches_make_sense(rule: ShiftRule) -> Bool {
   1 <= rule.min_stretch <= rule.length
     and if rule.max_stretch is some(most) { rule.min_stretch <= most } else { true }
 }
 
-spec fn breaks_make_sense(rule: ShiftRule) -> Bool {
+pub spec fn breaks_make_sense(rule: ShiftRule) -> Bool {
   every pause in rule.breaks {
     pause.length >= 1
       and pause.earliest >= 0

@@ -1,6 +1,6 @@
 // A shift, and whether a problem's rules permit it.
 
-import ./problem { Problem, ShiftRule }
+import ./problem { Problem, ShiftRule, breaks_make_sense, stretches_make_sense }
 
 pub data Shift {
   start: Int,
@@ -35,8 +35,10 @@ fn Shift.follows(self, rule: ShiftRule) -> Bool {
   // The offsets can be any Ints, so these sums are made in a wider type.
   var resumed: i128 = 0
   for index, pause in @breaks {
-    invariant resumed == stretch_start(self, index)
-    invariant every i in 0..index { break_fits(self, rule, i) and stretch_fits(self, rule, i) }
+    invariant resumed == stretch_start(@breaks, index)
+    invariant every i in 0..index {
+      break_fits(@breaks, rule, i) and stretch_fits(@breaks, rule, i)
+    }
 
     wanted = rule.breaks[index]
     if pause.length != wanted.length or pause.offset < wanted.earliest { return false }
@@ -60,33 +62,54 @@ pub spec fn permitted(shift: Shift, problem: Problem) -> Bool {
     and any rule in problem.rules { follows_rule(shift, rule) }
 }
 
-pub spec fn follows_rule(shift: Shift, rule: ShiftRule) -> Bool {
-  shift.length == rule.length
-    and (if rule.starts is some(starts) { starts.has(shift.start) } else { true })
-    and shift.breaks.size == rule.breaks.size
-    and (every i in 0..shift.breaks.size { break_fits(shift, rule, i) })
-    and (every i in 0..=shift.breaks.size { stretch_fits(shift, rule, i) })
+// The same, of one rule in a period of this many slots.
+pub spec fn permitted_by(shift: Shift, rule: ShiftRule, slots: Int, wraps: Bool) -> Bool {
+  0 <= shift.start < slots
+    and (wraps or shift.start + shift.length <= slots)
+    and follows_rule(shift, rule)
 }
 
-spec fn break_fits(shift: Shift, rule: ShiftRule, i: Int) -> Bool {
-  pause = shift.breaks.get(i) else return false
+pub spec fn follows_rule(shift: Shift, rule: ShiftRule) -> Bool {
+  shift.length == rule.length and may_start(rule, shift.start) and is_layout(shift.breaks, rule)
+}
+
+pub spec fn may_start(rule: ShiftRule, slot: Int) -> Bool {
+  if rule.starts is some(starts) { starts.has(slot) } else { true }
+}
+
+// The breaks are the rule's, and leave stretches of work that it allows.
+pub spec fn is_layout(breaks: [Break], rule: ShiftRule) -> Bool {
+  breaks.size == rule.breaks.size
+    and (every i in 0..breaks.size { break_fits(breaks, rule, i) })
+    and (every i in 0..=breaks.size { stretch_fits(breaks, rule, i) })
+}
+
+pub spec fn break_fits(breaks: [Break], rule: ShiftRule, i: Int) -> Bool {
+  pause = breaks.get(i) else return false
   wanted = rule.breaks.get(i) else return false
   pause.length == wanted.length
     and wanted.earliest <= pause.offset <= (wanted.latest else pause.offset)
 }
 
 // Stretch i is the work before break i, and the last stretch is the work after the last break.
-spec fn stretch_fits(shift: Shift, rule: ShiftRule, i: Int) -> Bool {
-  stretch = stretch_end(shift, i) - stretch_start(shift, i)
+pub spec fn stretch_fits(breaks: [Break], rule: ShiftRule, i: Int) -> Bool {
+  stretch = stretch_end(breaks, rule.length, i) - stretch_start(breaks, i)
   rule.min_stretch <= stretch <= (rule.max_stretch else stretch)
 }
 
-spec fn stretch_start(shift: Shift, i: Int) -> Int {
-  if shift.breaks.get(i - 1) is some(pause) { pause.offset + pause.length } else { 0 }
+pub spec fn stretch_start(breaks: [Break], i: Int) -> Int {
+  if breaks.get(i - 1) is some(pause) { pause.offset + pause.length } else { 0 }
 }
 
-spec fn stretch_end(shift: Shift, i: Int) -> Int {
-  if shift.breaks.get(i) is some(pause) { pause.offset } else { shift.length }
+pub spec fn stretch_end(breaks: [Break], length: Int, i: Int) -> Int {
+  if breaks.get(i) is some(pause) { pause.offset } else { length }
+}
+
+// The shift is a stretch of work, a break, a stretch of work and so on, and none of them is empty.
+pub spec fn alternates(breaks: [Break], length: Int) -> Bool {
+  (every i in 0..breaks.size { breaks[i].length >= 1 }) and every i in 0..=breaks.size {
+    0 <= stretch_start(breaks, i) < stretch_end(breaks, length, i) <= length
+  }
 }
 
 pub spec fn on_break(shift: Shift, offset: Int) -> Bool {
@@ -106,14 +129,40 @@ pub proof fn nobody_works_too_long(shift: Shift, rule: ShiftRule, from: Int, to:
 
 proof fn break_follows(shift: Shift, rule: ShiftRule, from: Int, to: Int, i: Int) {
   require follows_rule(shift, rule) and rule.breaks.all(pause => pause.length >= 1)
-  require 0 <= i <= shift.breaks.size and stretch_start(shift, i) <= from < to <= shift.length
+  require 0 <= i <= shift.breaks.size
+    and stretch_start(shift.breaks, i) <= from < to <= shift.length
   require rule.max_stretch is some(most) and to - from > most
   decreases shift.breaks.size - i
   claim any offset in from..to { on_break(shift, offset) }
 
-  if stretch_start(shift, i + 1) <= from {
+  if stretch_start(shift.breaks, i + 1) <= from {
     break_follows(shift, rule, from, to, i + 1)
   } else {
     prove on_break(shift, max(from, shift.breaks[i].offset))
+  }
+}
+
+// No break overlaps or touches another, or either end of its shift.
+pub proof fn layout_alternates(breaks: [Break], rule: ShiftRule) {
+  require stretches_make_sense(rule) and breaks_make_sense(rule) and is_layout(breaks, rule)
+  claim alternates(breaks, rule.length)
+
+  prove every i in 0..breaks.size { breaks[i].length >= 1 } by { prove break_fits(breaks, rule, i) }
+  prove every i in 0..=breaks.size {
+    stretch_start(breaks, i) < stretch_end(breaks, rule.length, i)
+  } by {
+    prove stretch_fits(breaks, rule, i)
+  }
+
+  prove every i in 0..=breaks.size { stretch_start(breaks, i) >= 0 } by {
+    prove if i > 0 { break_fits(breaks, rule, i - 1) }
+  }
+
+  prove every i in 0..=breaks.size {
+    stretch_end(breaks, rule.length, breaks.size - i) <= rule.length
+  }
+
+  prove every i in 0..=breaks.size { stretch_end(breaks, rule.length, i) <= rule.length } by {
+    prove stretch_end(breaks, rule.length, breaks.size - (breaks.size - i)) <= rule.length
   }
 }

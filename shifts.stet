@@ -29,6 +29,13 @@ pub fn design(problem: Problem, options: Options = Options {}) -> Plan fails Bad
   claim if succeeds { plan.reports_truly(problem, result) }
   claim (fails BadProblem(_)) == not makes_sense(problem)
   claim if fails BadProblem(fault) { has_fault(problem, fault) }
+  claim if succeeds {
+    every rule in problem.rules { not search.is_unusable(rule, problem) }
+  }
+
+  claim if fails NoPlan.unusable_rule(i) {
+    problem.rules.get(i) is some(rule) and search.is_unusable(rule, problem)
+  }
 
   if problem.fault() is some(fault) { fail fault }
 

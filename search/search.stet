@@ -1,8 +1,8 @@
 // The search from start to finish.
 
 import random
-import ../problem { Costs, Problem, max_number }
-import ../shift { Shift }
+import ../problem { Costs, Problem, ShiftRule, makes_sense, max_number }
+import ../shift { Shift, permitted_by }
 import ./anneal { anneal }
 import ./cover { cover_minimum }
 import ./polish { polish }
@@ -47,14 +47,14 @@ NoPlan is Shown {
   }
 }
 
-// The problem must have no fault().
 pub fn find_shifts(problem: Problem, options: Options) -> List<Shift> fails NoPlan {
-  var templates = List<Template>()
-  for index, rule in problem.rules {
-    template = Template.of(rule, problem.slots(), problem.wraps) else fail :unusable_rule(index)
-    templates.push(template)
+  proved require makes_sense(problem)
+  claim (fails :unusable_rule(_)) == any rule in problem.rules { is_unusable(rule, problem) }
+  claim if fails :unusable_rule(i) {
+    problem.rules.get(i) is some(rule) and is_unusable(rule, problem)
   }
 
+  templates = templates_for(problem)
   var best = Roster.new(problem)
   if cover_minimum(edit best, templates) is some(slot) { fail :unreachable_minimum(slot) }
   if templates.is_empty() { return [] }
@@ -76,6 +76,22 @@ pub fn find_shifts(problem: Problem, options: Options) -> List<Shift> fails NoPl
   }
 
   best.shifts()
+}
+
+fn templates_for(problem: Problem) -> List<Template> fails NoPlan {
+  proved require makes_sense(problem)
+  claim succeeds == every rule in problem.rules { not is_unusable(rule, problem) }
+  claim if fails why {
+    why is :unusable_rule(i) and problem.rules.get(i) is some(rule) and is_unusable(rule, problem)
+  }
+
+  var templates = List<Template>()
+  for index, rule in problem.rules {
+    template = Template.of(rule, problem.slots(), problem.wraps) else fail :unusable_rule(index)
+    templates.push(template)
+  }
+
+  templates
 }
 
 // Looks for a roster that meets the minimum within max_shifts. Counts can always be raised, so all
@@ -116,4 +132,12 @@ fn cover_again(edit roster: Roster, templates: [Template]) {
 fn stages_for(problem: Problem, options: Options) -> Int {
   mean_length = problem.rules.sum(rule => rule.length) / problem.rules.size
   10 * options.effort * problem.slots().ceil_div(mean_length)
+}
+
+// The claims are written in these terms.
+
+pub spec fn is_unusable(rule: ShiftRule, problem: Problem) -> Bool {
+  not any shift: Shift {
+    permitted_by(shift, rule, problem.demand.size, problem.wraps)
+  }
 }

@@ -1,8 +1,11 @@
 // Makes the shifts that one rule permits. There are far too many ways to lay out the breaks to list
 // them all, so each candidate is made when it's wanted.
 
-import ../problem { ShiftRule }
-import ../shift { Break }
+import ../problem { ShiftRule, breaks_make_sense, rule_makes_sense, stretches_make_sense }
+import ../shift {
+  Break, Shift, break_fits, is_layout, may_start, layout_alternates, permitted_by, stretch_end,
+  stretch_fits, stretch_start,
+}
 
 pub type Template {
   pub readonly length: Int,
@@ -12,42 +15,163 @@ pub type Template {
   max_stretch: Int,
   windows: List<Window>,
 }
+  claim @starts.size >= 1 and is_rising(@starts)
+  claim 1 <= @min_stretch <= @max_stretch <= @length
+  claim are_tight(@windows, @length, @min_stretch, @max_stretch)
 
 // The offsets that one break can have, given the other breaks. Each of them is in some layout.
 data Window { length: Int, first: Int, last: Int }
 
 // Returns none if the shift can start nowhere, or if there's no way to lay out its breaks.
 pub fn Template.of(rule: ShiftRule, slots: Size, wraps: Bool) -> Template? {
+  proved require rule_makes_sense(rule, slots)
+  claim (result is not none) == any shift: Shift { permitted_by(shift, rule, slots, wraps) }
+  claim if result is some(template) { template.stands_for(rule, slots, wraps) }
+
+  starts = starts_of(rule, slots, wraps)
+  if starts.is_empty() { return none }
+
+  windows = tightened(try windows_of(rule), rule)
+  (min_stretch, max_stretch) = (rule.min_stretch, rule.longest_stretch())
+  spec soonest = windows.map(window => Break { offset: window.first, length: window.length })
+  prove lies_in(soonest, windows)
+  prove is_layout(soonest, rule)
+  prove permitted_by(
+    Shift { start: starts[0], length: rule.length, breaks: soonest, count: 1 },
+    rule,
+    slots,
+    wraps,
+  )
+  Template { length: rule.length, starts, min_stretch, max_stretch, windows }
+}
+
+fn starts_of(rule: ShiftRule, slots: Size, wraps: Bool) -> List<Int> {
+  proved require rule_makes_sense(rule, slots)
+  claim is_rising(result)
+  claim every start: Int {
+    result.has(start)
+      == (0 <= start < slots and (wraps or start + rule.length <= slots) and may_start(rule, start))
+  }
+
   var starts = rule.starts else List.filled_by(slots, slot => slot)
+  prove every start in 0..slots {
+    if rule.starts is none { starts[start] == start and starts.has(start) }
+  }
+
   starts.retain(start => wraps or start + rule.length <= slots)
   starts.sort()
   starts.dedup()
-  if starts.is_empty() { return none }
+  starts
+}
+
+// Going forward, each break has to be one stretch after the end of the last. Returns none if that
+// leaves a break with no offset, or can't reach the end of the shift.
+fn windows_of(rule: ShiftRule) -> List<Window>? {
+  proved require stretches_make_sense(rule) and breaks_make_sense(rule)
+  claim if result is some(windows) {
+    windows.size == rule.breaks.size and every i in 0..=windows.size { leads_to(windows, rule, i) }
+  }
+
+  claim if result is some(windows) { keep_to(windows, rule) }
+  claim every breaks: List<Break> {
+    if is_layout(breaks, rule) { result is some(windows) and lies_in(breaks, windows) }
+  }
 
   (shortest, longest) = (rule.min_stretch, rule.longest_stretch())
-
-  // Going forward, each break has to be one stretch after the end of the last.
   var windows = List<Window>(), soonest_end = 0, latest_end = 0
-  for pause in rule.breaks {
+  for index, pause in rule.breaks {
+    invariant windows.size == index
+    invariant soonest_end == soonest_start(windows, index),
+      latest_end == latest_start(windows, index)
+    invariant 0 <= soonest_end <= latest_end
+    invariant keep_to(windows, rule)
+    invariant every i in 0..index { leads_to(windows, rule, i) }
+    invariant every breaks: List<Break> {
+      if is_layout(breaks, rule) { lies_in(breaks, windows) }
+    }
+
     first = max(pause.earliest, soonest_end + shortest)
     last = min(pause.latest else rule.length, latest_end + longest)
+    prove every breaks: List<Break> {
+      if is_layout(breaks, rule) {
+        first <= breaks[index].offset <= last and breaks[index].length == pause.length
+      }
+    } by {
+      layout_alternates(breaks, rule)
+      prove break_fits(breaks, rule, index) and stretch_fits(breaks, rule, index)
+    }
+
     if first > last { return none }
     windows.push(Window { length: pause.length, first, last })
     (soonest_end, latest_end) = (first + pause.length, last + pause.length)
   }
 
-  if not (soonest_end + shortest <= rule.length <= latest_end + longest) { return none }
+  prove every breaks: List<Break> {
+    if is_layout(breaks, rule) {
+      soonest_end + shortest <= rule.length <= latest_end + longest
+    }
+  } by {
+    layout_alternates(breaks, rule)
+    prove stretch_fits(breaks, rule, windows.size)
+  }
 
-  // Going back, each has to end one stretch before the next begins.
+  if not (soonest_end + shortest <= rule.length <= latest_end + longest) { return none }
+  windows
+}
+
+// Going back, each break has to end one stretch before the next begins.
+fn tightened(take windows: List<Window>, rule: ShiftRule) -> List<Window> {
+  proved require stretches_make_sense(rule)
+    and breaks_make_sense(rule)
+    and windows.size == rule.breaks.size
+  proved require keep_to(windows, rule)
+  proved require every i in 0..=windows.size { leads_to(windows, rule, i) }
+  claim result.size == windows.size and keep_to(result, rule)
+  claim are_tight(result, rule.length, rule.min_stretch, rule.longest_stretch())
+  claim every breaks: List<Break> {
+    if is_layout(breaks, rule) and lies_in(breaks, windows) { lies_in(breaks, result) }
+  }
+
+  spec wide = windows
+  (shortest, longest) = (rule.min_stretch, rule.longest_stretch())
   var next_first = rule.length, next_last = rule.length
   for index in reverse 0..windows.size {
+    invariant windows.size == wide.size and every i in 0..index { windows[i] == wide[i] }
+    invariant every i in index..windows.size {
+      windows[i].length == wide[i].length
+        and wide[i].first <= windows[i].first <= windows[i].last <= wide[i].last
+    }
+
+    invariant next_first == soonest_stop(windows, rule.length, index),
+      next_last == latest_stop(windows, rule.length, index)
+    invariant next_first <= next_last <= rule.length
+    invariant every i in index + 1..=windows.size {
+      is_tight(windows, rule.length, shortest, longest, i)
+    }
+
+    invariant every i in index..windows.size { windows[i].last < rule.length }
+    invariant every breaks: List<Break> {
+      if is_layout(breaks, rule) and lies_in(breaks, wide) { lies_in(breaks, windows) }
+    }
+
+    prove leads_to(wide, rule, index + 1) and leads_to(wide, rule, index)
+    prove every breaks: List<Break> {
+      if is_layout(breaks, rule) and lies_in(breaks, wide) {
+        next_first - longest <= breaks[index].offset + wide[index].length <= next_last - shortest
+      }
+    } by {
+      layout_alternates(breaks, rule)
+      prove stretch_fits(breaks, rule, index + 1)
+    }
+
     edit window = windows[index]
     window.first = max(window.first, next_first - longest - window.length)
     window.last = min(window.last, next_last - shortest - window.length)
     (next_first, next_last) = (window.first, window.last)
   }
 
-  Template { length: rule.length, starts, min_stretch: shortest, max_stretch: longest, windows }
+  prove leads_to(wide, rule, 0)
+  windows
 }
 
 pub fn Template.can_start(self, slot: Int) -> Bool {
@@ -128,4 +252,84 @@ pub fn Template.cheapest_breaks(self, price: fn(Int) -> i128) -> List<Break> {
   }
 
   breaks
+}
+
+// The claims are written in these terms.
+
+// The template makes every shift that the rule permits, and no others.
+pub spec fn Template.stands_for(self, rule: ShiftRule, slots: Int, wraps: Bool) -> Bool {
+  @length == rule.length
+    and (every start in @starts { 0 <= start < slots })
+    and every shift: Shift { @makes(shift) == permitted_by(shift, rule, slots, wraps) }
+}
+
+pub spec fn Template.makes(self, shift: Shift) -> Bool {
+  shift.length == @length and @starts.has(shift.start) and @lays_out(shift.breaks)
+}
+
+pub spec fn Template.lays_out(self, breaks: [Break]) -> Bool {
+  breaks.size == @windows.size and lies_in(breaks, @windows) and every i in 0..=breaks.size {
+    @min_stretch <= stretch_end(breaks, @length, i) - stretch_start(breaks, i) <= @max_stretch
+  }
+}
+
+spec fn is_rising(starts: [Int]) -> Bool {
+  every j in 0..starts.size {
+    every i in 0..j { starts[i] < starts[j] }
+  }
+}
+
+// Each window has its break in it. There may be more breaks than windows.
+spec fn lies_in(breaks: [Break], windows: [Window]) -> Bool {
+  windows.size <= breaks.size and every i in 0..windows.size {
+    breaks[i].length == windows[i].length
+      and windows[i].first <= breaks[i].offset <= windows[i].last
+  }
+}
+
+// Each window lies in the one that the rule gives its break.
+spec fn keep_to(windows: [Window], rule: ShiftRule) -> Bool {
+  windows.size <= rule.breaks.size and every i in 0..windows.size {
+    windows[i].length == rule.breaks[i].length
+      and rule.breaks[i].earliest
+        <= windows[i].first
+        <= windows[i].last
+        <= (rule.breaks[i].latest else rule.length)
+  }
+}
+
+// Wherever stretch i stops, there's somewhere for it to have started.
+spec fn leads_to(windows: [Window], rule: ShiftRule, i: Int) -> Bool {
+  longest = min(rule.max_stretch else rule.length, rule.length)
+  soonest_start(windows, i) + rule.min_stretch <= soonest_stop(windows, rule.length, i)
+    and latest_stop(windows, rule.length, i) <= latest_start(windows, i) + longest
+}
+
+// Taking every break as soon as its window allows is a layout, and so is taking each as late.
+spec fn are_tight(windows: [Window], length: Int, shortest: Int, longest: Int) -> Bool {
+  (every i in 0..windows.size {
+    windows[i].length >= 1 and 1 <= windows[i].first <= windows[i].last < length
+  }) and every i in 0..=windows.size { is_tight(windows, length, shortest, longest, i) }
+}
+
+spec fn is_tight(windows: [Window], length: Int, shortest: Int, longest: Int, i: Int) -> Bool {
+  shortest <= soonest_stop(windows, length, i) - soonest_start(windows, i) <= longest
+    and shortest <= latest_stop(windows, length, i) - latest_start(windows, i) <= longest
+}
+
+// The soonest and the latest that the windows let stretch i start and stop.
+spec fn soonest_start(windows: [Window], i: Int) -> Int {
+  if windows.get(i - 1) is some(window) { window.first + window.length } else { 0 }
+}
+
+spec fn latest_start(windows: [Window], i: Int) -> Int {
+  if windows.get(i - 1) is some(window) { window.last + window.length } else { 0 }
+}
+
+spec fn soonest_stop(windows: [Window], length: Int, i: Int) -> Int {
+  if windows.get(i) is some(window) { window.first } else { length }
+}
+
+spec fn latest_stop(windows: [Window], length: Int, i: Int) -> Int {
+  if windows.get(i) is some(window) { window.last } else { length }
 }
