@@ -1,6 +1,8 @@
 // Makes the shifts that one rule permits. There are far too many ways to lay out the breaks to list
 // them all, so each candidate is made when it's wanted.
 
+part lulls
+
 import ../problem { ShiftRule, breaks_make_sense, rule_makes_sense, stretches_make_sense }
 import ../shift {
   Break, Shift, break_fits, is_layout, may_start, layout_alternates, permitted_by, stretch_end,
@@ -175,12 +177,26 @@ fn tightened(take windows: List<Window>, rule: ShiftRule) -> List<Window> {
 }
 
 pub fn Template.can_start(self, slot: Int) -> Bool {
+  claim result == @starts.has(slot)
+
   @starts.get(@starts.partition_point(start => start < slot)) == slot
 }
 
 // Returns the permitted start that's nearest to a slot, which may lie outside the period.
 pub fn Template.start_near(self, slot: Int, slots: Int) -> Int {
+  spec is_in_period = every start in @starts { 0 <= start < slots }
+  claim if is_in_period { @starts.has(result) }
+
   wanted = slot.floor_mod(slots)
+  prove every i in 0..@starts.size { @starts[i] >= @starts[0] + i }
+  prove every i in 0..@starts.size {
+    @starts[@starts.size - 1 - i] <= @starts[@starts.size - 1] - i
+  }
+
+  prove if is_in_period and @starts.size == slots {
+    @starts[slots - 1 - (slots - 1 - wanted)] == wanted
+  }
+
   if @starts.size == slots { return wanted }
 
   next = @starts.partition_point(start => start < wanted)
@@ -195,8 +211,15 @@ pub fn Template.start_near(self, slot: Int, slots: Int) -> Int {
 
 // Puts each break in turn as near to `wanted(its index)` as the rule allows.
 pub fn Template.breaks_near(self, wanted: fn(Int) -> Int) -> List<Break> {
+  claim @lays_out(result)
+
   var breaks = List<Break>(), resumed = 0
   for index, window in @windows {
+    invariant breaks.size == index and resumed == stretch_start(breaks, index)
+    invariant lies_in(breaks, @windows[..index])
+    invariant every i in 0..index { @allows_stretch(breaks[i].offset - stretch_start(breaks, i)) }
+
+    prove is_tight(@windows, @length, @min_stretch, @max_stretch, index)
     first = max(window.first, resumed + @min_stretch)
     last = min(window.last, resumed + @max_stretch)
     offset = wanted(index).clamp(first, last)
@@ -204,52 +227,7 @@ pub fn Template.breaks_near(self, wanted: fn(Int) -> Int) -> List<Break> {
     resumed = offset + window.length
   }
 
-  breaks
-}
-
-// The cheapest way to take the breaks up to one of them, with that one at a given offset.
-// `previous` is the index of the Choice for the break before, and means nothing for the first.
-data Choice { offset: Int, total: i128, previous: Int }
-
-// Slides the breaks into the lulls. Given the price of being on a break at each offset, it returns
-// the layout whose total is the lowest of all that the rule permits.
-pub fn Template.cheapest_breaks(self, price: fn(Int) -> i128) -> List<Break> {
-  // The start of the shift acts as a break of no length. The latest break's choices are from `row`
-  // on.
-  var choices = List<Choice>(), row = 0, row_length = 0
-  choices.reserve(1 + @windows.sum(window => window.last - window.first + 1))
-  choices.push(Choice { offset: 0, total: 0, previous: 0 })
-
-  for window in @windows {
-    row_end = choices.size
-    var own: i128 = 0
-    for offset in window.first..window.first + window.length - 1 { own += price(offset) }
-
-    // The choices that this break can follow are in from..to, which moves right as the break does.
-    var best = row, to = row
-    for offset in window.first..=window.last {
-      own += price(offset + window.length - 1)
-      back_to_back = row + offset - row_length - choices[row].offset
-      from = max(back_to_back - @max_stretch, row)
-      if best < from { (best, to) = (from, from) }
-      while to < min(back_to_back - @min_stretch + 1, row_end) {
-        if choices[to].total <= choices[best].total { best = to }
-        to += 1
-      }
-
-      choices.push(Choice { offset, total: choices[best].total + own, previous: best })
-      own -= price(offset)
-    }
-
-    (row, row_length) = (row_end, window.length)
-  }
-
-  var at = row + (choices[row..].find_min_by(choice => choice.total) else panic("an empty window"))
-  var breaks = @windows.map(window => Break { offset: 0, length: window.length })
-  for index in reverse 0..breaks.size {
-    breaks[index].offset = choices[at].offset
-    at = choices[at].previous
-  }
+  prove is_tight(@windows, @length, @min_stretch, @max_stretch, @windows.size)
 
   breaks
 }
@@ -269,8 +247,12 @@ pub spec fn Template.makes(self, shift: Shift) -> Bool {
 
 pub spec fn Template.lays_out(self, breaks: [Break]) -> Bool {
   breaks.size == @windows.size and lies_in(breaks, @windows) and every i in 0..=breaks.size {
-    @min_stretch <= stretch_end(breaks, @length, i) - stretch_start(breaks, i) <= @max_stretch
+    @allows_stretch(stretch_end(breaks, @length, i) - stretch_start(breaks, i))
   }
+}
+
+spec fn Template.allows_stretch(self, stretch: Int) -> Bool {
+  @min_stretch <= stretch <= @max_stretch
 }
 
 spec fn is_rising(starts: [Int]) -> Bool {
