@@ -154,7 +154,7 @@ spec fn heads_from(shift: Shift, slot: Int, slots: Int) -> Int {
 }
 
 // How long ago the shift last started, which was yesterday if the slot is before its start.
-spec fn slots_into(shift: Shift, slot: Int, slots: Int) -> Int {
+pub spec fn slots_into(shift: Shift, slot: Int, slots: Int) -> Int {
   if slot >= shift.start { slot - shift.start } else { slots - shift.start + slot }
 }
 
@@ -166,6 +166,6 @@ spec fn work_before(shift: Shift, end: Int) -> Int {
   range_list(0, end).sum(offset => if on_break(shift, offset) { 0 } else { shift.count })
 }
 
-spec fn excess(upper: [Int], lower: [Int], slots: Int) -> Int {
+pub spec fn excess(upper: [Int], lower: [Int], slots: Int) -> Int {
   range_list(0, slots).sum(slot => max((upper.get(slot) else 0) - (lower.get(slot) else 0), 0))
 }

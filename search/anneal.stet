@@ -2,8 +2,9 @@
 // The constants were chosen on days and weeks of quarter hours, with peaks of 8 to 2,000 workers.
 
 import random
+import ./effect { Effect }
 import ./moves { Mover }
-import ./roster { Effect, Roster }
+import ./roster { Roster }
 import ./template { Template }
 
 // A stage is this many moves, all at one temperature.

@@ -1,6 +1,7 @@
 // Brings a roster up to the hard minimum, whatever that costs.
 
-import ./roster { Crew, Roster }
+import ./crew { Crew }
+import ./roster { Roster }
 import ./template { Template }
 
 // Above any sum of a shift's break prices.

@@ -2,7 +2,8 @@
 // and every shift that it adds comes from a template, so none can break a rule.
 
 import random
-import ./roster { Crew, Roster }
+import ./crew { Crew }
+import ./roster { Roster }
 import ./template { Template }
 
 pub type Mover { templates: [Template], rng: random.Rng, peak: Int }

@@ -1,7 +1,9 @@
 // Makes the small improvements that a person would spot, until there are none left.
 
 import ../problem { max_number }
-import ./roster { Crew, Roster, Score }
+import ./crew { Crew }
+import ./effect { Score }
+import ./roster { Roster }
 import ./template { Template }
 
 // A few passes are usually enough. But two counts can take turns to move by one worker each, and

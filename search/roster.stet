@@ -1,45 +1,11 @@
 // The plan that a search is working on. A search makes a few changes, looks at their effect, and
 // then commits or undoes them.
 
-import ../problem { Costs, Problem, max_number }
-import ../shift { Break, Shift }
-
-// A shift, with the index of the template that made it.
-pub data Crew { template: Int, start: Int, length: Int, breaks: List<Break>, count: Int }
-
-// Two templates can make the same shift, and it's still only one shift.
-fn Crew.is_same_shift(self, other: Crew) -> Bool {
-  @start == other.start and @length == other.length and @breaks == other.breaks
-}
-
-pub fn Crew.works_in(self, slot: Int, slots: Int) -> Bool {
-  offset = (slot - @start).floor_mod(slots)
-  offset < @length and not @breaks.any(pause => 0 <= offset - pause.offset < pause.length)
-}
-
-// Calls visit with each range of slots that the crew works, split at midnight.
-inline fn Crew.each_range(self, slots: Int, visit: fn(Int, Int)) {
-  var from = @start
-  for index in 0..=@breaks.size {
-    to = @start + (@breaks.get(index)?.offset else @length)
-    if from < slots { visit(from, min(to, slots)) }
-    if to > slots { visit(max(from - slots, 0), to - slots) }
-    from = to + (@breaks.get(index)?.length else 0)
-  }
-}
-
-// What some changes add to each of a plan's totals. The deficit is its shortage of the minimum.
-pub data Effect { shortage: Int = 0, surplus: Int = 0, deficit: Int = 0, shifts: Int = 0 }
-
-// Lower is better, and an earlier field outweighs any amount of a later one.
-pub data Score { deficit: Int = 0, cost: i128 = 0, shifts: Int = 0, waste: Int = 0 }
-
-Score is Ordered
-
-pub fn Effect.score(self, costs: Costs) -> Score {
-  cost = costs.total(@shortage, @surplus, @shifts)
-  Score { deficit: @deficit, cost, shifts: @shifts, waste: @shortage + @surplus }
-}
+import ../plan { excess }
+import ../problem { Problem, makes_sense, max_number }
+import ../shift { Shift }
+import ./crew { Crew, are_distinct, legal_crew_fits, workers_in, workers_on, workers_on_one, works }
+import ./effect { Effect, Score, add_crew, keeps_step }
 
 pub type Roster {
   pub readonly problem: Problem,
@@ -54,12 +20,37 @@ pub type Roster {
   // The workers that each shift is to gain, or to lose if the count is negative.
   pending: List<Crew> = [],
   pending_effect: Effect = Effect {},
+  // The coverage without the pending changes.
+  committed: ProofOnly<List<Int>>,
 }
+  claim makes_sense(@problem)
+  claim @coverage.size == @problem.demand.size and @committed.size == @coverage.size
+  claim @minimum.size == @coverage.size
+    and every slot in 0..@minimum.size { @minimum[slot] == (@problem.minimum.get(slot) else 0) }
+  claim are_in_order(@crews)
+    and are_distinct(@crews)
+    and are_staffed(@crews)
+    and are_legal(@crews, @problem)
+  claim are_distinct(@pending) and are_legal(@pending, @problem)
+  claim every slot in 0..@committed.size {
+    @committed[slot] == workers_in(@crews, slot, @committed.size)
+  }
+  claim @coverage.size == @committed.size and every slot in 0..@coverage.size {
+    @coverage[slot] == @committed[slot] + workers_in(@pending, slot, @coverage.size)
+  }
+  claim is_recount(@totals, @problem, @committed) and @totals.shifts == @crews.size
+  claim keeps_step(@pending_effect, Effect {}, @problem, @coverage, @committed)
 
 pub fn Roster.new(problem: Problem) -> Roster {
+  proved require makes_sense(problem)
+  claim result.problem == problem and result.crews.size == 0 and result.is_settled()
+
   minimum = List.filled_by(problem.slots(), slot => problem.minimum_at(slot))
-  totals = Effect { shortage: problem.demand.sum(), deficit: minimum.sum() }
-  Roster { problem, minimum, totals, coverage: List.filled(problem.slots(), 0) }
+  totals = Effect { shortage: problem.demand.sum(), deficit: problem.minimum.sum() }
+  coverage = List.filled(problem.slots(), 0)
+  proof excess_over_nothing(problem.demand, coverage)
+  proof excess_over_nothing(problem.minimum, coverage)
+  Roster { problem, minimum, totals, committed: proof_only(coverage), coverage }
 }
 
 pub fn Roster.slots(self) -> Size { @coverage.size }
@@ -71,73 +62,122 @@ pub fn Roster.score(self) -> Score { @totals.score(@problem.costs) }
 
 pub fn Roster.deficit_at(self, slot: Int) -> Int { max(@minimum[slot] - @coverage[slot], 0) }
 
-pub fn Roster.shifts(self) -> List<Shift> {
-  @crews.map(crew => Shift {
-    start: crew.start,
-    length: crew.length,
-    breaks: crew.breaks,
-    count: crew.count,
-  })
-}
+pub fn Roster.shifts(self) -> List<Shift> { @crews.map(crew => crew.shift()) }
 
 // Adds workers to the crew's shift, or takes them off it if the number is negative. The crew's own
 // count is ignored.
 pub fn Roster.change(edit self, take crew: Crew, workers: Int) {
-  var shortage = 0, deficit = 0, worked = 0
-  crew.each_range(@slots(), (from, to) => {
-    shortage += added_shortage(@problem.demand[from..to], @coverage[from..to], workers)
-    if not @problem.minimum.is_empty() {
-      deficit += added_shortage(@minimum[from..to], @coverage[from..to], workers)
-    }
-
-    for edit present in @coverage[from..to] { present += workers }
-    worked += to - from
-  })
-
-  // Any added work that didn't reduce the shortage is surplus.
-  @pending_effect.shortage += shortage
-  @pending_effect.surplus += worked * workers + shortage
-  @pending_effect.deficit += deficit
-
-  if edit @pending.first_where(other => other.is_same_shift(crew)) is some(earlier) {
-    earlier.count += workers
-  } else {
-    @pending.push(Crew { ..crew, count: workers })
+  proved require crew.is_legal(@problem)
+  claim @has_same_base(old self)
+  claim every slot in 0..@coverage.size {
+    @coverage[slot]
+      == (old @coverage)[slot] + if works(crew.hours(), slot, @coverage.size) { workers } else { 0 }
   }
+
+  claim every hours: Shift {
+    @planned(hours) == (old self).planned(hours) + if hours == crew.hours() { workers } else { 0 }
+  }
+
+  claim @planned_size()
+    == (old self).planned_size() + opened((old self).planned(crew.hours()), workers)
+
+  proof legal_crew_fits(crew, @problem)
+  add_crew(edit @coverage, edit @pending_effect, @problem, crew, workers)
+  add_pending(
+    edit @pending,
+    Crew { ..crew, count: workers },
+    proof_only(@crews),
+    proof_only(@problem),
+  )
 }
 
-fn added_shortage(wanted: [Int], coverage: [Int], workers: Int) -> Int {
-  var total = 0
-  for slot, present in coverage {
-    missing = wanted[slot] - present
-    total += max(missing - workers, 0) - max(missing, 0)
-  }
+fn add_pending(
+  edit pending: List<Crew>,
+  take change: Crew,
+  _crews: ProofOnly<List<Crew>>,
+  _problem: ProofOnly<Problem>,
+) {
+  proved require are_distinct(pending)
+    and are_legal(pending, _problem)
+    and change.is_legal(_problem)
+  claim are_distinct(pending) and are_legal(pending, _problem)
+  claim has_gained(pending, old pending, change, _problem.demand.size)
+  claim openings(_crews, pending)
+    == openings(_crews, old pending) + opened(
+      workers_on(_crews, change.hours()) + workers_on(old pending, change.hours()),
+      change.count,
+    )
 
-  total
+  proof workers_on_one(pending, change.hours())
+  if pending.find_where(other => other.is_same_shift(change)) is some(index) {
+    pending[index].count += change.count
+    prove every i in 0..pending.size { pending[i].hours() == (old pending)[i].hours() }
+  } else {
+    pending.push(change)
+  }
 }
 
 // Returns what the pending changes would do, or none if they'd put a count out of range.
 pub fn Roster.effect(self) -> Effect? {
+  claim (result is not none) == @can_commit()
+  claim if result is some(effect) {
+    effect.shifts == @planned_size() - @crews.size and @adds_up(effect)
+  }
+
   var effect = @pending_effect
-  for change in @pending {
-    before = if @find(change) is some(index) { @crews[index].count } else { 0 }
+  for done, change in @pending {
+    invariant effect == Effect { ..@pending_effect, shifts: effect.shifts }
+    invariant effect.shifts == openings(@crews, @pending[..done])
+    invariant every i in 0..done { 0 <= @planned(@pending[i].hours()) <= max_number }
+
+    before = if find(@crews, change) is some(index) { @crews[index].count } else { 0 }
     after = before + change.count
+    proof workers_on_one(@pending, change.hours())
+    prove @planned(change.hours()) == after
     if not (0 <= after <= max_number) { return none }
     effect.shifts += Int(after > 0) - Int(before > 0)
+  }
+
+  prove every hours: Shift { 0 <= @planned(hours) <= max_number } by {
+    workers_on_one(@pending, hours)
+    workers_on_one(@crews, hours)
   }
 
   effect
 }
 
-// The pending changes have to have an effect().
 pub fn Roster.commit(edit self) {
+  proved require @can_commit()
+  claim @problem == old @problem and @coverage == old @coverage and @is_settled()
+  claim @crews.size == (old self).planned_size()
+
+  slots = @slots()
   while @pending.pop() is some(change) {
-    if @find(change) is some(index) {
-      @crews[index].count += change.count
-      if @crews[index].count == 0 { _ = @crews.remove(index) }
-    } else if change.count != 0 {
-      @crews.insert(@first_from(change.start), change)
+    invariant are_in_order(@crews)
+      and are_distinct(@crews)
+      and are_staffed(@crews)
+      and are_legal(@crews, @problem)
+    invariant are_distinct(@pending) and are_legal(@pending, @problem)
+    invariant every hours: Shift {
+      0 <= workers_on(@crews, hours) + workers_on(@pending, hours) <= max_number
     }
+
+    invariant every slot in 0..slots {
+      @coverage[slot] == workers_in(@crews, slot, slots) + workers_in(@pending, slot, slots)
+    }
+
+    invariant @crews.size + openings(@crews, @pending) == (old self).planned_size()
+
+    spec before = @crews
+    proof workers_on_one(@pending, change.hours())
+    prove every other in @pending { other.hours() != change.hours() }
+    prove 0 <= workers_on(@crews, change.hours()) + change.count <= max_number
+    apply(edit @crews, change, proof_only(@problem))
+    prove every other in @pending {
+      workers_on(@crews, other.hours()) == workers_on(before, other.hours())
+    }
+
+    prove openings(@crews, @pending) == openings(before, @pending)
   }
 
   @totals.shortage += @pending_effect.shortage
@@ -145,20 +185,54 @@ pub fn Roster.commit(edit self) {
   @totals.deficit += @pending_effect.deficit
   @totals.shifts = @crews.size
   @pending_effect = Effect {}
+  @committed = proof_only(@coverage)
+}
+
+fn apply(edit crews: List<Crew>, take change: Crew, _problem: ProofOnly<Problem>) {
+  proved require are_in_order(crews)
+    and are_distinct(crews)
+    and are_staffed(crews)
+    and are_legal(crews, _problem)
+  proved require change.is_legal(_problem)
+    and 0 <= workers_on(crews, change.hours()) + change.count <= max_number
+  claim are_in_order(crews)
+    and are_distinct(crews)
+    and are_staffed(crews)
+    and are_legal(crews, _problem)
+  claim has_gained(crews, old crews, change, _problem.demand.size)
+  claim crews.size == old crews.size + opened(workers_on(old crews, change.hours()), change.count)
+
+  if find(crews, change) is some(index) {
+    crews[index].count += change.count
+    prove every i in 0..crews.size { crews[i].hours() == (old crews)[i].hours() }
+    if crews[index].count == 0 { _ = crews.remove(index) }
+  } else if change.count != 0 {
+    crews.insert(first_from(crews, change.start), change)
+  }
 }
 
 pub fn Roster.undo(edit self) {
+  claim @has_same_base(old self) and @is_settled()
+
   while @pending.pop() is some(change) {
-    change.each_range(@slots(), (from, to) => {
-      for edit workers in @coverage[from..to] { workers -= change.count }
-    })
+    invariant are_legal(@pending, @problem) and @coverage.size == @committed.size
+    invariant every slot in 0..@coverage.size {
+      @coverage[slot] == @committed[slot] + workers_in(@pending, slot, @coverage.size)
+    }
+
+    proof legal_crew_fits(change, @problem)
+    change.add_to(edit @coverage, -change.count)
   }
 
+  prove @coverage == @committed
   @pending_effect = Effect {}
 }
 
-// Tries one change, and undoes it. It has to leave the count in range, with nothing else pending.
+// Tries one change, and undoes it.
 pub fn Roster.score_of_change(edit self, crew: Crew, workers: Int) -> Score {
+  proved require @is_settled() and crew.is_legal(@problem)
+  claim @has_same_base(old self) and @is_settled() and @coverage == old @coverage
+
   @change(crew, workers)
   effect = @effect() else panic("the count stays in range")
   @undo()
@@ -166,12 +240,30 @@ pub fn Roster.score_of_change(edit self, crew: Crew, workers: Int) -> Score {
 }
 
 // Returns the index of the first crew that starts in the slot or later.
-fn Roster.first_from(self, slot: Int) -> Size { @crews.partition_point(crew => crew.start < slot) }
+fn first_from(crews: [Crew], slot: Int) -> Size {
+  proved require are_in_order(crews)
+  claim result <= crews.size
+    and every i in 0..crews.size { (i < result) == (crews[i].start < slot) }
 
-fn Roster.find(self, crew: Crew) -> Int? {
-  for index in @first_from(crew.start)..@crews.size {
-    if @crews[index].start != crew.start { break }
-    if @crews[index].is_same_shift(crew) { return index }
+  crews.partition_point(crew => crew.start < slot)
+}
+
+fn find(crews: [Crew], crew: Crew) -> Int? {
+  proved require are_in_order(crews) and are_distinct(crews)
+  claim if result is some(index) {
+    0 <= index < crews.size
+      and crews[index].hours() == crew.hours()
+      and workers_on(crews, crew.hours()) == crews[index].count
+  } else {
+    workers_on(crews, crew.hours()) == 0 and every other in crews { other.hours() != crew.hours() }
+  }
+
+  proof workers_on_one(crews, crew.hours())
+  for index in first_from(crews, crew.start)..crews.size {
+    invariant every i in 0..index { crews[i].hours() != crew.hours() }
+
+    if crews[index].start != crew.start { break }
+    if crews[index].is_same_shift(crew) { return index }
   }
 
   none
@@ -187,4 +279,87 @@ pub fn Roster.break_price(self, slot: Int, workers: Int) -> i128 {
   needed = (@problem.demand[slot] - @coverage[slot]).clamp(0, workers)
   price = i128(needed) * @problem.costs.shortage - i128(workers - needed) * @problem.costs.surplus
   if @coverage[slot] < @minimum[slot] { price + deficit_price } else { price }
+}
+
+// The claims are written in these terms.
+
+// Nothing is pending.
+pub spec fn Roster.is_settled(self) -> Bool { @pending.size == 0 }
+
+// The two differ at most in what's pending.
+pub spec fn Roster.has_same_base(self, other: Roster) -> Bool {
+  @problem == other.problem
+    and @crews == other.crews
+    and @totals == other.totals
+    and @committed == other.committed
+}
+
+// The workers that a shift will have after a commit.
+pub spec fn Roster.planned(self, hours: Shift) -> Int {
+  workers_on(@crews, hours) + workers_on(@pending, hours)
+}
+
+// The number of shifts that there will be after a commit.
+pub spec fn Roster.planned_size(self) -> Int { @crews.size + openings(@crews, @pending) }
+
+pub spec fn Roster.can_commit(self) -> Bool {
+  every hours: Shift { 0 <= @planned(hours) <= max_number }
+}
+
+// The effect is what lies between the totals and a recount of the coverage.
+pub spec fn Roster.adds_up(self, effect: Effect) -> Bool {
+  (demand, minimum) = (@problem.demand, @problem.minimum)
+  @totals.shortage + effect.shortage == excess(demand, @coverage, demand.size)
+    and @totals.surplus + effect.surplus == excess(@coverage, demand, demand.size)
+    and @totals.deficit + effect.deficit == excess(minimum, @coverage, minimum.size)
+}
+
+spec fn is_recount(totals: Effect, problem: Problem, coverage: [Int]) -> Bool {
+  totals.shortage == excess(problem.demand, coverage, problem.demand.size)
+    and totals.surplus == excess(coverage, problem.demand, problem.demand.size)
+    and totals.deficit == excess(problem.minimum, coverage, problem.minimum.size)
+}
+
+// 1 if adding these workers opens a shift, and -1 if it closes one.
+pub spec fn opened(count: Int, workers: Int) -> Int { Int(count + workers > 0) - Int(count > 0) }
+
+spec fn openings(crews: [Crew], changes: [Crew]) -> Int {
+  changes.sum(change => opened(workers_on(crews, change.hours()), change.count))
+}
+
+// The crews have gained the change's workers, on its shift and in its slots.
+spec fn has_gained(crews: [Crew], before: [Crew], change: Crew, slots: Int) -> Bool {
+  (every hours: Shift {
+    workers_on(crews, hours)
+      == workers_on(before, hours) + if hours == change.hours() { change.count } else { 0 }
+  })
+    and every slot in 0..slots {
+      workers_in(crews, slot, slots)
+        == workers_in(before, slot, slots)
+          + if works(change.hours(), slot, slots) { change.count } else { 0 }
+    }
+}
+
+spec fn are_in_order(crews: [Crew]) -> Bool {
+  every j in 0..crews.size {
+    every i in 0..j { crews[i].start <= crews[j].start }
+  }
+}
+
+spec fn are_staffed(crews: [Crew]) -> Bool {
+  every crew in crews { 1 <= crew.count <= max_number }
+}
+
+spec fn are_legal(crews: [Crew], problem: Problem) -> Bool {
+  every crew in crews { crew.is_legal(problem) }
+}
+
+proof fn excess_over_nothing(wanted: [Int], nothing: [Int]) {
+  require (every n in wanted { n >= 0 }) and every n in nothing { n == 0 }
+  claim excess(wanted, nothing, wanted.size) == wanted.sum()
+    and excess(nothing, wanted, wanted.size) == 0
+
+  prove every n in 0..wanted.size + 1 {
+    excess(wanted, nothing, n) == wanted[..n].sum() and excess(nothing, wanted, n) == 0
+  }
 }

@@ -1,5 +1,6 @@
 import random
-import ../problem { Costs }
+import ../problem { BreakRule, Costs, ShiftRule }
+import ../shift { Break }
 import ../tests/model
 
 fn totals(roster: Roster) -> [Int; 4] {
@@ -13,17 +14,28 @@ fn totals(roster: Roster) -> [Int; 4] {
   ]
 }
 
+// Each rule is here twice, since two templates can make the same shift.
+const plain = ShiftRule { length: 4 }
+const with_break = ShiftRule { length: 4, breaks: [BreakRule { length: 2 }] }
+const rules: List<ShiftRule> = [plain, with_break, plain, with_break]
+
 // There are few of these, so that changes often meet on one shift.
 fn random_crew(edit rng: random.Rng) -> Crew {
   breaks = List.filled(rng.below(2), Break { offset: 1, length: 2 })
-  Crew { template: rng.below(2), start: rng.below(5), length: 4, breaks, count: 0 }
+  Crew {
+    template: breaks.size + 2 * rng.below(2),
+    start: rng.below(5),
+    length: 4,
+    breaks,
+    count: 0,
+  }
 }
 
 test "a commit has the effect that was predicted, and an undo has none" (seed: u64) {
   var rng = random.new(seed)
   costs = Costs { shortage: 1, surplus: 1, per_shift: 1 }
   var roster =
-    Roster.new(Problem { demand: [9, 0, 4, 7, 2], minimum: [3, 1, 0, 8, 2], rules: [], costs })
+    Roster.new(Problem { demand: [9, 0, 4, 7, 2], minimum: [3, 1, 0, 8, 2], rules, costs })
   for _ in 0..30 {
     before = totals(roster)
     for _ in 0..rng.between(1, 3) { roster.change(random_crew(edit rng), rng.between(-2, 2)) }
@@ -45,23 +57,4 @@ test "a commit has the effect that was predicted, and an undo has none" (seed: u
     expect Set.of(roster.crews.map(crew => (crew.start, crew.breaks.size))).size
       == roster.crews.size
   }
-}
-
-test "a score goes by the deficit, then the cost, then the shifts and then the waste" {
-  (costs, better, worse) = each(
-    (
-      Costs { shortage: 9, surplus: 9, per_shift: 9 },
-      Effect { surplus: 99 },
-      Effect { deficit: 1 },
-    ),
-    (
-      Costs { shortage: 1, surplus: 0, per_shift: 0 },
-      Effect { shifts: 99 },
-      Effect { shortage: 1 },
-    ),
-    (Costs { shortage: 1, surplus: 0, per_shift: 0 }, Effect { surplus: 99 }, Effect { shifts: 1 }),
-    (Costs { shortage: 1, surplus: 0, per_shift: 1 }, Effect {}, Effect { surplus: 1 }),
-    (Costs { shortage: 0, surplus: 1, per_shift: 1 }, Effect {}, Effect { shortage: 1 }),
-  )
-  expect better.score(costs) < worse.score(costs)
 }
