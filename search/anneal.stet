@@ -5,7 +5,7 @@ import random
 import ./effect { Effect }
 import ./moves { Mover }
 import ./roster { Roster }
-import ./template { Template }
+import ./template { Template, stand_for }
 
 // A stage is this many moves, all at one temperature.
 const stage_moves = 100
@@ -63,14 +63,32 @@ pub fn anneal(
   heat: F64,
   edit rng: random.Rng,
 ) -> Roster {
+  proved require templates.size > 0 and stand_for(templates, roster.problem)
+  proved require roster.is_settled() and roster.is_within_limit()
+  claim roster.problem == old roster.problem and roster.is_settled()
+  claim result.problem == roster.problem and result.is_settled() and result.is_within_limit()
+  claim result.totals.deficit <= old roster.totals.deficit
+
   var weights = Weights.of(roster), best = copy roster
   var mover = Mover.new(templates, roster.peak(), rng.next())
   hottest = heat * weights.shift_worth(roster)
   coldest = 0.2 * min(weights.per_shift, weights.least_waste())
 
   for stage in 0..stages {
+    invariant roster.problem == old roster.problem
+      and roster.is_settled()
+      and roster.is_within_limit()
+      and mover.suits(roster)
+    invariant best.problem == roster.problem and best.is_settled() and best.is_within_limit()
+    invariant best.totals.deficit <= old roster.totals.deficit
+
     temperature = temperature_at(F64(stage + 1) / F64(stages), hottest, coldest)
     for _ in 0..stage_moves {
+      invariant roster.problem == old roster.problem
+        and roster.is_settled()
+        and roster.is_within_limit()
+        and mover.suits(roster)
+
       mover.propose(edit roster)
       if roster.effect() is some(effect)
           and roster.problem.has_room_for(roster.crews.size + effect.shifts)

@@ -4,7 +4,7 @@
 import random
 import ./crew { Crew }
 import ./roster { Roster }
-import ./template { Template }
+import ./template { Template, stand_for }
 
 pub type Mover { templates: [Template], rng: random.Rng, peak: Int }
 
@@ -14,6 +14,9 @@ pub fn Mover.new(templates: [Template], peak: Int, seed: u64) -> Mover {
 }
 
 pub fn Mover.propose(edit self, edit roster: Roster) {
+  proved require @suits(roster)
+  claim roster.has_same_base(old roster)
+
   if roster.crews.is_empty() { return @add_crew(edit roster) }
 
   index = @rng.below(roster.crews.size)
@@ -32,12 +35,18 @@ pub fn Mover.propose(edit self, edit roster: Roster) {
 
 // Opens a shift anywhere.
 fn Mover.add_crew(edit self, edit roster: Roster) {
+  proved require @suits(roster)
+  claim roster.has_same_base(old roster)
+
   @place(edit roster, @any_template(), @rng.below(roster.slots()), @up_to(@peak))
 }
 
 // Moves workers between shifts that exist. Up to four take part, since a long shift and a short one
 // can often stand in for another pair.
 fn Mover.rebalance(edit self, edit roster: Roster, index: Int) {
+  proved require @suits(roster) and 0 <= index < roster.crews.size
+  claim roster.has_same_base(old roster)
+
   workers = @amount(roster.crews[index].count)
   direction = if @rng.chance(0.8) { -1 } else { 1 }
   roster.change(roster.crews[index], direction * workers)
@@ -48,6 +57,9 @@ fn Mover.rebalance(edit self, edit roster: Roster, index: Int) {
 }
 
 fn Mover.slide_break(edit self, edit roster: Roster, crew: Crew) {
+  proved require @suits(roster) and roster.has(crew)
+  claim roster.has_same_base(old roster)
+
   if crew.breaks.is_empty() { return @move_hours(edit roster, crew) }
 
   workers = @amount(crew.count)
@@ -56,11 +68,16 @@ fn Mover.slide_break(edit self, edit roster: Roster, crew: Crew) {
     crew.breaks[index].offset + if index == moved { distance } else { 0 }
   })
 
+  prove @templates[crew.template].makes(crew.hours())
+  prove @templates[crew.template].makes(Crew { ..crew, breaks }.hours())
   roster.change(crew, -workers)
   roster.change(Crew { ..crew, breaks }, workers)
 }
 
 fn Mover.move_hours(edit self, edit roster: Roster, crew: Crew) {
+  proved require @suits(roster) and roster.has(crew)
+  claim roster.has_same_base(old roster)
+
   workers = @amount(crew.count)
   roster.change(crew, -workers)
   @place_like(edit roster, crew, if @rng.chance(0.3) { @up_to(2 * workers) } else { workers })
@@ -69,6 +86,9 @@ fn Mover.move_hours(edit self, edit roster: Roster, crew: Crew) {
 // Adds workers to a shift with nearly the crew's hours, or with another length and one end the
 // same.
 fn Mover.place_like(edit self, edit roster: Roster, crew: Crew, workers: Int) {
+  proved require @suits(roster) and roster.has(crew)
+  claim roster.has_same_base(old roster)
+
   template = if @rng.chance(0.5) { crew.template } else { @any_template() }
   start = match @rng.below(3) {
     0 => crew.start
@@ -81,6 +101,9 @@ fn Mover.place_like(edit self, edit roster: Roster, crew: Crew, workers: Int) {
 
 // Replaces a shift with two: one that has its start, and one that has its end.
 fn Mover.split(edit self, edit roster: Roster, crew: Crew) {
+  proved require @suits(roster) and roster.has(crew)
+  claim roster.has_same_base(old roster)
+
   workers = @amount(crew.count)
   roster.change(crew, -workers)
   @place(edit roster, @any_template(), crew.start, workers)
@@ -89,6 +112,9 @@ fn Mover.split(edit self, edit roster: Roster, crew: Crew) {
 
 // Replaces two shifts with one.
 fn Mover.join(edit self, edit roster: Roster, first: Crew, second: Crew) {
+  proved require @suits(roster) and roster.has(first) and roster.has(second)
+  claim roster.has_same_base(old roster)
+
   if @rng.chance(0.5) {
     roster.change(first, -first.count)
     roster.change(second, -second.count)
@@ -103,6 +129,9 @@ fn Mover.join(edit self, edit roster: Roster, first: Crew, second: Crew) {
 
 // Changes two shifts at once, for when either change alone would leave a gap.
 fn Mover.move_two(edit self, edit roster: Roster, first: Crew, second: Crew) {
+  proved require @suits(roster) and roster.has(first) and roster.has(second)
+  claim roster.has_same_base(old roster)
+
   workers = @amount(min(first.count, second.count))
   roster.change(first, -workers)
   roster.change(second, -workers)
@@ -111,11 +140,17 @@ fn Mover.move_two(edit self, edit roster: Roster, first: Crew, second: Crew) {
 }
 
 fn Mover.place_ending(edit self, edit roster: Roster, template: Int, end: Int, workers: Int) {
+  proved require @suits(roster) and 0 <= template < @templates.size
+  claim roster.has_same_base(old roster)
+
   @place(edit roster, template, end - @templates[template].length, workers)
 }
 
 // Adds workers to a shift that starts near a slot, and has its breaks in the lulls.
 fn Mover.place(edit self, edit roster: Roster, template: Int, near: Int, workers: Int) {
+  proved require @suits(roster) and 0 <= template < @templates.size
+  claim roster.has_same_base(old roster)
+
   slots = roster.slots()
   start = @templates[template].start_near(near, slots)
   breaks = @templates[template].cheapest_breaks(offset => {
@@ -123,10 +158,9 @@ fn Mover.place(edit self, edit roster: Roster, template: Int, near: Int, workers
     roster.break_price(if slot < slots { slot } else { slot - slots }, workers)
   })
 
-  roster.change(
-    Crew { template, start, length: @templates[template].length, breaks, count: 0 },
-    workers,
-  )
+  crew = Crew { template, start, length: @templates[template].length, breaks, count: 0 }
+  prove @templates[template].makes(crew.hours())
+  roster.change(crew, workers)
 }
 
 // Returns the index of a crew that starts soon before or after this one, if there are others.
@@ -150,4 +184,8 @@ fn Mover.sign(edit self) -> Int { 2 * @rng.below(2) - 1 }
 fn Mover.up_to(edit self, most: Int) -> Int {
   bits = 64 - Int(u64(most - 1).leading_zeros())
   @rng.between(1, min(1 << @rng.between(0, bits), most))
+}
+
+pub spec fn Mover.suits(self, roster: Roster) -> Bool {
+  @templates.size > 0 and stand_for(@templates, roster.problem)
 }

@@ -286,6 +286,12 @@ pub fn Roster.break_price(self, slot: Int, workers: Int) -> i128 {
 // Nothing is pending.
 pub spec fn Roster.is_settled(self) -> Bool { @pending.size == 0 }
 
+pub spec fn Roster.has(self, crew: Crew) -> Bool { @crews.has(crew) }
+
+pub spec fn Roster.is_within_limit(self) -> Bool {
+  @crews.size <= (@problem.max_shifts else @crews.size)
+}
+
 // The two differ at most in what's pending.
 pub spec fn Roster.has_same_base(self, other: Roster) -> Bool {
   @problem == other.problem

@@ -3,7 +3,7 @@
 
 part lulls
 
-import ../problem { ShiftRule, breaks_make_sense, rule_makes_sense, stretches_make_sense }
+import ../problem { Problem, ShiftRule, breaks_make_sense, rule_makes_sense, stretches_make_sense }
 import ../shift {
   Break, Shift, break_fits, is_layout, may_start, layout_alternates, permitted_by, stretch_end,
   stretch_fits, stretch_start,
@@ -233,6 +233,13 @@ pub fn Template.breaks_near(self, wanted: fn(Int) -> Int) -> List<Break> {
 }
 
 // The claims are written in these terms.
+
+// There's a template for each of the problem's rules.
+pub spec fn stand_for(templates: [Template], problem: Problem) -> Bool {
+  templates.size == problem.rules.size and every i in 0..templates.size {
+    templates[i].stands_for(problem.rules[i], problem.demand.size, problem.wraps)
+  }
+}
 
 // The template makes every shift that the rule permits, and no others.
 pub spec fn Template.stands_for(self, rule: ShiftRule, slots: Int, wraps: Bool) -> Bool {
