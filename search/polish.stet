@@ -3,18 +3,24 @@
 import ../problem { max_number }
 import ./crew { Crew }
 import ./effect { Score }
-import ./roster { Roster }
-import ./template { Template }
+import ./roster { Roster, settled_counts }
+import ./template { Template, stand_for }
 
 // A few passes are usually enough. But two counts can take turns to move by one worker each, and
 // with counts in the millions that would go on for hours.
 const max_passes = 1_000
 
-// Never takes a slot below its minimum, and never adds a shift.
 pub fn polish(edit roster: Roster, templates: [Template]) {
+  proved require roster.is_settled() and stand_for(templates, roster.problem)
+  claim is_no_worse(roster, old roster)
+
   for _ in 0..max_passes {
+    invariant is_no_worse(roster, old roster)
+
     var has_improved = false, index = 0
     while index < roster.crews.size {
+      invariant is_no_worse(roster, old roster)
+
       crew = copy roster.crews[index]
       if resize(edit roster, crew) or move_breaks(edit roster, crew, templates) {
         has_improved = true
@@ -29,6 +35,10 @@ pub fn polish(edit roster: Roster, templates: [Template]) {
 
 // Gives the crew its best count, which may be 0.
 fn resize(edit roster: Roster, crew: Crew) -> Bool {
+  proved require roster.is_settled() and roster.has(crew)
+  claim is_no_worse(roster, old roster) and (result or roster.has_same_base(old roster))
+
+  proof settled_counts(roster)
   (direction, room) = if roster.score_of_change(crew, -1) < Score {} {
     (-1, crew.count - 1)
   } else {
@@ -39,6 +49,8 @@ fn resize(edit roster: Roster, crew: Crew) -> Bool {
   // very near, so the search starts small and doubles.
   var low = 0, high = room
   while low < high {
+    invariant 0 <= low <= high <= room and roster.is_settled() and roster.has_same_base(old roster)
+
     distance = min(2 * low, low + (high - low) / 2)
     here = roster.score_of_change(crew, direction * distance)
     if roster.score_of_change(crew, direction * (distance + 1)) < here {
@@ -56,7 +68,13 @@ fn resize(edit roster: Roster, crew: Crew) -> Bool {
 
 // Keeps the crew's hours and count, and looks for better breaks.
 fn move_breaks(edit roster: Roster, crew: Crew, templates: [Template]) -> Bool {
+  proved require roster.is_settled() and roster.has(crew) and stand_for(templates, roster.problem)
+  claim is_no_worse(roster, old roster)
+
+  proof settled_counts(roster)
   for index, template in templates {
+    invariant roster.is_settled() and roster.has_same_base(old roster)
+
     if template.length != crew.length or not template.can_start(crew.start) { continue }
 
     roster.change(crew, -crew.count)
@@ -64,6 +82,7 @@ fn move_breaks(edit roster: Roster, crew: Crew, templates: [Template]) -> Bool {
       roster.break_price((crew.start + offset) % roster.slots(), crew.count)
     })
 
+    prove template.makes(Crew { ..crew, breaks }.hours())
     roster.change(Crew { ..crew, template: index, breaks }, crew.count)
     if commit_if_better(edit roster) { return true }
   }
@@ -71,6 +90,8 @@ fn move_breaks(edit roster: Roster, crew: Crew, templates: [Template]) -> Bool {
   // Another crew's breaks may be worth taking even if they aren't the cheapest, as that saves a
   // shift.
   for other in roster.crews.filter(each_crew => each_crew.start == crew.start) {
+    invariant roster.is_settled() and roster.has_same_base(old roster)
+
     roster.change(crew, -crew.count)
     roster.change(other, crew.count)
     if commit_if_better(edit roster) { return true }
@@ -80,7 +101,18 @@ fn move_breaks(edit roster: Roster, crew: Crew, templates: [Template]) -> Bool {
 }
 
 fn commit_if_better(edit roster: Roster) -> Bool {
+  proved require roster.planned_size() <= roster.crews.size
+  claim is_no_worse(roster, old roster) and (result or roster.has_same_base(old roster))
+
   is_better = roster.effect() is some(effect) and effect.score(roster.problem.costs) < Score {}
   if is_better { roster.commit() } else { roster.undo() }
   is_better
+}
+
+// It's no further below the minimum than it was, and has no more shifts.
+pub spec fn is_no_worse(roster: Roster, before: Roster) -> Bool {
+  roster.problem == before.problem
+    and roster.is_settled()
+    and roster.totals.deficit <= before.totals.deficit
+    and roster.crews.size <= before.crews.size
 }

@@ -231,9 +231,12 @@ pub fn Roster.undo(edit self) {
 // Tries one change, and undoes it.
 pub fn Roster.score_of_change(edit self, crew: Crew, workers: Int) -> Score {
   proved require @is_settled() and crew.is_legal(@problem)
+  proved require 0 <= @planned(crew.hours()) + workers <= max_number
   claim @has_same_base(old self) and @is_settled() and @coverage == old @coverage
 
+  proof settled_counts(self)
   @change(crew, workers)
+  prove @can_commit()
   effect = @effect() else panic("the count stays in range")
   @undo()
   effect.score(@problem.costs)
@@ -358,6 +361,21 @@ spec fn are_staffed(crews: [Crew]) -> Bool {
 
 spec fn are_legal(crews: [Crew], problem: Problem) -> Bool {
   every crew in crews { crew.is_legal(problem) }
+}
+
+// With nothing pending, the plan is just the crews.
+pub proof fn settled_counts(roster: Roster) {
+  require roster.is_settled()
+  claim roster.can_commit() and roster.planned_size() == roster.crews.size
+  claim every crew in roster.crews { roster.planned(crew.hours()) == crew.count }
+
+  prove every hours: Shift { 0 <= roster.planned(hours) <= max_number } by {
+    workers_on_one(roster.crews, hours)
+  }
+
+  prove every crew in roster.crews { roster.planned(crew.hours()) == crew.count } by {
+    workers_on_one(roster.crews, crew.hours())
+  }
 }
 
 proof fn excess_over_nothing(wanted: [Int], nothing: [Int]) {
