@@ -144,11 +144,11 @@ pub spec fn reports_truly(problem: Problem, plan: Plan) -> Bool {
         + plan.shifts.size * problem.costs.per_shift
 }
 
-spec fn heads(shifts: [Shift], slot: Int, slots: Int) -> Int {
+pub spec fn heads(shifts: [Shift], slot: Int, slots: Int) -> Int {
   shifts.sum(shift => heads_from(shift, slot, slots))
 }
 
-spec fn heads_from(shift: Shift, slot: Int, slots: Int) -> Int {
+pub spec fn heads_from(shift: Shift, slot: Int, slots: Int) -> Int {
   offset = slots_into(shift, slot, slots)
   if offset < shift.length and not on_break(shift, offset) { shift.count } else { 0 }
 }

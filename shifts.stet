@@ -27,6 +27,8 @@ pub type NoPlan = search.NoPlan
 pub fn design(problem: Problem, options: Options = Options {}) -> Plan fails BadProblem | NoPlan {
   claim if succeeds { plan.acceptable(problem, result.shifts) }
   claim if succeeds { plan.reports_truly(problem, result) }
+  claim if succeeds { search.are_listed_once_in_order(result.shifts) }
+  claim if fails NoPlan.too_few_shifts { problem.max_shifts is not none }
   claim (fails BadProblem(_)) == not makes_sense(problem)
   claim if fails BadProblem(fault) { has_fault(problem, fault) }
   claim if succeeds {
@@ -39,7 +41,7 @@ pub fn design(problem: Problem, options: Options = Options {}) -> Plan fails Bad
 
   if problem.fault() is some(fault) { fail fault }
 
-  // Nothing is proved of the search, so its answer is checked and counted again.
+  // The search's answer is proved to be acceptable, so this only counts it.
   shifts = search.find_shifts(problem, options)
   plan.evaluate(problem, shifts) catch e { panic("the search broke a rule: {e}") }
 }

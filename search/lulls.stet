@@ -11,6 +11,9 @@ data Choice { offset: Int, total: i128, previous: Int, taken: ProofOnly<Int> }
 // lowest of all that the rule permits.
 pub fn Template.cheapest_breaks(self, price: fn(Int) -> i128) -> List<Break> {
   claim @lays_out(result)
+  claim every other: List<Break> {
+    if @lays_out(other) { total_price(result, price) <= total_price(other, price) }
+  }
 
   // The latest break's choices are from `row` on.
   var choices = List<Choice>(), row = 0, row_length = 0
@@ -19,15 +22,43 @@ pub fn Template.cheapest_breaks(self, price: fn(Int) -> i128) -> List<Break> {
 
   for index, window in @windows {
     invariant @ends_with_row(choices, row, index) and row_length == @window_of(index).length
-    invariant @are_linked(choices)
+    invariant @are_linked(choices) and @are_priced(choices, price)
+    invariant every other: List<Break> {
+      if @lays_out(other) { @row_beats(choices, row, other, index, price) }
+    }
 
     row_end = choices.size
+    spec before = choices
     @add_row(edit choices, row, row_length, index, price)
+    prove every other: List<Break> {
+      if @lays_out(other) { @row_beats(choices, row_end, other, index + 1, price) }
+    } by {
+      prove @row_beats(before, row, other, index, price)
+      from = row + last_offset(other, index) - @window_of(index).first
+      at = row_end + other[index].offset - window.first
+      prove @allows_stretch(stretch_end(other, @length, index) - stretch_start(other, index))
+      prove row <= from < row_end and row_end <= at < choices.size
+      prove @follows_cheapest(choices, at, row, row_end, row_length)
+      prove choices[from] == before[from] and choices[from].offset == last_offset(other, index)
+      prove choices[choices[at].previous].total <= choices[from].total
+      prove @is_priced(choices, at, price)
+      prove total_price(other[..index + 1], price)
+        == total_price(other[..index], price)
+          + span_price(other[index].offset, window.length, price)
+    }
+
     (row, row_length) = (row_end, window.length)
   }
 
   best = row + (choices[row..].find_min_by(choice => choice.total) else panic("an empty window"))
-  @trace_back(choices, best)
+  prove every at in row..choices.size { choices[best].total <= choices[at].total }
+  prove every other: List<Break> {
+    if @lays_out(other) { choices[best].total <= total_price(other, price) }
+  } by {
+    prove @row_beats(choices, row, other, @windows.size, price) and other[..@windows.size] == other
+  }
+
+  @trace_back(choices, best, price)
 }
 
 // Adds a Choice for each offset that the break at `index` can have.
@@ -41,13 +72,23 @@ inline fn Template.add_row(
 ) {
   proved require 0 <= index < @windows.size and row_length == @window_of(index).length
   proved require @ends_with_row(choices, row, index) and @are_linked(choices)
+  proved require @are_priced(choices, price)
   claim @ends_with_row(choices, old choices.size, index + 1) and @are_linked(choices)
+  claim @are_priced(choices, price)
+  claim every at in 0..old choices.size { choices[at] == (old choices)[at] }
+  claim every at in old choices.size..choices.size {
+    @follows_cheapest(choices, at, row, old choices.size, row_length)
+  }
 
   spec before = choices
   (window, row_end) = (@windows[index], choices.size)
   prove is_tight(@windows, @length, @min_stretch, @max_stretch, index)
   var own: i128 = 0
-  for offset in window.first..window.first + window.length - 1 { own += price(offset) }
+  for offset in window.first..window.first + window.length - 1 {
+    invariant own == span_price(window.first, offset - window.first, price)
+
+    own += price(offset)
+  }
 
   // The choices that this break can follow are in from..to, which moves right as the break does.
   var best = row, to = row
@@ -59,17 +100,32 @@ inline fn Template.add_row(
     }
 
     invariant @are_linked(choices)
+    invariant @are_priced(choices, price)
+    invariant own == span_price(offset, window.length - 1, price)
+    invariant every at in row_end..choices.size {
+      @follows_cheapest(choices, at, row, row_end, row_length)
+    }
+
+    invariant every at in max(
+      row + offset - 1 - row_length - before[row].offset - @max_stretch,
+      row,
+    )..to {
+      before[best].total <= before[at].total
+    }
+
     invariant row <= best <= to <= row_end and best < row_end
     invariant best <= row + offset - row_length - before[row].offset - @min_stretch
     invariant to <= row + offset - row_length - before[row].offset - @min_stretch
 
     own += price(offset + window.length - 1)
+    prove own == span_price(offset, window.length, price)
     back_to_back = row + offset - row_length - choices[row].offset
     from = max(back_to_back - @max_stretch, row)
     if best < from { (best, to) = (from, from) }
     while to < min(back_to_back - @min_stretch + 1, row_end) {
       invariant from <= best <= to <= row_end and best < row_end
       invariant best <= back_to_back - @min_stretch and to <= back_to_back - @min_stretch + 1
+      invariant every at in from..to { before[best].total <= before[at].total }
 
       if choices[to].total <= choices[best].total { best = to }
       to += 1
@@ -78,15 +134,17 @@ inline fn Template.add_row(
     total = choices[best].total + own
     choices.push(Choice { offset, total, previous: best, taken: proof_only(index + 1) })
     prove @is_linked(choices, choices.size - 1)
+    prove @is_priced(choices, choices.size - 1, price)
+    prove @follows_cheapest(choices, choices.size - 1, row, row_end, row_length)
     own -= price(offset)
   }
 }
 
 // Returns the layout that ends with the Choice at `last`.
-fn Template.trace_back(self, choices: [Choice], last: Int) -> List<Break> {
+fn Template.trace_back(self, choices: [Choice], last: Int, _price: fn(Int) -> i128) -> List<Break> {
   proved require @are_linked(choices) and 0 <= last < choices.size
-  proved require choices[last].taken == @windows.size
-  claim @lays_out(result)
+  proved require choices[last].taken == @windows.size and @are_priced(choices, _price)
+  claim @lays_out(result) and total_price(result, _price) == choices[last].total
 
   var breaks = @windows.map(window => Break { offset: 0, length: window.length }), at = last
   prove is_tight(@windows, @length, @min_stretch, @max_stretch, @windows.size)
@@ -106,12 +164,16 @@ fn Template.trace_back(self, choices: [Choice], last: Int) -> List<Break> {
       @allows_stretch(stretch_end(breaks, @length, i) - stretch_start(breaks, i))
     }
 
-    prove @is_linked(choices, at)
+    invariant choices[at].total + total_price(breaks[index..], _price) == choices[last].total
+
+    prove @is_linked(choices, at) and @is_priced(choices, at, _price)
+    spec later = breaks[index + 1..]
     breaks[index].offset = choices[at].offset
+    prove breaks[index..] == [breaks[index]] + later
     at = choices[at].previous
   }
 
-  prove @is_linked(choices, at)
+  prove @is_linked(choices, at) and @is_priced(choices, at, _price)
   breaks
 }
 
@@ -147,3 +209,71 @@ spec fn Template.is_linked(self, choices: [Choice], at: Int) -> Bool {
     and @window_of(choice.taken).first <= choice.offset <= @window_of(choice.taken).last
     and @allows_stretch(choice.offset - before.offset - @window_of(before.taken).length)
 }
+
+pub spec fn total_price(breaks: [Break], price: fn(Int) -> i128) -> Int {
+  breaks.sum(pause => span_price(pause.offset, pause.length, price))
+}
+
+pub spec fn span_price(from: Int, length: Int, price: fn(Int) -> i128) -> Int {
+  range_list(from, from + length).sum(offset => price_at(offset, price))
+}
+
+// A price needn't be defined outside the shift.
+pub spec fn price_at(offset: Int, price: fn(Int) -> i128) -> Int {
+  if 0 <= offset <= Int.max_value() and has_price(offset, price) {
+    ask_price(offset, price)
+  } else {
+    0
+  }
+}
+
+spec fn has_price(offset: Int, price: fn(Int) -> i128) -> Bool {
+  ask_price(offset, price) returns _
+}
+
+fn ask_price(offset: Int, price: fn(Int) -> i128) -> i128 { price(offset) }
+
+spec fn Template.are_priced(self, choices: [Choice], price: fn(Int) -> i128) -> Bool {
+  every at in 0..choices.size { @is_priced(choices, at, price) }
+}
+
+// The Choice's total is that of the Choice before, plus the price of its own break.
+spec fn Template.is_priced(self, choices: [Choice], at: Int, price: fn(Int) -> i128) -> Bool {
+  choice = choices.get(at) else return false
+  if choice.taken == 0 { return choice.total == 0 }
+
+  before = choices.get(choice.previous) else return false
+  choice.total == before.total + span_price(choice.offset, @window_of(choice.taken).length, price)
+}
+
+// Of the choices in row..row_end that this one could follow, it follows the cheapest.
+spec fn Template.follows_cheapest(
+  self,
+  choices: [Choice],
+  at: Int,
+  row: Int,
+  row_end: Int,
+  row_length: Int,
+) -> Bool {
+  choice = choices.get(at) else return false
+  0 <= row <= choice.previous < row_end <= choices.size and every other in row..row_end {
+    if @allows_stretch(choice.offset - choices[other].offset - row_length) {
+      choices[choice.previous].total <= choices[other].total
+    }
+  }
+}
+
+// The row has a Choice that gets as far as the first `taken` of these breaks, for no more.
+spec fn Template.row_beats(
+  self,
+  choices: [Choice],
+  row: Int,
+  breaks: [Break],
+  taken: Int,
+  price: fn(Int) -> i128,
+) -> Bool {
+  choice = choices.get(row + last_offset(breaks, taken) - @window_of(taken).first) else return false
+  0 <= taken <= breaks.size and choice.total <= total_price(breaks[..taken], price)
+}
+
+spec fn last_offset(breaks: [Break], taken: Int) -> Int { breaks.get(taken - 1)?.offset else 0 }

@@ -295,6 +295,15 @@ pub spec fn Roster.is_within_limit(self) -> Bool {
   @crews.size <= (@problem.max_shifts else @crews.size)
 }
 
+pub spec fn Roster.meets_minimum(self) -> Bool {
+  every slot in 0..@minimum.size { @coverage[slot] >= @minimum[slot] }
+}
+
+// Someone is at work in each slot that has a minimum.
+pub spec fn Roster.attends_minimum(self) -> Bool {
+  every slot in 0..@minimum.size { @minimum[slot] == 0 or @coverage[slot] > 0 }
+}
+
 // The two differ at most in what's pending.
 pub spec fn Roster.has_same_base(self, other: Roster) -> Bool {
   @problem == other.problem
@@ -376,6 +385,30 @@ pub proof fn settled_counts(roster: Roster) {
   prove every crew in roster.crews { roster.planned(crew.hours()) == crew.count } by {
     workers_on_one(roster.crews, crew.hours())
   }
+}
+
+pub proof fn settled_totals(roster: Roster) {
+  require roster.is_settled()
+  claim roster.totals.deficit >= 0 and (roster.totals.deficit == 0) == roster.meets_minimum()
+  claim if roster.totals.shortage <= 0 {
+    every slot in 0..roster.coverage.size { roster.coverage[slot] >= roster.problem.demand[slot] }
+  }
+
+  claim every slot in 0..roster.coverage.size {
+    roster.coverage[slot] == workers_in(roster.crews, slot, roster.coverage.size) >= 0
+  }
+
+  prove roster.coverage == roster.committed
+
+  no_excess(roster.problem.minimum, roster.coverage)
+  no_excess(roster.problem.demand, roster.coverage)
+}
+
+proof fn no_excess(wanted: [Int], coverage: [Int]) {
+  require wanted.size <= coverage.size
+  claim excess(wanted, coverage, wanted.size) >= 0
+  claim (excess(wanted, coverage, wanted.size) == 0)
+    == every slot in 0..wanted.size { coverage[slot] >= wanted[slot] }
 }
 
 proof fn excess_over_nothing(wanted: [Int], nothing: [Int]) {

@@ -1,13 +1,15 @@
 // The search from start to finish.
 
 import random
+import ../plan { acceptable, heads, heads_from }
 import ../problem { Costs, Problem, ShiftRule, makes_sense, max_number }
-import ../shift { Shift, permitted_by }
+import ../shift { Shift, permitted, permitted_by }
 import ./anneal { anneal }
 import ./cover { cover_minimum }
+import ./crew { Crew, workers_in, workers_on, workers_on_one, works }
 import ./polish { polish }
-import ./roster { Roster }
-import ./template { Template }
+import ./roster { Roster, settled_counts, settled_totals }
+import ./template { Template, stand_for }
 
 pub type Effort = Int where 1 <= it <= max_number
 
@@ -49,6 +51,11 @@ NoPlan is Shown {
 
 pub fn find_shifts(problem: Problem, options: Options) -> List<Shift> fails NoPlan {
   proved require makes_sense(problem)
+  claim if succeeds {
+    acceptable(problem, result) and are_listed_once_in_order(result)
+  }
+
+  claim if fails :too_few_shifts { problem.max_shifts is not none }
   claim (fails :unusable_rule(_)) == any rule in problem.rules { is_unusable(rule, problem) }
   claim if fails :unusable_rule(i) {
     problem.rules.get(i) is some(rule) and is_unusable(rule, problem)
@@ -57,7 +64,14 @@ pub fn find_shifts(problem: Problem, options: Options) -> List<Shift> fails NoPl
   templates = templates_for(problem)
   var best = Roster.new(problem)
   if cover_minimum(edit best, templates) is some(slot) { fail :unreachable_minimum(slot) }
-  if templates.is_empty() { return [] }
+  proof settled_totals(best)
+  if templates.is_empty() {
+    prove best.crews.size == 0 by {
+      prove if best.crews.size > 0 { best.crews[0].is_legal(problem) }
+    }
+
+    return []
+  }
 
   var rng = random.new(options.seed)
   if not problem.has_room_for(best.crews.size) {
@@ -65,6 +79,11 @@ pub fn find_shifts(problem: Problem, options: Options) -> List<Shift> fails NoPl
   }
 
   for heat in round_heats {
+    invariant best.problem == problem
+      and best.is_settled()
+      and best.is_within_limit()
+      and best.totals.deficit <= 0
+
     var last = copy best
     best = anneal(edit last, templates, stages_for(problem, options), heat, edit rng)
     polish(edit best, templates)
@@ -75,11 +94,15 @@ pub fn find_shifts(problem: Problem, options: Options) -> List<Shift> fails NoPl
     if problem.has_room_for(last.crews.size) and last.score() < best.score() { best = last }
   }
 
-  best.shifts()
+  proof settled_totals(best)
+  shifts = best.shifts()
+  proof roster_is_plan(best, shifts)
+  shifts
 }
 
 fn templates_for(problem: Problem) -> List<Template> fails NoPlan {
   proved require makes_sense(problem)
+  claim if succeeds { stand_for(result, problem) }
   claim succeeds == every rule in problem.rules { not is_unusable(rule, problem) }
   claim if fails why {
     why is :unusable_rule(i) and problem.rules.get(i) is some(rule) and is_unusable(rule, problem)
@@ -87,6 +110,12 @@ fn templates_for(problem: Problem) -> List<Template> fails NoPlan {
 
   var templates = List<Template>()
   for index, rule in problem.rules {
+    invariant templates.size == index
+    invariant every i in 0..index {
+      templates[i].stands_for(problem.rules[i], problem.demand.size, problem.wraps)
+        and not is_unusable(problem.rules[i], problem)
+    }
+
     template = Template.of(rule, problem.slots(), problem.wraps) else fail :unusable_rule(index)
     templates.push(template)
   }
@@ -102,6 +131,15 @@ fn cover_with_few_shifts(
   options: Options,
   edit rng: random.Rng,
 ) -> Roster? {
+  proved require makes_sense(problem) and problem.minimum.size > 0
+  proved require templates.size > 0 and stand_for(templates, problem)
+  claim if result is some(roster) {
+    roster.problem == problem
+      and roster.is_settled()
+      and roster.is_within_limit()
+      and roster.totals.deficit == 0
+  }
+
   presence = Problem {
     ..problem,
     demand: problem.minimum.map(least => min(least, 1)),
@@ -114,9 +152,9 @@ fn cover_with_few_shifts(
     found = anneal(edit last, templates, stages_for(problem, options), heat, edit rng)
     if found.totals.shortage > 0 { continue }
 
-    var roster = Roster.new(problem)
-    for crew in found.crews { roster.change(crew, 1) }
-    roster.commit()
+    var roster = with_one_on_each(found, problem)
+    proof settled_totals(found)
+    prove roster.attends_minimum()
     cover_again(edit roster, templates)
     return roster
   }
@@ -124,8 +162,40 @@ fn cover_with_few_shifts(
   none
 }
 
+// Returns a roster for the problem that has another roster's shifts, with one worker on each.
+fn with_one_on_each(other: Roster, problem: Problem) -> Roster {
+  spec slots = problem.demand.size
+  proved require makes_sense(problem) and other.is_settled() and other.coverage.size == slots
+  proved require other.problem.rules == problem.rules and other.problem.wraps == problem.wraps
+  claim result.problem == problem and result.is_settled() and result.crews.size == other.crews.size
+  claim every slot in 0..slots { other.coverage[slot] == 0 or result.coverage[slot] > 0 }
+
+  var roster = Roster.new(problem)
+  proof settled_totals(roster)
+  proof settled_totals(other)
+  for done, crew in other.crews {
+    invariant roster.problem == problem and roster.planned_size() == done
+    invariant every hours: Shift { 0 <= roster.planned(hours) <= 1 }
+    invariant every i in done..other.crews.size { roster.planned(other.crews[i].hours()) == 0 }
+    invariant every slot in 0..slots {
+      roster.coverage[slot] >= 0
+        and (workers_in(other.crews[..done], slot, slots) == 0 or roster.coverage[slot] > 0)
+    }
+
+    roster.change(crew, 1)
+  }
+
+  roster.commit()
+  roster
+}
+
 fn cover_again(edit roster: Roster, templates: [Template]) {
+  proved require roster.is_settled() and stand_for(templates, roster.problem)
+  claim roster.problem == old roster.problem and roster.is_settled() and roster.totals.deficit == 0
+  claim if (old roster).attends_minimum() { roster.crews.size == old roster.crews.size }
+
   if cover_minimum(edit roster, templates) is some(slot) { panic("slot {slot} was reached before") }
+  proof settled_totals(roster)
 }
 
 // A period that takes more shifts to span gets more moves. There has to be at least one rule.
@@ -139,5 +209,51 @@ fn stages_for(problem: Problem, options: Options) -> Int {
 pub spec fn is_unusable(rule: ShiftRule, problem: Problem) -> Bool {
   not any shift: Shift {
     permitted_by(shift, rule, problem.demand.size, problem.wraps)
+  }
+}
+
+pub spec fn are_listed_once_in_order(shifts: [Shift]) -> Bool {
+  every j in 0..shifts.size {
+    every i in 0..j {
+      (first, second) = (shifts[i], shifts[j])
+      first.start < second.start
+        or (first.start == second.start
+          and (first.length != second.length or first.breaks != second.breaks))
+    }
+  }
+}
+
+proof fn roster_is_plan(roster: Roster, shifts: [Shift]) {
+  spec slots = roster.problem.demand.size
+
+  require roster.is_settled() and roster.is_within_limit() and roster.meets_minimum()
+  require shifts.size == roster.crews.size
+    and every i in 0..shifts.size { shifts[i] == roster.crews[i].shift() }
+
+  claim acceptable(roster.problem, shifts) and are_listed_once_in_order(shifts)
+
+  settled_totals(roster)
+  prove every i in 0..shifts.size { permitted(shifts[i], roster.problem) } by {
+    prove permitted_by(
+      shifts[i],
+      roster.problem.rules[roster.crews[i].template],
+      slots,
+      roster.problem.wraps,
+    )
+  }
+
+  prove every slot in 0..slots { heads(shifts, slot, slots) == roster.coverage[slot] } by {
+    prove every i in 0..shifts.size {
+      heads_from(shifts[i], slot, slots)
+        == if works(roster.crews[i].hours(), slot, slots) { roster.crews[i].count } else { 0 }
+    } by {
+      unfold works(roster.crews[i].hours(), slot, slots)
+    }
+
+    prove every n in 0..shifts.size + 1 {
+      heads(shifts[..n], slot, slots) == workers_in(roster.crews[..n], slot, slots)
+    }
+
+    prove shifts[..shifts.size] == shifts and roster.crews[..shifts.size] == roster.crews
   }
 }
