@@ -1,7 +1,7 @@
 // What the caller asks for. All times are counted in slots, which can be of any one duration.
 
-// The most that a demand, a minimum, a count or a price can be. It leaves room to add up a period's
-// workers in an Int, and their cost in an i128.
+// The most that a demand, a minimum, a count, a price or the number of slots can be. It leaves room
+// to add up a period's demand in an Int, and its cost in an i128.
 pub const max_number = 1_000_000_000
 
 // README.md gives this number, and the claims take it from here.
@@ -51,6 +51,7 @@ pub data BreakRule { length: Int, earliest: Int = 0, latest: Int? = none }
 // Why a problem makes no sense. A `rule` is an index into its rules.
 pub type BadProblem =
   | no_slots
+  | too_many_slots
   | minimum_size
   | demand_out_of_range(slot: Int)
   | minimum_out_of_range(slot: Int)
@@ -66,6 +67,7 @@ BadProblem is Shown {
     in_range = "must be from 0 to {max_number.with_commas()}"
     match self {
       :no_slots => "the demand has no slots"
+      :too_many_slots => "the demand has more than {max_number.with_commas()} slots"
       :minimum_size => "the minimum must be empty, or have as many slots as the demand"
       :demand_out_of_range(slot) => "the demand in slot {slot} {in_range}"
       :minimum_out_of_range(slot) => "the minimum in slot {slot} {in_range}"
@@ -93,6 +95,7 @@ internal fn Problem.fault(self) -> BadProblem? {
   claim if result is some(fault) { has_fault(self, fault) }
 
   if @demand.is_empty() { return :no_slots }
+  if @slots() > max_number { return :too_many_slots }
   if not @minimum.is_empty() and @minimum.size != @slots() { return :minimum_size }
   if @demand.find_where(n => not is_in_range(n)) is some(slot) { return :demand_out_of_range(slot) }
   if @minimum.find_where(n => not is_in_range(n)) is some(slot) {
@@ -135,7 +138,7 @@ fn BreakRule.fits(self, shift_length: Int) -> Bool {
 // Every number in the problem is in range.
 pub spec fn makes_sense(problem: Problem) -> Bool {
   slots = problem.demand.size
-  slots >= 1
+  1 <= slots <= max_number
     and (problem.minimum.size == 0 or problem.minimum.size == slots)
     and (every wanted in problem.demand { 0 <= wanted <= max_number })
     and (every least in problem.minimum { 0 <= least <= max_number })
@@ -149,6 +152,7 @@ pub spec fn has_fault(problem: Problem, fault: BadProblem) -> Bool {
   slots = problem.demand.size
   match fault {
     :no_slots => slots == 0
+    :too_many_slots => slots > max_number
     :minimum_size => problem.minimum.size != 0 and problem.minimum.size != slots
     :demand_out_of_range(slot) => problem.demand.get(slot) is some(n) and (n < 0 or n > max_number)
     :minimum_out_of_range(slot) =>
