@@ -4,6 +4,7 @@ pub module
 
 import ./plan
 import ./problem { has_fault, makes_sense }
+import ./search/cover { is_unreachable }
 import ./search/search
 import ./shift
 
@@ -28,6 +29,7 @@ pub fn design(problem: Problem, options: Options = Options {}) -> Plan fails Bad
   claim if succeeds { plan.acceptable(problem, result.shifts) }
   claim if succeeds { plan.reports_truly(problem, result) }
   claim if succeeds { search.are_listed_once_in_order(result.shifts) }
+  claim if fails NoPlan.unreachable_minimum(slot) { is_unreachable(slot, problem) }
   claim if fails NoPlan.too_few_shifts { problem.max_shifts is not none }
   claim (fails BadProblem(_)) == not makes_sense(problem)
   claim if fails BadProblem(fault) { has_fault(problem, fault) }

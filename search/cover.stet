@@ -1,10 +1,14 @@
 // Brings a roster up to the hard minimum, whatever that costs.
 
-import ../problem { Problem, max_number }
-import ../shift { Shift, permitted, permitted_by }
+import ../plan { acceptable, heads, heads_from, slots_into }
+import ../problem { Problem, max_number, rule_makes_sense }
+import ../shift {
+  Break, Shift, alternates, layout_alternates, on_break, permitted, permitted_by, stretch_end,
+  stretch_start,
+}
 import ./crew { Crew, workers_in, workers_on, works }
-import ./roster { Roster, settled_counts }
-import ./template { Template, price_at, span_price, stand_for, total_price }
+import ./roster { Roster, highest_price, settled_counts, settled_totals }
+import ./template { Template, lays_out_alternates, price_at, span_price, stand_for, total_price }
 
 // Above any sum of a shift's break prices.
 const must_work: i128 = i128(1) << 124
@@ -14,7 +18,12 @@ const must_work: i128 = i128(1) << 124
 pub fn cover_minimum(edit roster: Roster, templates: [Template]) -> Int? {
   proved require roster.is_settled() and stand_for(templates, roster.problem)
   claim roster.problem == old roster.problem and roster.is_settled()
-  claim if result is none { roster.meets_minimum() }
+  claim if result is some(slot) {
+    is_unreachable(slot, roster.problem)
+  } else {
+    roster.meets_minimum()
+  }
+
   claim if (old roster).attends_minimum() {
     result is none and roster.crews.size == old roster.crews.size
   }
@@ -72,32 +81,210 @@ fn new_crews_for(slot: Int, roster: Roster, templates: [Template]) -> List<Crew>
     crew.is_legal(roster.problem) and works(crew.hours(), slot, slots)
   }
 
+  claim result.size > 0 or every shift: Shift {
+    not (permitted(shift, roster.problem) and works(shift, slot, slots))
+  }
+
   var crews = List<Crew>()
   for index, template in templates {
+    invariant crews.size > 0 or every i in 0..index {
+      every shift: Shift {
+        not (templates[i].makes(shift) and works(shift, slot, slots))
+      }
+    }
+
     invariant every crew in crews {
       crew.is_legal(roster.problem) and works(crew.hours(), slot, slots)
     }
 
+    spec earlier = crews.size
+    prove rule_makes_sense(roster.problem.rules[index], slots)
     for offset in 0..template.length {
+      invariant crews.size >= earlier
+      invariant crews.size > 0 or every shift: Shift {
+        not (template.makes(shift)
+          and works(shift, slot, slots)
+          and slots_into(shift, slot, slots) < offset)
+      }
+
       invariant every crew in crews {
         crew.is_legal(roster.problem) and works(crew.hours(), slot, slots)
       }
 
       start = (slot - offset).floor_mod(roster.slots())
+      prove every shift: Shift {
+        if template.makes(shift) {
+          (slots_into(shift, slot, slots) == offset) == (shift.start == start)
+        }
+      }
+
       if not template.can_start(start) { continue }
 
-      breaks = template.cheapest_breaks(at => {
-        if at == offset { return must_work }
-        roster.break_price((start + at) % roster.slots(), roster.deficit_at(slot))
-      })
+      breaks = breaks_around(offset, start, slot, roster, template)
 
       crew = Crew { template: index, start, length: template.length, breaks, count: 0 }
       prove template.makes(crew.hours())
+      prove every shift: Shift {
+        if template.makes(shift) and shift.start == start and works(shift, slot, slots) {
+          works(crew.hours(), slot, slots)
+        }
+      } by {
+        unfold works(shift, slot, slots)
+        unfold works(crew.hours(), slot, slots)
+        prove not is_break(shift.breaks, offset)
+      }
+
       if crew.works_in(slot, roster.slots()) { crews.push(crew) }
+    }
+
+    prove every shift: Shift {
+      if works(shift, slot, slots) { slots_into(shift, slot, slots) < shift.length }
+    } by {
+      unfold works(shift, slot, slots)
     }
   }
 
   crews
+}
+
+// Returns the cheapest breaks for a shift that's to fill the slot, which is at `offset` in it. They
+// leave that offset free if any layout does.
+fn breaks_around(
+  offset: Int,
+  start: Int,
+  slot: Int,
+  roster: Roster,
+  template: Template,
+) -> List<Break> {
+  proved require 0 <= offset < template.length <= max_number and roster.is_settled()
+  claim template.lays_out(result)
+  claim every other: List<Break> {
+    if template.lays_out(other) and is_break(result, offset) { is_break(other, offset) }
+  }
+
+  breaks = template.cheapest_breaks(at => price_around(at, offset, start, slot, roster))
+  prove every other: List<Break> {
+    if template.lays_out(other) and is_break(breaks, offset) { is_break(other, offset) }
+  } by {
+    lays_out_alternates(template, breaks)
+    lays_out_alternates(template, other)
+    must_work_outweighs(
+      breaks,
+      template.length,
+      offset,
+      at => price_around(at, offset, start, slot, roster),
+    )
+    must_work_outweighs(
+      other,
+      template.length,
+      offset,
+      at => price_around(at, offset, start, slot, roster),
+    )
+  }
+
+  breaks
+}
+
+fn price_around(at: Int, offset: Int, start: Int, slot: Int, roster: Roster) -> i128 {
+  claim if at == offset {
+    result == must_work
+  } else {
+    not roster.is_settled() or -highest_price <= result <= highest_price
+  }
+
+  if at == offset { return must_work }
+  proof if roster.is_settled() { settled_totals(roster) }
+  roster.break_price((start + at) % roster.slots(), roster.deficit_at(slot))
+}
+
+// The claims are written in these terms.
+
+// The slot has a minimum, but no permitted shift works in it.
+pub spec fn is_unreachable(slot: Int, problem: Problem) -> Bool {
+  least = problem.minimum.get(slot) else return false
+  least > 0 and every shift: Shift {
+    not (permitted(shift, problem) and works(shift, slot, problem.demand.size))
+  }
+}
+
+// So nobody is told to give up on a problem that has a plan.
+pub proof fn no_plan_reaches(problem: Problem, slot: Int, shifts: List<Shift>) {
+  spec slots = problem.demand.size
+
+  require is_unreachable(slot, problem)
+
+  claim not acceptable(problem, shifts)
+
+  if acceptable(problem, shifts) {
+    prove every shift in shifts { heads_from(shift, slot, slots) == 0 } by {
+      unfold works(shift, slot, slots)
+    }
+
+    prove heads(shifts, slot, slots) == 0
+  }
+}
+
+spec fn is_break(breaks: [Break], offset: Int) -> Bool {
+  any pause in breaks { pause.offset <= offset < pause.offset + pause.length }
+}
+
+// A layout's price is near must_work if it has a break at that offset, and otherwise near 0.
+proof fn must_work_outweighs(breaks: [Break], length: Int, offset: Int, price: fn(Int) -> i128) {
+  require alternates(breaks, length) and price_at(offset, price) == must_work
+  require every at in 0..length {
+    at == offset or -highest_price <= price_at(at, price) <= highest_price
+  }
+
+  claim is_near(total_price(breaks, price), is_break(breaks, offset), length)
+
+  first_breaks_are_near(breaks, length, offset, price, breaks.size)
+  prove breaks[..breaks.size] == breaks
+    and stretch_start(breaks, breaks.size) < stretch_end(breaks, length, breaks.size)
+}
+
+spec fn is_near(total: Int, has_offset: Bool, slots: Int) -> Bool {
+  -highest_price * slots
+    <= total - (if has_offset { must_work } else { 0 })
+    <= highest_price * slots
+}
+
+proof fn first_breaks_are_near(
+  breaks: [Break],
+  length: Int,
+  offset: Int,
+  price: fn(Int) -> i128,
+  count: Int,
+) {
+  require alternates(breaks, length)
+    and price_at(offset, price) == must_work
+    and 0 <= count <= breaks.size
+  require every at in 0..length {
+    at == offset or -highest_price <= price_at(at, price) <= highest_price
+  }
+
+  decreases count
+  claim is_near(
+    total_price(breaks[..count], price),
+    is_break(breaks[..count], offset),
+    stretch_start(breaks, count),
+  )
+  claim if is_break(breaks[..count], offset) { offset < stretch_start(breaks, count) }
+
+  if count > 0 {
+    pause = breaks[count - 1]
+    first_breaks_are_near(breaks, length, offset, price, count - 1)
+    prove 0 <= stretch_start(breaks, count - 1) < stretch_end(breaks, length, count - 1)
+    prove stretch_start(breaks, count) < stretch_end(breaks, length, count) <= length
+    prove every n in 0..pause.length + 1 {
+      is_near(span_price(pause.offset, n, price), pause.offset <= offset < pause.offset + n, n)
+    }
+
+    prove is_break(breaks[..count], offset)
+      == (is_break(breaks[..count - 1], offset)
+        or pause.offset <= offset < pause.offset + pause.length)
+    prove total_price(breaks[..count], price)
+      == total_price(breaks[..count - 1], price) + span_price(pause.offset, pause.length, price)
+  }
 }
 
 proof fn shift_is_part_of_slot(crews: [Crew], hours: Shift, slot: Int, slots: Int) {

@@ -276,9 +276,13 @@ fn find(crews: [Crew], crew: Crew) -> Int? {
 // it.
 const deficit_price: i128 = i128(1) << 90
 
+pub const highest_price: i128 = 2 * deficit_price
+
 // What it would cost for some workers who aren't yet on the roster to spend a slot on a break, and
 // not at work. It's negative in a lull.
 pub fn Roster.break_price(self, slot: Int, workers: Int) -> i128 {
+  claim if workers <= max_number { -highest_price <= result <= highest_price }
+
   needed = (@problem.demand[slot] - @coverage[slot]).clamp(0, workers)
   price = i128(needed) * @problem.costs.shortage - i128(workers - needed) * @problem.costs.surplus
   if @coverage[slot] < @minimum[slot] { price + deficit_price } else { price }

@@ -5,7 +5,7 @@ import ../plan { acceptable, heads, heads_from }
 import ../problem { Costs, Problem, ShiftRule, makes_sense, max_number }
 import ../shift { Shift, permitted, permitted_by }
 import ./anneal { anneal }
-import ./cover { cover_minimum }
+import ./cover { cover_minimum, is_unreachable }
 import ./crew { Crew, workers_in, workers_on, workers_on_one, works }
 import ./polish { polish }
 import ./roster { Roster, settled_counts, settled_totals }
@@ -56,6 +56,7 @@ pub fn find_shifts(problem: Problem, options: Options) -> List<Shift> fails NoPl
   }
 
   claim if fails :too_few_shifts { problem.max_shifts is not none }
+  claim if fails :unreachable_minimum(slot) { is_unreachable(slot, problem) }
   claim (fails :unusable_rule(_)) == any rule in problem.rules { is_unusable(rule, problem) }
   claim if fails :unusable_rule(i) {
     problem.rules.get(i) is some(rule) and is_unusable(rule, problem)

@@ -5,8 +5,8 @@ part lulls
 
 import ../problem { Problem, ShiftRule, breaks_make_sense, rule_makes_sense, stretches_make_sense }
 import ../shift {
-  Break, Shift, break_fits, is_layout, may_start, layout_alternates, permitted_by, stretch_end,
-  stretch_fits, stretch_start,
+  Break, Shift, alternates, break_fits, is_layout, may_start, layout_alternates, permitted_by,
+  stretch_end, stretch_fits, stretch_start,
 }
 
 pub type Template {
@@ -321,4 +321,9 @@ spec fn soonest_stop(windows: [Window], length: Int, i: Int) -> Int {
 
 spec fn latest_stop(windows: [Window], length: Int, i: Int) -> Int {
   if windows.get(i) is some(window) { window.last } else { length }
+}
+
+pub proof fn lays_out_alternates(template: Template, breaks: [Break]) {
+  require template.lays_out(breaks)
+  claim alternates(breaks, template.length)
 }
