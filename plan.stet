@@ -1,7 +1,8 @@
 // Counts what a set of shifts covers and costs. Every Plan is made here.
 
 import ./problem { BadProblem, Problem, has_fault, makes_sense, max_number }
-import ./shift { Shift, on_break, permitted }
+import ./shift { Shift, alternates, on_break, permitted, permitted_alternates }
+import ./tally { minus, plus }
 
 pub type Plan {
   pub readonly shifts: List<Shift>,
@@ -35,6 +36,7 @@ BadPlan is Shown {
 }
 
 pub fn evaluate(problem: Problem, shifts: [Shift]) -> Plan fails BadProblem | BadPlan {
+  claim never panics except [plus, minus]
   claim succeeds == (makes_sense(problem) and acceptable(problem, shifts))
   claim if succeeds { result.shifts == shifts and reports_truly(problem, result) }
   claim if fails BadProblem(fault) { has_fault(problem, fault) }
@@ -45,6 +47,10 @@ pub fn evaluate(problem: Problem, shifts: [Shift]) -> Plan fails BadProblem | Ba
   for index, shift in shifts {
     if not (1 <= shift.count <= max_number) { fail BadPlan.bad_count(index) }
     if not shift.is_permitted(problem) { fail BadPlan.not_permitted(index) }
+  }
+
+  prove every shift in shifts { alternates(shift.breaks, shift.length) } by {
+    permitted_alternates(shift, problem)
   }
 
   coverage = count_coverage(shifts, problem.slots())
@@ -60,6 +66,7 @@ pub fn evaluate(problem: Problem, shifts: [Shift]) -> Plan fails BadProblem | Ba
 
 fn count_coverage(shifts: [Shift], slots: Size) -> List<Int> {
   require shifts.all(shift => 0 <= shift.start < slots and 0 <= shift.length <= slots)
+  proved require every shift in shifts { alternates(shift.breaks, shift.length) }
   claim result.size == slots
   claim every slot in 0..slots { result[slot] == heads(shifts, slot, slots) }
   claim result.sum() == total_work(shifts)
@@ -72,6 +79,7 @@ fn count_coverage(shifts: [Shift], slots: Size) -> List<Int> {
 
 fn add_coverage(edit coverage: [Int], shift: Shift) {
   require 0 <= shift.start < coverage.size and 0 <= shift.length <= coverage.size
+  proved require alternates(shift.breaks, shift.length)
   claim every slot in 0..coverage.size {
     coverage[slot] == (old coverage)[slot] + heads_from(shift, slot, coverage.size)
   }
@@ -90,7 +98,8 @@ fn add_coverage(edit coverage: [Int], shift: Shift) {
     }
 
     if shift.breaks.any(pause => pause.offset <= offset < pause.offset + pause.length) { continue }
-    coverage[(shift.start + offset) % coverage.size] += shift.count
+    slot_worked = (shift.start + offset) % coverage.size
+    coverage[slot_worked] = plus(coverage[slot_worked], shift.count)
   }
 }
 
@@ -101,7 +110,7 @@ fn total_excess(upper: [Int], lower: [Int]) -> Int {
 
   var total = 0
   for slot, height in upper {
-    if height > lower[slot] { total += height - lower[slot] }
+    if height > lower[slot] { total = plus(total, minus(height, lower[slot])) }
   }
 
   total

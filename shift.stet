@@ -1,6 +1,8 @@
 // A shift, and whether a problem's rules permit it.
 
-import ./problem { Problem, ShiftRule, breaks_make_sense, stretches_make_sense }
+import ./problem {
+  Problem, ShiftRule, breaks_make_sense, makes_sense, rule_makes_sense, stretches_make_sense,
+}
 
 pub data Shift {
   start: Int,
@@ -107,9 +109,12 @@ pub spec fn stretch_end(breaks: [Break], length: Int, i: Int) -> Int {
 
 // The shift is a stretch of work, a break, a stretch of work and so on, and none of them is empty.
 pub spec fn alternates(breaks: [Break], length: Int) -> Bool {
-  (every i in 0..breaks.size { breaks[i].length >= 1 }) and every i in 0..=breaks.size {
-    0 <= stretch_start(breaks, i) < stretch_end(breaks, length, i) <= length
-  }
+  (every i in 0..breaks.size {
+    1 <= breaks[i].length <= length - breaks[i].offset and breaks[i].offset >= 1
+  })
+    and every i in 0..=breaks.size {
+      0 <= stretch_start(breaks, i) < stretch_end(breaks, length, i) <= length
+    }
 }
 
 pub spec fn on_break(shift: Shift, offset: Int) -> Bool {
@@ -164,5 +169,15 @@ pub proof fn layout_alternates(breaks: [Break], rule: ShiftRule) {
 
   prove every i in 0..=breaks.size { stretch_end(breaks, rule.length, i) <= rule.length } by {
     prove stretch_end(breaks, rule.length, breaks.size - (breaks.size - i)) <= rule.length
+  }
+}
+
+pub proof fn permitted_alternates(shift: Shift, problem: Problem) {
+  require makes_sense(problem) and permitted(shift, problem)
+  claim alternates(shift.breaks, shift.length)
+
+  if problem.rules.first_where(rule => follows_rule(shift, rule)) is some(rule) {
+    prove rule_makes_sense(rule, problem.demand.size)
+    layout_alternates(shift.breaks, rule)
   }
 }

@@ -7,6 +7,7 @@ import ./problem { has_fault, makes_sense }
 import ./search/cover { is_unreachable }
 import ./search/search
 import ./shift
+import ./tally
 
 pub const max_number = problem.max_number
 
@@ -52,6 +53,7 @@ pub fn design(problem: Problem, options: Options = Options {}) -> Plan fails Bad
 // edited. It fails if one of them isn't permitted, if there are too many, or if they leave a slot
 // below its minimum.
 pub fn evaluate(problem: Problem, shifts: [Shift]) -> Plan fails BadProblem | BadPlan {
+  claim never panics except [tally.plus, tally.minus]
   claim succeeds == (makes_sense(problem) and plan.acceptable(problem, shifts))
   claim if succeeds {
     result.shifts == shifts and plan.reports_truly(problem, result)
