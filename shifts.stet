@@ -27,6 +27,7 @@ pub type NoPlan = search.NoPlan
 // Searches for the cheapest set of shifts that meets the minimum, and returns them in order of
 // their starts.
 pub fn design(problem: Problem, options: Options = Options {}) -> Plan fails BadProblem | NoPlan {
+  claim never panics except [tally.plus, tally.minus]
   claim if succeeds { plan.acceptable(problem, result.shifts) }
   claim if succeeds { plan.reports_truly(problem, result) }
   claim if succeeds { search.are_listed_once_in_order(result.shifts) }

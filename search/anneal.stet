@@ -2,6 +2,7 @@
 // The constants were chosen on days and weeks of quarter hours, with peaks of 8 to 2,000 workers.
 
 import random
+import ../tally { minus, plus }
 import ./effect { Effect }
 import ./moves { Mover }
 import ./roster { Roster }
@@ -65,6 +66,7 @@ pub fn anneal(
 ) -> Roster {
   proved require templates.size > 0 and stand_for(templates, roster.problem)
   proved require roster.is_settled() and roster.is_within_limit()
+  claim never panics except [plus, minus]
   claim roster.problem == old roster.problem and roster.is_settled()
   claim result.problem == roster.problem and result.is_settled() and result.is_within_limit()
   claim result.totals.deficit <= old roster.totals.deficit

@@ -6,17 +6,19 @@ import ../shift {
   Break, Shift, alternates, layout_alternates, on_break, permitted, permitted_by, stretch_end,
   stretch_start,
 }
-import ./crew { Crew, workers_in, workers_on, works }
-import ./roster { Roster, highest_price, settled_counts, settled_totals }
-import ./template { Template, lays_out_alternates, price_at, span_price, stand_for, total_price }
-
-// Above any sum of a shift's break prices.
-const must_work: i128 = i128(1) << 124
+import ../tally { minus, plus }
+import ./crew { Crew, legal_crew_fits, workers_in, workers_on, works }
+import ./roster { Roster, settled_counts, settled_totals }
+import ./template {
+  Template, highest_price, must_work, lays_out_alternates, price_at, span_price, stand_for,
+  total_price,
+}
 
 // Adds workers until no slot is below its minimum. If it meets a slot that's below, and that no
 // permitted shift works, it stops and returns that slot.
 pub fn cover_minimum(edit roster: Roster, templates: [Template]) -> Int? {
   proved require roster.is_settled() and stand_for(templates, roster.problem)
+  claim never panics except [plus, minus]
   claim roster.problem == old roster.problem and roster.is_settled()
   claim if result is some(slot) {
     is_unreachable(slot, roster.problem)
@@ -39,6 +41,10 @@ pub fn cover_minimum(edit roster: Roster, templates: [Template]) -> Int? {
 
     deficit = roster.deficit_at(slot)
     if deficit == 0 { continue }
+
+    prove every crew in roster.crews { crew.fits(roster.coverage.size) } by {
+      legal_crew_fits(crew, roster.problem)
+    }
 
     // A new shift is the last resort, so that the set stays small.
     var crews = roster.crews.filter(crew => crew.works_in(slot, roster.slots()))
@@ -77,6 +83,7 @@ pub fn cover_minimum(edit roster: Roster, templates: [Template]) -> Int? {
 fn new_crews_for(slot: Int, roster: Roster, templates: [Template]) -> List<Crew> {
   spec slots = roster.coverage.size
   proved require 0 <= slot < slots and roster.is_settled() and stand_for(templates, roster.problem)
+  claim never panics except [minus]
   claim every crew in result {
     crew.is_legal(roster.problem) and works(crew.hours(), slot, slots)
   }
@@ -124,6 +131,7 @@ fn new_crews_for(slot: Int, roster: Roster, templates: [Template]) -> List<Crew>
 
       crew = Crew { template: index, start, length: template.length, breaks, count: 0 }
       prove template.makes(crew.hours())
+      proof legal_crew_fits(crew, roster.problem)
       prove every shift: Shift {
         if template.makes(shift) and shift.start == start and works(shift, slot, slots) {
           works(crew.hours(), slot, slots)
@@ -156,45 +164,28 @@ fn breaks_around(
   roster: Roster,
   template: Template,
 ) -> List<Break> {
-  proved require 0 <= offset < template.length <= max_number and roster.is_settled()
+  proved require 0 <= offset < template.length <= roster.coverage.size and roster.is_settled()
+  proved require 0 <= start < roster.coverage.size and 0 <= slot < roster.coverage.size
+  claim never panics except [minus]
   claim template.lays_out(result)
   claim every other: List<Break> {
     if template.lays_out(other) and is_break(result, offset) { is_break(other, offset) }
   }
 
-  breaks = template.cheapest_breaks(at => price_around(at, offset, start, slot, roster))
+  proof settled_totals(roster)
+  var prices = roster.break_prices(start, template.length, roster.deficit_at(slot))
+  prices[offset] = must_work
+  breaks = template.cheapest_breaks(prices)
   prove every other: List<Break> {
     if template.lays_out(other) and is_break(breaks, offset) { is_break(other, offset) }
   } by {
     lays_out_alternates(template, breaks)
     lays_out_alternates(template, other)
-    must_work_outweighs(
-      breaks,
-      template.length,
-      offset,
-      at => price_around(at, offset, start, slot, roster),
-    )
-    must_work_outweighs(
-      other,
-      template.length,
-      offset,
-      at => price_around(at, offset, start, slot, roster),
-    )
+    must_work_outweighs(breaks, template.length, offset, prices)
+    must_work_outweighs(other, template.length, offset, prices)
   }
 
   breaks
-}
-
-fn price_around(at: Int, offset: Int, start: Int, slot: Int, roster: Roster) -> i128 {
-  claim if at == offset {
-    result == must_work
-  } else {
-    not roster.is_settled() or -highest_price <= result <= highest_price
-  }
-
-  if at == offset { return must_work }
-  proof if roster.is_settled() { settled_totals(roster) }
-  roster.break_price((start + at) % roster.slots(), roster.deficit_at(slot))
 }
 
 // The claims are written in these terms.
@@ -229,15 +220,15 @@ spec fn is_break(breaks: [Break], offset: Int) -> Bool {
 }
 
 // A layout's price is near must_work if it has a break at that offset, and otherwise near 0.
-proof fn must_work_outweighs(breaks: [Break], length: Int, offset: Int, price: fn(Int) -> i128) {
-  require alternates(breaks, length) and price_at(offset, price) == must_work
+proof fn must_work_outweighs(breaks: [Break], length: Int, offset: Int, prices: [i128]) {
+  require alternates(breaks, length) and price_at(offset, prices) == must_work
   require every at in 0..length {
-    at == offset or -highest_price <= price_at(at, price) <= highest_price
+    at == offset or -highest_price <= price_at(at, prices) <= highest_price
   }
 
-  claim is_near(total_price(breaks, price), is_break(breaks, offset), length)
+  claim is_near(total_price(breaks, prices), is_break(breaks, offset), length)
 
-  first_breaks_are_near(breaks, length, offset, price, breaks.size)
+  first_breaks_are_near(breaks, length, offset, prices, breaks.size)
   prove breaks[..breaks.size] == breaks
     and stretch_start(breaks, breaks.size) < stretch_end(breaks, length, breaks.size)
 }
@@ -252,19 +243,19 @@ proof fn first_breaks_are_near(
   breaks: [Break],
   length: Int,
   offset: Int,
-  price: fn(Int) -> i128,
+  prices: [i128],
   count: Int,
 ) {
   require alternates(breaks, length)
-    and price_at(offset, price) == must_work
+    and price_at(offset, prices) == must_work
     and 0 <= count <= breaks.size
   require every at in 0..length {
-    at == offset or -highest_price <= price_at(at, price) <= highest_price
+    at == offset or -highest_price <= price_at(at, prices) <= highest_price
   }
 
   decreases count
   claim is_near(
-    total_price(breaks[..count], price),
+    total_price(breaks[..count], prices),
     is_break(breaks[..count], offset),
     stretch_start(breaks, count),
   )
@@ -272,18 +263,18 @@ proof fn first_breaks_are_near(
 
   if count > 0 {
     pause = breaks[count - 1]
-    first_breaks_are_near(breaks, length, offset, price, count - 1)
+    first_breaks_are_near(breaks, length, offset, prices, count - 1)
     prove 0 <= stretch_start(breaks, count - 1) < stretch_end(breaks, length, count - 1)
     prove stretch_start(breaks, count) < stretch_end(breaks, length, count) <= length
     prove every n in 0..pause.length + 1 {
-      is_near(span_price(pause.offset, n, price), pause.offset <= offset < pause.offset + n, n)
+      is_near(span_price(pause.offset, n, prices), pause.offset <= offset < pause.offset + n, n)
     }
 
     prove is_break(breaks[..count], offset)
       == (is_break(breaks[..count - 1], offset)
         or pause.offset <= offset < pause.offset + pause.length)
-    prove total_price(breaks[..count], price)
-      == total_price(breaks[..count - 1], price) + span_price(pause.offset, pause.length, price)
+    prove total_price(breaks[..count], prices)
+      == total_price(breaks[..count - 1], prices) + span_price(pause.offset, pause.length, prices)
   }
 }
 

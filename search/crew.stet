@@ -5,6 +5,7 @@ import ../problem { Problem, makes_sense, rule_makes_sense }
 import ../shift {
   Break, Shift, alternates, layout_alternates, on_break, permitted_by, stretch_end, stretch_start,
 }
+import ../tally { plus }
 
 // A shift, with the index of the template that made it.
 pub data Crew { template: Int, start: Int, length: Int, breaks: List<Break>, count: Int }
@@ -71,7 +72,7 @@ pub inline fn add_to_range(edit coverage: [Int], from: Int, to: Int, workers: In
     coverage[slot] == (old coverage)[slot] + if from <= slot < to { workers } else { 0 }
   }
 
-  for edit present in coverage[from..to] { present += workers }
+  for edit present in coverage[from..to] { present = plus(present, workers) }
 }
 
 // The claims are written in these terms.

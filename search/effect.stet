@@ -1,7 +1,8 @@
 // What adding or removing workers does to a plan's totals, and how good that is.
 
 import ../plan { excess }
-import ../problem { Costs, Problem, makes_sense }
+import ../problem { Costs, Problem, makes_sense, max_number }
+import ../tally { minus, plus }
 import ./crew { Crew, add_to_range, works }
 
 // What some changes add to each of a plan's totals. The deficit is its shortage of the minimum.
@@ -14,7 +15,7 @@ Score is Ordered
 
 pub fn Effect.score(self, costs: Costs) -> Score {
   cost = costs.total(@shortage, @surplus, @shifts)
-  Score { deficit: @deficit, cost, shifts: @shifts, waste: @shortage + @surplus }
+  Score { deficit: @deficit, cost, shifts: @shifts, waste: plus(@shortage, @surplus) }
 }
 
 // Adds workers to each slot that the crew works, and adds what that does to the effect.
@@ -73,12 +74,13 @@ inline fn add_range(
 
   shortage = added_shortage(problem.demand[from..to], coverage[from..to], workers)
   if not problem.minimum.is_empty() {
-    effect.deficit += added_shortage(problem.minimum[from..to], coverage[from..to], workers)
+    deficit = added_shortage(problem.minimum[from..to], coverage[from..to], workers)
+    effect.deficit = plus(effect.deficit, deficit)
   }
 
   // Any added work that didn't reduce the shortage is surplus.
-  effect.shortage += shortage
-  effect.surplus += (to - from) * workers + shortage
+  effect.shortage = plus(effect.shortage, shortage)
+  effect.surplus = plus(effect.surplus, plus((to - from) * workers, shortage))
   add_to_range(edit coverage, from, to, workers)
   proof range_shortage(problem.demand, old coverage, coverage, from, to, workers)
   proof if problem.minimum.size > 0 {
@@ -87,15 +89,20 @@ inline fn add_range(
 }
 
 fn added_shortage(wanted: [Int], coverage: [Int], workers: Int) -> Int {
+  require wanted.size == coverage.size <= max_number
+    and -2 * max_number <= workers <= 2 * max_number
   claim result
     == range_list(0, coverage.size).sum(slot => shortage_step(wanted, coverage, slot, workers))
 
   var total = 0
   for slot, present in coverage {
+    invariant -2 * max_number * slot <= total <= 2 * max_number * slot
     invariant total == range_list(0, slot).sum(at => shortage_step(wanted, coverage, at, workers))
 
-    missing = wanted[slot] - present
-    total += max(missing - workers, 0) - max(missing, 0)
+    missing = minus(wanted[slot], present)
+
+    // This is max(missing - workers, 0) - max(missing, 0), in a form that needs no overflow guards.
+    total += max(missing, workers) - max(missing, 0) - workers
   }
 
   total

@@ -2,6 +2,13 @@
 
 part of template
 
+// The most that a price can be, in either direction.
+pub const highest_price: i128 = i128(1) << 91
+
+// One offset may have this price instead. It's above any sum of the others, so it gets no break if
+// that can be helped.
+pub const must_work: i128 = i128(1) << 124
+
 // The cheapest way to take the first `taken` breaks, with the last of them at a given offset.
 // `previous` is the index of the Choice for the break before. The start of the shift acts as a
 // break of no length, and has no previous.
@@ -9,31 +16,33 @@ data Choice { offset: Int, total: i128, previous: Int, taken: ProofOnly<Int> }
 
 // Given the price of being on a break at each offset, it returns the layout whose total is the
 // lowest of all that the rule permits.
-pub fn Template.cheapest_breaks(self, price: fn(Int) -> i128) -> List<Break> {
+pub fn Template.cheapest_breaks(self, prices: [i128]) -> List<Break> {
+  proved require prices.size == @length and are_in_range(prices)
+  claim never panics
   claim @lays_out(result)
   claim every other: List<Break> {
-    if @lays_out(other) { total_price(result, price) <= total_price(other, price) }
+    if @lays_out(other) { total_price(result, prices) <= total_price(other, prices) }
   }
 
   // The latest break's choices are from `row` on.
   var choices = List<Choice>(), row = 0, row_length = 0
-  choices.reserve(1 + @windows.sum(window => window.last - window.first + 1))
+  choices.reserve(@choice_count())
   choices.push(Choice { offset: 0, total: 0, previous: 0, taken: proof_only(0) })
 
   for index, window in @windows {
     invariant @ends_with_row(choices, row, index) and row_length == @window_of(index).length
-    invariant @are_linked(choices) and @are_priced(choices, price)
+    invariant @are_linked(choices) and @are_priced(choices, prices)
     invariant every other: List<Break> {
-      if @lays_out(other) { @row_beats(choices, row, other, index, price) }
+      if @lays_out(other) { @row_beats(choices, row, other, index, prices) }
     }
 
     row_end = choices.size
     spec before = choices
-    @add_row(edit choices, row, row_length, index, price)
+    @add_row(edit choices, row, row_length, index, prices)
     prove every other: List<Break> {
-      if @lays_out(other) { @row_beats(choices, row_end, other, index + 1, price) }
+      if @lays_out(other) { @row_beats(choices, row_end, other, index + 1, prices) }
     } by {
-      prove @row_beats(before, row, other, index, price)
+      prove @row_beats(before, row, other, index, prices)
       from = row + last_offset(other, index) - @window_of(index).first
       at = row_end + other[index].offset - window.first
       prove @allows_stretch(stretch_end(other, @length, index) - stretch_start(other, index))
@@ -41,10 +50,10 @@ pub fn Template.cheapest_breaks(self, price: fn(Int) -> i128) -> List<Break> {
       prove @follows_cheapest(choices, at, row, row_end, row_length)
       prove choices[from] == before[from] and choices[from].offset == last_offset(other, index)
       prove choices[choices[at].previous].total <= choices[from].total
-      prove @is_priced(choices, at, price)
-      prove total_price(other[..index + 1], price)
-        == total_price(other[..index], price)
-          + span_price(other[index].offset, window.length, price)
+      prove @is_priced(choices, at, prices)
+      prove total_price(other[..index + 1], prices)
+        == total_price(other[..index], prices)
+          + span_price(other[index].offset, window.length, prices)
     }
 
     (row, row_length) = (row_end, window.length)
@@ -53,12 +62,28 @@ pub fn Template.cheapest_breaks(self, price: fn(Int) -> i128) -> List<Break> {
   best = row + (choices[row..].find_min_by(choice => choice.total) else panic("an empty window"))
   prove every at in row..choices.size { choices[best].total <= choices[at].total }
   prove every other: List<Break> {
-    if @lays_out(other) { choices[best].total <= total_price(other, price) }
+    if @lays_out(other) { choices[best].total <= total_price(other, prices) }
   } by {
-    prove @row_beats(choices, row, other, @windows.size, price) and other[..@windows.size] == other
+    prove @row_beats(choices, row, other, @windows.size, prices) and other[..@windows.size] == other
   }
 
-  @trace_back(choices, best, price)
+  @trace_back(choices, best, prices)
+}
+
+fn Template.choice_count(self) -> Int {
+  claim never panics
+  claim result >= 1
+
+  prove every i in 0..@windows.size { @windows[i].first > i } by {
+    prove is_tight(@windows, @length, @min_stretch, @max_stretch, i)
+  }
+
+  prove @windows.size <= max_number by {
+    prove if @windows.size > 0 { @windows[@windows.size - 1].first < @length }
+  }
+
+  prove every window in @windows { 0 <= window.last - window.first + 1 <= max_number }
+  1 + @windows.sum(window => window.last - window.first + 1)
 }
 
 // Adds a Choice for each offset that the break at `index` can have.
@@ -68,13 +93,14 @@ inline fn Template.add_row(
   row: Int,
   row_length: Int,
   index: Int,
-  price: fn(Int) -> i128,
+  prices: [i128],
 ) {
   proved require 0 <= index < @windows.size and row_length == @window_of(index).length
   proved require @ends_with_row(choices, row, index) and @are_linked(choices)
-  proved require @are_priced(choices, price)
+  proved require @are_priced(choices, prices) and prices.size == @length and are_in_range(prices)
+  claim never panics
   claim @ends_with_row(choices, old choices.size, index + 1) and @are_linked(choices)
-  claim @are_priced(choices, price)
+  claim @are_priced(choices, prices)
   claim every at in 0..old choices.size { choices[at] == (old choices)[at] }
   claim every at in old choices.size..choices.size {
     @follows_cheapest(choices, at, row, old choices.size, row_length)
@@ -83,11 +109,14 @@ inline fn Template.add_row(
   spec before = choices
   (window, row_end) = (@windows[index], choices.size)
   prove is_tight(@windows, @length, @min_stretch, @max_stretch, index)
+  prove is_tight(@windows, @length, @min_stretch, @max_stretch, index + 1)
+  proof lasts_fit(self, index)
   var own: i128 = 0
   for offset in window.first..window.first + window.length - 1 {
-    invariant own == span_price(window.first, offset - window.first, price)
+    invariant own == span_price(window.first, offset - window.first, prices)
 
-    own += price(offset)
+    proof span_fits(window.first, offset + 1 - window.first, prices)
+    own += prices[offset]
   }
 
   // The choices that this break can follow are in from..to, which moves right as the break does.
@@ -100,8 +129,8 @@ inline fn Template.add_row(
     }
 
     invariant @are_linked(choices)
-    invariant @are_priced(choices, price)
-    invariant own == span_price(offset, window.length - 1, price)
+    invariant @are_priced(choices, prices)
+    invariant own == span_price(offset, window.length - 1, prices)
     invariant every at in row_end..choices.size {
       @follows_cheapest(choices, at, row, row_end, row_length)
     }
@@ -117,8 +146,10 @@ inline fn Template.add_row(
     invariant best <= row + offset - row_length - before[row].offset - @min_stretch
     invariant to <= row + offset - row_length - before[row].offset - @min_stretch
 
-    own += price(offset + window.length - 1)
-    prove own == span_price(offset, window.length, price)
+    proof span_fits(offset, window.length, prices)
+    proof span_fits(offset + 1, window.length - 1, prices)
+    own += prices[offset + window.length - 1]
+    prove own == span_price(offset, window.length, prices)
     back_to_back = row + offset - row_length - choices[row].offset
     from = max(back_to_back - @max_stretch, row)
     if best < from { (best, to) = (from, from) }
@@ -131,20 +162,26 @@ inline fn Template.add_row(
       to += 1
     }
 
+    prove @is_priced(choices, best, prices)
+    proof span_fits(
+      before[best].offset + row_length,
+      offset - before[best].offset - row_length,
+      prices,
+    )
     total = choices[best].total + own
     choices.push(Choice { offset, total, previous: best, taken: proof_only(index + 1) })
     prove @is_linked(choices, choices.size - 1)
-    prove @is_priced(choices, choices.size - 1, price)
+    prove @is_priced(choices, choices.size - 1, prices)
     prove @follows_cheapest(choices, choices.size - 1, row, row_end, row_length)
-    own -= price(offset)
+    own -= prices[offset]
   }
 }
 
 // Returns the layout that ends with the Choice at `last`.
-fn Template.trace_back(self, choices: [Choice], last: Int, _price: fn(Int) -> i128) -> List<Break> {
+fn Template.trace_back(self, choices: [Choice], last: Int, _prices: [i128]) -> List<Break> {
   proved require @are_linked(choices) and 0 <= last < choices.size
-  proved require choices[last].taken == @windows.size and @are_priced(choices, _price)
-  claim @lays_out(result) and total_price(result, _price) == choices[last].total
+  proved require choices[last].taken == @windows.size and @are_priced(choices, _prices)
+  claim @lays_out(result) and total_price(result, _prices) == choices[last].total
 
   var breaks = @windows.map(window => Break { offset: 0, length: window.length }), at = last
   prove is_tight(@windows, @length, @min_stretch, @max_stretch, @windows.size)
@@ -164,16 +201,16 @@ fn Template.trace_back(self, choices: [Choice], last: Int, _price: fn(Int) -> i1
       @allows_stretch(stretch_end(breaks, @length, i) - stretch_start(breaks, i))
     }
 
-    invariant choices[at].total + total_price(breaks[index..], _price) == choices[last].total
+    invariant choices[at].total + total_price(breaks[index..], _prices) == choices[last].total
 
-    prove @is_linked(choices, at) and @is_priced(choices, at, _price)
+    prove @is_linked(choices, at) and @is_priced(choices, at, _prices)
     spec later = breaks[index + 1..]
     breaks[index].offset = choices[at].offset
     prove breaks[index..] == [breaks[index]] + later
     at = choices[at].previous
   }
 
-  prove @is_linked(choices, at) and @is_priced(choices, at, _price)
+  prove @is_linked(choices, at) and @is_priced(choices, at, _prices)
   breaks
 }
 
@@ -210,40 +247,31 @@ spec fn Template.is_linked(self, choices: [Choice], at: Int) -> Bool {
     and @allows_stretch(choice.offset - before.offset - @window_of(before.taken).length)
 }
 
-pub spec fn total_price(breaks: [Break], price: fn(Int) -> i128) -> Int {
-  breaks.sum(pause => span_price(pause.offset, pause.length, price))
+pub spec fn total_price(breaks: [Break], prices: [i128]) -> Int {
+  breaks.sum(pause => span_price(pause.offset, pause.length, prices))
 }
 
-pub spec fn span_price(from: Int, length: Int, price: fn(Int) -> i128) -> Int {
-  range_list(from, from + length).sum(offset => price_at(offset, price))
+pub spec fn span_price(from: Int, length: Int, prices: [i128]) -> Int {
+  range_list(from, from + length).sum(offset => price_at(offset, prices))
 }
 
-// A price needn't be defined outside the shift.
-pub spec fn price_at(offset: Int, price: fn(Int) -> i128) -> Int {
-  if 0 <= offset <= Int.max_value() and has_price(offset, price) {
-    ask_price(offset, price)
-  } else {
-    0
-  }
-}
+pub spec fn price_at(offset: Int, prices: [i128]) -> Int { prices.get(offset) else 0 }
 
-spec fn has_price(offset: Int, price: fn(Int) -> i128) -> Bool {
-  ask_price(offset, price) returns _
-}
-
-fn ask_price(offset: Int, price: fn(Int) -> i128) -> i128 { price(offset) }
-
-spec fn Template.are_priced(self, choices: [Choice], price: fn(Int) -> i128) -> Bool {
-  every at in 0..choices.size { @is_priced(choices, at, price) }
+spec fn Template.are_priced(self, choices: [Choice], prices: [i128]) -> Bool {
+  every at in 0..choices.size { @is_priced(choices, at, prices) }
 }
 
 // The Choice's total is that of the Choice before, plus the price of its own break.
-spec fn Template.is_priced(self, choices: [Choice], at: Int, price: fn(Int) -> i128) -> Bool {
+spec fn Template.is_priced(self, choices: [Choice], at: Int, prices: [i128]) -> Bool {
   choice = choices.get(at) else return false
   if choice.taken == 0 { return choice.total == 0 }
 
   before = choices.get(choice.previous) else return false
-  choice.total == before.total + span_price(choice.offset, @window_of(choice.taken).length, price)
+  length = @window_of(choice.taken).length
+  choice.total == before.total + span_price(choice.offset, length, prices)
+    and -weight(choice.offset + length, prices)
+      <= choice.total
+      <= weight(choice.offset + length, prices)
 }
 
 // Of the choices in row..row_end that this one could follow, it follows the cheapest.
@@ -270,10 +298,63 @@ spec fn Template.row_beats(
   row: Int,
   breaks: [Break],
   taken: Int,
-  price: fn(Int) -> i128,
+  prices: [i128],
 ) -> Bool {
   choice = choices.get(row + last_offset(breaks, taken) - @window_of(taken).first) else return false
-  0 <= taken <= breaks.size and choice.total <= total_price(breaks[..taken], price)
+  0 <= taken <= breaks.size and choice.total <= total_price(breaks[..taken], prices)
 }
 
 spec fn last_offset(breaks: [Break], taken: Int) -> Int { breaks.get(taken - 1)?.offset else 0 }
+
+// Every price is within highest_price, apart from at most one that's must_work.
+pub spec fn are_in_range(prices: [i128]) -> Bool {
+  every j in 0..prices.size {
+    -highest_price <= price_at(j, prices) <= highest_price
+      or (price_at(j, prices) == must_work and every i in 0..j { price_at(i, prices) != must_work })
+  }
+}
+
+// No sum of the prices before `end` is further than this from 0.
+spec fn weight(end: Int, prices: [i128]) -> Int {
+  range_list(0, end).sum(offset => max(price_at(offset, prices), -price_at(offset, prices)))
+}
+
+proof fn span_fits(from: Int, count: Int, prices: [i128]) {
+  require are_in_range(prices) and 0 <= from <= from + count <= prices.size <= max_number
+
+  spec most = weight(from + count, prices) - weight(from, prices)
+  claim -most <= span_price(from, count, prices) <= most
+  claim 0 <= weight(from, prices) <= weight(from + count, prices) <= 2 * must_work
+
+  prove every n in 0..count + 1 {
+    weight(from, prices) - weight(from + n, prices)
+      <= span_price(from, n, prices)
+      <= weight(from + n, prices) - weight(from, prices)
+  }
+
+  weight_fits(from + count, prices)
+}
+
+proof fn weight_fits(end: Int, prices: [i128]) {
+  require are_in_range(prices) and 0 <= end <= prices.size
+  decreases end
+  claim weight(end, prices) <= highest_price * end + must_work
+  claim if every i in 0..end { price_at(i, prices) != must_work } {
+    weight(end, prices) <= highest_price * end
+  }
+
+  if end > 0 { weight_fits(end - 1, prices) }
+}
+
+proof fn lasts_fit(template: Template, index: Int) {
+  require 0 <= index < template.windows.size
+  claim template.windows[index].last + template.windows[index].length < template.length
+
+  prove is_tight(
+    template.windows,
+    template.length,
+    template.min_stretch,
+    template.max_stretch,
+    index + 1,
+  )
+}

@@ -2,20 +2,26 @@
 // and every shift that it adds comes from a template, so none can break a rule.
 
 import random
+import ../problem { max_number }
+import ../tally { minus, plus }
 import ./crew { Crew }
 import ./roster { Roster }
 import ./template { Template, stand_for }
 
 pub type Mover { templates: [Template], rng: random.Rng, peak: Int }
+  claim 1 <= @peak <= max_number
 
 // There has to be at least one template.
 pub fn Mover.new(templates: [Template], peak: Int, seed: u64) -> Mover {
+  proved require peak <= max_number
+
   Mover { templates, rng: random.new(seed), peak: max(peak, 1) }
 }
 
 pub fn Mover.propose(edit self, edit roster: Roster) {
   proved require @suits(roster)
   claim roster.has_same_base(old roster)
+  claim never panics except [plus, minus]
 
   if roster.crews.is_empty() { return @add_crew(edit roster) }
 
@@ -37,6 +43,7 @@ pub fn Mover.propose(edit self, edit roster: Roster) {
 fn Mover.add_crew(edit self, edit roster: Roster) {
   proved require @suits(roster)
   claim roster.has_same_base(old roster)
+  claim never panics except [plus, minus]
 
   @place(edit roster, @any_template(), @rng.below(roster.slots()), @up_to(@peak))
 }
@@ -46,6 +53,7 @@ fn Mover.add_crew(edit self, edit roster: Roster) {
 fn Mover.rebalance(edit self, edit roster: Roster, index: Int) {
   proved require @suits(roster) and 0 <= index < roster.crews.size
   claim roster.has_same_base(old roster)
+  claim never panics except [plus, minus]
 
   workers = @amount(roster.crews[index].count)
   direction = if @rng.chance(0.8) { -1 } else { 1 }
@@ -59,16 +67,17 @@ fn Mover.rebalance(edit self, edit roster: Roster, index: Int) {
 fn Mover.slide_break(edit self, edit roster: Roster, crew: Crew) {
   proved require @suits(roster) and roster.has(crew)
   claim roster.has_same_base(old roster)
+  claim never panics except [plus, minus]
 
   if crew.breaks.is_empty() { return @move_hours(edit roster, crew) }
 
+  prove @templates[crew.template].makes(crew.hours())
   workers = @amount(crew.count)
   (moved, distance) = (@rng.below(crew.breaks.size), @distance(crew.length))
   breaks = @templates[crew.template].breaks_near(index => {
     crew.breaks[index].offset + if index == moved { distance } else { 0 }
   })
 
-  prove @templates[crew.template].makes(crew.hours())
   prove @templates[crew.template].makes(Crew { ..crew, breaks }.hours())
   roster.change(crew, -workers)
   roster.change(Crew { ..crew, breaks }, workers)
@@ -77,6 +86,7 @@ fn Mover.slide_break(edit self, edit roster: Roster, crew: Crew) {
 fn Mover.move_hours(edit self, edit roster: Roster, crew: Crew) {
   proved require @suits(roster) and roster.has(crew)
   claim roster.has_same_base(old roster)
+  claim never panics except [plus, minus]
 
   workers = @amount(crew.count)
   roster.change(crew, -workers)
@@ -86,8 +96,9 @@ fn Mover.move_hours(edit self, edit roster: Roster, crew: Crew) {
 // Adds workers to a shift with nearly the crew's hours, or with another length and one end the
 // same.
 fn Mover.place_like(edit self, edit roster: Roster, crew: Crew, workers: Int) {
-  proved require @suits(roster) and roster.has(crew)
+  proved require @suits(roster) and roster.has(crew) and 1 <= workers <= 2 * max_number
   claim roster.has_same_base(old roster)
+  claim never panics except [plus, minus]
 
   template = if @rng.chance(0.5) { crew.template } else { @any_template() }
   start = match @rng.below(3) {
@@ -103,6 +114,7 @@ fn Mover.place_like(edit self, edit roster: Roster, crew: Crew, workers: Int) {
 fn Mover.split(edit self, edit roster: Roster, crew: Crew) {
   proved require @suits(roster) and roster.has(crew)
   claim roster.has_same_base(old roster)
+  claim never panics except [plus, minus]
 
   workers = @amount(crew.count)
   roster.change(crew, -workers)
@@ -114,6 +126,7 @@ fn Mover.split(edit self, edit roster: Roster, crew: Crew) {
 fn Mover.join(edit self, edit roster: Roster, first: Crew, second: Crew) {
   proved require @suits(roster) and roster.has(first) and roster.has(second)
   claim roster.has_same_base(old roster)
+  claim never panics except [plus, minus]
 
   if @rng.chance(0.5) {
     roster.change(first, -first.count)
@@ -131,6 +144,7 @@ fn Mover.join(edit self, edit roster: Roster, first: Crew, second: Crew) {
 fn Mover.move_two(edit self, edit roster: Roster, first: Crew, second: Crew) {
   proved require @suits(roster) and roster.has(first) and roster.has(second)
   claim roster.has_same_base(old roster)
+  claim never panics except [plus, minus]
 
   workers = @amount(min(first.count, second.count))
   roster.change(first, -workers)
@@ -140,24 +154,26 @@ fn Mover.move_two(edit self, edit roster: Roster, first: Crew, second: Crew) {
 }
 
 fn Mover.place_ending(edit self, edit roster: Roster, template: Int, end: Int, workers: Int) {
-  proved require @suits(roster) and 0 <= template < @templates.size
+  proved require 0 <= end <= 2 * max_number
+  proved require @suits(roster)
+    and 0 <= template < @templates.size
+    and 1 <= workers <= 2 * max_number
   claim roster.has_same_base(old roster)
+  claim never panics except [plus, minus]
 
   @place(edit roster, template, end - @templates[template].length, workers)
 }
 
 // Adds workers to a shift that starts near a slot, and has its breaks in the lulls.
 fn Mover.place(edit self, edit roster: Roster, template: Int, near: Int, workers: Int) {
-  proved require @suits(roster) and 0 <= template < @templates.size
+  proved require @suits(roster)
+    and 0 <= template < @templates.size
+    and 1 <= workers <= 2 * max_number
   claim roster.has_same_base(old roster)
+  claim never panics except [plus, minus]
 
-  slots = roster.slots()
-  start = @templates[template].start_near(near, slots)
-  breaks = @templates[template].cheapest_breaks(offset => {
-    slot = start + offset
-    roster.break_price(if slot < slots { slot } else { slot - slots }, workers)
-  })
-
+  start = @templates[template].start_near(near, roster.slots())
+  breaks = roster.breaks_for(@templates[template], start, workers)
   crew = Crew { template, start, length: @templates[template].length, breaks, count: 0 }
   prove @templates[template].makes(crew.hours())
   roster.change(crew, workers)
@@ -165,23 +181,48 @@ fn Mover.place(edit self, edit roster: Roster, template: Int, near: Int, workers
 
 // Returns the index of a crew that starts soon before or after this one, if there are others.
 fn Mover.neighbor(edit self, roster: Roster, index: Int) -> Int {
+  proved require 0 <= index < roster.crews.size
+  claim never panics
+  claim 0 <= result < roster.crews.size
+
   (index + @sign() * @up_to(max(roster.crews.size - 1, 1))).floor_mod(roster.crews.size)
 }
 
-fn Mover.any_template(edit self) -> Int { @rng.below(@templates.size) }
+fn Mover.any_template(edit self) -> Int {
+  proved require @templates.size > 0
+  claim never panics
+  claim 0 <= result < @templates.size
+
+  @rng.below(@templates.size)
+}
 
 // How many of a crew take part in a move.
 fn Mover.amount(edit self, count: Int) -> Int {
+  proved require 1 <= count <= max_number
+
   if @rng.chance(0.5) { count } else { @up_to(count) }
 }
 
-fn Mover.distance(edit self, length: Int) -> Int { @sign() * @up_to(length.ceil_div(3)) }
+fn Mover.distance(edit self, length: Int) -> Int {
+  proved require 1 <= length <= max_number
+  claim -length <= result <= length
 
-fn Mover.sign(edit self) -> Int { 2 * @rng.below(2) - 1 }
+  @sign() * @up_to(length.ceil_div(3))
+}
+
+fn Mover.sign(edit self) -> Int {
+  claim result == 1 or result == -1
+
+  2 * @rng.below(2) - 1
+}
 
 // Returns a number from 1 to most. Each order of magnitude is about as likely as any other, so
 // moves of every size are tried, whether the demand is in ones or in thousands.
 fn Mover.up_to(edit self, most: Int) -> Int {
+  proved require 1 <= most <= 1 << 56
+  claim never panics
+  claim 1 <= result <= most
+
   bits = 64 - Int(u64(most - 1).leading_zeros())
   @rng.between(1, min(1 << @rng.between(0, bits), most))
 }

@@ -1,6 +1,7 @@
 // Makes the small improvements that a person would spot, until there are none left.
 
 import ../problem { max_number }
+import ../tally { minus, plus }
 import ./crew { Crew }
 import ./effect { Score }
 import ./roster { Roster, settled_counts }
@@ -12,6 +13,7 @@ const max_passes = 1_000
 
 pub fn polish(edit roster: Roster, templates: [Template]) {
   proved require roster.is_settled() and stand_for(templates, roster.problem)
+  claim never panics except [plus, minus]
   claim is_no_worse(roster, old roster)
 
   for _ in 0..max_passes {
@@ -69,6 +71,7 @@ fn resize(edit roster: Roster, crew: Crew) -> Bool {
 // Keeps the crew's hours and count, and looks for better breaks.
 fn move_breaks(edit roster: Roster, crew: Crew, templates: [Template]) -> Bool {
   proved require roster.is_settled() and roster.has(crew) and stand_for(templates, roster.problem)
+  claim never panics except [plus, minus]
   claim is_no_worse(roster, old roster)
 
   proof settled_counts(roster)
@@ -78,10 +81,7 @@ fn move_breaks(edit roster: Roster, crew: Crew, templates: [Template]) -> Bool {
     if template.length != crew.length or not template.can_start(crew.start) { continue }
 
     roster.change(crew, -crew.count)
-    breaks = template.cheapest_breaks(offset => {
-      roster.break_price((crew.start + offset) % roster.slots(), crew.count)
-    })
-
+    breaks = roster.breaks_for(template, crew.start, crew.count)
     prove template.makes(Crew { ..crew, breaks }.hours())
     roster.change(Crew { ..crew, template: index, breaks }, crew.count)
     if commit_if_better(edit roster) { return true }

@@ -3,9 +3,11 @@
 
 import ../plan { excess }
 import ../problem { Problem, makes_sense, max_number }
-import ../shift { Shift }
+import ../shift { Break, Shift }
+import ../tally { minus, plus }
 import ./crew { Crew, are_distinct, legal_crew_fits, workers_in, workers_on, workers_on_one, works }
 import ./effect { Effect, Score, add_crew, keeps_step }
+import ./template { Template, highest_price }
 
 pub type Roster {
   pub readonly problem: Problem,
@@ -43,6 +45,7 @@ pub type Roster {
 
 pub fn Roster.new(problem: Problem) -> Roster {
   proved require makes_sense(problem)
+  claim never panics
   claim result.problem == problem and result.crews.size == 0 and result.is_settled()
 
   minimum = List.filled_by(problem.slots(), slot => problem.minimum_at(slot))
@@ -60,14 +63,15 @@ pub fn Roster.peak(self) -> Int { max(@problem.demand.max() else 0, @minimum.max
 
 pub fn Roster.score(self) -> Score { @totals.score(@problem.costs) }
 
-pub fn Roster.deficit_at(self, slot: Int) -> Int { max(@minimum[slot] - @coverage[slot], 0) }
+pub fn Roster.deficit_at(self, slot: Int) -> Int { max(minus(@minimum[slot], @coverage[slot]), 0) }
 
 pub fn Roster.shifts(self) -> List<Shift> { @crews.map(crew => crew.shift()) }
 
 // Adds workers to the crew's shift, or takes them off it if the number is negative. The crew's own
 // count is ignored.
 pub fn Roster.change(edit self, take crew: Crew, workers: Int) {
-  proved require crew.is_legal(@problem)
+  proved require crew.is_legal(@problem) and -2 * max_number <= workers <= 2 * max_number
+  claim never panics except [plus, minus]
   claim @has_same_base(old self)
   claim every slot in 0..@coverage.size {
     @coverage[slot]
@@ -110,7 +114,7 @@ fn add_pending(
 
   proof workers_on_one(pending, change.hours())
   if pending.find_where(other => other.is_same_shift(change)) is some(index) {
-    pending[index].count += change.count
+    pending[index].count = plus(pending[index].count, change.count)
     prove every i in 0..pending.size { pending[i].hours() == (old pending)[i].hours() }
   } else {
     pending.push(change)
@@ -119,6 +123,7 @@ fn add_pending(
 
 // Returns what the pending changes would do, or none if they'd put a count out of range.
 pub fn Roster.effect(self) -> Effect? {
+  claim never panics except [plus]
   claim (result is not none) == @can_commit()
   claim if result is some(effect) {
     effect.shifts == @planned_size() - @crews.size and @adds_up(effect)
@@ -131,7 +136,7 @@ pub fn Roster.effect(self) -> Effect? {
     invariant every i in 0..done { 0 <= @planned(@pending[i].hours()) <= max_number }
 
     before = if find(@crews, change) is some(index) { @crews[index].count } else { 0 }
-    after = before + change.count
+    after = plus(before, change.count)
     proof workers_on_one(@pending, change.hours())
     prove @planned(change.hours()) == after
     if not (0 <= after <= max_number) { return none }
@@ -148,6 +153,7 @@ pub fn Roster.effect(self) -> Effect? {
 
 pub fn Roster.commit(edit self) {
   proved require @can_commit()
+  claim never panics except [plus]
   claim @problem == old @problem and @coverage == old @coverage and @is_settled()
   claim @crews.size == (old self).planned_size()
 
@@ -180,9 +186,9 @@ pub fn Roster.commit(edit self) {
     prove openings(@crews, @pending) == openings(before, @pending)
   }
 
-  @totals.shortage += @pending_effect.shortage
-  @totals.surplus += @pending_effect.surplus
-  @totals.deficit += @pending_effect.deficit
+  @totals.shortage = plus(@totals.shortage, @pending_effect.shortage)
+  @totals.surplus = plus(@totals.surplus, @pending_effect.surplus)
+  @totals.deficit = plus(@totals.deficit, @pending_effect.deficit)
   @totals.shifts = @crews.size
   @pending_effect = Effect {}
   @committed = proof_only(@coverage)
@@ -212,6 +218,7 @@ fn apply(edit crews: List<Crew>, take change: Crew, _problem: ProofOnly<Problem>
 }
 
 pub fn Roster.undo(edit self) {
+  claim never panics except [plus, minus]
   claim @has_same_base(old self) and @is_settled()
 
   while @pending.pop() is some(change) {
@@ -221,7 +228,7 @@ pub fn Roster.undo(edit self) {
     }
 
     proof legal_crew_fits(change, @problem)
-    change.add_to(edit @coverage, -change.count)
+    change.add_to(edit @coverage, minus(0, change.count))
   }
 
   prove @coverage == @committed
@@ -232,6 +239,7 @@ pub fn Roster.undo(edit self) {
 pub fn Roster.score_of_change(edit self, crew: Crew, workers: Int) -> Score {
   proved require @is_settled() and crew.is_legal(@problem)
   proved require 0 <= @planned(crew.hours()) + workers <= max_number
+  claim never panics except [plus, minus]
   claim @has_same_base(old self) and @is_settled() and @coverage == old @coverage
 
   proof settled_counts(self)
@@ -276,15 +284,38 @@ fn find(crews: [Crew], crew: Crew) -> Int? {
 // it.
 const deficit_price: i128 = i128(1) << 90
 
-pub const highest_price: i128 = 2 * deficit_price
+// Returns the breaks that would cost the least, for some workers who aren't yet on the roster.
+pub fn Roster.breaks_for(self, template: Template, start: Int, workers: Int) -> List<Break> {
+  proved require 0 <= start < @coverage.size and template.length <= @coverage.size
+  proved require 0 <= workers <= 2 * max_number
+  claim never panics except [minus]
+  claim template.lays_out(result)
+
+  if not template.has_breaks() { return [] }
+  template.cheapest_breaks(@break_prices(start, template.length, workers))
+}
+
+// Returns the break_price of each offset in a shift.
+pub fn Roster.break_prices(self, start: Int, length: Int, workers: Int) -> List<i128> {
+  proved require 0 <= start < @coverage.size and 0 <= length <= @coverage.size
+  proved require 0 <= workers <= 2 * max_number
+  claim never panics except [minus]
+  claim result.size == length and every price in result { -highest_price <= price <= highest_price }
+
+  slots = @slots()
+  List.filled_by(length, offset => {
+    slot = start + offset
+    @break_price(if slot < slots { slot } else { slot - slots }, workers)
+  })
+}
 
 // What it would cost for some workers who aren't yet on the roster to spend a slot on a break, and
 // not at work. It's negative in a lull.
-pub fn Roster.break_price(self, slot: Int, workers: Int) -> i128 {
-  claim if workers <= max_number { -highest_price <= result <= highest_price }
+inline fn Roster.break_price(self, slot: Int, workers: Int) -> i128 {
+  claim if workers <= 2 * max_number { -highest_price <= result <= highest_price }
 
-  needed = (@problem.demand[slot] - @coverage[slot]).clamp(0, workers)
-  price = i128(needed) * @problem.costs.shortage - i128(workers - needed) * @problem.costs.surplus
+  needed = minus(@problem.demand[slot], @coverage[slot]).clamp(0, workers)
+  price = i128(needed * @problem.costs.shortage - (workers - needed) * @problem.costs.surplus)
   if @coverage[slot] < @minimum[slot] { price + deficit_price } else { price }
 }
 

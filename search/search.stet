@@ -4,6 +4,7 @@ import random
 import ../plan { acceptable, heads, heads_from }
 import ../problem { Costs, Problem, ShiftRule, makes_sense, max_number }
 import ../shift { Shift, permitted, permitted_by }
+import ../tally { minus, plus }
 import ./anneal { anneal }
 import ./cover { cover_minimum, is_unreachable }
 import ./crew { Crew, workers_in, workers_on, workers_on_one, works }
@@ -55,6 +56,7 @@ pub fn find_shifts(problem: Problem, options: Options) -> List<Shift> fails NoPl
     acceptable(problem, result) and are_listed_once_in_order(result)
   }
 
+  claim never panics except [plus, minus]
   claim if fails :too_few_shifts { problem.max_shifts is not none }
   claim if fails :unreachable_minimum(slot) { is_unreachable(slot, problem) }
   claim (fails :unusable_rule(_)) == any rule in problem.rules { is_unusable(rule, problem) }
@@ -66,6 +68,7 @@ pub fn find_shifts(problem: Problem, options: Options) -> List<Shift> fails NoPl
   var best = Roster.new(problem)
   if cover_minimum(edit best, templates) is some(slot) { fail :unreachable_minimum(slot) }
   proof settled_totals(best)
+  proof covered_is_reachable(best)
   if templates.is_empty() {
     prove best.crews.size == 0 by {
       prove if best.crews.size > 0 { best.crews[0].is_legal(problem) }
@@ -132,7 +135,7 @@ fn cover_with_few_shifts(
   options: Options,
   edit rng: random.Rng,
 ) -> Roster? {
-  proved require makes_sense(problem) and problem.minimum.size > 0
+  proved require makes_sense(problem) and problem.minimum.size > 0 and can_be_covered(problem)
   proved require templates.size > 0 and stand_for(templates, problem)
   claim if result is some(roster) {
     roster.problem == problem
@@ -192,6 +195,8 @@ fn with_one_on_each(other: Roster, problem: Problem) -> Roster {
 
 fn cover_again(edit roster: Roster, templates: [Template]) {
   proved require roster.is_settled() and stand_for(templates, roster.problem)
+  proved require can_be_covered(roster.problem)
+  claim never panics except [plus, minus]
   claim roster.problem == old roster.problem and roster.is_settled() and roster.totals.deficit == 0
   claim if (old roster).attends_minimum() { roster.crews.size == old roster.crews.size }
 
@@ -199,10 +204,15 @@ fn cover_again(edit roster: Roster, templates: [Template]) {
   proof settled_totals(roster)
 }
 
-// A period that takes more shifts to span gets more moves. There has to be at least one rule.
+// A period that takes more shifts to span gets more moves.
 fn stages_for(problem: Problem, options: Options) -> Int {
-  mean_length = problem.rules.sum(rule => rule.length) / problem.rules.size
-  10 * options.effort * problem.slots().ceil_div(mean_length)
+  proved require makes_sense(problem) and problem.rules.size > 0
+  claim never panics
+
+  mean_length = Int(problem.rules.sum(rule => i128(rule.length)) / problem.rules.size)
+
+  // No search lives to make Int.max_value() stages, so any more are as good as that.
+  (10 * options.effort).saturating_mul(problem.slots().ceil_div(mean_length))
 }
 
 // The claims are written in these terms.
@@ -220,6 +230,33 @@ pub spec fn are_listed_once_in_order(shifts: [Shift]) -> Bool {
       first.start < second.start
         or (first.start == second.start
           and (first.length != second.length or first.breaks != second.breaks))
+    }
+  }
+}
+
+spec fn can_be_covered(problem: Problem) -> Bool {
+  every slot in 0..problem.demand.size { not is_unreachable(slot, problem) }
+}
+
+proof fn covered_is_reachable(roster: Roster) {
+  spec slots = roster.problem.demand.size
+
+  require roster.is_settled() and roster.meets_minimum()
+
+  claim can_be_covered(roster.problem)
+
+  settled_totals(roster)
+  prove every slot in 0..slots { not is_unreachable(slot, roster.problem) } by {
+    if roster.crews.first_where(crew => works(crew.hours(), slot, slots)) is some(crew) {
+      prove permitted_by(
+        crew.hours(),
+        roster.problem.rules[crew.template],
+        slots,
+        roster.problem.wraps,
+      )
+      prove permitted(crew.hours(), roster.problem)
+    } else {
+      prove workers_in(roster.crews, slot, slots) == 0
     }
   }
 }

@@ -3,7 +3,9 @@
 
 part lulls
 
-import ../problem { Problem, ShiftRule, breaks_make_sense, rule_makes_sense, stretches_make_sense }
+import ../problem {
+  Problem, ShiftRule, breaks_make_sense, max_number, rule_makes_sense, stretches_make_sense,
+}
 import ../shift {
   Break, Shift, alternates, break_fits, is_layout, may_start, layout_alternates, permitted_by,
   stretch_end, stretch_fits, stretch_start,
@@ -18,7 +20,7 @@ pub type Template {
   windows: List<Window>,
 }
   claim @starts.size >= 1 and is_rising(@starts)
-  claim 1 <= @min_stretch <= @max_stretch <= @length
+  claim 1 <= @min_stretch <= @max_stretch <= @length <= max_number
   claim are_tight(@windows, @length, @min_stretch, @max_stretch)
 
 // The offsets that one break can have, given the other breaks. Each of them is in some layout.
@@ -26,7 +28,8 @@ data Window { length: Int, first: Int, last: Int }
 
 // Returns none if the shift can start nowhere, or if there's no way to lay out its breaks.
 pub fn Template.of(rule: ShiftRule, slots: Size, wraps: Bool) -> Template? {
-  proved require rule_makes_sense(rule, slots)
+  proved require rule_makes_sense(rule, slots) and slots <= max_number
+  claim never panics
   claim (result is not none) == any shift: Shift { permitted_by(shift, rule, slots, wraps) }
   claim if result is some(template) { template.stands_for(rule, slots, wraps) }
 
@@ -69,7 +72,10 @@ fn starts_of(rule: ShiftRule, slots: Size, wraps: Bool) -> List<Int> {
 // Going forward, each break has to be one stretch after the end of the last. Returns none if that
 // leaves a break with no offset, or can't reach the end of the shift.
 fn windows_of(rule: ShiftRule) -> List<Window>? {
-  proved require stretches_make_sense(rule) and breaks_make_sense(rule)
+  proved require stretches_make_sense(rule)
+    and breaks_make_sense(rule)
+    and rule.length <= max_number
+  claim never panics
   claim if result is some(windows) {
     windows.size == rule.breaks.size and every i in 0..=windows.size { leads_to(windows, rule, i) }
   }
@@ -85,7 +91,7 @@ fn windows_of(rule: ShiftRule) -> List<Window>? {
     invariant windows.size == index
     invariant soonest_end == soonest_start(windows, index),
       latest_end == latest_start(windows, index)
-    invariant 0 <= soonest_end <= latest_end
+    invariant 0 <= soonest_end <= latest_end <= 2 * rule.length
     invariant keep_to(windows, rule)
     invariant every i in 0..index { leads_to(windows, rule, i) }
     invariant every breaks: List<Break> {
@@ -93,7 +99,7 @@ fn windows_of(rule: ShiftRule) -> List<Window>? {
     }
 
     first = max(pause.earliest, soonest_end + shortest)
-    last = min(pause.latest else rule.length, latest_end + longest)
+    last = min(pause.latest else rule.length, min(rule.length, latest_end + longest))
     prove every breaks: List<Break> {
       if is_layout(breaks, rule) {
         first <= breaks[index].offset <= last and breaks[index].length == pause.length
@@ -174,6 +180,13 @@ fn tightened(take windows: List<Window>, rule: ShiftRule) -> List<Window> {
 
   prove leads_to(wide, rule, 0)
   windows
+}
+
+pub fn Template.has_breaks(self) -> Bool {
+  claim result or @lays_out([])
+
+  prove is_tight(@windows, @length, @min_stretch, @max_stretch, 0)
+  not @windows.is_empty()
 }
 
 pub fn Template.can_start(self, slot: Int) -> Bool {

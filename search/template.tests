@@ -11,8 +11,8 @@ fn total(breaks: [Break], prices: [Int]) -> Int {
 test "lunch slides into the lull, but not out of its window" {
   lunch = BreakRule { length: 2, earliest: 2, latest: 6 }
   template = in_a_day(ShiftRule { length: 10, breaks: [lunch] }) else panic("no layout")
-  busy = [0, 0, 9, 9, 9, 2, 3, 9, 0, 0]
-  expect template.cheapest_breaks(offset => busy[offset]) == [Break { offset: 5, length: 2 }]
+  busy: List<i128> = [0, 0, 9, 9, 9, 2, 3, 9, 0, 0]
+  expect template.cheapest_breaks(busy) == [Break { offset: 5, length: 2 }]
 }
 
 test "a rule that needs more breaks than it has is no template" {
@@ -51,7 +51,7 @@ test "it makes the same layouts as trying every offset, and finds the cheapest" 
     expect layouts.has(template.breaks_near(_ => rng.between(-5, 20)))
 
     prices = List.filled_by(rule.length, _ => rng.between(-9, 9))
-    cheapest = template.cheapest_breaks(offset => prices[offset])
+    cheapest = template.cheapest_breaks(prices.map(price => i128(price)))
     expect layouts.has(cheapest)
     expect layouts.all(layout => total(cheapest, prices) <= total(layout, prices))
   }
