@@ -14,12 +14,18 @@ fn expect_sound(problem: Problem, found: Plan) {
   expect model.cost(problem, found.shifts) == found.cost
 }
 
+// Every count up to a few above this one, or for a large one, those near it and some far off.
+fn other_counts(count: Int) -> List<Int> {
+  if count <= 20 { return List.filled_by(count + 5, i => i + 1) }
+  [1, count / 2, count - 2, count - 1, count + 1, count + 2, count * 2].filter(n => n <= max_number)
+}
+
 fn expect_no_easy_saving(problem: Problem, found: Plan) {
   permitted = model.all_candidates(problem)
   for index, shift in found.shifts {
     others = found.shifts[..index] + found.shifts[index + 1..]
     var choices: List<List<Shift>> = [others]
-    for count in 1..shift.count + 6 { choices.push(others + [Shift { ..shift, count }]) }
+    for count in other_counts(shift.count) { choices.push(others + [Shift { ..shift, count }]) }
     for moved in permitted {
       if moved.start == shift.start and moved.length == shift.length {
         choices.push(model.merged(others + [Shift { ..moved, count: shift.count }]))
@@ -36,7 +42,7 @@ fn expect_no_easy_saving(problem: Problem, found: Plan) {
 // waste.
 fn expect_no_better_tie(problem: Problem, found: Plan) {
   for index, shift in found.shifts {
-    for count in 0..shift.count + 6 {
+    for count in [0] + other_counts(shift.count) {
       var choice = copy found.shifts
       choice[index].count = count
       choice.retain(other => other.count > 0)
@@ -74,6 +80,27 @@ test "it returns a sound plan whenever there is one, and otherwise says why not"
   expect_sound(problem, found)
   expect_no_easy_saving(problem, found)
   expect_no_better_tie(problem, found)
+}
+
+test "the same holds for days of up to 96 slots and a billion workers" (seed: u64) {
+  set_time_limit(120s)
+  var rng = random.new(seed)
+  most_workers = [8, 60, 2_000, max_number][rng.below(4)]
+  problem = model.random_day(edit rng, most_workers)
+  found = design(problem, Options { effort: 1, seed: Int.wrap(seed) }) catch NoPlan(why) {
+    expect (obstacle(problem) else :too_few_shifts) == why
+    expect why != :too_few_shifts or problem.max_shifts is not none
+    return
+  }
+
+  expect obstacle(problem) is none
+  expect_sound(problem, found)
+
+  // With counts in the millions, the polish may stop early (rule 6 in NOTES.md).
+  if most_workers < 1_000_000 {
+    expect_no_easy_saving(problem, found)
+    expect_no_better_tie(problem, found)
+  }
 }
 
 test "the minimum is met even when shortage is free and all else costs the most" {

@@ -131,6 +131,35 @@ pub fn random_rule(edit rng: random.Rng, longest: Int) -> ShiftRule {
   rule
 }
 
+// A day of up to 96 slots and four rules, each of which permits some shift. Its demand follows a
+// curve, as real ones do, and its prices are of very different sizes.
+pub fn random_day(edit rng: random.Rng, most_workers: Int) -> Problem {
+  slots = rng.between(15, 96)
+  var level = rng.between(0, most_workers), demand = List<Int>(), rules = List<ShiftRule>()
+  for _ in 0..slots {
+    level = (level + rng.between(-most_workers / 4, most_workers / 4)).clamp(0, most_workers)
+    demand.push(level)
+  }
+
+  for _ in 0..rng.between(1, 4) {
+    var rule = random_rule(edit rng, 15)
+    while layouts(rule).is_empty() { rule = random_rule(edit rng, 15) }
+    if rng.chance(0.3) {
+      rule.starts = List.filled_by(9, _ => rng.between(0, slots - rule.length))
+    }
+
+    rules.push(rule)
+  }
+
+  fifths = rng.between(0, 5)
+  minimum = demand.map(wanted => wanted * fifths / 5)
+  prices = [0, 1, 3, 20, 1_000, 1_000_000_000]
+  drawn = List.filled_by(3, _ => prices[rng.below(prices.size)])
+  costs = Costs { shortage: drawn[0], surplus: drawn[1], per_shift: drawn[2] }
+  max_shifts = if rng.chance(0.3) { rng.between(4, 20) } else { none }
+  Problem { demand, minimum, rules, costs, wraps: rng.chance(0.7), max_shifts }
+}
+
 // Its numbers are in range, but it may have no plan.
 pub fn random_problem(edit rng: random.Rng, most_slots: Int, most_workers: Int) -> Problem {
   slots = rng.between(1, most_slots)
