@@ -282,3 +282,20 @@ test "whatever is passed in, it's answered or refused" (problem: Problem, given:
   _ = design(problem, quick) catch _ {}
   _ = evaluate(problem, given) catch _ {}
 }
+
+test "a failure's message names the slot, the rule or the shift" {
+  (shown, words) = each(
+    ("{BadProblem.demand_out_of_range(7)}", "the demand in slot 7 "),
+    ("{BadProblem.minimum_out_of_range(7)}", "the minimum in slot 7 "),
+    ("{BadProblem.bad_length(7)}", "rule 7's length "),
+    ("{BadProblem.bad_stretch(7)}", "rule 7 needs 1 <= min_stretch "),
+    ("{BadProblem.bad_break(7)}", "rule 7 has a break "),
+    ("{BadProblem.bad_start(7)}", "rule 7 has a start "),
+    ("{BadPlan.not_permitted(7)}", "shift 7 isn't one "),
+    ("{BadPlan.bad_count(7)}", "shift 7's count "),
+    ("{BadPlan.below_minimum(7)}", "slot 7 is below "),
+    ("{NoPlan.unusable_rule(7)}", "rule 7 permits no shift"),
+    ("{NoPlan.unreachable_minimum(7)}", "slot 7 has a minimum"),
+  )
+  expect shown.starts_with(words)
+}
