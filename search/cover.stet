@@ -2,10 +2,7 @@
 
 import ../plan { acceptable, heads, heads_from, slots_into }
 import ../problem { Problem, max_number, rule_makes_sense }
-import ../shift {
-  Break, Shift, alternates, layout_alternates, on_break, permitted, permitted_by, stretch_end,
-  stretch_start,
-}
+import ../shift { Break, Shift, alternates, permitted, stretch_end, stretch_start }
 import ../tally { minus, plus }
 import ./crew { Crew, legal_crew_fits, workers_in, workers_on, works }
 import ./roster { Roster, settled_counts, settled_totals }
@@ -42,41 +39,67 @@ pub fn cover_minimum(edit roster: Roster, templates: [Template]) -> Int? {
     deficit = roster.deficit_at(slot)
     if deficit == 0 { continue }
 
-    prove every crew in roster.crews { crew.fits(roster.coverage.size) } by {
-      legal_crew_fits(crew, roster.problem)
-    }
-
-    // A new shift is the last resort, so that the set stays small.
-    var crews = roster.crews.filter(crew => crew.works_in(slot, roster.slots()))
-    if crews.is_empty() { crews = new_crews_for(slot, roster, templates) }
-
-    spec before = roster
+    crews = crews_for(slot, roster, templates)
+    best = cheapest_crew(crews, deficit, edit roster) else return slot
     proof settled_counts(roster)
-    prove every crew in crews {
-      crew.is_legal(roster.problem) and works(crew.hours(), slot, roster.coverage.size)
-    }
-
-    prove every crew in crews { 0 <= roster.planned(crew.hours()) <= roster.coverage[slot] } by {
-      shift_is_part_of_slot(roster.crews, crew.hours(), slot, roster.coverage.size)
-    }
-
-    prove if roster.coverage[slot] > 0 {
-      crews.size > 0 and every crew in crews { roster.has(crew) }
-    }
-
-    best = crews.min_by(crew => {
-      invariant roster.is_settled()
-        and roster.has_same_base(before)
-        and roster.coverage == before.coverage
-
-      roster.score_of_change(crew, deficit)
-    }) else return slot
-
     roster.change(best, deficit)
     roster.commit()
   }
 
   none
+}
+
+// Returns the crews that could fill a slot. A new shift is the last resort, so that the set stays
+// small.
+fn crews_for(slot: Int, roster: Roster, templates: [Template]) -> List<Crew> {
+  spec slots = roster.coverage.size
+  proved require 0 <= slot < slots and roster.is_settled() and stand_for(templates, roster.problem)
+  claim never panics except [minus]
+  claim every crew in result {
+    crew.is_legal(roster.problem)
+      and works(crew.hours(), slot, slots)
+      and 0 <= roster.planned(crew.hours()) <= roster.coverage[slot]
+  }
+
+  claim result.size > 0 or nobody_works(slot, roster.problem)
+  claim if roster.coverage[slot] > 0 {
+    result.size > 0 and every crew in result { roster.planned(crew.hours()) > 0 }
+  }
+
+  proof settled_counts(roster)
+  proof settled_totals(roster)
+  prove every crew in roster.crews { crew.fits(slots) } by { legal_crew_fits(crew, roster.problem) }
+  prove every hours: Shift {
+    if works(hours, slot, slots) { 0 <= roster.planned(hours) <= roster.coverage[slot] }
+  } by {
+    shift_is_part_of_slot(roster.crews, hours, slot, slots)
+  }
+
+  crews = roster.crews.filter(crew => crew.works_in(slot, roster.slots()))
+  if crews.is_empty() { new_crews_for(slot, roster, templates) } else { crews }
+}
+
+// Returns the crew to which it would be best to add these workers, and leaves the roster as it was.
+fn cheapest_crew(crews: [Crew], workers: Int, edit roster: Roster) -> Crew? {
+  proved require roster.is_settled() and 0 <= workers <= max_number
+  proved require every crew in crews {
+    crew.is_legal(roster.problem) and 0 <= roster.planned(crew.hours()) + workers <= max_number
+  }
+
+  claim never panics except [plus, minus]
+  claim roster.is_settled()
+    and roster.has_same_base(old roster)
+    and roster.coverage == old roster.coverage
+  claim if result is some(best) { crews.has(best) } else { crews.size == 0 }
+
+  spec before = roster
+  crews.min_by(crew => {
+    invariant roster.is_settled()
+      and roster.has_same_base(before)
+      and roster.coverage == before.coverage
+
+    roster.score_of_change(crew, workers)
+  })
 }
 
 // Returns a crew that works the slot, for each template and start that has one.
@@ -88,9 +111,7 @@ fn new_crews_for(slot: Int, roster: Roster, templates: [Template]) -> List<Crew>
     crew.is_legal(roster.problem) and works(crew.hours(), slot, slots)
   }
 
-  claim result.size > 0 or every shift: Shift {
-    not (permitted(shift, roster.problem) and works(shift, slot, slots))
-  }
+  claim result.size > 0 or nobody_works(slot, roster.problem)
 
   var crews = List<Crew>()
   for index, template in templates {
@@ -128,7 +149,6 @@ fn new_crews_for(slot: Int, roster: Roster, templates: [Template]) -> List<Crew>
       if not template.can_start(start) { continue }
 
       breaks = breaks_around(offset, start, slot, roster, template)
-
       crew = Crew { template: index, start, length: template.length, breaks, count: 0 }
       prove template.makes(crew.hours())
       proof legal_crew_fits(crew, roster.problem)
@@ -193,7 +213,11 @@ fn breaks_around(
 // The slot has a minimum, but no permitted shift works in it.
 pub spec fn is_unreachable(slot: Int, problem: Problem) -> Bool {
   least = problem.minimum.get(slot) else return false
-  least > 0 and every shift: Shift {
+  least > 0 and nobody_works(slot, problem)
+}
+
+spec fn nobody_works(slot: Int, problem: Problem) -> Bool {
+  every shift: Shift {
     not (permitted(shift, problem) and works(shift, slot, problem.demand.size))
   }
 }
