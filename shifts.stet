@@ -28,6 +28,7 @@ pub type NoPlan = search.NoPlan
 // their starts.
 pub fn design(problem: Problem, options: Options = Options {}) -> Plan fails BadProblem | NoPlan {
   claim never panics except [tally.plus, tally.minus]
+  claim terminates
   claim if succeeds { plan.acceptable(problem, result.shifts) }
   claim if succeeds { plan.reports_truly(problem, result) }
   claim if succeeds { search.are_listed_once_in_order(result.shifts) }
@@ -55,6 +56,7 @@ pub fn design(problem: Problem, options: Options = Options {}) -> Plan fails Bad
 // below its minimum.
 pub fn evaluate(problem: Problem, shifts: [Shift]) -> Plan fails BadProblem | BadPlan {
   claim never panics except [tally.plus, tally.minus]
+  claim terminates
   claim succeeds == (makes_sense(problem) and plan.acceptable(problem, shifts))
   claim if succeeds {
     result.shifts == shifts and plan.reports_truly(problem, result)

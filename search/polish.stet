@@ -22,6 +22,7 @@ pub fn polish(edit roster: Roster, templates: [Template]) {
     var has_improved = false, index = 0
     while index < roster.crews.size {
       invariant is_no_worse(roster, old roster)
+      decreases roster.crews.size - index
 
       crew = copy roster.crews[index]
       if resize(edit roster, crew) or move_breaks(edit roster, crew, templates) {
