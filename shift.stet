@@ -1,8 +1,6 @@
 // A shift, and whether a problem's rules permit it.
 
-import ./problem {
-  Problem, ShiftRule, breaks_make_sense, makes_sense, rule_makes_sense, stretches_make_sense,
-}
+import ./problem { Problem, ShiftRule, breaks_make_sense, makes_sense, stretches_make_sense }
 
 pub data Shift {
   start: Int,
@@ -38,9 +36,6 @@ fn Shift.follows(self, rule: ShiftRule) -> Bool {
   var resumed: i128 = 0
   for index, pause in @breaks {
     invariant resumed == stretch_start(@breaks, index)
-    invariant every i in 0..index {
-      break_fits(@breaks, rule, i) and stretch_fits(@breaks, rule, i)
-    }
 
     wanted = rule.breaks[index]
     if pause.length != wanted.length or pause.offset < wanted.earliest { return false }
@@ -151,25 +146,6 @@ proof fn break_follows(shift: Shift, rule: ShiftRule, from: Int, to: Int, i: Int
 pub proof fn layout_alternates(breaks: [Break], rule: ShiftRule) {
   require stretches_make_sense(rule) and breaks_make_sense(rule) and is_layout(breaks, rule)
   claim alternates(breaks, rule.length)
-
-  prove every i in 0..breaks.size { breaks[i].length >= 1 } by { prove break_fits(breaks, rule, i) }
-  prove every i in 0..=breaks.size {
-    stretch_start(breaks, i) < stretch_end(breaks, rule.length, i)
-  } by {
-    prove stretch_fits(breaks, rule, i)
-  }
-
-  prove every i in 0..=breaks.size { stretch_start(breaks, i) >= 0 } by {
-    prove if i > 0 { break_fits(breaks, rule, i - 1) }
-  }
-
-  prove every i in 0..=breaks.size {
-    stretch_end(breaks, rule.length, breaks.size - i) <= rule.length
-  }
-
-  prove every i in 0..=breaks.size { stretch_end(breaks, rule.length, i) <= rule.length } by {
-    prove stretch_end(breaks, rule.length, breaks.size - (breaks.size - i)) <= rule.length
-  }
 }
 
 pub proof fn permitted_alternates(shift: Shift, problem: Problem) {
@@ -177,7 +153,6 @@ pub proof fn permitted_alternates(shift: Shift, problem: Problem) {
   claim alternates(shift.breaks, shift.length)
 
   if problem.rules.first_where(rule => follows_rule(shift, rule)) is some(rule) {
-    prove rule_makes_sense(rule, problem.demand.size)
     layout_alternates(shift.breaks, rule)
   }
 }

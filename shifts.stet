@@ -32,17 +32,19 @@ pub fn design(problem: Problem, options: Options = Options {}) -> Plan fails Bad
   claim if succeeds { plan.acceptable(problem, result.shifts) }
   claim if succeeds { plan.reports_truly(problem, result) }
   claim if succeeds { search.are_listed_once_in_order(result.shifts) }
-  claim if fails NoPlan.unreachable_minimum(slot) { is_unreachable(slot, problem) }
-  claim if fails NoPlan.too_few_shifts { problem.max_shifts is not none }
-  claim (fails BadProblem(_)) == not makes_sense(problem)
-  claim if fails BadProblem(fault) { has_fault(problem, fault) }
   claim if succeeds {
     every rule in problem.rules { not search.is_unusable(rule, problem) }
   }
 
+  // Each failure is true, so without max_shifts there's a plan unless one of the others applies.
+  claim (fails BadProblem(_)) == not makes_sense(problem)
+  claim if fails BadProblem(fault) { has_fault(problem, fault) }
   claim if fails NoPlan.unusable_rule(i) {
     problem.rules.get(i) is some(rule) and search.is_unusable(rule, problem)
   }
+
+  claim if fails NoPlan.unreachable_minimum(slot) { is_unreachable(slot, problem) }
+  claim if fails NoPlan.too_few_shifts { problem.max_shifts is not none }
 
   if problem.fault() is some(fault) { fail fault }
 

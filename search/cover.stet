@@ -1,14 +1,13 @@
 // Brings a roster up to the hard minimum, whatever that costs.
 
-import ../plan { acceptable, heads, heads_from, slots_into }
-import ../problem { Problem, max_number, rule_makes_sense }
-import ../shift { Break, Shift, alternates, permitted, stretch_end, stretch_start }
+import ../plan { acceptable, slots_into }
+import ../problem { Problem, max_number }
+import ../shift { Break, Shift, alternates, permitted, stretch_start }
 import ../tally { minus, plus }
 import ./crew { Crew, legal_crew_fits, workers_in, workers_on, works }
 import ./roster { Roster, settled_counts, settled_totals }
 import ./template {
-  Template, highest_price, must_work, lays_out_alternates, price_at, span_price, stand_for,
-  total_price,
+  Template, highest_price, must_work, price_at, span_price, stand_for, total_price,
 }
 
 // Adds workers until no slot is below its minimum. If it meets a slot that's below, and that no
@@ -121,14 +120,7 @@ fn new_crews_for(slot: Int, roster: Roster, templates: [Template]) -> List<Crew>
       }
     }
 
-    invariant every crew in crews {
-      crew.is_legal(roster.problem) and works(crew.hours(), slot, slots)
-    }
-
-    spec earlier = crews.size
-    prove rule_makes_sense(roster.problem.rules[index], slots)
     for offset in 0..template.length {
-      invariant crews.size >= earlier
       invariant crews.size > 0 or every shift: Shift {
         not (template.makes(shift)
           and works(shift, slot, slots)
@@ -140,35 +132,13 @@ fn new_crews_for(slot: Int, roster: Roster, templates: [Template]) -> List<Crew>
       }
 
       start = (slot - offset).floor_mod(roster.slots())
-      prove every shift: Shift {
-        if template.makes(shift) {
-          (slots_into(shift, slot, slots) == offset) == (shift.start == start)
-        }
-      }
 
       if not template.can_start(start) { continue }
 
       breaks = breaks_around(offset, start, slot, roster, template)
       crew = Crew { template: index, start, length: template.length, breaks, count: 0 }
-      prove template.makes(crew.hours())
-      proof legal_crew_fits(crew, roster.problem)
-      prove every shift: Shift {
-        if template.makes(shift) and shift.start == start and works(shift, slot, slots) {
-          works(crew.hours(), slot, slots)
-        }
-      } by {
-        unfold works(shift, slot, slots)
-        unfold works(crew.hours(), slot, slots)
-        prove not is_break(shift.breaks, offset)
-      }
 
       if crew.works_in(slot, roster.slots()) { crews.push(crew) }
-    }
-
-    prove every shift: Shift {
-      if works(shift, slot, slots) { slots_into(shift, slot, slots) < shift.length }
-    } by {
-      unfold works(shift, slot, slots)
     }
   }
 
@@ -192,15 +162,12 @@ fn breaks_around(
     if template.lays_out(other) and is_break(result, offset) { is_break(other, offset) }
   }
 
-  proof settled_totals(roster)
   var prices = roster.break_prices(start, template.length, roster.deficit_at(slot))
   prices[offset] = must_work
   breaks = template.cheapest_breaks(prices)
   prove every other: List<Break> {
     if template.lays_out(other) and is_break(breaks, offset) { is_break(other, offset) }
   } by {
-    lays_out_alternates(template, breaks)
-    lays_out_alternates(template, other)
     must_work_outweighs(breaks, template.length, offset, prices)
     must_work_outweighs(other, template.length, offset, prices)
   }
@@ -224,19 +191,9 @@ spec fn nobody_works(slot: Int, problem: Problem) -> Bool {
 
 // So nobody is told to give up on a problem that has a plan.
 pub proof fn no_plan_reaches(problem: Problem, slot: Int, shifts: List<Shift>) {
-  spec slots = problem.demand.size
-
   require is_unreachable(slot, problem)
 
   claim not acceptable(problem, shifts)
-
-  if acceptable(problem, shifts) {
-    prove every shift in shifts { heads_from(shift, slot, slots) == 0 } by {
-      unfold works(shift, slot, slots)
-    }
-
-    prove heads(shifts, slot, slots) == 0
-  }
 }
 
 spec fn is_break(breaks: [Break], offset: Int) -> Bool {
@@ -253,8 +210,6 @@ proof fn must_work_outweighs(breaks: [Break], length: Int, offset: Int, prices: 
   claim is_near(total_price(breaks, prices), is_break(breaks, offset), length)
 
   first_breaks_are_near(breaks, length, offset, prices, breaks.size)
-  prove breaks[..breaks.size] == breaks
-    and stretch_start(breaks, breaks.size) < stretch_end(breaks, length, breaks.size)
 }
 
 spec fn is_near(total: Int, has_offset: Bool, slots: Int) -> Bool {
@@ -288,17 +243,9 @@ proof fn first_breaks_are_near(
   if count > 0 {
     pause = breaks[count - 1]
     first_breaks_are_near(breaks, length, offset, prices, count - 1)
-    prove 0 <= stretch_start(breaks, count - 1) < stretch_end(breaks, length, count - 1)
-    prove stretch_start(breaks, count) < stretch_end(breaks, length, count) <= length
     prove every n in 0..pause.length + 1 {
       is_near(span_price(pause.offset, n, prices), pause.offset <= offset < pause.offset + n, n)
     }
-
-    prove is_break(breaks[..count], offset)
-      == (is_break(breaks[..count - 1], offset)
-        or pause.offset <= offset < pause.offset + pause.length)
-    prove total_price(breaks[..count], prices)
-      == total_price(breaks[..count - 1], prices) + span_price(pause.offset, pause.length, prices)
   }
 }
 

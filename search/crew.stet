@@ -1,10 +1,8 @@
 // A shift as the search holds it, and the slots that it works.
 
 import ../plan { slots_into }
-import ../problem { Problem, makes_sense, rule_makes_sense }
-import ../shift {
-  Break, Shift, alternates, layout_alternates, on_break, permitted_by, stretch_end, stretch_start,
-}
+import ../problem { Problem, makes_sense }
+import ../shift { Break, Shift, alternates, on_break, permitted_by, stretch_end, stretch_start }
 import ../tally { plus }
 
 // A shift, with the index of the template that made it.
@@ -125,10 +123,6 @@ pub spec fn Crew.works_early(self, stretches: Int, slot: Int, slots: Int) -> Boo
 pub proof fn legal_crew_fits(crew: Crew, problem: Problem) {
   require makes_sense(problem) and crew.is_legal(problem)
   claim crew.fits(problem.demand.size)
-
-  prove rule_makes_sense(problem.rules[crew.template], problem.demand.size)
-
-  layout_alternates(crew.breaks, problem.rules[crew.template])
 }
 
 // Among distinct crews, a shift has its one crew's workers, or none.
@@ -157,26 +151,5 @@ proof fn stretch_is_work(shift: Shift, stretch: Int) {
     breaks, stretch,
   ) {
     on_break(shift, offset)
-  }
-
-  prove every i in stretch..breaks.size { breaks[i].offset >= breaks[stretch].offset } by {
-    prove stretch_start(breaks, i) < stretch_end(breaks, shift.length, i)
-  }
-
-  prove every i in 0..stretch {
-    stretch_start(breaks, i + 1) <= stretch_start(breaks, stretch)
-  } by {
-    starts_rise(breaks, shift.length, i + 1, stretch)
-  }
-}
-
-proof fn starts_rise(breaks: [Break], length: Int, i: Int, j: Int) {
-  require alternates(breaks, length) and 0 <= i <= j <= breaks.size
-  decreases j
-  claim stretch_start(breaks, i) <= stretch_start(breaks, j)
-
-  if i < j {
-    starts_rise(breaks, length, i, j - 1)
-    prove stretch_start(breaks, j - 1) < stretch_end(breaks, length, j - 1)
   }
 }

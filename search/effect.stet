@@ -96,9 +96,6 @@ fn added_shortage(wanted: [Int], coverage: [Int], workers: Int) -> Int {
 
   var total = 0
   for slot, present in coverage {
-    invariant -2 * max_number * slot <= total <= 2 * max_number * slot
-    invariant total == range_list(0, slot).sum(at => shortage_step(wanted, coverage, at, workers))
-
     missing = minus(wanted[slot], present)
 
     // This is max(missing - workers, 0) - max(missing, 0), in a form that needs no overflow guards.

@@ -30,43 +30,18 @@ pub fn Template.cheapest_breaks(self, prices: [i128]) -> List<Break> {
   choices.push(Choice { offset: 0, total: 0, previous: 0, taken: proof_only(0) })
 
   for index, window in @windows {
+    // Each row is built on the one before, and gets as far as any layout does for no more.
     invariant @ends_with_row(choices, row, index) and row_length == @window_of(index).length
-    invariant @are_linked(choices) and @are_priced(choices, prices)
     invariant every other: List<Break> {
       if @lays_out(other) { @row_beats(choices, row, other, index, prices) }
     }
 
     row_end = choices.size
-    spec before = choices
     @add_row(edit choices, row, row_length, index, prices)
-    prove every other: List<Break> {
-      if @lays_out(other) { @row_beats(choices, row_end, other, index + 1, prices) }
-    } by {
-      prove @row_beats(before, row, other, index, prices)
-      from = row + last_offset(other, index) - @window_of(index).first
-      at = row_end + other[index].offset - window.first
-      prove @allows_stretch(stretch_end(other, @length, index) - stretch_start(other, index))
-      prove row <= from < row_end and row_end <= at < choices.size
-      prove @follows_cheapest(choices, at, row, row_end, row_length)
-      prove choices[from] == before[from] and choices[from].offset == last_offset(other, index)
-      prove choices[choices[at].previous].total <= choices[from].total
-      prove @is_priced(choices, at, prices)
-      prove total_price(other[..index + 1], prices)
-        == total_price(other[..index], prices)
-          + span_price(other[index].offset, window.length, prices)
-    }
-
     (row, row_length) = (row_end, window.length)
   }
 
   best = row + (choices[row..].find_min_by(choice => choice.total) else panic("an empty window"))
-  prove every at in row..choices.size { choices[best].total <= choices[at].total }
-  prove every other: List<Break> {
-    if @lays_out(other) { choices[best].total <= total_price(other, prices) }
-  } by {
-    prove @row_beats(choices, row, other, @windows.size, prices) and other[..@windows.size] == other
-  }
-
   @trace_back(choices, best, prices)
 }
 
@@ -78,11 +53,8 @@ fn Template.choice_count(self) -> Int {
     prove is_tight(@windows, @length, @min_stretch, @max_stretch, i)
   }
 
-  prove @windows.size <= max_number by {
-    prove if @windows.size > 0 { @windows[@windows.size - 1].first < @length }
-  }
+  prove @windows.size <= max_number
 
-  prove every window in @windows { 0 <= window.last - window.first + 1 <= max_number }
   1 + @windows.sum(window => window.last - window.first + 1)
 }
 
@@ -109,7 +81,6 @@ inline fn Template.add_row(
   spec before = choices
   (window, row_end) = (@windows[index], choices.size)
   prove is_tight(@windows, @length, @min_stretch, @max_stretch, index)
-  prove is_tight(@windows, @length, @min_stretch, @max_stretch, index + 1)
   proof lasts_fit(self, index)
   var own: i128 = 0
   for offset in window.first..window.first + window.length - 1 {
@@ -123,18 +94,7 @@ inline fn Template.add_row(
   var best = row, to = row
   for offset in window.first..window.last + 1 {
     invariant choices.size == row_end + offset - window.first
-    invariant every at in 0..row_end { choices[at] == before[at] }
-    invariant every at in row_end..choices.size {
-      choices[at].taken == index + 1 and choices[at].offset == window.first + at - row_end
-    }
-
-    invariant @are_linked(choices)
-    invariant @are_priced(choices, prices)
     invariant own == span_price(offset, window.length - 1, prices)
-    invariant every at in row_end..choices.size {
-      @follows_cheapest(choices, at, row, row_end, row_length)
-    }
-
     invariant every at in max(
       row + offset - 1 - row_length - before[row].offset - @max_stretch,
       row,
@@ -144,7 +104,6 @@ inline fn Template.add_row(
 
     invariant row <= best <= to <= row_end and best < row_end
     invariant best <= row + offset - row_length - before[row].offset - @min_stretch
-    invariant to <= row + offset - row_length - before[row].offset - @min_stretch
 
     proof span_fits(offset, window.length, prices)
     proof span_fits(offset + 1, window.length - 1, prices)
@@ -171,7 +130,6 @@ inline fn Template.add_row(
     total = choices[best].total + own
     choices.push(Choice { offset, total, previous: best, taken: proof_only(index + 1) })
     prove @is_linked(choices, choices.size - 1)
-    prove @is_priced(choices, choices.size - 1, prices)
     prove @follows_cheapest(choices, choices.size - 1, row, row_end, row_length)
     own -= prices[offset]
   }
@@ -184,11 +142,7 @@ fn Template.trace_back(self, choices: [Choice], last: Int, _prices: [i128]) -> L
   claim @lays_out(result) and total_price(result, _prices) == choices[last].total
 
   var breaks = @windows.map(window => Break { offset: 0, length: window.length }), at = last
-  prove is_tight(@windows, @length, @min_stretch, @max_stretch, @windows.size)
-  prove @is_linked(choices, last)
   for index in reverse 0..breaks.size {
-    invariant breaks.size == @windows.size
-      and every i in 0..breaks.size { breaks[i].length == @windows[i].length }
     invariant 0 <= at < choices.size and choices[at].taken == index
     invariant every i in index..breaks.size {
       @windows[i].first <= breaks[i].offset <= @windows[i].last
@@ -203,14 +157,10 @@ fn Template.trace_back(self, choices: [Choice], last: Int, _prices: [i128]) -> L
 
     invariant choices[at].total + total_price(breaks[index..], _prices) == choices[last].total
 
-    prove @is_linked(choices, at) and @is_priced(choices, at, _prices)
-    spec later = breaks[index + 1..]
     breaks[index].offset = choices[at].offset
-    prove breaks[index..] == [breaks[index]] + later
     at = choices[at].previous
   }
 
-  prove @is_linked(choices, at) and @is_priced(choices, at, _prices)
   breaks
 }
 
@@ -326,12 +276,6 @@ proof fn span_fits(from: Int, count: Int, prices: [i128]) {
   claim -most <= span_price(from, count, prices) <= most
   claim 0 <= weight(from, prices) <= weight(from + count, prices) <= 2 * must_work
 
-  prove every n in 0..count + 1 {
-    weight(from, prices) - weight(from + n, prices)
-      <= span_price(from, n, prices)
-      <= weight(from + n, prices) - weight(from, prices)
-  }
-
   weight_fits(from + count, prices)
 }
 
@@ -349,12 +293,4 @@ proof fn weight_fits(end: Int, prices: [i128]) {
 proof fn lasts_fit(template: Template, index: Int) {
   require 0 <= index < template.windows.size
   claim template.windows[index].last + template.windows[index].length < template.length
-
-  prove is_tight(
-    template.windows,
-    template.length,
-    template.min_stretch,
-    template.max_stretch,
-    index + 1,
-  )
 }

@@ -11,7 +11,6 @@ import ./template { Template, stand_for }
 pub type Mover { templates: [Template], rng: random.Rng, peak: Int }
   claim 1 <= @peak <= max_number
 
-// There has to be at least one template.
 pub fn Mover.new(templates: [Template], peak: Int, seed: u64) -> Mover {
   proved require peak <= max_number
 
@@ -175,7 +174,6 @@ fn Mover.place(edit self, edit roster: Roster, template: Int, near: Int, workers
   start = @templates[template].start_near(near, roster.slots())
   breaks = roster.breaks_for(@templates[template], start, workers)
   crew = Crew { template, start, length: @templates[template].length, breaks, count: 0 }
-  prove @templates[template].makes(crew.hours())
   roster.change(crew, workers)
 }
 

@@ -21,7 +21,6 @@ pub fn polish(edit roster: Roster, templates: [Template]) {
 
     var has_improved = false, index = 0
     while index < roster.crews.size {
-      invariant is_no_worse(roster, old roster)
       decreases roster.crews.size - index
 
       crew = copy roster.crews[index]
@@ -41,7 +40,6 @@ fn resize(edit roster: Roster, crew: Crew) -> Bool {
   proved require roster.is_settled() and roster.has(crew)
   claim is_no_worse(roster, old roster) and (result or roster.has_same_base(old roster))
 
-  proof settled_counts(roster)
   (direction, room) = if roster.score_of_change(crew, -1) < Score {} {
     (-1, crew.count - 1)
   } else {
@@ -77,13 +75,10 @@ fn move_breaks(edit roster: Roster, crew: Crew, templates: [Template]) -> Bool {
 
   proof settled_counts(roster)
   for index, template in templates {
-    invariant roster.is_settled() and roster.has_same_base(old roster)
-
     if template.length != crew.length or not template.can_start(crew.start) { continue }
 
     roster.change(crew, -crew.count)
     breaks = roster.breaks_for(template, crew.start, crew.count)
-    prove template.makes(Crew { ..crew, breaks }.hours())
     roster.change(Crew { ..crew, template: index, breaks }, crew.count)
     if commit_if_better(edit roster) { return true }
   }

@@ -51,8 +51,6 @@ pub fn Roster.new(problem: Problem) -> Roster {
   minimum = List.filled_by(problem.slots(), slot => problem.minimum_at(slot))
   totals = Effect { shortage: problem.demand.sum(), deficit: problem.minimum.sum() }
   coverage = List.filled(problem.slots(), 0)
-  proof excess_over_nothing(problem.demand, coverage)
-  proof excess_over_nothing(problem.minimum, coverage)
   Roster { problem, minimum, totals, committed: proof_only(coverage), coverage }
 }
 
@@ -115,7 +113,6 @@ fn add_pending(
   proof workers_on_one(pending, change.hours())
   if pending.find_where(other => other.is_same_shift(change)) is some(index) {
     pending[index].count = plus(pending[index].count, change.count)
-    prove every i in 0..pending.size { pending[i].hours() == (old pending)[i].hours() }
   } else {
     pending.push(change)
   }
@@ -131,20 +128,15 @@ pub fn Roster.effect(self) -> Effect? {
 
   var effect = @pending_effect
   for done, change in @pending {
-    invariant effect == Effect { ..@pending_effect, shifts: effect.shifts }
-    invariant effect.shifts == openings(@crews, @pending[..done])
     invariant every i in 0..done { 0 <= @planned(@pending[i].hours()) <= max_number }
 
     before = if find(@crews, change) is some(index) { @crews[index].count } else { 0 }
     after = plus(before, change.count)
-    proof workers_on_one(@pending, change.hours())
-    prove @planned(change.hours()) == after
     if not (0 <= after <= max_number) { return none }
     effect.shifts += Int(after > 0) - Int(before > 0)
   }
 
   prove every hours: Shift { 0 <= @planned(hours) <= max_number } by {
-    workers_on_one(@pending, hours)
     workers_on_one(@crews, hours)
   }
 
@@ -163,7 +155,6 @@ pub fn Roster.commit(edit self) {
       and are_distinct(@crews)
       and are_staffed(@crews)
       and are_legal(@crews, @problem)
-    invariant are_distinct(@pending) and are_legal(@pending, @problem)
     invariant every hours: Shift {
       0 <= workers_on(@crews, hours) + workers_on(@pending, hours) <= max_number
     }
@@ -175,8 +166,6 @@ pub fn Roster.commit(edit self) {
     invariant @crews.size + openings(@crews, @pending) == (old self).planned_size()
 
     spec before = @crews
-    proof workers_on_one(@pending, change.hours())
-    prove every other in @pending { other.hours() != change.hours() }
     prove 0 <= workers_on(@crews, change.hours()) + change.count <= max_number
     apply(edit @crews, change, proof_only(@problem))
     prove every other in @pending {
@@ -210,7 +199,6 @@ fn apply(edit crews: List<Crew>, take change: Crew, _problem: ProofOnly<Problem>
 
   if find(crews, change) is some(index) {
     crews[index].count += change.count
-    prove every i in 0..crews.size { crews[i].hours() == (old crews)[i].hours() }
     if crews[index].count == 0 { _ = crews.remove(index) }
   } else if change.count != 0 {
     crews.insert(first_from(crews, change.start), change)
@@ -222,11 +210,6 @@ pub fn Roster.undo(edit self) {
   claim @has_same_base(old self) and @is_settled()
 
   while @pending.pop() is some(change) {
-    invariant are_legal(@pending, @problem) and @coverage.size == @committed.size
-    invariant every slot in 0..@coverage.size {
-      @coverage[slot] == @committed[slot] + workers_in(@pending, slot, @coverage.size)
-    }
-
     proof legal_crew_fits(change, @problem)
     change.add_to(edit @coverage, minus(0, change.count))
   }
@@ -244,7 +227,6 @@ pub fn Roster.score_of_change(edit self, crew: Crew, workers: Int) -> Score {
 
   proof settled_counts(self)
   @change(crew, workers)
-  prove @can_commit()
   effect = @effect() else panic("the count stays in range")
   @undo()
   effect.score(@problem.costs)
@@ -269,10 +251,7 @@ fn find(crews: [Crew], crew: Crew) -> Int? {
     workers_on(crews, crew.hours()) == 0 and every other in crews { other.hours() != crew.hours() }
   }
 
-  proof workers_on_one(crews, crew.hours())
   for index in first_from(crews, crew.start)..crews.size {
-    invariant every i in 0..index { crews[i].hours() != crew.hours() }
-
     if crews[index].start != crew.start { break }
     if crews[index].is_same_shift(crew) { return index }
   }
@@ -413,13 +392,7 @@ pub proof fn settled_counts(roster: Roster) {
   claim roster.can_commit() and roster.planned_size() == roster.crews.size
   claim every crew in roster.crews { roster.planned(crew.hours()) == crew.count }
 
-  prove every hours: Shift { 0 <= roster.planned(hours) <= max_number } by {
-    workers_on_one(roster.crews, hours)
-  }
-
-  prove every crew in roster.crews { roster.planned(crew.hours()) == crew.count } by {
-    workers_on_one(roster.crews, crew.hours())
-  }
+  prove every hours: Shift { 0 <= roster.planned(hours) <= max_number }
 }
 
 pub proof fn settled_totals(roster: Roster) {
@@ -436,7 +409,6 @@ pub proof fn settled_totals(roster: Roster) {
   prove roster.coverage == roster.committed
 
   no_excess(roster.problem.minimum, roster.coverage)
-  no_excess(roster.problem.demand, roster.coverage)
 }
 
 proof fn no_excess(wanted: [Int], coverage: [Int]) {
@@ -444,14 +416,4 @@ proof fn no_excess(wanted: [Int], coverage: [Int]) {
   claim excess(wanted, coverage, wanted.size) >= 0
   claim (excess(wanted, coverage, wanted.size) == 0)
     == every slot in 0..wanted.size { coverage[slot] >= wanted[slot] }
-}
-
-proof fn excess_over_nothing(wanted: [Int], nothing: [Int]) {
-  require (every n in wanted { n >= 0 }) and every n in nothing { n == 0 }
-  claim excess(wanted, nothing, wanted.size) == wanted.sum()
-    and excess(nothing, wanted, wanted.size) == 0
-
-  prove every n in 0..wanted.size + 1 {
-    excess(wanted, nothing, n) == wanted[..n].sum() and excess(nothing, wanted, n) == 0
-  }
 }

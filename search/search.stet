@@ -7,9 +7,9 @@ import ../shift { Shift, permitted, permitted_by }
 import ../tally { minus, plus }
 import ./anneal { anneal }
 import ./cover { cover_minimum, is_unreachable }
-import ./crew { Crew, workers_in, workers_on, workers_on_one, works }
+import ./crew { workers_in, works }
 import ./polish { polish }
-import ./roster { Roster, settled_counts, settled_totals }
+import ./roster { Roster, settled_totals }
 import ./template { Template, stand_for }
 
 pub type Effort = Int where 1 <= it <= max_number
@@ -69,13 +69,7 @@ pub fn find_shifts(problem: Problem, options: Options) -> List<Shift> fails NoPl
   if cover_minimum(edit best, templates) is some(slot) { fail :unreachable_minimum(slot) }
   proof settled_totals(best)
   proof covered_is_reachable(best)
-  if templates.is_empty() {
-    prove best.crews.size == 0 by {
-      prove if best.crews.size > 0 { best.crews[0].is_legal(problem) }
-    }
-
-    return []
-  }
+  if templates.is_empty() { return [] }
 
   var rng = random.new(options.seed)
   if not problem.has_room_for(best.crews.size) {
@@ -114,12 +108,6 @@ fn templates_for(problem: Problem) -> List<Template> fails NoPlan {
 
   var templates = List<Template>()
   for index, rule in problem.rules {
-    invariant templates.size == index
-    invariant every i in 0..index {
-      templates[i].stands_for(problem.rules[i], problem.demand.size, problem.wraps)
-        and not is_unusable(problem.rules[i], problem)
-    }
-
     template = Template.of(rule, problem.slots(), problem.wraps) else fail :unusable_rule(index)
     templates.push(template)
   }
@@ -158,7 +146,6 @@ fn cover_with_few_shifts(
 
     var roster = with_one_on_each(found, problem)
     proof settled_totals(found)
-    prove roster.attends_minimum()
     cover_again(edit roster, templates)
     return roster
   }
@@ -175,11 +162,8 @@ fn with_one_on_each(other: Roster, problem: Problem) -> Roster {
   claim every slot in 0..slots { other.coverage[slot] == 0 or result.coverage[slot] > 0 }
 
   var roster = Roster.new(problem)
-  proof settled_totals(roster)
-  proof settled_totals(other)
   for done, crew in other.crews {
     invariant roster.problem == problem and roster.planned_size() == done
-    invariant every hours: Shift { 0 <= roster.planned(hours) <= 1 }
     invariant every i in done..other.crews.size { roster.planned(other.crews[i].hours()) == 0 }
     invariant every slot in 0..slots {
       roster.coverage[slot] >= 0
@@ -239,26 +223,9 @@ spec fn can_be_covered(problem: Problem) -> Bool {
 }
 
 proof fn covered_is_reachable(roster: Roster) {
-  spec slots = roster.problem.demand.size
-
   require roster.is_settled() and roster.meets_minimum()
 
   claim can_be_covered(roster.problem)
-
-  settled_totals(roster)
-  prove every slot in 0..slots { not is_unreachable(slot, roster.problem) } by {
-    if roster.crews.first_where(crew => works(crew.hours(), slot, slots)) is some(crew) {
-      prove permitted_by(
-        crew.hours(),
-        roster.problem.rules[crew.template],
-        slots,
-        roster.problem.wraps,
-      )
-      prove permitted(crew.hours(), roster.problem)
-    } else {
-      prove workers_in(roster.crews, slot, slots) == 0
-    }
-  }
 }
 
 proof fn roster_is_plan(roster: Roster, shifts: [Shift]) {
@@ -270,28 +237,10 @@ proof fn roster_is_plan(roster: Roster, shifts: [Shift]) {
 
   claim acceptable(roster.problem, shifts) and are_listed_once_in_order(shifts)
 
-  settled_totals(roster)
-  prove every i in 0..shifts.size { permitted(shifts[i], roster.problem) } by {
-    prove permitted_by(
-      shifts[i],
-      roster.problem.rules[roster.crews[i].template],
-      slots,
-      roster.problem.wraps,
-    )
-  }
-
   prove every slot in 0..slots { heads(shifts, slot, slots) == roster.coverage[slot] } by {
     prove every i in 0..shifts.size {
       heads_from(shifts[i], slot, slots)
         == if works(roster.crews[i].hours(), slot, slots) { roster.crews[i].count } else { 0 }
-    } by {
-      unfold works(roster.crews[i].hours(), slot, slots)
     }
-
-    prove every n in 0..shifts.size + 1 {
-      heads(shifts[..n], slot, slots) == workers_in(roster.crews[..n], slot, slots)
-    }
-
-    prove shifts[..shifts.size] == shifts and roster.crews[..shifts.size] == roster.crews
   }
 }

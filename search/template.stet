@@ -6,10 +6,7 @@ part lulls
 import ../problem {
   Problem, ShiftRule, breaks_make_sense, max_number, rule_makes_sense, stretches_make_sense,
 }
-import ../shift {
-  Break, Shift, alternates, break_fits, is_layout, may_start, layout_alternates, permitted_by,
-  stretch_end, stretch_fits, stretch_start,
-}
+import ../shift { Break, Shift, is_layout, may_start, permitted_by, stretch_end, stretch_start }
 
 pub type Template {
   pub readonly length: Int,
@@ -39,7 +36,6 @@ pub fn Template.of(rule: ShiftRule, slots: Size, wraps: Bool) -> Template? {
   windows = tightened(try windows_of(rule), rule)
   (min_stretch, max_stretch) = (rule.min_stretch, rule.longest_stretch())
   spec soonest = windows.map(window => Break { offset: window.first, length: window.length })
-  prove lies_in(soonest, windows)
   prove is_layout(soonest, rule)
   prove permitted_by(
     Shift { start: starts[0], length: rule.length, breaks: soonest, count: 1 },
@@ -92,7 +88,6 @@ fn windows_of(rule: ShiftRule) -> List<Window>? {
     invariant soonest_end == soonest_start(windows, index),
       latest_end == latest_start(windows, index)
     invariant 0 <= soonest_end <= latest_end <= 2 * rule.length
-    invariant keep_to(windows, rule)
     invariant every i in 0..index { leads_to(windows, rule, i) }
     invariant every breaks: List<Break> {
       if is_layout(breaks, rule) { lies_in(breaks, windows) }
@@ -100,27 +95,10 @@ fn windows_of(rule: ShiftRule) -> List<Window>? {
 
     first = max(pause.earliest, soonest_end + shortest)
     last = min(pause.latest else rule.length, min(rule.length, latest_end + longest))
-    prove every breaks: List<Break> {
-      if is_layout(breaks, rule) {
-        first <= breaks[index].offset <= last and breaks[index].length == pause.length
-      }
-    } by {
-      layout_alternates(breaks, rule)
-      prove break_fits(breaks, rule, index) and stretch_fits(breaks, rule, index)
-    }
 
     if first > last { return none }
     windows.push(Window { length: pause.length, first, last })
     (soonest_end, latest_end) = (first + pause.length, last + pause.length)
-  }
-
-  prove every breaks: List<Break> {
-    if is_layout(breaks, rule) {
-      soonest_end + shortest <= rule.length <= latest_end + longest
-    }
-  } by {
-    layout_alternates(breaks, rule)
-    prove stretch_fits(breaks, rule, windows.size)
   }
 
   if not (soonest_end + shortest <= rule.length <= latest_end + longest) { return none }
@@ -144,7 +122,6 @@ fn tightened(take windows: List<Window>, rule: ShiftRule) -> List<Window> {
   (shortest, longest) = (rule.min_stretch, rule.longest_stretch())
   var next_first = rule.length, next_last = rule.length
   for index in reverse 0..windows.size {
-    invariant windows.size == wide.size and every i in 0..index { windows[i] == wide[i] }
     invariant every i in index..windows.size {
       windows[i].length == wide[i].length
         and wide[i].first <= windows[i].first <= windows[i].last <= wide[i].last
@@ -152,24 +129,8 @@ fn tightened(take windows: List<Window>, rule: ShiftRule) -> List<Window> {
 
     invariant next_first == soonest_stop(windows, rule.length, index),
       next_last == latest_stop(windows, rule.length, index)
-    invariant next_first <= next_last <= rule.length
     invariant every i in index + 1..=windows.size {
       is_tight(windows, rule.length, shortest, longest, i)
-    }
-
-    invariant every i in index..windows.size { windows[i].last < rule.length }
-    invariant every breaks: List<Break> {
-      if is_layout(breaks, rule) and lies_in(breaks, wide) { lies_in(breaks, windows) }
-    }
-
-    prove leads_to(wide, rule, index + 1) and leads_to(wide, rule, index)
-    prove every breaks: List<Break> {
-      if is_layout(breaks, rule) and lies_in(breaks, wide) {
-        next_first - longest <= breaks[index].offset + wide[index].length <= next_last - shortest
-      }
-    } by {
-      layout_alternates(breaks, rule)
-      prove stretch_fits(breaks, rule, index + 1)
     }
 
     edit window = windows[index]
@@ -178,14 +139,12 @@ fn tightened(take windows: List<Window>, rule: ShiftRule) -> List<Window> {
     (next_first, next_last) = (window.first, window.last)
   }
 
-  prove leads_to(wide, rule, 0)
   windows
 }
 
 pub fn Template.has_breaks(self) -> Bool {
   claim result or @lays_out([])
 
-  prove is_tight(@windows, @length, @min_stretch, @max_stretch, 0)
   not @windows.is_empty()
 }
 
@@ -334,9 +293,4 @@ spec fn soonest_stop(windows: [Window], length: Int, i: Int) -> Int {
 
 spec fn latest_stop(windows: [Window], length: Int, i: Int) -> Int {
   if windows.get(i) is some(window) { window.last } else { length }
-}
-
-pub proof fn lays_out_alternates(template: Template, breaks: [Break]) {
-  require template.lays_out(breaks)
-  claim alternates(breaks, template.length)
 }
