@@ -25,7 +25,6 @@
 
 ## Other rules
 - A shift can't be longer than the period. For a longer one, give more days of demand.
-- A period has at most 1,000,000,000 slots, so that its demand can be added up.
 - A shift begins and ends with work, and two breaks never touch.
 - A minimum may be above the demand. The workers between the two are then surplus.
 - Surplus is only counted against workers who are at work, so a break costs nothing in itself.

@@ -56,7 +56,7 @@ A `Plan` has `shifts`, the `coverage` in every slot, the total `shortage` and `s
 start and a `length`.
 
 All times are in slots, of whatever duration you like. Demands, minimums, counts and costs are whole
-numbers, up to 1,000,000,000.
+numbers, up to 1,000,000,000, and a period can have that many slots.
 
 | `Problem` | |
 |-|-|
@@ -90,24 +90,40 @@ hours takes 70 seconds and 10 MB at an effort of 5.
 
 ## What's proved
 For every plan that either call returns:
+- Every shift follows a rule for its start, length and breaks, no slot is below its minimum, and
+  `max_shifts` is kept. A shift that follows a rule never has anyone work longer than its
+  `max_stretch` without a break.
 - The coverage in each slot is exactly the number on shift and not on a break, including shifts that
   wrap past midnight. It adds up to the work in the shifts, so none is lost or counted twice.
 - The shortage, surplus and cost are exactly those of its shifts.
 
-And of the rules:
-- Given a problem whose numbers are in range, `evaluate` accepts exactly the lists in which every
-  shift follows a rule and has a count in range, no slot is below its minimum, and `max_shifts` is
-  kept.
-- A shift that follows a rule never has anyone work longer than its `max_stretch` without a break.
+Of the failures:
+- Either call fails with a `BadProblem` exactly when one of the problem's numbers is out of range,
+  and the slot or rule that it names has that fault.
+- Otherwise `evaluate` accepts exactly the lists in which every shift follows a rule and has a count
+  in range, no slot is below its minimum, and `max_shifts` is kept. The shift or slot that a
+  `BadPlan` names has that fault.
+- `design` returns no plan if a rule permits no shift, and the rule that `unusable_rule` names
+  permits none. The slot that `unreachable_minimum` names has a minimum that no permitted shift
+  works, so no list of shifts would do. Without `max_shifts`, `design` fails in no other way.
 
-## What's checked on every call
-`design` passes its answer through `evaluate`, and panics sooner than return one that's refused. So
-its plans always keep the length and break rules, the hard minimum and `max_shifts`.
+Of the search:
+- `design` lists its shifts in order of their starts, and never lists one twice.
+- The shortage, surplus and number of shifts that it keeps for each candidate are exact recounts.
+- Given a price for a break in each slot, it picks the cheapest layout that the rule permits. That
+  the prices are the right ones is only tested.
+
+Both calls always end, and neither panics, with one exception: a total of workers can overflow an
+Int (see tally.stet). For `evaluate`, that takes shifts at the largest count whose lengths add up to
+about nine billion slots. The proofs say nothing of time or of running out of memory.
 
 ## What's only tested
-- That numbers out of range are refused, and that neither call panics.
-- That `design` finds a plan whenever there is one, against a model that lists every shift. Under
-  `max_shifts` it can miss one.
+- That `design` finds a plan within `max_shifts`. It can miss one, and then fails with
+  `too_few_shifts`.
 - That changing one shift's count, or moving one shift's breaks, wouldn't make the plan cheaper.
+  This is tested against a model that lists every shift, for up to 96 slots and 2,000 workers.
+- That at one cost it prefers fewer shifts, and then less waste.
+- That the same seed gives the same plan, and another seed gives another search.
 - That it finds the cheapest plan for tiny problems, recovers shifts that fit a demand exactly, and
   wastes little at real sizes.
+- That a failure's message names the same slot, rule or shift as the failure.
