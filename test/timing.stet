@@ -1,6 +1,7 @@
 // Fails if a search takes far longer than its effort calls for. Machines differ, so each search is
 // compared with another one, and not with a number of seconds.
 
+import random
 import shifts { BreakRule, Costs, Problem, ShiftRule }
 import ./days { busy_days, costs, expect_about_as_fast, time_to_design }
 
@@ -26,6 +27,34 @@ fn any_length() -> Problem {
   Problem { ..busy_days(7, 15, 40.0), rules, costs: Costs { ..costs, per_shift: 300 } }
 }
 
+// A day whose slots are from a minute down to five seconds, with up to 300 rules. Some rules have
+// only a few of the starts, or a break that can't move.
+fn random_fine_day(edit rng: random.Rng) -> Problem {
+  quarter = [15, 60, 180][rng.below(3)]
+  day = busy_days(1, quarter, 40.0)
+  var rules: List<ShiftRule> = [ShiftRule { length: 16 * quarter }]
+  for _ in 0..[2, 30, 300][rng.below(3)] {
+    var lunch = BreakRule { length: 2 * quarter, earliest: 12 * quarter }
+    if rng.chance(0.3) { lunch.latest = lunch.earliest }
+    var rule = ShiftRule { length: rng.between(20 * quarter, 40 * quarter), breaks: [lunch] }
+    if rng.chance(0.3) { rule.starts = List.filled_by(96, i => i * quarter) }
+    rules.push(rule)
+  }
+
+  minimum = match rng.below(3) {
+    0 => day.demand
+    1 => day.demand.map(_ => 1)
+    else => day.demand.map(wanted => if rng.chance(0.01) { wanted } else { 0 })
+  }
+
+  Problem { ..day, minimum, rules, wraps: rng.chance(0.5) }
+}
+
 fn main() {
+  for seed in 0..10 {
+    var rng = random.new(seed)
+    expect_minimum_is_cheap("drawn day {seed}", random_fine_day(edit rng))
+  }
+
   expect_minimum_is_cheap("a week of minutes, with shifts of any length", any_length())
 }
