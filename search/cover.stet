@@ -101,7 +101,11 @@ fn cheapest_crew(crews: [Crew], workers: Int, edit roster: Roster) -> Crew? {
   })
 }
 
-// Returns a crew that works the slot, for each template and start that has one.
+// Trying a start takes time in proportion to the shift's length. So with fine slots or many rules,
+// the rules share about this many tries, evenly spread, and annealing finds the starts between.
+const starts_to_try = 256
+
+// Returns some new crews that work the slot. Until it has found one, it skips no start.
 fn new_crews_for(slot: Int, roster: Roster, templates: [Template]) -> List<Crew> {
   spec slots = roster.coverage.size
   proved require 0 <= slot < slots and roster.is_settled() and stand_for(templates, roster.problem)
@@ -120,6 +124,8 @@ fn new_crews_for(slot: Int, roster: Roster, templates: [Template]) -> List<Crew>
       }
     }
 
+    spacing = template.length / starts_to_try.ceil_div(templates.size)
+    var next_offset = 0
     for offset in 0..template.length {
       invariant crews.size > 0 or every shift: Shift {
         not (template.makes(shift)
@@ -131,10 +137,12 @@ fn new_crews_for(slot: Int, roster: Roster, templates: [Template]) -> List<Crew>
         crew.is_legal(roster.problem) and works(crew.hours(), slot, slots)
       }
 
-      start = (slot - offset).floor_mod(roster.slots())
+      if offset < next_offset and not crews.is_empty() { continue }
 
+      start = (slot - offset).floor_mod(roster.slots())
       if not template.can_start(start) { continue }
 
+      next_offset = offset + spacing
       breaks = breaks_around(offset, start, slot, roster, template)
       crew = Crew { template: index, start, length: template.length, breaks, count: 0 }
 
