@@ -16,3 +16,21 @@ test "a count goes straight to its best value, from far below or far above" {
   expect resize(edit roster, crew)
   expect roster.crews[0].count == max(7_000_000, problem.minimum_at(0))
 }
+
+test "a pass doesn't compare each crew with every other, which would be over the time limit" {
+  slots = 200_000
+  problem = Problem {
+    demand: List.filled(slots, 3),
+    rules: [ShiftRule { length: 1 }],
+    costs: Costs { shortage: 1, surplus: 1, per_shift: 1 },
+  }
+
+  var roster = Roster.new(problem)
+  for start in 0..slots {
+    roster.change(Crew { template: 0, start, length: 1, breaks: [], count: 0 }, 2)
+    roster.commit()
+  }
+
+  polish(edit roster, [Template.of(problem.rules[0], slots, true) else panic("no layout")])
+  expect roster.coverage == problem.demand
+}
