@@ -11,6 +11,10 @@ import ./template { Template, stand_for }
 // A stage is this many moves, all at one temperature.
 const stage_moves = 100
 
+// Copying this many crews takes less time than a stage does. A larger roster is only looked at
+// after every few stages, or keeping the best would take longer than the search.
+const crews_copied_per_stage = 500
+
 // Prices that steer the search. Surplus and shifts cost a little even if the caller made them free,
 // or else the roster would fill up with them.
 data Weights { shortage: F64, surplus: F64, per_shift: F64, deficit: F64 }
@@ -54,9 +58,9 @@ fn temperature_at(progress: F64, hottest: F64, coldest: F64) -> F64 {
   warm * (coldest / warm).pow((progress - slow_part) / (1.0 - slow_part))
 }
 
-// Cools the roster from a temperature that `heat` scales, and returns the best that it was at the
-// end of any stage. The roster itself is left as it ended, which may be below the minimum: good
-// plans are often on the far side of such ones.
+// Cools the roster from a temperature that `heat` scales, and returns the best that it was seen to
+// be at the end of a stage. The roster itself is left as it ended, which may be below the minimum:
+// good plans are often on the far side of such ones.
 pub fn anneal(
   edit roster: Roster,
   templates: [Template],
@@ -101,7 +105,8 @@ pub fn anneal(
       }
     }
 
-    if roster.score() < best.score() { best = copy roster }
+    spacing = 1 + roster.crews.size / crews_copied_per_stage
+    if (stages - 1 - stage) % spacing == 0 and roster.score() < best.score() { best = copy roster }
 
     // This seeks the price at which the minimum is met about half the time, and keeps it finite.
     factor = if roster.totals.deficit > 0 { 1.02 } else { 1.0 / 1.02 }

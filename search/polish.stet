@@ -85,7 +85,7 @@ fn move_breaks(edit roster: Roster, crew: Crew, templates: [Template]) -> Bool {
 
   // Another crew's breaks may be worth taking even if they aren't the cheapest, as that saves a
   // shift.
-  for other in roster.crews.filter(each_crew => each_crew.start == crew.start) {
+  for other in roster.crews_starting_at(crew.start) {
     invariant roster.is_settled() and roster.has_same_base(old roster)
 
     roster.change(crew, -crew.count)

@@ -65,6 +65,14 @@ pub fn Roster.deficit_at(self, slot: Int) -> Int { max(minus(@minimum[slot], @co
 
 pub fn Roster.shifts(self) -> List<Shift> { @crews.map(crew => crew.shift()) }
 
+pub fn Roster.crews_starting_at(self, slot: Int) -> List<Crew> {
+  proved require 0 <= slot < @coverage.size
+  claim every crew in result { @has(crew) and crew.start == slot }
+  claim every crew in @crews { crew.start != slot or result.has(crew) }
+
+  copy @crews[first_from(@crews, slot)..first_from(@crews, slot + 1)]
+}
+
 // Adds workers to the crew's shift, or takes them off it if the number is negative. The crew's own
 // count is ignored.
 pub fn Roster.change(edit self, take crew: Crew, workers: Int) {
