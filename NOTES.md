@@ -10,6 +10,12 @@
   the demand itself hard, pass it as both.
 - **Should a week reuse the same shifts each day?** It doesn't. A week is one long period, in which
   Monday's early shift and Tuesday's are two shifts.
+- **May `design` miss a plan within a tight `max_shifts`?** Today it may, and says so. With the
+  README's two rules, a minimum of 1 and two weeks of hours, a limit of 56 fails at the default
+  effort, though four shifts a day would do. A limit of 57 works, and so does an effort of 300.
+  Missing less often would take a second kind of search, just for meeting the minimum.
+- **Does anyone design a year for hundreds of workers in one call?** I've assumed not. It works, but
+  the time grows faster than the period, since the search keeps its shifts in one sorted list.
 
 ## Rules that must always hold
 1. Every shift has a length that I permitted, and its breaks follow my rules for that length.
@@ -20,8 +26,8 @@
    plan.
 5. The shortage, surplus and cost that I'm shown are those of the shifts that I'm given.
 6. The plan wastes little: I can't make it cheaper by moving one shift's breaks, or by changing one
-   shift's count. (With counts in the millions, such savings can go on one worker at a time for
-   hours, so the search stops taking them after 1,000 passes over the plan.)
+   shift's count. (With hundreds of thousands of workers or more, such savings can go on one worker
+   at a time for hours, so the search stops taking them after 1,000 passes over the plan.)
 
 ## Other rules
 - A shift can't be longer than the period. For a longer one, give more days of demand.

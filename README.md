@@ -46,8 +46,8 @@ demo/main.stet designs a help desk's day and draws it. Build it with
 
 ## The calls
 - `design(problem, options)` searches for the cheapest plan. You can leave out the `Options`, which
-  are an `effort` (100 by default, and time is in proportion to it) and a `seed`. The same input
-  gives the same plan.
+  are an `effort` (from 1 up, and 100 by default) and a `seed`. Time is roughly in proportion to
+  the effort. The same input gives the same plan.
 - `evaluate(problem, shifts)` checks and counts shifts of your own, such as today's roster or a plan
   that you've edited.
 
@@ -82,11 +82,17 @@ minimum within `max_shifts`.
 ## How good and how fast
 The search is simulated annealing over shifts and counts, which slides each candidate's breaks into
 the lulls by dynamic programming. It isn't sure to find the cheapest plan. On days of quarter hours,
-seeds often differ in cost by 5 to 15%, so try a few, or a higher effort, if that matters.
+seeds often differ in cost by 5 to 15%, so try a few, or a higher effort, if that matters. Where a
+few shifts would fit the demand exactly it usually finds them, but a miss can cost many times more.
+
+It can also miss a plan when `max_shifts` is at or near the fewest that would do, most of all over
+several weeks. If it fails with `too_few_shifts`, try a higher effort or another shift or two.
 
 With four lengths and up to three breaks, on one core, the default effort takes about 2 seconds for a
 day of quarter hours, 10 for a day of minutes and 12 for a week of quarter hours. A year of quarter
-hours takes 70 seconds and 10 MB at an effort of 5.
+hours takes 70 seconds and 10 MB at an effort of 5. Those are for a peak of 40 workers. Once a plan
+has thousands of shifts, time grows faster than the period: a year with 2,000 workers takes nearly
+3 minutes at an effort of 1. It's quicker to design such a year a few weeks at a time.
 
 ## What's proved
 For every plan that either call returns:
@@ -115,7 +121,8 @@ Of the search:
 
 Both calls always end, and neither panics, with one exception: a total of workers can overflow an
 Int (see tally.stet). For `evaluate`, that takes shifts at the largest count whose lengths add up to
-about nine billion slots. The proofs say nothing of time or of running out of memory.
+about nine billion slots. The proofs say nothing of how cheap a plan is, of time or of running out
+of memory.
 
 ## What's only tested
 - That `design` finds a plan within `max_shifts`. It can miss one, and then fails with
@@ -126,4 +133,7 @@ about nine billion slots. The proofs say nothing of time or of running out of me
 - That the same seed gives the same plan, and another seed gives another search.
 - That it finds the cheapest plan for tiny problems, recovers shifts that fit a demand exactly, and
   wastes little at real sizes.
+- That a minimum adds little to the time, even with fine slots or hundreds of rules, and that a year
+  takes at most four times as long as its parts. The second is in slow/long_periods.stet, which you
+  run by hand.
 - That a failure's message names the same slot, rule or shift as the failure.
