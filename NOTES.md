@@ -1,41 +1,43 @@
 # Notes
 
 ## Open questions
-- **Are two shifts with the same hours and different breaks one shift or two?** Two, since the
-  spec gives a shift "start times, lengths and breaks". Everyone on a shift takes their breaks
-  together, so staggering a lunch makes the set larger.
-- **How small is a "small set"?** The spec doesn't say, so the caller puts a price on each shift,
-  and may also limit their number.
-- **What is the hard minimum?** A second curve beside the demand, which may be left out. To make
-  the demand itself hard, pass it as both.
-- **Should a week reuse the same shifts each day?** It doesn't. A week is one long period, in which
-  Monday's early shift and Tuesday's are two shifts.
-- **May `design` miss a plan within a tight `max_shifts`?** Today it may, and says so. With the
-  README's two rules, a minimum of 1 and two weeks of hours, a limit of 56 fails at the default
-  effort, though four shifts a day would do. A limit of 57 works, and so does an effort of 300.
-  Missing less often would take a second kind of search, just for meeting the minimum.
-- **Does anyone design a year for hundreds of workers in one call?** I've assumed not. It works, but
-  the time grows faster than the period, since the search keeps its shifts in one sorted list.
+- **Is an empty list of days a bad problem when no day's size is given?** I've assumed so: `design`
+  and `evaluate` refuse any list of days. With a day's size, it's a rule that permits no shift.
+- **Whose counts have to reach a million before rule 6 lapses?** I've assumed the plan's own: any one
+  shift's count, on any one day. A demand in the millions isn't enough.
 
 ## Rules that must always hold
 1. Every shift has a length that I permitted, and its breaks follow my rules for that length.
 2. Nobody on a break is counted as coverage.
 3. The coverage that I'm shown is what I get by counting heads in each slot, including the heads
    on shifts that run past midnight.
-4. No slot is below my hard minimum, whatever that costs. If it can't be met, I'm told, and get no
-   plan.
+4. No slot of any day is below my hard minimum, whatever that costs. If it can't be met, I'm told,
+   and get no plan.
 5. The shortage, surplus and cost that I'm shown are those of the shifts that I'm given.
-6. The plan wastes little: I can't make it cheaper by moving one shift's breaks, or by changing one
-   shift's count. (With hundreds of thousands of workers or more, such savings can go on one worker
-   at a time for hours, so the search stops taking them after 1,000 passes over the plan.)
+6. The plan wastes little: I can't make it cheaper by changing one shift's count on one day, by
+   dropping a shift, or by moving one shift's breaks on all its days together. This holds, with or
+   without days, until counts reach a million.
+7. Written out day by day, a plan has exactly the coverage, shortage and surplus that I was shown.
+8. Nobody is put on a shift on a day when no rule permits it.
 
 ## Other rules
-- A shift can't be longer than the period. For a longer one, give more days of demand.
+- Two shifts with the same hours and different breaks are two shifts.
+- Within a tight `max_shifts`, the search may miss a plan. It then says only that it found none.
+- A shift can't be longer than the period, or than a day if a day's size is given.
 - A shift begins and ends with work, and two breaks never touch.
 - A minimum may be above the demand. The workers between the two are then surplus.
 - Surplus is only counted against workers who are at work, so a break costs nothing in itself.
 - Of the plans that the search finds at one cost, it prefers fewer shifts, and then less waste.
-- `design` lists shifts in order of their starts, and never lists one twice. `evaluate` keeps the
-  order that it's given, and counts a shift that's listed twice as two.
-- `design` refuses a rule that permits no shift, even if the other rules would do, since that's
-  surely a mistake. To `evaluate`, it's just a rule that no shift follows.
+- A designed plan lists shifts in order of their starts, and never lists one twice. Evaluating keeps
+  the order that it's given, and counts a shift that's listed twice as two.
+- Designing refuses a rule that permits no shift, even if the other rules would do, since that's
+  surely a mistake. To evaluating, it's just a rule that no shift follows. An empty list of days
+  makes such a rule. So does listing only the last day of a period that doesn't wrap, if every start
+  would pass midnight.
+- With days, a shift has a count for each day, and at least one of them is above zero. A count
+  belongs to the day on which the shift starts, and so does a rule's list of days.
+- On each day that a shift is worked, it follows a rule for that day, though not always the same one.
+- A shift's price is paid once, and it counts once toward the limit, however many days it's worked.
+- A shift of my own that isn't permitted is named with the first day on which it's worked and isn't
+  permitted. A failure about the minimum names a slot of the whole period.
+- A rule's days may be in any order, and a day that's listed twice counts once.
