@@ -85,7 +85,7 @@ test "it returns a sound plan whenever there is one, and otherwise says why not"
 test "the same holds for days of up to 96 slots and a billion workers" (seed: u64) {
   set_time_limit(120s)
   var rng = random.new(seed)
-  most_workers = [8, 60, 2_000, max_number][rng.below(4)]
+  most_workers = [8, 60, 2_000, 999_999, max_number][rng.below(5)]
   problem = model.random_day(edit rng, most_workers)
   found = design(problem, Options { effort: 1, seed: Int.wrap(seed) }) catch NoPlan(why) {
     expect (obstacle(problem) else :too_few_shifts) == why
@@ -96,11 +96,30 @@ test "the same holds for days of up to 96 slots and a billion workers" (seed: u6
   expect obstacle(problem) is none
   expect_sound(problem, found)
 
-  // With counts in the millions, the polish may stop early (rule 6 in NOTES.md).
-  if most_workers < 1_000_000 {
-    expect_no_easy_saving(problem, found)
-    expect_no_better_tie(problem, found)
+  // Rule 6 in NOTES.md holds until counts reach a million.
+  if found.shifts.all(shift => shift.count < 1_000_000) { expect_no_easy_saving(problem, found) }
+  if most_workers <= 2_000 { expect_no_better_tie(problem, found) }
+}
+
+// Demands that differ by a worker or two make counts take turns to move by as little.
+fn creeping_problem(seed: Int) -> Problem {
+  var rng = random.new(seed)
+  Problem {
+    demand: List.filled_by(rng.between(8, 24), _ => rng.between(1, 4) * 200_000 + rng.below(3)),
+    rules: [ShiftRule { length: rng.between(2, 4) }, ShiftRule { length: rng.between(5, 7) }],
+    costs: Costs { shortage: 3, surplus: 1, per_shift: 2 },
   }
+}
+
+test "no easy saving is left with hundreds of thousands of workers" {
+  // A thousand passes of polishing leave a saving in each of these.
+  problem = creeping_problem(each(37, 51, 80, 129, 131, 178, 598, 682))
+  expect_no_easy_saving(problem, design(problem, quick))
+}
+
+test "nor in drawn problems of that kind" (seed: Int) {
+  problem = creeping_problem(seed)
+  expect_no_easy_saving(problem, design(problem, quick))
 }
 
 test "the minimum is met even when shortage is free and all else costs the most" {

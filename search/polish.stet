@@ -8,8 +8,15 @@ import ./roster { Roster, settled_counts }
 import ./template { Template, stand_for }
 
 // A few passes are usually enough. But two counts can take turns to move by one worker each, and
-// with counts in the millions that would go on for hours.
+// with large counts that would go on for hours.
 const max_passes = 1_000
+
+// A change is kept if its score is below one of these.
+const any_gain = Score {}
+const lower_cost = Score { shifts: Int.min_value() }
+
+// No saving is left in a plan whose counts are all below this (rule 6 in NOTES.md).
+const large_count = 1_000_000
 
 pub fn polish(edit roster: Roster, templates: [Template]) {
   proved require roster.is_settled() and stand_for(templates, roster.problem)
@@ -19,24 +26,66 @@ pub fn polish(edit roster: Roster, templates: [Template]) {
   for _ in 0..max_passes {
     invariant is_no_worse(roster, old roster)
 
-    var has_improved = false, index = 0
-    while index < roster.crews.size {
-      decreases roster.crews.size - index
-
-      crew = copy roster.crews[index]
-      if resize(edit roster, crew) or move_breaks(edit roster, crew, templates) {
-        has_improved = true
-      }
-
-      index += 1
-    }
-
-    if not has_improved { return }
+    if not improve_each(edit roster, templates, any_gain) { return }
   }
 }
 
+// Takes the savings that `polish` stopped short of. A roster that has none is left just as it is.
+pub fn take_last_savings(edit roster: Roster, templates: [Template]) {
+  proved require roster.is_settled() and stand_for(templates, roster.problem)
+  claim never panics except [plus, minus]
+  claim is_no_worse(roster, old roster)
+
+  var earlier = copy roster, passes = 0
+  while roster.crews.all(crew => crew.count < large_count)
+      and improve_each(edit roster, templates, lower_cost) {
+    passes += 1
+    if passes == passes_per_leap {
+      leap(edit roster, earlier)
+      (earlier, passes) = (copy roster, 0)
+    }
+  }
+}
+
+// Counts that take turns repeat their steps every few passes, and this is a multiple of most such
+// cycles.
+const passes_per_leap = 12
+
+// Carries the counts on in the way that they've been going, in ever longer strides while that saves
+// cost.
+fn leap(edit roster: Roster, earlier: Roster) {
+  var strides =
+    roster.crews.map(crew => Crew { ..crew, count: crew.count - earlier.count_of(crew) })
+  strides.retain(stride => stride.count != 0)
+  for doublings in 0..20 {
+    for stride in strides { roster.change(stride, stride.count << doublings) }
+    if not commit_if_below(edit roster, lower_cost) { return }
+  }
+}
+
+// Makes one pass over the crews, and returns whether it changed any.
+fn improve_each(edit roster: Roster, templates: [Template], bar: Score) -> Bool {
+  proved require roster.is_settled() and stand_for(templates, roster.problem)
+  claim never panics except [plus, minus]
+  claim is_no_worse(roster, old roster)
+
+  var has_improved = false, index = 0
+  while index < roster.crews.size {
+    decreases roster.crews.size - index
+
+    crew = copy roster.crews[index]
+    if resize(edit roster, crew, bar) or move_breaks(edit roster, crew, templates, bar) {
+      has_improved = true
+    }
+
+    index += 1
+  }
+
+  has_improved
+}
+
 // Gives the crew its best count, which may be 0.
-fn resize(edit roster: Roster, crew: Crew) -> Bool {
+fn resize(edit roster: Roster, crew: Crew, bar: Score) -> Bool {
   proved require roster.is_settled() and roster.has(crew)
   claim is_no_worse(roster, old roster) and (result or roster.has_same_base(old roster))
 
@@ -64,11 +113,11 @@ fn resize(edit roster: Roster, crew: Crew) -> Bool {
   best = direction * low
   is_better_gone = roster.score_of_change(crew, -crew.count) < roster.score_of_change(crew, best)
   roster.change(crew, if is_better_gone { -crew.count } else { best })
-  commit_if_better(edit roster)
+  commit_if_below(edit roster, bar)
 }
 
 // Keeps the crew's hours and count, and looks for better breaks.
-fn move_breaks(edit roster: Roster, crew: Crew, templates: [Template]) -> Bool {
+fn move_breaks(edit roster: Roster, crew: Crew, templates: [Template], bar: Score) -> Bool {
   proved require roster.is_settled() and roster.has(crew) and stand_for(templates, roster.problem)
   claim never panics except [plus, minus]
   claim is_no_worse(roster, old roster)
@@ -80,7 +129,7 @@ fn move_breaks(edit roster: Roster, crew: Crew, templates: [Template]) -> Bool {
     roster.change(crew, -crew.count)
     breaks = roster.breaks_for(template, crew.start, crew.count)
     roster.change(Crew { ..crew, template: index, breaks }, crew.count)
-    if commit_if_better(edit roster) { return true }
+    if commit_if_below(edit roster, bar) { return true }
   }
 
   // Another crew's breaks may be worth taking even if they aren't the cheapest, as that saves a
@@ -90,17 +139,17 @@ fn move_breaks(edit roster: Roster, crew: Crew, templates: [Template]) -> Bool {
 
     roster.change(crew, -crew.count)
     roster.change(other, crew.count)
-    if commit_if_better(edit roster) { return true }
+    if commit_if_below(edit roster, bar) { return true }
   }
 
   false
 }
 
-fn commit_if_better(edit roster: Roster) -> Bool {
+fn commit_if_below(edit roster: Roster, bar: Score) -> Bool {
   proved require roster.planned_size() <= roster.crews.size
   claim is_no_worse(roster, old roster) and (result or roster.has_same_base(old roster))
 
-  is_better = roster.effect() is some(effect) and effect.score(roster.problem.costs) < Score {}
+  is_better = roster.effect() is some(effect) and effect.score(roster.problem.costs) < bar
   if is_better { roster.commit() } else { roster.undo() }
   is_better
 }

@@ -13,7 +13,7 @@ test "a count goes straight to its best value, from far below or far above" {
   roster.change(crew, crew.count)
   roster.commit()
 
-  expect resize(edit roster, crew)
+  expect resize(edit roster, crew, any_gain)
   expect roster.crews[0].count == max(7_000_000, problem.minimum_at(0))
 }
 

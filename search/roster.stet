@@ -65,6 +65,11 @@ pub fn Roster.deficit_at(self, slot: Int) -> Int { max(minus(@minimum[slot], @co
 
 pub fn Roster.shifts(self) -> List<Shift> { @crews.map(crew => crew.shift()) }
 
+// The workers who are committed to the crew's shift.
+pub fn Roster.count_of(self, crew: Crew) -> Int {
+  if find(@crews, crew) is some(index) { @crews[index].count } else { 0 }
+}
+
 pub fn Roster.crews_starting_at(self, slot: Int) -> List<Crew> {
   proved require 0 <= slot < @coverage.size
   claim every crew in result { @has(crew) and crew.start == slot }

@@ -8,7 +8,7 @@ import ../tally { minus, plus }
 import ./anneal { anneal }
 import ./cover { cover_minimum, is_unreachable }
 import ./crew { workers_in, works }
-import ./polish { polish }
+import ./polish { polish, take_last_savings }
 import ./roster { Roster, settled_totals }
 import ./template { Template, stand_for }
 
@@ -92,6 +92,7 @@ pub fn find_shifts(problem: Problem, options: Options) -> List<Shift> fails NoPl
     if problem.has_room_for(last.crews.size) and last.score() < best.score() { best = last }
   }
 
+  take_last_savings(edit best, templates)
   proof settled_totals(best)
   shifts = best.shifts()
   proof roster_is_plan(best, shifts)
