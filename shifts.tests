@@ -122,6 +122,26 @@ test "nor in drawn problems of that kind" (seed: Int) {
   expect_no_easy_saving(problem, design(problem, quick))
 }
 
+// Callers rely on getting the same answers from one version to the next. Each cost depends on every
+// step of its search, so it stands in for the plan.
+test "drawn problems get the plans that they always have" {
+  set_time_limit(120s)
+  var rng = random.new(3)
+  costs = List.filled_by(24, seed => {
+    problem = model.random_day(edit rng, [8, 60, 2_000, 900_000][seed % 4])
+    design(problem, Options { effort: 1, seed }).cost catch _ { -1 }
+  })
+
+  expect costs == [
+    571, -1, -1, 13000, 4000021000, 11968, 1445, 80, 69, 957, 33681, 15311091, 51, 12000500000,
+    8949000, 1418720, 41, 956, 6000000000, 34, 114, 2021, 41300, 131076000000120,
+  ]
+  expect List.filled_by(12, seed => design(creeping_problem(seed), quick).cost) == [
+    978653, 974087, 201919, 1611440, 602404, 25795, 1646621, 2409029, 1079644, 75278, 1202327,
+    1391635,
+  ]
+}
+
 test "the minimum is met even when shortage is free and all else costs the most" {
   problem = Problem {
     demand: [0, 0, 0, 0, 0, 0],
