@@ -1,6 +1,6 @@
 // Counts what a set of shifts covers and costs. Every Plan is made here.
 
-import ./problem { BadProblem, Problem, has_fault, makes_sense, max_number }
+import ./problem { BadProblem, Problem, days_make_sense, has_fault, makes_sense, max_number }
 import ./shift { Shift, alternates, on_break, permitted, permitted_alternates }
 import ./tally { minus, plus }
 
@@ -37,10 +37,13 @@ BadPlan is Shown {
 
 pub fn evaluate(problem: Problem, shifts: [Shift]) -> Plan fails BadProblem | BadPlan {
   claim never panics except [plus, minus]
-  claim succeeds == (makes_sense(problem) and acceptable(problem, shifts))
+  claim succeeds
+    == (makes_sense(problem) and days_make_sense(problem, none) and acceptable(problem, shifts))
   claim if succeeds { result.shifts == shifts and reports_truly(problem, result) }
-  claim if fails BadProblem(fault) { has_fault(problem, fault) }
-  claim if fails BadPlan(flaw) { makes_sense(problem) and has_flaw(problem, shifts, flaw) }
+  claim if fails BadProblem(fault) { has_fault(problem, none, fault) }
+  claim if fails BadPlan(flaw) {
+    makes_sense(problem) and days_make_sense(problem, none) and has_flaw(problem, shifts, flaw)
+  }
 
   if problem.fault() is some(fault) { fail fault }
   if not problem.has_room_for(shifts.size) { fail BadPlan.too_many_shifts }

@@ -41,8 +41,10 @@ pub data ShiftRule {
   // two breaks and after the last.
   min_stretch: Int = 1,
   max_stretch: Int? = none,
-  // The slots in which the shift may start, or none for any slot.
+  // The slots in which the shift may start, or none for any slot. With days, they're times of day.
   starts: List<Int>? = none,
+  // The days on which the shift may start, or none for every day. It needs a day's size.
+  days: List<Int>? = none,
 }
 
 // A break begins from `earliest` to `latest` slots after its shift does, with both ends included.
@@ -61,6 +63,12 @@ pub type BadProblem =
   | bad_stretch(rule: Int)
   | bad_break(rule: Int)
   | bad_start(rule: Int)
+  | days_without_size(rule: Int)
+  | day_too_short
+  | partial_day
+  | longer_than_day(rule: Int)
+  | start_outside_day(rule: Int)
+  | day_outside_period(rule: Int)
 
 BadProblem is Shown {
   fn text(self) -> Text {
@@ -77,6 +85,12 @@ BadProblem is Shown {
       :bad_stretch(rule) => "rule {rule} needs 1 <= min_stretch <= its length and max_stretch"
       :bad_break(rule) => "rule {rule} has a break whose length or window doesn't fit its shift"
       :bad_start(rule) => "rule {rule} has a start that isn't one of the slots"
+      :days_without_size(rule) => "rule {rule} lists days, but slots_per_day wasn't given"
+      :day_too_short => "slots_per_day must be at least 1"
+      :partial_day => "the demand's slots must make a whole number of days"
+      :longer_than_day(rule) => "rule {rule} is longer than a day"
+      :start_outside_day(rule) => "rule {rule} has a start that isn't one of a day's slots"
+      :day_outside_period(rule) => "rule {rule} lists a day that isn't in the period"
     }
   }
 }
@@ -89,10 +103,25 @@ pub fn Problem.minimum_at(self, slot: Int) -> Int {
 
 internal fn Problem.has_room_for(self, shifts: Int) -> Bool { shifts <= (@max_shifts else shifts) }
 
-// Returns the first thing that's wrong with the problem's numbers.
-internal fn Problem.fault(self) -> BadProblem? {
+// Returns the first thing that's wrong with the problem, given a day's size or none.
+internal fn Problem.fault(self, slots_per_day: Int? = none) -> BadProblem? {
+  claim (result is none) == (makes_sense(self) and days_make_sense(self, slots_per_day))
+  claim if result is some(fault) { has_fault(self, slots_per_day, fault) }
+
+  if @number_fault() is some(fault) { return fault }
+  if slots_per_day is some(size) { return @day_fault(size) }
+  if @rules.find_where(rule => rule.days is not none) is some(index) {
+    return :days_without_size(index)
+  }
+
+  none
+}
+
+internal fn Problem.number_fault(self) -> BadProblem? {
   claim (result is none) == makes_sense(self)
-  claim if result is some(fault) { has_fault(self, fault) }
+  claim every size: Int? {
+    if result is some(fault) { has_fault(self, size, fault) }
+  }
 
   if @demand.is_empty() { return :no_slots }
   if @slots() > max_number { return :too_many_slots }
@@ -113,6 +142,27 @@ internal fn Problem.fault(self) -> BadProblem? {
     if not rule.breaks.all(pause => pause.fits(rule.length)) { return :bad_break(index) }
     if rule.starts is some(starts) and not starts.all(start => 0 <= start < @slots()) {
       return :bad_start(index)
+    }
+  }
+
+  none
+}
+
+fn Problem.day_fault(self, slots_per_day: Int) -> BadProblem? {
+  proved require makes_sense(self)
+  claim (result is none) == days_make_sense(self, slots_per_day)
+  claim if result is some(fault) { has_fault(self, slots_per_day, fault) }
+
+  if slots_per_day < 1 { return :day_too_short }
+  if @slots() % slots_per_day != 0 { return :partial_day }
+  for index, rule in @rules {
+    if rule.length > slots_per_day { return :longer_than_day(index) }
+    if rule.starts is some(starts) and starts.any(start => start >= slots_per_day) {
+      return :start_outside_day(index)
+    }
+
+    if rule.days is some(days) and not days.all(day => 0 <= day < @slots() / slots_per_day) {
+      return :day_outside_period(index)
     }
   }
 
@@ -147,8 +197,18 @@ pub spec fn makes_sense(problem: Problem) -> Bool {
     and every rule in problem.rules { rule_makes_sense(rule, slots) }
 }
 
+// The period is whole days, and each rule keeps to them. With no day's size, no rule lists days.
+pub spec fn days_make_sense(problem: Problem, slots_per_day: Int?) -> Bool {
+  size = slots_per_day else return every rule in problem.rules { rule.days is none }
+  size >= 1 and problem.demand.size % size == 0 and every rule in problem.rules {
+    rule.length <= size
+      and starts_make_sense(rule, size)
+      and lists_only_days(rule, problem.demand.size / size)
+  }
+}
+
 // The problem really has this fault, in the slot or the rule that it names.
-pub spec fn has_fault(problem: Problem, fault: BadProblem) -> Bool {
+pub spec fn has_fault(problem: Problem, slots_per_day: Int?, fault: BadProblem) -> Bool {
   slots = problem.demand.size
   match fault {
     :no_slots => slots == 0
@@ -163,6 +223,19 @@ pub spec fn has_fault(problem: Problem, fault: BadProblem) -> Bool {
     :bad_stretch(i) => problem.rules.get(i) is some(rule) and not stretches_make_sense(rule)
     :bad_break(i) => problem.rules.get(i) is some(rule) and not breaks_make_sense(rule)
     :bad_start(i) => problem.rules.get(i) is some(rule) and not starts_make_sense(rule, slots)
+    :days_without_size(i) =>
+      slots_per_day is none and problem.rules.get(i) is some(rule) and rule.days is not none
+    :day_too_short => slots_per_day is some(size) and size < 1
+    :partial_day => slots_per_day is some(size) and size >= 1 and slots % size != 0
+    :longer_than_day(i) =>
+      slots_per_day is some(size) and problem.rules.get(i) is some(rule) and rule.length > size
+    :start_outside_day(i) => slots_per_day is some(size)
+      and problem.rules.get(i) is some(rule)
+      and not starts_make_sense(rule, size)
+    :day_outside_period(i) => slots_per_day is some(size)
+      and size >= 1
+      and problem.rules.get(i) is some(rule)
+      and not lists_only_days(rule, slots / size)
   }
 }
 
@@ -196,4 +269,9 @@ pub spec fn breaks_make_sense(rule: ShiftRule) -> Bool {
 spec fn starts_make_sense(rule: ShiftRule, slots: Int) -> Bool {
   starts = rule.starts else return true
   every start in starts { 0 <= start < slots }
+}
+
+spec fn lists_only_days(rule: ShiftRule, days: Int) -> Bool {
+  listed = rule.days else return true
+  every day in listed { 0 <= day < days }
 }

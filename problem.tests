@@ -59,3 +59,23 @@ test "a break that makes no sense is refused" {
   )
   expect fault_with(ShiftRule { length: 4, breaks: [pause] }) == :bad_break(1)
 }
+
+fn fault_in_three_days(rule: ShiftRule) -> BadProblem? {
+  Problem { ..sound(), demand: List.filled(12, 0), rules: [ShiftRule { length: 2 }, rule] }.fault(4)
+}
+
+test "the period is a whole number of days" {
+  expect sound().fault(each(Int.min_value(), -4, 0)) == :day_too_short
+  expect sound().fault(each(3, 8, Int.max_value())) == :partial_day
+  expect Problem { ..sound(), demand: List.filled(10, 0) }.fault(4) == :partial_day
+  expect sound().fault(each(2, 4)) is none
+}
+
+test "a rule keeps to a day, and lists only days of the period" {
+  expect fault_in_three_days(ShiftRule { length: 5 }) == :longer_than_day(1)
+  expect fault_in_three_days(ShiftRule { length: 2, starts: [0, 4] }) == :start_outside_day(1)
+  expect fault_in_three_days(ShiftRule { length: 2, days: [0, each(-1, 3)] })
+    == :day_outside_period(1)
+  expect fault_in_three_days(ShiftRule { length: 4, starts: [0, 3], days: each([], [2, 0, 2]) })
+    is none
+}

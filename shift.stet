@@ -17,7 +17,7 @@ pub data Break { offset: Int, length: Int }
 
 // Whether the shift lies in the period and follows one of the problem's rules.
 internal fn Shift.is_permitted(self, problem: Problem) -> Bool {
-  require problem.fault() is none
+  require problem.number_fault() is none
   claim result == permitted(self, problem)
 
   0 <= @start < problem.slots()
@@ -25,7 +25,7 @@ internal fn Shift.is_permitted(self, problem: Problem) -> Bool {
     and problem.rules.any(rule => @follows(rule))
 }
 
-fn Shift.follows(self, rule: ShiftRule) -> Bool {
+internal fn Shift.follows(self, rule: ShiftRule) -> Bool {
   require rule.min_stretch >= 1 and rule.breaks.all(pause => pause.length >= 1)
   claim result == follows_rule(self, rule)
 
@@ -59,7 +59,22 @@ pub spec fn permitted(shift: Shift, problem: Problem) -> Bool {
     and any rule in problem.rules { follows_rule(shift, rule) }
 }
 
-// The same, of one rule in a period of this many slots.
+// The same, of a shift whose start is a time of day, on one day. Only the last day of a period that
+// doesn't wrap has no day after it.
+pub spec fn permitted_on(shift: Shift, day: Int, problem: Problem, slots_per_day: Int) -> Bool {
+  0 <= shift.start < slots_per_day
+    and 0 <= day < problem.demand.size / slots_per_day
+    and (problem.wraps
+      or day + 1 < problem.demand.size / slots_per_day
+      or shift.start + shift.length <= slots_per_day)
+    and any rule in problem.rules { applies_on(rule, day) and follows_rule(shift, rule) }
+}
+
+pub spec fn applies_on(rule: ShiftRule, day: Int) -> Bool {
+  if rule.days is some(days) { days.has(day) } else { true }
+}
+
+// Like `permitted`, but of one rule in a period of this many slots.
 pub spec fn permitted_by(shift: Shift, rule: ShiftRule, slots: Int, wraps: Bool) -> Bool {
   0 <= shift.start < slots
     and (wraps or shift.start + shift.length <= slots)

@@ -3,7 +3,7 @@
 pub module
 
 import ./plan
-import ./problem { has_fault, makes_sense }
+import ./problem { days_make_sense, has_fault, makes_sense }
 import ./search/cover { is_unreachable }
 import ./search/search
 import ./shift
@@ -37,8 +37,8 @@ pub fn design(problem: Problem, options: Options = Options {}) -> Plan fails Bad
   }
 
   // Each failure is true, so without max_shifts there's a plan unless one of the others applies.
-  claim (fails BadProblem(_)) == not makes_sense(problem)
-  claim if fails BadProblem(fault) { has_fault(problem, fault) }
+  claim (fails BadProblem(_)) == not (makes_sense(problem) and days_make_sense(problem, none))
+  claim if fails BadProblem(fault) { has_fault(problem, none, fault) }
   claim if fails NoPlan.unusable_rule(i) {
     problem.rules.get(i) is some(rule) and search.is_unusable(rule, problem)
   }
@@ -59,14 +59,17 @@ pub fn design(problem: Problem, options: Options = Options {}) -> Plan fails Bad
 pub fn evaluate(problem: Problem, shifts: [Shift]) -> Plan fails BadProblem | BadPlan {
   claim never panics except [tally.plus, tally.minus]
   claim terminates
-  claim succeeds == (makes_sense(problem) and plan.acceptable(problem, shifts))
+  claim succeeds
+    == (makes_sense(problem)
+      and days_make_sense(problem, none)
+      and plan.acceptable(problem, shifts))
   claim if succeeds {
     result.shifts == shifts and plan.reports_truly(problem, result)
   }
 
-  claim if fails BadProblem(fault) { has_fault(problem, fault) }
+  claim if fails BadProblem(fault) { has_fault(problem, none, fault) }
   claim if fails BadPlan(flaw) {
-    makes_sense(problem) and plan.has_flaw(problem, shifts, flaw)
+    makes_sense(problem) and days_make_sense(problem, none) and plan.has_flaw(problem, shifts, flaw)
   }
 
   plan.evaluate(problem, shifts)

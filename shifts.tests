@@ -171,6 +171,13 @@ test "a problem with a fault is refused" {
   expect design(Problem { demand: [], rules: [], costs: even_costs }) fails :no_slots
 }
 
+test "a rule can't list days if no day's size is given" {
+  rule = ShiftRule { length: 1, days: each([0], []) }
+  problem = Problem { demand: [1, 1], rules: [ShiftRule { length: 2 }, rule], costs: even_costs }
+  expect design(problem, quick) fails :days_without_size(1)
+  expect evaluate(problem, []) fails :days_without_size(1)
+}
+
 test "a night shift runs past midnight, with its break in the lull" {
   demand: List<Int> = [3, 0, 3, 0, 0, 0, 3, 3]
   rule = ShiftRule { length: 5, breaks: [BreakRule { length: 1 }] }
@@ -330,6 +337,10 @@ test "a failure's message names the slot, the rule or the shift" {
     ("{BadProblem.bad_stretch(7)}", "rule 7 needs 1 <= min_stretch "),
     ("{BadProblem.bad_break(7)}", "rule 7 has a break "),
     ("{BadProblem.bad_start(7)}", "rule 7 has a start "),
+    ("{BadProblem.days_without_size(7)}", "rule 7 lists days, "),
+    ("{BadProblem.longer_than_day(7)}", "rule 7 is longer "),
+    ("{BadProblem.start_outside_day(7)}", "rule 7 has a start "),
+    ("{BadProblem.day_outside_period(7)}", "rule 7 lists a day "),
     ("{BadPlan.not_permitted(7)}", "shift 7 isn't one "),
     ("{BadPlan.bad_count(7)}", "shift 7's count "),
     ("{BadPlan.below_minimum(7)}", "slot 7 is below "),

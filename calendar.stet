@@ -1,0 +1,73 @@
+// A problem's period, cut into days, and which shifts may be worked on each.
+
+import ./problem { Problem, ShiftRule, days_make_sense, makes_sense }
+import ./shift { Shift, applies_on, permitted_on }
+
+pub type Calendar {
+  pub readonly problem: Problem,
+  pub readonly slots_per_day: Int,
+  pub readonly days: Int,
+  // For each rule, whether it applies on each day.
+  rule_days: List<List<Bool>>,
+}
+  claim makes_sense(@problem) and days_make_sense(@problem, @slots_per_day)
+  claim @slots_per_day >= 1 and @days >= 1 and @days == @problem.demand.size / @slots_per_day
+  claim @days * @slots_per_day == @problem.demand.size
+  claim @rule_days.size == @problem.rules.size
+    and every i in 0..@rule_days.size { are_days_of(@rule_days[i], @problem.rules[i], @days) }
+
+pub fn Calendar.new(problem: Problem, slots_per_day: Int) -> Calendar {
+  proved require makes_sense(problem) and days_make_sense(problem, slots_per_day)
+  claim never panics
+  claim result.problem == problem and result.slots_per_day == slots_per_day
+
+  days = problem.slots() / slots_per_day
+  Calendar {
+    problem,
+    slots_per_day,
+    days,
+    rule_days: problem.rules.map(rule => days_of(rule, days)),
+  }
+}
+
+fn days_of(rule: ShiftRule, days: Int) -> List<Bool> {
+  claim are_days_of(result, rule, days)
+
+  listed = rule.days else return List.filled(days, true)
+  var applies = List.filled(days, false)
+  for day in listed { applies[day] = true }
+  applies
+}
+
+// Whether anyone may work the shift on this day. Its start is a time of day.
+pub fn Calendar.permits(self, shift: Shift, day: Int) -> Bool {
+  proved require 0 <= day < @days
+  claim result == permitted_on(shift, day, @problem, @slots_per_day)
+
+  if not (0 <= shift.start < @slots_per_day and @has_time_for(shift.start, shift.length, day)) {
+    return false
+  }
+
+  for index, rule in @problem.rules {
+    if @applies(index, day) and shift.follows(rule) { return true }
+  }
+
+  false
+}
+
+// Whether the rule at this index applies on the day.
+pub fn Calendar.applies(self, rule: Int, day: Int) -> Bool {
+  proved require 0 <= rule < @problem.rules.size and 0 <= day < @days
+  claim result == applies_on(@problem.rules[rule], day)
+
+  @rule_days[rule][day]
+}
+
+// Whether a shift would be over by the end of a period that doesn't wrap.
+pub fn Calendar.has_time_for(self, start: Int, length: Int, day: Int) -> Bool {
+  @problem.wraps or day < @days - 1 or length <= @slots_per_day - start
+}
+
+spec fn are_days_of(applies: [Bool], rule: ShiftRule, days: Int) -> Bool {
+  applies.size == days and every day in 0..days { applies[day] == applies_on(rule, day) }
+}
