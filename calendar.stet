@@ -39,6 +39,25 @@ fn days_of(rule: ShiftRule, days: Int) -> List<Bool> {
   applies
 }
 
+// The slot of the whole period for a time on one of its days.
+pub fn Calendar.slot_at(self, day: Int, time: Int) -> Int {
+  proved require 0 <= day < @days and 0 <= time < @slots_per_day
+  claim result == day * @slots_per_day + time and 0 <= result < @problem.demand.size
+
+  day * @slots_per_day + time
+}
+
+// Returns the first day on which the shift has a count, but isn't permitted.
+pub fn Calendar.first_refusal(self, shift: Shift, counts: [Int]) -> Int? {
+  proved require counts.size == @days
+
+  for day, count in counts {
+    if count != 0 and not @permits(shift, day) { return day }
+  }
+
+  none
+}
+
 // Whether anyone may work the shift on this day. Its start is a time of day.
 pub fn Calendar.permits(self, shift: Shift, day: Int) -> Bool {
   proved require 0 <= day < @days

@@ -67,7 +67,7 @@ pub fn evaluate(problem: Problem, shifts: [Shift]) -> Plan fails BadProblem | Ba
   Plan { shifts, coverage, shortage, surplus, cost }
 }
 
-fn count_coverage(shifts: [Shift], slots: Size) -> List<Int> {
+internal fn count_coverage(shifts: [Shift], slots: Size) -> List<Int> {
   require shifts.all(shift => 0 <= shift.start < slots and 0 <= shift.length <= slots)
   proved require every shift in shifts { alternates(shift.breaks, shift.length) }
   claim result.size == slots
@@ -107,7 +107,7 @@ fn add_coverage(edit coverage: [Int], shift: Shift) {
 }
 
 // Adds up how far one curve is above another, wherever it is.
-fn total_excess(upper: [Int], lower: [Int]) -> Int {
+internal fn total_excess(upper: [Int], lower: [Int]) -> Int {
   require upper.size == lower.size
   claim result == excess(upper, lower, upper.size)
 
@@ -172,7 +172,9 @@ pub spec fn slots_into(shift: Shift, slot: Int, slots: Int) -> Int {
 
 // This knows nothing of starts or of midnight. So if the coverage adds up to it, no work was lost
 // or counted twice there, even if `slots_into` has the same mistake as the code.
-spec fn total_work(shifts: [Shift]) -> Int { shifts.sum(shift => work_before(shift, shift.length)) }
+pub spec fn total_work(shifts: [Shift]) -> Int {
+  shifts.sum(shift => work_before(shift, shift.length))
+}
 
 spec fn work_before(shift: Shift, end: Int) -> Int {
   range_list(0, end).sum(offset => if on_break(shift, offset) { 0 } else { shift.count })

@@ -12,8 +12,22 @@ pub data Shift {
   count: Int,
 }
 
+// A shift that's the same on every day. Its start is a time of day.
+pub data DailyShift {
+  start: Int,
+  length: Int,
+  breaks: List<Break> = [],
+  // How many people or machines start it on each day. Some of these may be 0, but not all.
+  counts: List<Int>,
+}
+
 // A break begins `offset` slots after its shift does.
 pub data Break { offset: Int, length: Int }
+
+// What makes one shift differ from another, which is all but its counts.
+internal fn DailyShift.hours(self) -> Shift {
+  Shift { start: @start, length: @length, breaks: @breaks, count: 1 }
+}
 
 // Whether the shift lies in the period and follows one of the problem's rules.
 internal fn Shift.is_permitted(self, problem: Problem) -> Bool {

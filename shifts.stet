@@ -2,6 +2,8 @@
 
 pub module
 
+import ./calendar { Calendar }
+import ./daily_plan
 import ./plan
 import ./problem { days_make_sense, has_fault, makes_sense }
 import ./search/cover { is_unreachable }
@@ -20,6 +22,9 @@ pub type Shift = shift.Shift
 pub type Break = shift.Break
 pub type Plan = plan.Plan
 pub type BadPlan = plan.BadPlan
+pub type DailyShift = shift.DailyShift
+pub type DailyPlan = daily_plan.DailyPlan
+pub type BadDailyPlan = daily_plan.BadDailyPlan
 pub type Options = search.Options
 pub type Effort = search.Effort
 pub type NoPlan = search.NoPlan
@@ -73,4 +78,24 @@ pub fn evaluate(problem: Problem, shifts: [Shift]) -> Plan fails BadProblem | Ba
   }
 
   plan.evaluate(problem, shifts)
+}
+
+// Like `evaluate`, for shifts that are the same on every day.
+pub fn evaluate_daily(problem: Problem, slots_per_day: Int, shifts: [DailyShift]) -> DailyPlan
+    fails BadProblem | BadDailyPlan {
+  spec is_sound = makes_sense(problem) and days_make_sense(problem, slots_per_day)
+  claim never panics except [tally.plus, tally.minus]
+  claim terminates
+  claim succeeds == (is_sound and daily_plan.acceptable(problem, slots_per_day, shifts))
+  claim if succeeds {
+    result.shifts == shifts and daily_plan.reports_truly(problem, slots_per_day, result)
+  }
+
+  claim if fails BadProblem(fault) { has_fault(problem, slots_per_day, fault) }
+  claim if fails BadDailyPlan(flaw) {
+    is_sound and daily_plan.has_flaw(problem, slots_per_day, shifts, flaw)
+  }
+
+  if problem.fault(slots_per_day) is some(fault) { fail fault }
+  daily_plan.evaluate(Calendar.new(problem, slots_per_day), shifts)
 }

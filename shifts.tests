@@ -344,6 +344,9 @@ test "a failure's message names the slot, the rule or the shift" {
     ("{BadPlan.not_permitted(7)}", "shift 7 isn't one "),
     ("{BadPlan.bad_count(7)}", "shift 7's count "),
     ("{BadPlan.below_minimum(7)}", "slot 7 is below "),
+    ("{BadDailyPlan.not_permitted(7, 3)}", "shift 7 isn't one that the rules permit on day 3"),
+    ("{BadDailyPlan.bad_counts(7)}", "shift 7 needs a count "),
+    ("{BadDailyPlan.below_minimum(7)}", "slot 7 is below "),
     ("{NoPlan.unusable_rule(7)}", "rule 7 permits no shift"),
     ("{NoPlan.unreachable_minimum(7)}", "slot 7 has a minimum"),
   )

@@ -1,0 +1,182 @@
+// Counts what some daily shifts cover and cost, by writing them out. Every DailyPlan is made here.
+
+import ./calendar { Calendar }
+import ./plan { count_coverage, excess, heads, total_excess, total_work }
+import ./problem { Problem, max_number }
+import ./shift { DailyShift, Shift, permitted_on }
+import ./tally { minus, plus }
+
+pub type DailyPlan {
+  pub readonly shifts: List<DailyShift>,
+  // An ordinary shift for each day on which someone works one of those, in order of their starts,
+  // which are slots of the whole period.
+  pub readonly written_out: List<Shift>,
+  // These are as in a Plan, and cover the whole period. Each daily shift is paid for once.
+  pub readonly coverage: List<Int>,
+  pub readonly shortage: Int,
+  pub readonly surplus: Int,
+  pub readonly cost: i128,
+}
+
+DailyPlan is Equal
+
+// Why some daily shifts aren't a plan. A `shift` is an index into the list that was given.
+pub type BadDailyPlan =
+  // The day is the first on which the shift is worked but isn't permitted.
+  | not_permitted(shift: Int, day: Int)
+  | bad_counts(shift: Int)
+  | too_many_shifts
+  // The slot is one of the whole period.
+  | below_minimum(slot: Int)
+
+BadDailyPlan is Shown {
+  fn text(self) -> Text {
+    match self {
+      :not_permitted(shift, day) => "shift {shift} isn't one that the rules permit on day {day}"
+      :bad_counts(shift) =>
+        "shift {shift} needs a count from 0 to {max_number.with_commas()} for each day, not all 0"
+      :too_many_shifts => "there are more shifts than max_shifts"
+      :below_minimum(slot) => "slot {slot} is below its minimum"
+    }
+  }
+}
+
+pub fn evaluate(calendar: Calendar, shifts: [DailyShift]) -> DailyPlan fails BadDailyPlan {
+  spec size = calendar.slots_per_day
+  claim never panics except [plus, minus]
+  claim succeeds == acceptable(calendar.problem, size, shifts)
+  claim if succeeds {
+    result.shifts == shifts and reports_truly(calendar.problem, size, result)
+  }
+
+  claim if fails flaw { has_flaw(calendar.problem, size, shifts, flaw) }
+
+  problem = calendar.problem
+  if not problem.has_room_for(shifts.size) { fail :too_many_shifts }
+  for index, shift in shifts {
+    if not has_good_counts(shift, calendar.days) { fail :bad_counts(index) }
+    if calendar.first_refusal(shift.hours(), shift.counts) is some(day) {
+      fail :not_permitted(index, day)
+    }
+  }
+
+  written_out = write_out(shifts, calendar)
+  coverage = count_coverage(written_out, problem.slots())
+  for slot, least in problem.minimum {
+    if coverage[slot] < least { fail :below_minimum(slot) }
+  }
+
+  shortage = total_excess(problem.demand, coverage)
+  surplus = total_excess(coverage, problem.demand)
+  cost = problem.costs.total(shortage, surplus, shifts.size)
+  DailyPlan { shifts, written_out, coverage, shortage, surplus, cost }
+}
+
+fn has_good_counts(shift: DailyShift, days: Int) -> Bool {
+  claim result == staffed(shift.counts, days)
+
+  shift.counts.size == days
+    and shift.counts.all(count => 0 <= count <= max_number)
+    and shift.counts.any(count => count > 0)
+}
+
+fn write_out(shifts: [DailyShift], calendar: Calendar) -> List<Shift> {
+  var written = List<Shift>()
+  for shift in shifts {
+    for day, count in shift.counts {
+      if count > 0 {
+        written.push(Shift { ..shift.hours(), start: calendar.slot_at(day, shift.start), count })
+      }
+    }
+  }
+
+  written.sort_by(shift => shift.start)
+  written
+}
+
+// The claims are written in these terms, which share no code with the functions above.
+
+// Every shift has someone on it and is permitted whenever it's worked, there aren't too many, and
+// no slot is below its minimum.
+pub spec fn acceptable(problem: Problem, slots_per_day: Int, shifts: [DailyShift]) -> Bool {
+  slots = problem.demand.size
+  slots_per_day >= 1
+    and (every shift in shifts {
+      staffed(shift.counts, slots / slots_per_day)
+        and permitted_before(shift, shift.counts.size, problem, slots_per_day)
+    })
+    and (if problem.max_shifts is some(most) { shifts.size <= most } else { true })
+    and every slot, least in problem.minimum {
+      daily_heads(shifts, slot, slots, slots_per_day) >= least
+    }
+}
+
+// The shifts really have this flaw, in the shift, the day or the slot that it names.
+pub spec fn has_flaw(
+  problem: Problem,
+  slots_per_day: Int,
+  shifts: [DailyShift],
+  flaw: BadDailyPlan,
+) -> Bool {
+  slots = problem.demand.size
+  slots_per_day >= 1 and match flaw {
+    :not_permitted(i, day) => shifts.get(i) is some(shift)
+      and permitted_before(shift, day, problem, slots_per_day)
+      and not permitted_before(shift, day + 1, problem, slots_per_day)
+    :bad_counts(i) =>
+      shifts.get(i) is some(shift) and not staffed(shift.counts, slots / slots_per_day)
+    :too_many_shifts => problem.max_shifts is some(most) and shifts.size > most
+    :below_minimum(slot) => problem.minimum.get(slot) is some(least)
+      and daily_heads(shifts, slot, slots, slots_per_day) < least
+  }
+}
+
+pub spec fn staffed(counts: [Int], days: Int) -> Bool {
+  counts.size == days
+    and (every count in counts { 0 <= count <= max_number })
+    and any count in counts { count > 0 }
+}
+
+// Before the day `end`, the shift is permitted on each day that it's worked.
+spec fn permitted_before(
+  shift: DailyShift,
+  end: Int,
+  problem: Problem,
+  slots_per_day: Int,
+) -> Bool {
+  hours = Shift { start: shift.start, length: shift.length, breaks: shift.breaks, count: 1 }
+  every day, count in shift.counts {
+    if day < end and count != 0 { permitted_on(hours, day, problem, slots_per_day) }
+  }
+}
+
+// Every number in the plan is what its shifts come to, whether they're counted by the day or as
+// they're written out.
+pub spec fn reports_truly(problem: Problem, slots_per_day: Int, plan: DailyPlan) -> Bool {
+  slots = problem.demand.size
+  plan.coverage.size == slots
+    and (every slot in 0..slots {
+      plan.coverage[slot] == daily_heads(plan.shifts, slot, slots, slots_per_day)
+    })
+    and (every slot in 0..slots { plan.coverage[slot] == heads(plan.written_out, slot, slots) })
+    and plan.coverage.sum() == total_work(plan.written_out)
+    and plan.shortage == excess(problem.demand, plan.coverage, slots)
+    and plan.surplus == excess(plan.coverage, problem.demand, slots)
+    and plan.cost
+      == plan.shortage * problem.costs.shortage
+        + plan.surplus * problem.costs.surplus
+        + plan.shifts.size * problem.costs.per_shift
+}
+
+pub spec fn daily_heads(shifts: [DailyShift], slot: Int, slots: Int, slots_per_day: Int) -> Int {
+  shifts.sum(shift => daily_heads_from(shift, slot, slots, slots_per_day))
+}
+
+// No shift is longer than a day, so only those who began it most recently can still be at work.
+pub spec fn daily_heads_from(shift: DailyShift, slot: Int, slots: Int, slots_per_day: Int) -> Int {
+  if slots_per_day < 1 { return 0 }
+  since_first = if slot >= shift.start { slot - shift.start } else { slots - shift.start + slot }
+  (day, offset) = (since_first / slots_per_day, since_first % slots_per_day)
+  is_on_break = any pause in shift.breaks { pause.offset <= offset < pause.offset + pause.length }
+  if offset < shift.length and not is_on_break { shift.counts.get(day) else 0 } else { 0 }
+}

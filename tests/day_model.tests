@@ -1,0 +1,95 @@
+// A slow, plain version of the rules for days, which calls none of the package's code.
+
+import random
+import ../problem { Problem, ShiftRule }
+import ../shift { DailyShift, Shift }
+import ./model
+
+// Lists every shift that a rule permits on one day, each with one worker, by its time of day.
+pub fn candidates(problem: Problem, day_size: Int, rule: ShiftRule, day: Int) -> List<Shift> {
+  if rule.days is some(days) and not days.has(day) { return [] }
+  one_day = Problem { ..problem, demand: List.filled(day_size, 0), wraps: true }
+  model.candidates(one_day, rule).filter(
+    shift => problem.wraps or day * day_size + shift.start + shift.length <= problem.demand.size
+  )
+}
+
+// Lists, for each day, the shifts that any rule permits.
+pub fn permitted(problem: Problem, day_size: Int) -> List<List<Shift>> {
+  List.filled_by(problem.demand.size / day_size, day => {
+    problem.rules.flat_map(rule => candidates(problem, day_size, rule, day))
+  })
+}
+
+pub fn hours(shift: DailyShift) -> Shift {
+  Shift { start: shift.start, length: shift.length, breaks: shift.breaks, count: 1 }
+}
+
+pub fn with_counts(shift: Shift, counts: [Int]) -> DailyShift {
+  DailyShift { start: shift.start, length: shift.length, breaks: shift.breaks, counts }
+}
+
+// The days on which the shift is worked, but isn't permitted.
+pub fn refused_days(shift: DailyShift, by_day: [List<Shift>]) -> List<Int> {
+  List
+    .filled_by(by_day.size, day => day)
+    .filter(day => shift.counts[day] > 0 and not by_day[day].has(hours(shift)))
+}
+
+// Goes through the period a slot at a time, and lists the shifts that somebody starts then.
+pub fn written_out(shifts: [DailyShift], slots: Int, day_size: Int) -> List<Shift> {
+  var written = List<Shift>()
+  for slot in 0..slots {
+    for shift in shifts {
+      count = shift.counts[slot / day_size]
+      if shift.start == slot % day_size and count > 0 {
+        written.push(Shift { ..hours(shift), start: slot, count })
+      }
+    }
+  }
+
+  written
+}
+
+// Returns what the shifts cost, or none if there are too many or they leave a slot below its
+// minimum.
+pub fn cost(problem: Problem, day_size: Int, shifts: [DailyShift]) -> i128? {
+  if problem.max_shifts is some(most) and shifts.size > most { return none }
+  written = written_out(shifts, problem.demand.size, day_size)
+  with_all_paid = try model.cost(Problem { ..problem, max_shifts: none }, written)
+  with_all_paid - i128(written.size - shifts.size) * problem.costs.per_shift
+}
+
+// Returns a problem and its day's size. Its numbers are in range, but it may have no plan. Rules
+// often share a length, so that a shift can follow different ones on different days.
+pub fn random_problem(
+  edit rng: random.Rng,
+  most_days: Int,
+  longest_day: Int,
+  most_workers: Int,
+) -> (Problem, Int) {
+  var problem = model.random_problem(edit rng, longest_day, most_workers)
+  (day_size, days) = (problem.demand.size, rng.between(1, most_days))
+  problem.demand = List.filled_by(days * day_size, _ => rng.between(0, most_workers))
+  if not problem.minimum.is_empty() {
+    problem.minimum = problem.demand.map(_ => rng.below(3) / 2 * rng.between(0, most_workers))
+  }
+
+  for _ in 0..rng.below(3) {
+    var twin = copy problem.rules[0]
+    for edit pause in twin.breaks {
+      pause.earliest = rng.between(0, twin.length / 2)
+      pause.latest = rng.between(twin.length / 2, twin.length)
+    }
+
+    problem.rules.push(twin)
+  }
+
+  for edit rule in problem.rules {
+    if rng.chance(0.5) {
+      rule.days = List.filled_by(rng.between(1, days), _ => rng.below(days))
+    }
+  }
+
+  (problem, day_size)
+}
