@@ -47,9 +47,29 @@ pub fn Calendar.slot_at(self, day: Int, time: Int) -> Int {
   day * @slots_per_day + time
 }
 
+// Returns a count for each day, which is 0 on all but one.
+pub fn Calendar.only_on(self, day: Int, count: Int) -> List<Int> {
+  proved require 0 <= day < @days
+  claim result.size == @days and result.sum() == count
+  claim every other in 0..@days {
+    result[other] == if other == day { count } else { 0 }
+  }
+
+  var counts = List.filled(@days, 0)
+  counts[day] = count
+  counts
+}
+
 // Returns the first day on which the shift has a count, but isn't permitted.
 pub fn Calendar.first_refusal(self, shift: Shift, counts: [Int]) -> Int? {
   proved require counts.size == @days
+  claim if result is some(day) {
+    0 <= day < @days and counts[day] != 0 and not permitted_on(shift, day, @problem, @slots_per_day)
+  }
+
+  claim every day in 0..(result else @days) {
+    counts[day] == 0 or permitted_on(shift, day, @problem, @slots_per_day)
+  }
 
   for day, count in counts {
     if count != 0 and not @permits(shift, day) { return day }
@@ -82,9 +102,31 @@ pub fn Calendar.applies(self, rule: Int, day: Int) -> Bool {
   @rule_days[rule][day]
 }
 
+// Whether a shift of this rule has any day on which it may run past midnight.
+pub fn Calendar.may_pass_midnight(self, rule: Int) -> Bool {
+  proved require 0 <= rule < @problem.rules.size
+  claim result == @has_next_day(@problem.rules[rule])
+
+  @problem.wraps or @rule_days[rule][..@days - 1].has(true)
+}
+
 // Whether a shift would be over by the end of a period that doesn't wrap.
 pub fn Calendar.has_time_for(self, start: Int, length: Int, day: Int) -> Bool {
   @problem.wraps or day < @days - 1 or length <= @slots_per_day - start
+}
+
+// The claims are written in these terms.
+
+pub spec fn Calendar.has_next_day(self, rule: ShiftRule) -> Bool {
+  @problem.wraps or any day in 0..@days - 1 { applies_on(rule, day) }
+}
+
+// The two differ at most in what's wanted, and what that costs.
+pub spec fn Calendar.permits_the_same(self, other: Calendar) -> Bool {
+  @problem.rules == other.problem.rules
+    and @problem.wraps == other.problem.wraps
+    and @problem.demand.size == other.problem.demand.size
+    and @slots_per_day == other.slots_per_day
 }
 
 spec fn are_days_of(applies: [Bool], rule: ShiftRule, days: Int) -> Bool {

@@ -1,9 +1,9 @@
 // Counts what some daily shifts cover and cost, by writing them out. Every DailyPlan is made here.
 
 import ./calendar { Calendar }
-import ./plan { count_coverage, excess, heads, total_excess, total_work }
+import ./plan { count_coverage, excess, heads, slots_into, total_excess, total_work }
 import ./problem { Problem, max_number }
-import ./shift { DailyShift, Shift, permitted_on }
+import ./shift { DailyShift, Shift, hours_of, on_break, permitted_on }
 import ./tally { minus, plus }
 
 pub type DailyPlan {
@@ -144,9 +144,8 @@ spec fn permitted_before(
   problem: Problem,
   slots_per_day: Int,
 ) -> Bool {
-  hours = Shift { start: shift.start, length: shift.length, breaks: shift.breaks, count: 1 }
   every day, count in shift.counts {
-    if day < end and count != 0 { permitted_on(hours, day, problem, slots_per_day) }
+    if day < end and count != 0 { permitted_on(hours_of(shift), day, problem, slots_per_day) }
   }
 }
 
@@ -172,11 +171,20 @@ pub spec fn daily_heads(shifts: [DailyShift], slot: Int, slots: Int, slots_per_d
   shifts.sum(shift => daily_heads_from(shift, slot, slots, slots_per_day))
 }
 
-// No shift is longer than a day, so only those who began it most recently can still be at work.
 pub spec fn daily_heads_from(shift: DailyShift, slot: Int, slots: Int, slots_per_day: Int) -> Int {
-  if slots_per_day < 1 { return 0 }
-  since_first = if slot >= shift.start { slot - shift.start } else { slots - shift.start + slot }
-  (day, offset) = (since_first / slots_per_day, since_first % slots_per_day)
-  is_on_break = any pause in shift.breaks { pause.offset <= offset < pause.offset + pause.length }
-  if offset < shift.length and not is_on_break { shift.counts.get(day) else 0 } else { 0 }
+  shift.counts.get(working_day(hours_of(shift), slot, slots, slots_per_day)) else 0
+}
+
+// The day whose workers on this shift are at work in the slot, or -1 if it's no day's. No shift is
+// longer than a day, so only those who began it most recently can be.
+pub spec fn working_day(hours: Shift, slot: Int, slots: Int, slots_per_day: Int) -> Int {
+  opaque
+  if slots_per_day < 1 { return -1 }
+  since_first = slots_into(hours, slot, slots)
+  offset = since_first % slots_per_day
+  if offset < hours.length and not on_break(hours, offset) {
+    since_first / slots_per_day
+  } else {
+    -1
+  }
 }

@@ -26,6 +26,8 @@ pub data Break { offset: Int, length: Int }
 
 // What makes one shift differ from another, which is all but its counts.
 internal fn DailyShift.hours(self) -> Shift {
+  claim result == hours_of(self)
+
   Shift { start: @start, length: @length, breaks: @breaks, count: 1 }
 }
 
@@ -73,15 +75,23 @@ pub spec fn permitted(shift: Shift, problem: Problem) -> Bool {
     and any rule in problem.rules { follows_rule(shift, rule) }
 }
 
-// The same, of a shift whose start is a time of day, on one day. Only the last day of a period that
-// doesn't wrap has no day after it.
+// The same, on one day, of a shift whose start is a time of day.
 pub spec fn permitted_on(shift: Shift, day: Int, problem: Problem, slots_per_day: Int) -> Bool {
+  lies_in_period(shift, day, problem, slots_per_day)
+    and any rule in problem.rules { applies_on(rule, day) and follows_rule(shift, rule) }
+}
+
+// Only the last day of a period that doesn't wrap has no day after it.
+pub spec fn lies_in_period(shift: Shift, day: Int, problem: Problem, slots_per_day: Int) -> Bool {
   0 <= shift.start < slots_per_day
     and 0 <= day < problem.demand.size / slots_per_day
     and (problem.wraps
       or day + 1 < problem.demand.size / slots_per_day
       or shift.start + shift.length <= slots_per_day)
-    and any rule in problem.rules { applies_on(rule, day) and follows_rule(shift, rule) }
+}
+
+pub spec fn hours_of(shift: DailyShift) -> Shift {
+  Shift { start: shift.start, length: shift.length, breaks: shift.breaks, count: 1 }
 }
 
 pub spec fn applies_on(rule: ShiftRule, day: Int) -> Bool {

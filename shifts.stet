@@ -6,7 +6,7 @@ import ./calendar { Calendar }
 import ./daily_plan
 import ./plan
 import ./problem { days_make_sense, has_fault, makes_sense }
-import ./search/cover { is_unreachable }
+import ./search/one_day
 import ./search/search
 import ./shift
 import ./tally
@@ -36,25 +36,25 @@ pub fn design(problem: Problem, options: Options = Options {}) -> Plan fails Bad
   claim terminates
   claim if succeeds { plan.acceptable(problem, result.shifts) }
   claim if succeeds { plan.reports_truly(problem, result) }
-  claim if succeeds { search.are_listed_once_in_order(result.shifts) }
+  claim if succeeds { one_day.are_listed_once_in_order(result.shifts) }
   claim if succeeds {
-    every rule in problem.rules { not search.is_unusable(rule, problem) }
+    every rule in problem.rules { not one_day.is_unusable(rule, problem) }
   }
 
   // Each failure is true, so without max_shifts there's a plan unless one of the others applies.
   claim (fails BadProblem(_)) == not (makes_sense(problem) and days_make_sense(problem, none))
   claim if fails BadProblem(fault) { has_fault(problem, none, fault) }
   claim if fails NoPlan.unusable_rule(i) {
-    problem.rules.get(i) is some(rule) and search.is_unusable(rule, problem)
+    problem.rules.get(i) is some(rule) and one_day.is_unusable(rule, problem)
   }
 
-  claim if fails NoPlan.unreachable_minimum(slot) { is_unreachable(slot, problem) }
+  claim if fails NoPlan.unreachable_minimum(slot) { one_day.is_unreachable(slot, problem) }
   claim if fails NoPlan.too_few_shifts { problem.max_shifts is not none }
 
   if problem.fault() is some(fault) { fail fault }
 
   // The search's answer is proved to be acceptable, so this only counts it.
-  shifts = search.find_shifts(problem, options)
+  shifts = one_day.find_shifts(problem, options)
   plan.evaluate(problem, shifts) catch e { panic("the search broke a rule: {e}") }
 }
 

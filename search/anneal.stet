@@ -20,7 +20,7 @@ const crews_copied_per_stage = 500
 data Weights { shortage: F64, surplus: F64, per_shift: F64, deficit: F64 }
 
 fn Weights.of(roster: Roster) -> Weights {
-  costs = roster.problem.costs
+  costs = roster.calendar.problem.costs
   least = [costs.shortage, costs.surplus, costs.per_shift].filter(cost => cost > 0).min() else 1
   surplus = max(F64(costs.surplus), F64(least) / 100.0)
   per_shift = max(F64(costs.per_shift), F64(least) / 10.0)
@@ -42,7 +42,7 @@ fn Weights.shift_worth(self, roster: Roster) -> F64 {
   worth = max(@per_shift, @least_waste() * F64(roster.peak()) / 10.0)
 
   // Under a limit, each shift is worth its share of the waste that more shifts could remove.
-  if roster.problem.max_shifts is some(most) and most > 0 {
+  if roster.calendar.problem.max_shifts is some(most) and most > 0 {
     return max(worth, @energy(Effect { ..roster.totals, shifts: 0 }) / F64(most))
   }
 
@@ -68,11 +68,11 @@ pub fn anneal(
   heat: F64,
   edit rng: random.Rng,
 ) -> Roster {
-  proved require templates.size > 0 and stand_for(templates, roster.problem)
+  proved require templates.size > 0 and stand_for(templates, roster.calendar)
   proved require roster.is_settled() and roster.is_within_limit()
   claim never panics except [plus, minus]
-  claim roster.problem == old roster.problem and roster.is_settled()
-  claim result.problem == roster.problem and result.is_settled() and result.is_within_limit()
+  claim roster.calendar == old roster.calendar and roster.is_settled()
+  claim result.calendar == roster.calendar and result.is_settled() and result.is_within_limit()
   claim result.totals.deficit <= old roster.totals.deficit
 
   var weights = Weights.of(roster), best = copy roster
@@ -81,23 +81,23 @@ pub fn anneal(
   coldest = 0.2 * min(weights.per_shift, weights.least_waste())
 
   for stage in 0..stages {
-    invariant roster.problem == old roster.problem
+    invariant roster.calendar == old roster.calendar
       and roster.is_settled()
       and roster.is_within_limit()
       and mover.suits(roster)
-    invariant best.problem == roster.problem and best.is_settled() and best.is_within_limit()
+    invariant best.calendar == roster.calendar and best.is_settled() and best.is_within_limit()
     invariant best.totals.deficit <= old roster.totals.deficit
 
     temperature = temperature_at(F64(stage + 1) / F64(stages), hottest, coldest)
     for _ in 0..stage_moves {
-      invariant roster.problem == old roster.problem
+      invariant roster.calendar == old roster.calendar
         and roster.is_settled()
         and roster.is_within_limit()
         and mover.suits(roster)
 
       mover.propose(edit roster)
       if roster.effect() is some(effect)
-          and roster.problem.has_room_for(roster.crews.size + effect.shifts)
+          and roster.calendar.problem.has_room_for(roster.crews.size + effect.shifts)
           and accepts(weights.energy(effect) / temperature, edit rng) {
         roster.commit()
       } else {

@@ -1,11 +1,12 @@
 // Brings a roster up to the hard minimum, whatever that costs.
 
-import ../plan { acceptable, slots_into }
+import ../calendar { Calendar }
+import ../daily_plan
 import ../problem { Problem, max_number }
-import ../shift { Break, Shift, alternates, permitted, stretch_start }
+import ../shift { Break, DailyShift, Shift, alternates, permitted_on, stretch_start }
 import ../tally { minus, plus }
-import ./crew { Crew, legal_crew_fits, workers_in, workers_on, works }
-import ./roster { Roster, settled_counts, settled_totals }
+import ./crew { Crew, is_open, slots_since, works, working_day }
+import ./roster { Roster, are_between, settled_counts, settled_totals }
 import ./template {
   Template, highest_price, must_work, price_at, span_price, stand_for, total_price,
 }
@@ -13,11 +14,11 @@ import ./template {
 // Adds workers until no slot is below its minimum. If it meets a slot that's below, and that no
 // permitted shift works, it stops and returns that slot.
 pub fn cover_minimum(edit roster: Roster, templates: [Template]) -> Int? {
-  proved require roster.is_settled() and stand_for(templates, roster.problem)
+  proved require roster.is_settled() and stand_for(templates, roster.calendar)
   claim never panics except [plus, minus]
-  claim roster.problem == old roster.problem and roster.is_settled()
+  claim roster.calendar == old roster.calendar and roster.is_settled()
   claim if result is some(slot) {
-    is_unreachable(slot, roster.problem)
+    is_unreachable(slot, roster.calendar.problem, roster.calendar.slots_per_day)
   } else {
     roster.meets_minimum()
   }
@@ -27,7 +28,7 @@ pub fn cover_minimum(edit roster: Roster, templates: [Template]) -> Int? {
   }
 
   for slot in 0..roster.slots() {
-    invariant roster.problem == old roster.problem and roster.is_settled()
+    invariant roster.calendar == old roster.calendar and roster.is_settled()
     invariant every at in 0..slot { roster.coverage[at] >= roster.minimum[at] }
     invariant every at in 0..roster.coverage.size {
       roster.coverage[at] >= (old roster).coverage[at]
@@ -38,66 +39,68 @@ pub fn cover_minimum(edit roster: Roster, templates: [Template]) -> Int? {
     deficit = roster.deficit_at(slot)
     if deficit == 0 { continue }
 
-    crews = crews_for(slot, roster, templates)
-    best = cheapest_crew(crews, deficit, edit roster) else return slot
+    posts = posts_for(slot, roster, templates)
+    best = cheapest_post(posts, deficit, edit roster) else return slot
     proof settled_counts(roster)
-    roster.change(best, deficit)
+    roster.change_day(best.crew, best.day, deficit)
     roster.commit()
   }
 
   none
 }
 
-// Returns the crews that could fill a slot. A new shift is the last resort, so that the set stays
+// A crew's shift on one day.
+data Post { crew: Crew, day: Int }
+
+// Returns the posts that could fill a slot. A new shift is the last resort, so that the set stays
 // small.
-fn crews_for(slot: Int, roster: Roster, templates: [Template]) -> List<Crew> {
-  spec slots = roster.coverage.size
-  proved require 0 <= slot < slots and roster.is_settled() and stand_for(templates, roster.problem)
+fn posts_for(slot: Int, roster: Roster, templates: [Template]) -> List<Post> {
+  proved require 0 <= slot < roster.coverage.size
+    and roster.is_settled()
+    and stand_for(templates, roster.calendar)
   claim never panics except [minus]
-  claim every crew in result {
-    crew.is_legal(roster.problem)
-      and works(crew.hours(), slot, slots)
-      and 0 <= roster.planned(crew.hours()) <= roster.coverage[slot]
+  claim every post in result {
+    post.fills(slot, roster.calendar)
+      and 0 <= roster.planned(post.crew.hours(), post.day) <= roster.coverage[slot]
   }
 
-  claim result.size > 0 or nobody_works(slot, roster.problem)
+  claim result.size > 0 or nobody_works(slot, roster.calendar)
   claim if roster.coverage[slot] > 0 {
-    result.size > 0 and every crew in result { roster.planned(crew.hours()) > 0 }
+    result.size > 0 and every post in result { roster.planned_total(post.crew.hours()) > 0 }
   }
 
-  proof settled_counts(roster)
-  proof settled_totals(roster)
-  prove every crew in roster.crews { crew.fits(slots) } by { legal_crew_fits(crew, roster.problem) }
-  prove every hours: Shift {
-    if works(hours, slot, slots) { 0 <= roster.planned(hours) <= roster.coverage[slot] }
-  } by {
-    shift_is_part_of_slot(roster.crews, hours, slot, slots)
+  var posts = List<Post>()
+  for crew in roster.crews {
+    if crew.day_at_work(slot, roster.calendar) is some(day)
+        and crew.may_work(day, roster.calendar) {
+      posts.push(Post { crew, day })
+    }
   }
 
-  crews = roster.crews.filter(crew => crew.works_in(slot, roster.slots()))
-  if crews.is_empty() { new_crews_for(slot, roster, templates) } else { crews }
+  if posts.is_empty() { new_posts_for(slot, roster, templates) } else { posts }
 }
 
-// Returns the crew to which it would be best to add these workers, and leaves the roster as it was.
-fn cheapest_crew(crews: [Crew], workers: Int, edit roster: Roster) -> Crew? {
+// Returns the post to which it would be best to add these workers, and leaves the roster as it was.
+fn cheapest_post(posts: [Post], workers: Int, edit roster: Roster) -> Post? {
   proved require roster.is_settled() and 0 <= workers <= max_number
-  proved require every crew in crews {
-    crew.is_legal(roster.problem) and 0 <= roster.planned(crew.hours()) + workers <= max_number
+  proved require every post in posts {
+    post.is_legal(roster.calendar)
+      and 0 <= roster.planned(post.crew.hours(), post.day) + workers <= max_number
   }
 
   claim never panics except [plus, minus]
   claim roster.is_settled()
     and roster.has_same_base(old roster)
     and roster.coverage == old roster.coverage
-  claim if result is some(best) { crews.has(best) } else { crews.size == 0 }
+  claim if result is some(best) { posts.has(best) } else { posts.size == 0 }
 
   spec before = roster
-  crews.min_by(crew => {
+  posts.min_by(post => {
     invariant roster.is_settled()
       and roster.has_same_base(before)
       and roster.coverage == before.coverage
 
-    roster.score_of_change(crew, workers)
+    roster.score_of_change(post.crew, post.day, workers)
   })
 }
 
@@ -105,72 +108,63 @@ fn cheapest_crew(crews: [Crew], workers: Int, edit roster: Roster) -> Crew? {
 // the rules share about this many tries, evenly spread, and annealing finds the starts between.
 const starts_to_try = 256
 
-// Returns some new crews that work the slot. Until it has found one, it skips no start.
-fn new_crews_for(slot: Int, roster: Roster, templates: [Template]) -> List<Crew> {
-  spec slots = roster.coverage.size
-  proved require 0 <= slot < slots and roster.is_settled() and stand_for(templates, roster.problem)
+// Returns some posts on new shifts that work the slot. Until it has found one, it skips no start.
+fn new_posts_for(slot: Int, roster: Roster, templates: [Template]) -> List<Post> {
+  proved require 0 <= slot < roster.coverage.size
+    and roster.is_settled()
+    and stand_for(templates, roster.calendar)
   claim never panics except [minus]
-  claim every crew in result {
-    crew.is_legal(roster.problem) and works(crew.hours(), slot, slots)
-  }
+  claim every post in result { post.fills(slot, roster.calendar) }
+  claim result.size > 0 or nobody_works(slot, roster.calendar)
 
-  claim result.size > 0 or nobody_works(slot, roster.problem)
-
-  var crews = List<Crew>()
+  calendar = roster.calendar
+  var posts = List<Post>()
   for index, template in templates {
-    invariant crews.size > 0 or every i in 0..index {
-      every shift: Shift {
-        not (templates[i].makes(shift) and works(shift, slot, slots))
-      }
-    }
-
     spacing = template.length / starts_to_try.ceil_div(templates.size)
     var next_offset = 0
     for offset in 0..template.length {
-      invariant crews.size > 0 or every shift: Shift {
-        not (template.makes(shift)
-          and works(shift, slot, slots)
-          and slots_into(shift, slot, slots) < offset)
+      if offset < next_offset and not posts.is_empty() { continue }
+
+      begin = (slot - offset).floor_mod(roster.slots())
+      (day, start) = (begin / calendar.slots_per_day, begin % calendar.slots_per_day)
+      if not (template.can_start(start)
+          and calendar.applies(index, day)
+          and calendar.has_time_for(start, template.length, day)) {
+        continue
       }
-
-      invariant every crew in crews {
-        crew.is_legal(roster.problem) and works(crew.hours(), slot, slots)
-      }
-
-      if offset < next_offset and not crews.is_empty() { continue }
-
-      start = (slot - offset).floor_mod(roster.slots())
-      if not template.can_start(start) { continue }
 
       next_offset = offset + spacing
-      breaks = breaks_around(offset, start, slot, roster, template)
-      crew = Crew { template: index, start, length: template.length, breaks, count: 0 }
+      workers = calendar.only_on(day, roster.deficit_at(slot))
+      breaks = breaks_around(offset, start, workers, roster, template)
+      crew = Crew { template: index, start, length: template.length, breaks }
 
-      if crew.works_in(slot, roster.slots()) { crews.push(crew) }
+      if crew.day_at_work(slot, calendar) == day { posts.push(Post { crew, day }) }
     }
   }
 
-  crews
+  posts
 }
 
-// Returns the cheapest breaks for a shift that's to fill the slot, which is at `offset` in it. They
+// Returns the cheapest breaks for a shift that's to fill a slot, which is at `offset` in it. They
 // leave that offset free if any layout does.
 fn breaks_around(
   offset: Int,
   start: Int,
-  slot: Int,
+  workers: [Int],
   roster: Roster,
   template: Template,
 ) -> List<Break> {
-  proved require 0 <= offset < template.length <= roster.coverage.size and roster.is_settled()
-  proved require 0 <= start < roster.coverage.size and 0 <= slot < roster.coverage.size
+  proved require 0 <= offset < template.length <= roster.calendar.slots_per_day
+  proved require 0 <= start < roster.calendar.slots_per_day
+    and workers.size == roster.calendar.days
+    and are_between(workers, 0, max_number)
   claim never panics except [minus]
   claim template.lays_out(result)
   claim every other: List<Break> {
     if template.lays_out(other) and is_break(result, offset) { is_break(other, offset) }
   }
 
-  var prices = roster.break_prices(start, template.length, roster.deficit_at(slot))
+  var prices = roster.break_prices(start, template.length, workers)
   prices[offset] = must_work
   breaks = template.cheapest_breaks(prices)
   prove every other: List<Break> {
@@ -185,23 +179,39 @@ fn breaks_around(
 
 // The claims are written in these terms.
 
-// The slot has a minimum, but no permitted shift works in it.
-pub spec fn is_unreachable(slot: Int, problem: Problem) -> Bool {
-  least = problem.minimum.get(slot) else return false
-  least > 0 and nobody_works(slot, problem)
+spec fn Post.is_legal(self, calendar: Calendar) -> Bool {
+  @crew.is_made_for(calendar) and is_open(@crew.hours(), @day, calendar)
 }
 
-spec fn nobody_works(slot: Int, problem: Problem) -> Bool {
-  every shift: Shift {
-    not (permitted(shift, problem) and works(shift, slot, problem.demand.size))
+spec fn Post.fills(self, slot: Int, calendar: Calendar) -> Bool {
+  @is_legal(calendar) and working_day(@crew.hours(), slot, calendar) == @day
+}
+
+// The slot has a minimum, but no shift works in it on a day when it's permitted.
+pub spec fn is_unreachable(slot: Int, problem: Problem, slots_per_day: Int) -> Bool {
+  least = problem.minimum.get(slot) else return false
+  least > 0 and every hours: Shift {
+    day = daily_plan.working_day(hours, slot, problem.demand.size, slots_per_day)
+    not permitted_on(hours, day, problem, slots_per_day)
+  }
+}
+
+spec fn nobody_works(slot: Int, calendar: Calendar) -> Bool {
+  every hours: Shift {
+    not is_open(hours, working_day(hours, slot, calendar), calendar)
   }
 }
 
 // So nobody is told to give up on a problem that has a plan.
-pub proof fn no_plan_reaches(problem: Problem, slot: Int, shifts: List<Shift>) {
-  require is_unreachable(slot, problem)
+pub proof fn no_daily_plan_reaches(
+  problem: Problem,
+  slots_per_day: Int,
+  slot: Int,
+  shifts: List<DailyShift>,
+) {
+  require is_unreachable(slot, problem, slots_per_day)
 
-  claim not acceptable(problem, shifts)
+  claim not daily_plan.acceptable(problem, slots_per_day, shifts)
 }
 
 spec fn is_break(breaks: [Break], offset: Int) -> Bool {
@@ -255,9 +265,4 @@ proof fn first_breaks_are_near(
       is_near(span_price(pause.offset, n, prices), pause.offset <= offset < pause.offset + n, n)
     }
   }
-}
-
-proof fn shift_is_part_of_slot(crews: [Crew], hours: Shift, slot: Int, slots: Int) {
-  require works(hours, slot, slots) and every crew in crews { crew.count >= 0 }
-  claim workers_on(crews, hours) <= workers_in(crews, slot, slots)
 }

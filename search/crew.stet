@@ -1,15 +1,36 @@
 // A shift as the search holds it, and the slots that it works.
 
-import ../plan { slots_into }
-import ../problem { Problem, makes_sense }
-import ../shift { Break, Shift, alternates, on_break, permitted_by, stretch_end, stretch_start }
-import ../tally { plus }
+import ../calendar { Calendar }
+import ../daily_plan
+import ../problem { max_number }
+import ../shift {
+  Break, DailyShift, Shift, alternates, follows_rule, on_break, permitted_on, stretch_end,
+  stretch_start,
+}
+import ../tally { minus, plus }
 
-// A shift, with the index of the template that made it.
-pub data Crew { template: Int, start: Int, length: Int, breaks: List<Break>, count: Int }
+// A daily shift, with the index of the template that made it. Where no day's size was given, the
+// whole period is one day.
+pub data Crew {
+  template: Int,
+  start: Int,
+  length: Int,
+  breaks: List<Break>,
+  counts: List<Int> = [],
+}
 
-pub fn Crew.shift(self) -> Shift {
-  Shift { start: @start, length: @length, breaks: @breaks, count: @count }
+pub fn Crew.shift(self) -> DailyShift {
+  DailyShift { start: @start, length: @length, breaks: @breaks, counts: @counts }
+}
+
+// Whether any rule permits the shift on this day. That of its own template usually does.
+pub fn Crew.may_work(self, day: Int, calendar: Calendar) -> Bool {
+  proved require @is_made_for(calendar) and 0 <= day < calendar.days
+  claim never panics
+  claim result == is_open(@hours(), day, calendar)
+
+  if calendar.applies(@template, day) { return calendar.has_time_for(@start, @length, day) }
+  calendar.permits(Shift { start: @start, length: @length, breaks: @breaks, count: 1 }, day)
 }
 
 // Two templates can make the same shift, and it's still only one shift.
@@ -19,45 +40,83 @@ pub fn Crew.is_same_shift(self, other: Crew) -> Bool {
   @start == other.start and @length == other.length and @breaks == other.breaks
 }
 
-pub fn Crew.works_in(self, slot: Int, slots: Int) -> Bool {
-  claim if 0 <= slot < slots and 0 <= @start < slots { result == works(@hours(), slot, slots) }
+// Returns the day whose workers on this shift are at work in a slot of the whole period, if any
+// are.
+pub fn Crew.day_at_work(self, slot: Int, calendar: Calendar) -> Int? {
+  proved require @fits(calendar.slots_per_day) and 0 <= slot < calendar.problem.demand.size
+  claim never panics
+  claim (result else -1) == working_day(@hours(), slot, calendar)
+  claim if result is some(day) { 0 <= day < calendar.days }
 
-  offset = (slot - @start).floor_mod(slots)
-  offset < @length and not @breaks.any(pause => 0 <= offset - pause.offset < pause.length)
+  since_first = (slot - @start).floor_mod(calendar.problem.slots())
+  offset = since_first % calendar.slots_per_day
+  if offset >= @length or @breaks.any(pause => 0 <= offset - pause.offset < pause.length) {
+    return none
+  }
+
+  since_first / calendar.slots_per_day
 }
 
-// Returns the slots in which one stretch of work starts and stops. They count on past midnight, so
-// a slot of the next day is its own number plus `slots`.
-pub inline fn Crew.stretch(self, index: Int, _slots: Int) -> (Int, Int) {
-  proved require @fits(_slots) and 0 <= index <= @breaks.size
-  claim @start <= result.0 < result.1 <= @start + _slots
+// Returns the slots in which one stretch of work starts and stops, when the shift begins in the
+// slot `begin`. They count on past the end of the period, whose first slot is then `slots`.
+pub inline fn Crew.stretch(self, index: Int, begin: Int, _slots: Int) -> (Int, Int) {
+  proved require @fits(_slots) and 0 <= index <= @breaks.size and 0 <= begin < _slots <= max_number
+  claim begin <= result.0 < result.1 <= begin + _slots
   claim every slot in 0.._slots {
     is_new = result.0 <= slot < result.1 or result.0 <= slot + _slots < result.1
-    (@works_early(index + 1, slot, _slots) == (@works_early(index, slot, _slots) or is_new))
-      and not (is_new and @works_early(index, slot, _slots))
+    (@works_early(index + 1, begin, slot, _slots)
+        == (@works_early(index, begin, slot, _slots) or is_new))
+      and not (is_new and @works_early(index, begin, slot, _slots))
   }
 
   proof stretch_is_work(@hours(), index)
   resumed = if @breaks.get(index - 1) is some(pause) { pause.offset + pause.length } else { 0 }
-  (@start + resumed, @start + (@breaks.get(index)?.offset else @length))
+  (begin + resumed, begin + (@breaks.get(index)?.offset else @length))
 }
 
-// Adds workers to each slot that the crew works. Its own count is ignored.
-pub inline fn Crew.add_to(self, edit coverage: [Int], workers: Int) {
-  proved require @fits(coverage.size)
+// Takes the crew's workers out of each slot that they work.
+pub inline fn Crew.take_from(self, edit coverage: [Int], calendar: Calendar) {
+  proved require @fits(calendar.slots_per_day) and @counts.size == calendar.days
+  proved require coverage.size == calendar.problem.demand.size
+  claim every slot in 0..coverage.size {
+    coverage[slot] == (old coverage)[slot] - at_work(@hours(), @counts, slot, calendar)
+  }
+
+  for day, count in @counts {
+    invariant every slot in 0..coverage.size {
+      coverage[slot]
+        == (old coverage)[slot]
+          - if working_day(@hours(), slot, calendar) < day {
+            at_work(@hours(), @counts, slot, calendar)
+          } else {
+            0
+          }
+    }
+
+    proof one_day_works(@hours(), day, calendar)
+    if count != 0 {
+      @add_to(edit coverage, calendar.slot_at(day, @start), minus(0, count))
+    }
+  }
+}
+
+// Adds workers to each slot that the shift works, when it begins in the slot `begin`.
+inline fn Crew.add_to(self, edit coverage: [Int], begin: Int, workers: Int) {
+  proved require @fits(coverage.size) and 0 <= begin < coverage.size <= max_number
   claim every slot in 0..coverage.size {
     coverage[slot]
-      == (old coverage)[slot] + if works(@hours(), slot, coverage.size) { workers } else { 0 }
+      == (old coverage)[slot]
+        + if works(@hours(), begin, slot, coverage.size) { workers } else { 0 }
   }
 
   slots = coverage.size
   for index in 0..@breaks.size + 1 {
     invariant every slot in 0..slots {
       coverage[slot]
-        == (old coverage)[slot] + if @works_early(index, slot, slots) { workers } else { 0 }
+        == (old coverage)[slot] + if @works_early(index, begin, slot, slots) { workers } else { 0 }
     }
 
-    (from, to) = @stretch(index, slots)
+    (from, to) = @stretch(index, begin, slots)
     if from < slots { add_to_range(edit coverage, from, min(to, slots), workers) }
     if to > slots {
       add_to_range(edit coverage, max(from - slots, 0), to - slots, workers)
@@ -75,25 +134,56 @@ pub inline fn add_to_range(edit coverage: [Int], from: Int, to: Int, workers: In
 
 // The claims are written in these terms.
 
-// What makes one shift differ from another, which is all but its count.
+// What makes one shift differ from another, which is all but its counts.
 pub spec fn Crew.hours(self) -> Shift {
   Shift { start: @start, length: @length, breaks: @breaks, count: 1 }
 }
 
-// The rule that the crew names permits its shift.
-pub spec fn Crew.is_legal(self, problem: Problem) -> Bool {
-  rule = problem.rules.get(@template) else return false
-  permitted_by(@hours(), rule, problem.demand.size, problem.wraps)
+// The shift follows the rule that the crew names, on whichever days that applies.
+pub spec fn Crew.is_made_for(self, calendar: Calendar) -> Bool {
+  rule = calendar.problem.rules.get(@template) else return false
+  0 <= @start < calendar.slots_per_day and follows_rule(@hours(), rule)
 }
 
-// The workers that these crews have on one shift.
-pub spec fn workers_on(crews: [Crew], hours: Shift) -> Int {
-  crews.sum(crew => if crew.hours() == hours { crew.count } else { 0 })
+// It has a count for each day, which is 0 unless the shift is permitted then.
+pub spec fn Crew.is_legal(self, calendar: Calendar) -> Bool {
+  @is_made_for(calendar)
+    and @counts.size == calendar.days
+    and every day in 0..@counts.size { @counts[day] == 0 or is_open(@hours(), day, calendar) }
+}
+
+pub spec fn is_open(hours: Shift, day: Int, calendar: Calendar) -> Bool {
+  opaque
+  permitted_on(hours, day, calendar.problem, calendar.slots_per_day)
+}
+
+pub spec fn on_day(counts: [Int], day: Int) -> Int { counts.get(day) else 0 }
+
+// The workers that these crews have on one shift on one day.
+pub spec fn workers_on(crews: [Crew], hours: Shift, day: Int) -> Int {
+  crews.sum(crew => if crew.hours() == hours { on_day(crew.counts, day) } else { 0 })
+}
+
+// The same, added up over the days.
+pub spec fn total_on(crews: [Crew], hours: Shift) -> Int {
+  crews.sum(crew => if crew.hours() == hours { crew.counts.sum() } else { 0 })
 }
 
 // The workers that these crews have at work in one slot.
-pub spec fn workers_in(crews: [Crew], slot: Int, slots: Int) -> Int {
-  crews.sum(crew => if works(crew.hours(), slot, slots) { crew.count } else { 0 })
+pub spec fn workers_in(crews: [Crew], slot: Int, calendar: Calendar) -> Int {
+  crews.sum(crew => at_work(crew.hours(), crew.counts, slot, calendar))
+}
+
+pub spec fn at_work(hours: Shift, counts: [Int], slot: Int, calendar: Calendar) -> Int {
+  on_day(counts, working_day(hours, slot, calendar))
+}
+
+pub spec fn working_day(hours: Shift, slot: Int, calendar: Calendar) -> Int {
+  daily_plan.working_day(hours, slot, calendar.problem.demand.size, calendar.slots_per_day)
+}
+
+pub spec fn slots_since(begin: Int, slot: Int, slots: Int) -> Int {
+  if slot >= begin { slot - begin } else { slots - begin + slot }
 }
 
 pub spec fn are_distinct(crews: [Crew]) -> Bool {
@@ -106,23 +196,36 @@ pub spec fn Crew.fits(self, slots: Int) -> Bool {
   0 <= @start < slots and @length <= slots and alternates(@breaks, @length)
 }
 
-// The slot is on the shift, and not in one of its breaks.
-pub spec fn works(shift: Shift, slot: Int, slots: Int) -> Bool {
+// When the shift begins in the slot `begin`, this slot is on it, and not in one of its breaks.
+pub spec fn works(shift: Shift, begin: Int, slot: Int, slots: Int) -> Bool {
   opaque
-  offset = slots_into(shift, slot, slots)
+  offset = slots_since(begin, slot, slots)
   offset < shift.length and not on_break(shift, offset)
 }
 
 // The crew works the slot in one of its first few stretches.
-pub spec fn Crew.works_early(self, stretches: Int, slot: Int, slots: Int) -> Bool {
+pub spec fn Crew.works_early(self, stretches: Int, begin: Int, slot: Int, slots: Int) -> Bool {
   stretches > 0
-    and works(@hours(), slot, slots)
-    and slots_into(@hours(), slot, slots) < stretch_end(@breaks, @length, stretches - 1)
+    and works(@hours(), begin, slot, slots)
+    and slots_since(begin, slot, slots) < stretch_end(@breaks, @length, stretches - 1)
 }
 
-pub proof fn legal_crew_fits(crew: Crew, problem: Problem) {
-  require makes_sense(problem) and crew.is_legal(problem)
-  claim crew.fits(problem.demand.size)
+pub proof fn made_crew_fits(crew: Crew, calendar: Calendar) {
+  require crew.is_made_for(calendar)
+  claim crew.fits(calendar.slots_per_day)
+}
+
+// No shift is longer than a day, so one day's workers are gone before the next day's begin.
+pub proof fn one_day_works(hours: Shift, day: Int, calendar: Calendar) {
+  spec size = calendar.slots_per_day
+  spec slots = calendar.problem.demand.size
+
+  require 0 <= hours.start < size and hours.length <= size and 0 <= day < calendar.days
+
+  claim every slot in 0..slots {
+    works(hours, day * size + hours.start, slot, slots)
+      == (working_day(hours, slot, calendar) == day)
+  }
 }
 
 // Among distinct crews, a shift has its one crew's workers, or none.
@@ -130,10 +233,15 @@ pub proof fn workers_on_one(crews: [Crew], hours: Shift) {
   require are_distinct(crews)
   decreases crews.size
   claim every crew in crews {
-    if crew.hours() == hours { workers_on(crews, hours) == crew.count }
+    if crew.hours() == hours {
+      total_on(crews, hours) == crew.counts.sum()
+        and every day: Int { workers_on(crews, hours, day) == on_day(crew.counts, day) }
+    }
   }
 
-  claim if every crew in crews { crew.hours() != hours } { workers_on(crews, hours) == 0 }
+  claim if every crew in crews { crew.hours() != hours } {
+    total_on(crews, hours) == 0 and every day: Int { workers_on(crews, hours, day) == 0 }
+  }
 
   if crews.size > 0 { workers_on_one(crews[..crews.size - 1], hours) }
 }

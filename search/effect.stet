@@ -1,9 +1,10 @@
 // What adding or removing workers does to a plan's totals, and how good that is.
 
+import ../calendar { Calendar }
 import ../plan { excess }
 import ../problem { Costs, Problem, makes_sense, max_number }
 import ../tally { minus, plus }
-import ./crew { Crew, add_to_range, works }
+import ./crew { Crew, add_to_range, at_work, one_day_works, working_day, works }
 
 // What some changes add to each of a plan's totals. The deficit is its shortage of the minimum.
 pub data Effect { shortage: Int = 0, surplus: Int = 0, deficit: Int = 0, shifts: Int = 0 }
@@ -18,20 +19,59 @@ pub fn Effect.score(self, costs: Costs) -> Score {
   Score { deficit: @deficit, cost, shifts: @shifts, waste: plus(@shortage, @surplus) }
 }
 
-// Adds workers to each slot that the crew works, and adds what that does to the effect.
-pub inline fn add_crew(
+// Adds the crew's workers to each slot that they work, and adds what that does to the effect.
+pub inline fn add_crew(edit coverage: [Int], edit effect: Effect, calendar: Calendar, crew: Crew) {
+  proved require coverage.size == calendar.problem.demand.size and crew.fits(calendar.slots_per_day)
+  proved require crew.counts.size == calendar.days
+  claim every slot in 0..coverage.size {
+    coverage[slot] == (old coverage)[slot] + at_work(crew.hours(), crew.counts, slot, calendar)
+  }
+
+  claim keeps_step(effect, old effect, calendar.problem, coverage, old coverage)
+
+  for day, count in crew.counts {
+    invariant every slot in 0..coverage.size {
+      coverage[slot]
+        == (old coverage)[slot]
+          + if working_day(crew.hours(), slot, calendar) < day {
+            at_work(crew.hours(), crew.counts, slot, calendar)
+          } else {
+            0
+          }
+    }
+
+    invariant keeps_step(effect, old effect, calendar.problem, coverage, old coverage)
+
+    if count == 0 { continue }
+    proof one_day_works(crew.hours(), day, calendar)
+    add_day(
+      edit coverage,
+      edit effect,
+      calendar.problem,
+      crew,
+      calendar.slot_at(day, crew.start),
+      count,
+    )
+  }
+}
+
+// The same for one day, on which the shift begins in the slot `begin`.
+inline fn add_day(
   edit coverage: [Int],
   edit effect: Effect,
   problem: Problem,
   crew: Crew,
+  begin: Int,
   workers: Int,
 ) {
   proved require makes_sense(problem)
     and coverage.size == problem.demand.size
     and crew.fits(coverage.size)
+    and 0 <= begin < coverage.size
   claim every slot in 0..coverage.size {
     coverage[slot]
-      == (old coverage)[slot] + if works(crew.hours(), slot, coverage.size) { workers } else { 0 }
+      == (old coverage)[slot]
+        + if works(crew.hours(), begin, slot, coverage.size) { workers } else { 0 }
   }
 
   claim keeps_step(effect, old effect, problem, coverage, old coverage)
@@ -40,12 +80,13 @@ pub inline fn add_crew(
   for index in 0..crew.breaks.size + 1 {
     invariant every slot in 0..slots {
       coverage[slot]
-        == (old coverage)[slot] + if crew.works_early(index, slot, slots) { workers } else { 0 }
+        == (old coverage)[slot]
+          + if crew.works_early(index, begin, slot, slots) { workers } else { 0 }
     }
 
     invariant keeps_step(effect, old effect, problem, coverage, old coverage)
 
-    (from, to) = crew.stretch(index, slots)
+    (from, to) = crew.stretch(index, begin, slots)
     if from < slots {
       add_range(edit coverage, edit effect, problem, from, min(to, slots), workers)
     }

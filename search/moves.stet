@@ -1,11 +1,12 @@
 // The random changes that annealing chooses among. Each leaves its changes pending on the roster,
-// and every shift that it adds comes from a template, so none can break a rule.
+// and every shift that it adds comes from a template, so none can break a rule. A move takes place
+// on all days together, so `workers` has a number for each.
 
 import random
 import ../problem { max_number }
 import ../tally { minus, plus }
 import ./crew { Crew }
-import ./roster { Roster }
+import ./roster { Roster, are_between }
 import ./template { Template, stand_for }
 
 pub type Mover { templates: [Template], rng: random.Rng, peak: Int }
@@ -28,8 +29,8 @@ pub fn Mover.propose(edit self, edit roster: Roster) {
   crew = copy roster.crews[index]
   match @rng.below(100) {
     0..=4 => @add_crew(edit roster)
-    5..=14 => roster.change(crew, @amount(crew.count) * @sign())
-    15..=34 => @rebalance(edit roster, index)
+    5..=14 => @resize(edit roster, crew)
+    15..=34 => @rebalance(edit roster, crew, index)
     35..=49 => @slide_break(edit roster, crew)
     50..=69 => @move_hours(edit roster, crew)
     70..=74 => @split(edit roster, crew)
@@ -44,22 +45,32 @@ fn Mover.add_crew(edit self, edit roster: Roster) {
   claim roster.has_same_base(old roster)
   claim never panics except [plus, minus]
 
-  @place(edit roster, @any_template(), @rng.below(roster.slots()), @up_to(@peak))
+  (template, near) = (@any_template(), @rng.below(roster.calendar.slots_per_day))
+  @place(edit roster, template, near, List.filled(roster.calendar.days, @up_to(@peak)))
+}
+
+fn Mover.resize(edit self, edit roster: Roster, crew: Crew) {
+  proved require @suits(roster) and roster.has(crew)
+  claim roster.has_same_base(old roster)
+  claim never panics except [plus, minus]
+
+  workers = @amount(crew.counts)
+  add(edit roster, Crew { ..crew, counts: workers }, @sign())
 }
 
 // Moves workers between shifts that exist. Up to four take part, since a long shift and a short one
 // can often stand in for another pair.
-fn Mover.rebalance(edit self, edit roster: Roster, index: Int) {
-  proved require @suits(roster) and 0 <= index < roster.crews.size
+fn Mover.rebalance(edit self, edit roster: Roster, crew: Crew, index: Int) {
+  proved require @suits(roster) and roster.has(crew) and 0 <= index < roster.crews.size
   claim roster.has_same_base(old roster)
   claim never panics except [plus, minus]
 
-  workers = @amount(roster.crews[index].count)
+  workers = @amount(crew.counts)
   direction = if @rng.chance(0.8) { -1 } else { 1 }
-  roster.change(roster.crews[index], direction * workers)
-  roster.change(roster.crews[@neighbor(roster, index)], -direction * workers)
+  add(edit roster, Crew { ..crew, counts: workers }, direction)
+  add(edit roster, Crew { ..roster.crews[@neighbor(roster, index)], counts: workers }, -direction)
   for _ in 0..@rng.below(3) {
-    roster.change(roster.crews[@neighbor(roster, index)], @sign() * workers)
+    add(edit roster, Crew { ..roster.crews[@neighbor(roster, index)], counts: workers }, @sign())
   }
 }
 
@@ -71,15 +82,15 @@ fn Mover.slide_break(edit self, edit roster: Roster, crew: Crew) {
   if crew.breaks.is_empty() { return @move_hours(edit roster, crew) }
 
   prove @templates[crew.template].makes(crew.hours())
-  workers = @amount(crew.count)
+  workers = @amount(crew.counts)
   (moved, distance) = (@rng.below(crew.breaks.size), @distance(crew.length))
   breaks = @templates[crew.template].breaks_near(index => {
     crew.breaks[index].offset + if index == moved { distance } else { 0 }
   })
 
   prove @templates[crew.template].makes(Crew { ..crew, breaks }.hours())
-  roster.change(crew, -workers)
-  roster.change(Crew { ..crew, breaks }, workers)
+  roster.remove(crew, workers)
+  add(edit roster, Crew { ..crew, breaks, counts: workers })
 }
 
 fn Mover.move_hours(edit self, edit roster: Roster, crew: Crew) {
@@ -87,15 +98,15 @@ fn Mover.move_hours(edit self, edit roster: Roster, crew: Crew) {
   claim roster.has_same_base(old roster)
   claim never panics except [plus, minus]
 
-  workers = @amount(crew.count)
-  roster.change(crew, -workers)
-  @place_like(edit roster, crew, if @rng.chance(0.3) { @up_to(2 * workers) } else { workers })
+  workers = @amount(crew.counts)
+  roster.remove(crew, workers)
+  @place_like(edit roster, crew, if @rng.chance(0.3) { @rescaled(workers, 2) } else { workers })
 }
 
 // Adds workers to a shift with nearly the crew's hours, or with another length and one end the
 // same.
-fn Mover.place_like(edit self, edit roster: Roster, crew: Crew, workers: Int) {
-  proved require @suits(roster) and roster.has(crew) and 1 <= workers <= 2 * max_number
+fn Mover.place_like(edit self, edit roster: Roster, crew: Crew, take workers: List<Int>) {
+  proved require @suits(roster) and roster.has(crew) and roster.has_days_for(workers)
   claim roster.has_same_base(old roster)
   claim never panics except [plus, minus]
 
@@ -115,8 +126,8 @@ fn Mover.split(edit self, edit roster: Roster, crew: Crew) {
   claim roster.has_same_base(old roster)
   claim never panics except [plus, minus]
 
-  workers = @amount(crew.count)
-  roster.change(crew, -workers)
+  workers = @amount(crew.counts)
+  roster.remove(crew, workers)
   @place(edit roster, @any_template(), crew.start, workers)
   @place_ending(edit roster, @any_template(), crew.start + crew.length, workers)
 }
@@ -128,13 +139,13 @@ fn Mover.join(edit self, edit roster: Roster, first: Crew, second: Crew) {
   claim never panics except [plus, minus]
 
   if @rng.chance(0.5) {
-    roster.change(first, -first.count)
-    roster.change(second, -second.count)
-    @place_like(edit roster, first, first.count + second.count)
+    roster.remove(first, first.counts)
+    roster.remove(second, second.counts)
+    @place_like(edit roster, first, both(first, second))
   } else {
-    workers = @amount(min(first.count, second.count))
-    roster.change(first, -workers)
-    roster.change(second, -workers)
+    workers = @amount(fewer(first, second))
+    roster.remove(first, workers)
+    roster.remove(second, workers)
     @place_like(edit roster, first, workers)
   }
 }
@@ -145,18 +156,22 @@ fn Mover.move_two(edit self, edit roster: Roster, first: Crew, second: Crew) {
   claim roster.has_same_base(old roster)
   claim never panics except [plus, minus]
 
-  workers = @amount(min(first.count, second.count))
-  roster.change(first, -workers)
-  roster.change(second, -workers)
+  workers = @amount(fewer(first, second))
+  roster.remove(first, workers)
+  roster.remove(second, workers)
   @place_like(edit roster, first, workers)
   @place_like(edit roster, second, workers)
 }
 
-fn Mover.place_ending(edit self, edit roster: Roster, template: Int, end: Int, workers: Int) {
+fn Mover.place_ending(
+  edit self,
+  edit roster: Roster,
+  template: Int,
+  end: Int,
+  take workers: List<Int>,
+) {
   proved require 0 <= end <= 2 * max_number
-  proved require @suits(roster)
-    and 0 <= template < @templates.size
-    and 1 <= workers <= 2 * max_number
+  proved require @suits(roster) and 0 <= template < @templates.size and roster.has_days_for(workers)
   claim roster.has_same_base(old roster)
   claim never panics except [plus, minus]
 
@@ -164,17 +179,36 @@ fn Mover.place_ending(edit self, edit roster: Roster, template: Int, end: Int, w
 }
 
 // Adds workers to a shift that starts near a slot, and has its breaks in the lulls.
-fn Mover.place(edit self, edit roster: Roster, template: Int, near: Int, workers: Int) {
-  proved require @suits(roster)
-    and 0 <= template < @templates.size
-    and 1 <= workers <= 2 * max_number
+fn Mover.place(edit self, edit roster: Roster, template: Int, near: Int, take workers: List<Int>) {
+  proved require @suits(roster) and 0 <= template < @templates.size and roster.has_days_for(workers)
   claim roster.has_same_base(old roster)
   claim never panics except [plus, minus]
 
-  start = @templates[template].start_near(near, roster.slots())
+  start = @templates[template].start_near(near, roster.calendar.slots_per_day)
   breaks = roster.breaks_for(@templates[template], start, workers)
-  crew = Crew { template, start, length: @templates[template].length, breaks, count: 0 }
-  roster.change(crew, workers)
+  crew = Crew { template, start, length: @templates[template].length, breaks, counts: workers }
+  add(edit roster, crew)
+}
+
+// Adds the crew's counts to its shift, or takes them off it, on the days when it's permitted.
+fn add(edit roster: Roster, take crew: Crew, sign: Int = 1) {
+  for day in 0..crew.counts.size {
+    crew.counts[day] *= if crew.counts[day] != 0 and crew.may_work(day, roster.calendar) {
+      sign
+    } else {
+      0
+    }
+  }
+
+  roster.change(crew)
+}
+
+fn both(first: Crew, second: Crew) -> List<Int> {
+  List.filled_by(first.counts.size, day => first.counts[day] + second.counts[day])
+}
+
+fn fewer(first: Crew, second: Crew) -> List<Int> {
+  List.filled_by(first.counts.size, day => min(first.counts[day], second.counts[day]))
 }
 
 // Returns the index of a crew that starts soon before or after this one, if there are others.
@@ -195,10 +229,20 @@ fn Mover.any_template(edit self) -> Int {
 }
 
 // How many of a crew take part in a move.
-fn Mover.amount(edit self, count: Int) -> Int {
-  proved require 1 <= count <= max_number
+fn Mover.amount(edit self, take counts: List<Int>) -> List<Int> {
+  if @rng.chance(0.5) { counts } else { @rescaled(counts, 1) }
+}
 
-  if @rng.chance(0.5) { count } else { @up_to(count) }
+// Draws a new count for the busiest day, of up to `times` its own, and keeps the others in
+// proportion.
+fn Mover.rescaled(edit self, take counts: List<Int>, times: Int) -> List<Int> {
+  busiest = max(counts.max() else 0, 1)
+  drawn = @up_to(times * busiest)
+  for edit count in counts {
+    count = if count == busiest { drawn } else { (count * drawn).ceil_div(busiest) }
+  }
+
+  counts
 }
 
 fn Mover.distance(edit self, length: Int) -> Int {
@@ -226,5 +270,5 @@ fn Mover.up_to(edit self, most: Int) -> Int {
 }
 
 pub spec fn Mover.suits(self, roster: Roster) -> Bool {
-  @templates.size > 0 and stand_for(@templates, roster.problem)
+  @templates.size > 0 and stand_for(@templates, roster.calendar)
 }

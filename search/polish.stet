@@ -2,7 +2,7 @@
 
 import ../problem { max_number }
 import ../tally { minus, plus }
-import ./crew { Crew }
+import ./crew { Crew, is_open }
 import ./effect { Score }
 import ./roster { Roster, settled_counts }
 import ./template { Template, stand_for }
@@ -19,7 +19,7 @@ const lower_cost = Score { shifts: Int.min_value() }
 const large_count = 1_000_000
 
 pub fn polish(edit roster: Roster, templates: [Template]) {
-  proved require roster.is_settled() and stand_for(templates, roster.problem)
+  proved require roster.is_settled() and stand_for(templates, roster.calendar)
   claim never panics except [plus, minus]
   claim is_no_worse(roster, old roster)
 
@@ -32,12 +32,12 @@ pub fn polish(edit roster: Roster, templates: [Template]) {
 
 // Takes the savings that `polish` stopped short of. A roster that has none is left just as it is.
 pub fn take_last_savings(edit roster: Roster, templates: [Template]) {
-  proved require roster.is_settled() and stand_for(templates, roster.problem)
+  proved require roster.is_settled() and stand_for(templates, roster.calendar)
   claim never panics except [plus, minus]
   claim is_no_worse(roster, old roster)
 
   var earlier = copy roster, passes = 0
-  while roster.crews.all(crew => crew.count < large_count)
+  while roster.crews.all(crew => crew.counts.all(count => count < large_count))
       and improve_each(edit roster, templates, lower_cost) {
     passes += 1
     if passes == passes_per_leap {
@@ -54,18 +54,29 @@ const passes_per_leap = 12
 // Carries the counts on in the way that they've been going, in ever longer strides while that saves
 // cost.
 fn leap(edit roster: Roster, earlier: Roster) {
-  var strides =
-    roster.crews.map(crew => Crew { ..crew, count: crew.count - earlier.count_of(crew) })
-  strides.retain(stride => stride.count != 0)
+  var strides = List<Crew>()
+  for crew in roster.crews {
+    before = earlier.counts_of(crew)
+    if before != crew.counts {
+      strides.push(Crew {
+        ..crew,
+        counts: List.filled_by(before.size, day => crew.counts[day] - before[day]),
+      })
+    }
+  }
+
   for doublings in 0..20 {
-    for stride in strides { roster.change(stride, stride.count << doublings) }
+    for stride in strides {
+      roster.change(Crew { ..stride, counts: stride.counts.map(workers => workers << doublings) })
+    }
+
     if not commit_if_below(edit roster, lower_cost) { return }
   }
 }
 
 // Makes one pass over the crews, and returns whether it changed any.
 fn improve_each(edit roster: Roster, templates: [Template], bar: Score) -> Bool {
-  proved require roster.is_settled() and stand_for(templates, roster.problem)
+  proved require roster.is_settled() and stand_for(templates, roster.calendar)
   claim never panics except [plus, minus]
   claim is_no_worse(roster, old roster)
 
@@ -74,7 +85,9 @@ fn improve_each(edit roster: Roster, templates: [Template], bar: Score) -> Bool 
     decreases roster.crews.size - index
 
     crew = copy roster.crews[index]
-    if resize(edit roster, crew, bar) or move_breaks(edit roster, crew, templates, bar) {
+    if resize(edit roster, crew, bar)
+        or drop(edit roster, crew, bar)
+        or move_breaks(edit roster, crew, templates, bar) {
       has_improved = true
     }
 
@@ -84,15 +97,44 @@ fn improve_each(edit roster: Roster, templates: [Template], bar: Score) -> Bool 
   has_improved
 }
 
-// Gives the crew its best count, which may be 0.
+// Gives the crew its best count on each day in turn.
 fn resize(edit roster: Roster, crew: Crew, bar: Score) -> Bool {
   proved require roster.is_settled() and roster.has(crew)
   claim is_no_worse(roster, old roster) and (result or roster.has_same_base(old roster))
 
-  (direction, room) = if roster.score_of_change(crew, -1) < Score {} {
-    (-1, crew.count - 1)
+  size = roster.crews.size
+  var has_improved = false
+  for day, count in crew.counts {
+    if crew.may_work(day, roster.calendar) and resize_day(edit roster, crew, day, count, bar) {
+      has_improved = true
+
+      // Once the shift is gone, a count on a later day would open it again.
+      if roster.crews.size < size { break }
+    }
+  }
+
+  has_improved
+}
+
+fn drop(edit roster: Roster, crew: Crew, bar: Score) -> Bool {
+  proved require roster.is_settled() and roster.has(crew)
+  claim is_no_worse(roster, old roster) and (result or roster.has_same_base(old roster))
+
+  roster.remove(crew, crew.counts)
+  commit_if_below(edit roster, bar)
+}
+
+// The crew has `count` workers on the day, and gets the best number, which may be 0.
+fn resize_day(edit roster: Roster, crew: Crew, day: Int, count: Int, bar: Score) -> Bool {
+  proved require roster.is_settled() and roster.planned_total(crew.hours()) > 0
+  proved require crew.is_made_for(roster.calendar) and is_open(crew.hours(), day, roster.calendar)
+  proved require roster.planned(crew.hours(), day) == count
+  claim is_no_worse(roster, old roster) and (result or roster.has_same_base(old roster))
+
+  (direction, room) = if count > 0 and roster.score_of_change(crew, day, -1) < Score {} {
+    (-1, count - 1)
   } else {
-    (1, max_number - crew.count)
+    (1, max_number - count)
   }
 
   // While the crew has anyone on it, its score is convex in its count. The best count is usually
@@ -102,8 +144,8 @@ fn resize(edit roster: Roster, crew: Crew, bar: Score) -> Bool {
     invariant 0 <= low <= high <= room and roster.is_settled() and roster.has_same_base(old roster)
 
     distance = min(2 * low, low + (high - low) / 2)
-    here = roster.score_of_change(crew, direction * distance)
-    if roster.score_of_change(crew, direction * (distance + 1)) < here {
+    here = roster.score_of_change(crew, day, direction * distance)
+    if roster.score_of_change(crew, day, direction * (distance + 1)) < here {
       low = distance + 1
     } else {
       high = distance
@@ -111,14 +153,15 @@ fn resize(edit roster: Roster, crew: Crew, bar: Score) -> Bool {
   }
 
   best = direction * low
-  is_better_gone = roster.score_of_change(crew, -crew.count) < roster.score_of_change(crew, best)
-  roster.change(crew, if is_better_gone { -crew.count } else { best })
+  is_better_gone =
+    roster.score_of_change(crew, day, -count) < roster.score_of_change(crew, day, best)
+  roster.change_day(crew, day, if is_better_gone { -count } else { best })
   commit_if_below(edit roster, bar)
 }
 
 // Keeps the crew's hours and count, and looks for better breaks.
 fn move_breaks(edit roster: Roster, crew: Crew, templates: [Template], bar: Score) -> Bool {
-  proved require roster.is_settled() and roster.has(crew) and stand_for(templates, roster.problem)
+  proved require roster.is_settled() and roster.has(crew) and stand_for(templates, roster.calendar)
   claim never panics except [plus, minus]
   claim is_no_worse(roster, old roster)
 
@@ -126,10 +169,9 @@ fn move_breaks(edit roster: Roster, crew: Crew, templates: [Template], bar: Scor
   for index, template in templates {
     if template.length != crew.length or not template.can_start(crew.start) { continue }
 
-    roster.change(crew, -crew.count)
-    breaks = roster.breaks_for(template, crew.start, crew.count)
-    roster.change(Crew { ..crew, template: index, breaks }, crew.count)
-    if commit_if_below(edit roster, bar) { return true }
+    roster.remove(crew, crew.counts)
+    breaks = roster.breaks_for(template, crew.start, crew.counts)
+    if put_back(edit roster, Crew { ..crew, template: index, breaks }, bar) { return true }
   }
 
   // Another crew's breaks may be worth taking even if they aren't the cheapest, as that saves a
@@ -137,26 +179,38 @@ fn move_breaks(edit roster: Roster, crew: Crew, templates: [Template], bar: Scor
   for other in roster.crews_starting_at(crew.start) {
     invariant roster.is_settled() and roster.has_same_base(old roster)
 
-    roster.change(crew, -crew.count)
-    roster.change(other, crew.count)
-    if commit_if_below(edit roster, bar) { return true }
+    roster.remove(crew, crew.counts)
+    if put_back(edit roster, Crew { ..other, counts: crew.counts }, bar) { return true }
   }
 
   false
+}
+
+// Gives a shift the workers who have just been taken off another, or else undoes that.
+fn put_back(edit roster: Roster, crew: Crew, bar: Score) -> Bool {
+  for day, count in crew.counts {
+    if count > 0 and not crew.may_work(day, roster.calendar) {
+      roster.undo()
+      return false
+    }
+  }
+
+  roster.change(crew)
+  commit_if_below(edit roster, bar)
 }
 
 fn commit_if_below(edit roster: Roster, bar: Score) -> Bool {
   proved require roster.planned_size() <= roster.crews.size
   claim is_no_worse(roster, old roster) and (result or roster.has_same_base(old roster))
 
-  is_better = roster.effect() is some(effect) and effect.score(roster.problem.costs) < bar
+  is_better = roster.effect() is some(effect) and effect.score(roster.calendar.problem.costs) < bar
   if is_better { roster.commit() } else { roster.undo() }
   is_better
 }
 
 // It's no further below the minimum than it was, and has no more shifts.
 pub spec fn is_no_worse(roster: Roster, before: Roster) -> Bool {
-  roster.problem == before.problem
+  roster.calendar == before.calendar
     and roster.is_settled()
     and roster.totals.deficit <= before.totals.deficit
     and roster.crews.size <= before.crews.size

@@ -1,3 +1,4 @@
+import ../calendar { Calendar }
 import ../problem { Costs, Problem, ShiftRule }
 
 test "a count goes straight to its best value, from far below or far above" {
@@ -8,13 +9,13 @@ test "a count goes straight to its best value, from far below or far above" {
     costs: Costs { shortage: 1, surplus: 1, per_shift: 1 },
   }
 
-  crew = Crew { template: 0, start: 0, length: 3, breaks: [], count: each(1, max_number) }
-  var roster = Roster.new(problem)
-  roster.change(crew, crew.count)
+  crew = Crew { template: 0, start: 0, length: 3, breaks: [], counts: [each(1, max_number)] }
+  var roster = Roster.new(Calendar.new(problem, 3))
+  roster.change(crew)
   roster.commit()
 
   expect resize(edit roster, crew, any_gain)
-  expect roster.crews[0].count == max(7_000_000, problem.minimum_at(0))
+  expect roster.crews[0].counts == [max(7_000_000, problem.minimum_at(0))]
 }
 
 test "a pass doesn't compare each crew with every other, which would be over the time limit" {
@@ -25,9 +26,9 @@ test "a pass doesn't compare each crew with every other, which would be over the
     costs: Costs { shortage: 1, surplus: 1, per_shift: 1 },
   }
 
-  var roster = Roster.new(problem)
+  var roster = Roster.new(Calendar.new(problem, slots))
   for start in 0..slots {
-    roster.change(Crew { template: 0, start, length: 1, breaks: [], count: 0 }, 2)
+    roster.change(Crew { template: 0, start, length: 1, breaks: [], counts: [2] })
     roster.commit()
   }
 

@@ -1,16 +1,21 @@
 // The plan that a search is working on. A search makes a few changes, looks at their effect, and
 // then commits or undoes them.
 
+import ../calendar { Calendar }
+import ../daily_plan { staffed }
 import ../plan { excess }
-import ../problem { Problem, makes_sense, max_number }
-import ../shift { Break, Shift }
+import ../problem { Problem, max_number }
+import ../shift { Break, DailyShift, Shift }
 import ../tally { minus, plus }
-import ./crew { Crew, are_distinct, legal_crew_fits, workers_in, workers_on, workers_on_one, works }
+import ./crew {
+  Crew, are_distinct, at_work, is_open, made_crew_fits, on_day, total_on, workers_in, workers_on,
+  workers_on_one,
+}
 import ./effect { Effect, Score, add_crew, keeps_step }
 import ./template { Template, highest_price }
 
 pub type Roster {
-  pub readonly problem: Problem,
+  pub readonly calendar: Calendar,
   // This has a number for every slot, even if the problem's doesn't.
   pub readonly minimum: List<Int>,
   // The committed crews, in order of their starts. No two are the same shift.
@@ -19,55 +24,59 @@ pub type Roster {
   pub readonly totals: Effect,
   // This includes the pending changes.
   pub readonly coverage: List<Int>,
-  // The workers that each shift is to gain, or to lose if the count is negative.
+  // The workers that each shift is to gain on each day, or to lose if a count is negative.
   pending: List<Crew> = [],
   pending_effect: Effect = Effect {},
   // The coverage without the pending changes.
   committed: ProofOnly<List<Int>>,
 }
-  claim makes_sense(@problem)
-  claim @coverage.size == @problem.demand.size and @committed.size == @coverage.size
-  claim @minimum.size == @coverage.size
-    and every slot in 0..@minimum.size { @minimum[slot] == (@problem.minimum.get(slot) else 0) }
+  claim @coverage.size == @calendar.problem.demand.size and @committed.size == @coverage.size
+  claim @minimum.size == @coverage.size and every slot in 0..@minimum.size {
+    @minimum[slot] == (@calendar.problem.minimum.get(slot) else 0)
+  }
   claim are_in_order(@crews)
     and are_distinct(@crews)
     and are_staffed(@crews)
-    and are_legal(@crews, @problem)
-  claim are_distinct(@pending) and are_legal(@pending, @problem)
-  claim every slot in 0..@committed.size {
-    @committed[slot] == workers_in(@crews, slot, @committed.size)
-  }
+    and are_legal(@crews, @calendar)
+  claim are_distinct(@pending) and are_legal(@pending, @calendar)
+  claim every slot in 0..@committed.size { @committed[slot] == workers_in(@crews, slot, @calendar) }
   claim @coverage.size == @committed.size and every slot in 0..@coverage.size {
-    @coverage[slot] == @committed[slot] + workers_in(@pending, slot, @coverage.size)
+    @coverage[slot] == @committed[slot] + workers_in(@pending, slot, @calendar)
   }
-  claim is_recount(@totals, @problem, @committed) and @totals.shifts == @crews.size
-  claim keeps_step(@pending_effect, Effect {}, @problem, @coverage, @committed)
+  claim is_recount(@totals, @calendar.problem, @committed) and @totals.shifts == @crews.size
+  claim keeps_step(@pending_effect, Effect {}, @calendar.problem, @coverage, @committed)
 
-pub fn Roster.new(problem: Problem) -> Roster {
-  proved require makes_sense(problem)
+pub fn Roster.new(calendar: Calendar) -> Roster {
   claim never panics
-  claim result.problem == problem and result.crews.size == 0 and result.is_settled()
+  claim result.calendar == calendar and result.crews.size == 0 and result.is_settled()
 
+  problem = calendar.problem
   minimum = List.filled_by(problem.slots(), slot => problem.minimum_at(slot))
   totals = Effect { shortage: problem.demand.sum(), deficit: problem.minimum.sum() }
   coverage = List.filled(problem.slots(), 0)
-  Roster { problem, minimum, totals, committed: proof_only(coverage), coverage }
+  Roster { calendar, minimum, totals, committed: proof_only(coverage), coverage }
 }
 
 pub fn Roster.slots(self) -> Size { @coverage.size }
 
 // The most workers that any slot calls for.
-pub fn Roster.peak(self) -> Int { max(@problem.demand.max() else 0, @minimum.max() else 0) }
+pub fn Roster.peak(self) -> Int {
+  max(@calendar.problem.demand.max() else 0, @minimum.max() else 0)
+}
 
-pub fn Roster.score(self) -> Score { @totals.score(@problem.costs) }
+pub fn Roster.score(self) -> Score { @totals.score(@calendar.problem.costs) }
 
 pub fn Roster.deficit_at(self, slot: Int) -> Int { max(minus(@minimum[slot], @coverage[slot]), 0) }
 
-pub fn Roster.shifts(self) -> List<Shift> { @crews.map(crew => crew.shift()) }
+pub fn Roster.shifts(self) -> List<DailyShift> { @crews.map(crew => crew.shift()) }
 
-// The workers who are committed to the crew's shift.
-pub fn Roster.count_of(self, crew: Crew) -> Int {
-  if find(@crews, crew) is some(index) { @crews[index].count } else { 0 }
+// The workers who are committed to the crew's shift on each day.
+pub fn Roster.counts_of(self, crew: Crew) -> List<Int> {
+  if find(@crews, crew) is some(index) {
+    @crews[index].counts
+  } else {
+    List.filled(@calendar.days, 0)
+  }
 }
 
 pub fn Roster.crews_starting_at(self, slot: Int) -> List<Crew> {
@@ -78,57 +87,59 @@ pub fn Roster.crews_starting_at(self, slot: Int) -> List<Crew> {
   copy @crews[first_from(@crews, slot)..first_from(@crews, slot + 1)]
 }
 
-// Adds workers to the crew's shift, or takes them off it if the number is negative. The crew's own
-// count is ignored.
-pub fn Roster.change(edit self, take crew: Crew, workers: Int) {
-  proved require crew.is_legal(@problem) and -2 * max_number <= workers <= 2 * max_number
+// Adds the crew's counts to its shift. A negative one takes workers off.
+pub fn Roster.change(edit self, take crew: Crew) {
+  proved require crew.is_legal(@calendar)
+    and are_between(crew.counts, -2 * max_number, 2 * max_number)
   claim never panics except [plus, minus]
-  claim @has_same_base(old self)
-  claim every slot in 0..@coverage.size {
-    @coverage[slot]
-      == (old @coverage)[slot] + if works(crew.hours(), slot, @coverage.size) { workers } else { 0 }
-  }
+  claim @has_changed(old self, crew.hours(), crew.counts)
 
-  claim every hours: Shift {
-    @planned(hours) == (old self).planned(hours) + if hours == crew.hours() { workers } else { 0 }
-  }
+  proof made_crew_fits(crew, @calendar)
+  add_crew(edit @coverage, edit @pending_effect, @calendar, crew)
+  add_pending(edit @pending, crew, proof_only(@crews), proof_only(@calendar))
+}
 
-  claim @planned_size()
-    == (old self).planned_size() + opened((old self).planned(crew.hours()), workers)
+// Takes each day's workers off the crew's shift. The crew's own counts are ignored.
+pub fn Roster.remove(edit self, crew: Crew, workers: [Int]) {
+  @change(Crew { ..crew, counts: workers.map(count => -count) })
+}
 
-  proof legal_crew_fits(crew, @problem)
-  add_crew(edit @coverage, edit @pending_effect, @problem, crew, workers)
-  add_pending(
-    edit @pending,
-    Crew { ..crew, count: workers },
-    proof_only(@crews),
-    proof_only(@problem),
-  )
+// Adds workers to the crew's shift on just one day, or takes them off if the number is negative.
+pub fn Roster.change_day(edit self, crew: Crew, day: Int, workers: Int) {
+  @change(Crew { ..crew, counts: @calendar.only_on(day, workers) })
 }
 
 fn add_pending(
   edit pending: List<Crew>,
   take change: Crew,
   _crews: ProofOnly<List<Crew>>,
-  _problem: ProofOnly<Problem>,
+  _calendar: ProofOnly<Calendar>,
 ) {
   proved require are_distinct(pending)
-    and are_legal(pending, _problem)
-    and change.is_legal(_problem)
-  claim are_distinct(pending) and are_legal(pending, _problem)
-  claim has_gained(pending, old pending, change, _problem.demand.size)
+    and are_legal(pending, _calendar)
+    and change.is_legal(_calendar)
+  claim are_distinct(pending) and are_legal(pending, _calendar)
+  claim has_gained(pending, old pending, change, _calendar)
   claim openings(_crews, pending)
     == openings(_crews, old pending) + opened(
-      workers_on(_crews, change.hours()) + workers_on(old pending, change.hours()),
-      change.count,
+      total_on(_crews, change.hours()) + total_on(old pending, change.hours()),
+      change.counts.sum(),
     )
 
   proof workers_on_one(pending, change.hours())
   if pending.find_where(other => other.is_same_shift(change)) is some(index) {
-    pending[index].count = plus(pending[index].count, change.count)
+    add_counts(edit pending[index].counts, change.counts)
   } else {
     pending.push(change)
   }
+}
+
+fn add_counts(edit counts: [Int], more: [Int]) {
+  require counts.size == more.size
+  claim every day in 0..counts.size { counts[day] == (old counts)[day] + more[day] }
+  claim counts.sum() == (old counts).sum() + more.sum()
+
+  for day, count in more { counts[day] = plus(counts[day], count) }
 }
 
 // Returns what the pending changes would do, or none if they'd put a count out of range.
@@ -141,16 +152,15 @@ pub fn Roster.effect(self) -> Effect? {
 
   var effect = @pending_effect
   for done, change in @pending {
-    invariant every i in 0..done { 0 <= @planned(@pending[i].hours()) <= max_number }
+    before = if find(@crews, change) is some(index) { @crews[index].counts[..] } else { [] }
+    var is_worked = false
+    for day, workers in change.counts {
+      after = plus(before.get(day) else 0, workers)
+      if not (0 <= after <= max_number) { return none }
+      if after > 0 { is_worked = true }
+    }
 
-    before = if find(@crews, change) is some(index) { @crews[index].count } else { 0 }
-    after = plus(before, change.count)
-    if not (0 <= after <= max_number) { return none }
-    effect.shifts += Int(after > 0) - Int(before > 0)
-  }
-
-  prove every hours: Shift { 0 <= @planned(hours) <= max_number } by {
-    workers_on_one(@crews, hours)
+    effect.shifts += Int(is_worked) - Int(not before.is_empty())
   }
 
   effect
@@ -159,7 +169,7 @@ pub fn Roster.effect(self) -> Effect? {
 pub fn Roster.commit(edit self) {
   proved require @can_commit()
   claim never panics except [plus]
-  claim @problem == old @problem and @coverage == old @coverage and @is_settled()
+  claim @calendar == old @calendar and @coverage == old @coverage and @is_settled()
   claim @crews.size == (old self).planned_size()
 
   slots = @slots()
@@ -167,22 +177,23 @@ pub fn Roster.commit(edit self) {
     invariant are_in_order(@crews)
       and are_distinct(@crews)
       and are_staffed(@crews)
-      and are_legal(@crews, @problem)
+      and are_legal(@crews, @calendar)
     invariant every hours: Shift {
-      0 <= workers_on(@crews, hours) + workers_on(@pending, hours) <= max_number
+      every day: Int {
+        0 <= workers_on(@crews, hours, day) + workers_on(@pending, hours, day) <= max_number
+      }
     }
 
     invariant every slot in 0..slots {
-      @coverage[slot] == workers_in(@crews, slot, slots) + workers_in(@pending, slot, slots)
+      @coverage[slot] == workers_in(@crews, slot, @calendar) + workers_in(@pending, slot, @calendar)
     }
 
     invariant @crews.size + openings(@crews, @pending) == (old self).planned_size()
 
     spec before = @crews
-    prove 0 <= workers_on(@crews, change.hours()) + change.count <= max_number
-    apply(edit @crews, change, proof_only(@problem))
+    apply(edit @crews, change, proof_only(@calendar))
     prove every other in @pending {
-      workers_on(@crews, other.hours()) == workers_on(before, other.hours())
+      total_on(@crews, other.hours()) == total_on(before, other.hours())
     }
 
     prove openings(@crews, @pending) == openings(before, @pending)
@@ -196,24 +207,27 @@ pub fn Roster.commit(edit self) {
   @committed = proof_only(@coverage)
 }
 
-fn apply(edit crews: List<Crew>, take change: Crew, _problem: ProofOnly<Problem>) {
+fn apply(edit crews: List<Crew>, take change: Crew, _calendar: ProofOnly<Calendar>) {
   proved require are_in_order(crews)
     and are_distinct(crews)
     and are_staffed(crews)
-    and are_legal(crews, _problem)
-  proved require change.is_legal(_problem)
-    and 0 <= workers_on(crews, change.hours()) + change.count <= max_number
+    and are_legal(crews, _calendar)
+  proved require change.is_legal(_calendar) and every day: Int {
+    0 <= workers_on(crews, change.hours(), day) + on_day(change.counts, day) <= max_number
+  }
+
   claim are_in_order(crews)
     and are_distinct(crews)
     and are_staffed(crews)
-    and are_legal(crews, _problem)
-  claim has_gained(crews, old crews, change, _problem.demand.size)
-  claim crews.size == old crews.size + opened(workers_on(old crews, change.hours()), change.count)
+    and are_legal(crews, _calendar)
+  claim has_gained(crews, old crews, change, _calendar)
+  claim crews.size
+    == old crews.size + opened(total_on(old crews, change.hours()), change.counts.sum())
 
   if find(crews, change) is some(index) {
-    crews[index].count += change.count
-    if crews[index].count == 0 { _ = crews.remove(index) }
-  } else if change.count != 0 {
+    add_counts(edit crews[index].counts, change.counts)
+    if crews[index].counts.all(count => count == 0) { _ = crews.remove(index) }
+  } else if change.counts.any(count => count != 0) {
     crews.insert(first_from(crews, change.start), change)
   }
 }
@@ -223,26 +237,28 @@ pub fn Roster.undo(edit self) {
   claim @has_same_base(old self) and @is_settled()
 
   while @pending.pop() is some(change) {
-    proof legal_crew_fits(change, @problem)
-    change.add_to(edit @coverage, minus(0, change.count))
+    proof made_crew_fits(change, @calendar)
+    change.take_from(edit @coverage, @calendar)
   }
 
   prove @coverage == @committed
   @pending_effect = Effect {}
 }
 
-// Tries one change, and undoes it.
-pub fn Roster.score_of_change(edit self, crew: Crew, workers: Int) -> Score {
-  proved require @is_settled() and crew.is_legal(@problem)
-  proved require 0 <= @planned(crew.hours()) + workers <= max_number
+// Tries a change on one day, and undoes it.
+pub fn Roster.score_of_change(edit self, crew: Crew, day: Int, workers: Int) -> Score {
+  proved require @is_settled()
+    and crew.is_made_for(@calendar)
+    and is_open(crew.hours(), day, @calendar)
+  proved require 0 <= @planned(crew.hours(), day) + workers <= max_number
   claim never panics except [plus, minus]
   claim @has_same_base(old self) and @is_settled() and @coverage == old @coverage
 
   proof settled_counts(self)
-  @change(crew, workers)
+  @change_day(crew, day, workers)
   effect = @effect() else panic("the count stays in range")
   @undo()
-  effect.score(@problem.costs)
+  effect.score(@calendar.problem.costs)
 }
 
 // Returns the index of the first crew that starts in the slot or later.
@@ -257,11 +273,9 @@ fn first_from(crews: [Crew], slot: Int) -> Size {
 fn find(crews: [Crew], crew: Crew) -> Int? {
   proved require are_in_order(crews) and are_distinct(crews)
   claim if result is some(index) {
-    0 <= index < crews.size
-      and crews[index].hours() == crew.hours()
-      and workers_on(crews, crew.hours()) == crews[index].count
+    0 <= index < crews.size and crews[index].hours() == crew.hours()
   } else {
-    workers_on(crews, crew.hours()) == 0 and every other in crews { other.hours() != crew.hours() }
+    every other in crews { other.hours() != crew.hours() }
   }
 
   for index in first_from(crews, crew.start)..crews.size {
@@ -276,10 +290,11 @@ fn find(crews: [Crew], crew: Crew) -> Int? {
 // it.
 const deficit_price: i128 = i128(1) << 90
 
-// Returns the breaks that would cost the least, for some workers who aren't yet on the roster.
-pub fn Roster.breaks_for(self, template: Template, start: Int, workers: Int) -> List<Break> {
-  proved require 0 <= start < @coverage.size and template.length <= @coverage.size
-  proved require 0 <= workers <= 2 * max_number
+// Returns the breaks that would cost the least on all their days together, for some workers who
+// aren't yet on the roster.
+pub fn Roster.breaks_for(self, template: Template, start: Int, workers: [Int]) -> List<Break> {
+  proved require 0 <= start < @calendar.slots_per_day and template.length <= @calendar.slots_per_day
+  proved require workers.size == @calendar.days and are_between(workers, 0, 2 * max_number)
   claim never panics except [minus]
   claim template.lays_out(result)
 
@@ -287,28 +302,35 @@ pub fn Roster.breaks_for(self, template: Template, start: Int, workers: Int) -> 
   template.cheapest_breaks(@break_prices(start, template.length, workers))
 }
 
-// Returns the break_price of each offset in a shift.
-pub fn Roster.break_prices(self, start: Int, length: Int, workers: Int) -> List<i128> {
-  proved require 0 <= start < @coverage.size and 0 <= length <= @coverage.size
-  proved require 0 <= workers <= 2 * max_number
+// Returns what it would cost for some workers who aren't yet on the roster to spend each offset of
+// a shift on a break, and not at work. It's negative in a lull.
+pub fn Roster.break_prices(self, start: Int, length: Int, workers: [Int]) -> List<i128> {
+  proved require 0 <= start < @calendar.slots_per_day and 0 <= length <= @calendar.slots_per_day
+  proved require workers.size == @calendar.days and are_between(workers, 0, 2 * max_number)
   claim never panics except [minus]
   claim result.size == length and every price in result { -highest_price <= price <= highest_price }
 
-  slots = @slots()
-  List.filled_by(length, offset => {
-    slot = start + offset
-    @break_price(if slot < slots { slot } else { slot - slots }, workers)
-  })
+  var prices = List.filled(length, i128(0))
+  for day, count in workers {
+    if count > 0 {
+      @add_prices(edit prices, @calendar.slot_at(day, start), count)
+    }
+  }
+
+  prices
 }
 
-// What it would cost for some workers who aren't yet on the roster to spend a slot on a break, and
-// not at work. It's negative in a lull.
-inline fn Roster.break_price(self, slot: Int, workers: Int) -> i128 {
-  claim if workers <= 2 * max_number { -highest_price <= result <= highest_price }
+// Adds the prices for one day, on which the shift begins in the slot `begin`.
+inline fn Roster.add_prices(self, edit prices: [i128], begin: Int, workers: Int) {
+  (slots, costs) = (@slots(), @calendar.problem.costs)
+  for offset, edit price in prices {
+    slot = if begin + offset < slots { begin + offset } else { begin + offset - slots }
+    needed = minus(@calendar.problem.demand[slot], @coverage[slot]).clamp(0, workers)
+    price += i128(needed * costs.shortage - (workers - needed) * costs.surplus)
 
-  needed = minus(@problem.demand[slot], @coverage[slot]).clamp(0, workers)
-  price = i128(needed * @problem.costs.shortage - (workers - needed) * @problem.costs.surplus)
-  if @coverage[slot] < @minimum[slot] { price + deficit_price } else { price }
+    // An offset pays this once, on however many days it's needed for the minimum.
+    if @coverage[slot] < @minimum[slot] and price < deficit_price / 2 { price += deficit_price }
+  }
 }
 
 // The claims are written in these terms.
@@ -319,7 +341,7 @@ pub spec fn Roster.is_settled(self) -> Bool { @pending.size == 0 }
 pub spec fn Roster.has(self, crew: Crew) -> Bool { @crews.has(crew) }
 
 pub spec fn Roster.is_within_limit(self) -> Bool {
-  @crews.size <= (@problem.max_shifts else @crews.size)
+  @crews.size <= (@calendar.problem.max_shifts else @crews.size)
 }
 
 pub spec fn Roster.meets_minimum(self) -> Bool {
@@ -333,27 +355,59 @@ pub spec fn Roster.attends_minimum(self) -> Bool {
 
 // The two differ at most in what's pending.
 pub spec fn Roster.has_same_base(self, other: Roster) -> Bool {
-  @problem == other.problem
+  @calendar == other.calendar
     and @crews == other.crews
     and @totals == other.totals
     and @committed == other.committed
 }
 
-// The workers that a shift will have after a commit.
-pub spec fn Roster.planned(self, hours: Shift) -> Int {
-  workers_on(@crews, hours) + workers_on(@pending, hours)
+// There's a number of workers for each day, and a change could add that many.
+pub spec fn Roster.has_days_for(self, workers: [Int]) -> Bool {
+  workers.size == @calendar.days and are_between(workers, 0, 2 * max_number)
+}
+
+// The two differ by just these pending workers on one shift.
+pub spec fn Roster.has_changed(self, before: Roster, shift: Shift, workers: [Int]) -> Bool {
+  @has_same_base(before)
+    and @coverage.size == before.coverage.size
+    and (every slot in 0..@coverage.size {
+      @coverage[slot] == before.coverage[slot] + at_work(shift, workers, slot, @calendar)
+    })
+    and (every hours: Shift {
+      every day: Int {
+        @planned(hours, day)
+          == before.planned(hours, day) + if hours == shift { on_day(workers, day) } else { 0 }
+      }
+    })
+    and (every hours: Shift {
+      @planned_total(hours)
+        == before.planned_total(hours) + if hours == shift { workers.sum() } else { 0 }
+    })
+    and @planned_size()
+      == before.planned_size() + opened(before.planned_total(shift), workers.sum())
+}
+
+// The workers that a shift will have on one day after a commit.
+pub spec fn Roster.planned(self, hours: Shift, day: Int) -> Int {
+  workers_on(@crews, hours, day) + workers_on(@pending, hours, day)
+}
+
+pub spec fn Roster.planned_total(self, hours: Shift) -> Int {
+  total_on(@crews, hours) + total_on(@pending, hours)
 }
 
 // The number of shifts that there will be after a commit.
 pub spec fn Roster.planned_size(self) -> Int { @crews.size + openings(@crews, @pending) }
 
 pub spec fn Roster.can_commit(self) -> Bool {
-  every hours: Shift { 0 <= @planned(hours) <= max_number }
+  every hours: Shift {
+    every day: Int { 0 <= @planned(hours, day) <= max_number }
+  }
 }
 
 // The effect is what lies between the totals and a recount of the coverage.
 pub spec fn Roster.adds_up(self, effect: Effect) -> Bool {
-  (demand, minimum) = (@problem.demand, @problem.minimum)
+  (demand, minimum) = (@calendar.problem.demand, @calendar.problem.minimum)
   @totals.shortage + effect.shortage == excess(demand, @coverage, demand.size)
     and @totals.surplus + effect.surplus == excess(@coverage, demand, demand.size)
     and @totals.deficit + effect.deficit == excess(minimum, @coverage, minimum.size)
@@ -369,20 +423,31 @@ spec fn is_recount(totals: Effect, problem: Problem, coverage: [Int]) -> Bool {
 pub spec fn opened(count: Int, workers: Int) -> Int { Int(count + workers > 0) - Int(count > 0) }
 
 spec fn openings(crews: [Crew], changes: [Crew]) -> Int {
-  changes.sum(change => opened(workers_on(crews, change.hours()), change.count))
+  changes.sum(change => opened(total_on(crews, change.hours()), change.counts.sum()))
 }
 
 // The crews have gained the change's workers, on its shift and in its slots.
-spec fn has_gained(crews: [Crew], before: [Crew], change: Crew, slots: Int) -> Bool {
+spec fn has_gained(crews: [Crew], before: [Crew], change: Crew, calendar: Calendar) -> Bool {
   (every hours: Shift {
-    workers_on(crews, hours)
-      == workers_on(before, hours) + if hours == change.hours() { change.count } else { 0 }
-  })
-    and every slot in 0..slots {
-      workers_in(crews, slot, slots)
-        == workers_in(before, slot, slots)
-          + if works(change.hours(), slot, slots) { change.count } else { 0 }
+    every day: Int {
+      workers_on(crews, hours, day)
+        == workers_on(before, hours, day)
+          + if hours == change.hours() { on_day(change.counts, day) } else { 0 }
     }
+  })
+    and (every hours: Shift {
+      total_on(crews, hours)
+        == total_on(before, hours) + if hours == change.hours() { change.counts.sum() } else { 0 }
+    })
+    and every slot in 0..calendar.problem.demand.size {
+      workers_in(crews, slot, calendar)
+        == workers_in(before, slot, calendar)
+          + at_work(change.hours(), change.counts, slot, calendar)
+    }
+}
+
+pub spec fn are_between(counts: [Int], least: Int, most: Int) -> Bool {
+  every count in counts { least <= count <= most }
 }
 
 spec fn are_in_order(crews: [Crew]) -> Bool {
@@ -392,36 +457,44 @@ spec fn are_in_order(crews: [Crew]) -> Bool {
 }
 
 spec fn are_staffed(crews: [Crew]) -> Bool {
-  every crew in crews { 1 <= crew.count <= max_number }
+  every crew in crews { staffed(crew.counts, crew.counts.size) }
 }
 
-spec fn are_legal(crews: [Crew], problem: Problem) -> Bool {
-  every crew in crews { crew.is_legal(problem) }
+spec fn are_legal(crews: [Crew], calendar: Calendar) -> Bool {
+  every crew in crews { crew.is_legal(calendar) }
 }
 
 // With nothing pending, the plan is just the crews.
 pub proof fn settled_counts(roster: Roster) {
   require roster.is_settled()
   claim roster.can_commit() and roster.planned_size() == roster.crews.size
-  claim every crew in roster.crews { roster.planned(crew.hours()) == crew.count }
+  claim every crew in roster.crews {
+    roster.planned_total(crew.hours()) == crew.counts.sum() > 0 and every day: Int {
+      roster.planned(crew.hours(), day) == on_day(crew.counts, day)
+    }
+  }
 
-  prove every hours: Shift { 0 <= roster.planned(hours) <= max_number }
+  prove every hours: Shift {
+    every day: Int { 0 <= roster.planned(hours, day) <= max_number }
+  }
 }
 
 pub proof fn settled_totals(roster: Roster) {
   require roster.is_settled()
   claim roster.totals.deficit >= 0 and (roster.totals.deficit == 0) == roster.meets_minimum()
   claim if roster.totals.shortage <= 0 {
-    every slot in 0..roster.coverage.size { roster.coverage[slot] >= roster.problem.demand[slot] }
+    every slot in 0..roster.coverage.size {
+      roster.coverage[slot] >= roster.calendar.problem.demand[slot]
+    }
   }
 
   claim every slot in 0..roster.coverage.size {
-    roster.coverage[slot] == workers_in(roster.crews, slot, roster.coverage.size) >= 0
+    roster.coverage[slot] == workers_in(roster.crews, slot, roster.calendar) >= 0
   }
 
   prove roster.coverage == roster.committed
 
-  no_excess(roster.problem.minimum, roster.coverage)
+  no_excess(roster.calendar.problem.minimum, roster.coverage)
 }
 
 proof fn no_excess(wanted: [Int], coverage: [Int]) {

@@ -1,14 +1,16 @@
 import random
 import ../problem { BreakRule, Costs, ShiftRule }
 import ../shift { Break }
+import ../tests/day_model
 import ../tests/model
 
 fn totals(roster: Roster) -> [Int; 4] {
-  coverage = model.coverage(roster.shifts(), roster.slots())
+  coverage =
+    model.coverage(day_model.written_out(roster.shifts(), roster.slots(), 5), roster.slots())
   expect roster.coverage == coverage
   [
-    model.excess(roster.problem.demand, coverage),
-    model.excess(coverage, roster.problem.demand),
+    model.excess(roster.calendar.problem.demand, coverage),
+    model.excess(coverage, roster.calendar.problem.demand),
     model.excess(roster.minimum, coverage),
     roster.crews.size,
   ]
@@ -20,25 +22,31 @@ const with_break = ShiftRule { length: 4, breaks: [BreakRule { length: 2 }] }
 const rules: List<ShiftRule> = [plain, with_break, plain, with_break]
 
 // There are few of these, so that changes often meet on one shift.
-fn random_crew(edit rng: random.Rng) -> Crew {
+fn random_change(edit rng: random.Rng, days: Int) -> Crew {
   breaks = List.filled(rng.below(2), Break { offset: 1, length: 2 })
   Crew {
     template: breaks.size + 2 * rng.below(2),
     start: rng.below(5),
     length: 4,
     breaks,
-    count: 0,
+    counts: List.filled_by(days, _ => if days == 1 {
+      rng.between(-2, 2)
+    } else {
+      rng.below(2) * rng.between(-1, 2)
+    }),
   }
 }
 
 test "a commit has the effect that was predicted, and an undo has none" (seed: u64) {
   var rng = random.new(seed)
   costs = Costs { shortage: 1, surplus: 1, per_shift: 1 }
-  var roster =
-    Roster.new(Problem { demand: [9, 0, 4, 7, 2], minimum: [3, 1, 0, 8, 2], rules, costs })
+  days = rng.between(1, 3)
+  demand = [9, 0, 4, 7, 2, 1, 1, 0, 3, 5, 0, 2, 6, 1, 4][..5 * days]
+  minimum = [3, 1, 0, 8, 2, 0, 2, 0, 1, 1, 0, 0, 4, 1, 3][..5 * days]
+  var roster = Roster.new(Calendar.new(Problem { demand, minimum, rules, costs }, 5))
   for _ in 0..30 {
     before = totals(roster)
-    for _ in 0..rng.between(1, 3) { roster.change(random_crew(edit rng), rng.between(-2, 2)) }
+    for _ in 0..rng.between(1, 3) { roster.change(random_change(edit rng, days)) }
     var predicted = Effect {}
     if roster.effect() is some(effect) and rng.chance(0.7) {
       roster.commit()
@@ -52,18 +60,20 @@ test "a commit has the effect that was predicted, and an undo has none" (seed: u
     expect after == [kept.shortage, kept.surplus, kept.deficit, kept.shifts]
     expect List.filled_by(4, i => after[i] - before[i])
       == [predicted.shortage, predicted.surplus, predicted.deficit, predicted.shifts]
-    expect roster.crews.all(crew => crew.count > 0)
+    expect roster.crews.all(crew => crew.counts.all(count => count >= 0) and crew.counts.sum() > 0)
     expect roster.crews.map(crew => crew.start).is_sorted()
     expect Set.of(roster.crews.map(crew => (crew.start, crew.breaks.size))).size
       == roster.crews.size
   }
 }
 
-fn breaks_from(start: Int, demand: [Int], minimum: [Int]) -> List<Break> {
+fn breaks_from(start: Int, demand: [Int], minimum: [Int], workers: [Int] = [3]) -> List<Break> {
   rule = ShiftRule { length: 5, breaks: [BreakRule { length: 1 }] }
   costs = Costs { shortage: max_number, surplus: max_number, per_shift: 0 }
-  template = Template.of(rule, demand.size, true) else panic("no layout")
-  Roster.new(Problem { demand, minimum, rules: [rule], costs }).breaks_for(template, start, 3)
+  template = Template.of(rule, demand.size / workers.size, true) else panic("no layout")
+  Roster.new(
+    Calendar.new(Problem { demand, minimum, rules: [rule], costs }, demand.size / workers.size)
+  ).breaks_for(template, start, workers)
 }
 
 test "a break finds the lull on either side of midnight" {
@@ -74,4 +84,16 @@ test "a break finds the lull on either side of midnight" {
 
 test "a break keeps out of a lull that's below its minimum, whatever that costs" {
   expect breaks_from(0, [3, 0, 3, 0, 3], [0, 1, 0, 1, 0]) == [Break { offset: 2, length: 1 }]
+}
+
+test "a break finds the lull of all its days together, which may be no one day's" {
+  demand: List<Int> = [3, 0, 1, 3, 3, 3, 3, 1, 0, 3]
+  expect breaks_from(0, demand, [], [3, 3]) == [Break { offset: 2, length: 1 }]
+  expect breaks_from(0, demand, [], [0, 3]) == [Break { offset: 3, length: 1 }]
+}
+
+test "a break keeps out of a slot that's below its minimum on any day that it's worked" {
+  minimum: List<Int> = [0, 1, 0, 0, 0, 0, 1, 0, 1, 0]
+  expect breaks_from(0, [3, 0, 3, 0, 3, 3, 0, 3, 0, 3], minimum, [3, 3])
+    == [Break { offset: 2, length: 1 }]
 }

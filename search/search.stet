@@ -1,13 +1,14 @@
 // The search from start to finish.
 
 import random
-import ../plan { acceptable, heads, heads_from }
+import ../calendar { Calendar }
+import ../daily_plan { acceptable }
 import ../problem { Costs, Problem, ShiftRule, makes_sense, max_number }
-import ../shift { Shift, permitted, permitted_by }
+import ../shift { DailyShift, Shift, applies_on, follows_rule, lies_in_period }
 import ../tally { minus, plus }
 import ./anneal { anneal }
 import ./cover { cover_minimum, is_unreachable }
-import ./crew { workers_in, works }
+import ./crew { Crew }
 import ./polish { polish, take_last_savings }
 import ./roster { Roster, settled_totals }
 import ./template { Template, stand_for }
@@ -50,40 +51,40 @@ NoPlan is Shown {
   }
 }
 
-pub fn find_shifts(problem: Problem, options: Options) -> List<Shift> fails NoPlan {
-  proved require makes_sense(problem)
+pub fn find_shifts(calendar: Calendar, options: Options) -> List<DailyShift> fails NoPlan {
+  spec size = calendar.slots_per_day
   claim if succeeds {
-    acceptable(problem, result) and are_listed_once_in_order(result)
+    acceptable(calendar.problem, size, result) and are_listed_once_in_order(result)
   }
 
   claim never panics except [plus, minus]
-  claim if fails :too_few_shifts { problem.max_shifts is not none }
-  claim if fails :unreachable_minimum(slot) { is_unreachable(slot, problem) }
-  claim (fails :unusable_rule(_)) == any rule in problem.rules { is_unusable(rule, problem) }
+  claim if fails :too_few_shifts { calendar.problem.max_shifts is not none }
+  claim if fails :unreachable_minimum(slot) { is_unreachable(slot, calendar.problem, size) }
+  claim (fails :unusable_rule(_))
+    == any rule in calendar.problem.rules { is_unusable(rule, calendar.problem, size) }
   claim if fails :unusable_rule(i) {
-    problem.rules.get(i) is some(rule) and is_unusable(rule, problem)
+    calendar.problem.rules.get(i) is some(rule) and is_unusable(rule, calendar.problem, size)
   }
 
-  templates = templates_for(problem)
-  var best = Roster.new(problem)
+  problem = calendar.problem
+  templates = templates_for(calendar)
+  var best = Roster.new(calendar)
   if cover_minimum(edit best, templates) is some(slot) { fail :unreachable_minimum(slot) }
-  proof settled_totals(best)
-  proof covered_is_reachable(best)
   if templates.is_empty() { return [] }
 
   var rng = random.new(options.seed)
   if not problem.has_room_for(best.crews.size) {
-    best = cover_with_few_shifts(problem, templates, options, edit rng) else fail :too_few_shifts
+    best = cover_with_few_shifts(calendar, templates, options, edit rng) else fail :too_few_shifts
   }
 
   for heat in round_heats {
-    invariant best.problem == problem
+    invariant best.calendar == calendar
       and best.is_settled()
       and best.is_within_limit()
       and best.totals.deficit <= 0
 
     var last = copy best
-    best = anneal(edit last, templates, stages_for(problem, options), heat, edit rng)
+    best = anneal(edit last, templates, stages_for(calendar, options), heat, edit rng)
     polish(edit best, templates)
 
     // The last roster is usually the better one, once it has been brought up to the minimum.
@@ -95,21 +96,25 @@ pub fn find_shifts(problem: Problem, options: Options) -> List<Shift> fails NoPl
   take_last_savings(edit best, templates)
   proof settled_totals(best)
   shifts = best.shifts()
-  proof roster_is_plan(best, shifts)
   shifts
 }
 
-fn templates_for(problem: Problem) -> List<Template> fails NoPlan {
-  proved require makes_sense(problem)
-  claim if succeeds { stand_for(result, problem) }
-  claim succeeds == every rule in problem.rules { not is_unusable(rule, problem) }
+fn templates_for(calendar: Calendar) -> List<Template> fails NoPlan {
+  spec size = calendar.slots_per_day
+  claim if succeeds { stand_for(result, calendar) }
+  claim succeeds
+    == every rule in calendar.problem.rules { not is_unusable(rule, calendar.problem, size) }
   claim if fails why {
-    why is :unusable_rule(i) and problem.rules.get(i) is some(rule) and is_unusable(rule, problem)
+    why is :unusable_rule(i)
+      and calendar.problem.rules.get(i) is some(rule)
+      and is_unusable(rule, calendar.problem, size)
   }
 
   var templates = List<Template>()
-  for index, rule in problem.rules {
-    template = Template.of(rule, problem.slots(), problem.wraps) else fail :unusable_rule(index)
+  for index, rule in calendar.problem.rules {
+    if rule.days is some(days) and days.is_empty() { fail :unusable_rule(index) }
+    template = Template.of(rule, calendar.slots_per_day, calendar.may_pass_midnight(index))
+      else fail :unusable_rule(index)
     templates.push(template)
   }
 
@@ -119,20 +124,21 @@ fn templates_for(problem: Problem) -> List<Template> fails NoPlan {
 // Looks for a roster that meets the minimum within max_shifts. Counts can always be raised, so all
 // it needs is someone at work in each slot that has a minimum, and that's a much easier search.
 fn cover_with_few_shifts(
-  problem: Problem,
+  calendar: Calendar,
   templates: [Template],
   options: Options,
   edit rng: random.Rng,
 ) -> Roster? {
-  proved require makes_sense(problem) and problem.minimum.size > 0 and can_be_covered(problem)
-  proved require templates.size > 0 and stand_for(templates, problem)
+  proved require calendar.problem.minimum.size > 0 and can_be_covered(calendar)
+  proved require templates.size > 0 and stand_for(templates, calendar)
   claim if result is some(roster) {
-    roster.problem == problem
+    roster.calendar == calendar
       and roster.is_settled()
       and roster.is_within_limit()
       and roster.totals.deficit == 0
   }
 
+  problem = calendar.problem
   presence = Problem {
     ..problem,
     demand: problem.minimum.map(least => min(least, 1)),
@@ -141,11 +147,11 @@ fn cover_with_few_shifts(
   }
 
   for heat in presence_heats {
-    var last = Roster.new(presence)
-    found = anneal(edit last, templates, stages_for(problem, options), heat, edit rng)
+    var last = Roster.new(Calendar.new(presence, calendar.slots_per_day))
+    found = anneal(edit last, templates, stages_for(calendar, options), heat, edit rng)
     if found.totals.shortage > 0 { continue }
 
-    var roster = with_one_on_each(found, problem)
+    var roster = with_one_on_each(found, calendar)
     proof settled_totals(found)
     cover_again(edit roster, templates)
     return roster
@@ -154,24 +160,20 @@ fn cover_with_few_shifts(
   none
 }
 
-// Returns a roster for the problem that has another roster's shifts, with one worker on each.
-fn with_one_on_each(other: Roster, problem: Problem) -> Roster {
-  spec slots = problem.demand.size
-  proved require makes_sense(problem) and other.is_settled() and other.coverage.size == slots
-  proved require other.problem.rules == problem.rules and other.problem.wraps == problem.wraps
-  claim result.problem == problem and result.is_settled() and result.crews.size == other.crews.size
-  claim every slot in 0..slots { other.coverage[slot] == 0 or result.coverage[slot] > 0 }
+// Returns a roster for the problem that has another roster's shifts, with one worker on each day
+// that each is worked.
+fn with_one_on_each(other: Roster, calendar: Calendar) -> Roster {
+  proved require other.is_settled() and other.calendar.permits_the_same(calendar)
+  claim result.calendar == calendar
+    and result.is_settled()
+    and result.crews.size == other.crews.size
+  claim every slot in 0..other.coverage.size {
+    other.coverage[slot] == 0 or result.coverage[slot] > 0
+  }
 
-  var roster = Roster.new(problem)
-  for done, crew in other.crews {
-    invariant roster.problem == problem and roster.planned_size() == done
-    invariant every i in done..other.crews.size { roster.planned(other.crews[i].hours()) == 0 }
-    invariant every slot in 0..slots {
-      roster.coverage[slot] >= 0
-        and (workers_in(other.crews[..done], slot, slots) == 0 or roster.coverage[slot] > 0)
-    }
-
-    roster.change(crew, 1)
+  var roster = Roster.new(calendar)
+  for crew in other.crews {
+    roster.change(Crew { ..crew, counts: crew.counts.map(count => min(count, 1)) })
   }
 
   roster.commit()
@@ -179,36 +181,44 @@ fn with_one_on_each(other: Roster, problem: Problem) -> Roster {
 }
 
 fn cover_again(edit roster: Roster, templates: [Template]) {
-  proved require roster.is_settled() and stand_for(templates, roster.problem)
-  proved require can_be_covered(roster.problem)
+  proved require roster.is_settled() and stand_for(templates, roster.calendar)
+  proved require can_be_covered(roster.calendar)
   claim never panics except [plus, minus]
-  claim roster.problem == old roster.problem and roster.is_settled() and roster.totals.deficit == 0
+  claim roster.calendar == old roster.calendar
+    and roster.is_settled()
+    and roster.totals.deficit == 0
   claim if (old roster).attends_minimum() { roster.crews.size == old roster.crews.size }
 
   if cover_minimum(edit roster, templates) is some(slot) { panic("slot {slot} was reached before") }
   proof settled_totals(roster)
 }
 
-// A period that takes more shifts to span gets more moves.
-fn stages_for(problem: Problem, options: Options) -> Int {
-  proved require makes_sense(problem) and problem.rules.size > 0
+// A day that takes more shifts to span gets more moves. More days don't, as a move covers them all.
+fn stages_for(calendar: Calendar, options: Options) -> Int {
+  proved require calendar.problem.rules.size > 0
   claim never panics
 
+  problem = calendar.problem
   mean_length = Int(problem.rules.sum(rule => i128(rule.length)) / problem.rules.size)
 
   // No search lives to make Int.max_value() stages, so any more are as good as that.
-  (10 * options.effort).saturating_mul(problem.slots().ceil_div(mean_length))
+  (10 * options.effort).saturating_mul(calendar.slots_per_day.ceil_div(mean_length))
 }
 
 // The claims are written in these terms.
 
-pub spec fn is_unusable(rule: ShiftRule, problem: Problem) -> Bool {
-  not any shift: Shift {
-    permitted_by(shift, rule, problem.demand.size, problem.wraps)
+// The rule permits no shift on any day.
+pub spec fn is_unusable(rule: ShiftRule, problem: Problem, slots_per_day: Int) -> Bool {
+  every shift: Shift {
+    every day: Int {
+      not (lies_in_period(shift, day, problem, slots_per_day)
+        and applies_on(rule, day)
+        and follows_rule(shift, rule))
+    }
   }
 }
 
-pub spec fn are_listed_once_in_order(shifts: [Shift]) -> Bool {
+pub spec fn are_listed_once_in_order(shifts: [DailyShift]) -> Bool {
   every j in 0..shifts.size {
     every i in 0..j {
       (first, second) = (shifts[i], shifts[j])
@@ -219,29 +229,8 @@ pub spec fn are_listed_once_in_order(shifts: [Shift]) -> Bool {
   }
 }
 
-spec fn can_be_covered(problem: Problem) -> Bool {
-  every slot in 0..problem.demand.size { not is_unreachable(slot, problem) }
-}
-
-proof fn covered_is_reachable(roster: Roster) {
-  require roster.is_settled() and roster.meets_minimum()
-
-  claim can_be_covered(roster.problem)
-}
-
-proof fn roster_is_plan(roster: Roster, shifts: [Shift]) {
-  spec slots = roster.problem.demand.size
-
-  require roster.is_settled() and roster.is_within_limit() and roster.meets_minimum()
-  require shifts.size == roster.crews.size
-    and every i in 0..shifts.size { shifts[i] == roster.crews[i].shift() }
-
-  claim acceptable(roster.problem, shifts) and are_listed_once_in_order(shifts)
-
-  prove every slot in 0..slots { heads(shifts, slot, slots) == roster.coverage[slot] } by {
-    prove every i in 0..shifts.size {
-      heads_from(shifts[i], slot, slots)
-        == if works(roster.crews[i].hours(), slot, slots) { roster.crews[i].count } else { 0 }
-    }
+spec fn can_be_covered(calendar: Calendar) -> Bool {
+  every slot in 0..calendar.problem.demand.size {
+    not is_unreachable(slot, calendar.problem, calendar.slots_per_day)
   }
 }

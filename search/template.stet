@@ -3,14 +3,15 @@
 
 part lulls
 
+import ../calendar { Calendar }
 import ../problem {
-  Problem, ShiftRule, breaks_make_sense, max_number, rule_makes_sense, stretches_make_sense,
+  ShiftRule, breaks_make_sense, max_number, rule_makes_sense, stretches_make_sense,
 }
 import ../shift { Break, Shift, is_layout, may_start, permitted_by, stretch_end, stretch_start }
 
 pub type Template {
   pub readonly length: Int,
-  // The slots in which the shift can start, in order. There's at least one.
+  // The times of day at which the shift can start, in order. There's at least one.
   pub readonly starts: List<Int>,
   min_stretch: Int,
   max_stretch: Int,
@@ -207,9 +208,13 @@ pub fn Template.breaks_near(self, wanted: fn(Int) -> Int) -> List<Break> {
 // The claims are written in these terms.
 
 // There's a template for each of the problem's rules.
-pub spec fn stand_for(templates: [Template], problem: Problem) -> Bool {
-  templates.size == problem.rules.size and every i in 0..templates.size {
-    templates[i].stands_for(problem.rules[i], problem.demand.size, problem.wraps)
+pub spec fn stand_for(templates: [Template], calendar: Calendar) -> Bool {
+  templates.size == calendar.problem.rules.size and every i in 0..templates.size {
+    templates[i].stands_for(
+      calendar.problem.rules[i],
+      calendar.slots_per_day,
+      calendar.has_next_day(calendar.problem.rules[i]),
+    )
   }
 }
 

@@ -1,0 +1,61 @@
+// The search for a problem that gives no day's size. Its whole period is then one day.
+
+import ../calendar { Calendar }
+import ../plan { acceptable, slots_into }
+import ../problem { Problem, ShiftRule, days_make_sense, makes_sense }
+import ../shift { Shift, on_break, permitted, permitted_by }
+import ../tally { minus, plus }
+import ./search { NoPlan, Options }
+
+pub fn find_shifts(problem: Problem, options: Options) -> List<Shift> fails NoPlan {
+  proved require makes_sense(problem) and days_make_sense(problem, none)
+  claim if succeeds {
+    acceptable(problem, result) and are_listed_once_in_order(result)
+  }
+
+  claim never panics except [plus, minus]
+  claim if fails :too_few_shifts { problem.max_shifts is not none }
+  claim if fails :unreachable_minimum(slot) { is_unreachable(slot, problem) }
+  claim (fails :unusable_rule(_)) == any rule in problem.rules { is_unusable(rule, problem) }
+  claim if fails :unusable_rule(i) {
+    problem.rules.get(i) is some(rule) and is_unusable(rule, problem)
+  }
+
+  found = search.find_shifts(Calendar.new(problem, problem.slots()), options)
+  found.map(shift => Shift { ..shift.hours(), count: shift.counts[0] })
+}
+
+// The claims are written in these terms.
+
+pub spec fn is_unusable(rule: ShiftRule, problem: Problem) -> Bool {
+  not any shift: Shift {
+    permitted_by(shift, rule, problem.demand.size, problem.wraps)
+  }
+}
+
+pub spec fn are_listed_once_in_order(shifts: [Shift]) -> Bool {
+  every j in 0..shifts.size {
+    every i in 0..j {
+      (first, second) = (shifts[i], shifts[j])
+      first.start < second.start
+        or (first.start == second.start
+          and (first.length != second.length or first.breaks != second.breaks))
+    }
+  }
+}
+
+// The slot has a minimum, but no permitted shift works in it.
+pub spec fn is_unreachable(slot: Int, problem: Problem) -> Bool {
+  least = problem.minimum.get(slot) else return false
+  least > 0 and every shift: Shift {
+    offset = slots_into(shift, slot, problem.demand.size)
+    not (permitted(shift, problem) and offset < shift.length and not on_break(shift, offset))
+  }
+}
+
+// So nobody is told to give up on a problem that has a plan.
+pub proof fn no_plan_reaches(problem: Problem, slot: Int, shifts: List<Shift>) {
+  require is_unreachable(slot, problem)
+
+  claim not acceptable(problem, shifts)
+}
