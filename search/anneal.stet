@@ -96,7 +96,8 @@ pub fn anneal(
         and mover.suits(roster)
 
       mover.propose(edit roster)
-      if roster.effect() is some(effect)
+      if weights.energy(roster.best_case()) / temperature < hopeless_rise
+          and roster.effect() is some(effect)
           and roster.calendar.problem.has_room_for(roster.crews.size + effect.shifts)
           and accepts(weights.energy(effect) / temperature, edit rng) {
         roster.commit()
@@ -116,7 +117,10 @@ pub fn anneal(
   best
 }
 
-// `rise` is in units of the temperature. Above 20, the chance is too small to be worth working out.
+// A rise is in units of the temperature. From this up, its chance is too small to be worth working
+// out.
+const hopeless_rise = 20.0
+
 fn accepts(rise: F64, edit rng: random.Rng) -> Bool {
-  rise <= 0.0 or (rise < 20.0 and rng.float() < (-rise).exp())
+  rise <= 0.0 or (rise < hopeless_rise and rng.float() < (-rise).exp())
 }

@@ -23,8 +23,13 @@ pub fn Crew.shift(self) -> DailyShift {
   DailyShift { start: @start, length: @length, breaks: @breaks, counts: @counts }
 }
 
+// Unlike `Crew { ..crew, counts }`, this doesn't copy the counts that it replaces.
+pub inline fn Crew.with_counts(self, take counts: List<Int>) -> Crew {
+  Crew { template: @template, start: @start, length: @length, breaks: @breaks, counts }
+}
+
 // Whether any rule permits the shift on this day. That of its own template usually does.
-pub fn Crew.may_work(self, day: Int, calendar: Calendar) -> Bool {
+pub inline fn Crew.may_work(self, day: Int, calendar: Calendar) -> Bool {
   proved require @is_made_for(calendar) and 0 <= day < calendar.days
   claim never panics
   claim result == is_open(@hours(), day, calendar)

@@ -1,6 +1,6 @@
 // The random changes that annealing chooses among. Each leaves its changes pending on the roster,
-// and every shift that it adds comes from a template, so none can break a rule. A move takes place
-// on all days together, so `workers` has a number for each.
+// and every shift that it adds comes from a template, so none can break a rule. A move is given its
+// own copy of a crew, and changes that copy's counts to those of the workers who take part.
 
 import random
 import ../problem { max_number }
@@ -49,64 +49,69 @@ fn Mover.add_crew(edit self, edit roster: Roster) {
   @place(edit roster, template, near, List.filled(roster.calendar.days, @up_to(@peak)))
 }
 
-fn Mover.resize(edit self, edit roster: Roster, crew: Crew) {
-  proved require @suits(roster) and roster.has(crew)
+fn Mover.resize(edit self, edit roster: Roster, take crew: Crew) {
+  proved require @suits(roster) and roster.could_have(crew)
   claim roster.has_same_base(old roster)
   claim never panics except [plus, minus]
 
-  workers = @amount(crew.counts)
-  add(edit roster, Crew { ..crew, counts: workers }, @sign())
+  @pick_workers(edit crew.counts)
+  add(edit roster, crew, @sign())
 }
 
 // Moves workers between shifts that exist. Up to four take part, since a long shift and a short one
 // can often stand in for another pair.
-fn Mover.rebalance(edit self, edit roster: Roster, crew: Crew, index: Int) {
-  proved require @suits(roster) and roster.has(crew) and 0 <= index < roster.crews.size
+fn Mover.rebalance(edit self, edit roster: Roster, take crew: Crew, index: Int) {
+  proved require @suits(roster) and roster.could_have(crew) and 0 <= index < roster.crews.size
   claim roster.has_same_base(old roster)
   claim never panics except [plus, minus]
 
-  workers = @amount(crew.counts)
+  @pick_workers(edit crew.counts)
   direction = if @rng.chance(0.8) { -1 } else { 1 }
-  add(edit roster, Crew { ..crew, counts: workers }, direction)
-  add(edit roster, Crew { ..roster.crews[@neighbor(roster, index)], counts: workers }, -direction)
+  other = roster.crews[@neighbor(roster, index)].with_counts(crew.counts)
+  add(edit roster, other, -direction)
   for _ in 0..@rng.below(3) {
-    add(edit roster, Crew { ..roster.crews[@neighbor(roster, index)], counts: workers }, @sign())
+    add(edit roster, roster.crews[@neighbor(roster, index)].with_counts(crew.counts), @sign())
   }
+
+  add(edit roster, crew, direction)
 }
 
-fn Mover.slide_break(edit self, edit roster: Roster, crew: Crew) {
-  proved require @suits(roster) and roster.has(crew)
+fn Mover.slide_break(edit self, edit roster: Roster, take crew: Crew) {
+  proved require @suits(roster) and roster.could_have(crew)
   claim roster.has_same_base(old roster)
   claim never panics except [plus, minus]
 
   if crew.breaks.is_empty() { return @move_hours(edit roster, crew) }
 
   prove @templates[crew.template].makes(crew.hours())
-  workers = @amount(crew.counts)
+  @pick_workers(edit crew.counts)
+  roster.remove(crew)
   (moved, distance) = (@rng.below(crew.breaks.size), @distance(crew.length))
-  breaks = @templates[crew.template].breaks_near(index => {
+  crew.breaks = @templates[crew.template].breaks_near(index => {
     crew.breaks[index].offset + if index == moved { distance } else { 0 }
   })
 
-  prove @templates[crew.template].makes(Crew { ..crew, breaks }.hours())
-  roster.remove(crew, workers)
-  add(edit roster, Crew { ..crew, breaks, counts: workers })
+  prove @templates[crew.template].makes(crew.hours())
+  add(edit roster, crew)
 }
 
-fn Mover.move_hours(edit self, edit roster: Roster, crew: Crew) {
-  proved require @suits(roster) and roster.has(crew)
+fn Mover.move_hours(edit self, edit roster: Roster, take crew: Crew) {
+  proved require @suits(roster) and roster.could_have(crew)
   claim roster.has_same_base(old roster)
   claim never panics except [plus, minus]
 
-  workers = @amount(crew.counts)
-  roster.remove(crew, workers)
-  @place_like(edit roster, crew, if @rng.chance(0.3) { @rescaled(workers, 2) } else { workers })
+  @pick_workers(edit crew.counts)
+  roster.remove(crew)
+  if @rng.chance(0.3) { @rescale(edit crew.counts, 2) }
+  @place_like(edit roster, crew)
 }
 
-// Adds workers to a shift with nearly the crew's hours, or with another length and one end the
+// Adds the crew's workers to a shift with nearly its hours, or with another length and one end the
 // same.
-fn Mover.place_like(edit self, edit roster: Roster, crew: Crew, take workers: List<Int>) {
-  proved require @suits(roster) and roster.has(crew) and roster.has_days_for(workers)
+fn Mover.place_like(edit self, edit roster: Roster, take crew: Crew) {
+  proved require @suits(roster)
+    and crew.is_made_for(roster.calendar)
+    and roster.has_days_for(crew.counts)
   claim roster.has_same_base(old roster)
   claim never panics except [plus, minus]
 
@@ -117,50 +122,49 @@ fn Mover.place_like(edit self, edit roster: Roster, crew: Crew, take workers: Li
     else => crew.start + @distance(crew.length)
   }
 
-  @place(edit roster, template, start, workers)
+  @place(edit roster, template, start, take crew.counts)
 }
 
 // Replaces a shift with two: one that has its start, and one that has its end.
-fn Mover.split(edit self, edit roster: Roster, crew: Crew) {
-  proved require @suits(roster) and roster.has(crew)
+fn Mover.split(edit self, edit roster: Roster, take crew: Crew) {
+  proved require @suits(roster) and roster.could_have(crew)
   claim roster.has_same_base(old roster)
   claim never panics except [plus, minus]
 
-  workers = @amount(crew.counts)
-  roster.remove(crew, workers)
-  @place(edit roster, @any_template(), crew.start, workers)
-  @place_ending(edit roster, @any_template(), crew.start + crew.length, workers)
+  @pick_workers(edit crew.counts)
+  roster.remove(crew)
+  @place(edit roster, @any_template(), crew.start, crew.counts)
+  @place_ending(edit roster, @any_template(), crew.start + crew.length, take crew.counts)
 }
 
 // Replaces two shifts with one.
-fn Mover.join(edit self, edit roster: Roster, first: Crew, second: Crew) {
-  proved require @suits(roster) and roster.has(first) and roster.has(second)
+fn Mover.join(edit self, edit roster: Roster, take first: Crew, take second: Crew) {
+  proved require @suits(roster) and roster.could_have(first) and roster.could_have(second)
   claim roster.has_same_base(old roster)
   claim never panics except [plus, minus]
 
-  if @rng.chance(0.5) {
-    roster.remove(first, first.counts)
-    roster.remove(second, second.counts)
-    @place_like(edit roster, first, both(first, second))
-  } else {
-    workers = @amount(fewer(first, second))
-    roster.remove(first, workers)
-    roster.remove(second, workers)
-    @place_like(edit roster, first, workers)
+  is_whole = @rng.chance(0.5)
+  if not is_whole { @pick_from_both(edit first.counts, edit second.counts) }
+  roster.remove(first)
+  roster.remove(second)
+  if is_whole {
+    for day, count in second.counts { first.counts[day] += count }
   }
+
+  @place_like(edit roster, first)
 }
 
 // Changes two shifts at once, for when either change alone would leave a gap.
-fn Mover.move_two(edit self, edit roster: Roster, first: Crew, second: Crew) {
-  proved require @suits(roster) and roster.has(first) and roster.has(second)
+fn Mover.move_two(edit self, edit roster: Roster, take first: Crew, take second: Crew) {
+  proved require @suits(roster) and roster.could_have(first) and roster.could_have(second)
   claim roster.has_same_base(old roster)
   claim never panics except [plus, minus]
 
-  workers = @amount(fewer(first, second))
-  roster.remove(first, workers)
-  roster.remove(second, workers)
-  @place_like(edit roster, first, workers)
-  @place_like(edit roster, second, workers)
+  @pick_from_both(edit first.counts, edit second.counts)
+  roster.remove(first)
+  roster.remove(second)
+  @place_like(edit roster, first)
+  @place_like(edit roster, second)
 }
 
 fn Mover.place_ending(
@@ -191,24 +195,13 @@ fn Mover.place(edit self, edit roster: Roster, template: Int, near: Int, take wo
 }
 
 // Adds the crew's counts to its shift, or takes them off it, on the days when it's permitted.
-fn add(edit roster: Roster, take crew: Crew, sign: Int = 1) {
+inline fn add(edit roster: Roster, take crew: Crew, sign: Int = 1) {
   for day in 0..crew.counts.size {
-    crew.counts[day] *= if crew.counts[day] != 0 and crew.may_work(day, roster.calendar) {
-      sign
-    } else {
-      0
-    }
+    is_allowed = crew.counts[day] != 0 and crew.may_work(day, roster.calendar)
+    crew.counts[day] *= if is_allowed { sign } else { 0 }
   }
 
   roster.change(crew)
-}
-
-fn both(first: Crew, second: Crew) -> List<Int> {
-  List.filled_by(first.counts.size, day => first.counts[day] + second.counts[day])
-}
-
-fn fewer(first: Crew, second: Crew) -> List<Int> {
-  List.filled_by(first.counts.size, day => min(first.counts[day], second.counts[day]))
 }
 
 // Returns the index of a crew that starts soon before or after this one, if there are others.
@@ -228,21 +221,39 @@ fn Mover.any_template(edit self) -> Int {
   @rng.below(@templates.size)
 }
 
-// How many of a crew take part in a move.
-fn Mover.amount(edit self, take counts: List<Int>) -> List<Int> {
-  if @rng.chance(0.5) { counts } else { @rescaled(counts, 1) }
+// Lowers a crew's counts to those who take part in a move.
+fn Mover.pick_workers(edit self, edit counts: [Int]) {
+  proved require are_between(counts, 0, max_number)
+  claim every day in 0..counts.size { 0 <= counts[day] <= (old counts)[day] }
+
+  if not @rng.chance(0.5) { @rescale(edit counts, 1) }
+}
+
+// The same, with as many from one crew as from the other.
+fn Mover.pick_from_both(edit self, edit first: [Int], edit second: [Int]) {
+  proved require first.size == second.size
+    and are_between(first, 0, max_number)
+    and are_between(second, 0, max_number)
+  claim every day in 0..first.size {
+    0 <= first[day] <= min((old first)[day], (old second)[day]) and second[day] == first[day]
+  }
+
+  for day, edit count in first { count = min(count, second[day]) }
+  @pick_workers(edit first)
+  for day, edit count in second { count = first[day] }
 }
 
 // Draws a new count for the busiest day, of up to `times` its own, and keeps the others in
 // proportion.
-fn Mover.rescaled(edit self, take counts: List<Int>, times: Int) -> List<Int> {
+fn Mover.rescale(edit self, edit counts: [Int], times: Int) {
+  proved require are_between(counts, 0, max_number) and 1 <= times <= 2
+  claim every day in 0..counts.size { 0 <= counts[day] <= times * (old counts)[day] }
+
   busiest = max(counts.max() else 0, 1)
   drawn = @up_to(times * busiest)
   for edit count in counts {
     count = if count == busiest { drawn } else { (count * drawn).ceil_div(busiest) }
   }
-
-  counts
 }
 
 fn Mover.distance(edit self, length: Int) -> Int {

@@ -120,7 +120,7 @@ fn drop(edit roster: Roster, crew: Crew, bar: Score) -> Bool {
   proved require roster.is_settled() and roster.has(crew)
   claim is_no_worse(roster, old roster) and (result or roster.has_same_base(old roster))
 
-  roster.remove(crew, crew.counts)
+  roster.remove(crew)
   commit_if_below(edit roster, bar)
 }
 
@@ -169,7 +169,7 @@ fn move_breaks(edit roster: Roster, crew: Crew, templates: [Template], bar: Scor
   for index, template in templates {
     if template.length != crew.length or not template.can_start(crew.start) { continue }
 
-    roster.remove(crew, crew.counts)
+    roster.remove(crew)
     breaks = roster.breaks_for(template, crew.start, crew.counts)
     if put_back(edit roster, Crew { ..crew, template: index, breaks }, bar) { return true }
   }
@@ -179,7 +179,7 @@ fn move_breaks(edit roster: Roster, crew: Crew, templates: [Template], bar: Scor
   for other in roster.crews_starting_at(crew.start) {
     invariant roster.is_settled() and roster.has_same_base(old roster)
 
-    roster.remove(crew, crew.counts)
+    roster.remove(crew)
     if put_back(edit roster, Crew { ..other, counts: crew.counts }, bar) { return true }
   }
 

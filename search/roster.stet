@@ -99,14 +99,17 @@ pub fn Roster.change(edit self, take crew: Crew) {
   add_pending(edit @pending, crew, proof_only(@crews), proof_only(@calendar))
 }
 
-// Takes each day's workers off the crew's shift. The crew's own counts are ignored.
-pub fn Roster.remove(edit self, crew: Crew, workers: [Int]) {
-  @change(Crew { ..crew, counts: workers.map(count => -count) })
+// Takes the crew's counts off its shift.
+pub fn Roster.remove(edit self, crew: Crew) {
+  proved require @could_have(crew)
+  claim never panics except [plus, minus]
+
+  @change(crew.with_counts(crew.counts.map(count => -count)))
 }
 
 // Adds workers to the crew's shift on just one day, or takes them off if the number is negative.
 pub fn Roster.change_day(edit self, crew: Crew, day: Int, workers: Int) {
-  @change(Crew { ..crew, counts: @calendar.only_on(day, workers) })
+  @change(crew.with_counts(@calendar.only_on(day, workers)))
 }
 
 fn add_pending(
@@ -141,6 +144,10 @@ fn add_counts(edit counts: [Int], more: [Int]) {
 
   for day, count in more { counts[day] = plus(counts[day], count) }
 }
+
+// Returns the pending changes' effect if each of them closed a shift, which is the best that it
+// could be. It's much quicker to find than the real one.
+pub fn Roster.best_case(self) -> Effect { Effect { ..@pending_effect, shifts: -@pending.size } }
 
 // Returns what the pending changes would do, or none if they'd put a count out of range.
 pub fn Roster.effect(self) -> Effect? {
@@ -359,6 +366,10 @@ pub spec fn Roster.has_same_base(self, other: Roster) -> Bool {
     and @crews == other.crews
     and @totals == other.totals
     and @committed == other.committed
+}
+
+pub spec fn Roster.could_have(self, crew: Crew) -> Bool {
+  crew.is_legal(@calendar) and are_between(crew.counts, 0, max_number)
 }
 
 // There's a number of workers for each day, and a change could add that many.
