@@ -6,6 +6,7 @@ import ./calendar { Calendar }
 import ./daily_plan
 import ./plan
 import ./problem { days_make_sense, has_fault, makes_sense }
+import ./search/cover { is_unreachable }
 import ./search/one_day
 import ./search/search
 import ./shift
@@ -56,6 +57,38 @@ pub fn design(problem: Problem, options: Options = Options {}) -> Plan fails Bad
   // The search's answer is proved to be acceptable, so this only counts it.
   shifts = one_day.find_shifts(problem, options)
   plan.evaluate(problem, shifts) catch e { panic("the search broke a rule: {e}") }
+}
+
+// Like `design`, but it uses the same shifts on every day, with a count for each day.
+pub fn design_daily(
+  problem: Problem,
+  slots_per_day: Int,
+  options: Options = Options {},
+) -> DailyPlan fails BadProblem | NoPlan {
+  claim never panics except [tally.plus, tally.minus]
+  claim terminates
+  claim if succeeds { daily_plan.acceptable(problem, slots_per_day, result.shifts) }
+  claim if succeeds { daily_plan.reports_truly(problem, slots_per_day, result) }
+  claim if succeeds { search.are_listed_once_in_order(result.shifts) }
+  claim if succeeds {
+    every rule in problem.rules { not search.is_unusable(rule, problem, slots_per_day) }
+  }
+
+  claim (fails BadProblem(_))
+    == not (makes_sense(problem) and days_make_sense(problem, slots_per_day))
+  claim if fails BadProblem(fault) { has_fault(problem, slots_per_day, fault) }
+  claim if fails NoPlan.unusable_rule(i) {
+    problem.rules.get(i) is some(rule) and search.is_unusable(rule, problem, slots_per_day)
+  }
+
+  claim if fails NoPlan.unreachable_minimum(slot) { is_unreachable(slot, problem, slots_per_day) }
+  claim if fails NoPlan.too_few_shifts { problem.max_shifts is not none }
+
+  if problem.fault(slots_per_day) is some(fault) { fail fault }
+
+  calendar = Calendar.new(problem, slots_per_day)
+  shifts = search.find_shifts(calendar, options)
+  daily_plan.evaluate(calendar, shifts) catch e { panic("the search broke a rule: {e}") }
 }
 
 // Counts what your own shifts cover and cost, as for a roster that's in use or a plan that you've

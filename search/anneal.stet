@@ -39,7 +39,7 @@ fn Weights.least_waste(self) -> F64 {
 
 // About how far the energy has to rise for one shift to give way to another.
 fn Weights.shift_worth(self, roster: Roster) -> F64 {
-  worth = max(@per_shift, @least_waste() * F64(roster.peak()) / 10.0)
+  worth = max(@per_shift, @least_waste() * F64(roster.peak() * roster.calendar.days) / 10.0)
 
   // Under a limit, each shift is worth its share of the waste that more shifts could remove.
   if roster.calendar.problem.max_shifts is some(most) and most > 0 {
@@ -95,11 +95,12 @@ pub fn anneal(
         and roster.is_within_limit()
         and mover.suits(roster)
 
-      mover.propose(edit roster)
-      if weights.energy(roster.best_case()) / temperature < hopeless_rise
+      // A move on one day changes the energy by less, so it meets a lower temperature.
+      warmth = temperature * mover.propose(edit roster)
+      if weights.energy(roster.best_case()) / warmth < hopeless_rise
           and roster.effect() is some(effect)
           and roster.calendar.problem.has_room_for(roster.crews.size + effect.shifts)
-          and accepts(weights.energy(effect) / temperature, edit rng) {
+          and accepts(weights.energy(effect) / warmth, edit rng) {
         roster.commit()
       } else {
         roster.undo()

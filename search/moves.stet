@@ -18,15 +18,42 @@ pub fn Mover.new(templates: [Template], peak: Int, seed: u64) -> Mover {
   Mover { templates, rng: random.new(seed), peak: max(peak, 1) }
 }
 
-pub fn Mover.propose(edit self, edit roster: Roster) {
+// Makes a move on all days or on one, and returns the share of the days that it's about.
+pub fn Mover.propose(edit self, edit roster: Roster) -> F64 {
   proved require @suits(roster)
   claim roster.has_same_base(old roster)
   claim never panics except [plus, minus]
 
-  if roster.crews.is_empty() { return @add_crew(edit roster) }
+  if roster.crews.is_empty() {
+    @add_crew(edit roster)
+    return 1.0
+  }
 
-  index = @rng.below(roster.crews.size)
+  (days, index) = (roster.calendar.days, @rng.below(roster.crews.size))
   crew = copy roster.crews[index]
+  if days == 1 or @rng.chance(0.4) {
+    @make_move(edit roster, crew, index)
+    return 1.0
+  }
+
+  // One day's workers seldom pay for a new shift, so most of these moves only change counts.
+  day = @rng.below(days)
+  on_one_day = crew.with_counts(roster.calendar.only_on(day, crew.counts[day]))
+  match @rng.below(10) {
+    0 => @make_move(edit roster, on_one_day, index)
+    1..=3 => @resize(edit roster, on_one_day)
+    else => @rebalance(edit roster, on_one_day, index)
+  }
+
+  1.0 / F64(days)
+}
+
+// The crew is some or all of the one at `index`.
+inline fn Mover.make_move(edit self, edit roster: Roster, take crew: Crew, index: Int) {
+  proved require @suits(roster) and roster.could_have(crew) and 0 <= index < roster.crews.size
+  claim roster.has_same_base(old roster)
+  claim never panics except [plus, minus]
+
   match @rng.below(100) {
     0..=4 => @add_crew(edit roster)
     5..=14 => @resize(edit roster, crew)

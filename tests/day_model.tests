@@ -60,6 +60,35 @@ pub fn cost(problem: Problem, day_size: Int, shifts: [DailyShift]) -> i128? {
   with_all_paid - i128(written.size - shifts.size) * problem.costs.per_shift
 }
 
+// Lists the shift with another count on one day, and with other breaks on all its days.
+pub fn easy_changes(problem: Problem, day_size: Int, shift: DailyShift) -> List<DailyShift> {
+  by_day = permitted(problem, day_size)
+  var changes = List<DailyShift>()
+  for day, count in shift.counts {
+    for other in [0, 1, count / 2, count - 2, count - 1, count + 1, count + 2, count * 2] {
+      var changed = copy shift
+      changed.counts[day] = other
+      if other >= 0 and changed.counts.sum() > 0 { changes.push(changed) }
+    }
+
+    for moved in by_day[day] {
+      if moved.start == shift.start and moved.length == shift.length {
+        changes.push_unique(with_counts(moved, shift.counts))
+      }
+    }
+  }
+
+  changes.filter(changed => refused_days(changed, by_day).is_empty())
+}
+
+// Adds a shift to the list, or adds its counts to those of the same shift there.
+pub fn joined(shifts: [DailyShift], added: DailyShift) -> List<DailyShift> {
+  index = shifts.find_where(shift => hours(shift) == hours(added)) else return shifts + [added]
+  var all = copy shifts
+  for day, count in added.counts { all[index].counts[day] += count }
+  all
+}
+
 // Returns a problem and its day's size. Its numbers are in range, but it may have no plan. Rules
 // often share a length, so that a shift can follow different ones on different days.
 pub fn random_problem(
