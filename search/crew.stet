@@ -38,6 +38,19 @@ pub inline fn Crew.may_work(self, day: Int, calendar: Calendar) -> Bool {
   calendar.permits(Shift { start: @start, length: @length, breaks: @breaks, count: 1 }, day)
 }
 
+// Whether the shift is permitted on each day that the crew has a count.
+pub fn Crew.is_permitted(self, calendar: Calendar) -> Bool {
+  proved require @is_made_for(calendar) and @counts.size == calendar.days
+  claim never panics
+  claim result == @is_legal(calendar)
+
+  for day, count in @counts {
+    if count != 0 and not @may_work(day, calendar) { return false }
+  }
+
+  true
+}
+
 // Two templates can make the same shift, and it's still only one shift.
 pub fn Crew.is_same_shift(self, other: Crew) -> Bool {
   claim result == (@hours() == other.hours())

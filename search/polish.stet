@@ -4,6 +4,7 @@ import ../problem { max_number }
 import ../tally { minus, plus }
 import ./crew { Crew, is_open }
 import ./effect { Score }
+import ./overlap { layouts_for_all_days }
 import ./roster { Roster, settled_counts }
 import ./template { Template, stand_for }
 
@@ -169,9 +170,9 @@ fn move_breaks(edit roster: Roster, crew: Crew, templates: [Template], bar: Scor
   for index, template in templates {
     if template.length != crew.length or not template.can_start(crew.start) { continue }
 
-    roster.remove(crew)
-    breaks = roster.breaks_for(template, crew.start, crew.counts)
-    if put_back(edit roster, Crew { ..crew, template: index, breaks }, bar) { return true }
+    for moved in better_layouts(edit roster, crew, index, template) {
+      if replace_if_below(edit roster, crew, moved, bar) { return true }
+    }
   }
 
   // Another crew's breaks may be worth taking even if they aren't the cheapest, as that saves a
@@ -179,23 +180,31 @@ fn move_breaks(edit roster: Roster, crew: Crew, templates: [Template], bar: Scor
   for other in roster.crews_starting_at(crew.start) {
     invariant roster.is_settled() and roster.has_same_base(old roster)
 
-    roster.remove(crew)
-    if put_back(edit roster, Crew { ..other, counts: crew.counts }, bar) { return true }
+    merged = other.with_counts(crew.counts)
+    if merged.is_permitted(roster.calendar) and replace_if_below(edit roster, crew, merged, bar) {
+      return true
+    }
   }
 
   false
 }
 
-// Gives a shift the workers who have just been taken off another, or else undoes that.
-fn put_back(edit roster: Roster, crew: Crew, bar: Score) -> Bool {
-  for day, count in crew.counts {
-    if count > 0 and not crew.may_work(day, roster.calendar) {
-      roster.undo()
-      return false
-    }
-  }
+// Returns the crew with the cheapest breaks of one template that are permitted on all its days, and
+// perhaps with some others. It leaves the roster as it was.
+fn better_layouts(edit roster: Roster, crew: Crew, index: Int, template: Template) -> List<Crew> {
+  roster.remove(crew)
+  prices = roster.break_prices(crew.start, crew.length, crew.counts)
+  roster.undo()
 
-  roster.change(crew)
+  moved = Crew { ..crew, template: index, breaks: template.cheapest_breaks(prices) }
+  if moved.is_permitted(roster.calendar) { return [moved] }
+  layouts_for_all_days(moved, prices, roster.calendar)
+}
+
+fn replace_if_below(edit roster: Roster, crew: Crew, take other: Crew, bar: Score) -> Bool {
+  if other.is_same_shift(crew) { return false }
+  roster.remove(crew)
+  roster.change(other)
   commit_if_below(edit roster, bar)
 }
 

@@ -1,5 +1,6 @@
 import ../calendar { Calendar }
-import ../problem { Costs, Problem, ShiftRule }
+import ../problem { BreakRule, Costs, Problem, ShiftRule }
+import ../shift { Break }
 
 test "a count goes straight to its best value, from far below or far above" {
   problem = Problem {
@@ -34,4 +35,27 @@ test "a pass doesn't compare each crew with every other, which would be over the
 
   polish(edit roster, [Template.of(problem.rules[0], slots, true) else panic("no layout")])
   expect roster.coverage == problem.demand
+}
+
+test "breaks move to where two days' rules both allow them, though that's best for neither rule" {
+  early = ShiftRule { length: 7, breaks: [BreakRule { length: 1, latest: 4 }], days: [0] }
+  late = ShiftRule { length: 7, breaks: [BreakRule { length: 1, earliest: 2 }], days: [1] }
+  day: List<Int> = [5, 0, 5, 4, 5, 0, 5]
+  costs = Costs { shortage: 3, surplus: 1, per_shift: 1 }
+  var roster =
+    Roster.new(Calendar.new(Problem { demand: day + day, rules: [early, late], costs }, 7))
+  crew = Crew {
+    template: 0,
+    start: 0,
+    length: 7,
+    breaks: [Break { offset: 2, length: 1 }],
+    counts: [5, 5],
+  }
+
+  roster.change(crew)
+  roster.commit()
+
+  templates = [early, late].map(rule => Template.of(rule, 7, true) else panic("no layout"))
+  expect move_breaks(edit roster, crew, templates, any_gain)
+  expect roster.crews[0].breaks == [Break { offset: 3, length: 1 }]
 }
