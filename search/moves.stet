@@ -6,10 +6,16 @@ import random
 import ../problem { max_number }
 import ../tally { minus, plus }
 import ./crew { Crew }
+import ./refit { refit }
 import ./roster { Roster, are_between }
 import ./template { Template, stand_for }
 
-pub type Mover { templates: [Template], rng: random.Rng, peak: Int }
+pub type Mover {
+  templates: [Template],
+  rng: random.Rng,
+  peak: Int,
+  moves_whole_crews: Bool = false,
+}
   claim 1 <= @peak <= max_number
 
 pub fn Mover.new(templates: [Template], peak: Int, seed: u64) -> Mover {
@@ -31,8 +37,13 @@ pub fn Mover.propose(edit self, edit roster: Roster) -> F64 {
 
   (days, index) = (roster.calendar.days, @rng.below(roster.crews.size))
   crew = copy roster.crews[index]
+
+  // At the limit there's no room for part of a crew to move to a shift of its own. Plans without
+  // days would gain from this too, but callers rely on those staying as they are.
+  @moves_whole_crews = days > 1 and not roster.calendar.problem.has_room_for(roster.crews.size + 1)
   if days == 1 or @rng.chance(0.4) {
     @make_move(edit roster, crew, index)
+    if days > 1 and @rng.chance(0.7) { @refit_near(edit roster, index) }
     return 1.0
   }
 
@@ -63,6 +74,21 @@ inline fn Mover.make_move(edit self, edit roster: Roster, take crew: Crew, index
     70..=74 => @split(edit roster, crew)
     75..=84 => @join(edit roster, crew, copy roster.crews[@neighbor(roster, index)])
     else => @move_two(edit roster, crew, copy roster.crews[@neighbor(roster, index)])
+  }
+}
+
+// Fits the counts of the shifts that a move has changed, and of a few others.
+fn Mover.refit_near(edit self, edit roster: Roster, index: Int) {
+  proved require 0 <= index < roster.crews.size
+  claim roster.has_same_base(old roster)
+  claim never panics except [plus, minus]
+
+  effect = roster.effect() else return
+  if not roster.calendar.problem.has_room_for(roster.crews.size + effect.shifts) { return }
+
+  for crew in roster.changed_crews() { refit(edit roster, crew) }
+  for _ in 0..@rng.below(4) {
+    refit(edit roster, roster.crews[@neighbor(roster, index)].with_counts([]))
   }
 }
 
@@ -111,7 +137,7 @@ fn Mover.slide_break(edit self, edit roster: Roster, take crew: Crew) {
   if crew.breaks.is_empty() { return @move_hours(edit roster, crew) }
 
   prove @templates[crew.template].makes(crew.hours())
-  @pick_workers(edit crew.counts)
+  if not @moves_whole_crews { @pick_workers(edit crew.counts) }
   roster.remove(crew)
   (moved, distance) = (@rng.below(crew.breaks.size), @distance(crew.length))
   crew.breaks = @templates[crew.template].breaks_near(index => {
@@ -127,7 +153,7 @@ fn Mover.move_hours(edit self, edit roster: Roster, take crew: Crew) {
   claim roster.has_same_base(old roster)
   claim never panics except [plus, minus]
 
-  @pick_workers(edit crew.counts)
+  if not @moves_whole_crews { @pick_workers(edit crew.counts) }
   roster.remove(crew)
   if @rng.chance(0.3) { @rescale(edit crew.counts, 2) }
   @place_like(edit roster, crew)
@@ -170,7 +196,7 @@ fn Mover.join(edit self, edit roster: Roster, take first: Crew, take second: Cre
   claim roster.has_same_base(old roster)
   claim never panics except [plus, minus]
 
-  is_whole = @rng.chance(0.5)
+  is_whole = @moves_whole_crews or @rng.chance(0.5)
   if not is_whole { @pick_from_both(edit first.counts, edit second.counts) }
   roster.remove(first)
   roster.remove(second)
@@ -187,7 +213,7 @@ fn Mover.move_two(edit self, edit roster: Roster, take first: Crew, take second:
   claim roster.has_same_base(old roster)
   claim never panics except [plus, minus]
 
-  @pick_from_both(edit first.counts, edit second.counts)
+  if not @moves_whole_crews { @pick_from_both(edit first.counts, edit second.counts) }
   roster.remove(first)
   roster.remove(second)
   @place_like(edit roster, first)

@@ -57,7 +57,7 @@ const passes_per_leap = 12
 fn leap(edit roster: Roster, earlier: Roster) {
   var strides = List<Crew>()
   for crew in roster.crews {
-    before = earlier.counts_of(crew)
+    before = earlier.planned_counts(crew)
     if before != crew.counts {
       strides.push(Crew {
         ..crew,

@@ -70,13 +70,29 @@ pub fn Roster.deficit_at(self, slot: Int) -> Int { max(minus(@minimum[slot], @co
 
 pub fn Roster.shifts(self) -> List<DailyShift> { @crews.map(crew => crew.shift()) }
 
-// The workers who are committed to the crew's shift on each day.
-pub fn Roster.counts_of(self, crew: Crew) -> List<Int> {
-  if find(@crews, crew) is some(index) {
+// The workers that the crew's shift will have on each day after a commit.
+pub fn Roster.planned_counts(self, crew: Crew) -> List<Int> {
+  claim never panics except [plus]
+  claim result.size == @calendar.days
+
+  var counts = if find(@crews, crew) is some(index) {
     @crews[index].counts
   } else {
     List.filled(@calendar.days, 0)
   }
+
+  if @pending.first_where(other => other.is_same_shift(crew)) is some(change) {
+    add_counts(edit counts, change.counts)
+  }
+
+  counts
+}
+
+// The shifts that have changes pending, from the last to the first, with no counts.
+pub fn Roster.changed_crews(self) -> List<Crew> {
+  claim every crew in result { crew.is_made_for(@calendar) }
+
+  List.filled_by(@pending.size, i => @pending[@pending.size - 1 - i].with_counts([]))
 }
 
 pub fn Roster.crews_starting_at(self, slot: Int) -> List<Crew> {

@@ -24,7 +24,10 @@ pub data Options {
 }
 
 // Each round anneals the best plan so far again, from a lower temperature than the last.
-const round_heats = [1.0, 0.5, 0.25]
+const round_heats: [F64] = [1.0, 0.5, 0.25]
+
+// With several days, the first cover wastes so much that a full heat would be far too hot.
+const daily_round_heats: [F64] = [0.2, 0.5, 0.4, 0.3]
 
 // These are lower because the search for presence starts from no shifts, which makes each seem to
 // be worth a great deal.
@@ -77,7 +80,7 @@ pub fn find_shifts(calendar: Calendar, options: Options) -> List<DailyShift> fai
     best = cover_with_few_shifts(calendar, templates, options, edit rng) else fail :too_few_shifts
   }
 
-  for heat in round_heats {
+  for heat in if calendar.days > 1 { daily_round_heats } else { round_heats } {
     invariant best.calendar == calendar
       and best.is_settled()
       and best.is_within_limit()

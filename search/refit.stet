@@ -1,0 +1,74 @@
+// Fits a shift's counts to what the rest of the roster leaves, on each day by itself. When a shift
+// moves, each day needs its own answer, and random moves would seldom find them all at once.
+
+import ../problem { max_number }
+import ../tally { minus, plus }
+import ./crew { Crew, made_crew_fits }
+import ./roster { Roster, are_between }
+
+// Leaves the changes pending. It doesn't bring back a shift that the pending changes close.
+pub fn refit(edit roster: Roster, take crew: Crew) {
+  proved require crew.is_made_for(roster.calendar)
+  claim roster.has_same_base(old roster)
+  claim never panics except [plus, minus]
+
+  counts = roster.planned_counts(crew)
+  if counts.all(count => count == 0) or not counts.all(count => 0 <= count <= max_number) { return }
+
+  var missing = List<Int>()
+  crew.counts = List.filled_by(counts.size, day => {
+    if crew.may_work(day, roster.calendar) {
+      deficit = list_missing(edit missing, roster, crew, day)
+      best_step(missing, deficit, counts[day], roster)
+    } else {
+      0
+    }
+  })
+
+  roster.change(crew)
+}
+
+// Lists how far each slot that the crew works on the day is below its demand, and returns the
+// furthest that any is below its minimum. These are negative where there are workers to spare.
+fn list_missing(edit missing: List<Int>, roster: Roster, crew: Crew, day: Int) -> Int {
+  proved require crew.is_made_for(roster.calendar) and 0 <= day < roster.calendar.days
+  claim never panics except [minus]
+
+  proof made_crew_fits(crew, roster.calendar)
+  (begin, slots) = (roster.calendar.slot_at(day, crew.start), roster.slots())
+  var deficit = -max_number
+  missing.clear()
+  for index in 0..crew.breaks.size + 1 {
+    (from, to) = crew.stretch(index, begin, slots)
+    for at in from..to {
+      slot = if at < slots { at } else { at - slots }
+      missing.push(minus(roster.calendar.problem.demand[slot], roster.coverage[slot]))
+      deficit = max(deficit, minus(roster.minimum[slot], roster.coverage[slot]))
+    }
+  }
+
+  deficit
+}
+
+// Returns the cheapest number of workers to add to a count, of those that make up the deficit.
+fn best_step(missing: [Int], deficit: Int, count: Int, roster: Roster) -> Int {
+  proved require 0 <= count <= max_number
+  claim never panics
+  claim 0 <= count + result <= max_number
+
+  costs = roster.calendar.problem.costs
+  var low = deficit.clamp(-count, max_number - count)
+  var high = (missing.max() else low).clamp(low, max_number - count)
+  while low < high {
+    // One more worker is worth having if it saves more shortage than it adds surplus.
+    middle = low + (high - low) / 2
+    short = missing.count(workers => workers > middle)
+    if i128(short) * costs.shortage > i128(missing.size - short) * costs.surplus {
+      low = middle + 1
+    } else {
+      high = middle
+    }
+  }
+
+  low
+}
