@@ -9,7 +9,7 @@ import ./roster { Roster, settled_counts }
 import ./template { Template, stand_for }
 
 // A few passes are usually enough. But two counts can take turns to move by one worker each, and
-// with large counts that would go on for hours.
+// with large counts that would go on for hours. The days share this limit, as a pass visits each.
 const max_passes = 1_000
 
 // A change is kept if its score is below one of these.
@@ -24,7 +24,7 @@ pub fn polish(edit roster: Roster, templates: [Template]) {
   claim never panics except [plus, minus]
   claim is_no_worse(roster, old roster)
 
-  for _ in 0..max_passes {
+  for _ in 0..max_passes.ceil_div(roster.calendar.days) {
     invariant is_no_worse(roster, old roster)
 
     if not improve_each(edit roster, templates, any_gain) { return }
@@ -38,12 +38,15 @@ pub fn take_last_savings(edit roster: Roster, templates: [Template]) {
   claim is_no_worse(roster, old roster)
 
   var earlier = copy roster, passes = 0
-  while roster.crews.all(crew => crew.counts.all(count => count < large_count))
-      and improve_each(edit roster, templates, lower_cost) {
-    passes += 1
-    if passes == passes_per_leap {
+  while roster.crews.all(crew => crew.counts.all(count => count < large_count)) {
+    cost = roster.score().cost
+    _ = improve_each(edit roster, templates, lower_cost)
+    if roster.score().cost >= cost { return }
+
+    passes = (passes + 1) % passes_per_leap
+    if passes == 0 {
       leap(edit roster, earlier)
-      (earlier, passes) = (copy roster, 0)
+      earlier = copy roster
     }
   }
 }
@@ -52,23 +55,20 @@ pub fn take_last_savings(edit roster: Roster, templates: [Template]) {
 // cycles.
 const passes_per_leap = 12
 
-// Carries the counts on in the way that they've been going, in ever longer strides while that saves
-// cost.
+// Moves the counts as far again as they've come, over and over while that saves cost. Each stride
+// is twice the last, so the twentieth is over half a million.
 fn leap(edit roster: Roster, earlier: Roster) {
-  var strides = List<Crew>()
-  for crew in roster.crews {
-    before = earlier.planned_counts(crew)
-    if before != crew.counts {
-      strides.push(Crew {
-        ..crew,
-        counts: List.filled_by(before.size, day => crew.counts[day] - before[day]),
-      })
-    }
-  }
+  for _ in 0..20 {
+    for index in 0..roster.crews.size {
+      crew = copy roster.crews[index]
+      before = earlier.planned_counts(crew)
+      if before == crew.counts { continue }
 
-  for doublings in 0..20 {
-    for stride in strides {
-      roster.change(Crew { ..stride, counts: stride.counts.map(workers => workers << doublings) })
+      stride = List.filled_by(before.size, day => {
+        if crew.counts[day] > 0 { crew.counts[day] - before[day] } else { 0 }
+      })
+
+      roster.change(crew.with_counts(stride))
     }
 
     if not commit_if_below(edit roster, lower_cost) { return }
@@ -103,14 +103,10 @@ fn resize(edit roster: Roster, crew: Crew, bar: Score) -> Bool {
   proved require roster.is_settled() and roster.has(crew)
   claim is_no_worse(roster, old roster) and (result or roster.has_same_base(old roster))
 
-  size = roster.crews.size
   var has_improved = false
-  for day, count in crew.counts {
-    if crew.may_work(day, roster.calendar) and resize_day(edit roster, crew, day, count, bar) {
+  for day in 0..roster.calendar.days {
+    if crew.may_work(day, roster.calendar) and resize_day(edit roster, crew, day, bar) {
       has_improved = true
-
-      // Once the shift is gone, a count on a later day would open it again.
-      if roster.crews.size < size { break }
     }
   }
 
@@ -125,13 +121,13 @@ fn drop(edit roster: Roster, crew: Crew, bar: Score) -> Bool {
   commit_if_below(edit roster, bar)
 }
 
-// The crew has `count` workers on the day, and gets the best number, which may be 0.
-fn resize_day(edit roster: Roster, crew: Crew, day: Int, count: Int, bar: Score) -> Bool {
-  proved require roster.is_settled() and roster.planned_total(crew.hours()) > 0
+// Gives the crew its best count on one day, which may be 0.
+fn resize_day(edit roster: Roster, crew: Crew, day: Int, bar: Score) -> Bool {
+  proved require roster.is_settled()
   proved require crew.is_made_for(roster.calendar) and is_open(crew.hours(), day, roster.calendar)
-  proved require roster.planned(crew.hours(), day) == count
   claim is_no_worse(roster, old roster) and (result or roster.has_same_base(old roster))
 
+  count = roster.planned_counts(crew)[day]
   (direction, room) = if count > 0 and roster.score_of_change(crew, day, -1) < Score {} {
     (-1, count - 1)
   } else {
@@ -208,11 +204,13 @@ fn replace_if_below(edit roster: Roster, crew: Crew, take other: Crew, bar: Scor
   commit_if_below(edit roster, bar)
 }
 
+// Polishing never opens a shift without closing one, so it can't go over max_shifts.
 fn commit_if_below(edit roster: Roster, bar: Score) -> Bool {
-  proved require roster.planned_size() <= roster.crews.size
   claim is_no_worse(roster, old roster) and (result or roster.has_same_base(old roster))
 
-  is_better = roster.effect() is some(effect) and effect.score(roster.calendar.problem.costs) < bar
+  is_better = roster.effect() is some(effect)
+    and effect.shifts <= 0
+    and effect.score(roster.calendar.problem.costs) < bar
   if is_better { roster.commit() } else { roster.undo() }
   is_better
 }
