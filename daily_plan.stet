@@ -1,9 +1,11 @@
 // Counts what some daily shifts cover and cost, by writing them out. Every DailyPlan is made here.
 
 import ./calendar { Calendar }
-import ./plan { count_coverage, excess, heads, slots_into, total_excess, total_work }
+import ./plan { count_coverage, excess, heads, heads_from, slots_into, total_excess, total_work }
 import ./problem { Problem, max_number }
-import ./shift { DailyShift, Shift, hours_of, on_break, permitted_on }
+import ./shift {
+  DailyShift, Shift, alternates, follows_rule, hours_of, layout_alternates, on_break, permitted_on,
+}
 import ./tally { minus, plus }
 
 pub type DailyPlan {
@@ -54,12 +56,15 @@ pub fn evaluate(calendar: Calendar, shifts: [DailyShift]) -> DailyPlan fails Bad
   problem = calendar.problem
   if not problem.has_room_for(shifts.size) { fail :too_many_shifts }
   for index, shift in shifts {
+    invariant every i in 0..index { is_good(shifts[i], calendar.problem, size) }
+
     if not has_good_counts(shift, calendar.days) { fail :bad_counts(index) }
     if calendar.first_refusal(shift.hours(), shift.counts) is some(day) {
       fail :not_permitted(index, day)
     }
   }
 
+  prove every shift in shifts { fits_days(shift, calendar) } by { permitted_fits(shift, calendar) }
   written_out = write_out(shifts, calendar)
   coverage = count_coverage(written_out, problem.slots())
   for slot, least in problem.minimum {
@@ -81,16 +86,70 @@ fn has_good_counts(shift: DailyShift, days: Int) -> Bool {
 }
 
 fn write_out(shifts: [DailyShift], calendar: Calendar) -> List<Shift> {
+  spec size = calendar.slots_per_day
+  spec slots = calendar.problem.demand.size
+  proved require every shift in shifts { fits_days(shift, calendar) }
+  claim never panics
+  claim lists_each_day(result, shifts, size)
+  claim every shift in result { fits_period(shift, slots) }
+  claim every slot in 0..slots {
+    heads(result, slot, slots) == daily_heads(shifts, slot, slots, size)
+  }
+
   var written = List<Shift>()
-  for shift in shifts {
-    for day, count in shift.counts {
-      if count > 0 {
-        written.push(Shift { ..shift.hours(), start: calendar.slot_at(day, shift.start), count })
+  for done, shift in shifts {
+    invariant every one in written { fits_period(one, slots) and comes_from(one, shifts, size) }
+    invariant written.size == days_worked(shifts[..done])
+    invariant every slot in 0..slots {
+      heads(written, slot, slots) == daily_heads(shifts[..done], slot, slots, size)
+    }
+
+    written.append(each_day(shift, calendar))
+  }
+
+  spec unsorted = written
+  written.sort_by(shift => shift.start)
+  prove every slot in 0..slots { heads(written, slot, slots) == heads(unsorted, slot, slots) }
+  written
+}
+
+fn each_day(shift: DailyShift, calendar: Calendar) -> List<Shift> {
+  spec size = calendar.slots_per_day
+  spec slots = calendar.problem.demand.size
+  proved require fits_days(shift, calendar)
+  claim never panics
+  claim result.size == shift.counts.count(count => count > 0)
+  claim every one in result { fits_period(one, slots) and is_day_of(one, shift, size) }
+  claim every slot in 0..slots {
+    heads(result, slot, slots) == daily_heads_from(shift, slot, slots, size)
+  }
+
+  var written = List<Shift>()
+  for day, count in shift.counts {
+    invariant written.size == shift.counts[..day].count(workers => workers > 0)
+    invariant every one in written { fits_period(one, slots) and is_day_of(one, shift, size) }
+    invariant every slot in 0..slots {
+      heads(written, slot, slots)
+        == if working_day(hours_of(shift), slot, slots, size) < day {
+          daily_heads_from(shift, slot, slots, size)
+        } else {
+          0
+        }
+    }
+
+    proof days_never_overlap(hours_of(shift), day, calendar)
+    if count > 0 {
+      one = Shift { ..shift.hours(), start: calendar.slot_at(day, shift.start), count }
+      proof divides_back(day, shift.start, size)
+      prove every slot in 0..slots {
+        heads_from(one, slot, slots)
+          == if working_day(hours_of(shift), slot, slots, size) == day { count } else { 0 }
       }
+
+      written.push(one)
     }
   }
 
-  written.sort_by(shift => shift.start)
   written
 }
 
@@ -101,10 +160,7 @@ fn write_out(shifts: [DailyShift], calendar: Calendar) -> List<Shift> {
 pub spec fn acceptable(problem: Problem, slots_per_day: Int, shifts: [DailyShift]) -> Bool {
   slots = problem.demand.size
   slots_per_day >= 1
-    and (every shift in shifts {
-      staffed(shift.counts, slots / slots_per_day)
-        and permitted_before(shift, shift.counts.size, problem, slots_per_day)
-    })
+    and (every shift in shifts { is_good(shift, problem, slots_per_day) })
     and (if problem.max_shifts is some(most) { shifts.size <= most } else { true })
     and every slot, least in problem.minimum {
       daily_heads(shifts, slot, slots, slots_per_day) >= least
@@ -129,6 +185,12 @@ pub spec fn has_flaw(
     :below_minimum(slot) => problem.minimum.get(slot) is some(least)
       and daily_heads(shifts, slot, slots, slots_per_day) < least
   }
+}
+
+pub spec fn is_good(shift: DailyShift, problem: Problem, slots_per_day: Int) -> Bool {
+  slots_per_day >= 1
+    and staffed(shift.counts, problem.demand.size / slots_per_day)
+    and permitted_before(shift, shift.counts.size, problem, slots_per_day)
 }
 
 pub spec fn staffed(counts: [Int], days: Int) -> Bool {
@@ -158,6 +220,7 @@ pub spec fn reports_truly(problem: Problem, slots_per_day: Int, plan: DailyPlan)
       plan.coverage[slot] == daily_heads(plan.shifts, slot, slots, slots_per_day)
     })
     and (every slot in 0..slots { plan.coverage[slot] == heads(plan.written_out, slot, slots) })
+    and lists_each_day(plan.written_out, plan.shifts, slots_per_day)
     and plan.coverage.sum() == total_work(plan.written_out)
     and plan.shortage == excess(problem.demand, plan.coverage, slots)
     and plan.surplus == excess(plan.coverage, problem.demand, slots)
@@ -165,6 +228,31 @@ pub spec fn reports_truly(problem: Problem, slots_per_day: Int, plan: DailyPlan)
       == plan.shortage * problem.costs.shortage
         + plan.surplus * problem.costs.surplus
         + plan.shifts.size * problem.costs.per_shift
+}
+
+// The list has one ordinary shift for each day that a daily one is worked, in order of their
+// starts.
+spec fn lists_each_day(written: [Shift], shifts: [DailyShift], slots_per_day: Int) -> Bool {
+  written.size == days_worked(shifts)
+    and (every one in written { comes_from(one, shifts, slots_per_day) })
+    and every i in 1..written.size { written[i - 1].start <= written[i].start }
+}
+
+spec fn days_worked(shifts: [DailyShift]) -> Int {
+  shifts.sum(shift => shift.counts.count(count => count > 0))
+}
+
+spec fn comes_from(one: Shift, shifts: [DailyShift], slots_per_day: Int) -> Bool {
+  any shift in shifts { is_day_of(one, shift, slots_per_day) }
+}
+
+spec fn is_day_of(one: Shift, shift: DailyShift, slots_per_day: Int) -> Bool {
+  slots_per_day >= 1
+    and one.start % slots_per_day == shift.start
+    and one.length == shift.length
+    and one.breaks == shift.breaks
+    and one.count > 0
+    and shift.counts.get(one.start / slots_per_day) == one.count
 }
 
 pub spec fn daily_heads(shifts: [DailyShift], slot: Int, slots: Int, slots_per_day: Int) -> Int {
@@ -187,4 +275,71 @@ pub spec fn working_day(hours: Shift, slot: Int, slots: Int, slots_per_day: Int)
   } else {
     -1
   }
+}
+
+pub spec fn slots_since(begin: Int, slot: Int, slots: Int) -> Int {
+  if slot >= begin { slot - begin } else { slots - begin + slot }
+}
+
+spec fn fits_days(shift: DailyShift, calendar: Calendar) -> Bool {
+  0 <= shift.start < calendar.slots_per_day
+    and 0 <= shift.length <= calendar.slots_per_day
+    and alternates(shift.breaks, shift.length)
+    and shift.counts.size == calendar.days
+    and every count in shift.counts { count >= 0 }
+}
+
+spec fn fits_period(shift: Shift, slots: Int) -> Bool {
+  0 <= shift.start < slots and 0 <= shift.length <= slots and alternates(shift.breaks, shift.length)
+}
+
+proof fn permitted_fits(shift: DailyShift, calendar: Calendar) {
+  require is_good(shift, calendar.problem, calendar.slots_per_day)
+  claim fits_days(shift, calendar)
+
+  if shift.counts.find_where(count => count > 0) is some(day) {
+    prove permitted_on(hours_of(shift), day, calendar.problem, calendar.slots_per_day)
+  }
+
+  if calendar.problem.rules.first_where(rule => follows_rule(hours_of(shift), rule)) is some(rule) {
+    layout_alternates(shift.breaks, rule)
+  }
+}
+
+// One day's workers are gone before the next day's begin.
+pub proof fn days_never_overlap(hours: Shift, day: Int, calendar: Calendar) {
+  spec size = calendar.slots_per_day
+  spec slots = calendar.problem.demand.size
+
+  require 0 <= hours.start < size and hours.length <= size and 0 <= day < calendar.days
+
+  claim every slot in 0..slots {
+    offset = slots_since(day * size + hours.start, slot, slots)
+    (offset < hours.length and not on_break(hours, offset))
+      == (working_day(hours, slot, slots, size) == day)
+  } by {
+    day_and_offset(hours.start, day, slot, calendar)
+  }
+}
+
+// Counting from the shift's start on one day agrees with counting from its start on the first.
+pub proof fn day_and_offset(start: Int, day: Int, slot: Int, calendar: Calendar) {
+  spec size = calendar.slots_per_day
+  spec slots = calendar.problem.demand.size
+  spec since_first = slots_since(start, slot, slots)
+  spec offset = slots_since(day * size + start, slot, slots)
+
+  require 0 <= start < size and 0 <= day < calendar.days and 0 <= slot < slots
+
+  claim (offset < size) == (since_first / size == day)
+  claim if offset < size { since_first % size == offset }
+
+  prove 0 <= day * size <= slots - size
+  prove (offset < size) == (day * size <= since_first < day * size + size)
+  if offset < size { divides_back(day, offset, size) }
+}
+
+pub proof fn divides_back(day: Int, time: Int, size: Int) {
+  require day >= 0 and 0 <= time < size
+  claim (day * size + time) / size == day and (day * size + time) % size == time
 }

@@ -1,11 +1,14 @@
 // Brings a roster up to the hard minimum, whatever that costs.
 
 import ../calendar { Calendar }
-import ../daily_plan
-import ../problem { Problem, max_number }
-import ../shift { Break, DailyShift, Shift, alternates, permitted_on, stretch_start }
+import ../daily_plan { day_and_offset, divides_back, slots_since }
+import ../problem { Problem, ShiftRule, max_number }
+import ../shift {
+  Break, DailyShift, Shift, alternates, applies_on, follows_rule, lies_in_period, on_break,
+  permitted_on, stretch_start,
+}
 import ../tally { minus, plus }
-import ./crew { Crew, is_open, slots_since, works, working_day }
+import ./crew { Crew, is_open, made_crew_fits, workers_in, workers_on, working_day }
 import ./roster { Roster, are_between, settled_counts, settled_totals }
 import ./template {
   Template, highest_price, must_work, price_at, span_price, stand_for, total_price,
@@ -39,7 +42,11 @@ pub fn cover_minimum(edit roster: Roster, templates: [Template]) -> Int? {
     deficit = roster.deficit_at(slot)
     if deficit == 0 { continue }
 
+    proof settled_totals(roster)
+    prove roster.calendar.problem.minimum.get(slot) is some(least) and least > 0
     posts = posts_for(slot, roster, templates)
+    prove posts.size > 0
+      or is_unreachable(slot, roster.calendar.problem, roster.calendar.slots_per_day)
     best = cheapest_post(posts, deficit, edit roster) else return slot
     proof settled_counts(roster)
     roster.change_day(best.crew, best.day, deficit)
@@ -69,12 +76,24 @@ fn posts_for(slot: Int, roster: Roster, templates: [Template]) -> List<Post> {
     result.size > 0 and every post in result { roster.planned_total(post.crew.hours()) > 0 }
   }
 
+  proof settled_counts(roster)
+  proof settled_totals(roster)
   var posts = List<Post>()
-  for crew in roster.crews {
+  for done, crew in roster.crews {
+    invariant every post in posts { post.fills(slot, roster.calendar) and roster.has(post.crew) }
+    invariant posts.size > 0 or workers_in(roster.crews[..done], slot, roster.calendar) == 0
+
+    proof made_crew_fits(crew, roster.calendar)
     if crew.day_at_work(slot, roster.calendar) is some(day)
         and crew.may_work(day, roster.calendar) {
       posts.push(Post { crew, day })
     }
+  }
+
+  prove every hours: Shift {
+    0 <= roster.planned(hours, working_day(hours, slot, roster.calendar)) <= roster.coverage[slot]
+  } by {
+    shift_is_part_of_slot(roster.crews, hours, slot, roster.calendar)
   }
 
   if posts.is_empty() { new_posts_for(slot, roster, templates) } else { posts }
@@ -117,29 +136,56 @@ fn new_posts_for(slot: Int, roster: Roster, templates: [Template]) -> List<Post>
   claim every post in result { post.fills(slot, roster.calendar) }
   claim result.size > 0 or nobody_works(slot, roster.calendar)
 
+  proof settled_totals(roster)
   calendar = roster.calendar
   var posts = List<Post>()
   for index, template in templates {
+    invariant every post in posts { post.fills(slot, calendar) }
+    invariant posts.size > 0 or every i in 0..index {
+      every hours: Shift {
+        not lets_work(calendar.problem.rules[i], hours, slot, calendar)
+      }
+    }
+
+    spec rule = calendar.problem.rules[index]
     spacing = template.length / starts_to_try.ceil_div(templates.size)
     var next_offset = 0
     for offset in 0..template.length {
+      invariant every post in posts { post.fills(slot, calendar) }
+      invariant posts.size > 0 or every hours: Shift {
+        not (lets_work(rule, hours, slot, calendar) and offset_at(hours, slot, calendar) < offset)
+      }
+
       if offset < next_offset and not posts.is_empty() { continue }
 
       begin = (slot - offset).floor_mod(roster.slots())
       (day, start) = (begin / calendar.slots_per_day, begin % calendar.slots_per_day)
-      if not (template.can_start(start)
-          and calendar.applies(index, day)
-          and calendar.has_time_for(start, template.length, day)) {
-        continue
+      prove slots_since(day * calendar.slots_per_day + start, slot, calendar.problem.demand.size)
+        == offset
+      proof only_one_start(day, start, offset, slot, calendar)
+      is_permitted = template.can_start(start)
+        and calendar.applies(index, day)
+        and calendar.has_time_for(start, template.length, day)
+      prove every hours: Shift {
+        if lets_work(rule, hours, slot, calendar) and offset_at(hours, slot, calendar) == offset {
+          is_permitted and template.makes(hours) and not on_break(hours, offset)
+        }
       }
+
+      if not is_permitted { continue }
 
       next_offset = offset + spacing
       workers = calendar.only_on(day, roster.deficit_at(slot))
       breaks = breaks_around(offset, start, workers, roster, template)
       crew = Crew { template: index, start, length: template.length, breaks }
+      prove template.makes(crew.hours())
+      prove Post { crew, day }.is_legal(calendar)
+      proof made_crew_fits(crew, calendar)
 
       if crew.day_at_work(slot, calendar) == day { posts.push(Post { crew, day }) }
     }
+
+    proof offsets_are_on_shift(slot, calendar)
   }
 
   posts
@@ -200,6 +246,73 @@ spec fn nobody_works(slot: Int, calendar: Calendar) -> Bool {
   every hours: Shift {
     not is_open(hours, working_day(hours, slot, calendar), calendar)
   }
+}
+
+// The rule permits the shift on the day whose workers would be at work in the slot.
+spec fn lets_work(rule: ShiftRule, hours: Shift, slot: Int, calendar: Calendar) -> Bool {
+  day = working_day(hours, slot, calendar)
+  lies_in_period(hours, day, calendar.problem, calendar.slots_per_day)
+    and applies_on(rule, day)
+    and follows_rule(hours, rule)
+}
+
+// How long ago the shift last began.
+spec fn offset_at(hours: Shift, slot: Int, calendar: Calendar) -> Int {
+  opaque
+  slots_since(hours.start, slot, calendar.problem.demand.size) % calendar.slots_per_day
+}
+
+proof fn offsets_are_on_shift(slot: Int, calendar: Calendar) {
+  claim every hours: Shift {
+    working_day(hours, slot, calendar) < 0 or offset_at(hours, slot, calendar) < hours.length
+  }
+}
+
+// A slot is at each offset for just one time of day, on one day.
+proof fn only_one_start(day: Int, start: Int, offset: Int, slot: Int, calendar: Calendar) {
+  spec size = calendar.slots_per_day
+  spec slots = calendar.problem.demand.size
+
+  require 0 <= day < calendar.days
+    and 0 <= start < size
+    and 0 <= offset < size
+    and 0 <= slot < slots
+  require slots_since(day * size + start, slot, slots) == offset
+
+  claim every hours: Shift {
+    if hours.start == start {
+      working_day(hours, slot, calendar)
+        == if offset < hours.length and not on_break(hours, offset) { day } else { -1 }
+    }
+  }
+
+  claim every hours: Shift {
+    if 0 <= hours.start < size and offset_at(hours, slot, calendar) == offset {
+      hours.start == start
+    }
+  } by {
+    same_start(hours.start, day, start, slot, calendar)
+  }
+
+  day_and_offset(start, day, slot, calendar)
+}
+
+proof fn same_start(other: Int, day: Int, start: Int, slot: Int, calendar: Calendar) {
+  spec size = calendar.slots_per_day
+  spec slots = calendar.problem.demand.size
+  spec other_day = slots_since(other, slot, slots) / size
+
+  require 0 <= day < calendar.days and 0 <= start < size and 0 <= other < size and 0 <= slot < slots
+  require slots_since(day * size + start, slot, slots) == slots_since(other, slot, slots) % size
+
+  claim other == start
+
+  prove 0 <= other_day < calendar.days
+  day_and_offset(other, other_day, slot, calendar)
+  prove 0 <= day * size <= slots - size and 0 <= other_day * size <= slots - size
+  prove other_day * size + other == day * size + start
+  divides_back(day, start, size)
+  divides_back(other_day, other, size)
 }
 
 // So nobody is told to give up on a problem that has a plan.
@@ -265,4 +378,11 @@ proof fn first_breaks_are_near(
       is_near(span_price(pause.offset, n, prices), pause.offset <= offset < pause.offset + n, n)
     }
   }
+}
+
+proof fn shift_is_part_of_slot(crews: [Crew], hours: Shift, slot: Int, calendar: Calendar) {
+  require every crew in crews { are_between(crew.counts, 0, max_number) }
+  claim 0
+    <= workers_on(crews, hours, working_day(hours, slot, calendar))
+    <= workers_in(crews, slot, calendar)
 }

@@ -1,10 +1,10 @@
 // A shift as the search holds it, and the slots that it works.
 
 import ../calendar { Calendar }
-import ../daily_plan
+import ../daily_plan { days_never_overlap, slots_since }
 import ../problem { max_number }
 import ../shift {
-  Break, DailyShift, Shift, alternates, follows_rule, on_break, permitted_on, stretch_end,
+  Break, DailyShift, Shift, alternates, on_break, permitted_by, permitted_on, stretch_end,
   stretch_start,
 }
 import ../tally { minus, plus }
@@ -160,7 +160,7 @@ pub spec fn Crew.hours(self) -> Shift {
 // The shift follows the rule that the crew names, on whichever days that applies.
 pub spec fn Crew.is_made_for(self, calendar: Calendar) -> Bool {
   rule = calendar.problem.rules.get(@template) else return false
-  0 <= @start < calendar.slots_per_day and follows_rule(@hours(), rule)
+  permitted_by(@hours(), rule, calendar.slots_per_day, calendar.has_next_day(rule))
 }
 
 // It has a count for each day, which is 0 unless the shift is permitted then.
@@ -200,10 +200,6 @@ pub spec fn working_day(hours: Shift, slot: Int, calendar: Calendar) -> Int {
   daily_plan.working_day(hours, slot, calendar.problem.demand.size, calendar.slots_per_day)
 }
 
-pub spec fn slots_since(begin: Int, slot: Int, slots: Int) -> Int {
-  if slot >= begin { slot - begin } else { slots - begin + slot }
-}
-
 pub spec fn are_distinct(crews: [Crew]) -> Bool {
   every j in 0..crews.size {
     every i in 0..j { crews[i].hours() != crews[j].hours() }
@@ -233,7 +229,6 @@ pub proof fn made_crew_fits(crew: Crew, calendar: Calendar) {
   claim crew.fits(calendar.slots_per_day)
 }
 
-// No shift is longer than a day, so one day's workers are gone before the next day's begin.
 pub proof fn one_day_works(hours: Shift, day: Int, calendar: Calendar) {
   spec size = calendar.slots_per_day
   spec slots = calendar.problem.demand.size
@@ -244,6 +239,8 @@ pub proof fn one_day_works(hours: Shift, day: Int, calendar: Calendar) {
     works(hours, day * size + hours.start, slot, slots)
       == (working_day(hours, slot, calendar) == day)
   }
+
+  days_never_overlap(hours, day, calendar)
 }
 
 // Among distinct crews, a shift has its one crew's workers, or none.

@@ -3,7 +3,7 @@
 part of template
 
 // The most that a price can be, in either direction.
-pub const highest_price: i128 = i128(1) << 91
+pub const highest_price: i128 = i128(1) << 92
 
 // One offset may have this price instead. It's above any sum of the others, so it gets no break if
 // that can be helped.

@@ -5,7 +5,7 @@
 import random
 import ../problem { max_number }
 import ../tally { minus, plus }
-import ./crew { Crew }
+import ./crew { Crew, is_open }
 import ./refit { refit }
 import ./roster { Roster, are_between }
 import ./template { Template, stand_for }
@@ -249,7 +249,20 @@ fn Mover.place(edit self, edit roster: Roster, template: Int, near: Int, take wo
 
 // Adds the crew's counts to its shift, or takes them off it, on the days when it's permitted.
 inline fn add(edit roster: Roster, take crew: Crew, sign: Int = 1) {
+  proved require crew.is_made_for(roster.calendar)
+    and roster.has_days_for(crew.counts)
+    and (sign == 1 or sign == -1)
+  claim roster.has_same_base(old roster)
+  claim never panics except [plus, minus]
+
   for day in 0..crew.counts.size {
+    invariant crew.hours() == (old crew).hours() and crew.template == old crew.template
+    invariant crew.counts.size == roster.calendar.days
+      and are_between(crew.counts, -2 * max_number, 2 * max_number)
+    invariant every done in 0..day {
+      crew.counts[done] == 0 or is_open(crew.hours(), done, roster.calendar)
+    }
+
     is_allowed = crew.counts[day] != 0 and crew.may_work(day, roster.calendar)
     crew.counts[day] *= if is_allowed { sign } else { 0 }
   }
@@ -305,8 +318,18 @@ fn Mover.rescale(edit self, edit counts: [Int], times: Int) {
   busiest = max(counts.max() else 0, 1)
   drawn = @up_to(times * busiest)
   for edit count in counts {
-    count = if count == busiest { drawn } else { (count * drawn).ceil_div(busiest) }
+    count = in_proportion(count, drawn, busiest, proof_only(times))
   }
+}
+
+inline fn in_proportion(count: Int, drawn: Int, busiest: Int, _times: ProofOnly<Int>) -> Int {
+  proved require 0 <= count <= busiest <= max_number
+    and 1 <= drawn <= _times * busiest
+    and 1 <= _times <= 2
+  claim 0 <= result <= _times * count
+
+  prove count * drawn <= _times * count * busiest
+  if count == busiest { drawn } else { (count * drawn).ceil_div(busiest) }
 }
 
 fn Mover.distance(edit self, length: Int) -> Int {

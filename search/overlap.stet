@@ -2,7 +2,9 @@
 // two rules both permit are those of a third, so each choice of rules can be solved like one rule.
 
 import ../calendar { Calendar }
-import ../problem { BreakRule, ShiftRule, rule_makes_sense }
+import ../problem {
+  BreakRule, ShiftRule, breaks_make_sense, rule_makes_sense, stretches_make_sense,
+}
 import ../shift { Break, Shift, is_layout }
 import ./crew { Crew }
 import ./template { Template, are_in_range }
@@ -16,18 +18,38 @@ pub fn layouts_for_all_days(crew: Crew, prices: [i128], calendar: Calendar) -> L
   claim every other in result { other.is_legal(calendar) and other.counts == crew.counts }
 
   var found = List<Crew>()
-  var rules: List<ShiftRule> = [calendar.problem.rules[crew.template]]
+  own = calendar.problem.rules[crew.template]
+  var rules: List<ShiftRule> = [own]
 
   // Each round settles another day for good, so the rules run out before the rounds do.
   for _ in 0..calendar.days + 1 {
+    invariant every rule in rules { narrows(rule, own, calendar) }
+    invariant every other in found { other.is_legal(calendar) and other.counts == crew.counts }
+
     var narrower = List<ShiftRule>()
     for rule in rules {
+      invariant every other in narrower { narrows(other, own, calendar) }
+      invariant every other in found { other.is_legal(calendar) and other.counts == crew.counts }
+
       template = Template.of(rule, calendar.slots_per_day, true) else continue
       breaks = template.cheapest_breaks(prices)
+      prove template.makes(Shift {
+        start: template.starts[0],
+        length: crew.length,
+        breaks,
+        count: 1,
+      })
+
+      prove is_layout(breaks, rule)
       hours = Shift { start: crew.start, length: crew.length, breaks, count: 1 }
       if calendar.first_refusal(hours, crew.counts) is some(day) {
-        add_overlaps(edit narrower, rule, crew.start, day, calendar)
+        for both in overlaps(rule, crew.start, day, calendar) {
+          invariant every other in narrower { narrows(other, own, calendar) }
+
+          narrower.push_unique(both)
+        }
       } else {
+        prove Crew { ..crew, breaks }.is_legal(calendar)
         found.push(Crew { ..crew, breaks })
       }
     }
@@ -38,28 +60,55 @@ pub fn layouts_for_all_days(crew: Crew, prices: [i128], calendar: Calendar) -> L
   found
 }
 
-// Adds the rule's overlap with each of those that allow this start on this day.
-fn add_overlaps(
-  edit rules: List<ShiftRule>,
-  rule: ShiftRule,
-  start: Int,
-  day: Int,
-  calendar: Calendar,
-) {
+// Returns the rule's overlap with each of those that allow this start on this day.
+fn overlaps(rule: ShiftRule, start: Int, day: Int, calendar: Calendar) -> List<ShiftRule> {
+  proved require rule_makes_sense(rule, calendar.slots_per_day)
+  proved require 0 <= start < calendar.slots_per_day and 0 <= day < calendar.days
+  claim never panics
+  claim every both in result { narrows(both, rule, calendar) }
+
+  var found = List<ShiftRule>()
   for index, other in calendar.problem.rules {
+    invariant every both in found { narrows(both, rule, calendar) }
+
     if not calendar.applies(index, day) { continue }
     if other.starts is some(starts) and not starts.has(start) { continue }
-    if overlap(rule, other, start) is some(both) { rules.push_unique(both) }
+    if overlap(rule, other, start) is some(both) { found.push(both) }
   }
+
+  found
 }
 
 // Returns a rule for this start that has just the layouts that both of these have. It may return
 // none if there aren't any.
 fn overlap(first: ShiftRule, second: ShiftRule, start: Int) -> ShiftRule? {
+  proved require stretches_make_sense(first) and breaks_make_sense(first)
+  proved require stretches_make_sense(second) and breaks_make_sense(second)
+  claim never panics
+  claim if result is some(both) {
+    both.length == first.length
+      and both.starts == [start]
+      and stretches_make_sense(both)
+      and breaks_make_sense(both)
+  }
+
+  claim if result is some(both) {
+    every layout: List<Break> {
+      if is_layout(layout, both) { is_layout(layout, first) }
+    }
+  }
+
   if first.length != second.length or first.breaks.size != second.breaks.size { return none }
 
   var breaks = List<BreakRule>()
   for index, one in first.breaks {
+    invariant breaks.size == index and every i in 0..index {
+      breaks[i].length == first.breaks[i].length
+        and first.breaks[i].earliest <= breaks[i].earliest <= first.length - breaks[i].length
+        and breaks[i].latest is some(last)
+        and breaks[i].earliest <= last <= (first.breaks[i].latest else last)
+    }
+
     other = second.breaks[index]
     earliest = max(one.earliest, other.earliest)
     latest = min(one.latest else first.length, other.latest else first.length)
@@ -71,4 +120,13 @@ fn overlap(first: ShiftRule, second: ShiftRule, start: Int) -> ShiftRule? {
   max_stretch = min(first.longest_stretch(), second.longest_stretch())
   if min_stretch > max_stretch { return none }
   ShiftRule { length: first.length, breaks, min_stretch, max_stretch, starts: [start] }
+}
+
+// The rule makes sense, and has no layout that the wider one lacks.
+spec fn narrows(rule: ShiftRule, wider: ShiftRule, calendar: Calendar) -> Bool {
+  rule_makes_sense(rule, calendar.slots_per_day)
+    and rule.length == wider.length
+    and every layout: List<Break> {
+      if is_layout(layout, rule) { is_layout(layout, wider) }
+    }
 }

@@ -5,7 +5,7 @@ import ../tally { minus, plus }
 import ./crew { Crew, is_open }
 import ./effect { Score }
 import ./overlap { layouts_for_all_days }
-import ./roster { Roster, settled_counts }
+import ./roster { Roster, settled_counts, settled_totals }
 import ./template { Template, stand_for }
 
 // A few passes are usually enough. But two counts can take turns to move by one worker each, and
@@ -39,15 +39,23 @@ pub fn take_last_savings(edit roster: Roster, templates: [Template]) {
 
   var earlier = copy roster, passes = 0
   while roster.crews.all(crew => crew.counts.all(count => count < large_count)) {
+    invariant is_no_worse(roster, old roster)
+      and earlier.is_settled()
+      and earlier.calendar == roster.calendar
+    invariant 0 <= passes < passes_per_leap
+    decreases roster.score().cost
+
+    proof settled_totals(roster)
     cost = roster.score().cost
     _ = improve_each(edit roster, templates, lower_cost)
-    if roster.score().cost >= cost { return }
-
-    passes = (passes + 1) % passes_per_leap
-    if passes == 0 {
+    passes += 1
+    if passes == passes_per_leap {
       leap(edit roster, earlier)
-      earlier = copy roster
+      (earlier, passes) = (copy roster, 0)
     }
+
+    proof settled_totals(roster)
+    if roster.score().cost >= cost { return }
   }
 }
 
@@ -58,8 +66,19 @@ const passes_per_leap = 12
 // Moves the counts as far again as they've come, over and over while that saves cost. Each stride
 // is twice the last, so the twentieth is over half a million.
 fn leap(edit roster: Roster, earlier: Roster) {
+  proved require roster.is_settled()
+    and earlier.is_settled()
+    and earlier.calendar == roster.calendar
+  claim never panics except [plus, minus]
+  claim is_no_worse(roster, old roster)
+
   for _ in 0..20 {
+    invariant is_no_worse(roster, old roster)
+
+    spec settled = roster
     for index in 0..roster.crews.size {
+      invariant roster.has_same_base(settled)
+
       crew = copy roster.crews[index]
       before = earlier.planned_counts(crew)
       if before == crew.counts { continue }
@@ -77,6 +96,7 @@ fn leap(edit roster: Roster, earlier: Roster) {
 
 // Makes one pass over the crews, and returns whether it changed any.
 fn improve_each(edit roster: Roster, templates: [Template], bar: Score) -> Bool {
+  proved require bar.deficit == 0
   proved require roster.is_settled() and stand_for(templates, roster.calendar)
   claim never panics except [plus, minus]
   claim is_no_worse(roster, old roster)
@@ -100,11 +120,14 @@ fn improve_each(edit roster: Roster, templates: [Template], bar: Score) -> Bool 
 
 // Gives the crew its best count on each day in turn.
 fn resize(edit roster: Roster, crew: Crew, bar: Score) -> Bool {
+  proved require bar.deficit == 0
   proved require roster.is_settled() and roster.has(crew)
   claim is_no_worse(roster, old roster) and (result or roster.has_same_base(old roster))
 
   var has_improved = false
   for day in 0..roster.calendar.days {
+    invariant is_no_worse(roster, old roster) and (has_improved or roster.has_same_base(old roster))
+
     if crew.may_work(day, roster.calendar) and resize_day(edit roster, crew, day, bar) {
       has_improved = true
     }
@@ -114,6 +137,7 @@ fn resize(edit roster: Roster, crew: Crew, bar: Score) -> Bool {
 }
 
 fn drop(edit roster: Roster, crew: Crew, bar: Score) -> Bool {
+  proved require bar.deficit == 0
   proved require roster.is_settled() and roster.has(crew)
   claim is_no_worse(roster, old roster) and (result or roster.has_same_base(old roster))
 
@@ -123,10 +147,12 @@ fn drop(edit roster: Roster, crew: Crew, bar: Score) -> Bool {
 
 // Gives the crew its best count on one day, which may be 0.
 fn resize_day(edit roster: Roster, crew: Crew, day: Int, bar: Score) -> Bool {
+  proved require bar.deficit == 0
   proved require roster.is_settled()
   proved require crew.is_made_for(roster.calendar) and is_open(crew.hours(), day, roster.calendar)
   claim is_no_worse(roster, old roster) and (result or roster.has_same_base(old roster))
 
+  proof settled_counts(roster)
   count = roster.planned_counts(crew)[day]
   (direction, room) = if count > 0 and roster.score_of_change(crew, day, -1) < Score {} {
     (-1, count - 1)
@@ -158,15 +184,20 @@ fn resize_day(edit roster: Roster, crew: Crew, day: Int, bar: Score) -> Bool {
 
 // Keeps the crew's hours and count, and looks for better breaks.
 fn move_breaks(edit roster: Roster, crew: Crew, templates: [Template], bar: Score) -> Bool {
+  proved require bar.deficit == 0
   proved require roster.is_settled() and roster.has(crew) and stand_for(templates, roster.calendar)
   claim never panics except [plus, minus]
   claim is_no_worse(roster, old roster)
 
   proof settled_counts(roster)
   for index, template in templates {
+    invariant roster.is_settled() and roster.has_same_base(old roster)
+
     if template.length != crew.length or not template.can_start(crew.start) { continue }
 
     for moved in better_layouts(edit roster, crew, index, template) {
+      invariant roster.is_settled() and roster.has_same_base(old roster)
+
       if replace_if_below(edit roster, crew, moved, bar) { return true }
     }
   }
@@ -188,16 +219,30 @@ fn move_breaks(edit roster: Roster, crew: Crew, templates: [Template], bar: Scor
 // Returns the crew with the cheapest breaks of one template that are permitted on all its days, and
 // perhaps with some others. It leaves the roster as it was.
 fn better_layouts(edit roster: Roster, crew: Crew, index: Int, template: Template) -> List<Crew> {
+  proved require roster.is_settled() and roster.could_have(crew) and template.starts.has(crew.start)
+  proved require roster.calendar.problem.rules.get(index) is some(rule)
+    and template.stands_for(rule, roster.calendar.slots_per_day, roster.calendar.has_next_day(rule))
+  proved require template.length == crew.length
+  claim never panics except [plus, minus]
+  claim roster.is_settled() and roster.has_same_base(old roster)
+  claim every moved in result { roster.could_have(moved) }
+
   roster.remove(crew)
   prices = roster.break_prices(crew.start, crew.length, crew.counts)
   roster.undo()
 
   moved = Crew { ..crew, template: index, breaks: template.cheapest_breaks(prices) }
+  prove template.makes(moved.hours())
   if moved.is_permitted(roster.calendar) { return [moved] }
   layouts_for_all_days(moved, prices, roster.calendar)
 }
 
 fn replace_if_below(edit roster: Roster, crew: Crew, take other: Crew, bar: Score) -> Bool {
+  proved require roster.is_settled() and roster.could_have(crew) and roster.could_have(other)
+  claim never panics except [plus, minus]
+  claim is_no_worse(roster, old roster) and (result or roster.has_same_base(old roster))
+  proved require bar.deficit == 0
+
   if other.is_same_shift(crew) { return false }
   roster.remove(crew)
   roster.change(other)
@@ -206,6 +251,7 @@ fn replace_if_below(edit roster: Roster, crew: Crew, take other: Crew, bar: Scor
 
 // Polishing never opens a shift without closing one, so it can't go over max_shifts.
 fn commit_if_below(edit roster: Roster, bar: Score) -> Bool {
+  proved require bar.deficit == 0
   claim is_no_worse(roster, old roster) and (result or roster.has_same_base(old roster))
 
   is_better = roster.effect() is some(effect)

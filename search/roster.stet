@@ -9,7 +9,7 @@ import ../shift { Break, DailyShift, Shift }
 import ../tally { minus, plus }
 import ./crew {
   Crew, are_distinct, at_work, is_open, made_crew_fits, on_day, total_on, workers_in, workers_on,
-  workers_on_one,
+  workers_on_one, working_day,
 }
 import ./effect { Effect, Score, add_crew, keeps_step }
 import ./template { Template, highest_price }
@@ -74,7 +74,13 @@ pub fn Roster.shifts(self) -> List<DailyShift> { @crews.map(crew => crew.shift()
 pub fn Roster.planned_counts(self, crew: Crew) -> List<Int> {
   claim never panics except [plus]
   claim result.size == @calendar.days
+  claim if @is_settled() {
+    every day in 0..result.size {
+      result[day] == @planned(crew.hours(), day) and 0 <= result[day] <= max_number
+    }
+  }
 
+  proof workers_on_one(@crews, crew.hours())
   var counts = if find(@crews, crew) is some(index) {
     @crews[index].counts
   } else {
@@ -119,12 +125,31 @@ pub fn Roster.change(edit self, take crew: Crew) {
 pub fn Roster.remove(edit self, crew: Crew) {
   proved require @could_have(crew)
   claim never panics except [plus, minus]
+  claim @has_same_base(old self)
 
   @change(crew.with_counts(crew.counts.map(count => -count)))
 }
 
 // Adds workers to the crew's shift on just one day, or takes them off if the number is negative.
 pub fn Roster.change_day(edit self, crew: Crew, day: Int, workers: Int) {
+  proved require crew.is_made_for(@calendar) and is_open(crew.hours(), day, @calendar)
+  proved require -max_number <= workers <= max_number
+  claim never panics except [plus, minus]
+  claim @has_same_base(old self)
+  claim every slot in 0..@coverage.size {
+    @coverage[slot]
+      == (old @coverage)[slot]
+        + if working_day(crew.hours(), slot, @calendar) == day { workers } else { 0 }
+  }
+
+  claim if (old self).can_commit()
+      and 0 <= (old self).planned(crew.hours(), day) + workers <= max_number {
+    @can_commit()
+  }
+
+  claim @planned_size()
+    == (old self).planned_size() + opened((old self).planned_total(crew.hours()), workers)
+
   @change(crew.with_counts(@calendar.only_on(day, workers)))
 }
 
@@ -175,18 +200,56 @@ pub fn Roster.effect(self) -> Effect? {
 
   var effect = @pending_effect
   for done, change in @pending {
-    before = if find(@crews, change) is some(index) { @crews[index].counts[..] } else { [] }
-    var is_worked = false
-    for day, workers in change.counts {
-      after = plus(before.get(day) else 0, workers)
-      if not (0 <= after <= max_number) { return none }
-      if after > 0 { is_worked = true }
+    invariant every i in 0..done {
+      every day: Int { 0 <= @planned(@pending[i].hours(), day) <= max_number }
     }
 
-    effect.shifts += Int(is_worked) - Int(not before.is_empty())
+    invariant effect == Effect { ..@pending_effect, shifts: effect.shifts }
+      and -done <= effect.shifts <= done
+    invariant effect.shifts == openings(@crews, @pending[..done])
+
+    proof workers_on_one(@crews, change.hours())
+    proof workers_on_one(@pending, change.hours())
+    before = if find(@crews, change) is some(index) { @crews[index].counts[..] } else { [] }
+    prove every day: Int {
+      @planned(change.hours(), day) == on_day(before, day) + on_day(change.counts, day)
+    }
+
+    prove total_on(@crews, change.hours()) == before.sum()
+    proof sum_is_positive(before)
+    effect.shifts += Int(try is_worked(before, change.counts)) - Int(not before.is_empty())
+  }
+
+  prove every hours: Shift {
+    every day: Int { 0 <= @planned(hours, day) <= max_number }
+  } by {
+    workers_on_one(@crews, hours)
+    workers_on_one(@pending, hours)
   }
 
   effect
+}
+
+// Whether anyone works a shift after a change, or none if a count is then out of range. A new shift
+// has no counts before.
+inline fn is_worked(before: [Int], change: [Int]) -> Bool? {
+  proved require before.size == 0 or before.size == change.size
+  claim (result is not none)
+    == every day in 0..change.size { 0 <= on_day(before, day) + change[day] <= max_number }
+  claim if result is some(worked) { worked == (before.sum() + change.sum() > 0) }
+
+  var worked = false
+  for day, workers in change {
+    spec so_far = before[..min(day, before.size)].sum() + change[..day].sum()
+
+    invariant so_far >= 0 and worked == (so_far > 0)
+
+    after = plus(before.get(day) else 0, workers)
+    if not (0 <= after <= max_number) { return none }
+    if after > 0 { worked = true }
+  }
+
+  worked
 }
 
 pub fn Roster.commit(edit self) {
@@ -313,6 +376,9 @@ fn find(crews: [Crew], crew: Crew) -> Int? {
 // it.
 const deficit_price: i128 = i128(1) << 90
 
+// The most that one slot of one day can cost, in either direction.
+const slot_price: i128 = 2 * max_number * max_number
+
 // Returns the breaks that would cost the least on all their days together, for some workers who
 // aren't yet on the roster.
 pub fn Roster.breaks_for(self, template: Template, start: Int, workers: [Int]) -> List<Break> {
@@ -335,6 +401,11 @@ pub fn Roster.break_prices(self, start: Int, length: Int, workers: [Int]) -> Lis
 
   var prices = List.filled(length, i128(0))
   for day, count in workers {
+    invariant prices.size == length
+    invariant every price in prices {
+      -day * slot_price <= price <= 2 * deficit_price + day * slot_price
+    }
+
     if count > 0 {
       @add_prices(edit prices, @calendar.slot_at(day, start), count)
     }
@@ -345,15 +416,34 @@ pub fn Roster.break_prices(self, start: Int, length: Int, workers: [Int]) -> Lis
 
 // Adds the prices for one day, on which the shift begins in the slot `begin`.
 inline fn Roster.add_prices(self, edit prices: [i128], begin: Int, workers: Int) {
-  (slots, costs) = (@slots(), @calendar.problem.costs)
-  for offset, edit price in prices {
+  proved require 0 <= begin < @coverage.size
+    and prices.size <= @coverage.size
+    and 0 <= workers <= 2 * max_number
+  proved require every price in prices { -highest_price <= price <= highest_price }
+  claim never panics except [minus]
+  claim every i in 0..prices.size { is_one_day_on(prices[i], (old prices)[i]) }
+
+  slots = @slots()
+  for offset in 0..prices.size {
+    invariant every i in 0..offset { is_one_day_on(prices[i], (old prices)[i]) }
+    invariant every i in offset..prices.size { prices[i] == (old prices)[i] }
+
     slot = if begin + offset < slots { begin + offset } else { begin + offset - slots }
-    needed = minus(@calendar.problem.demand[slot], @coverage[slot]).clamp(0, workers)
-    price += i128(needed * costs.shortage - (workers - needed) * costs.surplus)
+    price = prices[offset] + @break_price(slot, workers)
 
     // An offset pays this once, on however many days it's needed for the minimum.
-    if @coverage[slot] < @minimum[slot] and price < deficit_price / 2 { price += deficit_price }
+    is_needed = @coverage[slot] < @minimum[slot] and price < deficit_price / 2
+    prices[offset] = if is_needed { price + deficit_price } else { price }
   }
+}
+
+// What it would cost for some workers who aren't yet on the roster to spend a slot on a break.
+inline fn Roster.break_price(self, slot: Int, workers: Int) -> i128 {
+  claim if workers <= 2 * max_number { -slot_price <= result <= slot_price }
+
+  costs = @calendar.problem.costs
+  needed = minus(@calendar.problem.demand[slot], @coverage[slot]).clamp(0, workers)
+  i128(needed * costs.shortage - (workers - needed) * costs.surplus)
 }
 
 // The claims are written in these terms.
@@ -473,6 +563,15 @@ spec fn has_gained(crews: [Crew], before: [Crew], change: Crew, calendar: Calend
     }
 }
 
+spec fn is_one_day_on(price: Int, before: Int) -> Bool {
+  before - slot_price <= price <= max(before + slot_price, 2 * deficit_price)
+}
+
+pub proof fn sum_is_positive(counts: [Int]) {
+  require every count in counts { count >= 0 }
+  claim counts.sum() >= 0 and (counts.sum() > 0) == any count in counts { count > 0 }
+}
+
 pub spec fn are_between(counts: [Int], least: Int, most: Int) -> Bool {
   every count in counts { least <= count <= most }
 }
@@ -508,6 +607,7 @@ pub proof fn settled_counts(roster: Roster) {
 
 pub proof fn settled_totals(roster: Roster) {
   require roster.is_settled()
+  claim roster.totals.shortage >= 0 and roster.totals.surplus >= 0
   claim roster.totals.deficit >= 0 and (roster.totals.deficit == 0) == roster.meets_minimum()
   claim if roster.totals.shortage <= 0 {
     every slot in 0..roster.coverage.size {

@@ -2,15 +2,17 @@
 
 import random
 import ../calendar { Calendar }
-import ../daily_plan { acceptable }
+import ../daily_plan { acceptable, daily_heads, daily_heads_from, is_good }
 import ../problem { Costs, Problem, ShiftRule, makes_sense, max_number }
-import ../shift { DailyShift, Shift, applies_on, follows_rule, lies_in_period }
+import ../shift {
+  DailyShift, Shift, applies_on, follows_rule, hours_of, lies_in_period, permitted_by,
+}
 import ../tally { minus, plus }
 import ./anneal { anneal }
 import ./cover { cover_minimum, is_unreachable }
-import ./crew { Crew }
+import ./crew { Crew, at_work, is_open, on_day, workers_in }
 import ./polish { polish, take_last_savings }
-import ./roster { Roster, settled_totals }
+import ./roster { Roster, settled_totals, sum_is_positive }
 import ./template { Template, stand_for }
 
 pub type Effort = Int where 1 <= it <= max_number
@@ -60,6 +62,10 @@ pub fn find_shifts(calendar: Calendar, options: Options) -> List<DailyShift> fai
     acceptable(calendar.problem, size, result) and are_listed_once_in_order(result)
   }
 
+  claim if succeeds {
+    every shift in result { shift.counts.size == calendar.days }
+  }
+
   claim never panics except [plus, minus]
   claim if fails :too_few_shifts { calendar.problem.max_shifts is not none }
   claim if fails :unreachable_minimum(slot) { is_unreachable(slot, calendar.problem, size) }
@@ -73,6 +79,8 @@ pub fn find_shifts(calendar: Calendar, options: Options) -> List<DailyShift> fai
   templates = templates_for(calendar)
   var best = Roster.new(calendar)
   if cover_minimum(edit best, templates) is some(slot) { fail :unreachable_minimum(slot) }
+  proof settled_totals(best)
+  proof covered_is_reachable(best)
   if templates.is_empty() { return [] }
 
   var rng = random.new(options.seed)
@@ -99,6 +107,7 @@ pub fn find_shifts(calendar: Calendar, options: Options) -> List<DailyShift> fai
   take_last_savings(edit best, templates)
   proof settled_totals(best)
   shifts = best.shifts()
+  proof roster_is_plan(best, shifts)
   shifts
 }
 
@@ -115,6 +124,15 @@ fn templates_for(calendar: Calendar) -> List<Template> fails NoPlan {
 
   var templates = List<Template>()
   for index, rule in calendar.problem.rules {
+    invariant templates.size == index and every i in 0..index {
+      templates[i].stands_for(
+        calendar.problem.rules[i],
+        size,
+        calendar.has_next_day(calendar.problem.rules[i]),
+      ) and not is_unusable(calendar.problem.rules[i], calendar.problem, size)
+    }
+
+    proof when_unusable(rule, calendar)
     if rule.days is some(days) and days.is_empty() { fail :unusable_rule(index) }
     template = Template.of(rule, calendar.slots_per_day, calendar.may_pass_midnight(index))
       else fail :unusable_rule(index)
@@ -175,10 +193,32 @@ fn with_one_on_each(other: Roster, calendar: Calendar) -> Roster {
   }
 
   var roster = Roster.new(calendar)
-  for crew in other.crews {
-    roster.change(Crew { ..crew, counts: crew.counts.map(count => min(count, 1)) })
+  for done, crew in other.crews {
+    invariant roster.calendar == calendar and roster.planned_size() == done and roster.can_commit()
+    invariant every i in done..other.crews.size {
+      roster.planned_total(other.crews[i].hours()) == 0
+        and every day: Int { roster.planned(other.crews[i].hours(), day) == 0 }
+    }
+
+    invariant every slot in 0..other.coverage.size {
+      roster.coverage[slot] >= 0
+        and (workers_in(other.crews[..done], slot, other.calendar) == 0
+          or roster.coverage[slot] > 0)
+    }
+
+    ones = crew.with_counts(crew.counts.map(count => min(count, 1)))
+    prove every day: Int {
+      on_day(ones.counts, day) == min(on_day(crew.counts, day), 1) >= 0
+    }
+
+    proof sum_is_positive(ones.counts)
+    prove ones.counts.sum() > 0
+    proof stays_legal(crew, other.calendar, calendar)
+    prove ones.is_legal(calendar)
+    roster.change(ones)
   }
 
+  proof settled_totals(other)
   roster.commit()
   roster
 }
@@ -235,5 +275,92 @@ pub spec fn are_listed_once_in_order(shifts: [DailyShift]) -> Bool {
 spec fn can_be_covered(calendar: Calendar) -> Bool {
   every slot in 0..calendar.problem.demand.size {
     not is_unreachable(slot, calendar.problem, calendar.slots_per_day)
+  }
+}
+
+proof fn when_unusable(rule: ShiftRule, calendar: Calendar) {
+  spec size = calendar.slots_per_day
+  spec has_no_day = rule.days is some(days) and days.size == 0
+
+  require calendar.problem.rules.has(rule)
+
+  claim is_unusable(rule, calendar.problem, size)
+    == (has_no_day
+      or not any shift: Shift { permitted_by(shift, rule, size, calendar.has_next_day(rule)) })
+
+  if not has_no_day {
+    spec first = if rule.days is some(days) { days.min() else 0 } else { 0 }
+    prove 0 <= first < calendar.days
+      and applies_on(rule, first)
+      and every day in 0..first { not applies_on(rule, day) }
+    prove every shift: Shift {
+      if permitted_by(shift, rule, size, calendar.has_next_day(rule)) {
+        lies_in_period(shift, first, calendar.problem, size)
+      }
+    }
+  }
+
+  prove every shift: Shift {
+    every day: Int {
+      if lies_in_period(shift, day, calendar.problem, size)
+          and applies_on(rule, day)
+          and follows_rule(shift, rule) {
+        permitted_by(shift, rule, size, calendar.has_next_day(rule))
+      }
+    }
+  }
+}
+
+proof fn stays_legal(crew: Crew, before: Calendar, after: Calendar) {
+  require crew.is_legal(before) and before.permits_the_same(after)
+  claim crew.is_legal(after)
+
+  prove every day in 0..after.days {
+    is_open(crew.hours(), day, before) == is_open(crew.hours(), day, after)
+  }
+}
+
+proof fn covered_is_reachable(roster: Roster) {
+  spec calendar = roster.calendar
+
+  require roster.is_settled() and roster.meets_minimum()
+
+  claim can_be_covered(calendar)
+
+  settled_totals(roster)
+  prove every slot in 0..roster.coverage.size {
+    not is_unreachable(slot, calendar.problem, calendar.slots_per_day)
+  } by {
+    if is_unreachable(slot, calendar.problem, calendar.slots_per_day) {
+      prove every crew in roster.crews { at_work(crew.hours(), crew.counts, slot, calendar) == 0 }
+      prove workers_in(roster.crews, slot, calendar) == 0
+    }
+  }
+}
+
+proof fn roster_is_plan(roster: Roster, shifts: [DailyShift]) {
+  spec calendar = roster.calendar
+  spec size = calendar.slots_per_day
+  spec slots = calendar.problem.demand.size
+
+  require roster.is_settled() and roster.is_within_limit() and roster.meets_minimum()
+  require shifts.size == roster.crews.size
+    and every i in 0..shifts.size { shifts[i] == roster.crews[i].shift() }
+
+  claim acceptable(calendar.problem, size, shifts) and are_listed_once_in_order(shifts)
+
+  settled_totals(roster)
+  prove every i in 0..shifts.size {
+    hours_of(shifts[i]) == roster.crews[i].hours() and shifts[i].counts == roster.crews[i].counts
+  }
+
+  prove every i in 0..shifts.size { is_good(shifts[i], calendar.problem, size) }
+  prove every slot in 0..slots {
+    daily_heads(shifts, slot, slots, size) == roster.coverage[slot]
+  } by {
+    prove every i in 0..shifts.size {
+      daily_heads_from(shifts[i], slot, slots, size)
+        == at_work(roster.crews[i].hours(), roster.crews[i].counts, slot, calendar)
+    }
   }
 }
