@@ -1,7 +1,7 @@
 // Counts what some daily shifts cover and cost, by writing them out. Every DailyPlan is made here.
 
 import ./calendar { Calendar }
-import ./plan { count_coverage, excess, heads, heads_from, slots_into, total_excess, total_work }
+import ./plan { count_coverage, excess, heads, slots_into, total_excess, total_work }
 import ./problem { Problem, max_number }
 import ./shift {
   DailyShift, Shift, alternates, follows_rule, hours_of, layout_alternates, on_break, permitted_on,
@@ -56,8 +56,6 @@ pub fn evaluate(calendar: Calendar, shifts: [DailyShift]) -> DailyPlan fails Bad
   problem = calendar.problem
   if not problem.has_room_for(shifts.size) { fail :too_many_shifts }
   for index, shift in shifts {
-    invariant every i in 0..index { is_good(shifts[i], calendar.problem, size) }
-
     if not has_good_counts(shift, calendar.days) { fail :bad_counts(index) }
     if calendar.first_refusal(shift.hours(), shift.counts) is some(day) {
       fail :not_permitted(index, day)
@@ -97,19 +95,9 @@ fn write_out(shifts: [DailyShift], calendar: Calendar) -> List<Shift> {
   }
 
   var written = List<Shift>()
-  for done, shift in shifts {
-    invariant every one in written { fits_period(one, slots) and comes_from(one, shifts, size) }
-    invariant written.size == days_worked(shifts[..done])
-    invariant every slot in 0..slots {
-      heads(written, slot, slots) == daily_heads(shifts[..done], slot, slots, size)
-    }
+  for shift in shifts { written.append(each_day(shift, calendar)) }
 
-    written.append(each_day(shift, calendar))
-  }
-
-  spec unsorted = written
   written.sort_by(shift => shift.start)
-  prove every slot in 0..slots { heads(written, slot, slots) == heads(unsorted, slot, slots) }
   written
 }
 
@@ -126,8 +114,6 @@ fn each_day(shift: DailyShift, calendar: Calendar) -> List<Shift> {
 
   var written = List<Shift>()
   for day, count in shift.counts {
-    invariant written.size == shift.counts[..day].count(workers => workers > 0)
-    invariant every one in written { fits_period(one, slots) and is_day_of(one, shift, size) }
     invariant every slot in 0..slots {
       heads(written, slot, slots)
         == if working_day(hours_of(shift), slot, slots, size) < day {
@@ -140,11 +126,6 @@ fn each_day(shift: DailyShift, calendar: Calendar) -> List<Shift> {
     proof days_never_overlap(hours_of(shift), day, calendar)
     if count > 0 {
       one = Shift { ..shift.hours(), start: calendar.slot_at(day, shift.start), count }
-      proof divides_back(day, shift.start, size)
-      prove every slot in 0..slots {
-        heads_from(one, slot, slots)
-          == if working_day(hours_of(shift), slot, slots, size) == day { count } else { 0 }
-      }
 
       written.push(one)
     }
@@ -297,10 +278,6 @@ proof fn permitted_fits(shift: DailyShift, calendar: Calendar) {
   require is_good(shift, calendar.problem, calendar.slots_per_day)
   claim fits_days(shift, calendar)
 
-  if shift.counts.find_where(count => count > 0) is some(day) {
-    prove permitted_on(hours_of(shift), day, calendar.problem, calendar.slots_per_day)
-  }
-
   if calendar.problem.rules.first_where(rule => follows_rule(hours_of(shift), rule)) is some(rule) {
     layout_alternates(shift.breaks, rule)
   }
@@ -317,29 +294,5 @@ pub proof fn days_never_overlap(hours: Shift, day: Int, calendar: Calendar) {
     offset = slots_since(day * size + hours.start, slot, slots)
     (offset < hours.length and not on_break(hours, offset))
       == (working_day(hours, slot, slots, size) == day)
-  } by {
-    day_and_offset(hours.start, day, slot, calendar)
   }
-}
-
-// Counting from the shift's start on one day agrees with counting from its start on the first.
-pub proof fn day_and_offset(start: Int, day: Int, slot: Int, calendar: Calendar) {
-  spec size = calendar.slots_per_day
-  spec slots = calendar.problem.demand.size
-  spec since_first = slots_since(start, slot, slots)
-  spec offset = slots_since(day * size + start, slot, slots)
-
-  require 0 <= start < size and 0 <= day < calendar.days and 0 <= slot < slots
-
-  claim (offset < size) == (since_first / size == day)
-  claim if offset < size { since_first % size == offset }
-
-  prove 0 <= day * size <= slots - size
-  prove (offset < size) == (day * size <= since_first < day * size + size)
-  if offset < size { divides_back(day, offset, size) }
-}
-
-pub proof fn divides_back(day: Int, time: Int, size: Int) {
-  require day >= 0 and 0 <= time < size
-  claim (day * size + time) / size == day and (day * size + time) % size == time
 }

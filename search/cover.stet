@@ -1,7 +1,7 @@
 // Brings a roster up to the hard minimum, whatever that costs.
 
 import ../calendar { Calendar }
-import ../daily_plan { day_and_offset, divides_back, slots_since }
+import ../daily_plan { slots_since }
 import ../problem { Problem, ShiftRule, max_number }
 import ../shift {
   Break, DailyShift, Shift, alternates, applies_on, follows_rule, lies_in_period, on_break,
@@ -43,10 +43,7 @@ pub fn cover_minimum(edit roster: Roster, templates: [Template]) -> Int? {
     if deficit == 0 { continue }
 
     proof settled_totals(roster)
-    prove roster.calendar.problem.minimum.get(slot) is some(least) and least > 0
     posts = posts_for(slot, roster, templates)
-    prove posts.size > 0
-      or is_unreachable(slot, roster.calendar.problem, roster.calendar.slots_per_day)
     best = cheapest_post(posts, deficit, edit roster) else return slot
     proof settled_counts(roster)
     roster.change_day(best.crew, best.day, deficit)
@@ -77,7 +74,6 @@ fn posts_for(slot: Int, roster: Roster, templates: [Template]) -> List<Post> {
   }
 
   proof settled_counts(roster)
-  proof settled_totals(roster)
   var posts = List<Post>()
   for done, crew in roster.crews {
     invariant every post in posts { post.fills(slot, roster.calendar) and roster.has(post.crew) }
@@ -290,29 +286,7 @@ proof fn only_one_start(day: Int, start: Int, offset: Int, slot: Int, calendar: 
     if 0 <= hours.start < size and offset_at(hours, slot, calendar) == offset {
       hours.start == start
     }
-  } by {
-    same_start(hours.start, day, start, slot, calendar)
   }
-
-  day_and_offset(start, day, slot, calendar)
-}
-
-proof fn same_start(other: Int, day: Int, start: Int, slot: Int, calendar: Calendar) {
-  spec size = calendar.slots_per_day
-  spec slots = calendar.problem.demand.size
-  spec other_day = slots_since(other, slot, slots) / size
-
-  require 0 <= day < calendar.days and 0 <= start < size and 0 <= other < size and 0 <= slot < slots
-  require slots_since(day * size + start, slot, slots) == slots_since(other, slot, slots) % size
-
-  claim other == start
-
-  prove 0 <= other_day < calendar.days
-  day_and_offset(other, other_day, slot, calendar)
-  prove 0 <= day * size <= slots - size and 0 <= other_day * size <= slots - size
-  prove other_day * size + other == day * size + start
-  divides_back(day, start, size)
-  divides_back(other_day, other, size)
 }
 
 // So nobody is told to give up on a problem that has a plan.

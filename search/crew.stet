@@ -1,7 +1,7 @@
 // A shift as the search holds it, and the slots that it works.
 
 import ../calendar { Calendar }
-import ../daily_plan { days_never_overlap, slots_since }
+import ../daily_plan { slots_since }
 import ../problem { max_number }
 import ../shift {
   Break, DailyShift, Shift, alternates, on_break, permitted_by, permitted_on, stretch_end,
@@ -111,7 +111,6 @@ pub inline fn Crew.take_from(self, edit coverage: [Int], calendar: Calendar) {
           }
     }
 
-    proof one_day_works(@hours(), day, calendar)
     if count != 0 {
       @add_to(edit coverage, calendar.slot_at(day, @start), minus(0, count))
     }
@@ -227,20 +226,6 @@ pub spec fn Crew.works_early(self, stretches: Int, begin: Int, slot: Int, slots:
 pub proof fn made_crew_fits(crew: Crew, calendar: Calendar) {
   require crew.is_made_for(calendar)
   claim crew.fits(calendar.slots_per_day)
-}
-
-pub proof fn one_day_works(hours: Shift, day: Int, calendar: Calendar) {
-  spec size = calendar.slots_per_day
-  spec slots = calendar.problem.demand.size
-
-  require 0 <= hours.start < size and hours.length <= size and 0 <= day < calendar.days
-
-  claim every slot in 0..slots {
-    works(hours, day * size + hours.start, slot, slots)
-      == (working_day(hours, slot, calendar) == day)
-  }
-
-  days_never_overlap(hours, day, calendar)
 }
 
 // Among distinct crews, a shift has its one crew's workers, or none.

@@ -1,10 +1,11 @@
 // What adding or removing workers does to a plan's totals, and how good that is.
 
 import ../calendar { Calendar }
+import ../daily_plan { days_never_overlap }
 import ../plan { excess }
 import ../problem { Costs, Problem, makes_sense, max_number }
 import ../tally { minus, plus }
-import ./crew { Crew, add_to_range, at_work, one_day_works, working_day, works }
+import ./crew { Crew, add_to_range, at_work, working_day, works }
 
 // What some changes add to each of a plan's totals. The deficit is its shortage of the minimum.
 pub data Effect { shortage: Int = 0, surplus: Int = 0, deficit: Int = 0, shifts: Int = 0 }
@@ -40,10 +41,8 @@ pub inline fn add_crew(edit coverage: [Int], edit effect: Effect, calendar: Cale
           }
     }
 
-    invariant keeps_step(effect, old effect, calendar.problem, coverage, old coverage)
-
     if count == 0 { continue }
-    proof one_day_works(crew.hours(), day, calendar)
+    proof days_never_overlap(crew.hours(), day, calendar)
     add_day(
       edit coverage,
       edit effect,

@@ -80,7 +80,6 @@ inline fn Template.add_row(
 
   spec before = choices
   (window, row_end) = (@windows[index], choices.size)
-  prove is_tight(@windows, @length, @min_stretch, @max_stretch, index)
   proof lasts_fit(self, index)
   var own: i128 = 0
   for offset in window.first..window.first + window.length - 1 {
@@ -129,7 +128,6 @@ inline fn Template.add_row(
     )
     total = choices[best].total + own
     choices.push(Choice { offset, total, previous: best, taken: proof_only(index + 1) })
-    prove @is_linked(choices, choices.size - 1)
     prove @follows_cheapest(choices, choices.size - 1, row, row_end, row_length)
     own -= prices[offset]
   }

@@ -5,7 +5,7 @@
 import random
 import ../problem { max_number }
 import ../tally { minus, plus }
-import ./crew { Crew, is_open }
+import ./crew { Crew }
 import ./refit { refit }
 import ./roster { Roster, are_between }
 import ./template { Template, stand_for }
@@ -256,13 +256,6 @@ inline fn add(edit roster: Roster, take crew: Crew, sign: Int = 1) {
   claim never panics except [plus, minus]
 
   for day in 0..crew.counts.size {
-    invariant crew.hours() == (old crew).hours() and crew.template == old crew.template
-    invariant crew.counts.size == roster.calendar.days
-      and are_between(crew.counts, -2 * max_number, 2 * max_number)
-    invariant every done in 0..day {
-      crew.counts[done] == 0 or is_open(crew.hours(), done, roster.calendar)
-    }
-
     is_allowed = crew.counts[day] != 0 and crew.may_work(day, roster.calendar)
     crew.counts[day] *= if is_allowed { sign } else { 0 }
   }
@@ -328,7 +321,6 @@ inline fn in_proportion(count: Int, drawn: Int, busiest: Int, _times: ProofOnly<
     and 1 <= _times <= 2
   claim 0 <= result <= _times * count
 
-  prove count * drawn <= _times * count * busiest
   if count == busiest { drawn } else { (count * drawn).ceil_div(busiest) }
 }
 

@@ -1,13 +1,10 @@
 // The search for a problem that gives no day's size. Its whole period is then one day.
 
 import ../calendar { Calendar }
-import ../daily_plan { daily_heads, daily_heads_from, working_day }
-import ../plan { acceptable, heads, heads_from, slots_into }
+import ../daily_plan
+import ../plan { acceptable, slots_into }
 import ../problem { Problem, ShiftRule, days_make_sense, makes_sense, max_number }
-import ../shift {
-  DailyShift, Shift, follows_rule, hours_of, lies_in_period, on_break, permitted, permitted_by,
-  permitted_on,
-}
+import ../shift { DailyShift, Shift, hours_of, on_break, permitted, permitted_by }
 import ../tally { minus, plus }
 import ./cover
 import ./search { NoPlan, Options }
@@ -90,44 +87,12 @@ proof fn same_unusable(rule: ShiftRule, problem: Problem) {
   require slots >= 1 and rule.days is none
 
   claim is_unusable(rule, problem) == search.is_unusable(rule, problem, slots)
-
-  prove slots / slots == 1
-  prove every shift: Shift {
-    permitted_by(shift, rule, slots, problem.wraps)
-      == (lies_in_period(shift, 0, problem, slots) and follows_rule(shift, rule))
-  }
 }
 
 proof fn same_unreachable(slot: Int, problem: Problem) {
   require makes_sense(problem) and days_make_sense(problem, none)
   require cover.is_unreachable(slot, problem, problem.demand.size)
   claim is_unreachable(slot, problem)
-
-  prove every shift: Shift {
-    offset = slots_into(shift, slot, problem.demand.size)
-    not (permitted(shift, problem) and offset < shift.length and not on_break(shift, offset))
-  } by {
-    same_permitted(shift, problem)
-    if permitted(shift, problem) { same_work(shift, slot, problem.demand.size) }
-  }
-}
-
-proof fn same_permitted(shift: Shift, problem: Problem) {
-  require problem.demand.size >= 1 and days_make_sense(problem, none)
-  claim permitted(shift, problem) == permitted_on(shift, 0, problem, problem.demand.size)
-
-  prove problem.demand.size / problem.demand.size == 1
-}
-
-proof fn same_work(shift: Shift, slot: Int, slots: Int) {
-  spec offset = slots_into(shift, slot, slots)
-
-  require 0 <= shift.start < slots and 0 <= slot < slots
-
-  claim working_day(shift, slot, slots, slots)
-    == if offset < shift.length and not on_break(shift, offset) { 0 } else { -1 }
-
-  daily_plan.divides_back(0, offset, slots)
 }
 
 proof fn same_plan(problem: Problem, daily: [DailyShift], shifts: [Shift]) {
@@ -143,18 +108,5 @@ proof fn same_plan(problem: Problem, daily: [DailyShift], shifts: [Shift]) {
 
   prove every i in 0..shifts.size {
     permitted(shifts[i], problem) and 1 <= shifts[i].count <= max_number
-  } by {
-    prove permitted_on(hours_of(daily[i]), 0, problem, slots)
-    same_permitted(hours_of(daily[i]), problem)
-  }
-
-  prove every slot in 0..slots {
-    heads(shifts, slot, slots) == daily_heads(daily, slot, slots, slots)
-  } by {
-    prove every i in 0..shifts.size {
-      heads_from(shifts[i], slot, slots) == daily_heads_from(daily[i], slot, slots, slots)
-    } by {
-      same_work(hours_of(daily[i]), slot, slots)
-    }
   }
 }

@@ -40,16 +40,10 @@ pub fn layouts_for_all_days(crew: Crew, prices: [i128], calendar: Calendar) -> L
         count: 1,
       })
 
-      prove is_layout(breaks, rule)
       hours = Shift { start: crew.start, length: crew.length, breaks, count: 1 }
       if calendar.first_refusal(hours, crew.counts) is some(day) {
-        for both in overlaps(rule, crew.start, day, calendar) {
-          invariant every other in narrower { narrows(other, own, calendar) }
-
-          narrower.push_unique(both)
-        }
+        for both in overlaps(rule, crew.start, day, calendar) { narrower.push_unique(both) }
       } else {
-        prove Crew { ..crew, breaks }.is_legal(calendar)
         found.push(Crew { ..crew, breaks })
       }
     }
@@ -69,8 +63,6 @@ fn overlaps(rule: ShiftRule, start: Int, day: Int, calendar: Calendar) -> List<S
 
   var found = List<ShiftRule>()
   for index, other in calendar.problem.rules {
-    invariant every both in found { narrows(both, rule, calendar) }
-
     if not calendar.applies(index, day) { continue }
     if other.starts is some(starts) and not starts.has(start) { continue }
     if overlap(rule, other, start) is some(both) { found.push(both) }
@@ -102,13 +94,6 @@ fn overlap(first: ShiftRule, second: ShiftRule, start: Int) -> ShiftRule? {
 
   var breaks = List<BreakRule>()
   for index, one in first.breaks {
-    invariant breaks.size == index and every i in 0..index {
-      breaks[i].length == first.breaks[i].length
-        and first.breaks[i].earliest <= breaks[i].earliest <= first.length - breaks[i].length
-        and breaks[i].latest is some(last)
-        and breaks[i].earliest <= last <= (first.breaks[i].latest else last)
-    }
-
     other = second.breaks[index]
     earliest = max(one.earliest, other.earliest)
     latest = min(one.latest else first.length, other.latest else first.length)

@@ -5,7 +5,7 @@ import ../tally { minus, plus }
 import ./crew { Crew, is_open }
 import ./effect { Score }
 import ./overlap { layouts_for_all_days }
-import ./roster { Roster, settled_counts, settled_totals }
+import ./roster { Roster }
 import ./template { Template, stand_for }
 
 // A few passes are usually enough. But two counts can take turns to move by one worker each, and
@@ -25,8 +25,6 @@ pub fn polish(edit roster: Roster, templates: [Template]) {
   claim is_no_worse(roster, old roster)
 
   for _ in 0..max_passes.ceil_div(roster.calendar.days) {
-    invariant is_no_worse(roster, old roster)
-
     if not improve_each(edit roster, templates, any_gain) { return }
   }
 }
@@ -39,13 +37,8 @@ pub fn take_last_savings(edit roster: Roster, templates: [Template]) {
 
   var earlier = copy roster, passes = 0
   while roster.crews.all(crew => crew.counts.all(count => count < large_count)) {
-    invariant is_no_worse(roster, old roster)
-      and earlier.is_settled()
-      and earlier.calendar == roster.calendar
-    invariant 0 <= passes < passes_per_leap
     decreases roster.score().cost
 
-    proof settled_totals(roster)
     cost = roster.score().cost
     _ = improve_each(edit roster, templates, lower_cost)
     passes += 1
@@ -54,7 +47,6 @@ pub fn take_last_savings(edit roster: Roster, templates: [Template]) {
       (earlier, passes) = (copy roster, 0)
     }
 
-    proof settled_totals(roster)
     if roster.score().cost >= cost { return }
   }
 }
@@ -126,8 +118,6 @@ fn resize(edit roster: Roster, crew: Crew, bar: Score) -> Bool {
 
   var has_improved = false
   for day in 0..roster.calendar.days {
-    invariant is_no_worse(roster, old roster) and (has_improved or roster.has_same_base(old roster))
-
     if crew.may_work(day, roster.calendar) and resize_day(edit roster, crew, day, bar) {
       has_improved = true
     }
@@ -152,7 +142,6 @@ fn resize_day(edit roster: Roster, crew: Crew, day: Int, bar: Score) -> Bool {
   proved require crew.is_made_for(roster.calendar) and is_open(crew.hours(), day, roster.calendar)
   claim is_no_worse(roster, old roster) and (result or roster.has_same_base(old roster))
 
-  proof settled_counts(roster)
   count = roster.planned_counts(crew)[day]
   (direction, room) = if count > 0 and roster.score_of_change(crew, day, -1) < Score {} {
     (-1, count - 1)
@@ -189,15 +178,10 @@ fn move_breaks(edit roster: Roster, crew: Crew, templates: [Template], bar: Scor
   claim never panics except [plus, minus]
   claim is_no_worse(roster, old roster)
 
-  proof settled_counts(roster)
   for index, template in templates {
-    invariant roster.is_settled() and roster.has_same_base(old roster)
-
     if template.length != crew.length or not template.can_start(crew.start) { continue }
 
     for moved in better_layouts(edit roster, crew, index, template) {
-      invariant roster.is_settled() and roster.has_same_base(old roster)
-
       if replace_if_below(edit roster, crew, moved, bar) { return true }
     }
   }
@@ -205,8 +189,6 @@ fn move_breaks(edit roster: Roster, crew: Crew, templates: [Template], bar: Scor
   // Another crew's breaks may be worth taking even if they aren't the cheapest, as that saves a
   // shift.
   for other in roster.crews_starting_at(crew.start) {
-    invariant roster.is_settled() and roster.has_same_base(old roster)
-
     merged = other.with_counts(crew.counts)
     if merged.is_permitted(roster.calendar) and replace_if_below(edit roster, crew, merged, bar) {
       return true
@@ -232,7 +214,6 @@ fn better_layouts(edit roster: Roster, crew: Crew, index: Int, template: Templat
   roster.undo()
 
   moved = Crew { ..crew, template: index, breaks: template.cheapest_breaks(prices) }
-  prove template.makes(moved.hours())
   if moved.is_permitted(roster.calendar) { return [moved] }
   layouts_for_all_days(moved, prices, roster.calendar)
 }

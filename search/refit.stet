@@ -4,7 +4,7 @@
 import ../problem { max_number }
 import ../tally { minus, plus }
 import ./crew { Crew, made_crew_fits }
-import ./roster { Roster, are_between }
+import ./roster { Roster }
 
 // Leaves the changes pending. It doesn't bring back a shift that the pending changes close.
 pub fn refit(edit roster: Roster, take crew: Crew) {

@@ -80,7 +80,6 @@ pub fn Roster.planned_counts(self, crew: Crew) -> List<Int> {
     }
   }
 
-  proof workers_on_one(@crews, crew.hours())
   var counts = if find(@crews, crew) is some(index) {
     @crews[index].counts
   } else {
@@ -204,18 +203,14 @@ pub fn Roster.effect(self) -> Effect? {
       every day: Int { 0 <= @planned(@pending[i].hours(), day) <= max_number }
     }
 
-    invariant effect == Effect { ..@pending_effect, shifts: effect.shifts }
-      and -done <= effect.shifts <= done
     invariant effect.shifts == openings(@crews, @pending[..done])
 
     proof workers_on_one(@crews, change.hours())
-    proof workers_on_one(@pending, change.hours())
     before = if find(@crews, change) is some(index) { @crews[index].counts[..] } else { [] }
     prove every day: Int {
       @planned(change.hours(), day) == on_day(before, day) + on_day(change.counts, day)
     }
 
-    prove total_on(@crews, change.hours()) == before.sum()
     proof sum_is_positive(before)
     effect.shifts += Int(try is_worked(before, change.counts)) - Int(not before.is_empty())
   }
@@ -224,7 +219,6 @@ pub fn Roster.effect(self) -> Effect? {
     every day: Int { 0 <= @planned(hours, day) <= max_number }
   } by {
     workers_on_one(@crews, hours)
-    workers_on_one(@pending, hours)
   }
 
   effect
@@ -401,7 +395,6 @@ pub fn Roster.break_prices(self, start: Int, length: Int, workers: [Int]) -> Lis
 
   var prices = List.filled(length, i128(0))
   for day, count in workers {
-    invariant prices.size == length
     invariant every price in prices {
       -day * slot_price <= price <= 2 * deficit_price + day * slot_price
     }
@@ -425,7 +418,6 @@ inline fn Roster.add_prices(self, edit prices: [i128], begin: Int, workers: Int)
 
   slots = @slots()
   for offset in 0..prices.size {
-    invariant every i in 0..offset { is_one_day_on(prices[i], (old prices)[i]) }
     invariant every i in offset..prices.size { prices[i] == (old prices)[i] }
 
     slot = if begin + offset < slots { begin + offset } else { begin + offset - slots }

@@ -2,15 +2,13 @@
 
 import random
 import ../calendar { Calendar }
-import ../daily_plan { acceptable, daily_heads, daily_heads_from, is_good }
-import ../problem { Costs, Problem, ShiftRule, makes_sense, max_number }
-import ../shift {
-  DailyShift, Shift, applies_on, follows_rule, hours_of, lies_in_period, permitted_by,
-}
+import ../daily_plan { acceptable, daily_heads, daily_heads_from }
+import ../problem { Costs, Problem, ShiftRule, max_number }
+import ../shift { DailyShift, Shift, applies_on, follows_rule, lies_in_period, permitted_by }
 import ../tally { minus, plus }
 import ./anneal { anneal }
 import ./cover { cover_minimum, is_unreachable }
-import ./crew { Crew, at_work, is_open, on_day, workers_in }
+import ./crew { Crew, at_work, on_day, workers_in }
 import ./polish { polish, take_last_savings }
 import ./roster { Roster, settled_totals, sum_is_positive }
 import ./template { Template, stand_for }
@@ -287,37 +285,11 @@ proof fn when_unusable(rule: ShiftRule, calendar: Calendar) {
   claim is_unusable(rule, calendar.problem, size)
     == (has_no_day
       or not any shift: Shift { permitted_by(shift, rule, size, calendar.has_next_day(rule)) })
-
-  if not has_no_day {
-    spec first = if rule.days is some(days) { days.min() else 0 } else { 0 }
-    prove 0 <= first < calendar.days
-      and applies_on(rule, first)
-      and every day in 0..first { not applies_on(rule, day) }
-    prove every shift: Shift {
-      if permitted_by(shift, rule, size, calendar.has_next_day(rule)) {
-        lies_in_period(shift, first, calendar.problem, size)
-      }
-    }
-  }
-
-  prove every shift: Shift {
-    every day: Int {
-      if lies_in_period(shift, day, calendar.problem, size)
-          and applies_on(rule, day)
-          and follows_rule(shift, rule) {
-        permitted_by(shift, rule, size, calendar.has_next_day(rule))
-      }
-    }
-  }
 }
 
 proof fn stays_legal(crew: Crew, before: Calendar, after: Calendar) {
   require crew.is_legal(before) and before.permits_the_same(after)
   claim crew.is_legal(after)
-
-  prove every day in 0..after.days {
-    is_open(crew.hours(), day, before) == is_open(crew.hours(), day, after)
-  }
 }
 
 proof fn covered_is_reachable(roster: Roster) {
@@ -327,7 +299,6 @@ proof fn covered_is_reachable(roster: Roster) {
 
   claim can_be_covered(calendar)
 
-  settled_totals(roster)
   prove every slot in 0..roster.coverage.size {
     not is_unreachable(slot, calendar.problem, calendar.slots_per_day)
   } by {
@@ -350,11 +321,7 @@ proof fn roster_is_plan(roster: Roster, shifts: [DailyShift]) {
   claim acceptable(calendar.problem, size, shifts) and are_listed_once_in_order(shifts)
 
   settled_totals(roster)
-  prove every i in 0..shifts.size {
-    hours_of(shifts[i]) == roster.crews[i].hours() and shifts[i].counts == roster.crews[i].counts
-  }
 
-  prove every i in 0..shifts.size { is_good(shifts[i], calendar.problem, size) }
   prove every slot in 0..slots {
     daily_heads(shifts, slot, slots, size) == roster.coverage[slot]
   } by {

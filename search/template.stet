@@ -37,7 +37,6 @@ pub fn Template.of(rule: ShiftRule, slots: Size, wraps: Bool) -> Template? {
   windows = tightened(try windows_of(rule), rule)
   (min_stretch, max_stretch) = (rule.min_stretch, rule.longest_stretch())
   spec soonest = windows.map(window => Break { offset: window.first, length: window.length })
-  prove is_layout(soonest, rule)
   prove permitted_by(
     Shift { start: starts[0], length: rule.length, breaks: soonest, count: 1 },
     rule,
