@@ -1,13 +1,12 @@
 // A shift as the search holds it, and the slots that it works.
 
 import ../calendar { Calendar }
-import ../daily_plan { slots_since }
+import ../daily_plan { days_never_overlap, slots_since }
 import ../problem { max_number }
 import ../shift {
   Break, DailyShift, Shift, alternates, on_break, permitted_by, permitted_on, stretch_end,
   stretch_start,
 }
-import ../tally { minus, plus }
 
 // A daily shift, with the index of the template that made it. Where no day's size was given, the
 // whole period is one day.
@@ -92,61 +91,32 @@ pub inline fn Crew.stretch(self, index: Int, begin: Int, _slots: Int) -> (Int, I
   (begin + resumed, begin + (@breaks.get(index)?.offset else @length))
 }
 
-// Takes the crew's workers out of each slot that they work.
-pub inline fn Crew.take_from(self, edit coverage: [Int], calendar: Calendar) {
+// Copies the slots that the crew spans from one curve to another, on each day that it has a count.
+pub inline fn Crew.copy_slots(self, edit to: [Int], from: [Int], calendar: Calendar) {
   proved require @fits(calendar.slots_per_day) and @counts.size == calendar.days
-  proved require coverage.size == calendar.problem.demand.size
-  claim every slot in 0..coverage.size {
-    coverage[slot] == (old coverage)[slot] - at_work(@hours(), @counts, slot, calendar)
+  proved require to.size == calendar.problem.demand.size and from.size == to.size
+  claim every slot in 0..to.size {
+    to[slot] == from[slot]
+      or (to[slot] == (old to)[slot] and at_work(@hours(), @counts, slot, calendar) == 0)
   }
 
   for day, count in @counts {
-    invariant every slot in 0..coverage.size {
-      coverage[slot]
-        == (old coverage)[slot]
-          - if working_day(@hours(), slot, calendar) < day {
-            at_work(@hours(), @counts, slot, calendar)
-          } else {
-            0
-          }
+    invariant every slot in 0..to.size {
+      to[slot] == from[slot]
+        or (to[slot] == (old to)[slot]
+          and (working_day(@hours(), slot, calendar) >= day
+            or at_work(@hours(), @counts, slot, calendar) == 0))
     }
 
-    if count != 0 {
-      @add_to(edit coverage, calendar.slot_at(day, @start), minus(0, count))
-    }
+    if count == 0 { continue }
+
+    proof days_never_overlap(@hours(), day, calendar)
+    begin = calendar.slot_at(day, @start)
+    end = min(begin + @length, to.size)
+    wrapped = begin + @length - end
+    to[begin..end].copy_from(from[begin..end])
+    if wrapped > 0 { to[..wrapped].copy_from(from[..wrapped]) }
   }
-}
-
-// Adds workers to each slot that the shift works, when it begins in the slot `begin`.
-inline fn Crew.add_to(self, edit coverage: [Int], begin: Int, workers: Int) {
-  proved require @fits(coverage.size) and 0 <= begin < coverage.size <= max_number
-  claim every slot in 0..coverage.size {
-    coverage[slot]
-      == (old coverage)[slot]
-        + if works(@hours(), begin, slot, coverage.size) { workers } else { 0 }
-  }
-
-  slots = coverage.size
-  for index in 0..@breaks.size + 1 {
-    invariant every slot in 0..slots {
-      coverage[slot]
-        == (old coverage)[slot] + if @works_early(index, begin, slot, slots) { workers } else { 0 }
-    }
-
-    (from, to) = @stretch(index, begin, slots)
-    if from < slots { add_to_range(edit coverage, from, min(to, slots), workers) }
-    if to > slots {
-      add_to_range(edit coverage, max(from - slots, 0), to - slots, workers)
-    }
-  }
-}
-
-pub inline fn add_to_range(edit coverage: [Int], from: Int, to: Int, workers: Int) {
-  claim every slot in 0..coverage.size {
-    coverage[slot] == (old coverage)[slot] + if from <= slot < to { workers } else { 0 }
-  }
-
-  for edit present in coverage[from..to] { present = plus(present, workers) }
 }
 
 // The claims are written in these terms.

@@ -5,7 +5,7 @@ import ../daily_plan { days_never_overlap }
 import ../plan { excess }
 import ../problem { Costs, Problem, makes_sense, max_number }
 import ../tally { minus, plus }
-import ./crew { Crew, add_to_range, at_work, working_day, works }
+import ./crew { Crew, at_work, working_day, works }
 
 // What some changes add to each of a plan's totals. The deficit is its shortage of the minimum.
 pub data Effect { shortage: Int = 0, surplus: Int = 0, deficit: Int = 0, shifts: Int = 0 }
@@ -126,6 +126,14 @@ inline fn add_range(
   proof if problem.minimum.size > 0 {
     range_shortage(problem.minimum, old coverage, coverage, from, to, workers)
   }
+}
+
+inline fn add_to_range(edit coverage: [Int], from: Int, to: Int, workers: Int) {
+  claim every slot in 0..coverage.size {
+    coverage[slot] == (old coverage)[slot] + if from <= slot < to { workers } else { 0 }
+  }
+
+  for edit present in coverage[from..to] { present = plus(present, workers) }
 }
 
 fn added_shortage(wanted: [Int], coverage: [Int], workers: Int) -> Int {

@@ -28,7 +28,7 @@ pub type Roster {
   pending: List<Crew> = [],
   pending_effect: Effect = Effect {},
   // The coverage without the pending changes.
-  committed: ProofOnly<List<Int>>,
+  committed: List<Int>,
 }
   claim @coverage.size == @calendar.problem.demand.size and @committed.size == @coverage.size
   claim @minimum.size == @coverage.size and every slot in 0..@minimum.size {
@@ -54,7 +54,7 @@ pub fn Roster.new(calendar: Calendar) -> Roster {
   minimum = List.filled_by(problem.slots(), slot => problem.minimum_at(slot))
   totals = Effect { shortage: problem.demand.sum(), deficit: problem.minimum.sum() }
   coverage = List.filled(problem.slots(), 0)
-  Roster { calendar, minimum, totals, committed: proof_only(coverage), coverage }
+  Roster { calendar, minimum, totals, committed: coverage, coverage }
 }
 
 pub fn Roster.slots(self) -> Size { @coverage.size }
@@ -270,6 +270,13 @@ pub fn Roster.commit(edit self) {
 
     invariant @crews.size + openings(@crews, @pending) == (old self).planned_size()
 
+    invariant @committed.size == slots and every slot in 0..slots {
+      @committed[slot] == @coverage[slot]
+        or @committed[slot] + workers_in(@pending, slot, @calendar) == @coverage[slot]
+    }
+
+    proof made_crew_fits(change, @calendar)
+    change.copy_slots(edit @committed, @coverage, @calendar)
     spec before = @crews
     apply(edit @crews, change, proof_only(@calendar))
     prove every other in @pending {
@@ -279,12 +286,12 @@ pub fn Roster.commit(edit self) {
     prove openings(@crews, @pending) == openings(before, @pending)
   }
 
+  prove @committed == @coverage
   @totals.shortage = plus(@totals.shortage, @pending_effect.shortage)
   @totals.surplus = plus(@totals.surplus, @pending_effect.surplus)
   @totals.deficit = plus(@totals.deficit, @pending_effect.deficit)
   @totals.shifts = @crews.size
   @pending_effect = Effect {}
-  @committed = proof_only(@coverage)
 }
 
 fn apply(edit crews: List<Crew>, take change: Crew, _calendar: ProofOnly<Calendar>) {
@@ -313,12 +320,17 @@ fn apply(edit crews: List<Crew>, take change: Crew, _calendar: ProofOnly<Calenda
 }
 
 pub fn Roster.undo(edit self) {
-  claim never panics except [plus, minus]
+  claim never panics
   claim @has_same_base(old self) and @is_settled()
 
   while @pending.pop() is some(change) {
+    invariant @coverage.size == @committed.size and every slot in 0..@coverage.size {
+      @coverage[slot] == @committed[slot]
+        or @coverage[slot] == @committed[slot] + workers_in(@pending, slot, @calendar)
+    }
+
     proof made_crew_fits(change, @calendar)
-    change.take_from(edit @coverage, @calendar)
+    change.copy_slots(edit @coverage, @committed, @calendar)
   }
 
   prove @coverage == @committed
