@@ -178,8 +178,11 @@ fn move_breaks(edit roster: Roster, crew: Crew, templates: [Template], bar: Scor
   claim never panics except [plus, minus]
   claim is_no_worse(roster, old roster)
 
+  // Whatever breaks it takes, they have to follow a rule for its first day.
+  first_day = crew.counts.find_where(count => count > 0) else panic("a crew has someone on it")
   for index, template in templates {
     if template.length != crew.length or not template.can_start(crew.start) { continue }
+    if not roster.calendar.applies(index, first_day) { continue }
 
     for moved in better_layouts(edit roster, crew, index, template) {
       if replace_if_below(edit roster, crew, moved, bar) { return true }
