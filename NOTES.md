@@ -40,4 +40,5 @@
 - A shift's price is paid once, and it counts once toward the limit, however many days it's worked.
 - A shift of my own that isn't permitted is named with the first day on which it's worked and isn't
   permitted. A failure about the minimum names a slot of the whole period.
+- With days, the shifts that start together in the written-out plan keep the plan's own order.
 - A rule's days may be in any order, and a day that's listed twice counts once.

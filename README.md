@@ -44,16 +44,78 @@ shortage 0, surplus 5, cost 19
 demo/main.stet designs a help desk's day and draws it. Build it with
 `stet build demo/main.stet -o tmp/demo`, and run `tmp/demo`.
 
+## The same shifts on every day
+Give the number of slots in a day, and you get a few shifts with a count for each day:
+
+```stet
+import local/shifts { BreakRule, Costs, Problem, ShiftRule }
+
+fn main() {
+  // Each slot here is an hour, and day 0 is a Monday.
+  weekday: List<Int> = [1, 1, 1, 1, 1, 1, 4, 4, 7, 7, 7, 5, 5, 7, 7, 7, 4, 4, 3, 3, 3, 3, 1, 1]
+  friday = weekday.map(wanted => wanted * 3 / 2)
+  weekend: List<Int> = [1, 1, 1, 1, 1, 1, 1, 1, 3, 3, 3, 3, 3, 3, 3, 3, 3, 3, 3, 3, 1, 1, 1, 1]
+
+  week = Problem {
+    demand: weekday + weekday + weekday + weekday + friday + weekend + weekend,
+    minimum: List.filled(7 * 24, 1),
+    rules: [
+      ShiftRule { length: 4 },
+      ShiftRule { length: 8, breaks: [BreakRule { length: 1, earliest: 3, latest: 5 }] },
+      ShiftRule { length: 12, starts: [8, 20], days: [5, 6] },
+    ],
+    costs: Costs { shortage: 3, surplus: 1, per_shift: 5 },
+    max_shifts: 10,
+  }
+
+  plan = shifts.design_daily(week, 24)
+  for shift in plan.shifts {
+    breaks = shift.breaks.map(pause => (shift.start + pause.offset) % 24)
+    Console.print("{shift.counts} from {shift.start}:00 for {shift.length} hours, breaks at {breaks}")
+  }
+
+  Console.print("shortage {plan.shortage}, surplus {plan.surplus}, cost {plan.cost}")
+  Console.print("written out, that's {plan.written_out.size} ordinary shifts")
+}
+```
+```text
+[1, 1, 1, 1, 1, 1, 1] from 2:00 for 4 hours, breaks at []
+[1, 1, 1, 1, 2, 0, 0] from 6:00 for 8 hours, breaks at [10]
+[3, 3, 3, 3, 4, 1, 1] from 6:00 for 8 hours, breaks at [11]
+[3, 3, 3, 3, 4, 0, 0] from 8:00 for 8 hours, breaks at [12]
+[0, 0, 0, 0, 0, 2, 2] from 8:00 for 12 hours, breaks at []
+[1, 1, 1, 1, 2, 1, 1] from 10:00 for 8 hours, breaks at [13]
+[3, 3, 3, 3, 4, 0, 0] from 14:00 for 4 hours, breaks at []
+[3, 3, 3, 3, 4, 1, 1] from 18:00 for 4 hours, breaks at []
+[1, 1, 1, 1, 1, 1, 1] from 22:00 for 4 hours, breaks at []
+shortage 0, surplus 6, cost 51
+written out, that's 52 ordinary shifts
+```
+
+- The demand, minimum and coverage are still curves over the whole period. Days and slots are
+  numbered from 0, and a rule's `starts` are times of day.
+- A count belongs to the day on which the shift starts. Work after midnight falls on the next day,
+  and after the last day on the first. If the period doesn't wrap, a shift that passes midnight has
+  nobody on the last day.
+- On each day that it's worked, a shift follows a rule for that day, though not always the same one.
+- A shift is paid for once, and counts once toward `max_shifts`, however many days it's worked.
+
 ## The calls
 - `design(problem, options)` searches for the cheapest plan. You can leave out the `Options`, which
   are an `effort` (from 1 up, and 100 by default) and a `seed`. Time is roughly in proportion to
   the effort. The same input gives the same plan.
 - `evaluate(problem, shifts)` checks and counts shifts of your own, such as today's roster or a plan
   that you've edited.
+- `design_daily(problem, slots_per_day, options)` and
+  `evaluate_daily(problem, slots_per_day, shifts)` do the same with shifts that the days share.
 
 A `Plan` has `shifts`, the `coverage` in every slot, the total `shortage` and `surplus`, and the
 `cost`. A `Shift` has a `start`, a `length`, a `count` and `breaks`, each with an `offset` from the
 start and a `length`.
+
+A `DailyShift` has `counts` in place of a `count`, one for each day. Some may be 0, but not all. A
+`DailyPlan` is a `Plan` of those, and also has `written_out`, for a roster: an ordinary `Shift` for
+each day on which someone works one, starting at its slot of the whole period, in order of starts.
 
 All times are in slots, of whatever duration you like. Demands, minimums, counts and costs are whole
 numbers, up to 1,000,000,000, and a period can have that many slots.
@@ -73,11 +135,16 @@ numbers, up to 1,000,000,000, and a period can have that many slots.
 | `breaks` | A `BreakRule` for each break, in order: its `length`, and optionally the `earliest` and `latest` offset at which it may begin |
 | `min_stretch`, `max_stretch` | The shortest and longest spell of work, before, between and after the breaks. By default, 1 and no limit |
 | `starts` | The slots in which it may start. By default, any |
+| `days` | The days on which it may start, for the daily calls only. By default, all |
 
-Both calls fail with a `BadProblem` if a number makes no sense, and `evaluate` fails with a
-`BadPlan` if the shifts break a rule or the minimum. `design` fails with a `NoPlan` if a rule permits
-no shift, if no permitted shift works a slot that has a minimum, or if it finds no way to meet the
-minimum within `max_shifts`.
+Every call fails with a `BadProblem` if a number makes no sense. With days, that includes a period
+that isn't whole days, and a rule that's longer than a day, starts outside it or lists a day outside
+the period. Without them, it includes any rule that has `days`.
+
+`evaluate` fails with a `BadPlan` if the shifts break a rule or the minimum, and `evaluate_daily`
+with a `BadDailyPlan`, which names a shift that isn't permitted with its first such day. Designing
+fails with a `NoPlan` if a rule permits no shift, if no permitted shift works a slot that has a
+minimum, or if it finds no way to meet the minimum within `max_shifts`.
 
 ## How good and how fast
 The search is simulated annealing over shifts and counts, which slides each candidate's breaks into
@@ -86,7 +153,7 @@ seeds often differ in cost by 5 to 15%, so try a few, or a higher effort, if tha
 few shifts would fit the demand exactly it usually finds them, but a miss can cost many times more.
 
 It can also miss a plan when `max_shifts` is at or near the fewest that would do, most of all over
-several weeks. If it fails with `too_few_shifts`, try a higher effort or another shift or two.
+several weeks without days. If it fails with `too_few_shifts`, try a higher effort or another shift or two.
 
 With four lengths and up to three breaks, on one core, the default effort takes about 2 seconds for a
 day of quarter hours, 10 for a day of minutes and 12 for a week of quarter hours. A year of quarter
@@ -94,8 +161,13 @@ hours takes 70 seconds and 10 MB at an effort of 5. Those are for a peak of 40 w
 has thousands of shifts, time grows faster than the period: a year with 2,000 workers takes nearly
 3 minutes at an effort of 1. It's quicker to design such a year a few weeks at a time.
 
+With days and a limit of ten shifts, that week of quarter hours takes less time than it does without
+them, and costs from about 820 to 1,040, depending on the seed. A year takes 15 seconds at an effort
+of 5. Time keeps near to the number of days up to about a thousand, and then grows with its square:
+10,000 days of four slots take over a minute at an effort of 1.
+
 ## What's proved
-For every plan that either call returns:
+For every plan that any call returns:
 - Every shift follows a rule for its start, length and breaks, no slot is below its minimum, and
   `max_shifts` is kept. A shift that follows a rule never has anyone work longer than its
   `max_stretch` without a break.
@@ -103,36 +175,47 @@ For every plan that either call returns:
   wrap past midnight. It adds up to the work in the shifts, so none is lost or counted twice.
 - The shortage, surplus and cost are exactly those of its shifts.
 
-Of the failures:
-- Either call fails with a `BadProblem` exactly when one of the problem's numbers is out of range,
-  and the slot or rule that it names has that fault.
-- Otherwise `evaluate` accepts exactly the lists in which every shift follows a rule and has a count
-  in range, no slot is below its minimum, and `max_shifts` is kept. The shift or slot that a
-  `BadPlan` names has that fault.
-- `design` returns no plan if a rule permits no shift, and the rule that `unusable_rule` names
+And for every plan with days:
+- Nobody is put on a shift on a day when no rule permits it, or past the end of a period that doesn't
+  wrap.
+- Counting heads in `written_out` gives exactly the plan's coverage, and so its shortage and surplus.
+- `written_out` is in order of starts. Each entry is one of the plan's shifts on a day that it's
+  worked, with that day's count, and there are as many entries as such days.
+
+Of the failures, with or without days:
+- A call fails with a `BadProblem` exactly when one of the problem's numbers is out of range or
+  doesn't fit its days, and the slot or rule that it names has that fault.
+- Otherwise evaluating accepts exactly the lists in which every shift follows a rule whenever it's
+  worked and has its counts in range, no slot is below its minimum, and `max_shifts` is kept. The
+  shift or slot that a failure names has that fault, and a day that it names is the first such.
+- Designing returns no plan if a rule permits no shift, and the rule that `unusable_rule` names
   permits none. The slot that `unreachable_minimum` names has a minimum that no permitted shift
-  works, so no list of shifts would do. Without `max_shifts`, `design` fails in no other way.
+  works, so no list of shifts would do. Without `max_shifts`, designing fails in no other way.
 
 Of the search:
-- `design` lists its shifts in order of their starts, and never lists one twice.
+- A designed plan lists its shifts in order of their starts, and never lists one twice.
 - The shortage, surplus and number of shifts that it keeps for each candidate are exact recounts.
 - Given a price for a break in each slot, it picks the cheapest layout that the rule permits. That
   the prices are the right ones is only tested.
 
-Both calls always end, and neither panics, with one exception: a total of workers can overflow an
-Int (see tally.stet). For `evaluate`, that takes shifts at the largest count whose lengths add up to
-about nine billion slots. The proofs say nothing of how cheap a plan is, of time or of running out
-of memory.
+All four calls always end, and none panics, with one exception: a total of workers can overflow an
+Int (see tally.stet). To evaluate, that takes shifts at the largest count whose lengths add up to
+about nine billion slots, over all their days. The proofs say nothing of how cheap a plan is, of time
+or of running out of memory.
 
 ## What's only tested
-- That `design` finds a plan within `max_shifts`. It can miss one, and then fails with
+- That designing finds a plan within `max_shifts`. It can miss one, and then fails with
   `too_few_shifts`.
-- That changing one shift's count, or moving one shift's breaks, wouldn't make the plan cheaper.
-  This is tested against a model that lists every shift, for up to 96 slots and 2,000 workers.
+- That until a count reaches a million, you can't make a plan cheaper by changing one shift's count
+  on one day, by dropping a shift, or by moving one shift's breaks on all its days together. This is
+  tested against a model that lists every shift, for up to 96 slots, or four days of nine.
+- That a shift which follows different rules on different days gets the cheapest breaks that all its
+  days permit.
 - That at one cost it prefers fewer shifts, and then less waste.
-- That the same seed gives the same plan, and another seed gives another search.
+- That the same seed gives the same plan, and another seed gives another search. Calls without
+  days get the plans that they did before days were added, unless an easy saving was left.
 - That it finds the cheapest plan for tiny problems, recovers shifts that fit a demand exactly, and
-  wastes little at real sizes.
+  wastes little at real sizes, with days or without.
 - That a minimum adds little to the time, even with fine slots or hundreds of rules, and that a year
   takes at most four times as long as its parts. The second is in slow/long_periods.stet, which you
   run by hand.
