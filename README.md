@@ -153,7 +153,8 @@ seeds often differ in cost by 5 to 15%, so try a few, or a higher effort, if tha
 few shifts would fit the demand exactly it usually finds them, but a miss can cost many times more.
 
 It can also miss a plan when `max_shifts` is at or near the fewest that would do, most of all over
-several weeks without days. If it fails with `too_few_shifts`, try a higher effort or another shift or two.
+several weeks without days. If it fails with `too_few_shifts`, try a higher effort or another shift
+or two.
 
 With four lengths and up to three breaks, on one core, the default effort takes about 2 seconds for a
 day of quarter hours, 10 for a day of minutes and 12 for a week of quarter hours. A year of quarter
