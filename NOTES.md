@@ -1,10 +1,8 @@
 # Notes
 
 ## Open questions
-- **Is an empty list of days a bad problem when no day's size is given?** I've assumed so: `design`
-  and `evaluate` refuse any list of days. With a day's size, it's a rule that permits no shift.
-- **Whose counts have to reach a million before rule 6 lapses?** I've assumed the plan's own: any one
-  shift's count, on any one day. A demand in the millions isn't enough.
+- **What should happen when the caps leave no way to meet the hard minimum?** Rules 4 and 9 both have
+  to hold, so I've assumed that there's no plan, and designing fails with `caps_too_low`.
 
 ## Rules that must always hold
 1. Every shift has a length that I permitted, and its breaks follow my rules for that length.
@@ -15,14 +13,21 @@
    and get no plan.
 5. The shortage, surplus and cost that I'm shown are those of the shifts that I'm given.
 6. The plan wastes little: I can't make it cheaper by changing one shift's count on one day, by
-   dropping a shift, or by moving one shift's breaks on all its days together. This holds, with or
-   without days, until counts reach a million.
+   dropping a shift, or by moving one shift's breaks on all its days together. That's of the changes
+   that keep to my caps. It holds, with or without days, until any one count in the plan reaches a
+   million.
 7. Written out day by day, a plan has exactly the coverage, shortage and surplus that I was shown.
 8. Nobody is put on a shift on a day when no rule permits it.
+9. No plan that I'm given has more people starting shifts of one length in a day than my cap for it.
 
 ## Other rules
 - Two shifts with the same hours and different breaks are two shifts.
 - Within a tight `max_shifts`, the search may miss a plan. It then says only that it found none.
+- The same goes for tight caps, if a slot with a minimum can only be worked by capped lengths. If the
+  search meets the minimum within the caps, but not within `max_shifts` too, it blames `max_shifts`.
+- A rule whose length has a cap of zero still permits its shifts. So it isn't refused as unusable,
+  and a shift of my own of that length is refused as over the cap.
+- If my shifts go over several caps, the one that's named is the first in my list of caps.
 - A shift can't be longer than the period, or than a day if a day's size is given.
 - A shift begins and ends with work, and two breaks never touch.
 - A minimum may be above the demand. The workers between the two are then surplus.
