@@ -1,7 +1,7 @@
 // What the caller asks for. All times are counted in slots, which can be of any one duration.
 
-// The most that a demand, a minimum, a count, a price or the number of slots can be. It leaves room
-// to add up a period's demand in an Int, and its cost in an i128.
+// The most that a demand, a minimum, a count, a cap, a price or the number of slots can be. It
+// leaves room to add up a period's demand in an Int, and its cost in an i128.
 pub const max_number = 1_000_000_000
 
 // README.md gives this number, and the claims take it from here.
@@ -19,7 +19,13 @@ pub data Problem {
   wraps: Bool = true,
   // The most shifts that a plan may have, however many work each.
   max_shifts: Int? = none,
+  // A length with no cap is unlimited.
+  caps: List<Cap> = [],
 }
+
+// The most people who may start shifts of one length in a day, whatever their starts, breaks or
+// rules. With no day's size, the whole period is one day.
+pub data Cap { length: Int, most: Int }
 
 // Prices, in any one unit.
 pub data Costs {
@@ -69,6 +75,9 @@ pub type BadProblem =
   | longer_than_day(rule: Int)
   | start_outside_day(rule: Int)
   | day_outside_period(rule: Int)
+  | cap_out_of_range(length: Int)
+  | cap_without_rule(length: Int)
+  | repeated_cap(length: Int)
 
 BadProblem is Shown {
   fn text(self) -> Text {
@@ -91,6 +100,9 @@ BadProblem is Shown {
       :longer_than_day(rule) => "rule {rule} is longer than a day"
       :start_outside_day(rule) => "rule {rule} has a start that isn't one of a day's slots"
       :day_outside_period(rule) => "rule {rule} lists a day that isn't in the period"
+      :cap_out_of_range(length) => "the cap on length {length} {in_range}"
+      :cap_without_rule(length) => "length {length} has a cap, but no rule has that length"
+      :repeated_cap(length) => "length {length} has more than one cap"
     }
   }
 }
@@ -145,6 +157,21 @@ internal fn Problem.number_fault(self) -> BadProblem? {
     }
   }
 
+  @cap_fault()
+}
+
+fn Problem.cap_fault(self) -> BadProblem? {
+  claim (result is none) == caps_make_sense(self)
+  claim every size: Int? {
+    if result is some(fault) { has_fault(self, size, fault) }
+  }
+
+  for index, cap in @caps {
+    if not is_in_range(cap.most) { return :cap_out_of_range(cap.length) }
+    if not @rules.any(rule => rule.length == cap.length) { return :cap_without_rule(cap.length) }
+    if @caps[..index].any(other => other.length == cap.length) { return :repeated_cap(cap.length) }
+  }
+
   none
 }
 
@@ -194,7 +221,8 @@ pub spec fn makes_sense(problem: Problem) -> Bool {
     and (every least in problem.minimum { 0 <= least <= max_number })
     and costs_make_sense(problem.costs)
     and (problem.max_shifts else 0) >= 0
-    and every rule in problem.rules { rule_makes_sense(rule, slots) }
+    and (every rule in problem.rules { rule_makes_sense(rule, slots) })
+    and caps_make_sense(problem)
 }
 
 // The period is whole days, and each rule keeps to them. With no day's size, no rule lists days.
@@ -207,7 +235,7 @@ pub spec fn days_make_sense(problem: Problem, slots_per_day: Int?) -> Bool {
   }
 }
 
-// The problem really has this fault, in the slot or the rule that it names.
+// The problem really has this fault, in the slot, the rule or the length that it names.
 pub spec fn has_fault(problem: Problem, slots_per_day: Int?, fault: BadProblem) -> Bool {
   slots = problem.demand.size
   match fault {
@@ -236,7 +264,33 @@ pub spec fn has_fault(problem: Problem, slots_per_day: Int?, fault: BadProblem) 
       and size >= 1
       and problem.rules.get(i) is some(rule)
       and not lists_only_days(rule, slots / size)
+    :cap_out_of_range(length) => any cap in problem.caps {
+      cap.length == length and (cap.most < 0 or cap.most > max_number)
+    }
+    :cap_without_rule(length) => is_capped(length, problem) and not has_rule(length, problem)
+    :repeated_cap(length) => any j in 0..problem.caps.size {
+      any i in 0..j {
+        problem.caps[i].length == length and problem.caps[j].length == length
+      }
+    }
   }
+}
+
+spec fn caps_make_sense(problem: Problem) -> Bool {
+  (every cap in problem.caps {
+    0 <= cap.most <= max_number and has_rule(cap.length, problem)
+  })
+    and every j in 0..problem.caps.size {
+      every i in 0..j { problem.caps[i].length != problem.caps[j].length }
+    }
+}
+
+pub spec fn is_capped(length: Int, problem: Problem) -> Bool {
+  any cap in problem.caps { cap.length == length }
+}
+
+spec fn has_rule(length: Int, problem: Problem) -> Bool {
+  any rule in problem.rules { rule.length == length }
 }
 
 spec fn costs_make_sense(costs: Costs) -> Bool {

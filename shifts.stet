@@ -18,6 +18,7 @@ pub type Problem = problem.Problem
 pub type Costs = problem.Costs
 pub type ShiftRule = problem.ShiftRule
 pub type BreakRule = problem.BreakRule
+pub type Cap = problem.Cap
 pub type BadProblem = problem.BadProblem
 pub type Shift = shift.Shift
 pub type Break = shift.Break

@@ -341,6 +341,9 @@ test "a failure's message names the slot, the rule or the shift" {
     ("{BadProblem.longer_than_day(7)}", "rule 7 is longer "),
     ("{BadProblem.start_outside_day(7)}", "rule 7 has a start "),
     ("{BadProblem.day_outside_period(7)}", "rule 7 lists a day "),
+    ("{BadProblem.cap_out_of_range(7)}", "the cap on length 7 "),
+    ("{BadProblem.cap_without_rule(7)}", "length 7 has a cap, "),
+    ("{BadProblem.repeated_cap(7)}", "length 7 has more "),
     ("{BadPlan.not_permitted(7)}", "shift 7 isn't one "),
     ("{BadPlan.bad_count(7)}", "shift 7's count "),
     ("{BadPlan.below_minimum(7)}", "slot 7 is below "),
