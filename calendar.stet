@@ -1,6 +1,6 @@
 // A problem's period, cut into days, and which shifts may be worked on each.
 
-import ./problem { Problem, ShiftRule, days_make_sense, makes_sense }
+import ./problem { Problem, ShiftRule, days_make_sense, is_capped, makes_sense }
 import ./shift { Shift, applies_on, permitted_on }
 
 pub type Calendar {
@@ -9,12 +9,17 @@ pub type Calendar {
   pub readonly days: Int,
   // For each rule, whether it applies on each day.
   rule_days: List<List<Bool>>,
+  // For each rule, the index of the cap on its length.
+  rule_caps: List<Int?>,
 }
   claim makes_sense(@problem) and days_make_sense(@problem, @slots_per_day)
   claim @slots_per_day >= 1 and @days >= 1 and @days == @problem.demand.size / @slots_per_day
   claim @days * @slots_per_day == @problem.demand.size
   claim @rule_days.size == @problem.rules.size
     and every i in 0..@rule_days.size { are_days_of(@rule_days[i], @problem.rules[i], @days) }
+  claim @rule_caps.size == @problem.rules.size and every i in 0..@rule_caps.size {
+    is_cap_on(@rule_caps[i], @problem.rules[i].length, @problem)
+  }
 
 pub fn Calendar.new(problem: Problem, slots_per_day: Int) -> Calendar {
   proved require makes_sense(problem) and days_make_sense(problem, slots_per_day)
@@ -27,6 +32,7 @@ pub fn Calendar.new(problem: Problem, slots_per_day: Int) -> Calendar {
     slots_per_day,
     days,
     rule_days: problem.rules.map(rule => days_of(rule, days)),
+    rule_caps: problem.rules.map(rule => problem.caps.find_where(cap => cap.length == rule.length)),
   }
 }
 
@@ -102,6 +108,14 @@ pub fn Calendar.applies(self, rule: Int, day: Int) -> Bool {
   @rule_days[rule][day]
 }
 
+// The index of the cap on the length of the rule at this index, if there is one.
+pub inline fn Calendar.cap_of(self, rule: Int) -> Int? {
+  proved require 0 <= rule < @problem.rules.size
+  claim is_cap_on(result, @problem.rules[rule].length, @problem)
+
+  @rule_caps[rule]
+}
+
 // Whether a shift of this rule has any day on which it may run past midnight.
 pub fn Calendar.may_pass_midnight(self, rule: Int) -> Bool {
   proved require 0 <= rule < @problem.rules.size
@@ -124,6 +138,7 @@ pub spec fn Calendar.has_next_day(self, rule: ShiftRule) -> Bool {
 // The two differ at most in what's wanted, and what that costs.
 pub spec fn Calendar.permits_the_same(self, other: Calendar) -> Bool {
   @problem.rules == other.problem.rules
+    and @problem.caps == other.problem.caps
     and @problem.wraps == other.problem.wraps
     and @problem.demand.size == other.problem.demand.size
     and @slots_per_day == other.slots_per_day
@@ -131,4 +146,9 @@ pub spec fn Calendar.permits_the_same(self, other: Calendar) -> Bool {
 
 spec fn are_days_of(applies: [Bool], rule: ShiftRule, days: Int) -> Bool {
   applies.size == days and every day in 0..days { applies[day] == applies_on(rule, day) }
+}
+
+pub spec fn is_cap_on(index: Int?, length: Int, problem: Problem) -> Bool {
+  at = index else return not is_capped(length, problem)
+  problem.caps.get(at) is some(cap) and cap.length == length
 }

@@ -6,7 +6,7 @@ import ./calendar { Calendar }
 import ./daily_plan
 import ./plan
 import ./problem { days_make_sense, has_fault, makes_sense }
-import ./search/cover { is_unreachable }
+import ./search/cover { is_unreachable, needs_capped_length }
 import ./search/one_day
 import ./search/search
 import ./shift
@@ -31,8 +31,8 @@ pub type Options = search.Options
 pub type Effort = search.Effort
 pub type NoPlan = search.NoPlan
 
-// Searches for the cheapest set of shifts that meets the minimum, and returns them in order of
-// their starts.
+// Searches for the cheapest set of shifts that meets the minimum within the caps, and returns them
+// in order of their starts.
 pub fn design(problem: Problem, options: Options = Options {}) -> Plan fails BadProblem | NoPlan {
   claim never panics except [tally.plus, tally.minus]
   claim terminates
@@ -43,7 +43,8 @@ pub fn design(problem: Problem, options: Options = Options {}) -> Plan fails Bad
     every rule in problem.rules { not one_day.is_unusable(rule, problem) }
   }
 
-  // Each failure is true, so without max_shifts there's a plan unless one of the others applies.
+  // Each failure is true, so without max_shifts or caps there's a plan unless one of the others
+  // applies.
   claim (fails BadProblem(_)) == not (makes_sense(problem) and days_make_sense(problem, none))
   claim if fails BadProblem(fault) { has_fault(problem, none, fault) }
   claim if fails NoPlan.unusable_rule(i) {
@@ -52,6 +53,10 @@ pub fn design(problem: Problem, options: Options = Options {}) -> Plan fails Bad
 
   claim if fails NoPlan.unreachable_minimum(slot) { one_day.is_unreachable(slot, problem) }
   claim if fails NoPlan.too_few_shifts { problem.max_shifts is not none }
+  claim if fails NoPlan.caps_too_low {
+    problem.caps.size > 0
+      and any slot: Int { needs_capped_length(slot, problem, problem.demand.size) }
+  }
 
   if problem.fault() is some(fault) { fail fault }
 
@@ -84,6 +89,9 @@ pub fn design_daily(
 
   claim if fails NoPlan.unreachable_minimum(slot) { is_unreachable(slot, problem, slots_per_day) }
   claim if fails NoPlan.too_few_shifts { problem.max_shifts is not none }
+  claim if fails NoPlan.caps_too_low {
+    problem.caps.size > 0 and any slot: Int { needs_capped_length(slot, problem, slots_per_day) }
+  }
 
   if problem.fault(slots_per_day) is some(fault) { fail fault }
 

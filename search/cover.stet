@@ -2,7 +2,7 @@
 
 import ../calendar { Calendar }
 import ../daily_plan { slots_since }
-import ../problem { Problem, ShiftRule, max_number }
+import ../problem { Problem, ShiftRule, is_capped, max_number }
 import ../shift {
   Break, DailyShift, Shift, alternates, applies_on, follows_rule, lies_in_period, on_break,
   permitted_on, stretch_start,
@@ -15,18 +15,18 @@ import ./template {
 }
 
 // Adds workers until no slot is below its minimum. If it meets a slot that's below, and that no
-// permitted shift works, it stops and returns that slot.
+// permitted shift works or has room under its cap to work, it stops and returns that slot.
 pub fn cover_minimum(edit roster: Roster, templates: [Template]) -> Int? {
   proved require roster.is_settled() and stand_for(templates, roster.calendar)
   claim never panics except [plus, minus]
   claim roster.calendar == old roster.calendar and roster.is_settled()
   claim if result is some(slot) {
-    is_unreachable(slot, roster.calendar.problem, roster.calendar.slots_per_day)
+    needs_capped_length(slot, roster.calendar.problem, roster.calendar.slots_per_day)
   } else {
     roster.meets_minimum()
   }
 
-  claim if (old roster).attends_minimum() {
+  claim if (old roster).attends_minimum() and roster.calendar.problem.caps.size == 0 {
     result is none and roster.crews.size == old roster.crews.size
   }
 
@@ -37,20 +37,44 @@ pub fn cover_minimum(edit roster: Roster, templates: [Template]) -> Int? {
       roster.coverage[at] >= (old roster).coverage[at]
     }
 
-    invariant if (old roster).attends_minimum() { roster.crews.size == old roster.crews.size }
+    invariant if (old roster).attends_minimum() and roster.calendar.problem.caps.size == 0 {
+      roster.crews.size == old roster.crews.size
+    }
 
-    deficit = roster.deficit_at(slot)
-    if deficit == 0 { continue }
-
-    proof settled_totals(roster)
-    posts = posts_for(slot, roster, templates)
-    best = cheapest_post(posts, deficit, edit roster) else return slot
-    proof settled_counts(roster)
-    roster.change_day(best.crew, best.day, deficit)
-    roster.commit()
+    if not fill(slot, edit roster, templates) { return slot }
   }
 
   none
+}
+
+// Returns whether it could bring the slot up to its minimum. That takes one post, unless a cap
+// stops that post short.
+fn fill(slot: Int, edit roster: Roster, templates: [Template]) -> Bool {
+  spec has_no_caps = (old roster).calendar.problem.caps.size == 0
+  proved require 0 <= slot < roster.coverage.size
+  proved require roster.is_settled() and stand_for(templates, roster.calendar)
+  claim never panics except [plus, minus]
+  claim roster.calendar == old roster.calendar and roster.is_settled()
+  claim result == (roster.coverage[slot] >= roster.minimum[slot])
+  claim result or only_capped_work(slot, roster.calendar)
+  claim every at in 0..roster.coverage.size { roster.coverage[at] >= (old roster).coverage[at] }
+  claim if has_no_caps and ((old roster).coverage[slot] > 0 or roster.minimum[slot] == 0) {
+    result and roster.crews.size == old roster.crews.size
+  }
+
+  while roster.deficit_at(slot) > 0 {
+    decreases roster.minimum[slot] - roster.coverage[slot]
+
+    deficit = roster.deficit_at(slot)
+    proof settled_totals(roster)
+    posts = posts_for(slot, roster, templates)
+    best = cheapest_post(posts, deficit, edit roster) else return false
+    proof settled_counts(roster)
+    roster.change_day(best.crew, best.day, roster.within_cap(best.crew.template, best.day, deficit))
+    roster.commit()
+  }
+
+  true
 }
 
 // A crew's shift on one day.
@@ -64,24 +88,27 @@ fn posts_for(slot: Int, roster: Roster, templates: [Template]) -> List<Post> {
     and stand_for(templates, roster.calendar)
   claim never panics except [minus]
   claim every post in result {
-    post.fills(slot, roster.calendar)
+    post.fills(slot, roster)
       and 0 <= roster.planned(post.crew.hours(), post.day) <= roster.coverage[slot]
   }
 
-  claim result.size > 0 or nobody_works(slot, roster.calendar)
-  claim if roster.coverage[slot] > 0 {
+  claim result.size > 0 or only_capped_work(slot, roster.calendar)
+  claim if roster.coverage[slot] > 0 and roster.calendar.problem.caps.size == 0 {
     result.size > 0 and every post in result { roster.planned_total(post.crew.hours()) > 0 }
   }
 
   proof settled_counts(roster)
   var posts = List<Post>()
   for done, crew in roster.crews {
-    invariant every post in posts { post.fills(slot, roster.calendar) and roster.has(post.crew) }
-    invariant posts.size > 0 or workers_in(roster.crews[..done], slot, roster.calendar) == 0
+    invariant every post in posts { post.fills(slot, roster) and roster.has(post.crew) }
+    invariant posts.size > 0
+      or roster.calendar.problem.caps.size > 0
+      or workers_in(roster.crews[..done], slot, roster.calendar) == 0
 
     proof made_crew_fits(crew, roster.calendar)
     if crew.day_at_work(slot, roster.calendar) is some(day)
-        and crew.may_work(day, roster.calendar) {
+        and crew.may_work(day, roster.calendar)
+        and roster.within_cap(crew.template, day, 1) > 0 {
       posts.push(Post { crew, day })
     }
   }
@@ -95,7 +122,8 @@ fn posts_for(slot: Int, roster: Roster, templates: [Template]) -> List<Post> {
   if posts.is_empty() { new_posts_for(slot, roster, templates) } else { posts }
 }
 
-// Returns the post to which it would be best to add these workers, and leaves the roster as it was.
+// Returns the post to which it would be best to add these workers, or as many as its cap allows. It
+// leaves the roster as it was.
 fn cheapest_post(posts: [Post], workers: Int, edit roster: Roster) -> Post? {
   proved require roster.is_settled() and 0 <= workers <= max_number
   proved require every post in posts {
@@ -115,7 +143,11 @@ fn cheapest_post(posts: [Post], workers: Int, edit roster: Roster) -> Post? {
       and roster.has_same_base(before)
       and roster.coverage == before.coverage
 
-    roster.score_of_change(post.crew, post.day, workers)
+    roster.score_of_change(
+      post.crew,
+      post.day,
+      roster.within_cap(post.crew.template, post.day, workers),
+    )
   })
 }
 
@@ -129,14 +161,14 @@ fn new_posts_for(slot: Int, roster: Roster, templates: [Template]) -> List<Post>
     and roster.is_settled()
     and stand_for(templates, roster.calendar)
   claim never panics except [minus]
-  claim every post in result { post.fills(slot, roster.calendar) }
-  claim result.size > 0 or nobody_works(slot, roster.calendar)
+  claim every post in result { post.fills(slot, roster) }
+  claim result.size > 0 or only_capped_work(slot, roster.calendar)
 
   proof settled_totals(roster)
   calendar = roster.calendar
   var posts = List<Post>()
   for index, template in templates {
-    invariant every post in posts { post.fills(slot, calendar) }
+    invariant every post in posts { post.fills(slot, roster) }
     invariant posts.size > 0 or every i in 0..index {
       every hours: Shift {
         not lets_work(calendar.problem.rules[i], hours, slot, calendar)
@@ -147,7 +179,7 @@ fn new_posts_for(slot: Int, roster: Roster, templates: [Template]) -> List<Post>
     spacing = template.length / starts_to_try.ceil_div(templates.size)
     var next_offset = 0
     for offset in 0..template.length {
-      invariant every post in posts { post.fills(slot, calendar) }
+      invariant every post in posts { post.fills(slot, roster) }
       invariant posts.size > 0 or every hours: Shift {
         not (lets_work(rule, hours, slot, calendar) and offset_at(hours, slot, calendar) < offset)
       }
@@ -162,6 +194,7 @@ fn new_posts_for(slot: Int, roster: Roster, templates: [Template]) -> List<Post>
       is_permitted = template.can_start(start)
         and calendar.applies(index, day)
         and calendar.has_time_for(start, template.length, day)
+        and roster.within_cap(index, day, 1) > 0
       prove every hours: Shift {
         if lets_work(rule, hours, slot, calendar) and offset_at(hours, slot, calendar) == offset {
           is_permitted and template.makes(hours) and not on_break(hours, offset)
@@ -225,8 +258,10 @@ spec fn Post.is_legal(self, calendar: Calendar) -> Bool {
   @crew.is_made_for(calendar) and is_open(@crew.hours(), @day, calendar)
 }
 
-spec fn Post.fills(self, slot: Int, calendar: Calendar) -> Bool {
-  @is_legal(calendar) and working_day(@crew.hours(), slot, calendar) == @day
+spec fn Post.fills(self, slot: Int, roster: Roster) -> Bool {
+  @is_legal(roster.calendar)
+    and working_day(@crew.hours(), slot, roster.calendar) == @day
+    and roster.has_places(@crew.length, @day, 1)
 }
 
 // The slot has a minimum, but no shift works in it on a day when it's permitted.
@@ -238,18 +273,30 @@ pub spec fn is_unreachable(slot: Int, problem: Problem, slots_per_day: Int) -> B
   }
 }
 
-spec fn nobody_works(slot: Int, calendar: Calendar) -> Bool {
-  every hours: Shift {
-    not is_open(hours, working_day(hours, slot, calendar), calendar)
+// The slot has a minimum, and every permitted shift that works in it has a cap. With no caps, that
+// makes it unreachable.
+pub spec fn needs_capped_length(slot: Int, problem: Problem, slots_per_day: Int) -> Bool {
+  least = problem.minimum.get(slot) else return false
+  least > 0 and every hours: Shift {
+    day = daily_plan.working_day(hours, slot, problem.demand.size, slots_per_day)
+    is_capped(hours.length, problem) or not permitted_on(hours, day, problem, slots_per_day)
   }
 }
 
-// The rule permits the shift on the day whose workers would be at work in the slot.
+spec fn only_capped_work(slot: Int, calendar: Calendar) -> Bool {
+  every hours: Shift {
+    is_capped(hours.length, calendar.problem)
+      or not is_open(hours, working_day(hours, slot, calendar), calendar)
+  }
+}
+
+// The rule has no cap, and permits the shift on the day whose workers would be at work in the slot.
 spec fn lets_work(rule: ShiftRule, hours: Shift, slot: Int, calendar: Calendar) -> Bool {
   day = working_day(hours, slot, calendar)
   lies_in_period(hours, day, calendar.problem, calendar.slots_per_day)
     and applies_on(rule, day)
     and follows_rule(hours, rule)
+    and not is_capped(rule.length, calendar.problem)
 }
 
 // How long ago the shift last began.

@@ -156,6 +156,11 @@ pub spec fn total_on(crews: [Crew], hours: Shift) -> Int {
   crews.sum(crew => if crew.hours() == hours { crew.counts.sum() } else { 0 })
 }
 
+// The workers that these crews have starting shifts of one length on one day.
+pub spec fn starters(crews: [Crew], length: Int, day: Int) -> Int {
+  crews.sum(crew => if crew.length == length { on_day(crew.counts, day) } else { 0 })
+}
+
 // The workers that these crews have at work in one slot.
 pub spec fn workers_in(crews: [Crew], slot: Int, calendar: Calendar) -> Int {
   crews.sum(crew => at_work(crew.hours(), crew.counts, slot, calendar))

@@ -17,6 +17,12 @@ pub fn find_shifts(problem: Problem, options: Options) -> List<Shift> fails NoPl
 
   claim never panics except [plus, minus]
   claim if fails :too_few_shifts { problem.max_shifts is not none }
+  claim if fails :caps_too_low {
+    problem.caps.size > 0 and any slot: Int {
+      cover.needs_capped_length(slot, problem, problem.demand.size)
+    }
+  }
+
   claim if fails :unreachable_minimum(slot) { is_unreachable(slot, problem) }
   claim (fails :unusable_rule(_)) == any rule in problem.rules { is_unusable(rule, problem) }
   claim if fails :unusable_rule(i) {

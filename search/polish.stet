@@ -135,7 +135,7 @@ fn drop(edit roster: Roster, crew: Crew, bar: Score) -> Bool {
   commit_if_below(edit roster, bar)
 }
 
-// Gives the crew its best count on one day, which may be 0.
+// Gives the crew its best count on one day within its cap, which may be 0.
 fn resize_day(edit roster: Roster, crew: Crew, day: Int, bar: Score) -> Bool {
   proved require bar.deficit == 0
   proved require roster.is_settled()
@@ -146,7 +146,7 @@ fn resize_day(edit roster: Roster, crew: Crew, day: Int, bar: Score) -> Bool {
   (direction, room) = if count > 0 and roster.score_of_change(crew, day, -1) < Score {} {
     (-1, count - 1)
   } else {
-    (1, max_number - count)
+    (1, roster.within_cap(crew.template, day, max_number - count))
   }
 
   // While the crew has anyone on it, its score is convex in its count. The best count is usually

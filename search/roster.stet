@@ -4,12 +4,12 @@
 import ../calendar { Calendar }
 import ../daily_plan { staffed }
 import ../plan { excess }
-import ../problem { Problem, max_number }
+import ../problem { Problem, is_capped, max_number }
 import ../shift { Break, DailyShift, Shift }
 import ../tally { minus, plus }
 import ./crew {
-  Crew, are_distinct, at_work, is_open, made_crew_fits, on_day, total_on, workers_in, workers_on,
-  workers_on_one, working_day,
+  Crew, are_distinct, at_work, is_open, made_crew_fits, on_day, starters, total_on, workers_in,
+  workers_on, workers_on_one, working_day,
 }
 import ./effect { Effect, Score, add_crew, keeps_step }
 import ./template { Template, highest_price }
@@ -29,6 +29,8 @@ pub type Roster {
   pending_effect: Effect = Effect {},
   // The coverage without the pending changes.
   committed: List<Int>,
+  // For each cap, how many more may start its length on each day, without the pending changes.
+  places: List<List<Int>>,
 }
   claim @coverage.size == @calendar.problem.demand.size and @committed.size == @coverage.size
   claim @minimum.size == @coverage.size and every slot in 0..@minimum.size {
@@ -45,6 +47,7 @@ pub type Roster {
   }
   claim is_recount(@totals, @calendar.problem, @committed) and @totals.shifts == @crews.size
   claim keeps_step(@pending_effect, Effect {}, @calendar.problem, @coverage, @committed)
+  claim are_places_left(@places, @crews, @calendar) and are_within_caps(@crews, @calendar)
 
 pub fn Roster.new(calendar: Calendar) -> Roster {
   claim never panics
@@ -54,7 +57,8 @@ pub fn Roster.new(calendar: Calendar) -> Roster {
   minimum = List.filled_by(problem.slots(), slot => problem.minimum_at(slot))
   totals = Effect { shortage: problem.demand.sum(), deficit: problem.minimum.sum() }
   coverage = List.filled(problem.slots(), 0)
-  Roster { calendar, minimum, totals, committed: coverage, coverage }
+  places = problem.caps.map(cap => List.filled(calendar.days, cap.most))
+  Roster { calendar, minimum, totals, committed: coverage, coverage, places }
 }
 
 pub fn Roster.slots(self) -> Size { @coverage.size }
@@ -91,6 +95,42 @@ pub fn Roster.planned_counts(self, crew: Crew) -> List<Int> {
   }
 
   counts
+}
+
+// How many more may start a shift of the rule's length on the day after a commit, or none if it has
+// no cap. It's negative if the pending changes go over the cap.
+pub inline fn Roster.places_left(self, rule: Int, day: Int) -> Int? {
+  spec length = @calendar.problem.rules[rule].length
+  proved require 0 <= rule < @calendar.problem.rules.size and 0 <= day < @calendar.days
+  claim never panics except [minus]
+  claim (result is not none) == is_capped(length, @calendar.problem)
+  claim every cap in @calendar.problem.caps {
+    cap.length != length
+      or (result is some(left) and left == cap.most - @planned_starters(length, day))
+  }
+
+  cap = try @calendar.cap_of(rule)
+  var left = @places[cap][day]
+  for change in @pending {
+    if change.length == @calendar.problem.caps[cap].length {
+      left = minus(left, change.counts[day])
+    }
+  }
+
+  left
+}
+
+// As many of these workers as the cap on the rule's length leaves room for on the day.
+pub inline fn Roster.within_cap(self, rule: Int, day: Int, workers: Int) -> Int {
+  spec length = @calendar.problem.rules[rule].length
+  proved require 0 <= rule < @calendar.problem.rules.size and 0 <= day < @calendar.days
+  proved require workers >= 0
+  claim never panics except [minus]
+  claim 0 <= result <= workers and (result == 0 or @has_places(length, day, result))
+  claim result == workers or not @has_places(length, day, result + 1)
+
+  left = @places_left(rule, day) else return workers
+  left.clamp(0, workers)
 }
 
 // The shifts that have changes pending, from the last to the first, with no counts.
@@ -142,7 +182,8 @@ pub fn Roster.change_day(edit self, crew: Crew, day: Int, workers: Int) {
   }
 
   claim if (old self).can_commit()
-      and 0 <= (old self).planned(crew.hours(), day) + workers <= max_number {
+      and 0 <= (old self).planned(crew.hours(), day) + workers <= max_number
+      and (workers <= 0 or (old self).has_places(crew.length, day, workers)) {
     @can_commit()
   }
 
@@ -189,13 +230,16 @@ fn add_counts(edit counts: [Int], more: [Int]) {
 // could be. It's much quicker to find than the real one.
 pub fn Roster.best_case(self) -> Effect { Effect { ..@pending_effect, shifts: -@pending.size } }
 
-// Returns what the pending changes would do, or none if they'd put a count out of range.
+// Returns what the pending changes would do, or none if they'd put a count out of range or go over
+// a cap.
 pub fn Roster.effect(self) -> Effect? {
-  claim never panics except [plus]
+  claim never panics except [plus, minus]
   claim (result is not none) == @can_commit()
   claim if result is some(effect) {
     effect.shifts == @planned_size() - @crews.size and @adds_up(effect)
   }
+
+  if not @calendar.problem.caps.is_empty() and @goes_over_cap() { return none }
 
   var effect = @pending_effect
   for done, change in @pending {
@@ -224,6 +268,19 @@ pub fn Roster.effect(self) -> Effect? {
   effect
 }
 
+fn Roster.goes_over_cap(self) -> Bool {
+  claim never panics except [minus]
+  claim result != @keeps_to_caps()
+
+  for change in @pending {
+    for day in 0..@calendar.days {
+      if @places_left(change.template, day) is some(left) and left < 0 { return true }
+    }
+  }
+
+  false
+}
+
 // Whether anyone works a shift after a change, or none if a count is then out of range. A new shift
 // has no counts before.
 inline fn is_worked(before: [Int], change: [Int]) -> Bool? {
@@ -248,7 +305,7 @@ inline fn is_worked(before: [Int], change: [Int]) -> Bool? {
 
 pub fn Roster.commit(edit self) {
   proved require @can_commit()
-  claim never panics except [plus]
+  claim never panics except [plus, minus]
   claim @calendar == old @calendar and @coverage == old @coverage and @is_settled()
   claim @crews.size == (old self).planned_size()
 
@@ -277,6 +334,10 @@ pub fn Roster.commit(edit self) {
 
     proof made_crew_fits(change, @calendar)
     change.copy_slots(edit @committed, @coverage, @calendar)
+    if @calendar.cap_of(change.template) is some(cap) {
+      take_places(edit @places[cap], change.counts)
+    }
+
     spec before = @crews
     apply(edit @crews, change, proof_only(@calendar))
     prove every other in @pending {
@@ -292,6 +353,13 @@ pub fn Roster.commit(edit self) {
   @totals.deficit = plus(@totals.deficit, @pending_effect.deficit)
   @totals.shifts = @crews.size
   @pending_effect = Effect {}
+}
+
+fn take_places(edit places: [Int], counts: [Int]) {
+  require places.size == counts.size
+  claim every day in 0..places.size { places[day] == (old places)[day] - counts[day] }
+
+  for day, count in counts { places[day] = minus(places[day], count) }
 }
 
 fn apply(edit crews: List<Crew>, take change: Crew, _calendar: ProofOnly<Calendar>) {
@@ -343,12 +411,13 @@ pub fn Roster.score_of_change(edit self, crew: Crew, day: Int, workers: Int) -> 
     and crew.is_made_for(@calendar)
     and is_open(crew.hours(), day, @calendar)
   proved require 0 <= @planned(crew.hours(), day) + workers <= max_number
+  proved require workers <= 0 or @has_places(crew.length, day, workers)
   claim never panics except [plus, minus]
   claim @has_same_base(old self) and @is_settled() and @coverage == old @coverage
 
   proof settled_counts(self)
   @change_day(crew, day, workers)
-  effect = @effect() else panic("the count stays in range")
+  effect = @effect() else panic("the count stays in range, and within its cap")
   @undo()
   effect.score(@calendar.problem.costs)
 }
@@ -504,6 +573,13 @@ pub spec fn Roster.has_changed(self, before: Roster, shift: Shift, workers: [Int
       @planned_total(hours)
         == before.planned_total(hours) + if hours == shift { workers.sum() } else { 0 }
     })
+    and (every length: Int {
+      every day: Int {
+        @planned_starters(length, day)
+          == before.planned_starters(length, day)
+            + if length == shift.length { on_day(workers, day) } else { 0 }
+      }
+    })
     and @planned_size()
       == before.planned_size() + opened(before.planned_total(shift), workers.sum())
 }
@@ -520,8 +596,26 @@ pub spec fn Roster.planned_total(self, hours: Shift) -> Int {
 // The number of shifts that there will be after a commit.
 pub spec fn Roster.planned_size(self) -> Int { @crews.size + openings(@crews, @pending) }
 
+// The workers who will start shifts of one length on one day after a commit.
+pub spec fn Roster.planned_starters(self, length: Int, day: Int) -> Int {
+  starters(@crews, length, day) + starters(@pending, length, day)
+}
+
+// This many more can start shifts of the length on the day, without going over a cap.
+pub spec fn Roster.has_places(self, length: Int, day: Int, workers: Int) -> Bool {
+  every cap in @calendar.problem.caps {
+    cap.length != length or @planned_starters(length, day) + workers <= cap.most
+  }
+}
+
+pub spec fn Roster.keeps_to_caps(self) -> Bool {
+  every cap in @calendar.problem.caps {
+    every day in 0..@calendar.days { @planned_starters(cap.length, day) <= cap.most }
+  }
+}
+
 pub spec fn Roster.can_commit(self) -> Bool {
-  every hours: Shift {
+  @keeps_to_caps() and every hours: Shift {
     every day: Int { 0 <= @planned(hours, day) <= max_number }
   }
 }
@@ -560,6 +654,13 @@ spec fn has_gained(crews: [Crew], before: [Crew], change: Crew, calendar: Calend
       total_on(crews, hours)
         == total_on(before, hours) + if hours == change.hours() { change.counts.sum() } else { 0 }
     })
+    and (every length: Int {
+      every day: Int {
+        starters(crews, length, day)
+          == starters(before, length, day)
+            + if length == change.length { on_day(change.counts, day) } else { 0 }
+      }
+    })
     and every slot in 0..calendar.problem.demand.size {
       workers_in(crews, slot, calendar)
         == workers_in(before, slot, calendar)
@@ -592,6 +693,21 @@ spec fn are_staffed(crews: [Crew]) -> Bool {
 
 spec fn are_legal(crews: [Crew], calendar: Calendar) -> Bool {
   every crew in crews { crew.is_legal(calendar) }
+}
+
+pub spec fn are_within_caps(crews: [Crew], calendar: Calendar) -> Bool {
+  every cap in calendar.problem.caps {
+    every day in 0..calendar.days { starters(crews, cap.length, day) <= cap.most }
+  }
+}
+
+spec fn are_places_left(places: [List<Int>], crews: [Crew], calendar: Calendar) -> Bool {
+  caps = calendar.problem.caps
+  places.size == caps.size and every i in 0..caps.size {
+    places[i].size == calendar.days and every day in 0..calendar.days {
+      places[i][day] == caps[i].most - starters(crews, caps[i].length, day)
+    }
+  }
 }
 
 // With nothing pending, the plan is just the crews.

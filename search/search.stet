@@ -7,7 +7,7 @@ import ../problem { Costs, Problem, ShiftRule, max_number }
 import ../shift { DailyShift, Shift, applies_on, follows_rule, lies_in_period, permitted_by }
 import ../tally { minus, plus }
 import ./anneal { anneal }
-import ./cover { cover_minimum, is_unreachable }
+import ./cover { cover_minimum, is_unreachable, needs_capped_length }
 import ./crew { Crew, at_work, on_day, workers_in }
 import ./polish { polish, take_last_savings }
 import ./roster { Roster, settled_totals, sum_is_positive }
@@ -42,6 +42,8 @@ pub type NoPlan =
   // The search found no way to meet the minimum within max_shifts. Unlike the cases above, this
   // doesn't show that there is none.
   | too_few_shifts
+  // The same, of the caps.
+  | caps_too_low
 
 NoPlan is Shown {
   fn text(self) -> Text {
@@ -50,6 +52,7 @@ NoPlan is Shown {
         "rule {rule} permits no shift: it has no start, or its breaks can't fit"
       :unreachable_minimum(slot) => "slot {slot} has a minimum, but no permitted shift works in it"
       :too_few_shifts => "no way was found to meet the minimum within max_shifts"
+      :caps_too_low => "no way was found to meet the minimum within the caps"
     }
   }
 }
@@ -66,6 +69,11 @@ pub fn find_shifts(calendar: Calendar, options: Options) -> List<DailyShift> fai
 
   claim never panics except [plus, minus]
   claim if fails :too_few_shifts { calendar.problem.max_shifts is not none }
+  claim if fails :caps_too_low {
+    calendar.problem.caps.size > 0
+      and any slot: Int { needs_capped_length(slot, calendar.problem, size) }
+  }
+
   claim if fails :unreachable_minimum(slot) { is_unreachable(slot, calendar.problem, size) }
   claim (fails :unusable_rule(_))
     == any rule in calendar.problem.rules { is_unusable(rule, calendar.problem, size) }
@@ -76,9 +84,13 @@ pub fn find_shifts(calendar: Calendar, options: Options) -> List<DailyShift> fai
   problem = calendar.problem
   templates = templates_for(calendar)
   var best = Roster.new(calendar)
-  if cover_minimum(edit best, templates) is some(slot) { fail :unreachable_minimum(slot) }
+  if cover_minimum(edit best, templates) is some(slot) {
+    if problem.caps.is_empty() { fail :unreachable_minimum(slot) }
+    if first_unreachable(calendar, templates) is some(other) { fail :unreachable_minimum(other) }
+    fail :caps_too_low
+  }
+
   proof settled_totals(best)
-  proof covered_is_reachable(best)
   if templates.is_empty() { return [] }
 
   var rng = random.new(options.seed)
@@ -96,8 +108,9 @@ pub fn find_shifts(calendar: Calendar, options: Options) -> List<DailyShift> fai
     best = anneal(edit last, templates, stages_for(calendar, options), heat, edit rng)
     polish(edit best, templates)
 
-    // The last roster is usually the better one, once it has been brought up to the minimum.
-    cover_again(edit last, templates)
+    // The last roster is usually the better one, once it has been brought up to the minimum. If the
+    // caps prevent that, its score shows it.
+    _ = cover_minimum(edit last, templates)
     polish(edit last, templates)
     if problem.has_room_for(last.crews.size) and last.score() < best.score() { best = last }
   }
@@ -140,6 +153,19 @@ fn templates_for(calendar: Calendar) -> List<Template> fails NoPlan {
   templates
 }
 
+// Returns the first slot that has a minimum, and that no permitted shift works whatever the caps.
+fn first_unreachable(calendar: Calendar, templates: [Template]) -> Int? {
+  proved require stand_for(templates, calendar)
+  claim never panics except [plus, minus]
+  claim if result is some(slot) {
+    is_unreachable(slot, calendar.problem, calendar.slots_per_day)
+  }
+
+  uncapped = Problem { ..calendar.problem, caps: [] }
+  var roster = Roster.new(Calendar.new(uncapped, calendar.slots_per_day))
+  cover_minimum(edit roster, templates)
+}
+
 // Looks for a roster that meets the minimum within max_shifts. Counts can always be raised, so all
 // it needs is someone at work in each slot that has a minimum, and that's a much easier search.
 fn cover_with_few_shifts(
@@ -148,7 +174,7 @@ fn cover_with_few_shifts(
   options: Options,
   edit rng: random.Rng,
 ) -> Roster? {
-  proved require calendar.problem.minimum.size > 0 and can_be_covered(calendar)
+  proved require calendar.problem.minimum.size > 0
   proved require templates.size > 0 and stand_for(templates, calendar)
   claim if result is some(roster) {
     roster.calendar == calendar
@@ -172,8 +198,10 @@ fn cover_with_few_shifts(
 
     var roster = with_one_on_each(found, calendar)
     proof settled_totals(found)
-    cover_again(edit roster, templates)
-    return roster
+    if cover_minimum(edit roster, templates) is none and problem.has_room_for(roster.crews.size) {
+      proof settled_totals(roster)
+      return roster
+    }
   }
 
   none
@@ -221,19 +249,6 @@ fn with_one_on_each(other: Roster, calendar: Calendar) -> Roster {
   roster
 }
 
-fn cover_again(edit roster: Roster, templates: [Template]) {
-  proved require roster.is_settled() and stand_for(templates, roster.calendar)
-  proved require can_be_covered(roster.calendar)
-  claim never panics except [plus, minus]
-  claim roster.calendar == old roster.calendar
-    and roster.is_settled()
-    and roster.totals.deficit == 0
-  claim if (old roster).attends_minimum() { roster.crews.size == old roster.crews.size }
-
-  if cover_minimum(edit roster, templates) is some(slot) { panic("slot {slot} was reached before") }
-  proof settled_totals(roster)
-}
-
 // A day that takes more shifts to span gets more moves. More days don't, as a move covers them all.
 fn stages_for(calendar: Calendar, options: Options) -> Int {
   proved require calendar.problem.rules.size > 0
@@ -270,12 +285,6 @@ pub spec fn are_listed_once_in_order(shifts: [DailyShift]) -> Bool {
   }
 }
 
-spec fn can_be_covered(calendar: Calendar) -> Bool {
-  every slot in 0..calendar.problem.demand.size {
-    not is_unreachable(slot, calendar.problem, calendar.slots_per_day)
-  }
-}
-
 proof fn when_unusable(rule: ShiftRule, calendar: Calendar) {
   spec size = calendar.slots_per_day
   spec has_no_day = rule.days is some(days) and days.size == 0
@@ -290,23 +299,6 @@ proof fn when_unusable(rule: ShiftRule, calendar: Calendar) {
 proof fn stays_legal(crew: Crew, before: Calendar, after: Calendar) {
   require crew.is_legal(before) and before.permits_the_same(after)
   claim crew.is_legal(after)
-}
-
-proof fn covered_is_reachable(roster: Roster) {
-  spec calendar = roster.calendar
-
-  require roster.is_settled() and roster.meets_minimum()
-
-  claim can_be_covered(calendar)
-
-  prove every slot in 0..roster.coverage.size {
-    not is_unreachable(slot, calendar.problem, calendar.slots_per_day)
-  } by {
-    if is_unreachable(slot, calendar.problem, calendar.slots_per_day) {
-      prove every crew in roster.crews { at_work(crew.hours(), crew.counts, slot, calendar) == 0 }
-      prove workers_in(roster.crews, slot, calendar) == 0
-    }
-  }
 }
 
 proof fn roster_is_plan(roster: Roster, shifts: [DailyShift]) {

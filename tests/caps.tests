@@ -1,6 +1,6 @@
 import shifts {
-  BadProblem, Cap, Costs, Options, Problem, ShiftRule, design, design_daily, evaluate,
-  evaluate_daily, max_number,
+  BadProblem, Cap, Costs, DailyShift, Options, Problem, Shift, ShiftRule, design, design_daily,
+  evaluate, evaluate_daily, max_number,
 }
 
 const quick = Options { effort: 1 }
@@ -29,4 +29,68 @@ test "a cap that makes no sense is a bad problem for every call" {
 
 test "a cap can be zero or a billion" {
   expect evaluate(capped_at(each(0, max_number), [0, 3, 3, 0]), []).cost == 18
+}
+
+fn shift(start: Int, length: Int, count: Int) -> Shift { Shift { start, length, count } }
+
+test "demand that a cap leaves uncovered is shortage" {
+  (most, cost) = each((3, 2), (2, 8))
+  plan = design(capped_at(most, [0, 3, 3, 0]), quick)
+  expect plan.shifts == [shift(1, 2, most)] and plan.cost == cost
+}
+
+test "nobody works a length whose cap is zero" {
+  plan = design(capped_at(0, [0, 3, 3, 0]), quick)
+  expect plan.shifts.is_empty() and plan.cost == 18
+}
+
+test "another length takes up what a cap leaves, as far as its own cap allows" {
+  (caps, longer, cost): (List<Cap>, Int, Int) =
+    each(([cap(2, 3)], 2, 6), ([cap(2, 3), cap(3, 1)], 1, 11))
+  rules: List<ShiftRule> = [ShiftRule { length: 2 }, ShiftRule { length: 3, starts: [1] }]
+  plan = design(Problem { demand: [0, 5, 5, 0], rules, costs, caps }, quick)
+  expect Set.of(plan.shifts) == Set.of([shift(1, 2, 3), shift(1, 3, longer)]) and plan.cost == cost
+}
+
+test "the rules of one length share its cap" {
+  rules = List.filled_by(2, i => ShiftRule { length: 2, starts: [2 * i] })
+  three = design(Problem { ..capped_at(3, [2, 2, 3, 3]), rules }, quick)
+  expect three.shifts == [shift(2, 2, 3)] and three.cost == 14
+
+  five = design(Problem { ..capped_at(5, [2, 2, 3, 3]), rules }, quick)
+  expect five.shifts == [shift(0, 2, 2), shift(2, 2, 3)] and five.cost == 4
+}
+
+test "each day has the whole cap" {
+  plan = design_daily(capped_at(2, [0, 1, 1, 0, 0, 3, 3, 0, 0, 2, 2, 0]), 4, quick)
+  expect plan.shifts == [DailyShift { start: 1, length: 2, counts: [1, 2, 2] }] and plan.cost == 8
+}
+
+test "neither the minimum nor a cap gives way to the other" {
+  problem = Problem { ..capped_at(each(0, 2), [0, 3, 3, 0]), minimum: [0, 3, 0, 0] }
+  expect design(problem, quick) fails :caps_too_low
+  expect design_daily(problem, 4, quick) fails :caps_too_low
+}
+
+test "a minimum is made up from several lengths if their caps call for that" {
+  problem = Problem {
+    demand: [0, 0, 0, 0],
+    minimum: [0, 6, 0, 0],
+    rules: List.filled_by(3, i => ShiftRule { length: i + 1, starts: [1] }),
+    costs,
+    caps: [cap(1, 1), cap(2, 2), cap(3, 3)],
+  }
+
+  expect design(problem, quick).coverage == [0, 6, 5, 3]
+  expect design(Problem { ..problem, max_shifts: 2 }, quick) fails :too_few_shifts
+}
+
+test "a slot that no shift works is named, even if the caps run out before it" {
+  problem = Problem {
+    ..capped_at(1, [0, 0, 0, 0]),
+    minimum: [2, 0, 0, 1],
+    rules: [ShiftRule { length: 2, starts: [0] }],
+  }
+
+  expect design(problem, quick) fails :unreachable_minimum(3)
 }
