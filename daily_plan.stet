@@ -2,7 +2,7 @@
 
 import ./calendar { Calendar }
 import ./plan { count_coverage, excess, heads, slots_into, total_excess, total_work }
-import ./problem { Problem, max_number }
+import ./problem { Cap, Problem, max_number }
 import ./shift {
   DailyShift, Shift, alternates, follows_rule, hours_of, layout_alternates, on_break, permitted_on,
 }
@@ -30,6 +30,8 @@ pub type BadDailyPlan =
   | too_many_shifts
   // The slot is one of the whole period.
   | below_minimum(slot: Int)
+  // The day is the first on which this length is over its cap.
+  | over_cap(length: Int, day: Int)
 
 BadDailyPlan is Shown {
   fn text(self) -> Text {
@@ -39,6 +41,8 @@ BadDailyPlan is Shown {
         "shift {shift} needs a count from 0 to {max_number.with_commas()} for each day, not all 0"
       :too_many_shifts => "there are more shifts than max_shifts"
       :below_minimum(slot) => "slot {slot} is below its minimum"
+      :over_cap(length, day) =>
+        "more people start shifts of length {length} on day {day} than its cap allows"
     }
   }
 }
@@ -63,6 +67,10 @@ pub fn evaluate(calendar: Calendar, shifts: [DailyShift]) -> DailyPlan fails Bad
   }
 
   prove every shift in shifts { fits_days(shift, calendar) } by { permitted_fits(shift, calendar) }
+  for cap in problem.caps {
+    if first_day_over(cap, shifts, calendar.days) is some(day) { fail :over_cap(cap.length, day) }
+  }
+
   written_out = write_out(shifts, calendar)
   coverage = count_coverage(written_out, problem.slots())
   for slot, least in problem.minimum {
@@ -81,6 +89,23 @@ fn has_good_counts(shift: DailyShift, days: Int) -> Bool {
   shift.counts.size == days
     and shift.counts.all(count => 0 <= count <= max_number)
     and shift.counts.any(count => count > 0)
+}
+
+fn first_day_over(cap: Cap, shifts: [DailyShift], days: Int) -> Int? {
+  proved require every shift in shifts { shift.counts.size == days }
+  claim never panics
+  claim keeps_cap_before(result else days, cap, shifts)
+  claim if result is some(day) {
+    0 <= day < days and people_on(shifts, cap.length, day) > cap.most
+  }
+
+  for day in 0..days {
+    people =
+      shifts.sum(shift => if shift.length == cap.length { i128(shift.counts[day]) } else { 0 })
+    if people > cap.most { return day }
+  }
+
+  none
 }
 
 fn write_out(shifts: [DailyShift], calendar: Calendar) -> List<Shift> {
@@ -136,19 +161,20 @@ fn each_day(shift: DailyShift, calendar: Calendar) -> List<Shift> {
 
 // The claims are written in these terms, which share no code with the functions above.
 
-// Every shift has someone on it and is permitted whenever it's worked, there aren't too many, and
-// no slot is below its minimum.
+// Every shift has someone on it and is permitted whenever it's worked, there aren't too many, no
+// length is over its cap on any day, and no slot is below its minimum.
 pub spec fn acceptable(problem: Problem, slots_per_day: Int, shifts: [DailyShift]) -> Bool {
   slots = problem.demand.size
   slots_per_day >= 1
     and (every shift in shifts { is_good(shift, problem, slots_per_day) })
     and (if problem.max_shifts is some(most) { shifts.size <= most } else { true })
+    and (every cap in problem.caps { keeps_cap_before(slots / slots_per_day, cap, shifts) })
     and every slot, least in problem.minimum {
       daily_heads(shifts, slot, slots, slots_per_day) >= least
     }
 }
 
-// The shifts really have this flaw, in the shift, the day or the slot that it names.
+// The shifts really have this flaw, in the shift, the day, the slot or the length that it names.
 pub spec fn has_flaw(
   problem: Problem,
   slots_per_day: Int,
@@ -165,7 +191,22 @@ pub spec fn has_flaw(
     :too_many_shifts => problem.max_shifts is some(most) and shifts.size > most
     :below_minimum(slot) => problem.minimum.get(slot) is some(least)
       and daily_heads(shifts, slot, slots, slots_per_day) < least
+    :over_cap(length, day) => any cap in problem.caps {
+      cap.length == length
+        and keeps_cap_before(day, cap, shifts)
+        and people_on(shifts, length, day) > cap.most
+    }
   }
+}
+
+// The cap is kept on each day before the day `end`.
+spec fn keeps_cap_before(end: Int, cap: Cap, shifts: [DailyShift]) -> Bool {
+  every day in 0..end { people_on(shifts, cap.length, day) <= cap.most }
+}
+
+// The people who start a shift of this length on the day.
+pub spec fn people_on(shifts: [DailyShift], length: Int, day: Int) -> Int {
+  shifts.sum(shift => if shift.length == length { shift.counts.get(day) else 0 } else { 0 })
 }
 
 pub spec fn is_good(shift: DailyShift, problem: Problem, slots_per_day: Int) -> Bool {

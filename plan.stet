@@ -23,6 +23,7 @@ pub type BadPlan =
   | bad_count(shift: Int)
   | too_many_shifts
   | below_minimum(slot: Int)
+  | over_cap(length: Int)
 
 BadPlan is Shown {
   fn text(self) -> Text {
@@ -31,6 +32,7 @@ BadPlan is Shown {
       :bad_count(shift) => "shift {shift}'s count must be from 1 to {max_number.with_commas()}"
       :too_many_shifts => "there are more shifts than max_shifts"
       :below_minimum(slot) => "slot {slot} is below its minimum"
+      :over_cap(length) => "more people start shifts of length {length} than its cap allows"
     }
   }
 }
@@ -50,6 +52,11 @@ pub fn evaluate(problem: Problem, shifts: [Shift]) -> Plan fails BadProblem | Ba
   for index, shift in shifts {
     if not (1 <= shift.count <= max_number) { fail BadPlan.bad_count(index) }
     if not shift.is_permitted(problem) { fail BadPlan.not_permitted(index) }
+  }
+
+  for cap in problem.caps {
+    people = shifts.sum(shift => if shift.length == cap.length { i128(shift.count) } else { 0 })
+    if people > cap.most { fail BadPlan.over_cap(cap.length) }
   }
 
   prove every shift in shifts { alternates(shift.breaks, shift.length) } by {
@@ -121,15 +128,16 @@ internal fn total_excess(upper: [Int], lower: [Int]) -> Int {
 
 // The claims are written in these terms, which share no code with the functions above.
 
-// Every shift is permitted and has someone on it, there aren't too many, and no slot is below its
-// minimum.
+// Every shift is permitted and has someone on it, there aren't too many, no length is over its cap,
+// and no slot is below its minimum.
 pub spec fn acceptable(problem: Problem, shifts: [Shift]) -> Bool {
   (every shift in shifts { staffed(shift) and permitted(shift, problem) })
     and (if problem.max_shifts is some(most) { shifts.size <= most } else { true })
+    and (every cap in problem.caps { people_on(shifts, cap.length) <= cap.most })
     and every slot, least in problem.minimum { heads(shifts, slot, problem.demand.size) >= least }
 }
 
-// The shifts really have this flaw, in the shift or the slot that it names.
+// The shifts really have this flaw, in the shift, the slot or the length that it names.
 pub spec fn has_flaw(problem: Problem, shifts: [Shift], flaw: BadPlan) -> Bool {
   match flaw {
     :not_permitted(i) => shifts.get(i) is some(shift) and not permitted(shift, problem)
@@ -137,7 +145,14 @@ pub spec fn has_flaw(problem: Problem, shifts: [Shift], flaw: BadPlan) -> Bool {
     :too_many_shifts => problem.max_shifts is some(most) and shifts.size > most
     :below_minimum(slot) =>
       problem.minimum.get(slot) is some(least) and heads(shifts, slot, problem.demand.size) < least
+    :over_cap(length) => any cap in problem.caps {
+      cap.length == length and people_on(shifts, length) > cap.most
+    }
   }
+}
+
+pub spec fn people_on(shifts: [Shift], length: Int) -> Int {
+  shifts.sum(shift => if shift.length == length { shift.count } else { 0 })
 }
 
 spec fn staffed(shift: Shift) -> Bool { 1 <= shift.count <= max_number }

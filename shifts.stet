@@ -101,8 +101,8 @@ pub fn design_daily(
 }
 
 // Counts what your own shifts cover and cost, as for a roster that's in use or a plan that you've
-// edited. It fails if one of them isn't permitted, if there are too many, or if they leave a slot
-// below its minimum.
+// edited. It fails if one of them isn't permitted, if there are too many, if they go over a cap, or
+// if they leave a slot below its minimum.
 pub fn evaluate(problem: Problem, shifts: [Shift]) -> Plan fails BadProblem | BadPlan {
   claim never panics except [tally.plus, tally.minus]
   claim terminates

@@ -347,6 +347,8 @@ test "a failure's message names the slot, the rule or the shift" {
     ("{BadPlan.not_permitted(7)}", "shift 7 isn't one "),
     ("{BadPlan.bad_count(7)}", "shift 7's count "),
     ("{BadPlan.below_minimum(7)}", "slot 7 is below "),
+    ("{BadPlan.over_cap(7)}", "more people start shifts of length 7 "),
+    ("{BadDailyPlan.over_cap(7, 3)}", "more people start shifts of length 7 on day 3 "),
     ("{BadDailyPlan.not_permitted(7, 3)}", "shift 7 isn't one that the rules permit on day 3"),
     ("{BadDailyPlan.bad_counts(7)}", "shift 7 needs a count "),
     ("{BadDailyPlan.below_minimum(7)}", "slot 7 is below "),

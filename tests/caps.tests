@@ -94,3 +94,32 @@ test "a slot that no shift works is named, even if the caps run out before it" {
 
   expect design(problem, quick) fails :unreachable_minimum(3)
 }
+
+test "people count toward a cap on the day that their shift starts" {
+  problem = capped_at(3, List.filled(8, 0))
+  morning = DailyShift { start: 0, length: 2, counts: [0, 3] }
+  night = DailyShift { start: 3, length: 2, counts: [3, 0] }
+  plan = evaluate_daily(problem, 4, [night, morning])
+  expect plan.coverage == [0, 0, 0, 3, 6, 3, 0, 0] and plan.cost == 16
+
+  expect evaluate_daily(problem, 4, [
+    DailyShift { ..night, counts: [3, 1] },
+    morning,
+  ]) fails :over_cap(2, 1)
+  expect evaluate_daily(problem, 4, [
+    DailyShift { ..night, counts: [4, 1] },
+    morning,
+  ]) fails :over_cap(2, 0)
+}
+
+test "with no day's size, the whole period is one day" {
+  problem = capped_at(3, List.filled(8, 0))
+  expect evaluate(problem, [shift(3, 2, 3), shift(4, 2, 3)]) fails :over_cap(2)
+  expect evaluate(problem, [shift(3, 2, 1), shift(4, 2, 2)]).cost == 10
+}
+
+test "of several caps that are exceeded, the first in the list is named" {
+  rules = List.filled_by(3, i => ShiftRule { length: i + 1 })
+  problem = Problem { demand: [0, 0, 0], rules, costs, caps: [cap(3, 1), cap(2, 0), cap(1, 0)] }
+  expect evaluate(problem, [shift(0, 1, 1), shift(0, 2, 1), shift(0, 3, 1)]) fails :over_cap(2)
+}

@@ -51,12 +51,26 @@ pub fn written_out(shifts: [DailyShift], slots: Int, day_size: Int) -> List<Shif
   written
 }
 
-// Returns what the shifts cost, or none if there are too many or they leave a slot below its
-// minimum.
+// Returns the first capped length that too many people start in some day, and the first such day.
+pub fn over_cap(problem: Problem, day_size: Int, written: [Shift]) -> (Int, Int)? {
+  for cap in problem.caps {
+    for day in 0..problem.demand.size / day_size {
+      if model.is_over(cap, written.filter(shift => shift.start / day_size == day)) {
+        return (cap.length, day)
+      }
+    }
+  }
+
+  none
+}
+
+// Returns what the shifts cost, or none if there are too many, they go over a cap or they leave a
+// slot below its minimum.
 pub fn cost(problem: Problem, day_size: Int, shifts: [DailyShift]) -> i128? {
   if problem.max_shifts is some(most) and shifts.size > most { return none }
   written = written_out(shifts, problem.demand.size, day_size)
-  with_all_paid = try model.cost(Problem { ..problem, max_shifts: none }, written)
+  if over_cap(problem, day_size, written) is not none { return none }
+  with_all_paid = try model.cost(Problem { ..problem, max_shifts: none, caps: [] }, written)
   with_all_paid - i128(written.size - shifts.size) * problem.costs.per_shift
 }
 

@@ -82,7 +82,8 @@ fn flaw_in(problem: Problem, day_size: Int, given: [DailyShift]) -> BadDailyPlan
 test "it agrees with the model on drawn shifts" (seed: u64) {
   var rng = random.new(seed)
   (drawn, day_size) = day_model.random_problem(edit rng, 4, 8, 3)
-  problem = Problem { ..drawn, minimum: if rng.chance(0.7) { [] } else { drawn.minimum } }
+  var problem = Problem { ..drawn, minimum: if rng.chance(0.7) { [] } else { drawn.minimum } }
+  if rng.chance(0.5) { problem.caps = model.random_caps(edit rng, problem, 2) }
   permitted = day_model.permitted(problem, day_size)
   var given = List<DailyShift>()
   for _ in 0..rng.below(5) {
@@ -104,6 +105,11 @@ test "it agrees with the model on drawn shifts" (seed: u64) {
   }
 
   written = day_model.written_out(given, problem.demand.size, day_size)
+  if day_model.over_cap(problem, day_size, written) is some((length, day)) {
+    expect flaw_in(problem, day_size, given) == :over_cap(length, day)
+    return
+  }
+
   coverage = model.coverage(written, problem.demand.size)
   plan = evaluate_daily(problem, day_size, given) catch BadDailyPlan.below_minimum(slot) {
     expect coverage[slot] < problem.minimum[slot]

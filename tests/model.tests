@@ -1,7 +1,7 @@
 // A slow, plain version of the rules, which calls none of the package's code.
 
 import random
-import ../problem { BreakRule, Costs, Problem, ShiftRule }
+import ../problem { BreakRule, Cap, Costs, Problem, ShiftRule }
 import ../shift { Break, Shift }
 
 // Lists every layout of a rule's breaks, by trying each offset for each break.
@@ -51,15 +51,20 @@ pub fn all_candidates(problem: Problem) -> List<Shift> {
   problem.rules.flat_map(rule => candidates(problem, rule))
 }
 
-// Returns what the shifts cost, or none if there are too many or they leave a slot below its
-// minimum.
+// Returns what the shifts cost, or none if there are too many, they go over a cap or they leave a
+// slot below its minimum.
 pub fn cost(problem: Problem, shifts: [Shift]) -> i128? {
   if problem.max_shifts is some(most) and shifts.size > most { return none }
+  if problem.caps.any(cap => is_over(cap, shifts)) { return none }
   covered = coverage(shifts, problem.demand.size)
   if excess(problem.minimum, covered) > 0 { return none }
   i128(excess(problem.demand, covered)) * problem.costs.shortage
     + i128(excess(covered, problem.demand)) * problem.costs.surplus
     + i128(shifts.size) * problem.costs.per_shift
+}
+
+pub fn is_over(cap: Cap, shifts: [Shift]) -> Bool {
+  shifts.filter(shift => shift.length == cap.length).sum(shift => shift.count) > cap.most
 }
 
 pub fn waste(problem: Problem, shifts: [Shift]) -> Int {
@@ -177,4 +182,15 @@ pub fn random_problem(edit rng: random.Rng, most_slots: Int, most_workers: Int) 
 
   costs = Costs { shortage: rng.below(6), surplus: rng.below(4), per_shift: rng.below(8) }
   Problem { demand, minimum, rules, costs, wraps: rng.chance(0.7) }
+}
+
+// Caps on most of the problem's lengths, some of which are zero.
+pub fn random_caps(edit rng: random.Rng, problem: Problem, most_workers: Int) -> List<Cap> {
+  var caps = List<Cap>()
+  for length in Set.of(problem.rules.map(rule => rule.length)) {
+    most = min(rng.between(0, most_workers) * rng.below(6), 1_000_000_000)
+    if rng.chance(0.7) { caps.push(Cap { length, most }) }
+  }
+
+  caps
 }
