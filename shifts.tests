@@ -273,6 +273,30 @@ test "on tiny problems it finds the cheapest plan that there is" {
   }
 }
 
+test "it does so within caps too, and fails only if they leave no plan" {
+  set_time_limit(120s)
+  var rng = random.new(4), compared = 0
+  while compared < 150 {
+    var problem = model.random_problem(edit rng, 6, 2)
+    if obstacle(problem) is not none or model.all_candidates(problem).size > 7 { continue }
+    problem.caps = model.random_caps(edit rng, problem, 2)
+    if model.lowest_cost(problem, 2) is some(lowest) {
+      expect design(problem, Options { effort: 2 }).cost == lowest
+
+      limited = Problem { ..problem, max_shifts: rng.below(4) }
+      if model.lowest_cost(limited, 2) is some(lowest_limited) {
+        expect design(limited, Options { effort: 2 }).cost == lowest_limited
+      } else {
+        expect design(limited, quick) fails :too_few_shifts
+      }
+    } else {
+      expect design(problem, quick) fails :caps_too_low
+    }
+
+    compared += 1
+  }
+}
+
 test "it finds two shifts that span the day, and refuses to do it with one" {
   // Taking the longest shift first, as a greedy cover does, would need a third.
   problem = Problem {

@@ -29,9 +29,9 @@ const round_heats: [F64] = [1.0, 0.5, 0.25]
 // With several days, the first cover wastes so much that a full heat would be far too hot.
 const daily_round_heats: [F64] = [0.2, 0.5, 0.4, 0.3]
 
-// These are lower because the search for presence starts from no shifts, which makes each seem to
-// be worth a great deal.
-const presence_heats = [0.02, 0.05, 0.1]
+// These are lower because the search for a cover starts from no shifts, which makes each seem to be
+// worth a great deal.
+const cover_heats = [0.02, 0.05, 0.1]
 
 // Why a problem whose numbers make sense has no plan.
 pub type NoPlan =
@@ -83,19 +83,26 @@ pub fn find_shifts(calendar: Calendar, options: Options) -> List<DailyShift> fai
 
   problem = calendar.problem
   templates = templates_for(calendar)
-  var best = Roster.new(calendar)
+  var best = Roster.new(calendar), rng = random.new(options.seed)
   if cover_minimum(edit best, templates) is some(slot) {
     if problem.caps.is_empty() { fail :unreachable_minimum(slot) }
     if first_unreachable(calendar, templates) is some(other) { fail :unreachable_minimum(other) }
-    fail :caps_too_low
+    best = seek_cover(
+      calendar,
+      templates,
+      max_number,
+      none,
+      stages_for(calendar, options),
+      edit rng,
+    ) else fail :caps_too_low
   }
 
   proof settled_totals(best)
   if templates.is_empty() { return [] }
 
-  var rng = random.new(options.seed)
+  stages = stages_for(calendar, options)
   if not problem.has_room_for(best.crews.size) {
-    best = cover_with_few_shifts(calendar, templates, options, edit rng) else fail :too_few_shifts
+    best = cover_with_few_shifts(calendar, templates, stages, edit rng) else fail :too_few_shifts
   }
 
   for heat in if calendar.days > 1 { daily_round_heats } else { round_heats } {
@@ -105,7 +112,7 @@ pub fn find_shifts(calendar: Calendar, options: Options) -> List<DailyShift> fai
       and best.totals.deficit <= 0
 
     var last = copy best
-    best = anneal(edit last, templates, stages_for(calendar, options), heat, edit rng)
+    best = anneal(edit last, templates, stages, heat, edit rng)
     polish(edit best, templates)
 
     // The last roster is usually the better one, once it has been brought up to the minimum. If the
@@ -166,39 +173,59 @@ fn first_unreachable(calendar: Calendar, templates: [Template]) -> Int? {
   cover_minimum(edit roster, templates)
 }
 
-// Looks for a roster that meets the minimum within max_shifts. Counts can always be raised, so all
+// Looks for a roster that meets the minimum within max_shifts. Counts can usually be raised, so all
 // it needs is someone at work in each slot that has a minimum, and that's a much easier search.
+// Under caps, it may have to find the counts too.
 fn cover_with_few_shifts(
   calendar: Calendar,
   templates: [Template],
-  options: Options,
+  stages: Int,
   edit rng: random.Rng,
 ) -> Roster? {
   proved require calendar.problem.minimum.size > 0
   proved require templates.size > 0 and stand_for(templates, calendar)
+  claim if result is some(roster) { is_cover(roster, calendar) and roster.is_within_limit() }
+
+  limit = calendar.problem.max_shifts
+  found = seek_cover(calendar, templates, 1, limit, stages, edit rng)
+  if found is not none or calendar.problem.caps.is_empty() { return found }
+  seek_cover(calendar, templates, max_number, limit, stages, edit rng)
+}
+
+// Looks for a roster that meets the minimum within the caps and a limit on its shifts, whatever it
+// costs. It anneals toward the first `depth` workers of each slot's minimum, and then adds the
+// rest.
+fn seek_cover(
+  calendar: Calendar,
+  templates: [Template],
+  depth: Int,
+  max_shifts: Int?,
+  stages: Int,
+  edit rng: random.Rng,
+) -> Roster? {
+  proved require calendar.problem.minimum.size > 0
+    and 1 <= depth <= max_number
+    and (max_shifts else 0) >= 0
+  proved require templates.size > 0 and stand_for(templates, calendar)
   claim if result is some(roster) {
-    roster.calendar == calendar
-      and roster.is_settled()
-      and roster.is_within_limit()
-      and roster.totals.deficit == 0
+    is_cover(roster, calendar) and roster.crews.size <= (max_shifts else roster.crews.size)
   }
 
-  problem = calendar.problem
-  presence = Problem {
-    ..problem,
-    demand: problem.minimum.map(least => min(least, 1)),
+  easier = Problem {
+    ..calendar.problem,
+    demand: calendar.problem.minimum.map(least => min(least, depth)),
     minimum: [],
     costs: Costs { shortage: 1, surplus: 0, per_shift: 0 },
+    max_shifts,
   }
 
-  for heat in presence_heats {
-    var last = Roster.new(Calendar.new(presence, calendar.slots_per_day))
-    found = anneal(edit last, templates, stages_for(calendar, options), heat, edit rng)
+  for heat in cover_heats {
+    var last = Roster.new(Calendar.new(easier, calendar.slots_per_day))
+    found = anneal(edit last, templates, stages, heat, edit rng)
     if found.totals.shortage > 0 { continue }
 
-    var roster = with_one_on_each(found, calendar)
-    proof settled_totals(found)
-    if cover_minimum(edit roster, templates) is none and problem.has_room_for(roster.crews.size) {
+    var roster = with_at_most(depth, found, calendar)
+    if cover_minimum(edit roster, templates) is none and easier.has_room_for(roster.crews.size) {
       proof settled_totals(roster)
       return roster
     }
@@ -207,9 +234,9 @@ fn cover_with_few_shifts(
   none
 }
 
-// Returns a roster for the problem that has another roster's shifts, with one worker on each day
-// that each is worked.
-fn with_one_on_each(other: Roster, calendar: Calendar) -> Roster {
+// Returns a roster for the problem that has another roster's shifts, with no count above `most`.
+fn with_at_most(most: Int, other: Roster, calendar: Calendar) -> Roster {
+  proved require most >= 1
   proved require other.is_settled() and other.calendar.permits_the_same(calendar)
   claim result.calendar == calendar
     and result.is_settled()
@@ -232,16 +259,16 @@ fn with_one_on_each(other: Roster, calendar: Calendar) -> Roster {
           or roster.coverage[slot] > 0)
     }
 
-    ones = crew.with_counts(crew.counts.map(count => min(count, 1)))
+    fewer = crew.with_counts(crew.counts.map(count => min(count, most)))
     prove every day: Int {
-      on_day(ones.counts, day) == min(on_day(crew.counts, day), 1) >= 0
+      on_day(fewer.counts, day) == min(on_day(crew.counts, day), most) >= 0
     }
 
-    proof sum_is_positive(ones.counts)
-    prove ones.counts.sum() > 0
+    proof sum_is_positive(fewer.counts)
+    prove fewer.counts.sum() > 0
     proof stays_legal(crew, other.calendar, calendar)
-    prove ones.is_legal(calendar)
-    roster.change(ones)
+    prove fewer.is_legal(calendar)
+    roster.change(fewer)
   }
 
   proof settled_totals(other)
@@ -283,6 +310,10 @@ pub spec fn are_listed_once_in_order(shifts: [DailyShift]) -> Bool {
           and (first.length != second.length or first.breaks != second.breaks))
     }
   }
+}
+
+spec fn is_cover(roster: Roster, calendar: Calendar) -> Bool {
+  roster.calendar == calendar and roster.is_settled() and roster.totals.deficit == 0
 }
 
 proof fn when_unusable(rule: ShiftRule, calendar: Calendar) {

@@ -123,3 +123,17 @@ test "of several caps that are exceeded, the first in the list is named" {
   problem = Problem { demand: [0, 0, 0], rules, costs, caps: [cap(3, 1), cap(2, 0), cap(1, 0)] }
   expect evaluate(problem, [shift(0, 1, 1), shift(0, 2, 1), shift(0, 3, 1)]) fails :over_cap(2)
 }
+
+test "a minimum is met even if the first cover spends a cap in the wrong place" {
+  // The short shift is the cheaper one for slot 0, but only it can work slot 3.
+  problem = Problem {
+    demand: [0, 0, 0, 0],
+    minimum: [2, 0, 0, 2],
+    rules: [ShiftRule { length: 1 }, ShiftRule { length: 2, starts: [0] }],
+    costs,
+    max_shifts: each(none, 2),
+    caps: [cap(1, 2)],
+  }
+
+  expect design(problem, quick).shifts == [shift(0, 2, 2), shift(3, 1, 2)]
+}

@@ -1,6 +1,6 @@
 import random
 import shifts {
-  Break, BreakRule, Costs, DailyPlan, DailyShift, NoPlan, Options, Problem, Shift, ShiftRule,
+  Break, BreakRule, Cap, Costs, DailyPlan, DailyShift, NoPlan, Options, Problem, Shift, ShiftRule,
   design, design_daily, evaluate_daily, max_number,
 }
 import ./day_model
@@ -165,6 +165,47 @@ test "it returns a sound plan whenever there is one, and otherwise says why not"
   if plan.written_out.all(shift => shift.count < 1_000_000) {
     expect_no_easy_saving(problem, day_size, plan)
   }
+}
+
+test "the same holds within caps" (seed: u64) {
+  set_time_limit(120s)
+  var rng = random.new(seed)
+  most_workers = [3, 3, 40, 999_999, max_number][rng.below(5)]
+  (drawn, day_size) = day_model.random_problem(edit rng, 4, 9, most_workers)
+  problem = Problem {
+    ..drawn,
+    max_shifts: if rng.chance(0.3) { rng.below(5) } else { none },
+    caps: model.random_caps(edit rng, drawn, most_workers),
+  }
+
+  plan = design_daily(problem, day_size, quick) catch NoPlan(why) {
+    if obstacle(problem, day_size) is some(known) {
+      expect why == known
+    } else if why == :caps_too_low {
+      uncapped = problem.rules.filter(rule => problem.caps.all(cap => cap.length != rule.length))
+      expect obstacle(Problem { ..problem, rules: uncapped }, day_size) is not none
+    } else {
+      expect why == :too_few_shifts and problem.max_shifts is not none
+    }
+
+    return
+  }
+
+  expect obstacle(problem, day_size) is none
+  expect_sound(problem, day_size, plan)
+  if plan.written_out.all(shift => shift.count < 1_000_000) {
+    expect_no_easy_saving(problem, day_size, plan)
+  }
+}
+
+test "a cap that's never reached doesn't change the plan" (seed: u64) {
+  set_time_limit(120s)
+  var rng = random.new(seed)
+  (problem, day_size) = day_model.random_problem(edit rng, 3, 6, 5)
+  if obstacle(problem, day_size) is not none { return }
+
+  capped = Problem { ..problem, caps: [Cap { length: problem.rules[0].length, most: max_number }] }
+  expect design_daily(capped, day_size, quick) == design_daily(problem, day_size, quick)
 }
 
 test "whatever is passed in, it's answered or refused" (
