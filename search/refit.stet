@@ -19,7 +19,8 @@ pub fn refit(edit roster: Roster, take crew: Crew) {
   crew.counts = List.filled_by(counts.size, day => {
     if crew.may_work(day, roster.calendar) {
       deficit = list_missing(edit missing, roster, crew, day)
-      best_step(missing, deficit, counts[day], roster)
+      step = best_step(missing, deficit, counts[day], roster)
+      if step > 0 { roster.within_cap(crew.template, day, step) } else { step }
     } else {
       0
     }

@@ -1,12 +1,12 @@
 import ../calendar { Calendar }
-import ../problem { Costs, Problem, ShiftRule }
+import ../problem { Cap, Costs, Problem, ShiftRule }
 
 // Refits a night shift, which has 4 workers on each of the first three days and no rule on the
 // last.
-fn refitted(costs: Costs, minimum: [Int] = [], taken: Int = 0) -> List<Int> {
+fn refitted(costs: Costs, minimum: [Int] = [], taken: Int = 0, caps: [Cap] = []) -> List<Int> {
   demand: List<Int> = [9, 1, 2, 3, 0, 0, 0, 7, 9, 8, 9, 9]
   rules: List<ShiftRule> = [ShiftRule { length: 3, days: [0, 1, 2] }]
-  var roster = Roster.new(Calendar.new(Problem { demand, minimum, rules, costs }, 3))
+  var roster = Roster.new(Calendar.new(Problem { demand, minimum, rules, costs, caps }, 3))
   crew = Crew { template: 0, start: 1, length: 3, breaks: [], counts: [4, 4, 4, 0] }
   roster.change(crew)
   roster.commit()
@@ -26,6 +26,10 @@ test "each day that's permitted gets its cheapest count" {
 
 test "a count is raised to meet the minimum" {
   expect refitted(even, [0, 0, 0, 0, 0, 0, 5, 0, 0, 0, 0, 0]) == [2, 5, 8, 0]
+}
+
+test "a count is raised no further than its cap" {
+  expect refitted(even, caps: [Cap { length: 3, most: 6 }]) == [2, 0, 6, 0]
 }
 
 test "a shift that's being closed stays closed" { expect refitted(even, taken: 4) == [0, 0, 0, 0] }
