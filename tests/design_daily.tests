@@ -179,15 +179,11 @@ test "the same holds within caps" (seed: u64) {
   }
 
   plan = design_daily(problem, day_size, quick) catch NoPlan(why) {
-    if obstacle(problem, day_size) is some(known) {
-      expect why == known
-    } else if why == :caps_too_low {
-      uncapped = problem.rules.filter(rule => problem.caps.all(cap => cap.length != rule.length))
-      expect obstacle(Problem { ..problem, rules: uncapped }, day_size) is not none
-    } else {
-      expect why == :too_few_shifts and problem.max_shifts is not none
-    }
-
+    uncapped = problem.rules.filter(rule => problem.caps.all(cap => cap.length != rule.length))
+    needs_caps = obstacle(Problem { ..problem, rules: uncapped }, day_size) is not none
+    miss: NoPlan = if why == :caps_too_low and needs_caps { :caps_too_low } else { :too_few_shifts }
+    expect (obstacle(problem, day_size) else miss) == why
+    expect why != :too_few_shifts or problem.max_shifts is not none
     return
   }
 
