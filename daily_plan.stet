@@ -337,3 +337,24 @@ pub proof fn days_never_overlap(hours: Shift, day: Int, calendar: Calendar) {
       == (working_day(hours, slot, slots, size) == day)
   }
 }
+
+// The harm that a cap is there to prevent: no one shift calls for more people than the team has, so
+// a length with a cap of zero isn't in the plan at all.
+pub proof fn no_shift_outgrows_its_cap(
+  problem: Problem,
+  slots_per_day: Int,
+  shifts: List<DailyShift>,
+  cap: Cap,
+) {
+  require acceptable(problem, slots_per_day, shifts) and problem.caps.has(cap)
+  claim every shift in shifts {
+    shift.length != cap.length
+      or (cap.most > 0 and every count in shift.counts { count <= cap.most })
+  }
+
+  prove every shift in shifts {
+    every day in 0..shift.counts.size {
+      shift.length != cap.length or shift.counts[day] <= people_on(shifts, cap.length, day)
+    }
+  }
+}

@@ -289,7 +289,7 @@ pub spec fn is_capped(length: Int, problem: Problem) -> Bool {
   any cap in problem.caps { cap.length == length }
 }
 
-spec fn has_rule(length: Int, problem: Problem) -> Bool {
+pub spec fn has_rule(length: Int, problem: Problem) -> Bool {
   any rule in problem.rules { rule.length == length }
 }
 

@@ -26,7 +26,7 @@ pub fn cover_minimum(edit roster: Roster, templates: [Template]) -> Int? {
     roster.meets_minimum()
   }
 
-  claim if (old roster).attends_minimum() and roster.calendar.problem.caps.size == 0 {
+  claim if needs_no_new_shift(old roster) {
     result is none and roster.crews.size == old roster.crews.size
   }
 
@@ -37,11 +37,12 @@ pub fn cover_minimum(edit roster: Roster, templates: [Template]) -> Int? {
       roster.coverage[at] >= (old roster).coverage[at]
     }
 
-    invariant if (old roster).attends_minimum() and roster.calendar.problem.caps.size == 0 {
-      roster.crews.size == old roster.crews.size
-    }
+    invariant if needs_no_new_shift(old roster) { roster.crews.size == old roster.crews.size }
 
-    if not fill(slot, edit roster, templates) { return slot }
+    if not fill(slot, edit roster, templates) {
+      proof settled_totals(roster)
+      return slot
+    }
   }
 
   none
@@ -50,7 +51,6 @@ pub fn cover_minimum(edit roster: Roster, templates: [Template]) -> Int? {
 // Returns whether it could bring the slot up to its minimum. That takes one post, unless a cap
 // stops that post short.
 fn fill(slot: Int, edit roster: Roster, templates: [Template]) -> Bool {
-  spec has_no_caps = (old roster).calendar.problem.caps.size == 0
   proved require 0 <= slot < roster.coverage.size
   proved require roster.is_settled() and stand_for(templates, roster.calendar)
   claim never panics except [plus, minus]
@@ -58,10 +58,9 @@ fn fill(slot: Int, edit roster: Roster, templates: [Template]) -> Bool {
   claim result == (roster.coverage[slot] >= roster.minimum[slot])
   claim result or only_capped_work(slot, roster.calendar)
   claim every at in 0..roster.coverage.size { roster.coverage[at] >= (old roster).coverage[at] }
-  claim if has_no_caps and ((old roster).coverage[slot] > 0 or roster.minimum[slot] == 0) {
-    result and roster.crews.size == old roster.crews.size
-  }
+  claim if can_raise(old roster, slot) { result and roster.crews.size == old roster.crews.size }
 
+  proof settled_totals(roster)
   while roster.deficit_at(slot) > 0 {
     decreases roster.minimum[slot] - roster.coverage[slot]
 
@@ -70,7 +69,10 @@ fn fill(slot: Int, edit roster: Roster, templates: [Template]) -> Bool {
     posts = posts_for(slot, roster, templates)
     best = cheapest_post(posts, deficit, edit roster) else return false
     proof settled_counts(roster)
-    roster.change_day(best.crew, best.day, roster.within_cap(best.crew.template, best.day, deficit))
+    workers = roster.within_cap(best.crew.template, best.day, deficit)
+    prove best.crew.length == roster.calendar.problem.rules[best.crew.template].length
+    prove best.fills(slot, roster) and workers > 0
+    roster.change_day(best.crew, best.day, workers)
     roster.commit()
   }
 
@@ -253,6 +255,16 @@ fn breaks_around(
 }
 
 // The claims are written in these terms.
+
+pub spec fn needs_no_new_shift(roster: Roster) -> Bool {
+  every slot in 0..roster.minimum.size { can_raise(roster, slot) }
+}
+
+// The slot has no minimum, or someone is at work in it and no cap can stop others joining them.
+spec fn can_raise(roster: Roster, slot: Int) -> Bool {
+  roster.minimum.get(slot) == 0
+    or ((roster.coverage.get(slot) else 0) > 0 and roster.calendar.problem.caps.size == 0)
+}
 
 spec fn Post.is_legal(self, calendar: Calendar) -> Bool {
   @crew.is_made_for(calendar) and is_open(@crew.hours(), @day, calendar)

@@ -221,6 +221,11 @@ pub proof fn workers_on_one(crews: [Crew], hours: Shift) {
   if crews.size > 0 { workers_on_one(crews[..crews.size - 1], hours) }
 }
 
+pub proof fn no_starters(crews: [Crew], length: Int) {
+  claim (any crew in crews { crew.length == length })
+    or every day: Int { starters(crews, length, day) == 0 }
+}
+
 proof fn stretch_is_work(shift: Shift, stretch: Int) {
   spec breaks = shift.breaks
 

@@ -45,7 +45,7 @@ pub fn find_shifts(problem: Problem, options: Options) -> List<Shift> fails NoPl
   prove calendar.days == 1
   found = search.find_shifts(calendar, options)
   prove every shift in found { shift.counts.size == 1 }
-  shifts = List.filled_by(found.size, i => Shift { ..found[i].hours(), count: found[i].counts[0] })
+  shifts = found.map(shift => Shift { ..shift.hours(), count: shift.counts[0] })
   proof same_plan(problem, found, shifts)
   shifts
 }

@@ -8,8 +8,8 @@ import ../problem { Problem, is_capped, max_number }
 import ../shift { Break, DailyShift, Shift }
 import ../tally { minus, plus }
 import ./crew {
-  Crew, are_distinct, at_work, is_open, made_crew_fits, on_day, starters, total_on, workers_in,
-  workers_on, workers_on_one, working_day,
+  Crew, are_distinct, at_work, is_open, made_crew_fits, no_starters, on_day, starters, total_on,
+  workers_in, workers_on, workers_on_one, working_day,
 }
 import ./effect { Effect, Score, add_crew, keeps_step }
 import ./template { Template, highest_price }
@@ -272,10 +272,26 @@ fn Roster.goes_over_cap(self) -> Bool {
   claim never panics except [minus]
   claim result != @keeps_to_caps()
 
-  for change in @pending {
-    for day in 0..@calendar.days {
-      if @places_left(change.template, day) is some(left) and left < 0 { return true }
+  for done, change in @pending {
+    invariant every i in 0..done {
+      every day in 0..@calendar.days { @has_places(@pending[i].length, day, 0) }
     }
+
+    prove change.length == @calendar.problem.rules[change.template].length
+    for day in 0..@calendar.days {
+      invariant every earlier in 0..day { @has_places(change.length, earlier, 0) }
+
+      if @places_left(change.template, day) is some(left) and left < 0 {
+        prove not @has_places(change.length, day, 0)
+        return true
+      }
+    }
+  }
+
+  prove every cap in @calendar.problem.caps {
+    every day in 0..@calendar.days { @planned_starters(cap.length, day) <= cap.most }
+  } by {
+    no_starters(@pending, cap.length)
   }
 
   false
@@ -326,6 +342,13 @@ pub fn Roster.commit(edit self) {
     }
 
     invariant @crews.size + openings(@crews, @pending) == (old self).planned_size()
+    invariant are_places_left(@places, @crews, @calendar)
+    invariant every length: Int {
+      every day: Int {
+        starters(@crews, length, day) + starters(@pending, length, day)
+          == (old self).planned_starters(length, day)
+      }
+    }
 
     invariant @committed.size == slots and every slot in 0..slots {
       @committed[slot] == @coverage[slot]
@@ -532,11 +555,6 @@ pub spec fn Roster.is_within_limit(self) -> Bool {
 
 pub spec fn Roster.meets_minimum(self) -> Bool {
   every slot in 0..@minimum.size { @coverage[slot] >= @minimum[slot] }
-}
-
-// Someone is at work in each slot that has a minimum.
-pub spec fn Roster.attends_minimum(self) -> Bool {
-  every slot in 0..@minimum.size { @minimum[slot] == 0 or @coverage[slot] > 0 }
 }
 
 // The two differ at most in what's pending.

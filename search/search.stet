@@ -2,13 +2,13 @@
 
 import random
 import ../calendar { Calendar }
-import ../daily_plan { acceptable, daily_heads, daily_heads_from }
-import ../problem { Costs, Problem, ShiftRule, max_number }
+import ../daily_plan { acceptable, daily_heads, daily_heads_from, people_on }
+import ../problem { Costs, Problem, ShiftRule, has_rule, max_number }
 import ../shift { DailyShift, Shift, applies_on, follows_rule, lies_in_period, permitted_by }
 import ../tally { minus, plus }
 import ./anneal { anneal }
 import ./cover { cover_minimum, is_unreachable, needs_capped_length }
-import ./crew { Crew, at_work, on_day, workers_in }
+import ./crew { Crew, at_work, on_day, starters, workers_in }
 import ./polish { polish, take_last_savings }
 import ./roster { Roster, settled_totals, sum_is_positive }
 import ./template { Template, stand_for }
@@ -87,6 +87,7 @@ pub fn find_shifts(calendar: Calendar, options: Options) -> List<DailyShift> fai
   if cover_minimum(edit best, templates) is some(slot) {
     if problem.caps.is_empty() { fail :unreachable_minimum(slot) }
     if first_unreachable(calendar, templates) is some(other) { fail :unreachable_minimum(other) }
+    prove has_rule(problem.caps[0].length, problem)
     best = seek_cover(
       calendar,
       templates,
@@ -98,7 +99,11 @@ pub fn find_shifts(calendar: Calendar, options: Options) -> List<DailyShift> fai
   }
 
   proof settled_totals(best)
-  if templates.is_empty() { return [] }
+  if templates.is_empty() {
+    prove best.crews.size == 0 or best.crews[0].is_legal(calendar)
+    proof roster_is_plan(best, [])
+    return []
+  }
 
   stages = stages_for(calendar, options)
   if not problem.has_room_for(best.crews.size) {
@@ -247,7 +252,17 @@ fn with_at_most(most: Int, other: Roster, calendar: Calendar) -> Roster {
 
   var roster = Roster.new(calendar)
   for done, crew in other.crews {
-    invariant roster.calendar == calendar and roster.planned_size() == done and roster.can_commit()
+    invariant roster.calendar == calendar and roster.planned_size() == done
+    invariant every hours: Shift {
+      every day: Int { 0 <= roster.planned(hours, day) <= max_number }
+    }
+
+    invariant every length: Int {
+      every day: Int {
+        roster.planned_starters(length, day) <= starters(other.crews[..done], length, day)
+      }
+    }
+
     invariant every i in done..other.crews.size {
       roster.planned_total(other.crews[i].hours()) == 0
         and every day: Int { roster.planned(other.crews[i].hours(), day) == 0 }
@@ -344,6 +359,16 @@ proof fn roster_is_plan(roster: Roster, shifts: [DailyShift]) {
   claim acceptable(calendar.problem, size, shifts) and are_listed_once_in_order(shifts)
 
   settled_totals(roster)
+
+  prove every length: Int {
+    every day: Int {
+      people_on(shifts, length, day) == starters(roster.crews, length, day)
+    }
+  } by {
+    prove every i in 0..shifts.size {
+      shifts[i].length == roster.crews[i].length and shifts[i].counts == roster.crews[i].counts
+    }
+  }
 
   prove every slot in 0..slots {
     daily_heads(shifts, slot, slots, size) == roster.coverage[slot]
