@@ -100,6 +100,23 @@ written out, that's 52 ordinary shifts
 - On each day that it's worked, a shift follows a rule for that day, though not always the same one.
 - A shift is paid for once, and counts once toward `max_shifts`, however many days it's worked.
 
+## A cap on one length
+If you have only two part-timers, add `caps` to the problem, and import `Cap`:
+
+```stet
+part_time = Problem { ..week, caps: [Cap { length: 4, most: 2 }] }
+```
+
+- A cap is the most people who may start a shift of that length in one day. It's on all shifts of
+  that length together, whatever their starts, breaks or rules.
+- People count on the day on which their shift starts. With no day's size, the whole period is one
+  day.
+- A length with no cap is unlimited, and nobody works one whose cap is 0.
+- Designing looks for the cheapest plan within the caps, and demand that's left uncovered is
+  shortage. The minimum still has to be met, or you get no plan.
+- Evaluating refuses shifts that go over a cap with `over_cap`, which names the length. With days,
+  it also names the first day on which that length is over.
+
 ## The calls
 - `design(problem, options)` searches for the cheapest plan. You can leave out the `Options`, which
   are an `effort` (from 1 up, and 100 by default) and a `seed`. Time is roughly in proportion to
@@ -117,8 +134,8 @@ A `DailyShift` has `counts` in place of a `count`, one for each day. Some may be
 `DailyPlan` is a `Plan` of those, and also has `written_out`, for a roster: an ordinary `Shift` for
 each day on which someone works one, starting at its slot of the whole period, in order of starts.
 
-All times are in slots, of whatever duration you like. Demands, minimums, counts and costs are whole
-numbers, up to 1,000,000,000, and a period can have that many slots.
+All times are in slots, of whatever duration you like. Demands, minimums, counts, caps and costs are
+whole numbers, up to 1,000,000,000, and a period can have that many slots.
 
 | `Problem` | |
 |-|-|
@@ -128,6 +145,7 @@ numbers, up to 1,000,000,000, and a period can have that many slots.
 | `costs` | `shortage` and `surplus` are for one worker in one slot. `per_shift` is for each shift, however many work it, so raise it to get fewer shifts |
 | `wraps` | Whether a shift may run past the last slot and into the first. True by default |
 | `max_shifts` | The most shifts that a plan may have. Optional |
+| `caps` | A `Cap` for any `length` that a rule has, with the `most` people who may start it in a day. Optional |
 
 | `ShiftRule` | |
 |-|-|
@@ -139,12 +157,14 @@ numbers, up to 1,000,000,000, and a period can have that many slots.
 
 Every call fails with a `BadProblem` if a number makes no sense. With days, that includes a period
 that isn't whole days, and a rule that's longer than a day, starts outside it or lists a day outside
-the period. Without them, it includes any rule that has `days`.
+the period. Without them, it includes any rule that has `days`. A cap that's out of range, a cap for
+a length that no rule has, and two caps for one length are bad problems too.
 
-`evaluate` fails with a `BadPlan` if the shifts break a rule or the minimum, and `evaluate_daily`
-with a `BadDailyPlan`, which names a shift that isn't permitted with its first such day. Designing
-fails with a `NoPlan` if a rule permits no shift, if no permitted shift works a slot that has a
-minimum, or if it finds no way to meet the minimum within `max_shifts`.
+`evaluate` fails with a `BadPlan` if the shifts break a rule, a cap or the minimum, and
+`evaluate_daily` with a `BadDailyPlan`, which names a shift that isn't permitted with its first such
+day. Designing fails with a `NoPlan` if a rule permits no shift, if no permitted shift works a slot
+that has a minimum, or if it finds no way to meet the minimum within the caps (`caps_too_low`) or
+within `max_shifts` as well (`too_few_shifts`).
 
 ## How good and how fast
 The search is simulated annealing over shifts and counts, which slides each candidate's breaks into
@@ -154,7 +174,8 @@ few shifts would fit the demand exactly it usually finds them, but a miss can co
 
 It can also miss a plan when `max_shifts` is at or near the fewest that would do, most of all over
 several weeks without days. If it fails with `too_few_shifts`, try a higher effort or another shift
-or two.
+or two. In the same way, it can miss a plan when the caps leave almost nobody to spare above the
+minimum, and a plan that it does find then may cost a third more than the best.
 
 With four lengths and up to three breaks, on one core, the default effort takes about 2 seconds for a
 day of quarter hours, 10 for a day of minutes and 12 for a week of quarter hours. A year of quarter
@@ -167,11 +188,16 @@ them, and costs from about 820 to 1,040, depending on the seed. A year takes 15 
 of 5. Time keeps near to the number of days up to about a thousand, and then grows with its square:
 10,000 days of four slots take over a minute at an effort of 1.
 
+A cap adds little to the time. With no minimum, no limit on shifts and a cap of 8 on its four-hour
+shifts, that week with days costs from about 750 to 830. If the caps make the minimum hard to meet,
+looking for a way takes extra time, which can be as much again.
+
 ## What's proved
 For every plan that any call returns:
 - Every shift follows a rule for its start, length and breaks, no slot is below its minimum, and
   `max_shifts` is kept. A shift that follows a rule never has anyone work longer than its
   `max_stretch` without a break.
+- Its `shifts` never have more people starting one length in a day than the cap for that length.
 - The coverage in each slot is exactly the number on shift and not on a break, including shifts that
   wrap past midnight. It adds up to the work in the shifts, so none is lost or counted twice.
 - The shortage, surplus and cost are exactly those of its shifts.
@@ -185,13 +211,16 @@ And for every plan with days:
 
 Of the failures, with or without days:
 - A call fails with a `BadProblem` exactly when one of the problem's numbers is out of range or
-  doesn't fit its days, and the slot or rule that it names has that fault.
+  doesn't fit its days, or a cap has no rule or is repeated. The slot, rule or length that it names
+  has that fault.
 - Otherwise evaluating accepts exactly the lists in which every shift follows a rule whenever it's
-  worked and has its counts in range, no slot is below its minimum, and `max_shifts` is kept. The
-  shift or slot that a failure names has that fault, and a day that it names is the first such.
+  worked and has its counts in range, no slot is below its minimum, and the caps and `max_shifts`
+  are kept. The shift, slot or length that a failure names has that fault, and a day that it names
+  is the first such.
 - Designing returns no plan if a rule permits no shift, and the rule that `unusable_rule` names
   permits none. The slot that `unreachable_minimum` names has a minimum that no permitted shift
-  works, so no list of shifts would do. Without `max_shifts`, designing fails in no other way.
+  works, so no list of shifts would do. It fails with `caps_too_low` only if some slot has a minimum
+  that no uncapped length can work. Without `max_shifts`, designing fails in no other way.
 
 Of the search:
 - A designed plan lists its shifts in order of their starts, and never lists one twice.
@@ -207,17 +236,20 @@ or of running out of memory.
 ## What's only tested
 - That designing finds a plan within `max_shifts`. It can miss one, and then fails with
   `too_few_shifts`.
-- That until a count reaches a million, you can't make a plan cheaper by changing one shift's count
-  on one day, by dropping a shift, or by moving one shift's breaks on all its days together. This is
-  tested against a model that lists every shift, for up to 96 slots, or four days of nine.
+- That it finds a way to meet a minimum that needs capped lengths. It can miss one, and then fails
+  with `caps_too_low`.
+- That until a count reaches a million, you can't make a plan cheaper within its caps by changing
+  one shift's count on one day, by dropping a shift, or by moving one shift's breaks on all its days
+  together. This is tested against a model that lists every shift, for up to 96 slots, or four days
+  of nine. With caps, it's tested on just the second.
 - That a shift which follows different rules on different days gets the cheapest breaks that all its
   days permit.
 - That at one cost it prefers fewer shifts, and then less waste.
 - That the same seed gives the same plan, and another seed gives another search. Calls without
   days get the plans that they did before days were added, unless an easy saving was left.
 - That it finds the cheapest plan for tiny problems, recovers shifts that fit a demand exactly, and
-  wastes little at real sizes, with days or without.
+  wastes little at real sizes, with days or without. The first and last are tested with caps too.
 - That a minimum adds little to the time, even with fine slots or hundreds of rules, and that a year
   takes at most four times as long as its parts. The second is in slow/long_periods.stet, which you
   run by hand.
-- That a failure's message names the same slot, rule or shift as the failure.
+- That a failure's message names the same slot, rule, shift or length as the failure.
