@@ -175,7 +175,7 @@ few shifts would fit the demand exactly it usually finds them, but a miss can co
 It can also miss a plan when `max_shifts` is at or near the fewest that would do, most of all over
 several weeks without days. If it fails with `too_few_shifts`, try a higher effort or another shift
 or two. In the same way, it can miss a plan when the caps leave almost nobody to spare above the
-minimum, and a plan that it does find then may cost a third more than the best.
+minimum, and a plan that it does find then can cost 40% more than one that's known to fit.
 
 With four lengths and up to three breaks, on one core, the default effort takes about 2 seconds for a
 day of quarter hours, 10 for a day of minutes and 12 for a week of quarter hours. A year of quarter
@@ -190,7 +190,7 @@ of 5. Time keeps near to the number of days up to about a thousand, and then gro
 
 A cap adds little to the time. With no minimum, no limit on shifts and a cap of 8 on its four-hour
 shifts, that week with days costs from about 750 to 830. If the caps make the minimum hard to meet,
-looking for a way takes extra time, which can be as much again.
+looking for a way takes a search of its own, and more with a tight `max_shifts`.
 
 ## What's proved
 For every plan that any call returns:
