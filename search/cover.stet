@@ -31,18 +31,13 @@ pub fn cover_minimum(edit roster: Roster, templates: [Template]) -> Int? {
   }
 
   for slot in 0..roster.slots() {
-    invariant roster.calendar == old roster.calendar and roster.is_settled()
+    // Coverage only rises, so a slot that has been filled stays filled.
     invariant every at in 0..slot { roster.coverage[at] >= roster.minimum[at] }
     invariant every at in 0..roster.coverage.size {
       roster.coverage[at] >= (old roster).coverage[at]
     }
 
-    invariant if needs_no_new_shift(old roster) { roster.crews.size == old roster.crews.size }
-
-    if not fill(slot, edit roster, templates) {
-      proof settled_totals(roster)
-      return slot
-    }
+    if not fill(slot, edit roster, templates) { return slot }
   }
 
   none

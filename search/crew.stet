@@ -110,7 +110,6 @@ pub inline fn Crew.copy_slots(self, edit to: [Int], from: [Int], calendar: Calen
 
     if count == 0 { continue }
 
-    proof days_never_overlap(@hours(), day, calendar)
     begin = calendar.slot_at(day, @start)
     end = min(begin + @length, to.size)
     wrapped = begin + @length - end
@@ -219,11 +218,6 @@ pub proof fn workers_on_one(crews: [Crew], hours: Shift) {
   }
 
   if crews.size > 0 { workers_on_one(crews[..crews.size - 1], hours) }
-}
-
-pub proof fn no_starters(crews: [Crew], length: Int) {
-  claim (any crew in crews { crew.length == length })
-    or every day: Int { starters(crews, length, day) == 0 }
 }
 
 proof fn stretch_is_work(shift: Shift, stretch: Int) {

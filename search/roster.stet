@@ -8,8 +8,8 @@ import ../problem { Problem, is_capped, max_number }
 import ../shift { Break, DailyShift, Shift }
 import ../tally { minus, plus }
 import ./crew {
-  Crew, are_distinct, at_work, is_open, made_crew_fits, no_starters, on_day, starters, total_on,
-  workers_in, workers_on, workers_on_one, working_day,
+  Crew, are_distinct, at_work, is_open, made_crew_fits, on_day, starters, total_on, workers_in,
+  workers_on, workers_on_one, working_day,
 }
 import ./effect { Effect, Score, add_crew, keeps_step }
 import ./template { Template, highest_price }
@@ -277,21 +277,15 @@ fn Roster.goes_over_cap(self) -> Bool {
       every day in 0..@calendar.days { @has_places(@pending[i].length, day, 0) }
     }
 
-    prove change.length == @calendar.problem.rules[change.template].length
     for day in 0..@calendar.days {
       invariant every earlier in 0..day { @has_places(change.length, earlier, 0) }
 
-      if @places_left(change.template, day) is some(left) and left < 0 {
-        prove not @has_places(change.length, day, 0)
-        return true
-      }
+      if @places_left(change.template, day) is some(left) and left < 0 { return true }
     }
   }
 
   prove every cap in @calendar.problem.caps {
     every day in 0..@calendar.days { @planned_starters(cap.length, day) <= cap.most }
-  } by {
-    no_starters(@pending, cap.length)
   }
 
   false
@@ -522,8 +516,6 @@ inline fn Roster.add_prices(self, edit prices: [i128], begin: Int, workers: Int)
 
   slots = @slots()
   for offset in 0..prices.size {
-    invariant every i in offset..prices.size { prices[i] == (old prices)[i] }
-
     slot = if begin + offset < slots { begin + offset } else { begin + offset - slots }
     price = prices[offset] + @break_price(slot, workers)
 

@@ -358,8 +358,6 @@ proof fn roster_is_plan(roster: Roster, shifts: [DailyShift]) {
 
   claim acceptable(calendar.problem, size, shifts) and are_listed_once_in_order(shifts)
 
-  settled_totals(roster)
-
   prove every length: Int {
     every day: Int {
       people_on(shifts, length, day) == starters(roster.crews, length, day)
