@@ -219,8 +219,11 @@ Of the failures, with or without days:
   is the first such.
 - Designing returns no plan if a rule permits no shift, and the rule that `unusable_rule` names
   permits none. The slot that `unreachable_minimum` names has a minimum that no permitted shift
-  works, so no list of shifts would do. It fails with `caps_too_low` only if some slot has a minimum
-  that no uncapped length can work. Without `max_shifts`, designing fails in no other way.
+  works, so no list of shifts would do.
+- Otherwise designing gives you a plan, with two exceptions. It may fail with `too_few_shifts` if
+  you set `max_shifts`, and with `caps_too_low` if some slot has a minimum that no uncapped length
+  can work. Neither failure shows that there is no plan, and the proofs allow them however high the
+  limit or the caps are.
 
 Of the search:
 - A designed plan lists its shifts in order of their starts, and never lists one twice.
