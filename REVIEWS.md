@@ -66,3 +66,65 @@ README.md or NOTES.md admits each of these, but they could hurt a user.
   with nobody to spare, other rules on each day, and days of minutes.
 - README.md's two examples print what it shows, and the ticket's case 7 costs 747.
   slow/long_periods.stet passes, with each year taking 1.8 to 3.2 times as long as its parts.
+
+## 2027-01-09, at 9793bfa
+A second look at the same code, mostly without caps. It found one more bug. I didn't go over the two
+above again. Every period here wraps, hours such as 7..9 leave out their end, and the options are
+the default ones unless others are given.
+
+### Bug 3: permitting a long shift puts everyone on it, at 24 times the cost of not permitting it
+Input, to `design_daily` with days of 96 slots, so that a slot is a quarter of an hour:
+- Seven days of a canteen. Each wants 7 in hours 7..9, 12..14 and 17..19, 2 in the hours between
+  those, and 0 otherwise.
+- The rules are `ShiftRule { length: 8 }` and `ShiftRule { length: 48 }`, or 2 and 12 hours.
+- The costs are shortage 10, surplus 1 and 5 a shift. There's no minimum, cap or limit on shifts.
+
+The right answer costs 20, and wastes nothing: on every day, 2 on the long shift from slot 28, and 5
+on a short one from each of slots 28, 48 and 68. `evaluate_daily` accepts it. Designing finds a plan
+of that cost if the long shift is *capped* at 2. With the long rule *taken out* it finds one of 35,
+which is still permitted with the rule in.
+
+The program returns one shift, with 7 on the long one every day. The surplus is 840 slots, or 210
+hours, and the cost is 845. README.md says that where a few shifts fit exactly it usually finds
+them, that a miss can cost many times more, and to try other seeds or a higher effort. I count this
+as a bug all the same, since neither helps: all of the seeds from 0 to 19 give 845, and so do those
+from 0 to 3 at an effort of 3,000.
+
+- With the minimum at the demand, and costs of 3, 1 and 2, it's 842 on all of eight seeds.
+- With peaks of 7, 6, 7, 8, 9, 10 and 5 on the seven days, it's 917 on all of eight seeds, against
+  35 without the long rule.
+- One such day, given to `design`, costs 125 for 17 of 20 seeds, against 20.
+- It needs fairly flat peaks. When I changed each open slot's demand by up to 1, it didn't show.
+
+It shows with hours too. Give `design` 168 slots that want 7 in hours 8..16 of each day and 2
+otherwise, rules of length 8 and 168 (a machine hired for the week), and costs of 3, 1 and 2. It
+returns 7 on the long shift at a cost of 562, for all of 20 seeds and at an effort of 10,000. Two
+on the long shift and 5 from 8:00 on each day cost 16, and without the long rule it finds 42.
+
+### For the owner to decide
+- **A year with days and no `max_shifts` is slow even at the lowest effort.** README.md times a year
+  only with a limit of ten or without days. `busy_days(364, 1, 2000.0)` of test/days.stet, with no
+  minimum, takes 115 s at an effort of 1, and its week takes 0.3 s. The year costs 824,346, where
+  that week's plan repeated would cost 578,632. With the demand varied by up to 10%, the year takes
+  69 s at an effort of 1 and 90 s at 5, so time is far from in proportion to the effort.
+- **Very short shifts are slow, and README.md doesn't say so.** A flat demand of 3 over 672 slots
+  takes 30 s with one rule of length 1, and 1 s with one of length 32. Over 1,440 slots it takes
+  73 s, though the answer is just the demand.
+- **With slots of five minutes, nearly every seed can miss an exact fit.** One drawn week, which
+  four shifts fit at a cost of 40, got from 184 to 2,276 on 19 of 20 seeds. Its lengths were 3, 12
+  and 24 hours, the last two with a break, and its costs were 100, 1 and 10. README.md admits such
+  misses.
+
+### What I tried, and found right
+- 1,500 drawn problems of up to 28 days of hours, built from a known plan, with sparse starts, rules
+  by day and tight limits on shifts. None was refused, and only one cost much more than its known
+  plan. Of 500 more with finer slots and lengths of up to a day, 7 did.
+- 2,000 drawn problems of up to 60 days, with counts in the hundreds of thousands, caps, free costs,
+  and breaks that differ by day, at efforts of 1 and 3. By my own model, every plan kept its rules
+  and caps, and cost what it said. None with counts below a million could be made cheaper by one
+  worker more or fewer, by dropping a shift or by other breaks. Two failed with `caps_too_low`, and
+  none panicked.
+- Changing one argument of a real day or week: a shortage priced at a million against a hard
+  minimum, a free surplus or shift, a limit of 1,000 against none, limits down to four shifts, no
+  wrapping, and a rule for each date of a year. Also one event in a year, and cover around the clock
+  with no shift to spare.
