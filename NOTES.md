@@ -1,8 +1,7 @@
 # Notes
 
 ## Open questions
-- **What should happen when the caps leave no way to meet the hard minimum?** Rules 4 and 9 both have
-  to hold, so I've assumed that there's no plan, and designing fails with `caps_too_low`.
+None.
 
 ## Rules that must always hold
 1. Every shift has a length that I permitted, and its breaks follow my rules for that length.
@@ -22,6 +21,8 @@
 
 ## Other rules
 - Two shifts with the same hours and different breaks are two shifts.
+- When the caps leave no way to meet the minimum, there's no plan, and designing fails with
+  `caps_too_low`.
 - Within a tight `max_shifts`, the search may miss a plan. It then says only that it found none.
 - The same goes for tight caps, if a slot with a minimum can only be worked by capped lengths. If the
   search meets the minimum within the caps, but not within `max_shifts` too, it blames `max_shifts`.
