@@ -1,0 +1,55 @@
+// Problems whose plans can be seen by eye, and a check that designing does as well.
+
+import shifts { Cap, Costs, DailyShift, Options, Problem, ShiftRule }
+
+pub data Case { name: Text, problem: Problem, slots_per_day: Int?, cost: i128 }
+
+data Missed { name: Text, seed: Int, cost: i128, by_eye: i128 }
+data Refused { name: Text, seed: Int, why: Text }
+
+pub fn expect_found(case: Case, options: Options) {
+  (name, seed) = (case.name, options.seed)
+  cost = cost_of(case, options) catch why { fail Refused { name, seed, why: "{why}" } }
+  if cost > case.cost { fail Missed { name, seed, cost, by_eye: case.cost } }
+}
+
+fn cost_of(case: Case, options: Options) -> i128 {
+  size = case.slots_per_day else return shifts.design(case.problem, options).cost
+  shifts.design_daily(case.problem, size, options).cost
+}
+
+pub fn shift(start: Int, length: Int, counts: [Int]) -> DailyShift {
+  DailyShift { start, length, counts }
+}
+
+// The demand that these shifts would meet exactly.
+pub fn demand_of(plan: [DailyShift], slots_per_day: Int) -> List<Int> {
+  var demand = List.filled(plan[0].counts.size * slots_per_day, 0)
+  for one in plan {
+    for day, count in one.counts {
+      for offset in 0..one.length {
+        demand[(day * slots_per_day + one.start + offset) % demand.size] += count
+      }
+    }
+  }
+
+  demand
+}
+
+const costs = Costs { shortage: 3, surplus: 1, per_shift: 2 }
+
+// Each has the lowest cost that any plan for it can have.
+pub fn known_cases() -> List<Case> {
+  [Case { name: "scarce evenings", problem: scarce_evenings(8), slots_per_day: 24, cost: 46 }]
+}
+
+pub fn scarce_evenings(cap: Int) -> Problem {
+  demand = demand_of([shift(8, 4, List.filled(7, 8)), shift(18, 4, [2, 2, 2, 2, 2, 0, 0])], 24)
+  Problem {
+    demand,
+    minimum: demand,
+    rules: [ShiftRule { length: 8, starts: [8] }, ShiftRule { length: 4, starts: [8, 18] }],
+    costs,
+    caps: [Cap { length: 4, most: cap }],
+  }
+}
