@@ -4,9 +4,14 @@
 import cores
 import shifts { Options }
 import ../test/by_eye { expect_found, known_cases }
+import ../test/drawn_weeks { drawn_cases }
 
 fn main() {
   _ = cores.map(List.filled_by(20, seed => seed), seed => {
     for case in known_cases() { expect_found(case, Options { seed }) }
+  })
+
+  _ = cores.map(List.filled_by(60, seed => seed), seed => {
+    for case in drawn_cases(seed) { expect_found(case, Options { seed }) }
   })
 }

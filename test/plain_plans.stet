@@ -3,6 +3,7 @@
 
 import shifts { Options }
 import ./by_eye { expect_found, known_cases, scarce_evenings }
+import ./drawn_weeks { drawn_cases }
 
 data NotRefused {}
 
@@ -16,5 +17,9 @@ fn main() {
   for case in known_cases() {
     expect_found(case, Options {})
     for seed in 0..20 { expect_found(case, Options { effort: 5, seed }) }
+  }
+
+  for seed in 0..60 {
+    for case in drawn_cases(seed) { expect_found(case, Options { effort: 5, seed }) }
   }
 }
