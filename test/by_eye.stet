@@ -40,7 +40,16 @@ const costs = Costs { shortage: 3, surplus: 1, per_shift: 2 }
 
 // Each has the lowest cost that any plan for it can have.
 pub fn known_cases() -> List<Case> {
-  [Case { name: "scarce evenings", problem: scarce_evenings(8), slots_per_day: 24, cost: 46 }]
+  (week, uneven) = (canteen(List.filled(7, 7)), canteen([7, 6, 7, 8, 9, 10, 5]))
+  with_minimum = Problem { ..week, minimum: week.demand, costs }
+  [
+    Case { name: "scarce evenings", problem: scarce_evenings(8), slots_per_day: 24, cost: 46 },
+    Case { name: "a canteen", problem: week, slots_per_day: 96, cost: 20 },
+    Case { name: "uneven peaks", problem: uneven, slots_per_day: 96, cost: 20 },
+    Case { name: "a canteen's day", problem: canteen([7]), slots_per_day: none, cost: 20 },
+    Case { name: "a canteen's minimum", problem: with_minimum, slots_per_day: 96, cost: 8 },
+    Case { name: "hired machines", problem: hired_machines(), slots_per_day: none, cost: 16 },
+  ]
 }
 
 pub fn scarce_evenings(cap: Int) -> Problem {
@@ -51,5 +60,23 @@ pub fn scarce_evenings(cap: Int) -> Problem {
     rules: [ShiftRule { length: 8, starts: [8] }, ShiftRule { length: 4, starts: [8, 18] }],
     costs,
     caps: [Cap { length: 4, most: cap }],
+  }
+}
+
+// Each day has three peaks of two hours, and wants 2 in between.
+fn canteen(peaks: [Int]) -> Problem {
+  at_peaks = [28, 48, 68].map(start => shift(start, 8, peaks.map(peak => peak - 2)))
+  Problem {
+    demand: demand_of([shift(28, 48, peaks.map(_ => 2))] + at_peaks, 96),
+    rules: [ShiftRule { length: 8 }, ShiftRule { length: 48 }],
+    costs: Costs { shortage: 10, surplus: 1, per_shift: 5 },
+  }
+}
+
+fn hired_machines() -> Problem {
+  Problem {
+    demand: List.filled_by(168, slot => if 8 <= slot % 24 < 16 { 7 } else { 2 }),
+    rules: [ShiftRule { length: 8 }, ShiftRule { length: 168 }],
+    costs,
   }
 }
