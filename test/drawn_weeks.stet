@@ -7,7 +7,7 @@ import ./by_eye { Case, demand_of, shift }
 // Returns one week of each kind.
 pub fn drawn_cases(seed: Int) -> List<Case> {
   var rng = random.new(seed)
-  [scarce_evenings(edit rng)]
+  [scarce_evenings(edit rng), peaks_on_a_base(edit rng), hired_machines(edit rng)]
 }
 
 // Only a capped short shift can work the evenings, and it's also the better one for the mornings.
@@ -36,6 +36,42 @@ fn scarce_evenings(edit rng: random.Rng) -> Case {
   on_long = List.filled_by(7, day => early[day] - on_short[day])
   plan = [shift(morning, long, on_long), shift(morning, short, on_short), at_night]
   case_of("drawn scarce evenings", problem, plan)
+}
+
+// A few people work all day, and others come for each peak.
+fn peaks_on_a_base(edit rng: random.Rng) -> Case {
+  hour = any_hour(edit rng)
+  (short, first) = (rng.between(1, 3) * hour, rng.between(4, 8) * hour)
+  extra = about(rng.between(2, 12), edit rng)
+  var plan: List<DailyShift> = [shift(first, short, extra)], last = first
+  for _ in 0..rng.between(1, 3) {
+    last += short + rng.between(hour, 3 * hour)
+    plan.push(shift(last % (24 * hour), short, extra))
+  }
+
+  long = last + short - first
+  plan.push(shift(first, long, about(rng.between(1, 5), edit rng)))
+  case_of("drawn peaks", fitted_by(plan, 24 * hour, edit rng), plan)
+}
+
+// The same without days, where the long shift is the whole week.
+fn hired_machines(edit rng: random.Rng) -> Case {
+  (start, length) = (rng.between(4, 12), rng.between(4, 10))
+  extra = about(rng.between(2, 9), edit rng)
+  plan = [shift(0, 168, [rng.between(1, 5)])]
+    + List.filled_by(7, day => shift(24 * day + start, length, [extra[day]]))
+  case_of("drawn machines", fitted_by(plan, 168, edit rng), plan)
+}
+
+// A problem that the plan fits exactly, in which its lengths may start at any time.
+fn fitted_by(plan: [DailyShift], slots_per_day: Int, edit rng: random.Rng) -> Problem {
+  demand = demand_of(plan, slots_per_day)
+  Problem {
+    demand,
+    minimum: if rng.chance(0.3) { demand } else { [] },
+    rules: Set.of(plan.map(one => one.length)).map(length => ShiftRule { length }),
+    costs: any_costs(edit rng),
+  }
 }
 
 // The slots in an hour.
