@@ -42,6 +42,7 @@ const costs = Costs { shortage: 3, surplus: 1, per_shift: 2 }
 pub fn known_cases() -> List<Case> {
   (week, uneven) = (canteen(List.filled(7, 7)), canteen([7, 6, 7, 8, 9, 10, 5]))
   with_minimum = Problem { ..week, minimum: week.demand, costs }
+  split_day = two_starts(demand_of([shift(6, 5, [3]), shift(14, 8, [3])], 24), 2)
   [
     Case { name: "scarce evenings", problem: scarce_evenings(8), slots_per_day: 24, cost: 46 },
     Case { name: "a canteen", problem: week, slots_per_day: 96, cost: 20 },
@@ -49,6 +50,9 @@ pub fn known_cases() -> List<Case> {
     Case { name: "a canteen's day", problem: canteen([7]), slots_per_day: none, cost: 20 },
     Case { name: "a canteen's minimum", problem: with_minimum, slots_per_day: 96, cost: 8 },
     Case { name: "hired machines", problem: hired_machines(), slots_per_day: none, cost: 16 },
+    Case { name: "a busy morning", problem: busy_morning(8), slots_per_day: 24, cost: 4 },
+    Case { name: "a busier morning", problem: busy_morning(12), slots_per_day: 24, cost: 100 },
+    Case { name: "a better evening", problem: split_day, slots_per_day: none, cost: 71 },
   ]
 }
 
@@ -79,4 +83,14 @@ fn hired_machines() -> Problem {
     rules: [ShiftRule { length: 8 }, ShiftRule { length: 168 }],
     costs,
   }
+}
+
+fn busy_morning(wanted: Int) -> Problem {
+  (early, late) = (shift(6, 8, [3, 3, 3, 3, 3, wanted, 3]), shift(14, 8, [3, 3, 3, 3, 3, 0, 3]))
+  two_starts(demand_of([early, late], 24), 8)
+}
+
+fn two_starts(demand: [Int], cap: Int) -> Problem {
+  rules: List<ShiftRule> = [ShiftRule { length: 8, starts: [6, 14] }]
+  Problem { demand, rules, costs, caps: [Cap { length: 8, most: cap }] }
 }
