@@ -7,7 +7,12 @@ import ./by_eye { Case, demand_of, shift }
 // Returns one week of each kind.
 pub fn drawn_cases(seed: Int) -> List<Case> {
   var rng = random.new(seed)
-  [scarce_evenings(edit rng), peaks_on_a_base(edit rng), hired_machines(edit rng)]
+  [
+    scarce_evenings(edit rng),
+    peaks_on_a_base(edit rng),
+    hired_machines(edit rng),
+    busy_morning(edit rng),
+  ]
 }
 
 // Only a capped short shift can work the evenings, and it's also the better one for the mornings.
@@ -72,6 +77,27 @@ fn fitted_by(plan: [DailyShift], slots_per_day: Int, edit rng: random.Rng) -> Pr
     rules: Set.of(plan.map(one => one.length)).map(length => ShiftRule { length }),
     costs: any_costs(edit rng),
   }
+}
+
+// One day's morning takes the whole cap, which has room for two shifts on the other days.
+fn busy_morning(edit rng: random.Rng) -> Case {
+  hour = any_hour(edit rng)
+  (length, morning) = (rng.between(4, 9) * hour, rng.between(4, 8) * hour)
+  evening = morning + length + rng.below(3) * hour
+  var early = about(rng.between(1, 8), edit rng), late = about(rng.between(1, 8), edit rng)
+  (cap, busy) = (busiest(early) + busiest(late) + rng.below(4), rng.below(7))
+  (early[busy], late[busy]) = (cap, 0)
+  plan = [shift(morning, length, early), shift(evening, length, late)]
+
+  early[busy] += rng.below(2) * rng.below(5)
+  problem = Problem {
+    demand: demand_of([shift(morning, length, early), plan[1]], 24 * hour),
+    rules: [ShiftRule { length, starts: [morning, evening] }],
+    costs: any_costs(edit rng),
+    caps: [Cap { length, most: cap }],
+  }
+
+  case_of("a drawn busy morning", problem, plan)
 }
 
 // The slots in an hour.
