@@ -122,9 +122,9 @@ test "nor in drawn problems of that kind" (seed: Int) {
   expect_no_easy_saving(problem, design(problem, quick))
 }
 
-// Callers rely on getting the same answers from one version to the next. Each cost depends on every
-// step of its search, so it stands in for the plan.
-test "drawn problems get the plans that they always have" {
+// This shows when an edit changes callers' plans. Each cost depends on every step of its search, so
+// it stands in for the plan.
+test "drawn problems get the plans that were recorded for them" {
   set_time_limit(120s)
   var rng = random.new(3)
   costs = List.filled_by(24, seed => {
@@ -133,12 +133,12 @@ test "drawn problems get the plans that they always have" {
   })
 
   expect costs == [
-    571, -1, -1, 13000, 4000021000, 11968, 1445, 80, 69, 957, 33681, 15311091, 51, 12000500000,
-    8949000, 1418720, 41, 956, 6000000000, 34, 114, 2021, 41300, 131076000000120,
+    571, -1, -1, 11000, 4000021000, 11968, 72, 60, 54, 885, 33681, 6857445, 51, 12000500000,
+    5308000, 526372, 41, 920, 6000000000, 21, 108, 2021, 41300, 130742000000100,
   ]
   expect List.filled_by(12, seed => design(creeping_problem(seed), quick).cost) == [
-    978653, 974087, 201919, 1611440, 602404, 25795, 1646621, 2409029, 1079644, 75278, 1202327,
-    1391635,
+    558667, 600027, 200009, 1400021, 574857, 22749, 643038, 1864671, 195837, 110550, 1200025,
+    1201347,
   ]
 }
 

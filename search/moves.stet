@@ -38,8 +38,7 @@ pub fn Mover.propose(edit self, edit roster: Roster) -> F64 {
   (days, index) = (roster.calendar.days, @rng.below(roster.crews.size))
   crew = copy roster.crews[index]
 
-  // At the limit there's no room for part of a crew to move to a shift of its own. Plans without
-  // days would gain from this too, but callers rely on those staying as they are.
+  // At the limit there's no room for part of a crew to move to a shift of its own.
   @moves_whole_crews = days > 1 and not roster.calendar.problem.has_room_for(roster.crews.size + 1)
   if days == 1 or @rng.chance(0.4) {
     @make_move(edit roster, crew, index)

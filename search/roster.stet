@@ -72,6 +72,12 @@ pub fn Roster.score(self) -> Score { @totals.score(@calendar.problem.costs) }
 
 pub fn Roster.deficit_at(self, slot: Int) -> Int { max(minus(@minimum[slot], @coverage[slot]), 0) }
 
+// How many more workers the slot could use, for its demand or for its minimum.
+pub inline fn Roster.gap_at(self, slot: Int) -> Int {
+  wanted = max(@calendar.problem.demand[slot], @minimum[slot])
+  wanted - @coverage[slot].clamp(0, wanted)
+}
+
 pub fn Roster.shifts(self) -> List<DailyShift> { @crews.map(crew => crew.shift()) }
 
 // The workers that the crew's shift will have on each day after a commit.

@@ -10,6 +10,7 @@ import ./anneal { anneal }
 import ./cover { cover_minimum, is_unreachable, needs_capped_length }
 import ./crew { Crew, at_work, on_day, starters, workers_in }
 import ./polish { polish, take_last_savings }
+import ./rebuild { rebuild }
 import ./roster { Roster, settled_totals, sum_is_positive }
 import ./template { Template, stand_for }
 
@@ -118,6 +119,7 @@ pub fn find_shifts(calendar: Calendar, options: Options) -> List<DailyShift> fai
 
     var last = copy best
     best = anneal(edit last, templates, stages, heat, edit rng)
+    rebuild(edit best, templates, stages, rng)
     polish(edit best, templates)
 
     // The last roster is usually the better one, once it has been brought up to the minimum. If the
@@ -226,7 +228,8 @@ fn seek_cover(
 
   for heat in cover_heats {
     var last = Roster.new(Calendar.new(easier, calendar.slots_per_day))
-    found = anneal(edit last, templates, stages, heat, edit rng)
+    var found = anneal(edit last, templates, stages, heat, edit rng)
+    if found.totals.shortage > 0 { rebuild(edit found, templates, stages, rng) }
     if found.totals.shortage > 0 { continue }
 
     var roster = with_at_most(depth, found, calendar)

@@ -181,6 +181,13 @@ pub fn Template.start_near(self, slot: Int, slots: Int) -> Int {
   }
 }
 
+// Returns the last permitted start up to this time of day, or else the last of the day before.
+pub fn Template.start_before(self, time: Int) -> Int {
+  claim @starts.has(result)
+
+  @starts[(@starts.partition_point(start => start <= time) - 1).floor_mod(@starts.size)]
+}
+
 // Puts each break in turn as near to `wanted(its index)` as the rule allows.
 pub fn Template.breaks_near(self, wanted: fn(Int) -> Int) -> List<Break> {
   claim @lays_out(result)

@@ -34,6 +34,11 @@ test "the nearest start may be across midnight" {
     == [1, 1, 9, 9, 14, 1, 9]
 }
 
+test "the last start by some time may be on the day before" {
+  template = in_a_day(ShiftRule { length: 8, starts: [1, 9, 14] }) else panic("no layout")
+  expect [0, 1, 8, 9, 23].map(time => template.start_before(time)) == [14, 1, 1, 9, 14]
+}
+
 test "it makes the same layouts as trying every offset, and finds the cheapest" (seed: u64) {
   var rng = random.new(seed)
   for _ in 0..10 {
