@@ -74,6 +74,28 @@ pub fn cost(problem: Problem, day_size: Int, shifts: [DailyShift]) -> i128? {
   with_all_paid - i128(written.size - shifts.size) * problem.costs.per_shift
 }
 
+// Tries every count of every shift on every day. Nothing is gained by a count above the highest
+// demand or minimum, so pass that as `most_workers`. It returns the lowest cost with its number of
+// shifts and its waste, which break ties.
+pub fn best_score(problem: Problem, day_size: Int, most_workers: Int) -> (i128, Int, Int)? {
+  by_day = permitted(problem, day_size)
+  var plans: List<List<DailyShift>> = [[]]
+  for day, shifts in by_day {
+    for shift in Set.of(shifts) {
+      staffed = List.filled_by(most_workers, i => {
+        with_counts(shift, List.filled_by(by_day.size, other => if other == day { i + 1 } else { 0 }))
+      })
+
+      plans = plans.flat_map(plan => [plan] + staffed.map(added => joined(plan, added)))
+    }
+  }
+
+  plans.filter_map(plan => {
+    total = try cost(problem, day_size, plan)
+    (total, plan.size, model.waste(problem, written_out(plan, problem.demand.size, day_size)))
+  }).min()
+}
+
 // Lists the shift with another count on one day, and with other breaks on all its days.
 pub fn easy_changes(problem: Problem, day_size: Int, shift: DailyShift) -> List<DailyShift> {
   by_day = permitted(problem, day_size)
