@@ -18,12 +18,15 @@ None.
 7. Written out day by day, a plan has exactly the coverage, shortage and surplus that I was shown.
 8. Nobody is put on a shift on a day when no rule permits it.
 9. No plan that I'm given has more people starting shifts of one length in a day than my cap for it.
+10. A tiny problem gets a plan whenever there is one, and it's the cheapest, whatever the seed.
+    README.md says how small that is.
 
 ## Other rules
 - Two shifts with the same hours and different breaks are two shifts.
 - When the caps leave no way to meet the minimum, there's no plan, and designing fails with
   `caps_too_low`.
-- Within a tight `max_shifts`, the search may miss a plan. It then says only that it found none.
+- Within a tight `max_shifts`, the search may miss a plan for a problem that isn't tiny. It then says
+  only that it found none.
 - The same goes for tight caps, if a slot with a minimum can only be worked by capped lengths. If the
   search meets the minimum within the caps, but not within `max_shifts` too, it blames `max_shifts`.
 - A rule whose length has a cap of zero still permits its shifts. So it isn't refused as unusable,

@@ -254,11 +254,16 @@ test "the largest numbers don't overflow" {
   expect_sound(problem, design(problem, quick))
 }
 
-test "on tiny problems it finds the cheapest plan that there is" {
+// The first are tiny, and the second are just large enough to be left to annealing.
+fn few_slots() -> (Int, Int) { each((1, 6), (7, 8)) }
+
+test "on small problems it finds the cheapest plan that there is" {
   set_time_limit(120s)
+  (fewest, most) = few_slots()
   var rng = random.new(1), compared = 0
   while compared < 150 {
-    problem = model.random_problem(edit rng, 6, 2)
+    problem = model.random_problem(edit rng, most, 2)
+    if problem.demand.size < fewest { continue }
     if obstacle(problem) is not none or model.all_candidates(problem).size > 7 { continue }
     expect design(problem, Options { effort: 2 }).cost == model.lowest_cost(problem, 2)
 
@@ -275,9 +280,11 @@ test "on tiny problems it finds the cheapest plan that there is" {
 
 test "it does so within caps too, and fails only if they leave no plan" {
   set_time_limit(120s)
+  (fewest, most) = few_slots()
   var rng = random.new(4), compared = 0
   while compared < 150 {
-    var problem = model.random_problem(edit rng, 6, 2)
+    var problem = model.random_problem(edit rng, most, 2)
+    if problem.demand.size < fewest { continue }
     if obstacle(problem) is not none or model.all_candidates(problem).size > 7 { continue }
     problem.caps = model.random_caps(edit rng, problem, 2)
     if model.lowest_cost(problem, 2) is some(lowest) {

@@ -4,7 +4,7 @@
 import random
 import ../problem { Costs, max_number }
 import ../tally { minus, plus }
-import ./crew { Crew, made_crew_fits }
+import ./crew { Crew }
 import ./effect { Score }
 import ./refit { refit }
 import ./roster { Roster, are_between }
@@ -25,18 +25,18 @@ const rules_per_gap = 6
 
 // Rebuilds parts of the roster over and over, and keeps each result that's better. It has its own
 // copy of `rng`, so where it finds nothing, the rest of the search goes on undisturbed.
-pub fn rebuild(edit roster: Roster, templates: [Template], stages: Int, take rng: random.Rng) {
+pub fn rebuild(edit roster: Roster, templates: [Template], stages: Int, rng: random.Rng) {
   proved require templates.size > 0 and stand_for(templates, roster.calendar)
   proved require roster.is_settled() and roster.is_within_limit()
   claim never panics except [plus, minus]
   claim roster.calendar == old roster.calendar and roster.is_settled() and roster.is_within_limit()
   claim roster.totals.deficit <= old roster.totals.deficit
 
-  var tries_left = stages.saturating_mul(tries_per_stage)
+  var own = copy rng, tries_left = stages.saturating_mul(tries_per_stage)
   while tries_left > 0 {
     decreases tries_left
 
-    tries_left -= rebuild_once(edit roster, templates, min(tries_left, tries_per_rebuild), edit rng)
+    tries_left -= rebuild_once(edit roster, templates, min(tries_left, tries_per_rebuild), edit own)
     if roster.effect() is some(effect)
         and roster.calendar.problem.has_room_for(roster.crews.size + effect.shifts)
         and effect.score(roster.calendar.problem.costs) < Score {} {
@@ -155,7 +155,7 @@ fn offers_of(rule: Int, time: Int, roster: Roster, templates: [Template]) -> Lis
   breaks = roster.breaks_for(template, start, wanted)
   crew = Crew { template: rule, start, length: template.length, breaks }
   gaps = List.filled_by(calendar.days, day => {
-    if wanted[day] > 0 and crew.may_work(day, calendar) { gaps_on(day, crew, roster) } else { [] }
+    if wanted[day] > 0 and crew.may_work(day, calendar) { roster.gaps_on(day, crew) } else { [] }
   })
 
   full = List.filled_by(calendar.days, day => if gaps[day].is_empty() { 0 } else { wanted[day] })
@@ -172,26 +172,6 @@ fn Offer.of(take crew: Crew, gaps: [List<Int>], roster: Roster) -> Offer {
 
   is_new = roster.planned_counts(crew).all(count => count == 0)
   Offer { crew, is_new, filled, wasted: work - filled }
-}
-
-// Lists the gap in each slot that the crew works on the day.
-fn gaps_on(day: Int, crew: Crew, roster: Roster) -> List<Int> {
-  proved require crew.is_made_for(roster.calendar) and 0 <= day < roster.calendar.days
-  claim never panics except [minus]
-  claim result.size <= max_number and are_between(result, 0, max_number)
-
-  proof made_crew_fits(crew, roster.calendar)
-  (begin, slots) = (roster.calendar.slot_at(day, crew.start), roster.slots())
-  var gaps = List<Int>()
-  gaps.reserve(crew.length)
-  for index in 0..crew.breaks.size + 1 {
-    (from, to) = crew.stretch(index, begin, slots)
-    for at in from..to {
-      gaps.push(roster.gap_at(if at < slots { at } else { at - slots }))
-    }
-  }
-
-  gaps
 }
 
 // Whether this time's slot passes the test on any day.

@@ -78,6 +78,26 @@ pub inline fn Roster.gap_at(self, slot: Int) -> Int {
   wanted - @coverage[slot].clamp(0, wanted)
 }
 
+// Lists the gap in each slot that the crew works on the day.
+pub fn Roster.gaps_on(self, day: Int, crew: Crew) -> List<Int> {
+  proved require crew.is_made_for(@calendar) and 0 <= day < @calendar.days
+  claim never panics except [minus]
+  claim result.size <= max_number and are_between(result, 0, max_number)
+
+  proof made_crew_fits(crew, @calendar)
+  (begin, slots) = (@calendar.slot_at(day, crew.start), @slots())
+  var gaps = List<Int>()
+  gaps.reserve(crew.length)
+  for index in 0..crew.breaks.size + 1 {
+    (from, to) = crew.stretch(index, begin, slots)
+    for at in from..to {
+      gaps.push(@gap_at(if at < slots { at } else { at - slots }))
+    }
+  }
+
+  gaps
+}
+
 pub fn Roster.shifts(self) -> List<DailyShift> { @crews.map(crew => crew.shift()) }
 
 // The workers that the crew's shift will have on each day after a commit.

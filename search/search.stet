@@ -13,6 +13,7 @@ import ./polish { polish, take_last_savings }
 import ./rebuild { rebuild }
 import ./roster { Roster, settled_totals, sum_is_positive }
 import ./template { Template, stand_for }
+import ./tiny { best_roster, is_tiny }
 
 pub type Effort = Int where 1 <= it <= max_number
 
@@ -40,8 +41,8 @@ pub type NoPlan =
   | unusable_rule(rule: Int)
   // The slot has a minimum, but no permitted shift works in it.
   | unreachable_minimum(slot: Int)
-  // The search found no way to meet the minimum within max_shifts. Unlike the cases above, this
-  // doesn't show that there is none.
+  // The search found no way to meet the minimum within max_shifts. Unless the problem is tiny,
+  // this doesn't show that there is none.
   | too_few_shifts
   // The same, of the caps.
   | caps_too_low
@@ -89,14 +90,13 @@ pub fn find_shifts(calendar: Calendar, options: Options) -> List<DailyShift> fai
     if problem.caps.is_empty() { fail :unreachable_minimum(slot) }
     if first_unreachable(calendar, templates) is some(other) { fail :unreachable_minimum(other) }
     prove has_rule(problem.caps[0].length, problem)
-    best = seek_cover(
-      calendar,
-      templates,
-      max_number,
-      none,
-      stages_for(calendar, options),
-      edit rng,
-    ) else fail :caps_too_low
+    cover = if is_tiny(problem) {
+      best_roster(best, templates, none)
+    } else {
+      seek_cover(calendar, templates, max_number, none, stages_for(calendar, options), edit rng)
+    }
+
+    best = cover else fail :caps_too_low
   }
 
   proof settled_totals(best)
@@ -106,9 +106,40 @@ pub fn find_shifts(calendar: Calendar, options: Options) -> List<DailyShift> fai
     return []
   }
 
-  stages = stages_for(calendar, options)
+  found = if is_tiny(problem) {
+    best_roster(best, templates, problem.max_shifts)
+  } else {
+    improved(best, templates, stages_for(calendar, options), edit rng)
+  }
+
+  best = found else fail :too_few_shifts
+  proof settled_totals(best)
+  shifts = best.shifts()
+  proof roster_is_plan(best, shifts)
+  shifts
+}
+
+// Returns the best roster that annealing finds from one that meets the minimum, or none if it finds
+// none within max_shifts.
+fn improved(
+  take best: Roster,
+  templates: [Template],
+  stages: Int,
+  edit rng: random.Rng,
+) -> Roster? {
+  proved require templates.size > 0 and stand_for(templates, best.calendar)
+  proved require best.is_settled() and best.totals.deficit <= 0
+  proved require best.is_within_limit() or best.calendar.problem.minimum.size > 0
+  claim if result is some(roster) {
+    is_cover(roster, old best.calendar) and roster.is_within_limit()
+  } else {
+    not (old best).is_within_limit()
+  }
+
+  calendar = copy best.calendar
+  problem = calendar.problem
   if not problem.has_room_for(best.crews.size) {
-    best = cover_with_few_shifts(calendar, templates, stages, edit rng) else fail :too_few_shifts
+    best = try cover_with_few_shifts(calendar, templates, stages, edit rng)
   }
 
   for heat in if calendar.days > 1 { daily_round_heats } else { round_heats } {
@@ -131,9 +162,7 @@ pub fn find_shifts(calendar: Calendar, options: Options) -> List<DailyShift> fai
 
   take_last_savings(edit best, templates)
   proof settled_totals(best)
-  shifts = best.shifts()
-  proof roster_is_plan(best, shifts)
-  shifts
+  best
 }
 
 fn templates_for(calendar: Calendar) -> List<Template> fails NoPlan {

@@ -211,6 +211,26 @@ pub fn Template.breaks_near(self, wanted: fn(Int) -> Int) -> List<Break> {
   breaks
 }
 
+// Lists every layout of the breaks, which is only practical for a very short shift.
+pub fn Template.layouts(self) -> List<List<Break>> {
+  claim every layout in result { @lays_out(layout) }
+
+  var found: List<List<Break>> = [@breaks_near(_ => 0)]
+  for moved, window in @windows {
+    for layout in copy found {
+      for offset in window.first..window.last + 1 {
+        found.push_unique(@breaks_near(index => if index == moved {
+          offset
+        } else {
+          layout[index].offset
+        }))
+      }
+    }
+  }
+
+  found
+}
+
 // The claims are written in these terms.
 
 // There's a template for each of the problem's rules.

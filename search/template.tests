@@ -49,6 +49,7 @@ test "it makes the same layouts as trying every offset, and finds the cheapest" 
       continue
     }
 
+    expect Set.of(template.layouts()) == Set.of(layouts)
     for layout in layouts {
       expect template.breaks_near(index => layout[index].offset) == layout
     }

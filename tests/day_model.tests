@@ -83,17 +83,23 @@ pub fn best_score(problem: Problem, day_size: Int, most_workers: Int) -> (i128, 
   for day, shifts in by_day {
     for shift in Set.of(shifts) {
       staffed = List.filled_by(most_workers, i => {
-        with_counts(shift, List.filled_by(by_day.size, other => if other == day { i + 1 } else { 0 }))
+        with_counts(shift, List.filled_by(by_day.size, other => if other == day {
+          i + 1
+        } else {
+          0
+        }))
       })
 
       plans = plans.flat_map(plan => [plan] + staffed.map(added => joined(plan, added)))
     }
   }
 
-  plans.filter_map(plan => {
-    total = try cost(problem, day_size, plan)
-    (total, plan.size, model.waste(problem, written_out(plan, problem.demand.size, day_size)))
-  }).min()
+  plans
+    .filter_map(plan => {
+      total = try cost(problem, day_size, plan)
+      (total, plan.size, model.waste(problem, written_out(plan, problem.demand.size, day_size)))
+    })
+    .min()
 }
 
 // Lists the shift with another count on one day, and with other breaks on all its days.

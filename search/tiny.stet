@@ -1,0 +1,137 @@
+// Finds the best plan there is for a tiny problem, by dynamic programming. It offers each permitted
+// shift in turn to every draft of a plan, and drops the drafts that can't lead to the best.
+
+import ../problem { Problem, max_number }
+import ../tally { minus, plus }
+import ./crew { Crew, made_crew_fits }
+import ./effect { Effect, Score }
+import ./roster { Roster, are_between }
+import ./template { Template, stand_for }
+
+// README.md gives these numbers. They allow 4,096 patterns of gaps, and the time goes by those.
+const most_slots = 6
+const most_workers = 3
+
+pub fn is_tiny(problem: Problem) -> Bool {
+  problem.slots() <= most_slots
+    and problem.demand.all(wanted => wanted <= most_workers)
+    and problem.minimum.all(least => least <= most_workers)
+}
+
+// Returns the roster with the lowest score of all that meet the minimum within the caps and this
+// limit, if any does. That's `known` unless another is better.
+pub fn best_roster(known: Roster, templates: [Template], max_shifts: Int?) -> Roster? {
+  proved require known.is_settled() and stand_for(templates, known.calendar)
+  proved require (max_shifts else 0) >= 0
+  claim never panics except [plus, minus]
+  claim if result is some(best) {
+    is_draft(best, known, max_shifts) and best.totals.deficit <= 0
+  }
+
+  claim if max_shifts is none and known.totals.deficit <= 0 { result is not none }
+
+  limit = max_shifts else Int.max_value()
+  empty = Frozen.of(Roster.new(known.calendar))
+  var best = if known.crews.size <= limit { Frozen.of(known) } else { empty }
+  var drafts: List<Frozen<Roster>> = [empty]
+  for shift in every_shift(templates) {
+    var grown = List<Frozen<Roster>>()
+    for draft in take drafts {
+      if draft.crews.size >= limit or least_with_another_shift(draft) >= best.score() { continue }
+
+      grown.push(draft)
+      for counts in useful_counts(shift, draft) {
+        var next = copy draft.value
+        next.change(shift.with_counts(counts))
+        effect = next.effect() else continue
+        if draft.crews.size + effect.shifts > limit { continue }
+
+        next.commit()
+        if next.score() < best.score() { best = Frozen.of(next) }
+        grown.push(Frozen.of(next))
+      }
+    }
+
+    drafts = unbeaten(grown, shift.template, limit)
+  }
+
+  if best.totals.deficit <= 0 { best.into_owned() } else { none }
+}
+
+// Lists each permitted shift once. Those of one length are together, so only one cap matters at a
+// time.
+fn every_shift(templates: [Template]) -> List<Crew> {
+  var shifts = List<Crew>()
+  for index, template in templates {
+    for breaks in template.layouts() {
+      for start in template.starts {
+        crew = Crew { template: index, start, length: template.length, breaks }
+        if not shifts.any(other => other.is_same_shift(crew)) { shifts.push(crew) }
+      }
+    }
+  }
+
+  shifts.sort_by(shift => -shift.length)
+  shifts
+}
+
+// The draft's score if one more shift filled all its gaps, and wasted nothing.
+fn least_with_another_shift(draft: Roster) -> Score {
+  filled = Effect { surplus: draft.totals.surplus, shifts: draft.crews.size + 1 }
+  filled.score(draft.calendar.problem.costs)
+}
+
+// Lists the ways to staff a shift in which every worker fills some gap.
+fn useful_counts(shift: Crew, draft: Roster) -> List<List<Int>> {
+  var found: List<List<Int>> = [[]]
+  for day in 0..draft.calendar.days {
+    gaps = if shift.may_work(day, draft.calendar) { draft.gaps_on(day, shift) } else { [] }
+    most = gaps.max() else 0
+    found = found.flat_map(counts => List.filled_by(most + 1, count => counts + [count]))
+  }
+
+  found.filter(counts => counts.any(count => count > 0))
+}
+
+// A draft, by its index. Its `room` is the places left under a cap on each day, and then the shifts
+// left under the limit.
+data Rival { index: Int, score: Score, room: List<Int> }
+
+// Two drafts with the same gaps gain the same from any more shifts. So one isn't needed if the
+// other has as good a score and as much room.
+fn unbeaten(drafts: [Frozen<Roster>], rule: Int, limit: Int) -> List<Frozen<Roster>> {
+  var by_gaps = Map<List<Int>, List<Rival>>()
+  for index, draft in drafts {
+    gaps = List.filled_by(draft.slots(), slot => draft.gap_at(slot))
+
+    // Room for more workers than there are gaps to fill is of no use.
+    of_use = gaps.sum()
+    var room = List.filled_by(draft.calendar.days, day => draft.within_cap(rule, day, of_use))
+    room.push(min(limit - draft.crews.size, of_use))
+
+    rival = Rival { index, score: draft.score(), room }
+    edit rivals = by_gaps.get_or_insert(gaps, [])
+    if not rivals.any(other => other.beats(rival)) {
+      rivals.retain(other => not rival.beats(other))
+      rivals.push(rival)
+    }
+  }
+
+  by_gaps.values().flat_map(rivals => rivals.map(rival => drafts[rival.index]))
+}
+
+fn Rival.beats(self, other: Rival) -> Bool {
+  for index, left in @room {
+    if left < other.room[index] { return false }
+  }
+
+  @score <= other.score
+}
+
+// The claims are written in these terms.
+
+spec fn is_draft(roster: Roster, known: Roster, max_shifts: Int?) -> Bool {
+  roster.calendar == known.calendar
+    and roster.is_settled()
+    and roster.crews.size <= (max_shifts else roster.crews.size)
+}
