@@ -45,6 +45,7 @@ pub fn find_shifts(problem: Problem, options: Options) -> List<Shift> fails NoPl
   prove calendar.days == 1
   found = search.find_shifts(calendar, options)
   prove every shift in found { shift.counts.size == 1 }
+  prove every i in 0..found.size { found[i].counts.size == 1 }
   shifts = found.map(shift => Shift { ..shift.hours(), count: shift.counts[0] })
   proof same_plan(problem, found, shifts)
   shifts

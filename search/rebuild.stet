@@ -35,6 +35,10 @@ pub fn rebuild(edit roster: Roster, templates: [Template], stages: Int, rng: ran
   var own = copy rng, tries_left = stages.saturating_mul(tries_per_stage)
   while tries_left > 0 {
     decreases tries_left
+    invariant roster.calendar == old roster.calendar
+      and roster.is_settled()
+      and roster.is_within_limit()
+    invariant roster.totals.deficit <= old roster.totals.deficit
 
     tries_left -= rebuild_once(edit roster, templates, min(tries_left, tries_per_rebuild), edit own)
     if roster.effect() is some(effect)
@@ -166,7 +170,7 @@ fn offers_of(rule: Int, time: Int, roster: Roster, templates: [Template]) -> Lis
 fn Offer.of(take crew: Crew, gaps: [List<Int>], roster: Roster) -> Offer {
   var filled = 0.0, work = 0.0
   for day, count in crew.counts {
-    filled += F64(gaps[day].sum(gap => min(gap, count)))
+    filled += F64(gaps[day].sum(gap => i128(min(gap, count))))
     work += F64(gaps[day].size) * F64(count)
   }
 

@@ -81,8 +81,8 @@ pub inline fn Roster.gap_at(self, slot: Int) -> Int {
 // Lists the gap in each slot that the crew works on the day.
 pub fn Roster.gaps_on(self, day: Int, crew: Crew) -> List<Int> {
   proved require crew.is_made_for(@calendar) and 0 <= day < @calendar.days
-  claim never panics except [minus]
-  claim result.size <= max_number and are_between(result, 0, max_number)
+  claim never panics
+  claim are_between(result, 0, max_number)
 
   proof made_crew_fits(crew, @calendar)
   (begin, slots) = (@calendar.slot_at(day, crew.start), @slots())

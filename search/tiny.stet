@@ -1,9 +1,10 @@
 // Finds the best plan there is for a tiny problem, by dynamic programming. It offers each permitted
 // shift in turn to every draft of a plan, and drops the drafts that can't lead to the best.
 
+import ../calendar { Calendar }
 import ../problem { Problem, max_number }
 import ../tally { minus, plus }
-import ./crew { Crew, made_crew_fits }
+import ./crew { Crew, is_open }
 import ./effect { Effect, Score }
 import ./roster { Roster, are_between }
 import ./template { Template, stand_for }
@@ -25,22 +26,32 @@ pub fn best_roster(known: Roster, templates: [Template], max_shifts: Int?) -> Ro
   proved require (max_shifts else 0) >= 0
   claim never panics except [plus, minus]
   claim if result is some(best) {
-    is_draft(best, known, max_shifts) and best.totals.deficit <= 0
+    is_draft(best, known.calendar, max_shifts else best.crews.size) and best.totals.deficit <= 0
   }
 
   claim if max_shifts is none and known.totals.deficit <= 0 { result is not none }
 
+  calendar = known.calendar
   limit = max_shifts else Int.max_value()
-  empty = Frozen.of(Roster.new(known.calendar))
+  empty = Frozen.of(Roster.new(calendar))
   var best = if known.crews.size <= limit { Frozen.of(known) } else { empty }
   var drafts: List<Frozen<Roster>> = [empty]
-  for shift in every_shift(templates) {
+  for shift in every_shift(templates, proof_only(calendar)) {
+    invariant is_draft(best, calendar, limit) and are_drafts(drafts, calendar, limit)
+    invariant known.crews.size > limit or best.totals.deficit <= known.totals.deficit
+
     var grown = List<Frozen<Roster>>()
-    for draft in take drafts {
+    for draft in drafts {
+      invariant is_draft(best, calendar, limit) and are_drafts(grown, calendar, limit)
+      invariant known.crews.size > limit or best.totals.deficit <= known.totals.deficit
+
       if draft.crews.size >= limit or least_with_another_shift(draft) >= best.score() { continue }
 
       grown.push(draft)
       for counts in useful_counts(shift, draft) {
+        invariant is_draft(best, calendar, limit) and are_drafts(grown, calendar, limit)
+        invariant known.crews.size > limit or best.totals.deficit <= known.totals.deficit
+
         var next = copy draft.value
         next.change(shift.with_counts(counts))
         effect = next.effect() else continue
@@ -52,7 +63,7 @@ pub fn best_roster(known: Roster, templates: [Template], max_shifts: Int?) -> Ro
       }
     }
 
-    drafts = unbeaten(grown, shift.template, limit)
+    drafts = unbeaten(grown, calendar, shift.template, limit)
   }
 
   if best.totals.deficit <= 0 { best.into_owned() } else { none }
@@ -60,7 +71,10 @@ pub fn best_roster(known: Roster, templates: [Template], max_shifts: Int?) -> Ro
 
 // Lists each permitted shift once. Those of one length are together, so only one cap matters at a
 // time.
-fn every_shift(templates: [Template]) -> List<Crew> {
+fn every_shift(templates: [Template], _calendar: ProofOnly<Calendar>) -> List<Crew> {
+  proved require stand_for(templates, _calendar)
+  claim every shift in result { shift.is_made_for(_calendar) }
+
   var shifts = List<Crew>()
   for index, template in templates {
     for breaks in template.layouts() {
@@ -71,7 +85,7 @@ fn every_shift(templates: [Template]) -> List<Crew> {
     }
   }
 
-  shifts.sort_by(shift => -shift.length)
+  shifts.sort_with((first, second) => first.length > second.length)
   shifts
 }
 
@@ -83,8 +97,18 @@ fn least_with_another_shift(draft: Roster) -> Score {
 
 // Lists the ways to staff a shift in which every worker fills some gap.
 fn useful_counts(shift: Crew, draft: Roster) -> List<List<Int>> {
+  proved require shift.is_made_for(draft.calendar)
+  claim never panics
+  claim every counts in result {
+    counts.size == draft.calendar.days and may_staff(shift, counts, draft.calendar)
+  }
+
   var found: List<List<Int>> = [[]]
   for day in 0..draft.calendar.days {
+    invariant every counts in found {
+      counts.size == day and may_staff(shift, counts, draft.calendar)
+    }
+
     gaps = if shift.may_work(day, draft.calendar) { draft.gaps_on(day, shift) } else { [] }
     most = gaps.max() else 0
     found = found.flat_map(counts => List.filled_by(most + 1, count => counts + [count]))
@@ -99,14 +123,30 @@ data Rival { index: Int, score: Score, room: List<Int> }
 
 // Two drafts with the same gaps gain the same from any more shifts. So one isn't needed if the
 // other has as good a score and as much room.
-fn unbeaten(drafts: [Frozen<Roster>], rule: Int, limit: Int) -> List<Frozen<Roster>> {
+fn unbeaten(
+  drafts: [Frozen<Roster>],
+  calendar: Calendar,
+  rule: Int,
+  limit: Int,
+) -> List<Frozen<Roster>> {
+  proved require 0 <= rule < calendar.problem.rules.size and limit >= 0
+  proved require every draft in drafts { draft.calendar == calendar }
+  claim never panics except [plus, minus]
+  claim every draft in result { drafts.has(draft) }
+
   var by_gaps = Map<List<Int>, List<Rival>>()
   for index, draft in drafts {
+    invariant every _, rivals in by_gaps {
+      every rival in rivals {
+        0 <= rival.index < index and rival.room.size == calendar.days + 1
+      }
+    }
+
     gaps = List.filled_by(draft.slots(), slot => draft.gap_at(slot))
 
     // Room for more workers than there are gaps to fill is of no use.
     of_use = gaps.sum()
-    var room = List.filled_by(draft.calendar.days, day => draft.within_cap(rule, day, of_use))
+    var room = List.filled_by(calendar.days, day => draft.within_cap(rule, day, of_use))
     room.push(min(limit - draft.crews.size, of_use))
 
     rival = Rival { index, score: draft.score(), room }
@@ -130,8 +170,15 @@ fn Rival.beats(self, other: Rival) -> Bool {
 
 // The claims are written in these terms.
 
-spec fn is_draft(roster: Roster, known: Roster, max_shifts: Int?) -> Bool {
-  roster.calendar == known.calendar
-    and roster.is_settled()
-    and roster.crews.size <= (max_shifts else roster.crews.size)
+spec fn is_draft(roster: Roster, calendar: Calendar, limit: Int) -> Bool {
+  roster.calendar == calendar and roster.is_settled() and roster.crews.size <= limit
+}
+
+spec fn are_drafts(drafts: [Frozen<Roster>], calendar: Calendar, limit: Int) -> Bool {
+  every draft in drafts { is_draft(draft, calendar, limit) }
+}
+
+spec fn may_staff(shift: Crew, counts: [Int], calendar: Calendar) -> Bool {
+  are_between(counts, 0, max_number)
+    and every day in 0..counts.size { counts[day] == 0 or is_open(shift.hours(), day, calendar) }
 }
