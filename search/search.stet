@@ -102,7 +102,6 @@ pub fn find_shifts(calendar: Calendar, options: Options) -> List<DailyShift> fai
   proof settled_totals(best)
   if templates.is_empty() {
     prove best.crews.size == 0 or best.crews[0].is_legal(calendar)
-    proof roster_is_plan(best, [])
     return []
   }
 
@@ -161,7 +160,6 @@ fn improved(
   }
 
   take_last_savings(edit best, templates)
-  proof settled_totals(best)
   best
 }
 

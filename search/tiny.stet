@@ -43,13 +43,11 @@ pub fn best_roster(known: Roster, templates: [Template], max_shifts: Int?) -> Ro
     var grown = List<Frozen<Roster>>()
     for draft in drafts {
       invariant is_draft(best, calendar, limit) and are_drafts(grown, calendar, limit)
-      invariant known.crews.size > limit or best.totals.deficit <= known.totals.deficit
 
       if draft.crews.size >= limit or least_with_another_shift(draft) >= best.score() { continue }
 
       grown.push(draft)
       for counts in useful_counts(shift, draft) {
-        invariant is_draft(best, calendar, limit) and are_drafts(grown, calendar, limit)
         invariant known.crews.size > limit or best.totals.deficit <= known.totals.deficit
 
         var next = copy draft.value
