@@ -13,7 +13,7 @@ pub fn expect_found(case: Case, options: Options) {
   if cost > case.cost { fail Missed { name, seed, cost, by_eye: case.cost } }
 }
 
-fn cost_of(case: Case, options: Options) -> i128 {
+pub fn cost_of(case: Case, options: Options) -> i128 {
   size = case.slots_per_day else return shifts.design(case.problem, options).cost
   shifts.design_daily(case.problem, size, options).cost
 }
