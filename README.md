@@ -80,8 +80,8 @@ fn main() {
 ```
 ```text
 [1, 1, 1, 1, 1, 1, 1] from 2:00 for 4 hours, breaks at []
-[1, 1, 1, 1, 2, 0, 0] from 6:00 for 8 hours, breaks at [10]
-[3, 3, 3, 3, 4, 1, 1] from 6:00 for 8 hours, breaks at [11]
+[1, 1, 1, 1, 1, 0, 1] from 6:00 for 8 hours, breaks at [10]
+[3, 3, 3, 3, 5, 1, 0] from 6:00 for 8 hours, breaks at [11]
 [3, 3, 3, 3, 4, 0, 0] from 8:00 for 8 hours, breaks at [12]
 [0, 0, 0, 0, 0, 2, 2] from 8:00 for 12 hours, breaks at []
 [1, 1, 1, 1, 2, 1, 1] from 10:00 for 8 hours, breaks at [13]
@@ -167,15 +167,22 @@ that has a minimum, or if it finds no way to meet the minimum within the caps (`
 within `max_shifts` as well (`too_few_shifts`).
 
 ## How good and how fast
-The search is simulated annealing over shifts and counts, which slides each candidate's breaks into
-the lulls by dynamic programming. It isn't sure to find the cheapest plan. On days of quarter hours,
+A problem is *tiny* if its whole period has at most 6 slots, and no demand or minimum is above 3. It
+may have any rules, days, costs, caps and `max_shifts`. A tiny problem gets a plan whenever there is
+one, and it's the cheapest, whatever the seed and the effort.
+
+For any other, the search is simulated annealing over shifts and counts, which slides each
+candidate's breaks into the lulls by dynamic programming. Between rounds, it takes out groups of
+shifts and fills the gaps afresh. It isn't sure to find the cheapest plan. On days of quarter hours,
 seeds often differ in cost by 5 to 15%, so try a few, or a higher effort, if that matters. Where a
-few shifts would fit the demand exactly it usually finds them, but a miss can cost many times more.
+few shifts would fit the demand exactly it usually finds them, but a miss can cost many times more,
+and another seed or a higher effort doesn't always mend it.
 
 It can also miss a plan when `max_shifts` is at or near the fewest that would do, most of all over
 several weeks without days. If it fails with `too_few_shifts`, try a higher effort or another shift
 or two. In the same way, it can miss a plan when the caps leave almost nobody to spare above the
-minimum, and a plan that it does find then can cost 40% more than one that's known to fit.
+minimum, and a plan that it does find then can cost 40% more than one that's known to fit. On days
+of quarter hours, it usually finds none if neither the caps nor `max_shifts` have anything to spare.
 
 With four lengths and up to three breaks, on one core, the default effort takes about 2 seconds for a
 day of quarter hours, 10 for a day of minutes and 12 for a week of quarter hours. A year of quarter
@@ -222,8 +229,8 @@ Of the failures, with or without days:
   works, so no list of shifts would do.
 - Otherwise designing gives you a plan, with two exceptions. It may fail with `too_few_shifts` if
   you set `max_shifts`, and with `caps_too_low` if some slot has a minimum that no uncapped length
-  can work. Neither failure shows that there is no plan, and the proofs allow them however high the
-  limit or the caps are.
+  can work. The proofs don't show that there is then no plan, even for a tiny problem, and they
+  allow these failures however high the limit or the caps are.
 
 Of the search:
 - A designed plan lists its shifts in order of their starts, and never lists one twice.
@@ -237,6 +244,12 @@ about nine billion slots, over all their days. The proofs say nothing of how che
 or of running out of memory.
 
 ## What's only tested
+- That a tiny problem gets the cheapest plan, and is refused only if it has none. This is tested
+  against a model that tries every plan, with up to a dozen shifts to choose from, and against known
+  plans with every possible shift.
+- That designing matches a plan made by eye in three kinds of week: where a capped length is needed
+  for the evenings, where peaks stand on a steady base, and where one day's morning takes a whole
+  cap. slow/every_seed.stet, which you run by hand, tries them all at the default effort.
 - That designing finds a plan within `max_shifts`. It can miss one, and then fails with
   `too_few_shifts`.
 - That it finds a way to meet a minimum that needs capped lengths. It can miss one, and then fails
@@ -248,10 +261,11 @@ or of running out of memory.
 - That a shift which follows different rules on different days gets the cheapest breaks that all its
   days permit.
 - That at one cost it prefers fewer shifts, and then less waste.
-- That the same seed gives the same plan, and another seed gives another search. Calls without
-  days get the plans that they did before days were added, unless an easy saving was left.
-- That it finds the cheapest plan for tiny problems, recovers shifts that fit a demand exactly, and
-  wastes little at real sizes, with days or without. The first and last are tested with caps too.
+- That the same seed gives the same plan, and that another seed gives another search unless the
+  problem is tiny.
+- That it finds the cheapest plan for 7 or 8 slots with a few shifts to choose from, recovers shifts
+  that fit a demand exactly, and wastes little at real sizes, with days or without. The first and
+  last are tested with caps too. slow/mean_costs.stet checks the costs at real sizes over eight seeds.
 - That a minimum adds little to the time, even with fine slots or hundreds of rules, and that a year
   takes at most four times as long as its parts. The second is in slow/long_periods.stet, which you
   run by hand.
