@@ -119,8 +119,8 @@ part_time = Problem { ..week, caps: [Cap { length: 4, most: 2 }] }
 
 ## The calls
 - `design(problem, options)` searches for the cheapest plan. You can leave out the `Options`, which
-  are an `effort` (from 1 up, and 100 by default) and a `seed`. Time is roughly in proportion to
-  the effort. The same input gives the same plan.
+  are an `effort` (from 1 up, and 100 by default) and a `seed`. The same input gives the same plan.
+  Some problems take minutes even at an effort of 1, as "What's slow" explains below.
 - `evaluate(problem, shifts)` checks and counts shifts of your own, such as today's roster or a plan
   that you've edited.
 - `design_daily(problem, slots_per_day, options)` and
@@ -166,7 +166,7 @@ day. Designing fails with a `NoPlan` if a rule permits no shift, if no permitted
 that has a minimum, or if it finds no way to meet the minimum within the caps (`caps_too_low`) or
 within `max_shifts` as well (`too_few_shifts`).
 
-## How good and how fast
+## How good
 A problem is *tiny* if its whole period has at most 6 slots, and no demand or minimum is above 3. It
 may have any rules, days, costs, caps and `max_shifts`. A tiny problem gets a plan whenever there is
 one, and it's the cheapest, whatever the seed and the effort.
@@ -184,20 +184,50 @@ or two. In the same way, it can miss a plan when the caps leave almost nobody to
 minimum, and a plan that it does find then can cost 40% more than one that's known to fit. On days
 of quarter hours, it usually finds none if neither the caps nor `max_shifts` have anything to spare.
 
-With four lengths and up to three breaks, on one core, the default effort takes about 2 seconds for a
-day of quarter hours, 10 for a day of minutes and 12 for a week of quarter hours. A year of quarter
-hours takes 70 seconds and 10 MB at an effort of 5. Those are for a peak of 40 workers. Once a plan
-has thousands of shifts, time grows faster than the period: a year with 2,000 workers takes nearly
-3 minutes at an effort of 1. It's quicker to design such a year a few weeks at a time.
+## How fast
+These times are for one core, and another machine may take two or three times as long. The problem is
+`busy_days` in test/days.stet, with four lengths, up to three breaks, a minimum and a peak of 40
+workers. Tiny problems seldom take half a second, and the slowest of 1,500 took 1.5.
 
-With days and a limit of ten shifts, that week of quarter hours takes less time than it does without
-them, and costs from about 820 to 1,040, depending on the seed. A year takes 15 seconds at an effort
-of 5. Time keeps near to the number of days up to about a thousand, and then grows with its square:
-10,000 days of four slots take over a minute at an effort of 1.
+| Period | Effort | Without days | With days and a limit of ten shifts |
+|-|-|-|-|
+| A day of quarter hours | 100 | 1 second | |
+| A day of minutes | 100 | 4 seconds | |
+| A week of quarter hours | 100 | 5 seconds | 3 seconds |
+| A year of quarter hours | 5 | 25 seconds | 6 seconds |
+| A year of quarter hours | 100 | 8 minutes | 2 minutes |
+
+With days and that limit, the week costs from about 820 to 1,040, depending on the seed.
 
 A cap adds little to the time. With no minimum, no limit on shifts and a cap of 8 on its four-hour
 shifts, that week with days costs from about 750 to 830. If the caps make the minimum hard to meet,
 looking for a way takes a search of its own, and more with a tight `max_shifts`.
+
+### What's slow, and what to do about it
+The effort only sets the time that's spent searching. Designing also tidies its plans, by trying each
+shift's count on each day, and its breaks, over and over. No effort limits that, and with hundreds of
+shifts and many days or workers it can take most of the time.
+
+- **Many days, with no `max_shifts`.** With days, a peak of 2,000 and no minimum, the week takes 0.3
+  seconds at an effort of 1, but a year takes about 2 minutes, at an effort of 1 or 5. Set
+  `max_shifts`: at an effort of 1, that year takes 3 seconds with a limit of 30, and 8 with 100. Or
+  design four weeks at a time, at 2 seconds each, though each part then gets its own shifts.
+- **Very many workers.** A shift's price is then so small beside the waste that a plan gets thousands
+  of shifts. With days, its minimum and a peak of 900,000, the week takes from 30 to 70 seconds at
+  the default effort, and can still take 30 at an effort of 10. It takes 5 with a `max_shifts` of
+  100, or with `per_shift` raised in step with the demand. Fewer shifts leave more waste.
+- **Shifts that are very short for the day.** The search's time goes by the effort, times the number
+  of shifts of the rules' mean length that it takes to span a day. With no day's size, that's the
+  whole period. So a flat demand of 3 over 672 slots takes nearly 40 seconds with shifts of one slot,
+  and 1 second with shifts of 32. Lower the effort: at 1, the first takes 0.4 seconds, and its plan
+  is as cheap. Giving a day's size helps too.
+- **A long period without days.** Lower the effort, as the table shows. But once a plan has thousands
+  of shifts, time grows faster than the period: at an effort of 1, four weeks with a peak of 2,000
+  take 2 seconds, and a year takes a minute. Give a day's size and `max_shifts`, or design a few
+  weeks at a time.
+- **Thousands of days.** Even with a limit of ten shifts, time grows with the square of the days from
+  about a thousand on. At an effort of 1, 1,000 days of four slots take under a second, and 10,000
+  take 45 seconds. Design them in parts.
 
 ## What's proved
 For every plan that any call returns:
@@ -267,6 +297,7 @@ or of running out of memory.
   that fit a demand exactly, and wastes little at real sizes, with days or without. The first and
   last are tested with caps too. slow/mean_costs.stet checks the costs at real sizes over eight seeds.
 - That a minimum adds little to the time, even with fine slots or hundreds of rules, and that a year
-  takes at most four times as long as its parts. The second is in slow/long_periods.stet, which you
-  run by hand.
+  without days takes at most four times as long as its parts. The second is for peaks of up to 500,
+  and is in slow/long_periods.stet, which you run by hand.
+- That with days and a limit of 30 shifts, very many workers take at most four times as long as a few.
 - That a failure's message names the same slot, rule, shift or length as the failure.

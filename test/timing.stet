@@ -2,12 +2,24 @@
 // compared with another one, and not with a number of seconds.
 
 import random
-import shifts { BreakRule, Costs, Problem, ShiftRule }
+import shifts { BreakRule, Costs, Options, Problem, ShiftRule }
 import ./days { busy_days, costs, expect_about_as_fast, time_to_design }
 
 fn expect_minimum_is_cheap(name: Str, problem: Problem) {
   without = time_to_design(Problem { ..problem, minimum: [] })
   expect_about_as_fast(name, time_to_design(problem), without)
+}
+
+// README.md recommends a limit on shifts for these, which take far longer without one.
+fn expect_limit_is_quick(name: Str, days: Int, peak: F64, effort: Int) {
+  few = time_with_limit(busy_days(days, 1, 40.0), effort)
+  expect_about_as_fast(name, time_with_limit(busy_days(days, 1, peak), effort), few)
+}
+
+fn time_with_limit(problem: Problem, effort: Int) -> Duration {
+  began = Clock.monotonic()
+  _ = shifts.design_daily(Problem { ..problem, max_shifts: 30 }, 96, Options { effort })
+  Clock.monotonic() - began
 }
 
 // A shift can be any number of minutes from 4 to 10 hours.
@@ -57,4 +69,6 @@ fn main() {
   }
 
   expect_minimum_is_cheap("a week of minutes, with shifts of any length", any_length())
+  expect_limit_is_quick("a year for 2,000, with 30 shifts", 364, 2000.0, effort: 1)
+  expect_limit_is_quick("a week for 900,000, with 30 shifts", 7, 9e5, effort: 10)
 }
