@@ -96,7 +96,7 @@ test "the same holds for days of up to 96 slots and a billion workers" (seed: u6
   expect obstacle(problem) is none
   expect_sound(problem, found)
 
-  // Rule 6 in NOTES.md holds until counts reach a million.
+  // Rule 5 in NOTES.md holds until counts reach a million.
   if found.shifts.all(shift => shift.count < 1_000_000) { expect_no_easy_saving(problem, found) }
   if most_workers <= 2_000 { expect_no_better_tie(problem, found) }
 }

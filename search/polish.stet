@@ -16,7 +16,7 @@ const max_passes = 1_000
 const any_gain = Score {}
 const lower_cost = Score { shifts: Int.min_value() }
 
-// No saving is left in a plan whose counts are all below this (rule 6 in NOTES.md).
+// No saving is left in a plan whose counts are all below this (rule 5 in NOTES.md).
 const large_count = 1_000_000
 
 pub fn polish(edit roster: Roster, templates: [Template]) {
