@@ -82,7 +82,7 @@ test "it returns a sound plan whenever there is one, and otherwise says why not"
   expect_no_better_tie(problem, found)
 }
 
-test "the same holds for days of up to 96 slots and a billion workers" (seed: u64) {
+test "up to 96 slots and a billion workers get a sound plan, or the reason for none" (seed: u64) {
   set_time_limit(120s)
   var rng = random.new(seed)
   most_workers = [8, 60, 2_000, 999_999, max_number][rng.below(5)]
@@ -117,7 +117,7 @@ test "no easy saving is left with hundreds of thousands of workers" {
   expect_no_easy_saving(problem, design(problem, quick))
 }
 
-test "nor in drawn problems of that kind" (seed: Int) {
+test "no easy saving is left in drawn problems with hundreds of thousands of workers" (seed: Int) {
   problem = creeping_problem(seed)
   expect_no_easy_saving(problem, design(problem, quick))
 }
@@ -257,50 +257,52 @@ test "the largest numbers don't overflow" {
 // The first are tiny, and the second are just large enough to be left to annealing.
 fn few_slots() -> (Int, Int) { each((1, 6), (7, 8)) }
 
-test "on small problems it finds the cheapest plan that there is" {
-  set_time_limit(120s)
-  (fewest, most) = few_slots()
-  var rng = random.new(1), compared = 0
-  while compared < 150 {
-    problem = model.random_problem(edit rng, most, 2)
-    if problem.demand.size < fewest { continue }
-    if obstacle(problem) is not none or model.all_candidates(problem).size > 7 { continue }
-    expect design(problem, Options { effort: 2 }).cost == model.lowest_cost(problem, 2)
-
-    limited = Problem { ..problem, max_shifts: rng.below(3) }
-    if model.lowest_cost(limited, 2) is some(lowest) {
-      expect design(limited, Options { effort: 2 }).cost == lowest
-    } else {
-      expect design(limited, quick) fails :too_few_shifts
-    }
-
-    compared += 1
+// Draws a problem with few enough plans for the model to try them all.
+fn small_problem(edit rng: random.Rng, fewest_slots: Int, most_slots: Int) -> Problem {
+  loop {
+    problem = model.random_problem(edit rng, most_slots, 2)
+    if problem.demand.size < fewest_slots or obstacle(problem) is not none { continue }
+    if model.all_candidates(problem).size <= 7 { return problem }
   }
 }
 
-test "it does so within caps too, and fails only if they leave no plan" {
+// Checks that a small problem gets the model's lowest cost, or the right failure. If it has a plan,
+// this checks it again with a drawn limit on its shifts.
+fn expect_cheapest(problem: Problem, highest_limit: Int, edit rng: random.Rng) {
+  lowest = model.lowest_cost(problem, 2) else {
+    expect not problem.caps.is_empty()
+    expect design(problem, quick) fails :caps_too_low
+    return
+  }
+
+  expect design(problem, Options { effort: 2 }).cost == lowest
+
+  limited = Problem { ..problem, max_shifts: rng.below(highest_limit + 1) }
+  if model.lowest_cost(limited, 2) is some(lowest_limited) {
+    expect design(limited, Options { effort: 2 }).cost == lowest_limited
+  } else {
+    expect design(limited, quick) fails :too_few_shifts
+  }
+}
+
+test "a small problem gets the cheapest plan that there is" {
   set_time_limit(120s)
   (fewest, most) = few_slots()
-  var rng = random.new(4), compared = 0
-  while compared < 150 {
-    var problem = model.random_problem(edit rng, most, 2)
-    if problem.demand.size < fewest { continue }
-    if obstacle(problem) is not none or model.all_candidates(problem).size > 7 { continue }
+  var rng = random.new(1)
+  for _ in 0..150 {
+    problem = small_problem(edit rng, fewest, most)
+    expect_cheapest(problem, highest_limit: 2, edit rng)
+  }
+}
+
+test "a small problem gets the cheapest plan within its caps, and fails only if they leave none" {
+  set_time_limit(120s)
+  (fewest, most) = few_slots()
+  var rng = random.new(4)
+  for _ in 0..150 {
+    var problem = small_problem(edit rng, fewest, most)
     problem.caps = model.random_caps(edit rng, problem, 2)
-    if model.lowest_cost(problem, 2) is some(lowest) {
-      expect design(problem, Options { effort: 2 }).cost == lowest
-
-      limited = Problem { ..problem, max_shifts: rng.below(4) }
-      if model.lowest_cost(limited, 2) is some(lowest_limited) {
-        expect design(limited, Options { effort: 2 }).cost == lowest_limited
-      } else {
-        expect design(limited, quick) fails :too_few_shifts
-      }
-    } else {
-      expect design(problem, quick) fails :caps_too_low
-    }
-
-    compared += 1
+    expect_cheapest(problem, highest_limit: 3, edit rng)
   }
 }
 

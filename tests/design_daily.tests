@@ -148,34 +148,16 @@ fn obstacle(problem: Problem, day_size: Int) -> NoPlan? {
   none
 }
 
-test "it returns a sound plan whenever there is one, and otherwise says why not" (seed: u64) {
-  set_time_limit(120s)
-  var rng = random.new(seed)
-  most_workers = [3, 3, 40, 999_999, max_number][rng.below(5)]
-  (drawn, day_size) = day_model.random_problem(edit rng, 4, 9, most_workers)
-  problem = Problem { ..drawn, max_shifts: if rng.chance(0.3) { rng.below(5) } else { none } }
-  plan = design_daily(problem, day_size, quick) catch NoPlan(why) {
-    expect (obstacle(problem, day_size) else :too_few_shifts) == why
-    expect why != :too_few_shifts or problem.max_shifts is not none
-    return
-  }
-
-  expect obstacle(problem, day_size) is none
-  expect_sound(problem, day_size, plan)
-  if plan.written_out.all(shift => shift.count < 1_000_000) {
-    expect_no_easy_saving(problem, day_size, plan)
-  }
-}
-
-test "the same holds within caps" (seed: u64) {
-  set_time_limit(120s)
+// Draws up to four days of nine slots, for anything from a few workers to a billion, and checks the
+// plan or the failure that they get.
+fn expect_drawn_days_are_answered(seed: u64, has_caps: Bool) {
   var rng = random.new(seed)
   most_workers = [3, 3, 40, 999_999, max_number][rng.below(5)]
   (drawn, day_size) = day_model.random_problem(edit rng, 4, 9, most_workers)
   problem = Problem {
     ..drawn,
     max_shifts: if rng.chance(0.3) { rng.below(5) } else { none },
-    caps: model.random_caps(edit rng, drawn, most_workers),
+    caps: if has_caps { model.random_caps(edit rng, drawn, most_workers) } else { [] },
   }
 
   plan = design_daily(problem, day_size, quick) catch NoPlan(why) {
@@ -192,6 +174,16 @@ test "the same holds within caps" (seed: u64) {
   if plan.written_out.all(shift => shift.count < 1_000_000) {
     expect_no_easy_saving(problem, day_size, plan)
   }
+}
+
+test "drawn days get a sound plan with no easy saving, or the reason for none" (seed: u64) {
+  set_time_limit(120s)
+  expect_drawn_days_are_answered(seed, has_caps: false)
+}
+
+test "capped days get a sound plan with no easy saving, or the reason for none" (seed: u64) {
+  set_time_limit(120s)
+  expect_drawn_days_are_answered(seed, has_caps: true)
 }
 
 // Returns a tiny problem with few enough plans for the model to try them all, and its day's size.
