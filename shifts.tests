@@ -1,4 +1,5 @@
 import random
+import ./tests/checks { expect_cheapest }
 import ./tests/model
 
 const quick = Options { effort: 1 }
@@ -54,29 +55,15 @@ fn expect_no_better_tie(problem: Problem, found: Plan) {
   }
 }
 
-// Why the model says that there's no plan.
-fn obstacle(problem: Problem) -> NoPlan? {
-  if problem.rules.find_where(rule => model.candidates(problem, rule).is_empty()) is some(rule) {
-    return :unusable_rule(rule)
-  }
-
-  reach = model.coverage(model.all_candidates(problem), problem.demand.size)
-  for slot, least in problem.minimum {
-    if least > 0 and reach[slot] == 0 { return :unreachable_minimum(slot) }
-  }
-
-  none
-}
-
 test "it returns a sound plan whenever there is one, and otherwise says why not" (seed: u64) {
   var rng = random.new(seed)
   problem = model.random_problem(edit rng, 14, 5)
   found = design(problem, quick) catch NoPlan(why) {
-    expect obstacle(problem) == why
+    expect model.obstacle(problem) == why
     return
   }
 
-  expect obstacle(problem) is none
+  expect model.obstacle(problem) is none
   expect_sound(problem, found)
   expect_no_easy_saving(problem, found)
   expect_no_better_tie(problem, found)
@@ -88,12 +75,12 @@ test "up to 96 slots and a billion workers get a sound plan, or the reason for n
   most_workers = [8, 60, 2_000, 999_999, max_number][rng.below(5)]
   problem = model.random_day(edit rng, most_workers)
   found = design(problem, Options { effort: 1, seed: Int.wrap(seed) }) catch NoPlan(why) {
-    expect (obstacle(problem) else :too_few_shifts) == why
+    expect (model.obstacle(problem) else :too_few_shifts) == why
     expect why != :too_few_shifts or problem.max_shifts is not none
     return
   }
 
-  expect obstacle(problem) is none
+  expect model.obstacle(problem) is none
   expect_sound(problem, found)
 
   // Rule 5 in NOTES.md holds until counts reach a million.
@@ -254,53 +241,19 @@ test "the largest numbers don't overflow" {
   expect_sound(problem, design(problem, quick))
 }
 
-// The first are tiny, and the second are just large enough to be left to annealing.
-fn few_slots() -> (Int, Int) { each((1, 6), (7, 8)) }
-
-// Draws a problem with few enough plans for the model to try them all.
-fn small_problem(edit rng: random.Rng, fewest_slots: Int, most_slots: Int) -> Problem {
-  loop {
-    problem = model.random_problem(edit rng, most_slots, 2)
-    if problem.demand.size < fewest_slots or obstacle(problem) is not none { continue }
-    if model.all_candidates(problem).size <= 7 { return problem }
-  }
-}
-
-// Checks that a small problem gets the model's lowest cost, or the right failure. If it has a plan,
-// this checks it again with a drawn limit on its shifts.
-fn expect_cheapest(problem: Problem, highest_limit: Int, edit rng: random.Rng) {
-  lowest = model.lowest_cost(problem, 2) else {
-    expect not problem.caps.is_empty()
-    expect design(problem, quick) fails :caps_too_low
-    return
-  }
-
-  expect design(problem, Options { effort: 2 }).cost == lowest
-
-  limited = Problem { ..problem, max_shifts: rng.below(highest_limit + 1) }
-  if model.lowest_cost(limited, 2) is some(lowest_limited) {
-    expect design(limited, Options { effort: 2 }).cost == lowest_limited
-  } else {
-    expect design(limited, quick) fails :too_few_shifts
-  }
-}
-
-test "a small problem gets the cheapest plan that there is" {
+test "7 or 8 slots, which are just too many to be tiny, get the cheapest plan that there is" {
   set_time_limit(120s)
-  (fewest, most) = few_slots()
   var rng = random.new(1)
   for _ in 0..150 {
-    problem = small_problem(edit rng, fewest, most)
-    expect_cheapest(problem, highest_limit: 2, edit rng)
+    expect_cheapest(model.small_problem(edit rng, 7, 8), highest_limit: 2, edit rng)
   }
 }
 
-test "a small problem gets the cheapest plan within its caps, and fails only if they leave none" {
+test "7 or 8 slots get the cheapest plan within their caps, and fail only if those leave none" {
   set_time_limit(120s)
-  (fewest, most) = few_slots()
   var rng = random.new(4)
   for _ in 0..150 {
-    var problem = small_problem(edit rng, fewest, most)
+    var problem = model.small_problem(edit rng, 7, 8)
     problem.caps = model.random_caps(edit rng, problem, 2)
     expect_cheapest(problem, highest_limit: 3, edit rng)
   }
@@ -332,7 +285,7 @@ test "a limit that some plan is known to meet is met" {
   var rng = random.new(2), tried = 0
   while tried < 100 {
     problem = model.random_problem(edit rng, 14, 5)
-    if obstacle(problem) is not none { continue }
+    if model.obstacle(problem) is not none { continue }
 
     // At this price the plan has as few shifts as the search can manage.
     costly = Problem { ..problem, costs: Costs { ..problem.costs, per_shift: 10_000 } }

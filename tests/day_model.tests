@@ -2,6 +2,7 @@
 
 import random
 import ../problem { Problem, ShiftRule }
+import ../search/search { NoPlan }
 import ../shift { DailyShift, Shift }
 import ./model
 
@@ -100,6 +101,28 @@ pub fn best_score(problem: Problem, day_size: Int, most_workers: Int) -> (i128, 
       (total, plan.size, model.waste(problem, written_out(plan, problem.demand.size, day_size)))
     })
     .min()
+}
+
+// Why there's no plan, whatever the caps and the limit on shifts.
+pub fn obstacle(problem: Problem, day_size: Int) -> NoPlan? {
+  for index, rule in problem.rules {
+    by_day = permitted(Problem { ..problem, rules: [rule] }, day_size)
+    if by_day.all(shifts => shifts.is_empty()) { return :unusable_rule(index) }
+  }
+
+  var everyone = List<Shift>()
+  for day, shifts in permitted(problem, day_size) {
+    for shift in shifts {
+      everyone.push(Shift { ..shift, start: day * day_size + shift.start })
+    }
+  }
+
+  reach = model.coverage(everyone, problem.demand.size)
+  for slot, least in problem.minimum {
+    if least > 0 and reach[slot] == 0 { return :unreachable_minimum(slot) }
+  }
+
+  none
 }
 
 // Lists the shift with another count on one day, and with other breaks on all its days.

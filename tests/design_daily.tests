@@ -3,6 +3,7 @@ import shifts {
   Break, BreakRule, Cap, Costs, DailyPlan, DailyShift, NoPlan, Options, Problem, Shift, ShiftRule,
   design, design_daily, evaluate_daily, max_number,
 }
+import ./checks { expect_sound_days }
 import ./day_model
 import ./model
 
@@ -97,21 +98,6 @@ test "a rule with no day on which it can be worked permits no shift" {
     == [DailyShift { start: 3, length: 2, counts: [0, 0, 1] }]
 }
 
-// Checks a plan against the model, and not against the code that made or counted it.
-fn expect_sound(problem: Problem, day_size: Int, plan: DailyPlan) {
-  permitted = day_model.permitted(problem, day_size)
-  for shift in plan.shifts {
-    expect shift.counts.size == permitted.size and shift.counts.all(count => count >= 0)
-    expect shift.counts.sum() > 0 and day_model.refused_days(shift, permitted).is_empty()
-  }
-
-  expect Set.of(plan.shifts.map(day_model.hours)).size == plan.shifts.size
-  expect plan.shifts.map(shift => shift.start).is_sorted()
-  expect plan.written_out == day_model.written_out(plan.shifts, problem.demand.size, day_size)
-  expect plan.coverage == model.coverage(plan.written_out, problem.demand.size)
-  expect day_model.cost(problem, day_size, plan.shifts) == plan.cost
-}
-
 fn expect_no_easy_saving(problem: Problem, day_size: Int, plan: DailyPlan) {
   for index, shift in plan.shifts {
     others = plan.shifts[..index] + plan.shifts[index + 1..]
@@ -124,28 +110,6 @@ fn expect_no_easy_saving(problem: Problem, day_size: Int, plan: DailyPlan) {
       if day_model.cost(problem, day_size, choice) is some(cost) { expect cost >= plan.cost }
     }
   }
-}
-
-// Why the model says that there's no plan.
-fn obstacle(problem: Problem, day_size: Int) -> NoPlan? {
-  for index, rule in problem.rules {
-    by_day = day_model.permitted(Problem { ..problem, rules: [rule] }, day_size)
-    if by_day.all(permitted => permitted.is_empty()) { return :unusable_rule(index) }
-  }
-
-  var everyone = List<Shift>()
-  for day, permitted in day_model.permitted(problem, day_size) {
-    for shift in permitted {
-      everyone.push(Shift { ..shift, start: day * day_size + shift.start })
-    }
-  }
-
-  reach = model.coverage(everyone, problem.demand.size)
-  for slot, least in problem.minimum {
-    if least > 0 and reach[slot] == 0 { return :unreachable_minimum(slot) }
-  }
-
-  none
 }
 
 // Draws up to four days of nine slots, for anything from a few workers to a billion, and checks the
@@ -162,15 +126,15 @@ fn expect_drawn_days_are_answered(seed: u64, has_caps: Bool) {
 
   plan = design_daily(problem, day_size, quick) catch NoPlan(why) {
     uncapped = problem.rules.filter(rule => problem.caps.all(cap => cap.length != rule.length))
-    needs_caps = obstacle(Problem { ..problem, rules: uncapped }, day_size) is not none
+    needs_caps = day_model.obstacle(Problem { ..problem, rules: uncapped }, day_size) is not none
     miss: NoPlan = if why == :caps_too_low and needs_caps { :caps_too_low } else { :too_few_shifts }
-    expect (obstacle(problem, day_size) else miss) == why
+    expect (day_model.obstacle(problem, day_size) else miss) == why
     expect why != :too_few_shifts or problem.max_shifts is not none
     return
   }
 
-  expect obstacle(problem, day_size) is none
-  expect_sound(problem, day_size, plan)
+  expect day_model.obstacle(problem, day_size) is none
+  expect_sound_days(problem, day_size, plan)
   if plan.written_out.all(shift => shift.count < 1_000_000) {
     expect_no_easy_saving(problem, day_size, plan)
   }
@@ -186,48 +150,11 @@ test "capped days get a sound plan with no easy saving, or the reason for none" 
   expect_drawn_days_are_answered(seed, has_caps: true)
 }
 
-// Returns a tiny problem with few enough plans for the model to try them all, and its day's size.
-fn tiny_problem(edit rng: random.Rng, most_workers: Int) -> (Problem, Int) {
-  most_days = [1, 1, 2, 3, 6][rng.below(5)]
-  loop {
-    (drawn, day_size) = day_model.random_problem(edit rng, most_days, 6 / most_days, most_workers)
-    choices = day_model.permitted(drawn, day_size).sum(shifts => Set.of(shifts).size)
-    if not (3 <= choices <= [12, 7, 6][most_workers - 1]) { continue }
-
-    var problem = copy drawn
-    if rng.chance(0.3) { problem.minimum = problem.demand }
-    if rng.chance(0.3) { problem.max_shifts = rng.below(4) }
-    problem.caps = model.random_caps(edit rng, problem, 1)
-    if obstacle(problem, day_size) is none { return (problem, day_size) }
-  }
-}
-
-test "a tiny problem gets the best plan if it has one, whatever the seed" (seed: u64) {
-  set_time_limit(120s)
-  var rng = random.new(seed)
-  for _ in 0..50 {
-    most_workers = rng.between(1, 3)
-    (problem, day_size) = tiny_problem(edit rng, most_workers)
-    options = Options { effort: 1, seed: Int.wrap(seed) }
-    best = day_model.best_score(problem, day_size, most_workers) else {
-      unlimited = Problem { ..problem, max_shifts: none }
-      is_in_caps = day_model.best_score(unlimited, day_size, most_workers) is not none
-      expect design_daily(problem, day_size, options) fails NoPlan(why)
-        and why == if is_in_caps { :too_few_shifts } else { :caps_too_low }
-      continue
-    }
-
-    plan = design_daily(problem, day_size, options)
-    expect_sound(problem, day_size, plan)
-    expect (plan.cost, plan.shifts.size, plan.shortage + plan.surplus) == best
-  }
-}
-
 test "a cap that's never reached doesn't change the plan" (seed: u64) {
   set_time_limit(120s)
   var rng = random.new(seed)
   (problem, day_size) = day_model.random_problem(edit rng, 3, 6, 5)
-  if obstacle(problem, day_size) is not none { return }
+  if day_model.obstacle(problem, day_size) is not none { return }
 
   capped = Problem { ..problem, caps: [Cap { length: problem.rules[0].length, most: max_number }] }
   expect design_daily(capped, day_size, quick) == design_daily(problem, day_size, quick)

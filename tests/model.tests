@@ -2,6 +2,7 @@
 
 import random
 import ../problem { BreakRule, Cap, Costs, Problem, ShiftRule }
+import ../search/search { NoPlan }
 import ../shift { Break, Shift }
 
 // Lists every layout of a rule's breaks, by trying each offset for each break.
@@ -83,6 +84,20 @@ pub fn lowest_cost(problem: Problem, most_workers: Int) -> i128? {
   }
 
   plans.filter_map(shifts => cost(problem, shifts)).min()
+}
+
+// Why there's no plan, whatever the caps and the limit on shifts.
+pub fn obstacle(problem: Problem) -> NoPlan? {
+  if problem.rules.find_where(rule => candidates(problem, rule).is_empty()) is some(rule) {
+    return :unusable_rule(rule)
+  }
+
+  reach = coverage(all_candidates(problem), problem.demand.size)
+  for slot, least in problem.minimum {
+    if least > 0 and reach[slot] == 0 { return :unreachable_minimum(slot) }
+  }
+
+  none
 }
 
 // Joins the shifts that differ only in their counts.
@@ -182,6 +197,15 @@ pub fn random_problem(edit rng: random.Rng, most_slots: Int, most_workers: Int) 
 
   costs = Costs { shortage: rng.below(6), surplus: rng.below(4), per_shift: rng.below(8) }
   Problem { demand, minimum, rules, costs, wraps: rng.chance(0.7) }
+}
+
+// It has no obstacle, wants at most 2 workers, and has few enough plans to try them all.
+pub fn small_problem(edit rng: random.Rng, fewest_slots: Int, most_slots: Int) -> Problem {
+  loop {
+    problem = random_problem(edit rng, most_slots, 2)
+    if problem.demand.size < fewest_slots or obstacle(problem) is not none { continue }
+    if all_candidates(problem).size <= 7 { return problem }
+  }
 }
 
 // Caps on most of the problem's lengths, some of which are zero.

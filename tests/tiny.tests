@@ -1,7 +1,12 @@
+// Tiny problems, which are solved exactly and never annealed.
+
 import random
 import shifts {
-  BreakRule, Cap, Costs, DailyShift, Options, Problem, Shift, ShiftRule, design, design_daily,
+  BreakRule, Cap, Costs, DailyShift, NoPlan, Options, Problem, Shift, ShiftRule, design,
+  design_daily,
 }
+import ./checks { expect_cheapest, expect_sound_days }
+import ./day_model
 import ./model
 
 fn exact_fit(cap: Int) -> Problem {
@@ -45,6 +50,61 @@ test "a shift is opened for just one of two days" {
 
   plan = design_daily(problem, 3, Options { seed: each(0..20) })
   expect plan.shifts == [DailyShift { start: 0, length: 2, counts: [0, 2] }] and plan.cost == 8
+}
+
+test "up to 6 slots get the cheapest plan that there is" {
+  set_time_limit(120s)
+  var rng = random.new(1)
+  for _ in 0..150 {
+    expect_cheapest(model.small_problem(edit rng, 1, 6), highest_limit: 2, edit rng)
+  }
+}
+
+test "up to 6 slots get the cheapest plan within their caps, and fail only if those leave none" {
+  set_time_limit(120s)
+  var rng = random.new(4)
+  for _ in 0..150 {
+    var problem = model.small_problem(edit rng, 1, 6)
+    problem.caps = model.random_caps(edit rng, problem, 2)
+    expect_cheapest(problem, highest_limit: 3, edit rng)
+  }
+}
+
+// Returns a tiny problem with few enough plans for the model to try them all, and its day's size.
+fn tiny_problem(edit rng: random.Rng, most_workers: Int) -> (Problem, Int) {
+  most_days = [1, 1, 2, 3, 6][rng.below(5)]
+  loop {
+    (drawn, day_size) = day_model.random_problem(edit rng, most_days, 6 / most_days, most_workers)
+    choices = day_model.permitted(drawn, day_size).sum(shifts => Set.of(shifts).size)
+    if not (3 <= choices <= [12, 7, 6][most_workers - 1]) { continue }
+
+    var problem = copy drawn
+    if rng.chance(0.3) { problem.minimum = problem.demand }
+    if rng.chance(0.3) { problem.max_shifts = rng.below(4) }
+    problem.caps = model.random_caps(edit rng, problem, 1)
+    if day_model.obstacle(problem, day_size) is none { return (problem, day_size) }
+  }
+}
+
+test "a tiny problem gets the best plan if it has one, whatever the seed" (seed: u64) {
+  set_time_limit(120s)
+  var rng = random.new(seed)
+  for _ in 0..50 {
+    most_workers = rng.between(1, 3)
+    (problem, day_size) = tiny_problem(edit rng, most_workers)
+    options = Options { effort: 1, seed: Int.wrap(seed) }
+    best = day_model.best_score(problem, day_size, most_workers) else {
+      unlimited = Problem { ..problem, max_shifts: none }
+      is_in_caps = day_model.best_score(unlimited, day_size, most_workers) is not none
+      expect design_daily(problem, day_size, options) fails NoPlan(why)
+        and why == if is_in_caps { :too_few_shifts } else { :caps_too_low }
+      continue
+    }
+
+    plan = design_daily(problem, day_size, options)
+    expect_sound_days(problem, day_size, plan)
+    expect (plan.cost, plan.shifts.size, plan.shortage + plan.surplus) == best
+  }
 }
 
 // Every shift that six slots have room for.
