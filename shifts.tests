@@ -1,5 +1,6 @@
 import random
-import ./tests/checks { expect_cheapest }
+import ./search/tiny { is_tiny }
+import ./tests/checks { annealed, each_search, expect_cheapest }
 import ./tests/model
 
 const quick = Options { effort: 1 }
@@ -132,20 +133,20 @@ test "drawn problems get the plans that were recorded for them" {
 test "the minimum is met even when shortage is free and all else costs the most" {
   problem = Problem {
     demand: [0, 0, 0, 0, 0, 0],
-    minimum: [2, 0, 0, 0, 0, 3],
+    minimum: [4, 0, 0, 0, 0, 6],
     rules: [ShiftRule { length: 2 }],
     costs: Costs { shortage: 0, surplus: max_number, per_shift: max_number },
   }
 
-  found = design(problem, quick)
-  expect found.coverage[0] >= 2 and found.coverage[5] >= 3
+  found = annealed(problem)
+  expect found.coverage[0] >= 4 and found.coverage[5] >= 6
 }
 
 test "a slot that only ever falls in a break can't have a minimum" {
   rule = ShiftRule { length: 3, breaks: [BreakRule { length: 1 }] }
-  problem = Problem { demand: [1, 1, 1], minimum: [1, 1, 1], rules: [rule], costs: even_costs }
-  expect design(Problem { ..problem, wraps: false }, quick) fails :unreachable_minimum(1)
-  expect design(problem, quick).shifts.size == 2
+  problem = Problem { demand: [4, 0, 4], minimum: [1, 1, 1], rules: [rule], costs: even_costs }
+  expect annealed(Problem { ..problem, wraps: false }) fails :unreachable_minimum(1)
+  expect annealed(problem).shifts.size == 2
 }
 
 test "with no rules there are no shifts" {
@@ -207,13 +208,14 @@ test "each seed gives its own search" {
 test "at one cost it prefers fewer shifts, even if they waste more" {
   // Two short shifts would fit exactly, but surplus is free.
   problem = Problem {
-    demand: [3, 3, 1, 1],
+    demand: [6, 6, 2, 2],
     rules: [ShiftRule { length: 2 }, ShiftRule { length: 4, starts: [0] }],
     costs: Costs { shortage: 1, surplus: 0, per_shift: 0 },
   }
 
-  found = design(problem, Options { effort: 1, seed: each(0..5) })
-  expect found.shifts == [Shift { start: 0, length: 4, count: 3 }]
+  found = annealed(problem, each_search())
+  expect found.shifts == [Shift { start: 0, length: 4, count: 6 }]
+  expect found.surplus == 8 and found.cost == 0
 }
 
 test "at one cost and with as many shifts, it prefers less waste" {
@@ -282,8 +284,8 @@ test "it finds two shifts that span the day, and refuses to do it with one" {
 
 test "a limit that some plan is known to meet is met" {
   set_time_limit(120s)
-  var rng = random.new(2), tried = 0
-  while tried < 100 {
+  var rng = random.new(2), searched = 0
+  while searched < 100 {
     problem = model.random_problem(edit rng, 14, 5)
     if model.obstacle(problem) is not none { continue }
 
@@ -293,21 +295,21 @@ test "a limit that some plan is known to meet is met" {
     found = design(limited, quick)
     expect_sound(limited, found)
     expect_no_easy_saving(limited, found)
-    tried += 1
+    if not is_tiny(problem) { searched += 1 }
   }
 }
 
 test "a limit as large as an Int is the same as none" {
   most = Int.max_value()
   rule = ShiftRule { length: 3, breaks: [BreakRule { length: 1, latest: most }], max_stretch: most }
-  problem = Problem { demand: [0, 2, 0, 2], rules: [rule], costs: even_costs, max_shifts: most }
-  expect design(problem, quick).coverage == problem.demand
+  problem = Problem { demand: [0, 4, 0, 4], rules: [rule], costs: even_costs, max_shifts: most }
+  expect annealed(problem).coverage == problem.demand
 }
 
 test "no demand needs no shifts, even if they're free" {
   costs = Costs { shortage: each(0, 1), surplus: 0, per_shift: 0 }
-  problem = Problem { demand: [0, 0, 0], rules: [ShiftRule { length: 2 }], costs }
-  expect design(problem, quick).shifts.is_empty()
+  problem = Problem { demand: List.filled(7, 0), rules: [ShiftRule { length: 2 }], costs }
+  expect annealed(problem).shifts.is_empty()
 }
 
 test "whatever is passed in, it's answered or refused" (problem: Problem, given: List<Shift>) {

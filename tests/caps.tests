@@ -2,6 +2,7 @@ import shifts {
   BadProblem, Cap, Costs, DailyShift, Options, Problem, Shift, ShiftRule, design, design_daily,
   evaluate, evaluate_daily, max_number,
 }
+import ./checks { annealed, each_search }
 
 const quick = Options { effort: 1 }
 const costs = Costs { shortage: 3, surplus: 1, per_shift: 2 }
@@ -34,14 +35,14 @@ test "a cap can be zero or a billion" {
 fn shift(start: Int, length: Int, count: Int) -> Shift { Shift { start, length, count } }
 
 test "demand that a cap leaves uncovered is shortage" {
-  (most, cost) = each((3, 2), (2, 8))
-  plan = design(capped_at(most, [0, 3, 3, 0]), quick)
+  (most, cost) = each((6, 2), (5, 8))
+  plan = annealed(capped_at(most, [0, 6, 6, 0]))
   expect plan.shifts == [shift(1, 2, most)] and plan.cost == cost
 }
 
 test "nobody works a length whose cap is zero" {
-  plan = design(capped_at(0, [0, 3, 3, 0]), quick)
-  expect plan.shifts.is_empty() and plan.cost == 18
+  plan = annealed(capped_at(0, [0, 6, 6, 0]))
+  expect plan.shifts.is_empty() and plan.cost == 36
 }
 
 test "another length takes up what a cap leaves, as far as its own cap allows" {
@@ -54,11 +55,11 @@ test "another length takes up what a cap leaves, as far as its own cap allows" {
 
 test "the rules of one length share its cap" {
   rules = List.filled_by(2, i => ShiftRule { length: 2, starts: [2 * i] })
-  three = design(Problem { ..capped_at(3, [2, 2, 3, 3]), rules }, quick)
-  expect three.shifts == [shift(2, 2, 3)] and three.cost == 14
+  six = annealed(Problem { ..capped_at(6, [4, 4, 6, 6]), rules })
+  expect six.shifts == [shift(2, 2, 6)] and six.cost == 26
 
-  five = design(Problem { ..capped_at(5, [2, 2, 3, 3]), rules }, quick)
-  expect five.shifts == [shift(0, 2, 2), shift(2, 2, 3)] and five.cost == 4
+  ten = annealed(Problem { ..capped_at(10, [4, 4, 6, 6]), rules })
+  expect ten.shifts == [shift(0, 2, 4), shift(2, 2, 6)] and ten.cost == 4
 }
 
 test "each day has the whole cap" {
@@ -67,8 +68,8 @@ test "each day has the whole cap" {
 }
 
 test "neither the minimum nor a cap gives way to the other" {
-  problem = Problem { ..capped_at(each(0, 2), [0, 3, 3, 0]), minimum: [0, 3, 0, 0] }
-  expect design(problem, quick) fails :caps_too_low
+  problem = Problem { ..capped_at(each(0, 5), [0, 6, 6, 0]), minimum: [0, 6, 0, 0] }
+  expect annealed(problem) fails :caps_too_low
   expect design_daily(problem, 4, quick) fails :caps_too_low
 }
 
@@ -124,16 +125,25 @@ test "of several caps that are exceeded, the first in the list is named" {
   expect evaluate(problem, [shift(0, 1, 1), shift(0, 2, 1), shift(0, 3, 1)]) fails :over_cap(2)
 }
 
-test "a minimum is met even if the first cover spends a cap in the wrong place" {
-  // The short shift is the cheaper one for slot 0, but only it can work slot 3.
-  problem = Problem {
+// The short shift is the cheaper one for slot 0, but only it can work slot 3.
+fn scarce_short_shifts(most: Int, max_shifts: Int?) -> Problem {
+  Problem {
     demand: [0, 0, 0, 0],
-    minimum: [2, 0, 0, 2],
+    minimum: [4, 0, 0, 4],
     rules: [ShiftRule { length: 1 }, ShiftRule { length: 2, starts: [0] }],
     costs,
-    max_shifts: each(none, 2),
-    caps: [cap(1, 2)],
+    max_shifts,
+    caps: [cap(1, most)],
   }
+}
 
-  expect design(problem, quick).shifts == [shift(0, 2, 2), shift(3, 1, 2)]
+test "a minimum is met even if the first cover spends a cap in the wrong place" {
+  plan = annealed(scarce_short_shifts(4, max_shifts: each(none, 2)), each_search())
+  expect plan.shifts == [shift(0, 2, 4), shift(3, 1, 4)] and plan.cost == 16
+}
+
+test "the limit on shifts is blamed only if the caps alone leave a way to meet the minimum" {
+  options = each_search()
+  expect annealed(scarce_short_shifts(4, max_shifts: 1), options) fails :too_few_shifts
+  expect annealed(scarce_short_shifts(3, max_shifts: each(none, 1)), options) fails :caps_too_low
 }

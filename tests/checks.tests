@@ -1,11 +1,25 @@
-// Checks that the tests of tiny problems share with those of larger ones.
+// Checks that several files of tests share.
 
 import random
-import shifts { DailyPlan, Options, Problem, design }
+import shifts { DailyPlan, Options, Plan, Problem, design }
+import ../search/tiny { is_tiny }
 import ./day_model
 import ./model
 
 const quick = Options { effort: 1 }
+
+// For a test of annealing with small numbers. It fails if the problem would be solved exactly, so
+// that raising the size of a tiny problem can't leave annealing untested.
+pub fn annealed(problem: Problem, options: Options = quick) -> Plan {
+  expect not is_tiny(problem)
+  design(problem, options)
+}
+
+// Runs the test with the default options, and with twenty seeds. Those get the lowest effort, which
+// is quicker and likelier to miss.
+pub fn each_search() -> Options {
+  if each(true, false) { Options {} } else { Options { ..quick, seed: each(0..20) } }
+}
 
 // Checks a plan against the model, and not against the code that made or counted it.
 pub fn expect_sound_days(problem: Problem, day_size: Int, plan: DailyPlan) {

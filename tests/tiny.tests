@@ -3,18 +3,23 @@
 import random
 import shifts {
   BreakRule, Cap, Costs, DailyShift, NoPlan, Options, Problem, Shift, ShiftRule, design,
-  design_daily,
+  design_daily, max_number,
 }
 import ./checks { expect_cheapest, expect_sound_days }
 import ./day_model
 import ./model
+
+const costs = Costs { shortage: 3, surplus: 1, per_shift: 2 }
+const pairs = ShiftRule { length: 2 }
+
+fn shift(start: Int, length: Int, count: Int) -> Shift { Shift { start, length, count } }
 
 fn exact_fit(cap: Int) -> Problem {
   Problem {
     demand: [3, 1, 3, 2],
     minimum: [3, 1, 3, 2],
     rules: [ShiftRule { length: 3 }],
-    costs: Costs { shortage: 3, surplus: 1, per_shift: 2 },
+    costs,
     caps: [Cap { length: 3, most: cap }],
   }
 }
@@ -50,6 +55,71 @@ test "a shift is opened for just one of two days" {
 
   plan = design_daily(problem, 3, Options { seed: each(0..20) })
   expect plan.shifts == [DailyShift { start: 0, length: 2, counts: [0, 2] }] and plan.cost == 8
+}
+
+test "a tiny problem's rules share their cap, and what it leaves uncovered is shortage" {
+  halves = [0, 2].map(start => ShiftRule { ..pairs, starts: [start] })
+  (demand, rules, most, shifts, cost): (List<Int>, List<ShiftRule>, Int, List<Shift>, Int) = each(
+    ([0, 3, 3, 0], [pairs], 3, [shift(1, 2, 3)], 2),
+    ([0, 3, 3, 0], [pairs], 2, [shift(1, 2, 2)], 8),
+    ([0, 3, 3, 0], [pairs], 0, [], 18),
+    ([2, 2, 3, 3], halves, 3, [shift(2, 2, 3)], 14),
+    ([2, 2, 3, 3], halves, 5, [shift(0, 2, 2), shift(2, 2, 3)], 4),
+  )
+  plan = design(Problem { demand, rules, costs, caps: [Cap { length: 2, most }] })
+  expect plan.shifts == shifts and plan.cost == cost
+}
+
+test "a tiny problem is refused if its cap is below its minimum" {
+  caps: List<Cap> = [Cap { length: 2, most: each(0, 2) }]
+  problem = Problem { demand: [0, 3, 3, 0], minimum: [0, 3, 0, 0], rules: [pairs], costs, caps }
+  expect design(problem) fails :caps_too_low
+  expect design_daily(problem, 4) fails :caps_too_low
+}
+
+test "a tiny problem's cap is kept for the slot that no other length works" {
+  problem = Problem {
+    demand: [0, 0, 0, 0],
+    minimum: [2, 0, 0, 2],
+    rules: [ShiftRule { length: 1 }, ShiftRule { length: 2, starts: [0] }],
+    costs,
+    max_shifts: each(none, 2),
+    caps: [Cap { length: 1, most: 2 }],
+  }
+
+  expect design(problem).shifts == [shift(0, 2, 2), shift(3, 1, 2)]
+}
+
+test "a tiny problem's minimum is met at the highest prices" {
+  dearest = Costs { shortage: 0, surplus: max_number, per_shift: max_number }
+  minimum: List<Int> = [2, 0, 0, 0, 0, 3]
+  plan = design(Problem { demand: List.filled(6, 0), minimum, rules: [pairs], costs: dearest })
+  expect plan.coverage[0] >= 2 and plan.coverage[5] >= 3
+}
+
+test "a tiny problem gets no more shifts than it needs, even if they're free" {
+  free = Costs { shortage: 1, surplus: 0, per_shift: 0 }
+  rules: List<ShiftRule> = [pairs, ShiftRule { length: 4, starts: [0] }]
+  expect design(Problem { demand: [3, 3, 1, 1], rules, costs: free }).shifts == [shift(0, 4, 3)]
+
+  idle = Problem {
+    demand: [0, 0, 0],
+    rules: [pairs],
+    costs: Costs { ..free, shortage: each(0, 1) },
+  }
+
+  expect design(idle).shifts.is_empty()
+}
+
+test "a tiny problem's breaks are worked around, under limits as large as an Int" {
+  (most, even) = (Int.max_value(), Costs { shortage: 1, surplus: 1, per_shift: 1 })
+  rule = ShiftRule { length: 3, breaks: [BreakRule { length: 1, latest: most }], max_stretch: most }
+  gapped = Problem { demand: [0, 2, 0, 2], rules: [rule], costs: even, max_shifts: most }
+  expect design(gapped).coverage == gapped.demand
+
+  flat = Problem { demand: [1, 1, 1], minimum: [1, 1, 1], rules: [rule], costs: even }
+  expect design(flat).shifts.size == 2
+  expect design(Problem { ..flat, wraps: false }) fails :unreachable_minimum(1)
 }
 
 test "up to 6 slots get the cheapest plan that there is" {
@@ -124,8 +194,8 @@ fn every_rule() -> List<ShiftRule> {
 test "the largest tiny problems get their plans with no shift or worker to spare" (seed: u64) {
   set_time_limit(120s)
   var rng = random.new(seed)
-  costs = Costs { shortage: rng.below(6), surplus: rng.below(4), per_shift: rng.below(8) }
-  var problem = Problem { demand: List.filled(6, 0), rules: every_rule(), costs }
+  prices = Costs { shortage: rng.below(6), surplus: rng.below(4), per_shift: rng.below(8) }
+  var problem = Problem { demand: List.filled(6, 0), rules: every_rule(), costs: prices }
   var candidates = model.all_candidates(problem), known = List<Shift>()
   rng.shuffle(edit candidates)
   for candidate in candidates[..12] {
@@ -142,5 +212,5 @@ test "the largest tiny problems get their plans with no shift or worker to spare
   }
 
   plan = design(problem, Options { effort: 1, seed: Int.wrap(seed) })
-  expect plan.cost <= known.size * costs.per_shift
+  expect plan.cost <= known.size * prices.per_shift
 }
