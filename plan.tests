@@ -1,4 +1,4 @@
-import ./problem { BreakRule, Costs, ShiftRule }
+import ./problem { BreakRule, Cap, Costs, ShiftRule }
 import ./shift { Break }
 
 fn six_slots(minimum: [Int] = []) -> Problem {
@@ -54,6 +54,18 @@ test "a plan can have max_shifts shifts, but no more" {
   problem = Problem { ..six_slots(), max_shifts: 1 }
   expect evaluate(problem, [with_break(0, 5)]).shifts.size == 1
   expect evaluate(problem, [with_break(0, 1), with_break(1, 1)]) fails :too_many_shifts
+}
+
+test "shifts keep their order, and one that's listed twice counts as two" {
+  costs = Costs { shortage: 3, surplus: 1, per_shift: 2 }
+  problem = Problem { demand: [2, 2, 0, 0], rules: [ShiftRule { length: 2 }], costs }
+  given = [2, 0, 0].map(start => Shift { start, length: 2, count: 1 })
+  plan = evaluate(problem, given)
+  expect plan.shifts == given and plan.coverage == [2, 2, 1, 1] and plan.cost == 8
+
+  expect evaluate(Problem { ..problem, max_shifts: 2 }, given) fails :too_many_shifts
+  closed = Problem { ..problem, caps: [Cap { length: 2, most: 0 }] }
+  expect evaluate(closed, given) fails :over_cap(2)
 }
 
 test "a cost can be too large for an Int" {

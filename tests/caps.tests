@@ -67,6 +67,23 @@ test "each day has the whole cap" {
   expect plan.shifts == [DailyShift { start: 1, length: 2, counts: [1, 2, 2] }] and plan.cost == 8
 }
 
+test "a capped night shift leaves the last night to another length, if the period doesn't wrap" {
+  problem = Problem {
+    demand: [0, 0, 0, 5, 5, 0, 0, 5],
+    rules: [ShiftRule { length: 2, starts: [3] }, ShiftRule { length: 1, starts: [3], days: [1] }],
+    costs,
+    wraps: false,
+    caps: [cap(2, 4)],
+  }
+
+  plan = design_daily(problem, 4, each_search())
+  expect plan.shifts.sorted_by(one => one.length) == [
+    DailyShift { start: 3, length: 1, counts: [0, 5] },
+    DailyShift { start: 3, length: 2, counts: [4, 0] },
+  ]
+  expect plan.shortage == 2 and plan.cost == 10
+}
+
 test "neither the minimum nor a cap gives way to the other" {
   problem = Problem { ..capped_at(each(0, 5), [0, 6, 6, 0]), minimum: [0, 6, 0, 0] }
   expect annealed(problem) fails :caps_too_low

@@ -29,6 +29,23 @@ test "work after midnight falls on the next day, and after the last day on the f
   ]
 }
 
+test "written out, shifts that start together keep the order that they were given in" {
+  problem = Problem { ..quiet_days(2), rules: [ShiftRule { length: 2 }, ShiftRule { length: 3 }] }
+  plan = evaluate_daily(problem, 4, [
+    DailyShift { start: 1, length: 3, counts: [1, 2] },
+    DailyShift { start: 1, length: 2, counts: [3, 0] },
+    DailyShift { start: 0, length: 2, counts: [0, 1] },
+  ])
+
+  expect plan.coverage == [0, 4, 4, 1, 1, 3, 2, 2] and plan.cost == 23
+  expect plan.written_out == [
+    Shift { start: 1, length: 3, count: 1 },
+    Shift { start: 1, length: 2, count: 3 },
+    Shift { start: 4, length: 2, count: 1 },
+    Shift { start: 5, length: 3, count: 2 },
+  ]
+}
+
 test "if the period doesn't wrap, a night shift has nobody on the last day" {
   problem = Problem { ..quiet_days(2), wraps: false }
   expect evaluate_daily(problem, 4, [night([2, 5])]) fails :not_permitted(0, 1)

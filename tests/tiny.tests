@@ -57,6 +57,12 @@ test "a shift is opened for just one of two days" {
   expect plan.shifts == [DailyShift { start: 0, length: 2, counts: [0, 2] }] and plan.cost == 8
 }
 
+test "of several cheapest plans, a tiny problem gets the same one at any seed and effort" {
+  problem = Problem { demand: List.filled(6, 3), rules: [ShiftRule { length: 3 }], costs }
+  plan = design(problem, Options { effort: each(1, max_number), seed: each(0..20) })
+  expect plan.shifts == [shift(0, 3, 3), shift(3, 3, 3)] and plan.cost == 4
+}
+
 test "a tiny problem's rules share their cap, and what it leaves uncovered is shortage" {
   halves = [0, 2].map(start => ShiftRule { ..pairs, starts: [start] })
   (demand, rules, most, shifts, cost): (List<Int>, List<ShiftRule>, Int, List<Shift>, Int) = each(
