@@ -186,7 +186,7 @@ of quarter hours, it usually finds none if neither the caps nor `max_shifts` hav
 
 ## How fast
 These times are for one core, and another machine may take two or three times as long. The problem is
-`busy_days` in test/days.stet, with four lengths, up to three breaks, a minimum and a peak of 40
+`busy_days` in test/workplace.stet, with four lengths, up to three breaks, a minimum and a peak of 40
 workers. Tiny problems seldom take half a second, and the slowest of 1,500 took 1.5.
 
 | Period | Effort | Without days | With days and a limit of ten shifts |

@@ -3,7 +3,8 @@
 
 import random
 import shifts { Costs, Problem }
-import ../test/days { busy_days, expect_about_as_fast, time_to_design }
+import ../test/runs { design_timed, expect_about_as_fast, lowest_effort }
+import ../test/workplace { busy_days }
 
 fn first_four_weeks(year: Problem) -> Problem {
   slots = year.demand.size / 13
@@ -21,7 +22,9 @@ fn random_year(edit rng: random.Rng) -> Problem {
 }
 
 fn expect_in_proportion(name: Str, year: Problem) {
-  expect_about_as_fast(name, time_to_design(year), time_to_design(first_four_weeks(year)) * 13)
+  whole = design_timed(year, slots_per_day: none, lowest_effort)
+  part = design_timed(first_four_weeks(year), slots_per_day: none, lowest_effort)
+  expect_about_as_fast(name, whole.took, part.took * 13)
 }
 
 fn main() {

@@ -1,29 +1,32 @@
-// Fails if plans at real sizes cost over 5% more than they did, on average over eight seeds. That
+// Fails if plans at real sizes cost over 5% more than a baseline, on average over eight seeds. That
 // takes minutes, so the gate leaves it out. Build it with
 // `stet build slow/mean_costs.stet -o tmp/mean_costs`. It prints times too, to compare by hand.
+//
+// The baselines are the means of 2027-01-09, at commit 57d0268, before search/rebuild.stet existed.
 
 import shifts { Options, Problem }
-import ../test/by_eye { Case, cost_of }
-import ../test/days { busy_days }
-
-data PoorPlans { name: Text }
+import ../test/runs { PoorPlan, design_timed }
+import ../test/workplace { busy_days }
 
 const seeds = 8
 
-fn expect_as_cheap(case: Case) {
-  began = Clock.monotonic()
-  var total: i128 = 0
-  for seed in 0..seeds { total += cost_of(case, Options { seed }) }
-  took = (Clock.monotonic() - began) / seeds
-  Console.print("{case.name}: cost {total / seeds}, against {case.cost}, {took.ms()} ms")
-  if total * 100 > case.cost * seeds * 105 { fail PoorPlans { name: case.name } }
+fn expect_as_cheap(name: Str, problem: Problem, slots_per_day: Int?, baseline: i128) {
+  var total: i128 = 0, took = 0s
+  for seed in 0..seeds {
+    run = design_timed(problem, slots_per_day, Options { seed })
+    total += run.cost
+    took += run.took
+  }
+
+  Console.print("{name}: cost {total / seeds}, against {baseline}, {(took / seeds).ms()} ms")
+  if total * 100 > baseline * seeds * 105 { fail PoorPlan { name } }
 }
 
 fn main() {
   (day, week) = (busy_days(1, 1, 40.0), busy_days(7, 1, 40.0))
   limited = Problem { ..week, max_shifts: 10 }
-  expect_as_cheap(Case { name: "a day", problem: day, slots_per_day: none, cost: 329 })
-  expect_as_cheap(Case { name: "a week", problem: week, slots_per_day: none, cost: 2_216 })
-  expect_as_cheap(Case { name: "with days", problem: week, slots_per_day: 96, cost: 821 })
-  expect_as_cheap(Case { name: "with ten shifts", problem: limited, slots_per_day: 96, cost: 910 })
+  expect_as_cheap("a day", day, slots_per_day: none, baseline: 329)
+  expect_as_cheap("a week", week, slots_per_day: none, baseline: 2_216)
+  expect_as_cheap("with days", week, slots_per_day: 96, baseline: 821)
+  expect_as_cheap("with ten shifts", limited, slots_per_day: 96, baseline: 910)
 }

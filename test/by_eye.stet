@@ -1,6 +1,7 @@
 // Problems whose plans can be seen by eye, and a check that designing does as well.
 
 import shifts { Cap, Costs, DailyShift, Options, Problem, ShiftRule }
+import ./runs { design_timed }
 
 pub data Case { name: Text, problem: Problem, slots_per_day: Int?, cost: i128 }
 
@@ -9,13 +10,13 @@ data Refused { name: Text, seed: Int, why: Text }
 
 pub fn expect_found(case: Case, options: Options) {
   (name, seed) = (case.name, options.seed)
-  cost = cost_of(case, options) catch why { fail Refused { name, seed, why: "{why}" } }
-  if cost > case.cost { fail Missed { name, seed, cost, by_eye: case.cost } }
-}
+  run = design_timed(case.problem, case.slots_per_day, options) catch why {
+    fail Refused { name, seed, why: "{why}" }
+  }
 
-pub fn cost_of(case: Case, options: Options) -> i128 {
-  size = case.slots_per_day else return shifts.design(case.problem, options).cost
-  shifts.design_daily(case.problem, size, options).cost
+  if run.cost > case.cost {
+    fail Missed { name, seed, cost: run.cost, by_eye: case.cost }
+  }
 }
 
 pub fn shift(start: Int, length: Int, counts: [Int]) -> DailyShift {

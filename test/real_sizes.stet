@@ -2,9 +2,8 @@
 
 import random
 import shifts { Break, Costs, Options, Plan, Problem, Shift }
-import ./days { busy_days, costs, rules }
-
-data PoorPlan { name: Text }
+import ./runs { PoorPlan, design_and_print }
+import ./workplace { busy_days, costs, rules }
 
 // A demand that six random shifts meet exactly, so that the cost of a good plan is known.
 fn planted(seed: Int) -> (Problem, Plan) {
@@ -27,22 +26,9 @@ fn is_permitted(problem: Problem, shift: Shift) -> Bool {
   true
 }
 
-fn design_timed(name: Str, problem: Problem, effort: Int) -> Plan {
-  began = Clock.monotonic()
-  plan = shifts.design(problem, Options { effort })
-  took = Clock.monotonic() - began
-  waste = waste_percent(problem, plan).to_fixed(1)
-  Console.print("{name}: {plan.shifts.size} shifts, {waste}% waste, {took.ms()} ms")
-  plan
-}
-
-fn waste_percent(problem: Problem, plan: Plan) -> F64 {
-  100.0 * F64(plan.shortage + plan.surplus) / F64(problem.demand.sum())
-}
-
 fn expect_close_fit(name: Str, problem: Problem, effort: Int, most_shifts: Int, most_waste: F64) {
-  plan = design_timed(name, problem, effort)
-  if plan.shifts.size > most_shifts or waste_percent(problem, plan) > most_waste {
+  run = design_and_print(name, problem, slots_per_day: none, Options { effort })
+  if run.shift_count > most_shifts or run.waste_percent(problem) > most_waste {
     fail PoorPlan { name }
   }
 }
@@ -51,7 +37,8 @@ fn main() {
   for seed in 0..4 {
     (problem, hidden) = planted(seed)
     name = "planted {seed}"
-    if design_timed(name, problem, 100).cost > hidden.cost { fail PoorPlan { name } }
+    run = design_and_print(name, problem, slots_per_day: none)
+    if run.cost > hidden.cost { fail PoorPlan { name } }
   }
 
   day = busy_days(1, 1, 40.0)

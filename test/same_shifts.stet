@@ -1,23 +1,8 @@
 // Designs weeks whose days share their shifts, at real sizes, and fails if a plan is poor or slow.
 
-import shifts { BreakRule, Costs, DailyPlan, Options, Problem, ShiftRule }
-import ./days { busy_days }
-
-data PoorPlan { name: Text }
-data TooSlow { name: Text }
-
-fn design_timed(
-  name: Str,
-  problem: Problem,
-  slots_per_day: Int,
-  options: Options = Options {},
-) -> (DailyPlan, Duration) {
-  began = Clock.monotonic()
-  plan = shifts.design_daily(problem, slots_per_day, options)
-  took = Clock.monotonic() - began
-  Console.print("{name}: {plan.shifts.size} shifts, cost {plan.cost}, {took.ms()} ms")
-  (plan, took)
-}
+import shifts { BreakRule, Costs, Options, Problem, ShiftRule }
+import ./runs { PoorPlan, TooSlow, design_and_print, design_timed }
+import ./workplace { busy_days }
 
 // The README's first example, for two weeks. Without days, four shifts a day is too tight a limit.
 fn fortnight() -> Problem {
@@ -37,27 +22,24 @@ fn fortnight() -> Problem {
 fn expect_good_week() {
   name = "a week of quarter hours"
   week = busy_days(7, 1, 40.0)
-  began = Clock.monotonic()
-  _ = shifts.design(week)
-  without_days = Clock.monotonic() - began
-
-  (plan, took) = design_timed(name, Problem { ..week, max_shifts: 10 }, 96)
-  if plan.cost > 1_050 { fail PoorPlan { name } }
-  if took > without_days * 2 { fail TooSlow { name } }
+  without_days = design_timed(week, slots_per_day: none)
+  run = design_and_print(name, Problem { ..week, max_shifts: 10 }, slots_per_day: 96)
+  if run.cost > 1_050 { fail PoorPlan { name } }
+  if run.took > without_days.took * 2 { fail TooSlow { name } }
 
   // These rules apply at any time, so the roster can be checked as ordinary shifts.
-  roster = shifts.evaluate(week, plan.written_out)
+  roster = shifts.evaluate(week, run.written_out)
   if (roster.coverage, roster.shortage, roster.surplus)
-      != (plan.coverage, plan.shortage, plan.surplus) {
+      != (run.coverage, run.shortage, run.surplus) {
     fail PoorPlan { name }
   }
 }
 
 fn main() {
-  _ = design_timed("two weeks of hours", fortnight(), 24)
+  _ = design_and_print("two weeks of hours", fortnight(), slots_per_day: 24)
   expect_good_week()
 
   year = Problem { ..busy_days(364, 1, 40.0), max_shifts: 10 }
-  (plan, _) = design_timed("a year", year, 96, Options { effort: 2 })
-  if plan.cost > 52 * 1_500 { fail PoorPlan { name: "a year" } }
+  run = design_and_print("a year", year, slots_per_day: 96, Options { effort: 2 })
+  if run.cost > 52 * 1_500 { fail PoorPlan { name: "a year" } }
 }

@@ -3,23 +3,24 @@
 
 import random
 import shifts { BreakRule, Costs, Options, Problem, ShiftRule }
-import ./days { busy_days, costs, expect_about_as_fast, time_to_design }
+import ./runs { design_timed, expect_about_as_fast, lowest_effort }
+import ./workplace { busy_days, costs }
 
 fn expect_minimum_is_cheap(name: Str, problem: Problem) {
-  without = time_to_design(Problem { ..problem, minimum: [] })
-  expect_about_as_fast(name, time_to_design(problem), without)
+  without = design_timed(Problem { ..problem, minimum: [] }, slots_per_day: none, lowest_effort)
+  run = design_timed(problem, slots_per_day: none, lowest_effort)
+  expect_about_as_fast(name, run.took, without.took)
 }
 
 // README.md recommends a limit on shifts for these, which take far longer without one.
 fn expect_limit_is_quick(name: Str, days: Int, peak: F64, effort: Int) {
-  few = time_with_limit(busy_days(days, 1, 40.0), effort)
-  expect_about_as_fast(name, time_with_limit(busy_days(days, 1, peak), effort), few)
+  few = design_timed(with_30_shifts(days, 40.0), slots_per_day: 96, Options { effort })
+  many = design_timed(with_30_shifts(days, peak), slots_per_day: 96, Options { effort })
+  expect_about_as_fast(name, many.took, few.took)
 }
 
-fn time_with_limit(problem: Problem, effort: Int) -> Duration {
-  began = Clock.monotonic()
-  _ = shifts.design_daily(Problem { ..problem, max_shifts: 30 }, 96, Options { effort })
-  Clock.monotonic() - began
+fn with_30_shifts(days: Int, peak: F64) -> Problem {
+  Problem { ..busy_days(days, 1, peak), max_shifts: 30 }
 }
 
 // A shift can be any number of minutes from 4 to 10 hours.

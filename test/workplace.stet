@@ -1,6 +1,6 @@
-// What the scripts share: rules and demand like those of a real workplace, and a stopwatch.
+// Rules and demand like those of a real workplace, for the scripts to design.
 
-import shifts { BreakRule, Costs, Options, Problem, ShiftRule }
+import shifts { BreakRule, Costs, Problem, ShiftRule }
 
 pub const costs = Costs { shortage: 3, surplus: 1, per_shift: 20 }
 
@@ -36,18 +36,3 @@ pub fn busy_days(days: Int, quarter: Int, peak: F64) -> Problem {
 }
 
 fn bump(hour: F64, at: F64) -> F64 { (-(hour - at).powi(2) / 6.0).exp() }
-
-data TooSlow { name: Text }
-
-// At the lowest effort, where any work that ignores the effort shows the most.
-pub fn time_to_design(problem: Problem) -> Duration {
-  began = Clock.monotonic()
-  _ = shifts.design(problem, Options { effort: 1 })
-  Clock.monotonic() - began
-}
-
-// The margin is wide, since other scripts may be running.
-pub fn expect_about_as_fast(name: Str, took: Duration, expected: Duration) {
-  Console.print("{name}: {took.ms()} ms, against {expected.ms()} ms")
-  if took > expected * 4 + 1s { fail TooSlow { name } }
-}
