@@ -1,15 +1,21 @@
-// Brings a roster up to the hard minimum, whatever that costs.
+// Finds a cover, which is a roster that meets the hard minimum, whatever it costs. Filling each
+// slot in turn usually does. If that runs into a cap or takes too many shifts, it tries annealing.
 
+import random
 import ../calendar { Calendar }
 import ../daily_plan { slots_since }
-import ../problem { Problem, ShiftRule, is_capped, max_number }
+import ../problem { Costs, Problem, ShiftRule, is_capped, max_number }
 import ../shift {
   Break, DailyShift, Shift, alternates, applies_on, follows_rule, lies_in_period, on_break,
   permitted_on, stretch_start,
 }
 import ../tally { minus, plus }
-import ./crew { Crew, is_open, made_crew_fits, workers_in, workers_on, working_day }
-import ./roster { Roster, are_between, settled_counts, settled_totals }
+import ./anneal { anneal }
+import ./crew {
+  Crew, is_open, made_crew_fits, on_day, starters, workers_in, workers_on, working_day,
+}
+import ./rebuild { rebuild }
+import ./roster { Roster, are_between, settled_counts, settled_totals, sum_is_positive }
 import ./template {
   Template, highest_price, must_work, price_at, span_price, stand_for, total_price,
 }
@@ -41,6 +47,154 @@ pub fn cover_minimum(edit roster: Roster, templates: [Template]) -> Int? {
   }
 
   none
+}
+
+// Returns the first slot that has a minimum, and that no permitted shift works whatever the caps.
+pub fn first_unreachable(calendar: Calendar, templates: [Template]) -> Int? {
+  proved require stand_for(templates, calendar)
+  claim never panics except [plus, minus]
+  claim if result is some(slot) {
+    is_unreachable(slot, calendar.problem, calendar.slots_per_day)
+  }
+
+  uncapped = Problem { ..calendar.problem, caps: [] }
+  var roster = Roster.new(Calendar.new(uncapped, calendar.slots_per_day))
+  cover_minimum(edit roster, templates)
+}
+
+// Looks for a roster that meets the minimum within the caps, however many shifts it takes.
+pub fn cover_within_caps(
+  calendar: Calendar,
+  templates: [Template],
+  stages: Int,
+  edit rng: random.Rng,
+) -> Roster? {
+  proved require calendar.problem.minimum.size > 0
+  proved require templates.size > 0 and stand_for(templates, calendar)
+  claim if result is some(roster) { is_cover(roster, calendar) }
+
+  seek_cover(calendar, templates, :whole_minimum, max_shifts: none, stages, edit rng)
+}
+
+// Looks for a roster that meets the minimum within max_shifts too. Counts can usually be raised, so
+// all it needs is someone at work in each slot that has a minimum, and that's a much easier search.
+// Under caps, it may have to find the counts too.
+pub fn cover_within_limit(
+  calendar: Calendar,
+  templates: [Template],
+  stages: Int,
+  edit rng: random.Rng,
+) -> Roster? {
+  proved require calendar.problem.minimum.size > 0
+  proved require templates.size > 0 and stand_for(templates, calendar)
+  claim if result is some(roster) { is_cover(roster, calendar) and roster.is_within_limit() }
+
+  max_shifts = calendar.problem.max_shifts
+  found = seek_cover(calendar, templates, :anyone_at_work, max_shifts, stages, edit rng)
+  if found is not none or calendar.problem.caps.is_empty() { return found }
+  seek_cover(calendar, templates, :whole_minimum, max_shifts, stages, edit rng)
+}
+
+// How many workers of each slot's minimum a search anneals toward.
+table Aim        | workers: Int {
+  anyone_at_work | 1
+  whole_minimum  | max_number
+}
+
+// These are lower than the heats for improving a plan, because the search for a cover starts from
+// no shifts, which makes each seem to be worth a great deal.
+const cover_heats = [0.02, 0.05, 0.1]
+
+// Looks for a roster that meets the minimum within the caps and a limit on its shifts, whatever it
+// costs. It anneals toward its aim, and then adds the rest of the minimum.
+fn seek_cover(
+  calendar: Calendar,
+  templates: [Template],
+  aim: Aim,
+  max_shifts: Int?,
+  stages: Int,
+  edit rng: random.Rng,
+) -> Roster? {
+  proved require calendar.problem.minimum.size > 0 and (max_shifts else 0) >= 0
+  proved require templates.size > 0 and stand_for(templates, calendar)
+  claim if result is some(roster) {
+    is_cover(roster, calendar) and roster.crews.size <= (max_shifts else roster.crews.size)
+  }
+
+  easier = Problem {
+    ..calendar.problem,
+    demand: calendar.problem.minimum.map(least => min(least, aim.workers)),
+    minimum: [],
+    costs: Costs { shortage: 1, surplus: 0, per_shift: 0 },
+    max_shifts,
+  }
+
+  for heat in cover_heats {
+    var last = Roster.new(Calendar.new(easier, calendar.slots_per_day))
+    var found = anneal(edit last, templates, stages, heat, edit rng)
+    if found.totals.shortage > 0 { rebuild(edit found, templates, stages, rng) }
+    if found.totals.shortage > 0 { continue }
+
+    var roster = with_at_most(aim.workers, found, calendar)
+    if cover_minimum(edit roster, templates) is none and easier.has_room_for(roster.crews.size) {
+      proof settled_totals(roster)
+      return roster
+    }
+  }
+
+  none
+}
+
+// Returns a roster for the problem that has another roster's shifts, with no count above `most`.
+fn with_at_most(most: Int, other: Roster, calendar: Calendar) -> Roster {
+  proved require most >= 1
+  proved require other.is_settled() and other.calendar.permits_the_same(calendar)
+  claim result.calendar == calendar
+    and result.is_settled()
+    and result.crews.size == other.crews.size
+  claim every slot in 0..other.coverage.size {
+    other.coverage[slot] == 0 or result.coverage[slot] > 0
+  }
+
+  var roster = Roster.new(calendar)
+  for done, crew in other.crews {
+    invariant roster.calendar == calendar and roster.planned_size() == done
+    invariant every hours: Shift {
+      every day: Int { 0 <= roster.planned(hours, day) <= max_number }
+    }
+
+    invariant every length: Int {
+      every day: Int {
+        roster.planned_starters(length, day) <= starters(other.crews[..done], length, day)
+      }
+    }
+
+    invariant every i in done..other.crews.size {
+      roster.planned_total(other.crews[i].hours()) == 0
+        and every day: Int { roster.planned(other.crews[i].hours(), day) == 0 }
+    }
+
+    invariant every slot in 0..other.coverage.size {
+      roster.coverage[slot] >= 0
+        and (workers_in(other.crews[..done], slot, other.calendar) == 0
+          or roster.coverage[slot] > 0)
+    }
+
+    fewer = crew.with_counts(crew.counts.map(count => min(count, most)))
+    prove every day: Int {
+      on_day(fewer.counts, day) == min(on_day(crew.counts, day), most) >= 0
+    }
+
+    proof sum_is_positive(fewer.counts)
+    prove fewer.counts.sum() > 0
+    proof stays_legal(crew, other.calendar, calendar)
+    prove fewer.is_legal(calendar)
+    roster.change(fewer)
+  }
+
+  proof settled_totals(other)
+  roster.commit()
+  roster
 }
 
 // Returns whether it could bring the slot up to its minimum. That takes one post, unless a cap
@@ -251,6 +405,10 @@ fn breaks_around(
 
 // The claims are written in these terms.
 
+pub spec fn is_cover(roster: Roster, calendar: Calendar) -> Bool {
+  roster.calendar == calendar and roster.is_settled() and roster.totals.deficit == 0
+}
+
 pub spec fn needs_no_new_shift(roster: Roster) -> Bool {
   every slot in 0..roster.minimum.size { can_raise(roster, slot) }
 }
@@ -310,6 +468,11 @@ spec fn lets_work(rule: ShiftRule, hours: Shift, slot: Int, calendar: Calendar) 
 spec fn offset_at(hours: Shift, slot: Int, calendar: Calendar) -> Int {
   opaque
   slots_since(hours.start, slot, calendar.problem.demand.size) % calendar.slots_per_day
+}
+
+proof fn stays_legal(crew: Crew, before: Calendar, after: Calendar) {
+  require crew.is_legal(before) and before.permits_the_same(after)
+  claim crew.is_legal(after)
 }
 
 proof fn offsets_are_on_shift(slot: Int, calendar: Calendar) {

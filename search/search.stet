@@ -3,15 +3,18 @@
 import random
 import ../calendar { Calendar }
 import ../daily_plan { acceptable, daily_heads, daily_heads_from, people_on }
-import ../problem { Costs, Problem, ShiftRule, has_rule, max_number }
+import ../problem { Problem, ShiftRule, has_rule, max_number }
 import ../shift { DailyShift, Shift, applies_on, follows_rule, lies_in_period, permitted_by }
 import ../tally { minus, plus }
 import ./anneal { anneal }
-import ./cover { cover_minimum, is_unreachable, needs_capped_length }
-import ./crew { Crew, at_work, on_day, starters, workers_in }
+import ./cover {
+  cover_minimum, cover_within_caps, cover_within_limit, first_unreachable, is_cover, is_unreachable,
+  needs_capped_length,
+}
+import ./crew { at_work, starters }
 import ./polish { polish, take_last_savings }
 import ./rebuild { rebuild }
-import ./roster { Roster, settled_totals, sum_is_positive }
+import ./roster { Roster, settled_totals }
 import ./template { Template, stand_for }
 import ./tiny { best_roster, is_tiny }
 
@@ -31,10 +34,6 @@ const round_heats: [F64] = [1.0, 0.5, 0.25]
 
 // With several days, the first cover wastes so much that a full heat would be far too hot.
 const daily_round_heats: [F64] = [0.2, 0.5, 0.4, 0.3]
-
-// These are lower because the search for a cover starts from no shifts, which makes each seem to be
-// worth a great deal.
-const cover_heats = [0.02, 0.05, 0.1]
 
 // Why a problem whose numbers make sense has no plan.
 pub type NoPlan =
@@ -92,9 +91,9 @@ pub fn find_shifts(calendar: Calendar, options: Options) -> List<DailyShift> fai
     if first_unreachable(calendar, templates) is some(other) { fail :unreachable_minimum(other) }
     prove has_rule(problem.caps[0].length, problem)
     cover = if is_tiny(problem) {
-      best_roster(best, templates, none)
+      best_roster(best, templates, max_shifts: none)
     } else {
-      seek_cover(calendar, templates, max_number, none, stages_for(calendar, options), edit rng)
+      cover_within_caps(calendar, templates, stages_for(calendar, options), edit rng)
     }
 
     best = cover else fail :caps_too_low
@@ -139,7 +138,7 @@ fn improved(
   calendar = copy best.calendar
   problem = calendar.problem
   if not problem.has_room_for(best.crews.size) {
-    best = try cover_with_few_shifts(calendar, templates, stages, edit rng)
+    best = try cover_within_limit(calendar, templates, stages, edit rng)
   }
 
   for heat in if calendar.days > 1 { daily_round_heats } else { round_heats } {
@@ -195,133 +194,6 @@ fn templates_for(calendar: Calendar) -> List<Template> fails NoPlan {
   templates
 }
 
-// Returns the first slot that has a minimum, and that no permitted shift works whatever the caps.
-fn first_unreachable(calendar: Calendar, templates: [Template]) -> Int? {
-  proved require stand_for(templates, calendar)
-  claim never panics except [plus, minus]
-  claim if result is some(slot) {
-    is_unreachable(slot, calendar.problem, calendar.slots_per_day)
-  }
-
-  uncapped = Problem { ..calendar.problem, caps: [] }
-  var roster = Roster.new(Calendar.new(uncapped, calendar.slots_per_day))
-  cover_minimum(edit roster, templates)
-}
-
-// Looks for a roster that meets the minimum within max_shifts. Counts can usually be raised, so all
-// it needs is someone at work in each slot that has a minimum, and that's a much easier search.
-// Under caps, it may have to find the counts too.
-fn cover_with_few_shifts(
-  calendar: Calendar,
-  templates: [Template],
-  stages: Int,
-  edit rng: random.Rng,
-) -> Roster? {
-  proved require calendar.problem.minimum.size > 0
-  proved require templates.size > 0 and stand_for(templates, calendar)
-  claim if result is some(roster) { is_cover(roster, calendar) and roster.is_within_limit() }
-
-  limit = calendar.problem.max_shifts
-  found = seek_cover(calendar, templates, 1, limit, stages, edit rng)
-  if found is not none or calendar.problem.caps.is_empty() { return found }
-  seek_cover(calendar, templates, max_number, limit, stages, edit rng)
-}
-
-// Looks for a roster that meets the minimum within the caps and a limit on its shifts, whatever it
-// costs. It anneals toward the first `depth` workers of each slot's minimum, and then adds the
-// rest.
-fn seek_cover(
-  calendar: Calendar,
-  templates: [Template],
-  depth: Int,
-  max_shifts: Int?,
-  stages: Int,
-  edit rng: random.Rng,
-) -> Roster? {
-  proved require calendar.problem.minimum.size > 0
-    and 1 <= depth <= max_number
-    and (max_shifts else 0) >= 0
-  proved require templates.size > 0 and stand_for(templates, calendar)
-  claim if result is some(roster) {
-    is_cover(roster, calendar) and roster.crews.size <= (max_shifts else roster.crews.size)
-  }
-
-  easier = Problem {
-    ..calendar.problem,
-    demand: calendar.problem.minimum.map(least => min(least, depth)),
-    minimum: [],
-    costs: Costs { shortage: 1, surplus: 0, per_shift: 0 },
-    max_shifts,
-  }
-
-  for heat in cover_heats {
-    var last = Roster.new(Calendar.new(easier, calendar.slots_per_day))
-    var found = anneal(edit last, templates, stages, heat, edit rng)
-    if found.totals.shortage > 0 { rebuild(edit found, templates, stages, rng) }
-    if found.totals.shortage > 0 { continue }
-
-    var roster = with_at_most(depth, found, calendar)
-    if cover_minimum(edit roster, templates) is none and easier.has_room_for(roster.crews.size) {
-      proof settled_totals(roster)
-      return roster
-    }
-  }
-
-  none
-}
-
-// Returns a roster for the problem that has another roster's shifts, with no count above `most`.
-fn with_at_most(most: Int, other: Roster, calendar: Calendar) -> Roster {
-  proved require most >= 1
-  proved require other.is_settled() and other.calendar.permits_the_same(calendar)
-  claim result.calendar == calendar
-    and result.is_settled()
-    and result.crews.size == other.crews.size
-  claim every slot in 0..other.coverage.size {
-    other.coverage[slot] == 0 or result.coverage[slot] > 0
-  }
-
-  var roster = Roster.new(calendar)
-  for done, crew in other.crews {
-    invariant roster.calendar == calendar and roster.planned_size() == done
-    invariant every hours: Shift {
-      every day: Int { 0 <= roster.planned(hours, day) <= max_number }
-    }
-
-    invariant every length: Int {
-      every day: Int {
-        roster.planned_starters(length, day) <= starters(other.crews[..done], length, day)
-      }
-    }
-
-    invariant every i in done..other.crews.size {
-      roster.planned_total(other.crews[i].hours()) == 0
-        and every day: Int { roster.planned(other.crews[i].hours(), day) == 0 }
-    }
-
-    invariant every slot in 0..other.coverage.size {
-      roster.coverage[slot] >= 0
-        and (workers_in(other.crews[..done], slot, other.calendar) == 0
-          or roster.coverage[slot] > 0)
-    }
-
-    fewer = crew.with_counts(crew.counts.map(count => min(count, most)))
-    prove every day: Int {
-      on_day(fewer.counts, day) == min(on_day(crew.counts, day), most) >= 0
-    }
-
-    proof sum_is_positive(fewer.counts)
-    prove fewer.counts.sum() > 0
-    proof stays_legal(crew, other.calendar, calendar)
-    prove fewer.is_legal(calendar)
-    roster.change(fewer)
-  }
-
-  proof settled_totals(other)
-  roster.commit()
-  roster
-}
-
 // A day that takes more shifts to span gets more moves. More days don't, as a move covers them all.
 fn stages_for(calendar: Calendar, options: Options) -> Int {
   proved require calendar.problem.rules.size > 0
@@ -358,10 +230,6 @@ pub spec fn are_listed_once_in_order(shifts: [DailyShift]) -> Bool {
   }
 }
 
-spec fn is_cover(roster: Roster, calendar: Calendar) -> Bool {
-  roster.calendar == calendar and roster.is_settled() and roster.totals.deficit == 0
-}
-
 proof fn when_unusable(rule: ShiftRule, calendar: Calendar) {
   spec size = calendar.slots_per_day
   spec has_no_day = rule.days is some(days) and days.size == 0
@@ -371,11 +239,6 @@ proof fn when_unusable(rule: ShiftRule, calendar: Calendar) {
   claim is_unusable(rule, calendar.problem, size)
     == (has_no_day
       or not any shift: Shift { permitted_by(shift, rule, size, calendar.has_next_day(rule)) })
-}
-
-proof fn stays_legal(crew: Crew, before: Calendar, after: Calendar) {
-  require crew.is_legal(before) and before.permits_the_same(after)
-  claim crew.is_legal(after)
 }
 
 proof fn roster_is_plan(roster: Roster, shifts: [DailyShift]) {
