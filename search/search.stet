@@ -3,7 +3,7 @@
 import random
 import ../calendar { Calendar }
 import ../daily_plan { acceptable, daily_heads, daily_heads_from, people_on }
-import ../problem { Problem, ShiftRule, has_rule, max_number }
+import ../problem { Problem, ShiftRule, max_number }
 import ../shift { DailyShift, Shift, applies_on, follows_rule, lies_in_period, permitted_by }
 import ../tally { minus, plus }
 import ./anneal { anneal }
@@ -83,64 +83,96 @@ pub fn find_shifts(calendar: Calendar, options: Options) -> List<DailyShift> fai
     calendar.problem.rules.get(i) is some(rule) and is_unusable(rule, calendar.problem, size)
   }
 
-  problem = calendar.problem
   templates = templates_for(calendar)
-  var best = Roster.new(calendar), rng = random.new(options.seed)
-  if cover_minimum(edit best, templates) is some(slot) {
-    if problem.caps.is_empty() { fail :unreachable_minimum(slot) }
-    if first_unreachable(calendar, templates) is some(other) { fail :unreachable_minimum(other) }
-    prove has_rule(problem.caps[0].length, problem)
-    cover = if is_tiny(problem) {
-      best_roster(best, templates, max_shifts: none)
-    } else {
-      cover_within_caps(calendar, templates, stages_for(calendar, options), edit rng)
-    }
-
-    best = cover else fail :caps_too_low
-  }
-
-  proof settled_totals(best)
+  first = first_cover(calendar, templates)
+  proof settled_totals(first)
   if templates.is_empty() {
-    prove best.crews.size == 0 or best.crews[0].is_legal(calendar)
+    prove first.crews.size == 0 or first.crews[0].is_legal(calendar)
     return []
   }
 
-  found = if is_tiny(problem) {
-    best_roster(best, templates, problem.max_shifts)
+  best = if is_tiny(calendar.problem) {
+    solve_exactly(first, templates)
   } else {
-    improved(best, templates, stages_for(calendar, options), edit rng)
+    solve_by_annealing(first, templates, options)
   }
 
-  best = found else fail :too_few_shifts
   proof settled_totals(best)
   shifts = best.shifts()
   proof roster_is_plan(best, shifts)
   shifts
 }
 
-// Returns the best roster that annealing finds from one that meets the minimum, or none if it finds
-// none within max_shifts.
-fn improved(
-  take best: Roster,
-  templates: [Template],
-  stages: Int,
-  edit rng: random.Rng,
-) -> Roster? {
-  proved require templates.size > 0 and stand_for(templates, best.calendar)
-  proved require best.is_settled() and best.totals.deficit <= 0
-  proved require best.is_within_limit() or best.calendar.problem.minimum.size > 0
-  claim if result is some(roster) {
-    is_cover(roster, old best.calendar) and roster.is_within_limit()
-  } else {
-    not (old best).is_within_limit()
+// Fills each slot in turn up to its minimum. The result may have too many shifts, and it's still
+// below the minimum if a cap stopped it. It fails if no shift works a slot that has a minimum.
+fn first_cover(calendar: Calendar, templates: [Template]) -> Roster fails NoPlan {
+  proved require stand_for(templates, calendar)
+  claim if succeeds { result.calendar == calendar and is_first_cover(result) }
+  claim if fails why {
+    why is :unreachable_minimum(slot)
+      and is_unreachable(slot, calendar.problem, calendar.slots_per_day)
   }
+
+  var roster = Roster.new(calendar)
+  if cover_minimum(edit roster, templates) is some(slot) {
+    if calendar.problem.caps.is_empty() { fail :unreachable_minimum(slot) }
+    if first_unreachable(calendar, templates) is some(other) { fail :unreachable_minimum(other) }
+  }
+
+  proof settled_totals(roster)
+  roster
+}
+
+// Both ways to solve a problem first meet the minimum within the caps, and only then keep to
+// max_shifts. So if both are too tight, it's the caps that are blamed.
+fn solve_exactly(take roster: Roster, templates: [Template]) -> Roster fails NoPlan {
+  proved require stand_for(templates, roster.calendar) and is_first_cover(roster)
+  claim if succeeds {
+    is_cover(result, old roster.calendar) and result.is_within_limit()
+  }
+
+  claim if fails why { may_be_blamed(why, old roster) }
+
+  if roster.totals.deficit > 0 {
+    roster = best_roster(roster, templates, max_shifts: none) else fail :caps_too_low
+  }
+
+  best_roster(roster, templates, roster.calendar.problem.max_shifts) else fail :too_few_shifts
+}
+
+fn solve_by_annealing(take roster: Roster, templates: [Template], options: Options) -> Roster
+    fails NoPlan {
+  proved require templates.size > 0
+    and stand_for(templates, roster.calendar)
+    and is_first_cover(roster)
+  claim if succeeds {
+    is_cover(result, old roster.calendar) and result.is_within_limit()
+  }
+
+  claim if fails why { may_be_blamed(why, old roster) }
+
+  stages = stages_for(roster.calendar, options)
+  var rng = random.new(options.seed)
+  if roster.totals.deficit > 0 {
+    roster = cover_within_caps(roster.calendar, templates, stages, edit rng) else fail :caps_too_low
+  }
+
+  if not roster.calendar.problem.has_room_for(roster.crews.size) {
+    roster =
+      cover_within_limit(roster.calendar, templates, stages, edit rng) else fail :too_few_shifts
+  }
+
+  improved(roster, templates, stages, edit rng)
+}
+
+// Returns the best roster that a few rounds of annealing find from a cover.
+fn improved(take best: Roster, templates: [Template], stages: Int, edit rng: random.Rng) -> Roster {
+  proved require templates.size > 0 and stand_for(templates, best.calendar)
+  proved require best.is_settled() and best.totals.deficit <= 0 and best.is_within_limit()
+  claim is_cover(result, old best.calendar) and result.is_within_limit()
 
   calendar = copy best.calendar
   problem = calendar.problem
-  if not problem.has_room_for(best.crews.size) {
-    best = try cover_within_limit(calendar, templates, stages, edit rng)
-  }
-
   for heat in if calendar.days > 1 { daily_round_heats } else { round_heats } {
     invariant best.calendar == calendar
       and best.is_settled()
@@ -228,6 +260,21 @@ pub spec fn are_listed_once_in_order(shifts: [DailyShift]) -> Bool {
           and (first.length != second.length or first.breaks != second.breaks))
     }
   }
+}
+
+// Only a minimum can have called for its shifts, and only a cap can have left it below that.
+spec fn is_first_cover(roster: Roster) -> Bool {
+  (problem, size) = (roster.calendar.problem, roster.calendar.slots_per_day)
+  roster.is_settled()
+    and (roster.crews.size == 0 or problem.minimum.size > 0)
+    and (roster.totals.deficit == 0
+      or (problem.caps.size > 0 and any slot: Int { needs_capped_length(slot, problem, size) }))
+}
+
+// The caps are only blamed if they stopped the first cover, and max_shifts only if it's set.
+spec fn may_be_blamed(why: NoPlan, first: Roster) -> Bool {
+  (why is :caps_too_low and first.totals.deficit > 0)
+    or (why is :too_few_shifts and first.calendar.problem.max_shifts is not none)
 }
 
 proof fn when_unusable(rule: ShiftRule, calendar: Calendar) {
