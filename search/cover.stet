@@ -11,11 +11,11 @@ import ../shift {
 }
 import ../tally { minus, plus }
 import ./anneal { anneal }
-import ./crew {
-  Crew, is_open, made_crew_fits, on_day, starters, workers_in, workers_on, working_day,
-}
+import ./break_prices { break_prices }
+import ./counts { are_between, on_day, sum_is_positive }
+import ./crew { Crew, is_open, made_crew_fits, starters, workers_in, workers_on, working_day }
 import ./rebuild { rebuild }
-import ./roster { Roster, are_between, settled_counts, settled_totals, sum_is_positive }
+import ./roster { Roster, settled_counts, settled_totals }
 import ./template {
   Template, highest_price, must_work, price_at, span_price, stand_for, total_price,
 }
@@ -390,7 +390,7 @@ fn breaks_around(
     if template.lays_out(other) and is_break(result, offset) { is_break(other, offset) }
   }
 
-  var prices = roster.break_prices(start, template.length, workers)
+  var prices = break_prices(roster, start, template.length, workers)
   prices[offset] = must_work
   breaks = template.cheapest_breaks(prices)
   prove every other: List<Break> {

@@ -7,6 +7,7 @@ import ../shift {
   Break, DailyShift, Shift, alternates, on_break, permitted_by, permitted_on, stretch_end,
   stretch_start,
 }
+import ./counts { on_day }
 
 // A daily shift, with the index of the template that made it. Where no day's size was given, the
 // whole period is one day.
@@ -142,8 +143,6 @@ pub spec fn is_open(hours: Shift, day: Int, calendar: Calendar) -> Bool {
   opaque
   permitted_on(hours, day, calendar.problem, calendar.slots_per_day)
 }
-
-pub spec fn on_day(counts: [Int], day: Int) -> Int { counts.get(day) else 0 }
 
 // The workers that these crews have on one shift on one day.
 pub spec fn workers_on(crews: [Crew], hours: Shift, day: Int) -> Int {

@@ -5,9 +5,11 @@
 import random
 import ../problem { max_number }
 import ../tally { minus, plus }
+import ./break_prices { breaks_for }
+import ./counts { are_between }
 import ./crew { Crew }
 import ./refit { refit }
-import ./roster { Roster, are_between }
+import ./roster { Roster }
 import ./template { Template, stand_for }
 
 pub type Mover {
@@ -241,7 +243,7 @@ fn Mover.place(edit self, edit roster: Roster, template: Int, near: Int, take wo
   claim never panics except [plus, minus]
 
   start = @templates[template].start_near(near, roster.calendar.slots_per_day)
-  breaks = roster.breaks_for(@templates[template], start, workers)
+  breaks = breaks_for(roster, @templates[template], start, workers)
   crew = Crew { template, start, length: @templates[template].length, breaks, counts: workers }
   add(edit roster, crew)
 }

@@ -2,6 +2,7 @@
 
 import ../problem { max_number }
 import ../tally { minus, plus }
+import ./break_prices { break_prices }
 import ./crew { Crew, is_open }
 import ./effect { Score }
 import ./overlap { layouts_for_all_days }
@@ -213,7 +214,7 @@ fn better_layouts(edit roster: Roster, crew: Crew, index: Int, template: Templat
   claim every moved in result { roster.could_have(moved) }
 
   roster.remove(crew)
-  prices = roster.break_prices(crew.start, crew.length, crew.counts)
+  prices = break_prices(roster, crew.start, crew.length, crew.counts)
   roster.undo()
 
   moved = Crew { ..crew, template: index, breaks: template.cheapest_breaks(prices) }

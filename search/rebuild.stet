@@ -4,10 +4,11 @@
 import random
 import ../problem { Costs, max_number }
 import ../tally { minus, plus }
+import ./break_prices { breaks_for }
 import ./crew { Crew }
 import ./effect { Score }
 import ./refit { refit }
-import ./roster { Roster, are_between }
+import ./roster { Roster }
 import ./template { Template, stand_for }
 
 // Work is counted in the shifts that are tried. This many for each stage of annealing adds less
@@ -156,7 +157,7 @@ fn offers_of(rule: Int, time: Int, roster: Roster, templates: [Template]) -> Lis
     roster.within_cap(rule, day, roster.gap_at(slot))
   })
 
-  breaks = roster.breaks_for(template, start, wanted)
+  breaks = breaks_for(roster, template, start, wanted)
   crew = Crew { template: rule, start, length: template.length, breaks }
   gaps = List.filled_by(calendar.days, day => {
     if wanted[day] > 0 and crew.may_work(day, calendar) { roster.gaps_on(day, crew) } else { [] }

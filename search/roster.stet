@@ -5,14 +5,14 @@ import ../calendar { Calendar }
 import ../daily_plan { staffed }
 import ../plan { excess }
 import ../problem { Problem, is_capped, max_number }
-import ../shift { Break, DailyShift, Shift }
+import ../shift { DailyShift, Shift }
 import ../tally { minus, plus }
+import ./counts { add_counts, are_between, on_day, sum_is_positive }
 import ./crew {
-  Crew, are_distinct, at_work, is_open, made_crew_fits, on_day, starters, total_on, workers_in,
-  workers_on, workers_on_one, working_day,
+  Crew, are_distinct, at_work, is_open, made_crew_fits, starters, total_on, workers_in, workers_on,
+  workers_on_one, working_day,
 }
 import ./effect { Effect, Score, add_crew, keeps_step }
-import ./template { Template, highest_price }
 
 pub type Roster {
   pub readonly calendar: Calendar,
@@ -242,14 +242,6 @@ fn add_pending(
   } else {
     pending.push(change)
   }
-}
-
-fn add_counts(edit counts: [Int], more: [Int]) {
-  require counts.size == more.size
-  claim every day in 0..counts.size { counts[day] == (old counts)[day] + more[day] }
-  claim counts.sum() == (old counts).sum() + more.sum()
-
-  for day, count in more { counts[day] = plus(counts[day], count) }
 }
 
 // Returns the pending changes' effect if each of them closed a shift, which is the best that it
@@ -490,76 +482,6 @@ fn find(crews: [Crew], crew: Crew) -> Int? {
   none
 }
 
-// Above any cost of a shift's slots, so that a break takes no slot below its minimum if it can help
-// it.
-const deficit_price: i128 = i128(1) << 90
-
-// The most that one slot of one day can cost, in either direction.
-const slot_price: i128 = 2 * max_number * max_number
-
-// Returns the breaks that would cost the least on all their days together, for some workers who
-// aren't yet on the roster.
-pub fn Roster.breaks_for(self, template: Template, start: Int, workers: [Int]) -> List<Break> {
-  proved require 0 <= start < @calendar.slots_per_day and template.length <= @calendar.slots_per_day
-  proved require workers.size == @calendar.days and are_between(workers, 0, 2 * max_number)
-  claim never panics except [minus]
-  claim template.lays_out(result)
-
-  if not template.has_breaks() { return [] }
-  template.cheapest_breaks(@break_prices(start, template.length, workers))
-}
-
-// Returns what it would cost for some workers who aren't yet on the roster to spend each offset of
-// a shift on a break, and not at work. It's negative in a lull.
-pub fn Roster.break_prices(self, start: Int, length: Int, workers: [Int]) -> List<i128> {
-  proved require 0 <= start < @calendar.slots_per_day and 0 <= length <= @calendar.slots_per_day
-  proved require workers.size == @calendar.days and are_between(workers, 0, 2 * max_number)
-  claim never panics except [minus]
-  claim result.size == length and every price in result { -highest_price <= price <= highest_price }
-
-  var prices = List.filled(length, i128(0))
-  for day, count in workers {
-    invariant every price in prices {
-      -day * slot_price <= price <= 2 * deficit_price + day * slot_price
-    }
-
-    if count > 0 {
-      @add_prices(edit prices, @calendar.slot_at(day, start), count)
-    }
-  }
-
-  prices
-}
-
-// Adds the prices for one day, on which the shift begins in the slot `begin`.
-inline fn Roster.add_prices(self, edit prices: [i128], begin: Int, workers: Int) {
-  proved require 0 <= begin < @coverage.size
-    and prices.size <= @coverage.size
-    and 0 <= workers <= 2 * max_number
-  proved require every price in prices { -highest_price <= price <= highest_price }
-  claim never panics except [minus]
-  claim every i in 0..prices.size { is_one_day_on(prices[i], (old prices)[i]) }
-
-  slots = @slots()
-  for offset in 0..prices.size {
-    slot = if begin + offset < slots { begin + offset } else { begin + offset - slots }
-    price = prices[offset] + @break_price(slot, workers)
-
-    // An offset pays this once, on however many days it's needed for the minimum.
-    is_needed = @coverage[slot] < @minimum[slot] and price < deficit_price / 2
-    prices[offset] = if is_needed { price + deficit_price } else { price }
-  }
-}
-
-// What it would cost for some workers who aren't yet on the roster to spend a slot on a break.
-inline fn Roster.break_price(self, slot: Int, workers: Int) -> i128 {
-  claim if workers <= 2 * max_number { -slot_price <= result <= slot_price }
-
-  costs = @calendar.problem.costs
-  needed = minus(@calendar.problem.demand[slot], @coverage[slot]).clamp(0, workers)
-  i128(needed * costs.shortage - (workers - needed) * costs.surplus)
-}
-
 // The claims are written in these terms.
 
 // Nothing is pending.
@@ -702,19 +624,6 @@ spec fn has_gained(crews: [Crew], before: [Crew], change: Crew, calendar: Calend
         == workers_in(before, slot, calendar)
           + at_work(change.hours(), change.counts, slot, calendar)
     }
-}
-
-spec fn is_one_day_on(price: Int, before: Int) -> Bool {
-  before - slot_price <= price <= max(before + slot_price, 2 * deficit_price)
-}
-
-pub proof fn sum_is_positive(counts: [Int]) {
-  require every count in counts { count >= 0 }
-  claim counts.sum() >= 0 and (counts.sum() > 0) == any count in counts { count > 0 }
-}
-
-pub spec fn are_between(counts: [Int], least: Int, most: Int) -> Bool {
-  every count in counts { least <= count <= most }
 }
 
 spec fn are_in_order(crews: [Crew]) -> Bool {

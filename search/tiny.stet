@@ -4,9 +4,10 @@
 import ../calendar { Calendar }
 import ../problem { Problem, max_number }
 import ../tally { minus, plus }
+import ./counts { are_between }
 import ./crew { Crew, is_open }
 import ./effect { Effect, Score }
-import ./roster { Roster, are_between }
+import ./roster { Roster }
 import ./template { Template, stand_for }
 
 // README.md gives these numbers. They allow 4,096 patterns of gaps, and the time goes by those.
