@@ -172,6 +172,10 @@ pub spec fn working_day(hours: Shift, slot: Int, calendar: Calendar) -> Int {
   daily_plan.working_day(hours, slot, calendar.problem.demand.size, calendar.slots_per_day)
 }
 
+pub spec fn are_legal(crews: [Crew], calendar: Calendar) -> Bool {
+  every crew in crews { crew.is_legal(calendar) }
+}
+
 pub spec fn are_distinct(crews: [Crew]) -> Bool {
   every j in 0..crews.size {
     every i in 0..j { crews[i].hours() != crews[j].hours() }

@@ -4,15 +4,16 @@
 import ../calendar { Calendar }
 import ../daily_plan { staffed }
 import ../plan { excess }
-import ../problem { Problem, is_capped, max_number }
+import ../problem { Problem, max_number }
 import ../shift { DailyShift, Shift }
 import ../tally { minus, plus }
 import ./counts { add_counts, are_between, on_day, sum_is_positive }
 import ./crew {
-  Crew, are_distinct, at_work, is_open, made_crew_fits, starters, total_on, workers_in, workers_on,
-  workers_on_one, working_day,
+  Crew, are_distinct, are_legal, at_work, is_open, made_crew_fits, starters, total_on, workers_in,
+  workers_on, workers_on_one, working_day,
 }
 import ./effect { Effect, Score, add_crew, keeps_step }
+import ./places { Places, are_within_caps }
 
 pub type Roster {
   pub readonly calendar: Calendar,
@@ -29,8 +30,8 @@ pub type Roster {
   pending_effect: Effect = Effect {},
   // The coverage without the pending changes.
   committed: List<Int>,
-  // For each cap, how many more may start its length on each day, without the pending changes.
-  places: List<List<Int>>,
+  // What the committed crews leave of the caps.
+  places: Places,
 }
   claim @coverage.size == @calendar.problem.demand.size and @committed.size == @coverage.size
   claim @minimum.size == @coverage.size and every slot in 0..@minimum.size {
@@ -47,7 +48,7 @@ pub type Roster {
   }
   claim is_recount(@totals, @calendar.problem, @committed) and @totals.shifts == @crews.size
   claim keeps_step(@pending_effect, Effect {}, @calendar.problem, @coverage, @committed)
-  claim are_places_left(@places, @crews, @calendar) and are_within_caps(@crews, @calendar)
+  claim @places.are_left_by(@crews, @calendar) and are_within_caps(@crews, @calendar)
 
 pub fn Roster.new(calendar: Calendar) -> Roster {
   claim never panics
@@ -57,7 +58,7 @@ pub fn Roster.new(calendar: Calendar) -> Roster {
   minimum = List.filled_by(problem.slots(), slot => problem.minimum_at(slot))
   totals = Effect { shortage: problem.demand.sum(), deficit: problem.minimum.sum() }
   coverage = List.filled(problem.slots(), 0)
-  places = problem.caps.map(cap => List.filled(calendar.days, cap.most))
+  places = Places.new(calendar)
   Roster { calendar, minimum, totals, committed: coverage, coverage, places }
 }
 
@@ -123,29 +124,6 @@ pub fn Roster.planned_counts(self, crew: Crew) -> List<Int> {
   counts
 }
 
-// How many more may start a shift of the rule's length on the day after a commit, or none if it has
-// no cap. It's negative if the pending changes go over the cap.
-pub inline fn Roster.places_left(self, rule: Int, day: Int) -> Int? {
-  spec length = @calendar.problem.rules[rule].length
-  proved require 0 <= rule < @calendar.problem.rules.size and 0 <= day < @calendar.days
-  claim never panics except [minus]
-  claim (result is not none) == is_capped(length, @calendar.problem)
-  claim every cap in @calendar.problem.caps {
-    cap.length != length
-      or (result is some(left) and left == cap.most - @planned_starters(length, day))
-  }
-
-  cap = try @calendar.cap_of(rule)
-  var left = @places[cap][day]
-  for change in @pending {
-    if change.length == @calendar.problem.caps[cap].length {
-      left = minus(left, change.counts[day])
-    }
-  }
-
-  left
-}
-
 // As many of these workers as the cap on the rule's length leaves room for on the day.
 pub inline fn Roster.within_cap(self, rule: Int, day: Int, workers: Int) -> Int {
   spec length = @calendar.problem.rules[rule].length
@@ -155,7 +133,7 @@ pub inline fn Roster.within_cap(self, rule: Int, day: Int, workers: Int) -> Int 
   claim 0 <= result <= workers and (result == 0 or @has_places(length, day, result))
   claim result == workers or not @has_places(length, day, result + 1)
 
-  left = @places_left(rule, day) else return workers
+  left = @places.left_after(@pending, rule, day, @calendar, proof_only(@crews)) else return workers
   left.clamp(0, workers)
 }
 
@@ -257,7 +235,7 @@ pub fn Roster.effect(self) -> Effect? {
     effect.shifts == @planned_size() - @crews.size and @adds_up(effect)
   }
 
-  if not @calendar.problem.caps.is_empty() and @goes_over_cap() { return none }
+  if not @places.have_room_for(@pending, @calendar, proof_only(@crews)) { return none }
 
   var effect = @pending_effect
   for done, change in @pending {
@@ -284,29 +262,6 @@ pub fn Roster.effect(self) -> Effect? {
   }
 
   effect
-}
-
-fn Roster.goes_over_cap(self) -> Bool {
-  claim never panics except [minus]
-  claim result != @keeps_to_caps()
-
-  for done, change in @pending {
-    invariant every i in 0..done {
-      every day in 0..@calendar.days { @has_places(@pending[i].length, day, 0) }
-    }
-
-    for day in 0..@calendar.days {
-      invariant every earlier in 0..day { @has_places(change.length, earlier, 0) }
-
-      if @places_left(change.template, day) is some(left) and left < 0 { return true }
-    }
-  }
-
-  prove every cap in @calendar.problem.caps {
-    every day in 0..@calendar.days { @planned_starters(cap.length, day) <= cap.most }
-  }
-
-  false
 }
 
 // Whether anyone works a shift after a change, or none if a count is then out of range. A new shift
@@ -354,7 +309,7 @@ pub fn Roster.commit(edit self) {
     }
 
     invariant @crews.size + openings(@crews, @pending) == (old self).planned_size()
-    invariant are_places_left(@places, @crews, @calendar)
+    invariant @places.are_left_by(@crews, @calendar)
     invariant every length: Int {
       every day: Int {
         starters(@crews, length, day) + starters(@pending, length, day)
@@ -369,9 +324,7 @@ pub fn Roster.commit(edit self) {
 
     proof made_crew_fits(change, @calendar)
     change.copy_slots(edit @committed, @coverage, @calendar)
-    if @calendar.cap_of(change.template) is some(cap) {
-      take_places(edit @places[cap], change.counts)
-    }
+    @places.give_to(change, @calendar, proof_only(@crews))
 
     spec before = @crews
     apply(edit @crews, change, proof_only(@calendar))
@@ -388,13 +341,6 @@ pub fn Roster.commit(edit self) {
   @totals.deficit = plus(@totals.deficit, @pending_effect.deficit)
   @totals.shifts = @crews.size
   @pending_effect = Effect {}
-}
-
-fn take_places(edit places: [Int], counts: [Int]) {
-  require places.size == counts.size
-  claim every day in 0..places.size { places[day] == (old places)[day] - counts[day] }
-
-  for day, count in counts { places[day] = minus(places[day], count) }
 }
 
 fn apply(edit crews: List<Crew>, take change: Crew, _calendar: ProofOnly<Calendar>) {
@@ -634,25 +580,6 @@ spec fn are_in_order(crews: [Crew]) -> Bool {
 
 spec fn are_staffed(crews: [Crew]) -> Bool {
   every crew in crews { staffed(crew.counts, crew.counts.size) }
-}
-
-spec fn are_legal(crews: [Crew], calendar: Calendar) -> Bool {
-  every crew in crews { crew.is_legal(calendar) }
-}
-
-pub spec fn are_within_caps(crews: [Crew], calendar: Calendar) -> Bool {
-  every cap in calendar.problem.caps {
-    every day in 0..calendar.days { starters(crews, cap.length, day) <= cap.most }
-  }
-}
-
-spec fn are_places_left(places: [List<Int>], crews: [Crew], calendar: Calendar) -> Bool {
-  caps = calendar.problem.caps
-  places.size == caps.size and every i in 0..caps.size {
-    places[i].size == calendar.days and every day in 0..calendar.days {
-      places[i][day] == caps[i].most - starters(crews, caps[i].length, day)
-    }
-  }
 }
 
 // With nothing pending, the plan is just the crews.
