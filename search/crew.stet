@@ -92,6 +92,20 @@ pub inline fn Crew.stretch(self, index: Int, begin: Int, _slots: Int) -> (Int, I
   (begin + resumed, begin + (@breaks.get(index)?.offset else @length))
 }
 
+// Visits each slot of the whole period that's worked by those who start the shift on this day.
+pub inline fn Crew.each_slot_worked(self, day: Int, calendar: Calendar, visit: fn(Int)) {
+  proved require @is_made_for(calendar) and 0 <= day < calendar.days
+
+  proof made_crew_fits(self, calendar)
+  (begin, slots) = (calendar.slot_at(day, @start), calendar.problem.slots())
+  for index in 0..@breaks.size + 1 {
+    (from, to) = @stretch(index, begin, slots)
+    for at in from..to {
+      visit(if at < slots { at } else { at - slots })
+    }
+  }
+}
+
 // Copies the slots that the crew spans from one curve to another, on each day that it has a count.
 pub inline fn Crew.copy_slots(self, edit to: [Int], from: [Int], calendar: Calendar) {
   proved require @fits(calendar.slots_per_day) and @counts.size == calendar.days

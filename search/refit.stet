@@ -3,7 +3,7 @@
 
 import ../problem { max_number }
 import ../tally { minus, plus }
-import ./crew { Crew, made_crew_fits }
+import ./crew { Crew }
 import ./roster { Roster }
 
 // Leaves the changes pending. It doesn't bring back a shift that the pending changes close.
@@ -35,18 +35,12 @@ fn list_missing(edit missing: List<Int>, roster: Roster, crew: Crew, day: Int) -
   proved require crew.is_made_for(roster.calendar) and 0 <= day < roster.calendar.days
   claim never panics except [minus]
 
-  proof made_crew_fits(crew, roster.calendar)
-  (begin, slots) = (roster.calendar.slot_at(day, crew.start), roster.slots())
   var deficit = -max_number
   missing.clear()
-  for index in 0..crew.breaks.size + 1 {
-    (from, to) = crew.stretch(index, begin, slots)
-    for at in from..to {
-      slot = if at < slots { at } else { at - slots }
-      missing.push(minus(roster.calendar.problem.demand[slot], roster.coverage[slot]))
-      deficit = max(deficit, minus(roster.minimum[slot], roster.coverage[slot]))
-    }
-  }
+  crew.each_slot_worked(day, roster.calendar, slot => {
+    missing.push(minus(roster.calendar.problem.demand[slot], roster.coverage[slot]))
+    deficit = max(deficit, minus(roster.minimum[slot], roster.coverage[slot]))
+  })
 
   deficit
 }

@@ -85,17 +85,9 @@ pub fn Roster.gaps_on(self, day: Int, crew: Crew) -> List<Int> {
   claim never panics
   claim are_between(result, 0, max_number)
 
-  proof made_crew_fits(crew, @calendar)
-  (begin, slots) = (@calendar.slot_at(day, crew.start), @slots())
   var gaps = List<Int>()
   gaps.reserve(crew.length)
-  for index in 0..crew.breaks.size + 1 {
-    (from, to) = crew.stretch(index, begin, slots)
-    for at in from..to {
-      gaps.push(@gap_at(if at < slots { at } else { at - slots }))
-    }
-  }
-
+  crew.each_slot_worked(day, @calendar, slot => gaps.push(@gap_at(slot)))
   gaps
 }
 
