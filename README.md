@@ -204,7 +204,7 @@ shifts, that week with days costs from about 750 to 830. If the caps make the mi
 looking for a way takes a search of its own, and more with a tight `max_shifts`.
 
 ### What's slow, and what to do about it
-The effort only sets the time that's spent searching. Designing also tidies its plans, by trying each
+The effort only sets the time that's spent searching. Designing also polishes its plans, by trying each
 shift's count on each day, and its breaks, over and over. No effort limits that, and with hundreds of
 shifts and many days or workers it can take most of the time.
 

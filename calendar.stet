@@ -101,27 +101,27 @@ pub fn Calendar.permits(self, shift: Shift, day: Int) -> Bool {
 }
 
 // Whether the rule at this index applies on the day.
-pub fn Calendar.applies(self, rule: Int, day: Int) -> Bool {
-  proved require 0 <= rule < @problem.rules.size and 0 <= day < @days
-  claim result == applies_on(@problem.rules[rule], day)
+pub fn Calendar.applies(self, rule_index: Int, day: Int) -> Bool {
+  proved require 0 <= rule_index < @problem.rules.size and 0 <= day < @days
+  claim result == applies_on(@problem.rules[rule_index], day)
 
-  @rule_days[rule][day]
+  @rule_days[rule_index][day]
 }
 
 // The index of the cap on the length of the rule at this index, if there is one.
-pub inline fn Calendar.cap_of(self, rule: Int) -> Int? {
-  proved require 0 <= rule < @problem.rules.size
-  claim is_cap_on(result, @problem.rules[rule].length, @problem)
+pub inline fn Calendar.cap_of(self, rule_index: Int) -> Int? {
+  proved require 0 <= rule_index < @problem.rules.size
+  claim is_cap_on(result, @problem.rules[rule_index].length, @problem)
 
-  @rule_caps[rule]
+  @rule_caps[rule_index]
 }
 
 // Whether a shift of this rule has any day on which it may run past midnight.
-pub fn Calendar.may_pass_midnight(self, rule: Int) -> Bool {
-  proved require 0 <= rule < @problem.rules.size
-  claim result == @has_next_day(@problem.rules[rule])
+pub fn Calendar.may_pass_midnight(self, rule_index: Int) -> Bool {
+  proved require 0 <= rule_index < @problem.rules.size
+  claim result == @has_next_day(@problem.rules[rule_index])
 
-  @problem.wraps or @rule_days[rule][..@days - 1].has(true)
+  @problem.wraps or @rule_days[rule_index][..@days - 1].has(true)
 }
 
 // Whether a shift would be over by the end of a period that doesn't wrap.

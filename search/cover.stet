@@ -218,8 +218,8 @@ fn fill(slot: Int, edit roster: Roster, templates: [Template]) -> Bool {
     posts = posts_for(slot, roster, templates)
     best = cheapest_post(posts, deficit, edit roster) else return false
     proof settled_counts(roster)
-    workers = roster.within_cap(best.crew.template, best.day, deficit)
-    prove best.crew.length == roster.calendar.problem.rules[best.crew.template].length
+    workers = roster.within_cap(best.crew.rule_index, best.day, deficit)
+    prove best.crew.length == roster.calendar.problem.rules[best.crew.rule_index].length
     prove best.fills(slot, roster) and workers > 0
     roster.change_day(best.crew, best.day, workers)
     roster.commit()
@@ -259,7 +259,7 @@ fn posts_for(slot: Int, roster: Roster, templates: [Template]) -> List<Post> {
     proof made_crew_fits(crew, roster.calendar)
     if crew.day_at_work(slot, roster.calendar) is some(day)
         and crew.may_work(day, roster.calendar)
-        and roster.within_cap(crew.template, day, 1) > 0 {
+        and roster.within_cap(crew.rule_index, day, 1) > 0 {
       posts.push(Post { crew, day })
     }
   }
@@ -297,7 +297,7 @@ fn cheapest_post(posts: [Post], workers: Int, edit roster: Roster) -> Post? {
     roster.score_of_change(
       post.crew,
       post.day,
-      roster.within_cap(post.crew.template, post.day, workers),
+      roster.within_cap(post.crew.rule_index, post.day, workers),
     )
   })
 }
@@ -318,15 +318,15 @@ fn new_posts_for(slot: Int, roster: Roster, templates: [Template]) -> List<Post>
   proof settled_totals(roster)
   calendar = roster.calendar
   var posts = List<Post>()
-  for index, template in templates {
+  for rule_index, template in templates {
     invariant every post in posts { post.fills(slot, roster) }
-    invariant posts.size > 0 or every i in 0..index {
+    invariant posts.size > 0 or every i in 0..rule_index {
       every hours: Shift {
         not lets_work(calendar.problem.rules[i], hours, slot, calendar)
       }
     }
 
-    spec rule = calendar.problem.rules[index]
+    spec rule = calendar.problem.rules[rule_index]
     spacing = template.length / starts_to_try.ceil_div(templates.size)
     var next_offset = 0
     for offset in 0..template.length {
@@ -343,9 +343,9 @@ fn new_posts_for(slot: Int, roster: Roster, templates: [Template]) -> List<Post>
         == offset
       proof only_one_start(day, start, offset, slot, calendar)
       is_permitted = template.can_start(start)
-        and calendar.applies(index, day)
+        and calendar.applies(rule_index, day)
         and calendar.has_time_for(start, template.length, day)
-        and roster.within_cap(index, day, 1) > 0
+        and roster.within_cap(rule_index, day, 1) > 0
       prove every hours: Shift {
         if lets_work(rule, hours, slot, calendar) and offset_at(hours, slot, calendar) == offset {
           is_permitted and template.makes(hours) and not on_break(hours, offset)
@@ -357,7 +357,7 @@ fn new_posts_for(slot: Int, roster: Roster, templates: [Template]) -> List<Post>
       next_offset = offset + spacing
       workers = calendar.only_on(day, roster.deficit_at(slot))
       breaks = breaks_around(offset, start, workers, roster, template)
-      crew = Crew { template: index, start, length: template.length, breaks }
+      crew = Crew { rule_index, start, length: template.length, breaks }
       prove template.makes(crew.hours())
       prove Post { crew, day }.is_legal(calendar)
       proof made_crew_fits(crew, calendar)

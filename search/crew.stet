@@ -9,10 +9,10 @@ import ../shift {
 }
 import ./counts { on_day }
 
-// A daily shift, with the index of the template that made it. Where no day's size was given, the
-// whole period is one day.
+// A daily shift. Where no day's size was given, the whole period is one day.
 pub data Crew {
-  template: Int,
+  // The rule that the shift was made from. That rule's template has the same index.
+  rule_index: Int,
   start: Int,
   length: Int,
   breaks: List<Break>,
@@ -25,16 +25,16 @@ pub fn Crew.shift(self) -> DailyShift {
 
 // Unlike `Crew { ..crew, counts }`, this doesn't copy the counts that it replaces.
 pub inline fn Crew.with_counts(self, take counts: List<Int>) -> Crew {
-  Crew { template: @template, start: @start, length: @length, breaks: @breaks, counts }
+  Crew { rule_index: @rule_index, start: @start, length: @length, breaks: @breaks, counts }
 }
 
-// Whether any rule permits the shift on this day. That of its own template usually does.
+// Whether any rule permits the shift on this day. Its own rule usually does.
 pub inline fn Crew.may_work(self, day: Int, calendar: Calendar) -> Bool {
   proved require @is_made_for(calendar) and 0 <= day < calendar.days
   claim never panics
   claim result == is_open(@hours(), day, calendar)
 
-  if calendar.applies(@template, day) { return calendar.has_time_for(@start, @length, day) }
+  if calendar.applies(@rule_index, day) { return calendar.has_time_for(@start, @length, day) }
   calendar.permits(Shift { start: @start, length: @length, breaks: @breaks, count: 1 }, day)
 }
 
@@ -142,7 +142,7 @@ pub spec fn Crew.hours(self) -> Shift {
 
 // The shift follows the rule that the crew names, on whichever days that applies.
 pub spec fn Crew.is_made_for(self, calendar: Calendar) -> Bool {
-  rule = calendar.problem.rules.get(@template) else return false
+  rule = calendar.problem.rules.get(@rule_index) else return false
   permitted_by(@hours(), rule, calendar.slots_per_day, calendar.has_next_day(rule))
 }
 

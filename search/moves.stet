@@ -33,14 +33,16 @@ pub fn Mover.propose(edit self, edit roster: Roster) -> F64 {
   claim never panics except [plus, minus]
 
   if roster.crews.is_empty() {
-    @add_crew(edit roster)
+    @open_shift(edit roster)
     return 1.0
   }
 
   (days, index) = (roster.calendar.days, @rng.below(roster.crews.size))
   crew = copy roster.crews[index]
 
-  // At the limit there's no room for part of a crew to move to a shift of its own.
+  // At the limit there's no room for part of a crew to move to a shift of its own, so it all moves,
+  // and a refit can then suit its counts to the new hours. A problem of one day gets no refit. It's
+  // left out, since its seeds had to keep their plans when days were added.
   @moves_whole_crews = days > 1 and not roster.calendar.problem.has_room_for(roster.crews.size + 1)
   if days == 1 or @rng.chance(0.4) {
     @make_move(edit roster, crew, index)
@@ -53,7 +55,7 @@ pub fn Mover.propose(edit self, edit roster: Roster) -> F64 {
   on_one_day = crew.with_counts(roster.calendar.only_on(day, crew.counts[day]))
   match @rng.below(10) {
     0 => @make_move(edit roster, on_one_day, index)
-    1..=3 => @resize(edit roster, on_one_day)
+    1..=3 => @nudge_counts(edit roster, on_one_day)
     else => @rebalance(edit roster, on_one_day, index)
   }
 
@@ -67,8 +69,8 @@ inline fn Mover.make_move(edit self, edit roster: Roster, take crew: Crew, index
   claim never panics except [plus, minus]
 
   match @rng.below(100) {
-    0..=4 => @add_crew(edit roster)
-    5..=14 => @resize(edit roster, crew)
+    0..=4 => @open_shift(edit roster)
+    5..=14 => @nudge_counts(edit roster, crew)
     15..=34 => @rebalance(edit roster, crew, index)
     35..=49 => @slide_break(edit roster, crew)
     50..=69 => @move_hours(edit roster, crew)
@@ -94,16 +96,17 @@ fn Mover.refit_near(edit self, edit roster: Roster, index: Int) {
 }
 
 // Opens a shift anywhere.
-fn Mover.add_crew(edit self, edit roster: Roster) {
+fn Mover.open_shift(edit self, edit roster: Roster) {
   proved require @suits(roster)
   claim roster.has_same_base(old roster)
   claim never panics except [plus, minus]
 
-  (template, near) = (@any_template(), @rng.below(roster.calendar.slots_per_day))
-  @place(edit roster, template, near, List.filled(roster.calendar.days, @up_to(@peak)))
+  (rule_index, near) = (@any_rule_index(), @rng.below(roster.calendar.slots_per_day))
+  @place(edit roster, rule_index, near, List.filled(roster.calendar.days, @up_to(@peak)))
 }
 
-fn Mover.resize(edit self, edit roster: Roster, take crew: Crew) {
+// Adds some workers to a shift, or takes some off it.
+fn Mover.nudge_counts(edit self, edit roster: Roster, take crew: Crew) {
   proved require @suits(roster) and roster.could_have(crew)
   claim roster.has_same_base(old roster)
   claim never panics except [plus, minus]
@@ -137,15 +140,15 @@ fn Mover.slide_break(edit self, edit roster: Roster, take crew: Crew) {
 
   if crew.breaks.is_empty() { return @move_hours(edit roster, crew) }
 
-  prove @templates[crew.template].makes(crew.hours())
+  prove @templates[crew.rule_index].makes(crew.hours())
   if not @moves_whole_crews { @pick_workers(edit crew.counts) }
   roster.remove(crew)
   (moved, distance) = (@rng.below(crew.breaks.size), @distance(crew.length))
-  crew.breaks = @templates[crew.template].breaks_near(index => {
+  crew.breaks = @templates[crew.rule_index].breaks_near(index => {
     crew.breaks[index].offset + if index == moved { distance } else { 0 }
   })
 
-  prove @templates[crew.template].makes(crew.hours())
+  prove @templates[crew.rule_index].makes(crew.hours())
   add(edit roster, crew)
 }
 
@@ -169,14 +172,14 @@ fn Mover.place_like(edit self, edit roster: Roster, take crew: Crew) {
   claim roster.has_same_base(old roster)
   claim never panics except [plus, minus]
 
-  template = if @rng.chance(0.5) { crew.template } else { @any_template() }
+  rule_index = if @rng.chance(0.5) { crew.rule_index } else { @any_rule_index() }
   start = match @rng.below(3) {
     0 => crew.start
-    1 => crew.start + crew.length - @templates[template].length
+    1 => crew.start + crew.length - @templates[rule_index].length
     else => crew.start + @distance(crew.length)
   }
 
-  @place(edit roster, template, start, take crew.counts)
+  @place(edit roster, rule_index, start, take crew.counts)
 }
 
 // Replaces a shift with two: one that has its start, and one that has its end.
@@ -187,8 +190,8 @@ fn Mover.split(edit self, edit roster: Roster, take crew: Crew) {
 
   @pick_workers(edit crew.counts)
   roster.remove(crew)
-  @place(edit roster, @any_template(), crew.start, crew.counts)
-  @place_ending(edit roster, @any_template(), crew.start + crew.length, take crew.counts)
+  @place(edit roster, @any_rule_index(), crew.start, crew.counts)
+  @place_ending(edit roster, @any_rule_index(), crew.start + crew.length, take crew.counts)
 }
 
 // Replaces two shifts with one.
@@ -224,27 +227,37 @@ fn Mover.move_two(edit self, edit roster: Roster, take first: Crew, take second:
 fn Mover.place_ending(
   edit self,
   edit roster: Roster,
-  template: Int,
+  rule_index: Int,
   end: Int,
   take workers: List<Int>,
 ) {
   proved require 0 <= end <= 2 * max_number
-  proved require @suits(roster) and 0 <= template < @templates.size and roster.has_days_for(workers)
+  proved require @suits(roster)
+    and 0 <= rule_index < @templates.size
+    and roster.has_days_for(workers)
   claim roster.has_same_base(old roster)
   claim never panics except [plus, minus]
 
-  @place(edit roster, template, end - @templates[template].length, workers)
+  @place(edit roster, rule_index, end - @templates[rule_index].length, workers)
 }
 
 // Adds workers to a shift that starts near a slot, and has its breaks in the lulls.
-fn Mover.place(edit self, edit roster: Roster, template: Int, near: Int, take workers: List<Int>) {
-  proved require @suits(roster) and 0 <= template < @templates.size and roster.has_days_for(workers)
+fn Mover.place(
+  edit self,
+  edit roster: Roster,
+  rule_index: Int,
+  near: Int,
+  take workers: List<Int>,
+) {
+  proved require @suits(roster)
+    and 0 <= rule_index < @templates.size
+    and roster.has_days_for(workers)
   claim roster.has_same_base(old roster)
   claim never panics except [plus, minus]
 
-  start = @templates[template].start_near(near, roster.calendar.slots_per_day)
-  breaks = breaks_for(roster, @templates[template], start, workers)
-  crew = Crew { template, start, length: @templates[template].length, breaks, counts: workers }
+  start = @templates[rule_index].start_near(near, roster.calendar.slots_per_day)
+  breaks = breaks_for(roster, @templates[rule_index], start, workers)
+  crew = Crew { rule_index, start, length: @templates[rule_index].length, breaks, counts: workers }
   add(edit roster, crew)
 }
 
@@ -273,7 +286,7 @@ fn Mover.neighbor(edit self, roster: Roster, index: Int) -> Int {
   (index + @sign() * @up_to(max(roster.crews.size - 1, 1))).floor_mod(roster.crews.size)
 }
 
-fn Mover.any_template(edit self) -> Int {
+fn Mover.any_rule_index(edit self) -> Int {
   proved require @templates.size > 0
   claim never panics
   claim 0 <= result < @templates.size

@@ -18,7 +18,7 @@ pub fn layouts_for_all_days(crew: Crew, prices: [i128], calendar: Calendar) -> L
   claim every other in result { other.is_legal(calendar) and other.counts == crew.counts }
 
   var found = List<Crew>()
-  own = calendar.problem.rules[crew.template]
+  own = calendar.problem.rules[crew.rule_index]
   var rules: List<ShiftRule> = [own]
 
   // Each round settles another day for good, so the rules run out before the rounds do.

@@ -34,7 +34,7 @@ test "it finds the cheapest layout that some rule permits on each day that's wor
     shift => day_model.refused_days(day_model.with_counts(shift, counts), permitted).is_empty()
   )
 
-  crew = Crew { template: 0, start: 0, length: 12, breaks: first.breaks, counts }
+  crew = Crew { rule_index: 0, start: 0, length: 12, breaks: first.breaks, counts }
   found = layouts_for_all_days(crew, prices, Calendar.new(problem, 12))
   expect found.all(other => allowed.any(shift => shift.breaks == other.breaks))
   expect found.map(other => total(other.breaks, prices)).min()

@@ -23,13 +23,13 @@ pub fn Places.new(calendar: Calendar) -> Places {
 pub inline fn Places.left_after(
   self,
   changes: [Crew],
-  rule: Int,
+  rule_index: Int,
   day: Int,
   calendar: Calendar,
   _crews: ProofOnly<List<Crew>>,
 ) -> Int? {
-  spec length = calendar.problem.rules[rule].length
-  proved require 0 <= rule < calendar.problem.rules.size and 0 <= day < calendar.days
+  spec length = calendar.problem.rules[rule_index].length
+  proved require 0 <= rule_index < calendar.problem.rules.size and 0 <= day < calendar.days
   proved require @are_left_by(_crews, calendar) and are_legal(changes, calendar)
   claim never panics except [minus]
   claim (result is not none) == is_capped(length, calendar.problem)
@@ -38,7 +38,7 @@ pub inline fn Places.left_after(
       or (result is some(left) and left == cap.most - starters_after(_crews, changes, length, day))
   }
 
-  cap = try calendar.cap_of(rule)
+  cap = try calendar.cap_of(rule_index)
   var left = @by_cap[cap][day]
   for change in changes {
     if change.length == calendar.problem.caps[cap].length { left = minus(left, change.counts[day]) }
@@ -73,7 +73,7 @@ pub inline fn Places.have_room_for(
         keeps_cap(_crews, changes, change.length, earlier, calendar)
       }
 
-      left = @left_after(changes, change.template, day, calendar, proof_only(_crews))
+      left = @left_after(changes, change.rule_index, day, calendar, proof_only(_crews))
       if left is some(places) and places < 0 { return false }
     }
   }
@@ -91,7 +91,9 @@ pub inline fn Places.give_to(
   proved require @are_left_by(_crews, calendar) and change.is_legal(calendar)
   claim @are_left_by(_crews + [change], calendar)
 
-  if calendar.cap_of(change.template) is some(cap) { take_places(edit @by_cap[cap], change.counts) }
+  if calendar.cap_of(change.rule_index) is some(cap) {
+    take_places(edit @by_cap[cap], change.counts)
+  }
 }
 
 fn take_places(edit places: [Int], counts: [Int]) {

@@ -13,8 +13,12 @@ import ./template { Template, stand_for }
 // with large counts that would go on for hours. The days share this limit, as a pass visits each.
 const max_passes = 1_000
 
-// A change is kept if its score is below one of these.
+// A change is kept if its score is below one of these. The first also passes a change that costs
+// the same, but has fewer shifts or less waste.
 const any_gain = Score {}
+
+// Scores of one cost are compared by their shifts, and none has fewer than this. So this passes
+// only a change that saves cost, or comes nearer to the minimum.
 const lower_cost = Score { shifts: Int.min_value() }
 
 // No saving is left in a plan whose counts are all below this (rule 5 in NOTES.md).
@@ -99,7 +103,7 @@ fn improve_each(edit roster: Roster, templates: [Template], bar: Score) -> Bool 
     decreases roster.crews.size - index
 
     crew = copy roster.crews[index]
-    if resize(edit roster, crew, bar)
+    if set_best_counts(edit roster, crew, bar)
         or drop(edit roster, crew, bar)
         or move_breaks(edit roster, crew, templates, bar) {
       has_improved = true
@@ -112,14 +116,14 @@ fn improve_each(edit roster: Roster, templates: [Template], bar: Score) -> Bool 
 }
 
 // Gives the crew its best count on each day in turn.
-fn resize(edit roster: Roster, crew: Crew, bar: Score) -> Bool {
+fn set_best_counts(edit roster: Roster, crew: Crew, bar: Score) -> Bool {
   proved require bar.deficit == 0
   proved require roster.is_settled() and roster.has(crew)
   claim is_no_worse(roster, old roster) and (result or roster.has_same_base(old roster))
 
   var has_improved = false
   for day in 0..roster.calendar.days {
-    if crew.may_work(day, roster.calendar) and resize_day(edit roster, crew, day, bar) {
+    if crew.may_work(day, roster.calendar) and set_best_count(edit roster, crew, day, bar) {
       has_improved = true
     }
   }
@@ -137,7 +141,7 @@ fn drop(edit roster: Roster, crew: Crew, bar: Score) -> Bool {
 }
 
 // Gives the crew its best count on one day within its cap, which may be 0.
-fn resize_day(edit roster: Roster, crew: Crew, day: Int, bar: Score) -> Bool {
+fn set_best_count(edit roster: Roster, crew: Crew, day: Int, bar: Score) -> Bool {
   proved require bar.deficit == 0
   proved require roster.is_settled()
   proved require crew.is_made_for(roster.calendar) and is_open(crew.hours(), day, roster.calendar)
@@ -147,7 +151,7 @@ fn resize_day(edit roster: Roster, crew: Crew, day: Int, bar: Score) -> Bool {
   (direction, room) = if count > 0 and roster.score_of_change(crew, day, -1) < Score {} {
     (-1, count - 1)
   } else {
-    (1, roster.within_cap(crew.template, day, max_number - count))
+    (1, roster.within_cap(crew.rule_index, day, max_number - count))
   }
 
   // While the crew has anyone on it, its score is convex in its count. The best count is usually
@@ -181,11 +185,11 @@ fn move_breaks(edit roster: Roster, crew: Crew, templates: [Template], bar: Scor
 
   // Whatever breaks it takes, they have to follow a rule for its first day.
   first_day = crew.counts.find_where(count => count > 0) else panic("a crew has someone on it")
-  for index, template in templates {
+  for rule_index, template in templates {
     if template.length != crew.length or not template.can_start(crew.start) { continue }
-    if not roster.calendar.applies(index, first_day) { continue }
+    if not roster.calendar.applies(rule_index, first_day) { continue }
 
-    for moved in better_layouts(edit roster, crew, index, template) {
+    for moved in better_layouts(edit roster, crew, rule_index, template) {
       if replace_if_below(edit roster, crew, moved, bar) { return true }
     }
   }
@@ -204,9 +208,14 @@ fn move_breaks(edit roster: Roster, crew: Crew, templates: [Template], bar: Scor
 
 // Returns the crew with the cheapest breaks of one template that are permitted on all its days, and
 // perhaps with some others. It leaves the roster as it was.
-fn better_layouts(edit roster: Roster, crew: Crew, index: Int, template: Template) -> List<Crew> {
+fn better_layouts(
+  edit roster: Roster,
+  crew: Crew,
+  rule_index: Int,
+  template: Template,
+) -> List<Crew> {
   proved require roster.is_settled() and roster.could_have(crew) and template.starts.has(crew.start)
-  proved require roster.calendar.problem.rules.get(index) is some(rule)
+  proved require roster.calendar.problem.rules.get(rule_index) is some(rule)
     and template.stands_for(rule, roster.calendar.slots_per_day, roster.calendar.has_next_day(rule))
   proved require template.length == crew.length
   claim never panics except [plus, minus]
@@ -217,7 +226,7 @@ fn better_layouts(edit roster: Roster, crew: Crew, index: Int, template: Templat
   prices = break_prices(roster, crew.start, crew.length, crew.counts)
   roster.undo()
 
-  moved = Crew { ..crew, template: index, breaks: template.cheapest_breaks(prices) }
+  moved = Crew { ..crew, rule_index, breaks: template.cheapest_breaks(prices) }
   if moved.is_permitted(roster.calendar) { return [moved] }
   layouts_for_all_days(moved, prices, roster.calendar)
 }

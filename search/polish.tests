@@ -10,12 +10,12 @@ test "a count goes straight to its best value, from far below or far above" {
     costs: Costs { shortage: 1, surplus: 1, per_shift: 1 },
   }
 
-  crew = Crew { template: 0, start: 0, length: 3, breaks: [], counts: [each(1, max_number)] }
+  crew = Crew { rule_index: 0, start: 0, length: 3, breaks: [], counts: [each(1, max_number)] }
   var roster = Roster.new(Calendar.new(problem, 3))
   roster.change(crew)
   roster.commit()
 
-  expect resize(edit roster, crew, any_gain)
+  expect set_best_counts(edit roster, crew, any_gain)
   expect roster.crews[0].counts == [max(7_000_000, problem.minimum_at(0))]
 }
 
@@ -29,7 +29,7 @@ test "a pass doesn't compare each crew with every other, which would be over the
 
   var roster = Roster.new(Calendar.new(problem, slots))
   for start in 0..slots {
-    roster.change(Crew { template: 0, start, length: 1, breaks: [], counts: [2] })
+    roster.change(Crew { rule_index: 0, start, length: 1, breaks: [], counts: [2] })
     roster.commit()
   }
 
@@ -45,7 +45,7 @@ test "breaks move to where two days' rules both allow them, though that's best f
   var roster =
     Roster.new(Calendar.new(Problem { demand: day + day, rules: [early, late], costs }, 7))
   crew = Crew {
-    template: 0,
+    rule_index: 0,
     start: 0,
     length: 7,
     breaks: [Break { offset: 2, length: 1 }],

@@ -140,25 +140,25 @@ fn pick_offer(
 
 // Makes two offers on a rule's last shift to start by this time. One has as many workers as the gap
 // then, and the other only as many as waste nothing.
-fn offers_of(rule: Int, time: Int, roster: Roster, templates: [Template]) -> List<Offer> {
-  proved require 0 <= rule < templates.size and stand_for(templates, roster.calendar)
+fn offers_of(rule_index: Int, time: Int, roster: Roster, templates: [Template]) -> List<Offer> {
+  proved require 0 <= rule_index < templates.size and stand_for(templates, roster.calendar)
   proved require 0 <= time < roster.calendar.slots_per_day
   claim never panics except [plus, minus]
   claim every offer in result { roster.could_have(offer.crew) }
 
   calendar = roster.calendar
-  template = templates[rule]
+  template = templates[rule_index]
   start = template.start_before(time)
   offset = (time - start).floor_mod(calendar.slots_per_day)
   if offset >= template.length { return [] }
 
   wanted = List.filled_by(calendar.days, day => {
     slot = (calendar.slot_at(day, start) + offset) % roster.slots()
-    roster.within_cap(rule, day, roster.gap_at(slot))
+    roster.within_cap(rule_index, day, roster.gap_at(slot))
   })
 
   breaks = breaks_for(roster, template, start, wanted)
-  crew = Crew { template: rule, start, length: template.length, breaks }
+  crew = Crew { rule_index, start, length: template.length, breaks }
   gaps = List.filled_by(calendar.days, day => {
     if wanted[day] > 0 and crew.may_work(day, calendar) { roster.gaps_on(day, crew) } else { [] }
   })

@@ -20,7 +20,7 @@ pub fn refit(edit roster: Roster, take crew: Crew) {
     if crew.may_work(day, roster.calendar) {
       deficit = list_missing(edit missing, roster, crew, day)
       step = best_step(missing, deficit, counts[day], roster)
-      if step > 0 { roster.within_cap(crew.template, day, step) } else { step }
+      if step > 0 { roster.within_cap(crew.rule_index, day, step) } else { step }
     } else {
       0
     }

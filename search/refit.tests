@@ -7,7 +7,7 @@ fn refitted(costs: Costs, minimum: [Int] = [], taken: Int = 0, caps: [Cap] = [])
   demand: List<Int> = [9, 1, 2, 3, 0, 0, 0, 7, 9, 8, 9, 9]
   rules: List<ShiftRule> = [ShiftRule { length: 3, days: [0, 1, 2] }]
   var roster = Roster.new(Calendar.new(Problem { demand, minimum, rules, costs, caps }, 3))
-  crew = Crew { template: 0, start: 1, length: 3, breaks: [], counts: [4, 4, 4, 0] }
+  crew = Crew { rule_index: 0, start: 1, length: 3, breaks: [], counts: [4, 4, 4, 0] }
   roster.change(crew)
   roster.commit()
 

@@ -117,15 +117,16 @@ pub fn Roster.planned_counts(self, crew: Crew) -> List<Int> {
 }
 
 // As many of these workers as the cap on the rule's length leaves room for on the day.
-pub inline fn Roster.within_cap(self, rule: Int, day: Int, workers: Int) -> Int {
-  spec length = @calendar.problem.rules[rule].length
-  proved require 0 <= rule < @calendar.problem.rules.size and 0 <= day < @calendar.days
+pub inline fn Roster.within_cap(self, rule_index: Int, day: Int, workers: Int) -> Int {
+  spec length = @calendar.problem.rules[rule_index].length
+  proved require 0 <= rule_index < @calendar.problem.rules.size and 0 <= day < @calendar.days
   proved require workers >= 0
   claim never panics except [minus]
   claim 0 <= result <= workers and (result == 0 or @has_places(length, day, result))
   claim result == workers or not @has_places(length, day, result + 1)
 
-  left = @places.left_after(@pending, rule, day, @calendar, proof_only(@crews)) else return workers
+  left =
+    @places.left_after(@pending, rule_index, day, @calendar, proof_only(@crews)) else return workers
   left.clamp(0, workers)
 }
 

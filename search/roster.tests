@@ -25,7 +25,7 @@ const rules: List<ShiftRule> = [plain, with_break, plain, with_break]
 fn random_change(edit rng: random.Rng, days: Int) -> Crew {
   breaks = List.filled(rng.below(2), Break { offset: 1, length: 2 })
   Crew {
-    template: breaks.size + 2 * rng.below(2),
+    rule_index: breaks.size + 2 * rng.below(2),
     start: rng.below(5),
     length: 4,
     breaks,

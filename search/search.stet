@@ -23,7 +23,7 @@ pub type Effort = Int where 1 <= it <= max_number
 // The same problem and options always give the same plan.
 pub data Options {
   // The search makes moves in proportion to this. It doesn't limit the time that's spent polishing,
-  // which README.md calls tidying, and a tiny problem ignores it.
+  // and a tiny problem ignores it.
   effort: Effort = 100,
   // Another seed gives another search, which may do better or worse.
   seed: Int = 0,

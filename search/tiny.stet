@@ -62,7 +62,7 @@ pub fn best_roster(known: Roster, templates: [Template], max_shifts: Int?) -> Ro
       }
     }
 
-    drafts = unbeaten(grown, calendar, shift.template, limit)
+    drafts = unbeaten(grown, calendar, shift.rule_index, limit)
   }
 
   if best.totals.deficit <= 0 { best.into_owned() } else { none }
@@ -75,10 +75,10 @@ fn every_shift(templates: [Template], _calendar: ProofOnly<Calendar>) -> List<Cr
   claim every shift in result { shift.is_made_for(_calendar) }
 
   var shifts = List<Crew>()
-  for index, template in templates {
+  for rule_index, template in templates {
     for breaks in template.layouts() {
       for start in template.starts {
-        crew = Crew { template: index, start, length: template.length, breaks }
+        crew = Crew { rule_index, start, length: template.length, breaks }
         if not shifts.any(other => other.is_same_shift(crew)) { shifts.push(crew) }
       }
     }
@@ -125,10 +125,10 @@ data Rival { index: Int, score: Score, room: List<Int> }
 fn unbeaten(
   drafts: [Frozen<Roster>],
   calendar: Calendar,
-  rule: Int,
+  rule_index: Int,
   limit: Int,
 ) -> List<Frozen<Roster>> {
-  proved require 0 <= rule < calendar.problem.rules.size and limit >= 0
+  proved require 0 <= rule_index < calendar.problem.rules.size and limit >= 0
   proved require every draft in drafts { draft.calendar == calendar }
   claim never panics except [plus, minus]
   claim every draft in result { drafts.has(draft) }
@@ -145,7 +145,7 @@ fn unbeaten(
 
     // Room for more workers than there are gaps to fill is of no use.
     of_use = gaps.sum()
-    var room = List.filled_by(calendar.days, day => draft.within_cap(rule, day, of_use))
+    var room = List.filled_by(calendar.days, day => draft.within_cap(rule_index, day, of_use))
     room.push(min(limit - draft.crews.size, of_use))
 
     rival = Rival { index, score: draft.score(), room }
