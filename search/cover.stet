@@ -12,8 +12,9 @@ import ../shift {
 import ../tally { minus, plus }
 import ./anneal { anneal }
 import ./break_prices { break_prices }
+import ./candidate { Candidate, is_open, made_shift_fits, working_day }
 import ./counts { are_between, on_day, sum_is_positive }
-import ./crew { Crew, is_open, made_crew_fits, starters, workers_in, workers_on, working_day }
+import ./crew { Crew, starters, workers_in, workers_on }
 import ./rebuild { rebuild }
 import ./roster { Roster, settled_counts, settled_totals }
 import ./template {
@@ -218,18 +219,18 @@ fn fill(slot: Int, edit roster: Roster, templates: [Template]) -> Bool {
     posts = posts_for(slot, roster, templates)
     best = cheapest_post(posts, deficit, edit roster) else return false
     proof settled_counts(roster)
-    workers = roster.within_cap(best.crew.rule_index, best.day, deficit)
-    prove best.crew.length == roster.calendar.problem.rules[best.crew.rule_index].length
+    workers = roster.within_cap(best.shift.rule_index, best.day, deficit)
+    prove best.shift.length == roster.calendar.problem.rules[best.shift.rule_index].length
     prove best.fills(slot, roster) and workers > 0
-    roster.change_day(best.crew, best.day, workers)
+    roster.change_day(best.shift, best.day, workers)
     roster.commit()
   }
 
   true
 }
 
-// A crew's shift on one day.
-data Post { crew: Crew, day: Int }
+// A shift on one day.
+data Post { shift: Candidate, day: Int }
 
 // Returns the posts that could fill a slot. A new shift is the last resort, so that the set stays
 // small.
@@ -240,27 +241,27 @@ fn posts_for(slot: Int, roster: Roster, templates: [Template]) -> List<Post> {
   claim never panics except [minus]
   claim every post in result {
     post.fills(slot, roster)
-      and 0 <= roster.planned(post.crew.hours(), post.day) <= roster.coverage[slot]
+      and 0 <= roster.planned(post.shift.hours(), post.day) <= roster.coverage[slot]
   }
 
   claim result.size > 0 or only_capped_work(slot, roster.calendar)
   claim if roster.coverage[slot] > 0 and roster.calendar.problem.caps.size == 0 {
-    result.size > 0 and every post in result { roster.planned_total(post.crew.hours()) > 0 }
+    result.size > 0 and every post in result { roster.planned_total(post.shift.hours()) > 0 }
   }
 
   proof settled_counts(roster)
   var posts = List<Post>()
   for done, crew in roster.crews {
-    invariant every post in posts { post.fills(slot, roster) and roster.has(post.crew) }
+    invariant every post in posts { post.fills(slot, roster) and roster.has_shift(post.shift) }
     invariant posts.size > 0
       or roster.calendar.problem.caps.size > 0
       or workers_in(roster.crews[..done], slot, roster.calendar) == 0
 
-    proof made_crew_fits(crew, roster.calendar)
-    if crew.day_at_work(slot, roster.calendar) is some(day)
-        and crew.may_work(day, roster.calendar)
-        and roster.within_cap(crew.rule_index, day, 1) > 0 {
-      posts.push(Post { crew, day })
+    proof made_shift_fits(crew.shift, roster.calendar)
+    if crew.shift.day_at_work(slot, roster.calendar) is some(day)
+        and crew.shift.may_work(day, roster.calendar)
+        and roster.within_cap(crew.shift.rule_index, day, 1) > 0 {
+      posts.push(Post { shift: crew.shift, day })
     }
   }
 
@@ -279,7 +280,7 @@ fn cheapest_post(posts: [Post], workers: Int, edit roster: Roster) -> Post? {
   proved require roster.is_settled() and 0 <= workers <= max_number
   proved require every post in posts {
     post.is_legal(roster.calendar)
-      and 0 <= roster.planned(post.crew.hours(), post.day) + workers <= max_number
+      and 0 <= roster.planned(post.shift.hours(), post.day) + workers <= max_number
   }
 
   claim never panics except [plus, minus]
@@ -295,9 +296,9 @@ fn cheapest_post(posts: [Post], workers: Int, edit roster: Roster) -> Post? {
       and roster.coverage == before.coverage
 
     roster.score_of_change(
-      post.crew,
+      post.shift,
       post.day,
-      roster.within_cap(post.crew.rule_index, post.day, workers),
+      roster.within_cap(post.shift.rule_index, post.day, workers),
     )
   })
 }
@@ -357,12 +358,12 @@ fn new_posts_for(slot: Int, roster: Roster, templates: [Template]) -> List<Post>
       next_offset = offset + spacing
       workers = calendar.only_on(day, roster.deficit_at(slot))
       breaks = breaks_around(offset, start, workers, roster, template)
-      crew = Crew { rule_index, start, length: template.length, breaks }
-      prove template.makes(crew.hours())
-      prove Post { crew, day }.is_legal(calendar)
-      proof made_crew_fits(crew, calendar)
+      shift = Candidate { rule_index, start, length: template.length, breaks }
+      prove template.makes(shift.hours())
+      prove Post { shift, day }.is_legal(calendar)
+      proof made_shift_fits(shift, calendar)
 
-      if crew.day_at_work(slot, calendar) == day { posts.push(Post { crew, day }) }
+      if shift.day_at_work(slot, calendar) == day { posts.push(Post { shift, day }) }
     }
 
     proof offsets_are_on_shift(slot, calendar)
@@ -420,13 +421,13 @@ spec fn can_raise(roster: Roster, slot: Int) -> Bool {
 }
 
 spec fn Post.is_legal(self, calendar: Calendar) -> Bool {
-  @crew.is_made_for(calendar) and is_open(@crew.hours(), @day, calendar)
+  @shift.is_made_for(calendar) and is_open(@shift.hours(), @day, calendar)
 }
 
 spec fn Post.fills(self, slot: Int, roster: Roster) -> Bool {
   @is_legal(roster.calendar)
-    and working_day(@crew.hours(), slot, roster.calendar) == @day
-    and roster.has_places(@crew.length, @day, 1)
+    and working_day(@shift.hours(), slot, roster.calendar) == @day
+    and roster.has_places(@shift.length, @day, 1)
 }
 
 // The slot has a minimum, but no shift works in it on a day when it's permitted.

@@ -5,7 +5,8 @@ import ../daily_plan { days_never_overlap }
 import ../plan { excess }
 import ../problem { Costs, Problem, makes_sense, max_number }
 import ../tally { minus, plus }
-import ./crew { Crew, at_work, working_day, works }
+import ./candidate { Candidate, working_day, works }
+import ./crew { Crew, at_work }
 
 // What some changes add to each of a plan's totals. The deficit is its shortage of the minimum.
 pub data Effect { shortage: Int = 0, surplus: Int = 0, deficit: Int = 0, shifts: Int = 0 }
@@ -22,7 +23,8 @@ pub fn Effect.score(self, costs: Costs) -> Score {
 
 // Adds the crew's workers to each slot that they work, and adds what that does to the effect.
 pub inline fn add_crew(edit coverage: [Int], edit effect: Effect, calendar: Calendar, crew: Crew) {
-  proved require coverage.size == calendar.problem.demand.size and crew.fits(calendar.slots_per_day)
+  proved require coverage.size == calendar.problem.demand.size
+    and crew.shift.fits(calendar.slots_per_day)
   proved require crew.counts.size == calendar.days
   claim every slot in 0..coverage.size {
     coverage[slot] == (old coverage)[slot] + at_work(crew.hours(), crew.counts, slot, calendar)
@@ -47,8 +49,8 @@ pub inline fn add_crew(edit coverage: [Int], edit effect: Effect, calendar: Cale
       edit coverage,
       edit effect,
       calendar.problem,
-      crew,
-      calendar.slot_at(day, crew.start),
+      crew.shift,
+      calendar.slot_at(day, crew.shift.start),
       count,
     )
   }
@@ -59,33 +61,33 @@ inline fn add_day(
   edit coverage: [Int],
   edit effect: Effect,
   problem: Problem,
-  crew: Crew,
+  shift: Candidate,
   begin: Int,
   workers: Int,
 ) {
   proved require makes_sense(problem)
     and coverage.size == problem.demand.size
-    and crew.fits(coverage.size)
+    and shift.fits(coverage.size)
     and 0 <= begin < coverage.size
   claim every slot in 0..coverage.size {
     coverage[slot]
       == (old coverage)[slot]
-        + if works(crew.hours(), begin, slot, coverage.size) { workers } else { 0 }
+        + if works(shift.hours(), begin, slot, coverage.size) { workers } else { 0 }
   }
 
   claim keeps_step(effect, old effect, problem, coverage, old coverage)
 
   slots = coverage.size
-  for index in 0..crew.breaks.size + 1 {
+  for index in 0..shift.breaks.size + 1 {
     invariant every slot in 0..slots {
       coverage[slot]
         == (old coverage)[slot]
-          + if crew.works_early(index, begin, slot, slots) { workers } else { 0 }
+          + if shift.works_early(index, begin, slot, slots) { workers } else { 0 }
     }
 
     invariant keeps_step(effect, old effect, problem, coverage, old coverage)
 
-    (from, to) = crew.stretch(index, begin, slots)
+    (from, to) = shift.stretch(index, begin, slots)
     if from < slots {
       add_range(edit coverage, edit effect, problem, from, min(to, slots), workers)
     }

@@ -6,6 +6,7 @@ import random
 import ../problem { max_number }
 import ../tally { minus, plus }
 import ./break_prices { breaks_for }
+import ./candidate { Candidate }
 import ./counts { are_between }
 import ./crew { Crew }
 import ./refit { refit }
@@ -89,9 +90,9 @@ fn Mover.refit_near(edit self, edit roster: Roster, index: Int) {
   effect = roster.effect() else return
   if not roster.calendar.problem.has_room_for(roster.crews.size + effect.shifts) { return }
 
-  for crew in roster.changed_crews() { refit(edit roster, crew) }
+  for shift in roster.changed_shifts() { refit(edit roster, shift) }
   for _ in 0..@rng.below(4) {
-    refit(edit roster, roster.crews[@neighbor(roster, index)].with_counts([]))
+    refit(edit roster, roster.crews[@neighbor(roster, index)].shift)
   }
 }
 
@@ -138,17 +139,17 @@ fn Mover.slide_break(edit self, edit roster: Roster, take crew: Crew) {
   claim roster.has_same_base(old roster)
   claim never panics except [plus, minus]
 
-  if crew.breaks.is_empty() { return @move_hours(edit roster, crew) }
+  if crew.shift.breaks.is_empty() { return @move_hours(edit roster, crew) }
 
-  prove @templates[crew.rule_index].makes(crew.hours())
+  prove @templates[crew.shift.rule_index].makes(crew.hours())
   if not @moves_whole_crews { @pick_workers(edit crew.counts) }
   roster.remove(crew)
-  (moved, distance) = (@rng.below(crew.breaks.size), @distance(crew.length))
-  crew.breaks = @templates[crew.rule_index].breaks_near(index => {
-    crew.breaks[index].offset + if index == moved { distance } else { 0 }
+  (moved, distance) = (@rng.below(crew.shift.breaks.size), @distance(crew.shift.length))
+  crew.shift.breaks = @templates[crew.shift.rule_index].breaks_near(index => {
+    crew.shift.breaks[index].offset + if index == moved { distance } else { 0 }
   })
 
-  prove @templates[crew.rule_index].makes(crew.hours())
+  prove @templates[crew.shift.rule_index].makes(crew.hours())
   add(edit roster, crew)
 }
 
@@ -167,16 +168,16 @@ fn Mover.move_hours(edit self, edit roster: Roster, take crew: Crew) {
 // same.
 fn Mover.place_like(edit self, edit roster: Roster, take crew: Crew) {
   proved require @suits(roster)
-    and crew.is_made_for(roster.calendar)
+    and crew.shift.is_made_for(roster.calendar)
     and roster.has_days_for(crew.counts)
   claim roster.has_same_base(old roster)
   claim never panics except [plus, minus]
 
-  rule_index = if @rng.chance(0.5) { crew.rule_index } else { @any_rule_index() }
+  rule_index = if @rng.chance(0.5) { crew.shift.rule_index } else { @any_rule_index() }
   start = match @rng.below(3) {
-    0 => crew.start
-    1 => crew.start + crew.length - @templates[rule_index].length
-    else => crew.start + @distance(crew.length)
+    0 => crew.shift.start
+    1 => crew.shift.start + crew.shift.length - @templates[rule_index].length
+    else => crew.shift.start + @distance(crew.shift.length)
   }
 
   @place(edit roster, rule_index, start, take crew.counts)
@@ -190,8 +191,13 @@ fn Mover.split(edit self, edit roster: Roster, take crew: Crew) {
 
   @pick_workers(edit crew.counts)
   roster.remove(crew)
-  @place(edit roster, @any_rule_index(), crew.start, crew.counts)
-  @place_ending(edit roster, @any_rule_index(), crew.start + crew.length, take crew.counts)
+  @place(edit roster, @any_rule_index(), crew.shift.start, crew.counts)
+  @place_ending(
+    edit roster,
+    @any_rule_index(),
+    crew.shift.start + crew.shift.length,
+    take crew.counts,
+  )
 }
 
 // Replaces two shifts with one.
@@ -257,20 +263,20 @@ fn Mover.place(
 
   start = @templates[rule_index].start_near(near, roster.calendar.slots_per_day)
   breaks = breaks_for(roster, @templates[rule_index], start, workers)
-  crew = Crew { rule_index, start, length: @templates[rule_index].length, breaks, counts: workers }
-  add(edit roster, crew)
+  shift = Candidate { rule_index, start, length: @templates[rule_index].length, breaks }
+  add(edit roster, Crew { shift, counts: workers })
 }
 
 // Adds the crew's counts to its shift, or takes them off it, on the days when it's permitted.
 inline fn add(edit roster: Roster, take crew: Crew, sign: Int = 1) {
-  proved require crew.is_made_for(roster.calendar)
+  proved require crew.shift.is_made_for(roster.calendar)
     and roster.has_days_for(crew.counts)
     and (sign == 1 or sign == -1)
   claim roster.has_same_base(old roster)
   claim never panics except [plus, minus]
 
   for day in 0..crew.counts.size {
-    is_allowed = crew.counts[day] != 0 and crew.may_work(day, roster.calendar)
+    is_allowed = crew.counts[day] != 0 and crew.shift.may_work(day, roster.calendar)
     crew.counts[day] *= if is_allowed { sign } else { 0 }
   }
 

@@ -6,19 +6,20 @@ import ../problem {
   BreakRule, ShiftRule, breaks_make_sense, rule_makes_sense, stretches_make_sense,
 }
 import ../shift { Break, Shift, is_layout }
+import ./candidate { Candidate }
 import ./crew { Crew }
 import ./template { Template, are_in_range }
 
 // Returns the crew with some other layouts of its own rule's breaks, each of which is permitted on
 // all the days that it's worked. The cheapest such layout is among them.
 pub fn layouts_for_all_days(crew: Crew, prices: [i128], calendar: Calendar) -> List<Crew> {
-  proved require crew.is_made_for(calendar) and crew.counts.size == calendar.days
-  proved require prices.size == crew.length and are_in_range(prices)
+  proved require crew.shift.is_made_for(calendar) and crew.counts.size == calendar.days
+  proved require prices.size == crew.shift.length and are_in_range(prices)
   claim never panics
   claim every other in result { other.is_legal(calendar) and other.counts == crew.counts }
 
   var found = List<Crew>()
-  own = calendar.problem.rules[crew.rule_index]
+  own = calendar.problem.rules[crew.shift.rule_index]
   var rules: List<ShiftRule> = [own]
 
   // Each round settles another day for good, so the rules run out before the rounds do.
@@ -34,16 +35,16 @@ pub fn layouts_for_all_days(crew: Crew, prices: [i128], calendar: Calendar) -> L
       breaks = template.cheapest_breaks(prices)
       prove template.makes(Shift {
         start: template.starts[0],
-        length: crew.length,
+        length: crew.shift.length,
         breaks,
         count: 1,
       })
 
-      hours = Shift { start: crew.start, length: crew.length, breaks, count: 1 }
+      hours = Shift { start: crew.shift.start, length: crew.shift.length, breaks, count: 1 }
       if calendar.first_refusal(hours, crew.counts) is some(day) {
-        for both in overlaps(rule, crew.start, day, calendar) { narrower.push_unique(both) }
+        for both in overlaps(rule, crew.shift.start, day, calendar) { narrower.push_unique(both) }
       } else {
-        found.push(Crew { ..crew, breaks })
+        found.push(Crew { shift: Candidate { ..crew.shift, breaks }, counts: crew.counts })
       }
     }
 

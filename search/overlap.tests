@@ -34,9 +34,13 @@ test "it finds the cheapest layout that some rule permits on each day that's wor
     shift => day_model.refused_days(day_model.with_counts(shift, counts), permitted).is_empty()
   )
 
-  crew = Crew { rule_index: 0, start: 0, length: 12, breaks: first.breaks, counts }
+  crew = Crew {
+    shift: Candidate { rule_index: 0, start: 0, length: 12, breaks: first.breaks },
+    counts,
+  }
+
   found = layouts_for_all_days(crew, prices, Calendar.new(problem, 12))
-  expect found.all(other => allowed.any(shift => shift.breaks == other.breaks))
-  expect found.map(other => total(other.breaks, prices)).min()
+  expect found.all(other => allowed.any(shift => shift.breaks == other.shift.breaks))
+  expect found.map(other => total(other.shift.breaks, prices)).min()
     == allowed.map(shift => total(shift.breaks, prices)).min()
 }

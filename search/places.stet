@@ -41,7 +41,9 @@ pub inline fn Places.left_after(
   cap = try calendar.cap_of(rule_index)
   var left = @by_cap[cap][day]
   for change in changes {
-    if change.length == calendar.problem.caps[cap].length { left = minus(left, change.counts[day]) }
+    if change.shift.length == calendar.problem.caps[cap].length {
+      left = minus(left, change.counts[day])
+    }
   }
 
   left
@@ -65,15 +67,17 @@ pub inline fn Places.have_room_for(
 
   for done, change in changes {
     invariant every i in 0..done {
-      every day in 0..calendar.days { keeps_cap(_crews, changes, changes[i].length, day, calendar) }
+      every day in 0..calendar.days {
+        keeps_cap(_crews, changes, changes[i].shift.length, day, calendar)
+      }
     }
 
     for day in 0..calendar.days {
       invariant every earlier in 0..day {
-        keeps_cap(_crews, changes, change.length, earlier, calendar)
+        keeps_cap(_crews, changes, change.shift.length, earlier, calendar)
       }
 
-      left = @left_after(changes, change.rule_index, day, calendar, proof_only(_crews))
+      left = @left_after(changes, change.shift.rule_index, day, calendar, proof_only(_crews))
       if left is some(places) and places < 0 { return false }
     }
   }
@@ -91,7 +95,7 @@ pub inline fn Places.give_to(
   proved require @are_left_by(_crews, calendar) and change.is_legal(calendar)
   claim @are_left_by(_crews + [change], calendar)
 
-  if calendar.cap_of(change.rule_index) is some(cap) {
+  if calendar.cap_of(change.shift.rule_index) is some(cap) {
     take_places(edit @by_cap[cap], change.counts)
   }
 }

@@ -3,7 +3,8 @@
 import ../problem { max_number }
 import ../tally { minus, plus }
 import ./break_prices { break_prices }
-import ./crew { Crew, is_open }
+import ./candidate { Candidate, is_open }
+import ./crew { Crew }
 import ./effect { Score }
 import ./overlap { layouts_for_all_days }
 import ./roster { Roster }
@@ -77,7 +78,7 @@ fn leap(edit roster: Roster, earlier: Roster) {
       invariant roster.has_same_base(settled)
 
       crew = copy roster.crews[index]
-      before = earlier.planned_counts(crew)
+      before = earlier.planned_counts(crew.shift)
       if before == crew.counts { continue }
 
       stride = List.filled_by(before.size, day => {
@@ -123,7 +124,8 @@ fn set_best_counts(edit roster: Roster, crew: Crew, bar: Score) -> Bool {
 
   var has_improved = false
   for day in 0..roster.calendar.days {
-    if crew.may_work(day, roster.calendar) and set_best_count(edit roster, crew, day, bar) {
+    if crew.shift.may_work(day, roster.calendar)
+        and set_best_count(edit roster, crew.shift, day, bar) {
       has_improved = true
     }
   }
@@ -140,29 +142,29 @@ fn drop(edit roster: Roster, crew: Crew, bar: Score) -> Bool {
   commit_if_below(edit roster, bar)
 }
 
-// Gives the crew its best count on one day within its cap, which may be 0.
-fn set_best_count(edit roster: Roster, crew: Crew, day: Int, bar: Score) -> Bool {
+// Gives the shift its best count on one day within its cap, which may be 0.
+fn set_best_count(edit roster: Roster, shift: Candidate, day: Int, bar: Score) -> Bool {
   proved require bar.deficit == 0
   proved require roster.is_settled()
-  proved require crew.is_made_for(roster.calendar) and is_open(crew.hours(), day, roster.calendar)
+  proved require shift.is_made_for(roster.calendar) and is_open(shift.hours(), day, roster.calendar)
   claim is_no_worse(roster, old roster) and (result or roster.has_same_base(old roster))
 
-  count = roster.planned_counts(crew)[day]
-  (direction, room) = if count > 0 and roster.score_of_change(crew, day, -1) < Score {} {
+  count = roster.planned_counts(shift)[day]
+  (direction, room) = if count > 0 and roster.score_of_change(shift, day, -1) < Score {} {
     (-1, count - 1)
   } else {
-    (1, roster.within_cap(crew.rule_index, day, max_number - count))
+    (1, roster.within_cap(shift.rule_index, day, max_number - count))
   }
 
-  // While the crew has anyone on it, its score is convex in its count. The best count is usually
+  // While the shift has anyone on it, its score is convex in its count. The best count is usually
   // very near, so the search starts small and doubles.
   var low = 0, high = room
   while low < high {
     invariant 0 <= low <= high <= room and roster.is_settled() and roster.has_same_base(old roster)
 
     distance = min(2 * low, low + (high - low) / 2)
-    here = roster.score_of_change(crew, day, direction * distance)
-    if roster.score_of_change(crew, day, direction * (distance + 1)) < here {
+    here = roster.score_of_change(shift, day, direction * distance)
+    if roster.score_of_change(shift, day, direction * (distance + 1)) < here {
       low = distance + 1
     } else {
       high = distance
@@ -171,8 +173,8 @@ fn set_best_count(edit roster: Roster, crew: Crew, day: Int, bar: Score) -> Bool
 
   best = direction * low
   is_better_gone =
-    roster.score_of_change(crew, day, -count) < roster.score_of_change(crew, day, best)
-  roster.change_day(crew, day, if is_better_gone { -count } else { best })
+    roster.score_of_change(shift, day, -count) < roster.score_of_change(shift, day, best)
+  roster.change_day(shift, day, if is_better_gone { -count } else { best })
   commit_if_below(edit roster, bar)
 }
 
@@ -186,7 +188,7 @@ fn move_breaks(edit roster: Roster, crew: Crew, templates: [Template], bar: Scor
   // Whatever breaks it takes, they have to follow a rule for its first day.
   first_day = crew.counts.find_where(count => count > 0) else panic("a crew has someone on it")
   for rule_index, template in templates {
-    if template.length != crew.length or not template.can_start(crew.start) { continue }
+    if template.length != crew.shift.length or not template.can_start(crew.shift.start) { continue }
     if not roster.calendar.applies(rule_index, first_day) { continue }
 
     for moved in better_layouts(edit roster, crew, rule_index, template) {
@@ -196,7 +198,7 @@ fn move_breaks(edit roster: Roster, crew: Crew, templates: [Template], bar: Scor
 
   // Another crew's breaks may be worth taking even if they aren't the cheapest, as that saves a
   // shift.
-  for other in roster.crews_starting_at(crew.start) {
+  for other in roster.crews_starting_at(crew.shift.start) {
     merged = other.with_counts(crew.counts)
     if merged.is_permitted(roster.calendar) and replace_if_below(edit roster, crew, merged, bar) {
       return true
@@ -214,19 +216,22 @@ fn better_layouts(
   rule_index: Int,
   template: Template,
 ) -> List<Crew> {
-  proved require roster.is_settled() and roster.could_have(crew) and template.starts.has(crew.start)
+  proved require roster.is_settled()
+    and roster.could_have(crew)
+    and template.starts.has(crew.shift.start)
   proved require roster.calendar.problem.rules.get(rule_index) is some(rule)
     and template.stands_for(rule, roster.calendar.slots_per_day, roster.calendar.has_next_day(rule))
-  proved require template.length == crew.length
+  proved require template.length == crew.shift.length
   claim never panics except [plus, minus]
   claim roster.is_settled() and roster.has_same_base(old roster)
   claim every moved in result { roster.could_have(moved) }
 
   roster.remove(crew)
-  prices = break_prices(roster, crew.start, crew.length, crew.counts)
+  prices = break_prices(roster, crew.shift.start, crew.shift.length, crew.counts)
   roster.undo()
 
-  moved = Crew { ..crew, rule_index, breaks: template.cheapest_breaks(prices) }
+  shift = Candidate { ..crew.shift, rule_index, breaks: template.cheapest_breaks(prices) }
+  moved = Crew { shift, counts: crew.counts }
   if moved.is_permitted(roster.calendar) { return [moved] }
   layouts_for_all_days(moved, prices, roster.calendar)
 }
@@ -237,7 +242,7 @@ fn replace_if_below(edit roster: Roster, crew: Crew, take other: Crew, bar: Scor
   claim is_no_worse(roster, old roster) and (result or roster.has_same_base(old roster))
   proved require bar.deficit == 0
 
-  if other.is_same_shift(crew) { return false }
+  if other.shift.is_same_shift(crew.shift) { return false }
   roster.remove(crew)
   roster.change(other)
   commit_if_below(edit roster, bar)

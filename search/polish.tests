@@ -10,7 +10,11 @@ test "a count goes straight to its best value, from far below or far above" {
     costs: Costs { shortage: 1, surplus: 1, per_shift: 1 },
   }
 
-  crew = Crew { rule_index: 0, start: 0, length: 3, breaks: [], counts: [each(1, max_number)] }
+  crew = Crew {
+    shift: Candidate { rule_index: 0, start: 0, length: 3, breaks: [] },
+    counts: [each(1, max_number)],
+  }
+
   var roster = Roster.new(Calendar.new(problem, 3))
   roster.change(crew)
   roster.commit()
@@ -29,7 +33,11 @@ test "a pass doesn't compare each crew with every other, which would be over the
 
   var roster = Roster.new(Calendar.new(problem, slots))
   for start in 0..slots {
-    roster.change(Crew { rule_index: 0, start, length: 1, breaks: [], counts: [2] })
+    roster.change(Crew {
+      shift: Candidate { rule_index: 0, start, length: 1, breaks: [] },
+      counts: [2],
+    })
+
     roster.commit()
   }
 
@@ -44,18 +52,12 @@ test "breaks move to where two days' rules both allow them, though that's best f
   costs = Costs { shortage: 3, surplus: 1, per_shift: 1 }
   var roster =
     Roster.new(Calendar.new(Problem { demand: day + day, rules: [early, late], costs }, 7))
-  crew = Crew {
-    rule_index: 0,
-    start: 0,
-    length: 7,
-    breaks: [Break { offset: 2, length: 1 }],
-    counts: [5, 5],
-  }
-
+  shift = Candidate { rule_index: 0, start: 0, length: 7, breaks: [Break { offset: 2, length: 1 }] }
+  crew = Crew { shift, counts: [5, 5] }
   roster.change(crew)
   roster.commit()
 
   templates = [early, late].map(rule => Template.of(rule, 7, true) else panic("no layout"))
   expect move_breaks(edit roster, crew, templates, any_gain)
-  expect roster.crews[0].breaks == [Break { offset: 3, length: 1 }]
+  expect roster.crews[0].shift.breaks == [Break { offset: 3, length: 1 }]
 }

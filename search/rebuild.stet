@@ -5,6 +5,7 @@ import random
 import ../problem { Costs, max_number }
 import ../tally { minus, plus }
 import ./break_prices { breaks_for }
+import ./candidate { Candidate }
 import ./crew { Crew }
 import ./effect { Score }
 import ./refit { refit }
@@ -72,7 +73,7 @@ fn rebuild_once(
   if not roster.crews.is_empty() {
     first = rng.below(roster.crews.size)
     removed = min(1 << rng.below(6), roster.crews.size)
-    if rng.chance(0.5) { from = roster.crews[first].start }
+    if rng.chance(0.5) { from = roster.crews[first].shift.start }
     for index in first..first + removed {
       roster.remove(copy roster.crews[index % roster.crews.size])
     }
@@ -92,7 +93,7 @@ fn rebuild_once(
     }
   }
 
-  for crew in roster.changed_crews() { refit(edit roster, crew) }
+  for shift in roster.changed_shifts() { refit(edit roster, shift) }
   tries + size.ceil_div(times_per_try)
 }
 
@@ -158,14 +159,17 @@ fn offers_of(rule_index: Int, time: Int, roster: Roster, templates: [Template]) 
   })
 
   breaks = breaks_for(roster, template, start, wanted)
-  crew = Crew { rule_index, start, length: template.length, breaks }
+  shift = Candidate { rule_index, start, length: template.length, breaks }
   gaps = List.filled_by(calendar.days, day => {
-    if wanted[day] > 0 and crew.may_work(day, calendar) { roster.gaps_on(day, crew) } else { [] }
+    if wanted[day] > 0 and shift.may_work(day, calendar) { roster.gaps_on(day, shift) } else { [] }
   })
 
   full = List.filled_by(calendar.days, day => if gaps[day].is_empty() { 0 } else { wanted[day] })
   snug = List.filled_by(calendar.days, day => min(full[day], gaps[day].min() else 0))
-  [Offer.of(crew.with_counts(full), gaps, roster), Offer.of(crew.with_counts(snug), gaps, roster)]
+  [
+    Offer.of(Crew { shift, counts: full }, gaps, roster),
+    Offer.of(Crew { shift, counts: snug }, gaps, roster),
+  ]
 }
 
 fn Offer.of(take crew: Crew, gaps: [List<Int>], roster: Roster) -> Offer {
@@ -175,7 +179,7 @@ fn Offer.of(take crew: Crew, gaps: [List<Int>], roster: Roster) -> Offer {
     work += F64(gaps[day].size) * F64(count)
   }
 
-  is_new = roster.planned_counts(crew).all(count => count == 0)
+  is_new = roster.planned_counts(crew.shift).all(count => count == 0)
   Offer { crew, is_new, filled, wasted: work - filled }
 }
 

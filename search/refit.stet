@@ -3,41 +3,42 @@
 
 import ../problem { max_number }
 import ../tally { minus, plus }
+import ./candidate { Candidate }
 import ./crew { Crew }
 import ./roster { Roster }
 
 // Leaves the changes pending. It doesn't bring back a shift that the pending changes close.
-pub fn refit(edit roster: Roster, take crew: Crew) {
-  proved require crew.is_made_for(roster.calendar)
+pub fn refit(edit roster: Roster, take shift: Candidate) {
+  proved require shift.is_made_for(roster.calendar)
   claim roster.has_same_base(old roster)
   claim never panics except [plus, minus]
 
-  counts = roster.planned_counts(crew)
+  counts = roster.planned_counts(shift)
   if counts.all(count => count == 0) or not counts.all(count => 0 <= count <= max_number) { return }
 
   var missing = List<Int>()
-  crew.counts = List.filled_by(counts.size, day => {
-    if crew.may_work(day, roster.calendar) {
-      deficit = list_missing(edit missing, roster, crew, day)
+  steps = List.filled_by(counts.size, day => {
+    if shift.may_work(day, roster.calendar) {
+      deficit = list_missing(edit missing, roster, shift, day)
       step = best_step(missing, deficit, counts[day], roster)
-      if step > 0 { roster.within_cap(crew.rule_index, day, step) } else { step }
+      if step > 0 { roster.within_cap(shift.rule_index, day, step) } else { step }
     } else {
       0
     }
   })
 
-  roster.change(crew)
+  roster.change(Crew { shift, counts: steps })
 }
 
-// Lists how far each slot that the crew works on the day is below its demand, and returns the
+// Lists how far each slot that the shift works on the day is below its demand, and returns the
 // furthest that any is below its minimum. These are negative where there are workers to spare.
-fn list_missing(edit missing: List<Int>, roster: Roster, crew: Crew, day: Int) -> Int {
-  proved require crew.is_made_for(roster.calendar) and 0 <= day < roster.calendar.days
+fn list_missing(edit missing: List<Int>, roster: Roster, shift: Candidate, day: Int) -> Int {
+  proved require shift.is_made_for(roster.calendar) and 0 <= day < roster.calendar.days
   claim never panics except [minus]
 
   var deficit = -max_number
   missing.clear()
-  crew.each_slot_worked(day, roster.calendar, slot => {
+  shift.each_slot_worked(day, roster.calendar, slot => {
     missing.push(minus(roster.calendar.problem.demand[slot], roster.coverage[slot]))
     deficit = max(deficit, minus(roster.minimum[slot], roster.coverage[slot]))
   })

@@ -7,13 +7,17 @@ fn refitted(costs: Costs, minimum: [Int] = [], taken: Int = 0, caps: [Cap] = [])
   demand: List<Int> = [9, 1, 2, 3, 0, 0, 0, 7, 9, 8, 9, 9]
   rules: List<ShiftRule> = [ShiftRule { length: 3, days: [0, 1, 2] }]
   var roster = Roster.new(Calendar.new(Problem { demand, minimum, rules, costs, caps }, 3))
-  crew = Crew { rule_index: 0, start: 1, length: 3, breaks: [], counts: [4, 4, 4, 0] }
+  crew = Crew {
+    shift: Candidate { rule_index: 0, start: 1, length: 3, breaks: [] },
+    counts: [4, 4, 4, 0],
+  }
+
   roster.change(crew)
   roster.commit()
 
   roster.remove(crew.with_counts([taken, taken, taken, 0]))
-  refit(edit roster, crew)
-  roster.planned_counts(crew)
+  refit(edit roster, crew.shift)
+  roster.planned_counts(crew.shift)
 }
 
 const even = Costs { shortage: 1, surplus: 1, per_shift: 0 }

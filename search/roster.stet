@@ -7,10 +7,11 @@ import ../plan { excess }
 import ../problem { Problem, max_number }
 import ../shift { DailyShift, Shift }
 import ../tally { minus, plus }
+import ./candidate { Candidate, is_open, made_shift_fits, working_day }
 import ./counts { add_counts, are_between, on_day, sum_is_positive }
 import ./crew {
-  Crew, are_distinct, are_legal, at_work, is_open, made_crew_fits, starters, total_on, workers_in,
-  workers_on, workers_on_one, working_day,
+  Crew, are_distinct, are_legal, at_work, starters, total_on, workers_in, workers_on,
+  workers_on_one,
 }
 import ./effect { Effect, Score, add_crew, keeps_step }
 import ./places { Places, are_within_caps }
@@ -79,37 +80,37 @@ pub inline fn Roster.gap_at(self, slot: Int) -> Int {
   wanted - @coverage[slot].clamp(0, wanted)
 }
 
-// Lists the gap in each slot that the crew works on the day.
-pub fn Roster.gaps_on(self, day: Int, crew: Crew) -> List<Int> {
-  proved require crew.is_made_for(@calendar) and 0 <= day < @calendar.days
+// Lists the gap in each slot that the shift works on the day.
+pub fn Roster.gaps_on(self, day: Int, shift: Candidate) -> List<Int> {
+  proved require shift.is_made_for(@calendar) and 0 <= day < @calendar.days
   claim never panics
   claim are_between(result, 0, max_number)
 
   var gaps = List<Int>()
-  gaps.reserve(crew.length)
-  crew.each_slot_worked(day, @calendar, slot => gaps.push(@gap_at(slot)))
+  gaps.reserve(shift.length)
+  shift.each_slot_worked(day, @calendar, slot => gaps.push(@gap_at(slot)))
   gaps
 }
 
-pub fn Roster.shifts(self) -> List<DailyShift> { @crews.map(crew => crew.shift()) }
+pub fn Roster.shifts(self) -> List<DailyShift> { @crews.map(crew => crew.daily_shift()) }
 
-// The workers that the crew's shift will have on each day after a commit.
-pub fn Roster.planned_counts(self, crew: Crew) -> List<Int> {
+// The workers that the shift will have on each day after a commit.
+pub fn Roster.planned_counts(self, shift: Candidate) -> List<Int> {
   claim never panics except [plus]
   claim result.size == @calendar.days
   claim if @is_settled() {
     every day in 0..result.size {
-      result[day] == @planned(crew.hours(), day) and 0 <= result[day] <= max_number
+      result[day] == @planned(shift.hours(), day) and 0 <= result[day] <= max_number
     }
   }
 
-  var counts = if find(@crews, crew) is some(index) {
+  var counts = if find(@crews, shift) is some(index) {
     @crews[index].counts
   } else {
     List.filled(@calendar.days, 0)
   }
 
-  if @pending.first_where(other => other.is_same_shift(crew)) is some(change) {
+  if @pending.first_where(other => other.shift.is_same_shift(shift)) is some(change) {
     add_counts(edit counts, change.counts)
   }
 
@@ -130,17 +131,17 @@ pub inline fn Roster.within_cap(self, rule_index: Int, day: Int, workers: Int) -
   left.clamp(0, workers)
 }
 
-// The shifts that have changes pending, from the last to the first, with no counts.
-pub fn Roster.changed_crews(self) -> List<Crew> {
-  claim every crew in result { crew.is_made_for(@calendar) }
+// The shifts that have changes pending, from the last to the first.
+pub fn Roster.changed_shifts(self) -> List<Candidate> {
+  claim every shift in result { shift.is_made_for(@calendar) }
 
-  List.filled_by(@pending.size, i => @pending[@pending.size - 1 - i].with_counts([]))
+  List.filled_by(@pending.size, i => @pending[@pending.size - 1 - i].shift)
 }
 
 pub fn Roster.crews_starting_at(self, slot: Int) -> List<Crew> {
   proved require 0 <= slot < @coverage.size
-  claim every crew in result { @has(crew) and crew.start == slot }
-  claim every crew in @crews { crew.start != slot or result.has(crew) }
+  claim every crew in result { @has(crew) and crew.shift.start == slot }
+  claim every crew in @crews { crew.shift.start != slot or result.has(crew) }
 
   copy @crews[first_from(@crews, slot)..first_from(@crews, slot + 1)]
 }
@@ -152,7 +153,7 @@ pub fn Roster.change(edit self, take crew: Crew) {
   claim never panics except [plus, minus]
   claim @has_changed(old self, crew.hours(), crew.counts)
 
-  proof made_crew_fits(crew, @calendar)
+  proof made_shift_fits(crew.shift, @calendar)
   add_crew(edit @coverage, edit @pending_effect, @calendar, crew)
   add_pending(edit @pending, crew, proof_only(@crews), proof_only(@calendar))
 }
@@ -166,28 +167,28 @@ pub fn Roster.remove(edit self, crew: Crew) {
   @change(crew.with_counts(crew.counts.map(count => -count)))
 }
 
-// Adds workers to the crew's shift on just one day, or takes them off if the number is negative.
-pub fn Roster.change_day(edit self, crew: Crew, day: Int, workers: Int) {
-  proved require crew.is_made_for(@calendar) and is_open(crew.hours(), day, @calendar)
+// Adds workers to the shift on just one day, or takes them off if the number is negative.
+pub fn Roster.change_day(edit self, shift: Candidate, day: Int, workers: Int) {
+  proved require shift.is_made_for(@calendar) and is_open(shift.hours(), day, @calendar)
   proved require -max_number <= workers <= max_number
   claim never panics except [plus, minus]
   claim @has_same_base(old self)
   claim every slot in 0..@coverage.size {
     @coverage[slot]
       == (old @coverage)[slot]
-        + if working_day(crew.hours(), slot, @calendar) == day { workers } else { 0 }
+        + if working_day(shift.hours(), slot, @calendar) == day { workers } else { 0 }
   }
 
   claim if (old self).can_commit()
-      and 0 <= (old self).planned(crew.hours(), day) + workers <= max_number
-      and (workers <= 0 or (old self).has_places(crew.length, day, workers)) {
+      and 0 <= (old self).planned(shift.hours(), day) + workers <= max_number
+      and (workers <= 0 or (old self).has_places(shift.length, day, workers)) {
     @can_commit()
   }
 
   claim @planned_size()
-    == (old self).planned_size() + opened((old self).planned_total(crew.hours()), workers)
+    == (old self).planned_size() + opened((old self).planned_total(shift.hours()), workers)
 
-  @change(crew.with_counts(@calendar.only_on(day, workers)))
+  @change(Crew { shift, counts: @calendar.only_on(day, workers) })
 }
 
 fn add_pending(
@@ -208,7 +209,7 @@ fn add_pending(
     )
 
   proof workers_on_one(pending, change.hours())
-  if pending.find_where(other => other.is_same_shift(change)) is some(index) {
+  if pending.find_where(other => other.shift.is_same_shift(change.shift)) is some(index) {
     add_counts(edit pending[index].counts, change.counts)
   } else {
     pending.push(change)
@@ -239,7 +240,7 @@ pub fn Roster.effect(self) -> Effect? {
     invariant effect.shifts == openings(@crews, @pending[..done])
 
     proof workers_on_one(@crews, change.hours())
-    before = if find(@crews, change) is some(index) { @crews[index].counts[..] } else { [] }
+    before = if find(@crews, change.shift) is some(index) { @crews[index].counts[..] } else { [] }
     prove every day: Int {
       @planned(change.hours(), day) == on_day(before, day) + on_day(change.counts, day)
     }
@@ -315,7 +316,7 @@ pub fn Roster.commit(edit self) {
         or @committed[slot] + workers_in(@pending, slot, @calendar) == @coverage[slot]
     }
 
-    proof made_crew_fits(change, @calendar)
+    proof made_shift_fits(change.shift, @calendar)
     change.copy_slots(edit @committed, @coverage, @calendar)
     @places.give_to(change, @calendar, proof_only(@crews))
 
@@ -353,11 +354,11 @@ fn apply(edit crews: List<Crew>, take change: Crew, _calendar: ProofOnly<Calenda
   claim crews.size
     == old crews.size + opened(total_on(old crews, change.hours()), change.counts.sum())
 
-  if find(crews, change) is some(index) {
+  if find(crews, change.shift) is some(index) {
     add_counts(edit crews[index].counts, change.counts)
     if crews[index].counts.all(count => count == 0) { _ = crews.remove(index) }
   } else if change.counts.any(count => count != 0) {
-    crews.insert(first_from(crews, change.start), change)
+    crews.insert(first_from(crews, change.shift.start), change)
   }
 }
 
@@ -371,7 +372,7 @@ pub fn Roster.undo(edit self) {
         or @coverage[slot] == @committed[slot] + workers_in(@pending, slot, @calendar)
     }
 
-    proof made_crew_fits(change, @calendar)
+    proof made_shift_fits(change.shift, @calendar)
     change.copy_slots(edit @coverage, @committed, @calendar)
   }
 
@@ -380,17 +381,17 @@ pub fn Roster.undo(edit self) {
 }
 
 // Tries a change on one day, and undoes it.
-pub fn Roster.score_of_change(edit self, crew: Crew, day: Int, workers: Int) -> Score {
+pub fn Roster.score_of_change(edit self, shift: Candidate, day: Int, workers: Int) -> Score {
   proved require @is_settled()
-    and crew.is_made_for(@calendar)
-    and is_open(crew.hours(), day, @calendar)
-  proved require 0 <= @planned(crew.hours(), day) + workers <= max_number
-  proved require workers <= 0 or @has_places(crew.length, day, workers)
+    and shift.is_made_for(@calendar)
+    and is_open(shift.hours(), day, @calendar)
+  proved require 0 <= @planned(shift.hours(), day) + workers <= max_number
+  proved require workers <= 0 or @has_places(shift.length, day, workers)
   claim never panics except [plus, minus]
   claim @has_same_base(old self) and @is_settled() and @coverage == old @coverage
 
   proof settled_counts(self)
-  @change_day(crew, day, workers)
+  @change_day(shift, day, workers)
   effect = @effect() else panic("the count stays in range, and within its cap")
   @undo()
   effect.score(@calendar.problem.costs)
@@ -400,22 +401,22 @@ pub fn Roster.score_of_change(edit self, crew: Crew, day: Int, workers: Int) -> 
 fn first_from(crews: [Crew], slot: Int) -> Size {
   proved require are_in_order(crews)
   claim result <= crews.size
-    and every i in 0..crews.size { (i < result) == (crews[i].start < slot) }
+    and every i in 0..crews.size { (i < result) == (crews[i].shift.start < slot) }
 
-  crews.partition_point(crew => crew.start < slot)
+  crews.partition_point(crew => crew.shift.start < slot)
 }
 
-fn find(crews: [Crew], crew: Crew) -> Int? {
+fn find(crews: [Crew], shift: Candidate) -> Int? {
   proved require are_in_order(crews) and are_distinct(crews)
   claim if result is some(index) {
-    0 <= index < crews.size and crews[index].hours() == crew.hours()
+    0 <= index < crews.size and crews[index].hours() == shift.hours()
   } else {
-    every other in crews { other.hours() != crew.hours() }
+    every other in crews { other.hours() != shift.hours() }
   }
 
-  for index in first_from(crews, crew.start)..crews.size {
-    if crews[index].start != crew.start { break }
-    if crews[index].is_same_shift(crew) { return index }
+  for index in first_from(crews, shift.start)..crews.size {
+    if crews[index].shift.start != shift.start { break }
+    if crews[index].shift.is_same_shift(shift) { return index }
   }
 
   none
@@ -427,6 +428,10 @@ fn find(crews: [Crew], crew: Crew) -> Int? {
 pub spec fn Roster.is_settled(self) -> Bool { @pending.size == 0 }
 
 pub spec fn Roster.has(self, crew: Crew) -> Bool { @crews.has(crew) }
+
+pub spec fn Roster.has_shift(self, shift: Candidate) -> Bool {
+  any crew in @crews { crew.shift == shift }
+}
 
 pub spec fn Roster.is_within_limit(self) -> Bool {
   @crews.size <= (@calendar.problem.max_shifts else @crews.size)
@@ -555,7 +560,7 @@ spec fn has_gained(crews: [Crew], before: [Crew], change: Crew, calendar: Calend
       every day: Int {
         starters(crews, length, day)
           == starters(before, length, day)
-            + if length == change.length { on_day(change.counts, day) } else { 0 }
+            + if length == change.shift.length { on_day(change.counts, day) } else { 0 }
       }
     })
     and every slot in 0..calendar.problem.demand.size {
@@ -567,7 +572,7 @@ spec fn has_gained(crews: [Crew], before: [Crew], change: Crew, calendar: Calend
 
 spec fn are_in_order(crews: [Crew]) -> Bool {
   every j in 0..crews.size {
-    every i in 0..j { crews[i].start <= crews[j].start }
+    every i in 0..j { crews[i].shift.start <= crews[j].shift.start }
   }
 }
 

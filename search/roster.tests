@@ -24,11 +24,9 @@ const rules: List<ShiftRule> = [plain, with_break, plain, with_break]
 // There are few of these, so that changes often meet on one shift.
 fn random_change(edit rng: random.Rng, days: Int) -> Crew {
   breaks = List.filled(rng.below(2), Break { offset: 1, length: 2 })
+  rule_index = breaks.size + 2 * rng.below(2)
   Crew {
-    rule_index: breaks.size + 2 * rng.below(2),
-    start: rng.below(5),
-    length: 4,
-    breaks,
+    shift: Candidate { rule_index, start: rng.below(5), length: 4, breaks },
     counts: List.filled_by(days, _ => if days == 1 {
       rng.between(-2, 2)
     } else {
@@ -61,8 +59,8 @@ test "a commit has the effect that was predicted, and an undo has none" (seed: u
     expect List.filled_by(4, i => after[i] - before[i])
       == [predicted.shortage, predicted.surplus, predicted.deficit, predicted.shifts]
     expect roster.crews.all(crew => crew.counts.all(count => count >= 0) and crew.counts.sum() > 0)
-    expect roster.crews.map(crew => crew.start).is_sorted()
-    expect Set.of(roster.crews.map(crew => (crew.start, crew.breaks.size))).size
+    expect roster.crews.map(crew => crew.shift.start).is_sorted()
+    expect Set.of(roster.crews.map(crew => (crew.shift.start, crew.shift.breaks.size))).size
       == roster.crews.size
   }
 }

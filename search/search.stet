@@ -295,7 +295,7 @@ proof fn roster_is_plan(roster: Roster, shifts: [DailyShift]) {
 
   require roster.is_settled() and roster.is_within_limit() and roster.meets_minimum()
   require shifts.size == roster.crews.size
-    and every i in 0..shifts.size { shifts[i] == roster.crews[i].shift() }
+    and every i in 0..shifts.size { shifts[i] == roster.crews[i].daily_shift() }
 
   claim acceptable(calendar.problem, size, shifts) and are_listed_once_in_order(shifts)
 
@@ -305,7 +305,8 @@ proof fn roster_is_plan(roster: Roster, shifts: [DailyShift]) {
     }
   } by {
     prove every i in 0..shifts.size {
-      shifts[i].length == roster.crews[i].length and shifts[i].counts == roster.crews[i].counts
+      shifts[i].length == roster.crews[i].shift.length
+        and shifts[i].counts == roster.crews[i].counts
     }
   }
 

@@ -4,8 +4,9 @@
 import ../calendar { Calendar }
 import ../problem { Problem, max_number }
 import ../tally { minus, plus }
+import ./candidate { Candidate, is_open }
 import ./counts { are_between }
-import ./crew { Crew, is_open }
+import ./crew { Crew }
 import ./effect { Effect, Score }
 import ./roster { Roster }
 import ./template { Template, stand_for }
@@ -52,7 +53,7 @@ pub fn best_roster(known: Roster, templates: [Template], max_shifts: Int?) -> Ro
         invariant known.crews.size > limit or best.totals.deficit <= known.totals.deficit
 
         var next = copy draft.value
-        next.change(shift.with_counts(counts))
+        next.change(Crew { shift, counts })
         effect = next.effect() else continue
         if draft.crews.size + effect.shifts > limit { continue }
 
@@ -70,16 +71,16 @@ pub fn best_roster(known: Roster, templates: [Template], max_shifts: Int?) -> Ro
 
 // Lists each permitted shift once. Those of one length are together, so only one cap matters at a
 // time.
-fn every_shift(templates: [Template], _calendar: ProofOnly<Calendar>) -> List<Crew> {
+fn every_shift(templates: [Template], _calendar: ProofOnly<Calendar>) -> List<Candidate> {
   proved require stand_for(templates, _calendar)
   claim every shift in result { shift.is_made_for(_calendar) }
 
-  var shifts = List<Crew>()
+  var shifts = List<Candidate>()
   for rule_index, template in templates {
     for breaks in template.layouts() {
       for start in template.starts {
-        crew = Crew { rule_index, start, length: template.length, breaks }
-        if not shifts.any(other => other.is_same_shift(crew)) { shifts.push(crew) }
+        shift = Candidate { rule_index, start, length: template.length, breaks }
+        if not shifts.any(other => other.is_same_shift(shift)) { shifts.push(shift) }
       }
     }
   }
@@ -95,7 +96,7 @@ fn least_with_another_shift(draft: Roster) -> Score {
 }
 
 // Lists the ways to staff a shift in which every worker fills some gap.
-fn useful_counts(shift: Crew, draft: Roster) -> List<List<Int>> {
+fn useful_counts(shift: Candidate, draft: Roster) -> List<List<Int>> {
   proved require shift.is_made_for(draft.calendar)
   claim never panics
   claim every counts in result {
@@ -177,7 +178,7 @@ spec fn are_drafts(drafts: [Frozen<Roster>], calendar: Calendar, limit: Int) -> 
   every draft in drafts { is_draft(draft, calendar, limit) }
 }
 
-spec fn may_staff(shift: Crew, counts: [Int], calendar: Calendar) -> Bool {
+spec fn may_staff(shift: Candidate, counts: [Int], calendar: Calendar) -> Bool {
   are_between(counts, 0, max_number)
     and every day in 0..counts.size { counts[day] == 0 or is_open(shift.hours(), day, calendar) }
 }
