@@ -125,44 +125,50 @@ fn first_cover(calendar: Calendar, templates: [Template]) -> Roster fails NoPlan
 
 // Both ways to solve a problem first meet the minimum within the caps, and only then keep to
 // max_shifts. So if both are too tight, it's the caps that are blamed.
-fn solve_exactly(take roster: Roster, templates: [Template]) -> Roster fails NoPlan {
-  proved require stand_for(templates, roster.calendar) and is_first_cover(roster)
+fn solve_exactly(take first: Roster, templates: [Template]) -> Roster fails NoPlan {
+  proved require stand_for(templates, first.calendar) and is_first_cover(first)
   claim if succeeds {
-    is_cover(result, old roster.calendar) and result.is_within_limit()
+    is_cover(result, old first.calendar) and result.is_within_limit()
   }
 
-  claim if fails why { may_be_blamed(why, old roster) }
+  claim if fails why { may_be_blamed(why, old first) }
 
-  if roster.totals.deficit > 0 {
-    roster = best_roster(roster, templates, max_shifts: none) else fail :caps_too_low
+  within_caps = if first.totals.deficit == 0 {
+    first
+  } else {
+    best_roster(first, templates, max_shifts: none) else fail :caps_too_low
   }
 
-  best_roster(roster, templates, roster.calendar.problem.max_shifts) else fail :too_few_shifts
+  max_shifts = within_caps.calendar.problem.max_shifts
+  best_roster(within_caps, templates, max_shifts) else fail :too_few_shifts
 }
 
-fn solve_by_annealing(take roster: Roster, templates: [Template], options: Options) -> Roster
+fn solve_by_annealing(take first: Roster, templates: [Template], options: Options) -> Roster
     fails NoPlan {
   proved require templates.size > 0
-    and stand_for(templates, roster.calendar)
-    and is_first_cover(roster)
+    and stand_for(templates, first.calendar)
+    and is_first_cover(first)
   claim if succeeds {
-    is_cover(result, old roster.calendar) and result.is_within_limit()
+    is_cover(result, old first.calendar) and result.is_within_limit()
   }
 
-  claim if fails why { may_be_blamed(why, old roster) }
+  claim if fails why { may_be_blamed(why, old first) }
 
-  stages = stages_for(roster.calendar, options)
+  stages = stages_for(first.calendar, options)
   var rng = random.new(options.seed)
-  if roster.totals.deficit > 0 {
-    roster = cover_within_caps(roster.calendar, templates, stages, edit rng) else fail :caps_too_low
+  within_caps = if first.totals.deficit == 0 {
+    first
+  } else {
+    cover_within_caps(first.calendar, templates, stages, edit rng) else fail :caps_too_low
   }
 
-  if not roster.calendar.problem.has_room_for(roster.crews.size) {
-    roster =
-      cover_within_limit(roster.calendar, templates, stages, edit rng) else fail :too_few_shifts
+  within_limit = if within_caps.calendar.problem.has_room_for(within_caps.crews.size) {
+    within_caps
+  } else {
+    cover_within_limit(within_caps.calendar, templates, stages, edit rng) else fail :too_few_shifts
   }
 
-  improved(roster, templates, stages, edit rng)
+  improved(within_limit, templates, stages, edit rng)
 }
 
 // Returns the best roster that a few rounds of annealing find from a cover.
