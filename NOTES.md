@@ -25,7 +25,6 @@ None.
 - A shift can't be longer than the period.
 - A shift begins and ends with work, and two breaks never touch.
 - A minimum may be above the demand. The workers between the two are then surplus.
-- Surplus is only counted against workers who are at work, so a break costs nothing in itself.
 - A rule's days may be in any order, and a day that's listed twice counts once.
 - A rule permits no shift if its list of days is empty. The same goes if it lists only the last day
   of a period that doesn't wrap, and every start would pass midnight. Designing refuses such a rule
