@@ -75,9 +75,10 @@ pub inline fn Candidate.each_slot_worked(self, day: Int, calendar: Calendar, vis
   (begin, slots) = (calendar.slot_at(day, @start), calendar.problem.slots())
   for index in 0..@breaks.size + 1 {
     (from, to) = @stretch(index, begin, slots)
-    for at in from..to {
-      visit(if at < slots { at } else { at - slots })
-    }
+
+    // Splitting a stretch at the end of the period is quicker than wrapping each of its slots.
+    for slot in from..min(to, slots) { visit(slot) }
+    for slot in max(from - slots, 0)..to - slots { visit(slot) }
   }
 }
 
