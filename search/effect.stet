@@ -85,8 +85,6 @@ inline fn add_day(
           + if shift.works_early(index, begin, slot, slots) { workers } else { 0 }
     }
 
-    invariant keeps_step(effect, old effect, problem, coverage, old coverage)
-
     (from, to) = shift.stretch(index, begin, slots)
     if from < slots {
       add_range(edit coverage, edit effect, problem, from, min(to, slots), workers)

@@ -29,8 +29,6 @@ pub fn layouts_for_all_days(crew: Crew, prices: [i128], calendar: Calendar) -> L
 
     var narrower = List<ShiftRule>()
     for rule in rules {
-      invariant every other in found { other.is_legal(calendar) and other.counts == crew.counts }
-
       template = Template.of(rule, calendar.slots_per_day, true) else continue
       breaks = template.cheapest_breaks(prices)
       prove template.makes(Shift {

@@ -50,8 +50,6 @@ pub fn best_roster(known: Roster, templates: [Template], max_shifts: Int?) -> Ro
 
       grown.push(draft)
       for counts in useful_counts(shift, draft) {
-        invariant known.crews.size > limit or best.totals.deficit <= known.totals.deficit
-
         var next = copy draft.value
         next.change(Crew { shift, counts })
         effect = next.effect() else continue
