@@ -153,6 +153,7 @@ fn solve_by_annealing(take first: Roster, templates: [Template], options: Option
   }
 
   claim if fails why { may_be_blamed(why, old first) }
+  claim if (old first).totals.deficit == 0 and (old first).is_within_limit() { succeeds }
 
   stages = stages_for(first.calendar, options)
   var rng = random.new(options.seed)
